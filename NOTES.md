@@ -1,0 +1,42 @@
+# Notes
+
+## Open questions
+The brief leaves these open. Each says what the app does today.
+
+- **When may a student draw?** Only once the professor has started the exam and called them in, so that someone examined at four doesn't get the day to revise their draw. The professor can also call everyone at once. The exam's date is a reminder, and opens nothing.
+- **Is a choice of topics final?** Yes. Otherwise a student could switch after hearing the first question.
+- **When does a student see their marks?** When the professor releases them, for the whole exam.
+- **What's the scale?** The professor sets the top mark. A result is the plain mean of a student's marks, and the app doesn't say who has passed.
+
+## Rules that must always hold
+
+### Who may see and do what
+- **A visitor** can sign in or create an account, and sees no exam.
+- **A student** joins an exam with its code. They see its topics, and their own ticks, chance, draw, choice and released marks. They see nothing about another student.
+- **A professor** sets exams and runs their own. They see who has joined, and each student's draw, choice and marks. They can also invite students to the site, and disable a student's account.
+- **An admin** is a professor who also gives out roles. That shows them nobody's ticks, and nothing of another professor's exams.
+
+### The draw
+- I get one draw in an exam. Reloading, pressing twice or using another device never changes it, and nobody can take it away.
+- My draw has just as many topics as the professor set, all different, and all from the list.
+- Every possible draw is equally likely, whatever I've ticked.
+- Only I can make my draw, and only once I've been called in.
+- The topics and the numbers can't change while the exam is under way, or ever again once somebody has drawn.
+
+### The chance
+- My chance is the exact share of the possible draws that hold at least as many of my ticked topics as I must answer.
+- "One more" is what that share would gain if I ticked any one more topic.
+- I'm never shown 100% unless I can't miss, or 0% unless I can't succeed.
+
+### The ticks
+- Nobody else sees my ticks, or anything that's worked out from them, such as a count or a class average.
+- Nobody else can tick or untick a topic for me.
+
+### The choice and the marks
+- I choose just as many topics as I must answer, all from my own draw, and I choose once.
+- Only my exam's professor marks me, only on the topics that I chose, and only from 0 to the top mark.
+- Nobody but that professor sees my marks until they're released, and then only I do too.
+
+### The exam
+- Only a professor can set an exam, and only they can change it.
+- Nobody can put me in an exam, and I can't leave or be removed once I've drawn.
