@@ -1,0 +1,19 @@
+// What a professor writes down for an exam. A form shows the message that follows each `where`.
+import time
+
+pub type Title = Text
+  where not it.is_blank() and it.char_count() <= 120, "Enter a title of up to 120 characters."
+
+pub type Remarks = Text where it.char_count() <= 2_000, "Keep this to 2,000 characters."
+
+// These can be corrected at any time.
+pub data Details { title: Title, day: time.Date, notes: Remarks = "" }
+
+pub const max_drawn = 20
+
+pub type DrawSize = Int where 1 <= it <= max_drawn, "Choose a number from 1 to 20."
+pub type TopMark = Int where 1 <= it <= 100, "Choose a number from 1 to 100."
+
+// Each student draws `drawn` topics, answers `answered` of them, and is marked out of `top_mark`.
+pub data Format { drawn: DrawSize = 3, answered: DrawSize = 2, top_mark: TopMark = 10 }
+  where answered <= drawn, "Students can't answer more topics than they draw."

@@ -1,0 +1,36 @@
+// A professor sets an exam and keeps its details up to date.
+import calls
+import time
+import server/backend { Staff, Tx, User }
+import ../share/paper { Details, Format }
+import ./access
+import ./state { Exam, State }
+
+pub data ListedExam { key id: Text, details: Details, format: Format }
+
+export query mine(user: User, db: State) -> List<ListedExam> {
+  listed = access.own_exams(db, user).map(((id, exam)) => {
+    ListedExam { id, details: exam.details, format: exam.format }
+  })
+
+  listed.sorted_by(exam => exam.details.day)
+}
+
+pub data NewExam { details: Details, format: Format = Format {} }
+
+// Returns the new exam's id.
+export mutation set(_: Staff, edit db: State, edit tx: Tx, exam: NewExam) -> Text {
+  NewExam { details, format } = exam
+  check_not_past(details.day, tx.now)
+  id = tx.new_id()
+  db.exams.insert(id, Exam { professor_id: tx.user_id, details, format })
+  id
+}
+
+// The server doesn't know the professor's time zone, so it refuses a day only once that has ended
+// everywhere.
+fn check_not_past(day: time.Date, now: Moment) {
+  if day < time.date(now - 12h) {
+    fail calls.invalid("That day has already passed.", field: "day")
+  }
+}

@@ -1,0 +1,18 @@
+// The rules that every change to the saved data has to follow. `State.rules` applies them, and each
+// compares the tables as they were `before` the change with how they are `after` it.
+import server/saved_state { Tx }
+import ./roles { Role }
+import ./state { State }
+
+pub fn own_names(before: State, after: State, tx: Tx) -> Bool {
+  tx.role >= Role.professor.rank()
+    or after.names.all_changes(before.names, (user_id, _, _) => user_id == tx.user_id)
+}
+
+pub fn own_exams(before: State, after: State, tx: Tx) -> Bool {
+  after.exams.all_changes(before.exams, (_, old_exam, new_exam) => {
+    tx.role >= Role.professor.rank()
+      and (old_exam is none or old_exam?.professor_id == tx.user_id)
+      and (new_exam is none or new_exam?.professor_id == tx.user_id)
+  })
+}

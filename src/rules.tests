@@ -1,0 +1,40 @@
+// These tests break each rule on purpose. The mutations never do, so nothing else would notice if a
+// rule were weakened or removed.
+import server/saved_state
+import ../share/paper { Format }
+import ./exams { details_on }
+import ./state { Exam }
+
+fn sample_exam(professor_id: Str = "noether") -> Exam {
+  Exam { professor_id, details: details_on("2027-06-01"), format: Format {} }
+}
+
+// Noether has set the exam "qm".
+fn sample_state() -> State {
+  var sample = State {}
+  sample.exams.insert("qm", sample_exam())
+  sample
+}
+
+// Noether and Dirac are professors, and everyone else is a student.
+fn is_allowed(user_id: Str, make_edit: fn(edit State)) -> Bool {
+  role = if user_id is "noether" | "dirac" { Role.professor } else { Role.student }
+  before = sample_state()
+  var after = copy before, tx = saved_state.fake_tx(user_id, Moment.epoch(), role.rank())
+  make_edit(edit after)
+  saved_state.run_rules(before, after, edit tx)
+  tx.broken_rule is none
+}
+
+test "only staff can set someone else's name" {
+  expect is_allowed(each("lise", "noether"), db => db.names.put("lise", "Lise"))
+  expect not is_allowed("max", db => db.names.put("lise", "Lise"))
+}
+
+test "only a professor sets an exam, and only they can change it" {
+  expect is_allowed("dirac", db => db.exams.put("new", sample_exam("dirac")))
+  expect not is_allowed("lise", db => db.exams.put("new", sample_exam("lise")))
+  expect not is_allowed("dirac", db => db.exams.put("new", sample_exam("noether")))
+  expect not is_allowed("dirac", db => db.exams.put("qm", sample_exam("dirac")))
+  expect not is_allowed("dirac", db => db.exams.remove("qm"))
+}
