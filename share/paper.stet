@@ -17,3 +17,16 @@ pub type TopMark = Int where 1 <= it <= 100, "Choose a number from 1 to 100."
 // Each student draws `drawn` topics, answers `answered` of them, and is marked out of `top_mark`.
 pub data Format { drawn: DrawSize = 3, answered: DrawSize = 2, top_mark: TopMark = 10 }
   where answered <= drawn, "Students can't answer more topics than they draw."
+
+pub const max_topics = 300
+
+pub type TopicTitle = Text
+  where not it.is_blank() and it.char_count() <= 200, "Enter a topic of up to 200 characters."
+
+pub type Area = Text where it.char_count() <= 60, "Keep the area to 60 characters."
+
+// `area` is the heading that a topic comes under, such as "Optics", or is empty.
+pub data Wording { title: TopicTitle, area: Area = "" }
+
+// A topic keeps its id when it's reworded or moved. Its number is its place in the list, from 1.
+pub data Topic { key id: Text, wording: Wording }

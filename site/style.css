@@ -18,3 +18,18 @@ fieldset[name=code] { display: contents }
 
 .exam-cards { display: grid; grid-template-columns: repeat(auto-fill, minmax(min(20rem, 100%), 1fr)); gap: 1rem; padding: 0; list-style: none }
 .exam-card { position: relative; display: flex; flex-direction: column; gap: .5rem; margin: 0 }
+.exam-card h2 a { color: inherit; text-decoration: none }
+.exam-card h2 a::after { content: ""; position: absolute; inset: 0 }
+.exam-card:hover { border-color: var(--primary) }
+
+/* A main column, with a narrower one beside it that goes first on a phone. */
+.with-aside { display: grid; grid-template-columns: minmax(0, 1fr) 24rem; gap: 2rem; align-items: start }
+@media (max-width: 56rem) {
+  .with-aside { grid-template-columns: minmax(0, 1fr) }
+  .with-aside > aside { order: -1 }
+}
+
+textarea.tall { min-height: 8rem; max-height: 24rem }
+.topic-row { display: flex; flex: 1; align-items: center; gap: .5rem; min-width: 0 }
+.topic-number { flex: none; min-width: 1.75rem; color: var(--muted-foreground); font-variant-numeric: tabular-nums }
+.topic-title { flex: 1; min-width: 0; overflow-wrap: anywhere }

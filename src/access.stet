@@ -1,6 +1,7 @@
 // Who may see and do what. Queries and mutations get their rows from these functions, and don't
 // test the user themselves.
-import server/backend { User }
+import calls
+import server/backend { Tx, User }
 import ./roles { Role }
 import ./state { Exam, State }
 
@@ -9,3 +10,19 @@ pub fn own_exams(db: State, user: User) -> List<(Text, Exam)> {
   if user.role < Role.professor.rank() { return [] }
   db.exams.all_with_key(it => it.professor, user.id).to_list()
 }
+
+pub fn own_exam(db: State, user: User, id: Str) -> Exam { exam_set_by(db, user.id, user.role, id) }
+
+// A mutation asks by its transaction, since that's whom `State.rules` takes the change to be from.
+pub fn exam_to_change(db: State, tx: Tx, id: Str) -> Exam {
+  exam_set_by(db, tx.user_id, tx.role, id)
+}
+
+fn exam_set_by(db: State, user_id: Str, rank: Int, id: Str) -> Exam {
+  exam = db.exams.get(id) else fail no_such_exam()
+  if exam.professor_id != user_id or rank < Role.professor.rank() { fail no_such_exam() }
+  exam
+}
+
+// A stranger gets the same answer whether or not the exam exists.
+fn no_such_exam() -> calls.CallError { calls.not_found("That exam isn't one of yours.") }

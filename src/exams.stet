@@ -2,7 +2,7 @@
 import calls
 import time
 import server/backend { Staff, Tx, User }
-import ../share/paper { Details, Format }
+import ../share/paper { Details, Format, Topic }
 import ./access
 import ./state { Exam, State }
 
@@ -14,6 +14,13 @@ export query mine(user: User, db: State) -> List<ListedExam> {
   })
 
   listed.sorted_by(exam => exam.details.day)
+}
+
+pub data OwnExam { key id: Text, details: Details, format: Format, topics: List<Topic> }
+
+export query one(user: User, db: State, id: Text) -> OwnExam {
+  Exam { details, format, topics, .. } = access.own_exam(db, user, id)
+  OwnExam { id, details, format, topics }
 }
 
 pub data NewExam { details: Details, format: Format = Format {} }

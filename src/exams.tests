@@ -3,6 +3,7 @@ import server/scenarios { TestClient }
 import ./account { joined, signed_in }
 import ./main { play }
 import ./people { invited }
+import ./topics
 
 with scenarios
 
@@ -51,4 +52,17 @@ test "a student can't set an exam" with test_tabs {
     expect lise.send(Server.exams.set(NewExam { details: details_on("2027-06-01") })) fails e
       and e.kind is :forbidden
   })
+}
+
+pub const five_topics = "Spin\nLasers\nPhonons\nPlasmas\nQuarks"
+
+// Sets an exam with a topic for each line, and returns its id.
+pub fn set_exam(owner: TestClient, lines: Str = five_topics, format: Format = Format {}) -> Text {
+  id = owner.send(Server.exams.set(NewExam { details: details_on("2027-03-15"), format }))
+  owner.send(Server.topics.add(id, lines))
+  id
+}
+
+pub fn topics_of(owner: TestClient, id: Str) -> List<Topic> {
+  owner.send(Server.exams.one(id)).topics
 }

@@ -1,9 +1,10 @@
 // What the server saves, and the rules that it follows. Rows are held in memory, and each change is
 // synced to a log on disk before the reply is sent.
+import calls
 import server/members
 import server/saved_state
 import server/store
-import ../share/paper { Details, Format }
+import ../share/paper { Details, Format, Topic }
 import ./roles { Role }
 import ./rules
 
@@ -11,7 +12,12 @@ import ./rules
 pub type UserName = Text
   where not it.is_blank() and it.char_count() <= 100, "Enter a name of up to 100 characters."
 
-pub data Exam { professor_id: Text, details: Details, format: Format }
+pub data Exam { professor_id: Text, details: Details, format: Format, topics: List<Topic> = [] }
+
+pub fn Exam.position_of(self, topic_id: Str) -> Int {
+  @topics.find_where(topic => topic.id == topic_id)
+    else fail calls.not_found("That topic is no longer on the list.")
+}
 
 pub data ExamIndexes { professor: store.Index<Text> }
 

@@ -25,7 +25,7 @@ view HomeScreen() at "/" in Shell {
 
 view OwnExamCard(exam: ListedExam) {
   <li class="card exam-card">
-    <h2>{exam.details.title}</h2>
+    <h2><a href="/teach/{exam.id}">{exam.details.title}</a></h2>
     <p class="muted">"{locale.date(exam.details.day)} · {wording.format_summary(exam.format)}"</p>
   </li>
 }

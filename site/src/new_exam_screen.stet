@@ -15,9 +15,9 @@ view NewExamScreen() at "/new" in Shell {
     edits={edit @draft}
     key={1}
     on.submit={
-      _ = await Server.exams.set(form)
+      id = await Server.exams.set(form)
       form.reset()
-      router.push("/")
+      router.push("/teach/{id}")
     }
   >
     <DetailsFields details={edit @draft.details}/>

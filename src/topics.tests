@@ -1,0 +1,84 @@
+import test_tabs { css }
+import server/scenarios { TestClient }
+import ./account { joined }
+import ./exams { professor, set_exam, topics_of }
+import ./main { play }
+
+with scenarios
+
+fn titles(owner: TestClient, id: Str) -> List<Text> {
+  topics_of(owner, id).map(topic => Text(topic.wording.title))
+}
+
+test "a professor pastes topics, rewords one and removes another" with test_tabs {
+  play(() => {
+    noether = professor()
+    tab = noether.open_tab("/teach/{set_exam(noether, "Spin")}")
+    tab.type("New topics", "Optics:\n1. Lasers\n2. Lenses")
+    tab.click("Add to the list")
+    expect tab.texts(css(".topic-title")) == ["Spin", "Lasers", "Lenses"]
+    expect tab.texts(css(".topic-row small")) == ["", "Optics", "Optics"]
+
+    tab.click("Edit Lenses")
+    tab.type("Topic", "lasers")
+    tab.click("Save")
+    expect tab.is_visible("“lasers” would be on the list twice.")
+    tab.type("Topic", "Mirrors")
+    tab.click("Save")
+    tab.click("Remove Spin")
+    tab.click("Remove")
+    expect tab.texts(css(".topic-title")) == ["Lasers", "Mirrors"]
+    expect tab.texts(css(".topic-number")) == ["1", "2"] and tab.is_visible("2 topics")
+  })
+}
+
+test "a paste that repeats a topic adds none of its lines" {
+  play(() => {
+    noether = professor()
+    id = set_exam(noether, "Spin")
+    expect noether.send(Server.topics.add(id, "Lasers\nSpin")) fails e and e.kind is :invalid
+    expect noether.send(Server.topics.add(id, "Optics:")) fails e
+      and e.message == "Write at least one topic."
+    expect titles(noether, id) == ["Spin"]
+  })
+}
+
+test "a topic moves to before another, or to the end" {
+  play(() => {
+    noether = professor()
+    id = set_exam(noether, "A\nB\nC")
+    [a, b, c] = topics_of(noether, id) else panic("three were added")
+    noether.send(Server.topics.move(id, a.id, c.id))
+    expect titles(noether, id) == ["B", "A", "C"]
+    noether.send(Server.topics.move(id, b.id, none))
+    expect titles(noether, id) == ["A", "C", "B"]
+  })
+}
+
+test "a topic that has been reworded isn't removed from a screen that's behind" {
+  play(() => {
+    noether = professor()
+    id = set_exam(noether)
+    spin = copy topics_of(noether, id)[0]
+    _ = noether.send(Server.topics.reword(id, spin.id, Edit.of(spin.wording, Wording {
+      title: "Isospin",
+    })))
+
+    expect noether.send(Server.topics.remove(id, Seen.of(spin))) fails e
+      and e.code == "changed_elsewhere"
+  })
+}
+
+test "nobody else can read or change a professor's list" {
+  play(() => {
+    noether = professor()
+    id = set_exam(noether)
+    spin = copy topics_of(noether, id)[0]
+    for other in [professor("dirac"), joined("lise")] {
+      expect other.send(Server.exams.one(id)) fails e and e.kind is :not_found
+      expect other.send(Server.topics.add(id, "Magic")) fails e and e.kind is :not_found
+      expect other.send(Server.topics.move(id, spin.id, none)) fails e and e.kind is :not_found
+      expect other.send(Server.topics.remove(id, Seen.of(spin))) fails e and e.kind is :not_found
+    }
+  })
+}
