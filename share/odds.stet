@@ -1,0 +1,66 @@
+// Counts the possible draws. The counts are big integers, so nothing is rounded: there are about
+// 10^30 ways to draw 20 topics from 300. odds_proofs.stet has what the claims here mean.
+import big { Integer }
+import ./odds_proofs { binomial, draws_with_at_least, possible_draws }
+import ./paper { Format }
+
+// Of all the `possible` draws, `enough` hold enough prepared topics.
+pub data Chance { enough: Integer, possible: Integer }
+
+// The chance for a student who has prepared the topics that are true in `ticks`.
+pub fn chance_for(ticks: [Bool], format: Format) -> Chance {
+  claim result.possible.value() == possible_draws(ticks, format.drawn).size
+  claim result.enough.value()
+    == possible_draws(ticks, format.drawn).count(draw => draw.count_of(true) >= format.answered)
+
+  proof odds_proofs.formula_counts_the_draws(ticks, format.drawn, format.answered)
+  prepared = ticks.count(is_ticked => is_ticked)
+  chance_with(prepared, ticks.size - prepared, format)
+}
+
+// Only how many topics are prepared matters, and not which.
+pub fn chance_with(prepared: Size, unprepared: Size, format: Format) -> Chance {
+  claim result.possible.value() == draws_with_at_least(0, prepared, unprepared, format.drawn)
+  claim result.enough.value()
+    == draws_with_at_least(format.answered, prepared, unprepared, format.drawn)
+
+  tally = tally_draws(prepared, unprepared, format.drawn)
+  var chance = Chance { enough: Integer.from_int(0), possible: Integer.from_int(0) }
+  for held, draws in reverse tally {
+    invariant chance.possible.value()
+      == draws_with_at_least(held, prepared, unprepared, format.drawn)
+    invariant chance.enough.value()
+      == draws_with_at_least(max(held, format.answered), prepared, unprepared, format.drawn)
+
+    chance.possible = chance.possible.add(draws)
+    if held >= format.answered { chance.enough = chance.enough.add(draws) }
+  }
+
+  chance
+}
+
+// How many draws hold no prepared topic, how many hold exactly one, and so on.
+pub fn tally_draws(prepared: Size, unprepared: Size, drawn: paper.DrawSize) -> List<Integer> {
+  claim result.size == drawn + 1
+  claim every held in 0..=drawn {
+    result[held].value() == binomial(prepared, held) * binomial(unprepared, drawn - held)
+  }
+
+  (from_prepared, from_the_rest) = (binomials(prepared, drawn), binomials(unprepared, drawn))
+  List.filled_by(drawn + 1, held => from_prepared[held].mul(from_the_rest[drawn - held]))
+}
+
+// The numbers of ways to choose 0, 1 and so on up to `most` things from `count`.
+fn binomials(count: Size, most: paper.DrawSize) -> List<Integer> {
+  claim result.size == most + 1
+  claim every size in 0..=most { result[size].value() == binomial(count, size) }
+
+  var row: List<Integer> = [Integer.from_int(1)]
+  for size in 0..most {
+    proof odds_proofs.binomial_step(count, size)
+    next = row[size].mul_int(count - size).div_rounded(Integer.from_int(size + 1), :down)
+    row.push(next else panic("the divisor isn't 0"))
+  }
+
+  row
+}
