@@ -45,6 +45,7 @@ pub proof fn binomial_step(count: Int, size: Int) {
 
 pub proof fn formula_counts_the_draws(ticks: [Bool], drawn: Int, least: Int) {
   require drawn >= 0
+
   spec prepared = ticks.count_of(true)
   spec draws = possible_draws(ticks, drawn)
   claim draws.size == draws_with_at_least(0, prepared, ticks.size - prepared, drawn)
@@ -57,9 +58,11 @@ pub proof fn formula_counts_the_draws(ticks: [Bool], drawn: Int, least: Int) {
 
 proof fn count_at_least(ticks: [Bool], drawn: Int, least: Int) {
   require drawn >= 0
+
   spec prepared = ticks.count_of(true)
   claim possible_draws(ticks, drawn).count(draw => draw.count_of(true) >= least)
     == draws_with_at_least(least, prepared, ticks.size - prepared, drawn)
+
   decreases drawn + 1 - least
 
   if least > drawn {
@@ -73,9 +76,11 @@ proof fn count_at_least(ticks: [Bool], drawn: Int, least: Int) {
 
 proof fn count_exactly(ticks: [Bool], drawn: Int, held: Int) {
   require drawn >= 0
+
   spec prepared = ticks.count_of(true)
   claim holding(possible_draws(ticks, drawn), held)
     == binomial(prepared, held) * binomial(ticks.size - prepared, drawn - held)
+
   decreases ticks.size
 
   if drawn > 0 and ticks.size > 0 {

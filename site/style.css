@@ -33,3 +33,9 @@ textarea.tall { min-height: 8rem; max-height: 24rem }
 .topic-row { display: flex; flex: 1; align-items: center; gap: .5rem; min-width: 0 }
 .topic-number { flex: none; min-width: 1.75rem; color: var(--muted-foreground); font-variant-numeric: tabular-nums }
 .topic-title { flex: 1; min-width: 0; overflow-wrap: anywhere }
+
+.card-foot { margin-top: auto; padding-top: .5rem }
+.join-card { display: grid; gap: .75rem; align-content: start; margin: 0; border-style: dashed; background: none; box-shadow: none }
+.join-code { font: 600 1.25rem var(--font-mono, monospace); letter-spacing: .05em; color: var(--primary-text) }
+.notes { max-width: 48rem; white-space: pre-line; overflow-wrap: anywhere }
+.student { display: grid }

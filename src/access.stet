@@ -5,6 +5,8 @@ import server/backend { Tx, User }
 import ./roles { Role }
 import ./state { Exam, State }
 
+// ## A professor's exams
+
 // The exams that `user` has set, by id. Someone who is no longer a professor has none.
 pub fn own_exams(db: State, user: User) -> List<(Text, Exam)> {
   if user.role < Role.professor.rank() { return [] }
@@ -22,6 +24,23 @@ fn exam_set_by(db: State, user_id: Str, rank: Int, id: Str) -> Exam {
   exam = db.exams.get(id) else fail no_such_exam()
   if exam.professor_id != user_id or rank < Role.professor.rank() { fail no_such_exam() }
   exam
+}
+
+// ## A student's exams
+
+// Anyone who has an exam's code may join it.
+pub fn exam_with_code(db: State, code: Str) -> (Text, Exam) {
+  db.exams.find(it => it.code, code)
+    else fail calls.invalid("No exam has that code. Check it with your professor.")
+}
+
+pub fn joined_ids(db: State, user: User) -> List<Text> {
+  db.seats.all_with_key(it => it.student, user.id).keys().map(key => key.0)
+}
+
+pub fn joined_exam(db: State, student_id: Str, id: Str) -> Exam {
+  if not db.seats.has((id, student_id)) { fail no_such_exam() }
+  db.exams.get(id) else fail no_such_exam()
 }
 
 // A stranger gets the same answer whether or not the exam exists.

@@ -1,9 +1,11 @@
 import server/access_test { Customer }
-import server/scenarios { anonymous }
+import server/scenarios { TestClient, anonymous }
 import server/two_worlds
 import ./account { joined, signed_in }
+import ./exams { professor, set_exam }
 import ./main { play }
 import ./people { invited }
+import ./seats { enrolled }
 
 // This fails if a user can see or change what's another's, or use what's only for staff. It finds
 // each export by itself, so only what's meant to be shared is listed.
@@ -12,10 +14,22 @@ test "each route keeps users apart" with scenarios {
   access_test.run(play, set_up_users, [
     :shared("/_calls/account/join"),
     :shared("/_calls/reset/*"),
+    :shared_input("/_calls/seats/invitation /_calls/seats/join", "code"),
   ])
 }
 
-// The test above lets a `:shared` route send anything. This one plays a scene twice, changing only
+// Professors share the list of people, which the test above covers, and nothing else.
+test "each route keeps one professor's class from another's" with scenarios {
+  set_time_limit(5m)
+  access_test.run(play, set_up_professors, [
+    :shared("/_calls/account/join"),
+    :shared("/_calls/reset/*"),
+    :shared_input("/_calls/seats/invitation /_calls/seats/join", "code"),
+    :untested("/_calls/people/*"),
+  ])
+}
+
+// The tests above let a `:shared` route send anything. This one plays a scene twice, changing only
 // a secret, and fails if any route then sends an outsider something different. Copy it for each
 // thing that your app hides, such as a private title or a bid.
 test "only staff can tell what a member's email address is" with scenarios {
@@ -40,15 +54,34 @@ const only_for_admins = """
 // This is called for each of two users, on one server. If the test can't make an export work, it
 // prints a line to add here, and a release waits for that.
 fn set_up_users(name: Str) -> Customer {
-  (user, signed_out, admin) = (joined(name), joined("old-{name}"), signed_in("admin"))
+  ((owner, student), signed_out, admin) =
+    (set_up_class(name), joined("old-{name}"), signed_in("admin"))
   expect signed_out.post("/_calls/sign_out", "").status() == 204
   ((clerk, _), (leaver, leaver_id)) =
     (invited("clerk-{name}", :professor), invited("left-{name}", :professor))
   Customer {
-    people: [user],
-    staff: [copy admin, copy clerk],  // They may see every user's data.
-    staff_only: ["/_calls/people/*", "/_calls/exams/set"],
+    people: [student],
+    staff: [owner, copy admin, copy clerk],
+    staff_only: [
+      "/_calls/people/*",
+      "/_calls/exams/* except /_calls/exams/mine",
+      "/_calls/topics/*",
+      "/_calls/roster/*",
+    ],
     refused: [(signed_out, "/_calls/account/my_name"), (clerk, only_for_admins)],
     leavers: [(leaver, admin.new_call(Server.people.set_disabled(leaver_id, true)))],
   }
+}
+
+fn set_up_professors(name: Str) -> Customer {
+  (owner, student) = set_up_class(name)
+  Customer { people: [owner, student] }
+}
+
+// Returns a professor, and a student in their exam.
+fn set_up_class(name: Str) -> (TestClient, TestClient) {
+  owner = professor("prof-{name}")
+  exam_id = set_exam(owner, "{name} spin\n{name} lasers\n{name} quarks")
+  (student, _) = enrolled(owner, exam_id, name)
+  (owner, student)
 }

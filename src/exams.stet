@@ -4,23 +4,36 @@ import time
 import server/backend { Staff, Tx, User }
 import ../share/paper { Details, Format, Topic }
 import ./access
+import ./join_codes
 import ./state { Exam, State }
 
-pub data ListedExam { key id: Text, details: Details, format: Format }
+pub data ListedExam {
+  key id: Text,
+  details: Details,
+  format: Format,
+  topic_count: Int,
+  student_count: Int,
+}
 
 export query mine(user: User, db: State) -> List<ListedExam> {
   listed = access.own_exams(db, user).map(((id, exam)) => {
-    ListedExam { id, details: exam.details, format: exam.format }
+    ListedExam {
+      id,
+      details: exam.details,
+      format: exam.format,
+      topic_count: exam.topics.size,
+      student_count: db.seats.count_under(id),
+    }
   })
 
   listed.sorted_by(exam => exam.details.day)
 }
 
-pub data OwnExam { key id: Text, details: Details, format: Format, topics: List<Topic> }
+pub data OwnExam { key id: Text, code: Text, details: Details, format: Format, topics: List<Topic> }
 
 export query one(user: User, db: State, id: Text) -> OwnExam {
-  Exam { details, format, topics, .. } = access.own_exam(db, user, id)
-  OwnExam { id, details, format, topics }
+  Exam { code, details, format, topics, .. } = access.own_exam(db, user, id)
+  OwnExam { id, code, details, format, topics }
 }
 
 pub data NewExam { details: Details, format: Format = Format {} }
@@ -29,8 +42,8 @@ pub data NewExam { details: Details, format: Format = Format {} }
 export mutation set(_: Staff, edit db: State, edit tx: Tx, exam: NewExam) -> Text {
   NewExam { details, format } = exam
   check_not_past(details.day, tx.now)
-  id = tx.new_id()
-  db.exams.insert(id, Exam { professor_id: tx.user_id, details, format })
+  (id, code) = (tx.new_id(), join_codes.new(edit tx))
+  db.exams.insert(id, Exam { professor_id: tx.user_id, code, details, format })
   id
 }
 

@@ -6,7 +6,10 @@ import ./account_mail
 import ./exams
 import ./people
 import ./reset
+import ./roster
+import ./seats
 import ./state { database }
+import ./study
 import ./topics
 
 // To keep one user from filling the server, add `calls_per_tenant` (`stet doc OVERLOAD`).
@@ -22,6 +25,9 @@ pub fn add(edit router: backend.Router) {
   exams.add_routes(edit router)
   people.add_routes(edit router)
   reset.add_routes(edit router)
+  roster.add_routes(edit router)
+  seats.add_routes(edit router)
+  study.add_routes(edit router)
   topics.add_routes(edit router)
   backend.add_sign_out(edit router, database)
   router.background(() => account_mail.send_codes(database))

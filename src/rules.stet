@@ -16,3 +16,15 @@ pub fn own_exams(before: State, after: State, tx: Tx) -> Bool {
       and (new_exam is none or new_exam?.professor_id == tx.user_id)
   })
 }
+
+pub fn own_seats(before: State, after: State, tx: Tx) -> Bool {
+  after.seats.all_changes(before.seats, (key, old_seat, _) => {
+    (exam_id, student_id) = key
+    is_professor = before.exams.get(exam_id)?.professor_id == tx.user_id
+    if old_seat is none {
+      student_id == tx.user_id and after.exams.has(exam_id) and not is_professor
+    } else {
+      student_id == tx.user_id or is_professor
+    }
+  })
+}

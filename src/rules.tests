@@ -3,16 +3,17 @@
 import server/saved_state
 import ../share/paper { Format }
 import ./exams { details_on }
-import ./state { Exam }
+import ./state { Exam, Seat }
 
 fn sample_exam(professor_id: Str = "noether") -> Exam {
-  Exam { professor_id, details: details_on("2027-06-01"), format: Format {} }
+  Exam { professor_id, code: professor_id, details: details_on("2027-06-01"), format: Format {} }
 }
 
-// Noether has set the exam "qm".
+// Noether has set the exam "qm", and Lise has joined it.
 fn sample_state() -> State {
   var sample = State {}
   sample.exams.insert("qm", sample_exam())
+  sample.seats.insert(("qm", "lise"), Seat { email: "" })
   sample
 }
 
@@ -37,4 +38,13 @@ test "only a professor sets an exam, and only they can change it" {
   expect not is_allowed("dirac", db => db.exams.put("new", sample_exam("noether")))
   expect not is_allowed("dirac", db => db.exams.put("qm", sample_exam("dirac")))
   expect not is_allowed("dirac", db => db.exams.remove("qm"))
+}
+
+test "a student joins by themselves, and only they or the professor can undo that" {
+  seat = Seat { email: "" }
+  expect is_allowed("max", db => db.seats.put(("qm", "max"), seat))
+  expect not is_allowed("max", db => db.seats.put(("nothing", "max"), seat))
+  expect not is_allowed("noether", db => db.seats.put(("qm", each("max", "noether")), seat))
+  expect is_allowed(each("lise", "noether"), db => db.seats.remove(("qm", "lise")))
+  expect not is_allowed(each("max", "dirac"), db => db.seats.remove(("qm", "lise")))
 }

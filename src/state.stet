@@ -12,23 +12,45 @@ import ./rules
 pub type UserName = Text
   where not it.is_blank() and it.char_count() <= 100, "Enter a name of up to 100 characters."
 
-pub data Exam { professor_id: Text, details: Details, format: Format, topics: List<Topic> = [] }
+pub data Exam {
+  professor_id: Text,
+  code: Text,
+  details: Details,
+  format: Format,
+  topics: List<Topic> = [],
+}
 
 pub fn Exam.position_of(self, topic_id: Str) -> Int {
   @topics.find_where(topic => topic.id == topic_id)
     else fail calls.not_found("That topic is no longer on the list.")
 }
 
-pub data ExamIndexes { professor: store.Index<Text> }
+pub data ExamIndexes { professor: store.Index<Text>, code: store.Index<Text> }
 
 pub ExamIndexes is store.Indexes<Text, Exam> {
-  fn add_keys(edit self, _id: Text, exam: Exam) { @professor.add(exam.professor_id) }
+  fn add_keys(edit self, _id: Text, exam: Exam) {
+    @professor.add(exam.professor_id)
+    @code.add_unique(exam.code)
+  }
+}
+
+// The ids of an exam and a student. All that's saved about their exam is under this key.
+pub type SeatKey = (Text, Text)
+
+// A student's place in an exam. The address tells the professor which Anna this is.
+pub data Seat { email: Text }
+
+pub data SeatIndexes { student: store.Index<Text> }
+
+pub SeatIndexes is store.Indexes<SeatKey, Seat> {
+  fn add_keys(edit self, key: SeatKey, _seat: Seat) { @student.add(key.1) }
 }
 
 pub type State {
   // By user id. Show these to others, and not email addresses.
   pub names: store.Table<Text, UserName> = store.Table(),
   pub exams: store.Table<Text, Exam, store.InMemory, ExamIndexes> = store.Table(),  // by id
+  pub seats: store.Table<SeatKey, Seat, store.InMemory, SeatIndexes> = store.Table(),
 }
 
 pub State is store.Tables
@@ -55,7 +77,7 @@ pub State is saved_state.Stored {
   // nothing is saved. Each `proved require` says that no mutation can break that rule.
   fn rules(before: State, after: State, edit tx: saved_state.Tx) {
     // A new table won't compile until it's listed here, so that it isn't left without a rule.
-    State { names: _, exams: _ } = after
+    State { names: _, exams: _, seats: _ } = after
 
     tx.guard_rule("only staff can set someone else's name", rules.own_names(before, after, tx))
 
@@ -64,5 +86,11 @@ pub State is saved_state.Stored {
       rules.own_exams(before, after, tx),
     )
     proved require kept_own_exams
+
+    kept_seats = tx.keeps_rule(
+      "a student joins by themselves, and only they or the professor can undo that",
+      rules.own_seats(before, after, tx),
+    )
+    proved require kept_seats
   }
 }

@@ -13,7 +13,7 @@ fn titles(owner: TestClient, id: Str) -> List<Text> {
 test "a professor pastes topics, rewords one and removes another" with test_tabs {
   play(() => {
     noether = professor()
-    tab = noether.open_tab("/teach/{set_exam(noether, "Spin")}")
+    tab = noether.open_tab("/teach/{set_exam(noether, "Spin")}/topics")
     tab.type("New topics", "Optics:\n1. Lasers\n2. Lenses")
     tab.click("Add to the list")
     expect tab.texts(css(".topic-title")) == ["Spin", "Lasers", "Lenses"]

@@ -1,14 +1,18 @@
-// The first screen lists a person's exams.
+// The first screen lists the exams that a person has set, and those that they've joined.
 import icons { Icon }
 import locale
+import router
 import ../../src/account
 import ../../src/exams { ListedExam }
-import ./layout { Shell }
+import ../../src/seats
+import ../../src/study { JoinedExam }
+import ./layout { Field, Shell }
 import ./wording
 
 view HomeScreen() at "/" in Shell {
   live is_professor = await Server.account.is_professor()
   live own_exams = await Server.exams.mine()
+  live joined_exams = await Server.study.exams()
 
   <title>"Your exams"</title>
   <header>
@@ -17,15 +21,51 @@ view HomeScreen() at "/" in Shell {
       <a class="button primary" href="/new"><Icon name={icons.plus}/>"Set an exam"</a>
     }
   </header>
-  if @own_exams.is_empty() { <p class="empty">"You have no exams yet."</p> }
+  if @is_professor and @own_exams.is_empty() {
+    <p class="empty">"Set your first exam, list its topics, and give your students its code."</p>
+  }
   <ul class="exam-cards">
     for exam in @own_exams { <OwnExamCard exam={exam}/> }
+    for exam in @joined_exams { <JoinedExamCard exam={exam}/> }
+    if not @is_professor { <JoinCard/> }
   </ul>
 }
 
 view OwnExamCard(exam: ListedExam) {
   <li class="card exam-card">
-    <h2><a href="/teach/{exam.id}">{exam.details.title}</a></h2>
+    <h2><a href="/teach/{exam.id}/topics">{exam.details.title}</a></h2>
     <p class="muted">"{locale.date(exam.details.day)} · {wording.format_summary(exam.format)}"</p>
+    <p class="card-foot">
+      "{exam.topic_count.with_noun("topic", "topics")} · {exam.student_count.with_noun("student", "students")}"
+    </p>
+  </li>
+}
+
+view JoinedExamCard(exam: JoinedExam) {
+  <li class="card exam-card">
+    <h2><a href="/exams/{exam.id}/prepare">{exam.details.title}</a></h2>
+    <p class="muted">"{locale.date(exam.details.day)} · {exam.professor}"</p>
+  </li>
+}
+
+view JoinCard() {
+  <li class="card join-card">
+    <h2>"Join an exam"</h2>
+    <form
+      on.submit={
+        id = await Server.seats.join(form)
+        form.reset()
+        router.push("/exams/{id}/prepare")
+      }
+    >
+      <Field
+        label="The code from your professor"
+        name="code"
+        required
+        autocomplete="off"
+        placeholder="7F3A9-C04E1"
+      />
+      <button class="primary">"Join"</button>
+    </form>
   </li>
 }

@@ -17,7 +17,7 @@ view NewExamScreen() at "/new" in Shell {
     on.submit={
       id = await Server.exams.set(form)
       form.reset()
-      router.push("/teach/{id}")
+      router.push("/teach/{id}/topics")
     }
   >
     <DetailsFields details={edit @draft.details}/>

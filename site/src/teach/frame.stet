@@ -1,11 +1,19 @@
-// The heading that's above each of a professor's screens for one exam.
+// The heading and the tabs that are above each of a professor's screens for one exam.
 import locale
+import router
+import widgets/tabs
 import ../../../src/exams
 import ../layout { Shell }
 import ../wording
 
+table Section | title: Str {
+  topics      | "Topics"
+  students    | "Students"
+}
+
 pub view TeachFrame(id: Text, children: view()) at "/teach/{id}" in Shell {
   live exam = await Server.exams.one(id)
+  live section = Section.from_name(router.segments().get(2) else "") else Section.topics
 
   <title>{@exam.details.title}</title>
   <header>
@@ -14,5 +22,14 @@ pub view TeachFrame(id: Text, children: view()) at "/teach/{id}" in Shell {
       <p>"{locale.date(@exam.details.day)} · {wording.format_summary(@exam.format)}"</p>
     </hgroup>
   </header>
-  children()
+  <tabs.Tabs
+    id="sections"
+    aria-label="Sections"
+    items={Section.all}
+    selected={@section}
+    on.select={router.push("/teach/{id}/{value.name}")}
+  >
+    view label(item) { {item.title} }
+  </tabs.Tabs>
+  <tabs.Panel id="sections">children()</tabs.Panel>
 }

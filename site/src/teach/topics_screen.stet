@@ -10,7 +10,7 @@ import ../../../src/topics
 import ../layout { Field }
 import ./frame { TeachFrame }
 
-view TopicsScreen(id: Text) at "/teach/{id}" in TeachFrame {
+view TopicsScreen(id: Text) at "/teach/{id}/topics" in TeachFrame {
   live exam = await Server.exams.one(id)
 
   <div class="with-aside">

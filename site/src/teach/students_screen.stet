@@ -1,0 +1,85 @@
+// Who has joined an exam, and the code that lets more in.
+import browser
+import icons { Icon }
+import extra/data_table
+import widgets/dialog
+import widgets/toasts
+import ../../../src/exams
+import ../../../src/roster { Candidate }
+import ./frame { TeachFrame }
+
+view StudentsScreen(id: Text) at "/teach/{id}/students" in TeachFrame {
+  live exam = await Server.exams.one(id)
+  live candidates = await Server.roster.list(id)
+  live columns = [
+    data_table.column("name", "Student", also_shows: ["email"]),
+    data_table.actions_column("Actions"),
+  ]
+  live table = data_table.table(@candidates, it => it.id, @columns, default_sort: "name")
+
+  <div class="stack">
+    <JoinCode exam_id={id} code={@exam.code}/>
+    <data_table.Search table={@table} label="Find a student"/>
+    <data_table.Table table={@table} label="Students" empty="Nobody has joined yet.">
+      view cell(candidate, field) {
+        match field {
+          "name" => <div class="student">
+            <b>{candidate.name}</b><small class="muted">{candidate.email}</small>
+          </div>
+          else => <RemoveButton exam_id={id} candidate={candidate}/>
+        }
+      }
+    </data_table.Table>
+    <data_table.Footer table={@table}/>
+  </div>
+}
+
+view JoinCode(exam_id: Text, code: Text) {
+  action copy_link() {
+    skip if running
+
+    link: Text = "{window.location.origin}/join/{code}"
+    if await Clipboard.write(link) {
+      toasts.show("The link is copied.", kind: :success)
+    } else {
+      toasts.show("The link is {link}", duration: 0s)
+    }
+  }
+
+  <div class="card row">
+    <span>"Students join with the code"</span>
+    <b class="join-code">{code}</b>
+    <button class="end" on.click={copy_link()}><Icon name={icons.link}/>"Copy a link"</button>
+    <button
+      class="ghost"
+      on.click={
+        detail = "The old code and its link will stop working. Those who have joined will stay."
+        if await dialog.confirm("Replace the code?", detail, accept: "Replace") {
+          await Server.roster.replace_code(exam_id)
+        }
+      }
+    >
+      "Replace the code"
+    </button>
+  </div>
+}
+
+view RemoveButton(exam_id: Text, candidate: Candidate) {
+  <button
+    class="ghost icon small"
+    aria-label="Remove {candidate.name}"
+    on.click={
+      detail = "They can join again, unless you replace the code."
+      if await dialog.confirm(
+        "Remove {candidate.name}?",
+        detail,
+        accept: "Remove",
+        is_destructive: true,
+      ) {
+        await Server.roster.remove(exam_id, candidate.id)
+      }
+    }
+  >
+    <Icon name={icons.user_minus}/>
+  </button>
+}

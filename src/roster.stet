@@ -1,0 +1,30 @@
+// The students in an exam, as its professor sees them.
+import fields
+import server/backend { Tx, User }
+import ./access
+import ./account
+import ./join_codes
+import ./state { State }
+
+pub data Candidate { key id: Text, name: Text, email: Text }
+
+pub Candidate is fields.Fields
+
+export query list(user: User, db: State, exam_id: Text) -> List<Candidate> {
+  _ = access.own_exam(db, user, exam_id)
+  db.seats.all().under(exam_id).to_list().map((((_, id), seat)) => {
+    Candidate { id, name: account.name_of(db, id), email: seat.email }
+  })
+}
+
+export mutation remove(edit db: State, edit tx: Tx, exam_id: Text, student_id: Text) {
+  _ = access.exam_to_change(db, tx, exam_id)
+  db.seats.remove((exam_id, student_id))
+}
+
+// The old code stops working, and those who have joined stay.
+export mutation replace_code(edit db: State, edit tx: Tx, exam_id: Text) {
+  var exam = access.exam_to_change(db, tx, exam_id)
+  exam.code = join_codes.new(edit tx)
+  db.exams.put(exam_id, exam)
+}
