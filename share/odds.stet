@@ -39,6 +39,24 @@ pub fn chance_with(prepared: Size, unprepared: Size, format: Format) -> Chance {
   chance
 }
 
+// The share of the draws that would go from too few to enough if one more topic were prepared.
+pub fn gain_from_one_more(prepared: Size, unprepared: Size, format: Format) -> Chance {
+  require unprepared >= 1
+  claim result.possible.value() == draws_with_at_least(0, prepared, unprepared, format.drawn)
+  claim result.enough.value()
+    == draws_with_at_least(format.answered, prepared + 1, unprepared - 1, format.drawn)
+      - draws_with_at_least(format.answered, prepared, unprepared, format.drawn)
+
+  now = chance_with(prepared, unprepared, format)
+  next = chance_with(prepared + 1, unprepared - 1, format)
+  Chance { enough: next.enough.sub(now.enough), possible: now.possible }
+}
+
+// The unluckiest draw has every unprepared topic in it, and still has to hold enough.
+pub fn needed_to_be_certain(topic_count: Size, format: Format) -> Int {
+  topic_count - (format.drawn - format.answered)
+}
+
 // How many draws hold no prepared topic, how many hold exactly one, and so on.
 pub fn tally_draws(prepared: Size, unprepared: Size, drawn: paper.DrawSize) -> List<Integer> {
   claim result.size == drawn + 1

@@ -29,3 +29,18 @@ test "the formula agrees with trying every draw from ten topics" (ticked: u16, a
   chance = chance_for(List.filled_by(10, i => ((Int(ticked) >> i) & 1) == 1), format)
   expect chance == Chance { enough: Integer.from_int(enough), possible: Integer.from_int(possible) }
 }
+
+test "one more topic never hurts, and certainty comes just when it's said to" (
+  extra: u8,
+  a: u8,
+  b: u8,
+) {
+  drawn = Int(a) % 20 + 1
+  (format, count) = (Format { drawn, answered: Int(b) % drawn + 1 }, drawn + Int(extra) % 20)
+  for prepared in 0..count {
+    chance = chance_with(prepared, count - prepared, format)
+    expect gain_from_one_more(prepared, count - prepared, format).enough.sign() >= 0
+    expect chance.enough.is_zero() == (prepared < format.answered)
+    expect (chance.enough == chance.possible) == (prepared >= needed_to_be_certain(count, format))
+  }
+}

@@ -3,7 +3,10 @@
 /* The build works out the page's colors from this one. `stet doc PAGE-PARTS.look` has the other settings, and the classes. */
 @palette { color: #3f3d9e; gray: warm }
 
-:root { --font-heading: "Iowan Old Style", Charter, "Bitstream Charter", Cambria, Georgia, serif }
+:root {
+  --font-heading: "Iowan Old Style", Charter, "Bitstream Charter", Cambria, Georgia, serif;
+  --chalk: #e0a21b; /* marks the next step, beside the main color */
+}
 
 .sign-in { width: 100%; max-width: 24rem; margin-inline: auto }
 .signed-out { visibility: hidden }
@@ -39,3 +42,19 @@ textarea.tall { min-height: 8rem; max-height: 24rem }
 .join-code { font: 600 1.25rem var(--font-mono, monospace); letter-spacing: .05em; color: var(--primary-text) }
 .notes { max-width: 48rem; white-space: pre-line; overflow-wrap: anywhere }
 .student { display: grid }
+
+.card-figure { font: 600 1.75rem var(--font-heading); color: var(--primary-text) }
+.hint { display: flex; align-items: center; gap: .4rem; font-size: .875rem }
+.eyebrow { font-size: .75rem; font-weight: 600; letter-spacing: .06em; text-transform: uppercase; color: var(--muted-foreground) }
+
+.topic-search { flex: 1; max-width: 18rem; min-width: 8rem }
+.area h2 { display: flex; justify-content: space-between; align-items: baseline; gap: 1rem; margin: .5rem 0 .25rem; padding: 0 .625rem .375rem; border-bottom: 1px solid var(--border) }
+.area h2 small { flex: none; font: .8125rem var(--font-sans); color: var(--muted-foreground) }
+.tick-row { display: flex; align-items: center; gap: .625rem; margin: 2px 0; padding: .5rem .625rem; border-radius: var(--radius); font-weight: normal; cursor: pointer }
+.tick-row:hover { background: var(--muted) }
+.tick-row:has(:checked) { background: color-mix(in oklab, var(--primary) 9%, transparent) }
+
+.chance { display: grid; gap: .375rem }
+.chance-figure { font: 600 3.5rem/1.05 var(--font-heading); color: var(--primary-text) }
+.exact { font-size: .875rem; color: var(--muted-foreground); overflow-wrap: anywhere }
+.one-more { margin-top: .375rem; padding: .625rem .75rem; border-radius: var(--radius); background: color-mix(in oklab, var(--chalk) 20%, transparent) }

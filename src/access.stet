@@ -2,6 +2,7 @@
 // test the user themselves.
 import calls
 import server/backend { Tx, User }
+import server/private_rows
 import ./roles { Role }
 import ./state { Exam, State }
 
@@ -41,6 +42,14 @@ pub fn joined_ids(db: State, user: User) -> List<Text> {
 pub fn joined_exam(db: State, student_id: Str, id: Str) -> Exam {
   if not db.seats.has((id, student_id)) { fail no_such_exam() }
   db.exams.get(id) else fail no_such_exam()
+}
+
+// The ids of the topics that `user` has ticked. This is the only way to look inside a row of ticks.
+pub fn own_ticks(db: State, user: User, exam_id: Str) -> List<Text> {
+  claim if not result.is_empty() { db.ticks.row((exam_id, user.id))?.owner == user.id }
+
+  stored = db.ticks.get((exam_id, user.id)) else return []
+  stored.read(private_rows.read_as(user.id))?.topic_ids else []
 }
 
 // A stranger gets the same answer whether or not the exam exists.

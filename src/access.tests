@@ -2,10 +2,11 @@ import server/access_test { Customer }
 import server/scenarios { TestClient, anonymous }
 import server/two_worlds
 import ./account { joined, signed_in }
-import ./exams { professor, set_exam }
+import ./exams { professor, set_exam, topics_of }
 import ./main { play }
 import ./people { invited }
 import ./seats { enrolled }
+import ./study
 
 // This fails if a user can see or change what's another's, or use what's only for staff. It finds
 // each export by itself, so only what's meant to be shared is listed.
@@ -42,6 +43,19 @@ test "only staff can tell what a member's email address is" with scenarios {
       () => admin.post_call(Server.people.invite("Ann", "ann@example.com", :student)),
       () => admin.post_call(Server.people.invite("Ann", "amy@example.com", :student)),
     )
+  })
+}
+
+test "neither the professor, an admin nor a classmate can tell what a student has ticked"
+    with scenarios {
+  set_time_limit(5m)
+  two_worlds.run(play, worlds => {
+    noether = professor()
+    id = set_exam(noether)
+    ((lise, _), (max, _)) = (enrolled(noether, id, "lise"), enrolled(noether, id, "max"))
+    ticking = Server.study.tick(id, topics_of(noether, id)[0].id, true)
+    outsiders = [copy noether, signed_in("admin"), max]
+    _ = worlds.secretly(owner: lise, outsiders, () => lise.post_call(ticking))
   })
 }
 
@@ -83,5 +97,6 @@ fn set_up_class(name: Str) -> (TestClient, TestClient) {
   owner = professor("prof-{name}")
   exam_id = set_exam(owner, "{name} spin\n{name} lasers\n{name} quarks")
   (student, _) = enrolled(owner, exam_id, name)
+  student.send(Server.study.tick(exam_id, topics_of(owner, exam_id)[0].id, true))
   (owner, student)
 }

@@ -17,6 +17,7 @@ export query list(user: User, db: State, exam_id: Text) -> List<Candidate> {
   })
 }
 
+// Their ticks stay, so that a slip here doesn't cost them a term's work if they join again.
 export mutation remove(edit db: State, edit tx: Tx, exam_id: Text, student_id: Text) {
   _ = access.exam_to_change(db, tx, exam_id)
   db.seats.remove((exam_id, student_id))

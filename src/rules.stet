@@ -28,3 +28,9 @@ pub fn own_seats(before: State, after: State, tx: Tx) -> Bool {
     }
   })
 }
+
+pub fn own_ticks(before: State, after: State, tx: Tx) -> Bool {
+  after.ticks.all_changes(before.ticks, (key, _, new_ticks) => {
+    key.1 == tx.user_id and (new_ticks is none or new_ticks?.owner == tx.user_id)
+  })
+}

@@ -1,9 +1,10 @@
 // These tests break each rule on purpose. The mutations never do, so nothing else would notice if a
 // rule were weakened or removed.
+import server/private_rows { Private }
 import server/saved_state
 import ../share/paper { Format }
 import ./exams { details_on }
-import ./state { Exam, Seat }
+import ./state { Exam, Seat, Ticks }
 
 fn sample_exam(professor_id: Str = "noether") -> Exam {
   Exam { professor_id, code: professor_id, details: details_on("2027-06-01"), format: Format {} }
@@ -14,6 +15,7 @@ fn sample_state() -> State {
   var sample = State {}
   sample.exams.insert("qm", sample_exam())
   sample.seats.insert(("qm", "lise"), Seat { email: "" })
+  sample.ticks.insert(("qm", "lise"), Private("lise", Ticks { topic_ids: ["a"] }))
   sample
 }
 
@@ -47,4 +49,13 @@ test "a student joins by themselves, and only they or the professor can undo tha
   expect not is_allowed("noether", db => db.seats.put(("qm", each("max", "noether")), seat))
   expect is_allowed(each("lise", "noether"), db => db.seats.remove(("qm", "lise")))
   expect not is_allowed(each("max", "dirac"), db => db.seats.remove(("qm", "lise")))
+}
+
+test "nobody else can change a student's ticks" {
+  blank = Ticks { topic_ids: [] }
+  expect is_allowed("lise", db => db.ticks.put(("qm", "lise"), Private("lise", blank)))
+  expect not is_allowed("lise", db => db.ticks.put(("qm", "lise"), Private("noether", blank)))
+  other = each("max", "noether")
+  expect not is_allowed(other, db => db.ticks.put(("qm", "lise"), Private(other, blank)))
+  expect not is_allowed(other, db => db.ticks.remove(("qm", "lise")))
 }

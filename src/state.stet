@@ -2,6 +2,7 @@
 // synced to a log on disk before the reply is sent.
 import calls
 import server/members
+import server/private_rows { Private }
 import server/saved_state
 import server/store
 import ../share/paper { Details, Format, Topic }
@@ -46,11 +47,15 @@ pub SeatIndexes is store.Indexes<SeatKey, Seat> {
   fn add_keys(edit self, key: SeatKey, _seat: Seat) { @student.add(key.1) }
 }
 
+// The topics that a student has prepared. One that has since left the list counts for nothing.
+pub data Ticks { topic_ids: List<Text> }
+
 pub type State {
   // By user id. Show these to others, and not email addresses.
   pub names: store.Table<Text, UserName> = store.Table(),
   pub exams: store.Table<Text, Exam, store.InMemory, ExamIndexes> = store.Table(),  // by id
   pub seats: store.Table<SeatKey, Seat, store.InMemory, SeatIndexes> = store.Table(),
+  pub ticks: store.Table<SeatKey, Private<Ticks>> = store.Table(),
 }
 
 pub State is store.Tables
@@ -77,7 +82,7 @@ pub State is saved_state.Stored {
   // nothing is saved. Each `proved require` says that no mutation can break that rule.
   fn rules(before: State, after: State, edit tx: saved_state.Tx) {
     // A new table won't compile until it's listed here, so that it isn't left without a rule.
-    State { names: _, exams: _, seats: _ } = after
+    State { names: _, exams: _, seats: _, ticks: _ } = after
 
     tx.guard_rule("only staff can set someone else's name", rules.own_names(before, after, tx))
 
@@ -92,5 +97,9 @@ pub State is saved_state.Stored {
       rules.own_seats(before, after, tx),
     )
     proved require kept_seats
+
+    kept_ticks =
+      tx.keeps_rule("nobody else can change a student's ticks", rules.own_ticks(before, after, tx))
+    proved require kept_ticks
   }
 }

@@ -2,6 +2,8 @@
 import icons { Icon }
 import locale
 import router
+import ../../share/odds
+import ../../share/percent
 import ../../src/account
 import ../../src/exams { ListedExam }
 import ../../src/seats
@@ -42,9 +44,19 @@ view OwnExamCard(exam: ListedExam) {
 }
 
 view JoinedExamCard(exam: JoinedExam) {
+  live ticks = exam.topics.map(topic => exam.prepared.has(topic.id))
+
   <li class="card exam-card">
     <h2><a href="/exams/{exam.id}/prepare">{exam.details.title}</a></h2>
     <p class="muted">"{locale.date(exam.details.day)} · {exam.professor}"</p>
+    <p class="card-foot">
+      if @ticks.size < exam.format.drawn {
+        "The topics are still being written."
+      } else {
+        <b class="card-figure">{percent.text(odds.chance_for(@ticks, exam.format))}</b>
+        " chance, with {@ticks.count(it => it)} of {@ticks.size} prepared"
+      }
+    </p>
   </li>
 }
 

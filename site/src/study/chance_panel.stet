@@ -1,0 +1,39 @@
+// A student's chance, and what one more topic would add to it.
+import ../../../share/odds
+import ../../../share/paper { Format }
+import ../../../share/percent
+
+pub view ChancePanel(ticks: List<Bool>, format: Format) {
+  live prepared = ticks.count(is_ticked => is_ticked)
+  live chance = odds.chance_for(ticks, format)
+
+  if ticks.size < format.drawn {
+    <p class="card">"You'll see your chance once the list has at least {format.drawn} topics."</p>
+  } else {
+    <div class="card chance">
+      <p class="eyebrow">"With {@prepared} of {ticks.size} prepared"</p>
+      <p class="chance-figure" role="status">{percent.text(@chance)}</p>
+      <p>
+        "chance of drawing at least {format.answered.with_noun("topic", "topics")} that you've prepared"
+      </p>
+      <p class="exact">
+        "Exactly {percent.with_commas(@chance.enough)} of {percent.with_commas(@chance.possible)} possible draws"
+      </p>
+      <OneMore prepared={@prepared} unprepared={ticks.size - @prepared} format={format}/>
+    </div>
+  }
+}
+
+view OneMore(prepared: Size, unprepared: Size, format: Format) {
+  <p class="one-more">
+    if prepared >= odds.needed_to_be_certain(prepared + unprepared, format) {
+      "You can't miss: every possible draw holds enough."
+    } else if prepared + 1 < format.answered {
+      "One more adds nothing yet. Your chance starts at {format.answered} prepared topics."
+    } else {
+      next = odds.chance_with(prepared + 1, unprepared - 1, format)
+      gain = odds.gain_from_one_more(prepared, unprepared, format)
+      "One more adds " <b>"{percent.figure(gain)} points"</b> ", to make it {percent.text(next)}."
+    }
+  </p>
+}

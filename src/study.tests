@@ -1,0 +1,120 @@
+// The figures here were worked out by hand. Three of five topics can be drawn in 10 ways, and with
+// two, three and four prepared, 3, 7 and all 10 of those hold two or more.
+import calls { Seen }
+import tasks
+import test_tabs { BrowserTab, css }
+import server/scenarios { TestClient, becomes_true, wait }
+import ./exams { professor, set_exam, topics_of }
+import ./main { play }
+import ./seats { code_of, enrolled }
+import ./topics
+import ./roster
+
+with scenarios
+
+fn panel(tab: BrowserTab) -> List<Text> { tab.texts(css(".chance-figure, .exact, .one-more")) }
+
+test "each tick changes the chance, and what one more would add" with test_tabs {
+  play(() => {
+    noether = professor()
+    id = set_exam(noether)
+    tab = enrolled(noether, id, "lise").0.open_tab("/exams/{id}/prepare")
+    expect panel(tab) == [
+      "0%",
+      "Exactly 0 of 10 possible draws",
+      "One more adds nothing yet. Your chance starts at 2 prepared topics.",
+    ]
+    tab.click("Spin")
+    expect panel(tab)[2] == "One more adds 30.0 points, to make it 30.0%."
+    tab.click("Quarks")
+    expect panel(tab)
+      == ["30.0%", "Exactly 3 of 10 possible draws", "One more adds 40.0 points, to make it 70.0%."]
+    tab.click("Lasers")
+    tab.click("Plasmas")
+    expect panel(tab) == [
+      "100%",
+      "Exactly 10 of 10 possible draws",
+      "You can't miss: every possible draw holds enough.",
+    ]
+
+    tab.click("Spin")
+    tab.reload()
+    expect panel(tab)[0] == "70.0%" and tab.is_checked("Lasers") and not tab.is_checked("Spin")
+    tab.visit("/")
+    expect tab.texts(css(".card-foot")) == ["70.0% chance, with 3 of 5 prepared"]
+  })
+}
+
+test "the chance follows the professor's list, and a removed topic's tick doesn't count"
+    with test_tabs {
+  play(() => {
+    noether = professor()
+    id = set_exam(noether)
+    tab = enrolled(noether, id, "lise").0.open_tab("/exams/{id}/prepare")
+    for title in ["Spin", "Lasers", "Phonons"] { tab.click(title) }
+    listed = topics_of(noether, id)
+    noether.send(Server.topics.remove(id, Seen.of(listed[0])))
+    expect becomes_true(5s, () => panel(tab)[1] == "Exactly 2 of 4 possible draws")
+    for topic in listed[1..3] { noether.send(Server.topics.remove(id, Seen.of(topic))) }
+    expect becomes_true(
+      5s,
+      () => tab.is_visible("You'll see your chance once the list has at least 3 topics."),
+    )
+  })
+}
+
+test "the list is in areas, and can be narrowed without changing the chance" with test_tabs {
+  play(() => {
+    noether = professor()
+    id = set_exam(noether, "Optics:\nLasers\nLenses\nMatter:\nSpin\nPhonons\nQuarks")
+    tab = enrolled(noether, id, "lise").0.open_tab("/exams/{id}/prepare")
+    for title in ["Lenses", "Quarks"] { tab.click(title) }
+    expect tab.texts(css(".area h2 > *")) == ["Optics", "1 of 2", "Matter", "1 of 3"]
+    tab.click("To do")
+    expect tab.texts(css(".topic-number")) == ["1", "3", "4"]
+    tab.type("Find a topic", "matter")
+    expect tab.texts(css(".topic-title")) == ["Spin", "Phonons"] and panel(tab)[0] == "30.0%"
+  })
+}
+
+test "a tick counts at once, and goes back if it can't be saved" with test_tabs {
+  play(() => {
+    noether = professor()
+    id = set_exam(noether)
+    tab = enrolled(noether, id, "lise").0.open_tab("/exams/{id}/prepare")
+    tab.click("Spin")
+    tab.set_network(:offline)
+    tab.click("Lasers")
+    expect panel(tab)[0] == "30.0%"
+    wait(1m)
+    expect panel(tab)[0] == "0%" and not tab.is_checked("Lasers")
+  })
+}
+
+test "ticks that are sent at the same time are all kept, each once" {
+  play(() => {
+    noether = professor()
+    id = set_exam(noether)
+    ((lise, _), listed) = (enrolled(noether, id, "lise"), topics_of(noether, id))
+    _ = tasks.map_index(10, i => lise.post_call(Server.study.tick(id, listed[i % 5].id, true)))
+    expect lise.send(Server.study.exam(id)).prepared.sorted() == listed.map(it => it.id).sorted()
+  })
+}
+
+test "ticks outlast being removed by the professor, but not leaving" {
+  play(() => {
+    noether = professor()
+    id = set_exam(noether)
+    (lise, lise_id) = enrolled(noether, id, "lise")
+    ticking = Server.study.tick(id, topics_of(noether, id)[0].id, true)
+    lise.send(ticking)
+    noether.send(Server.roster.remove(id, lise_id))
+    expect lise.send(ticking) fails e and e.kind is :not_found
+    _ = lise.send(Server.seats.join(code_of(noether, id)))
+    expect lise.send(Server.study.exam(id)).prepared.size == 1
+
+    lise.send(Server.seats.leave(id))
+    _ = lise.send(Server.seats.join(code_of(noether, id)))
+    expect lise.send(Server.study.exam(id)).prepared.is_empty()
+  })
+}
