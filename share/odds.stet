@@ -82,3 +82,18 @@ fn binomials(count: Size, most: paper.DrawSize) -> List<Integer> {
 
   row
 }
+
+// The chance with no topics prepared, with one, and so on up to all of them.
+pub fn curve(topic_count: Size, format: Format) -> List<Chance> {
+  List.filled_by(topic_count + 1, prepared => chance_with(prepared, topic_count - prepared, format))
+}
+
+// This compares the exact share, so a chance that only rounds to 90% hasn't reached it.
+pub fn Chance.reaches(self, percent: Int) -> Bool {
+  claim result == (100 * @enough.value() >= percent * @possible.value())
+
+  @enough.mul_int(100).compare(@possible.mul_int(percent)) >= 0
+}
+
+// The share from 0 to 1, which is only for drawing.
+pub fn Chance.to_float(self) -> F64 { @enough.divide_to_float(@possible) else 0.0 }

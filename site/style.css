@@ -27,9 +27,14 @@ fieldset[name=code] { display: contents }
 
 /* A main column, with a narrower one beside it that goes first on a phone. */
 .with-aside { display: grid; grid-template-columns: minmax(0, 1fr) 24rem; gap: 2rem; align-items: start }
+.chance-pill { display: none }
+@media (min-height: 44rem) { .pinned { position: sticky; top: 4.25rem } }
 @media (max-width: 56rem) {
-  .with-aside { grid-template-columns: minmax(0, 1fr) }
-  .with-aside > aside { order: -1 }
+  .with-aside { grid-template-columns: minmax(0, 1fr); gap: 1.25rem }
+  .with-aside > aside { display: contents }
+  .with-aside > aside > * { order: -1 }
+  .with-aside > aside > .after-list { order: 1 }
+  .chance-pill { display: block; position: fixed; inset: auto 1rem 4.75rem auto; z-index: 1; padding: .375rem .875rem; border-radius: 2rem; font-weight: 600; background: var(--primary); color: var(--primary-foreground); pointer-events: none }
 }
 
 textarea.tall { min-height: 8rem; max-height: 24rem }
@@ -55,6 +60,23 @@ textarea.tall { min-height: 8rem; max-height: 24rem }
 .tick-row:has(:checked) { background: color-mix(in oklab, var(--primary) 9%, transparent) }
 
 .chance { display: grid; gap: .375rem }
+.chance > p, .chart > p { margin: 0 }
 .chance-figure { font: 600 3.5rem/1.05 var(--font-heading); color: var(--primary-text) }
 .exact { font-size: .875rem; color: var(--muted-foreground); overflow-wrap: anywhere }
-.one-more { margin-top: .375rem; padding: .625rem .75rem; border-radius: var(--radius); background: color-mix(in oklab, var(--chalk) 20%, transparent) }
+.chance > .one-more { margin-top: .375rem; padding: .625rem .75rem; border-radius: var(--radius); background: color-mix(in oklab, var(--chalk) 20%, transparent) }
+
+.chart { display: grid; gap: .5rem }
+.chart input { width: calc(100% - 2.25rem); margin-inline: 2.25rem 0 }
+.chart p.supposed { text-align: center; font-size: .875rem }
+.bars { display: grid; grid-template-columns: 2.25rem 1fr; height: 7rem }
+.bars .scale { display: flex; flex-direction: column; justify-content: space-between; margin-block: -.5em; font-size: .6875rem; line-height: 1; color: var(--muted-foreground) }
+.bars svg { width: 100%; height: 7rem; overflow: visible }
+.bars line { stroke: var(--border); vector-effect: non-scaling-stroke }
+.bars rect { fill: color-mix(in oklab, var(--primary) 28%, var(--card)) }
+.bars rect.supposed { fill: var(--chalk) }
+.bars rect.reached:not(.supposed) { fill: var(--primary) }
+.milestones { display: grid; grid-template-columns: repeat(4, 1fr); gap: .375rem; margin: 0; text-align: center }
+.milestones > div { padding: .375rem .125rem; border-radius: var(--radius); background: var(--muted) }
+.milestones > .reached { background: var(--primary); color: var(--primary-foreground) }
+.milestones dt { font-weight: 600; color: inherit }
+.milestones dd { margin: 0; font-size: .8125rem }

@@ -4,6 +4,7 @@ import calls { Seen }
 import tasks
 import test_tabs { BrowserTab, css }
 import server/scenarios { TestClient, becomes_true, wait }
+import ../share/paper { Format }
 import ./exams { professor, set_exam, topics_of }
 import ./main { play }
 import ./seats { code_of, enrolled }
@@ -42,6 +43,28 @@ test "each tick changes the chance, and what one more would add" with test_tabs 
     expect panel(tab)[0] == "70.0%" and tab.is_checked("Lasers") and not tab.is_checked("Spin")
     tab.visit("/")
     expect tab.texts(css(".card-foot")) == ["70.0% chance, with 3 of 5 prepared"]
+  })
+}
+
+// Two of six topics can be drawn in 15 ways. With one to five prepared, 5, 9, 12, 14 and all 15 of
+// those hold one that's prepared.
+test "the chart shows the chance for each number of prepared topics" with test_tabs {
+  play(() => {
+    noether = professor()
+    id = set_exam(noether, "A\nB\nC\nD\nE\nF", Format { drawn: 2, answered: 1 })
+    tab = enrolled(noether, id, "lise").0.open_tab("/exams/{id}/prepare")
+    for title in ["A", "F"] { tab.click(title) }
+    heights = List.filled_by(
+      7,
+      i => tab.attribute(css(".bars rect:nth-of-type({i + 1})"), "height") else "",
+    )
+    expect heights == ["0.0", "33.3", "60.0", "80.0", "93.3", "100.0", "100.0"]
+    expect tab.count(css(".bars rect.reached")) == 3
+    expect tab.texts(css(".milestones dd")) == ["2 topics", "4 topics", "5 topics", "5 topics"]
+    expect tab.texts(css(".milestones .reached dt")) == ["50%"]
+    expect tab.is_visible("With 2 of 6 prepared: 60.0%")
+    tab.type("Suppose this many were prepared", "4")
+    expect tab.is_visible("With 4 of 6 prepared: 93.3%") and panel(tab)[0] == "60.0%"
   })
 }
 

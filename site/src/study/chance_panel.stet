@@ -2,6 +2,7 @@
 import ../../../share/odds
 import ../../../share/paper { Format }
 import ../../../share/percent
+import ../chance_chart { ChanceChart }
 
 pub view ChancePanel(ticks: List<Bool>, format: Format) {
   live prepared = ticks.count(is_ticked => is_ticked)
@@ -21,6 +22,13 @@ pub view ChancePanel(ticks: List<Bool>, format: Format) {
       </p>
       <OneMore prepared={@prepared} unprepared={ticks.size - @prepared} format={format}/>
     </div>
+    <div class="card stack after-list">
+      <h2>"What it would take"</h2>
+      <ChanceChart topic_count={ticks.size} format={format} prepared={@prepared}/>
+    </div>
+
+    // A phone has no room for the panel beside the list, so this stays in sight instead.
+    <p class="chance-pill" aria-hidden="true">{percent.text(@chance)}</p>
   }
 }
 

@@ -7,6 +7,7 @@ import widgets/dialog
 import ../../../share/paper { Topic }
 import ../../../src/exams
 import ../../../src/topics
+import ../chance_chart { ChanceChart }
 import ../layout { Field }
 import ./frame { TeachFrame }
 
@@ -22,7 +23,17 @@ view TopicsScreen(id: Text) at "/teach/{id}/topics" in TeachFrame {
         <TopicEditor exam_id={id} saved={@exam.topics}/>
       }
     </div>
-    <aside class="stack"><AddTopics exam_id={id}/></aside>
+    <aside class="stack">
+      <AddTopics exam_id={id}/>
+      if @exam.topics.size >= @exam.format.drawn {
+        <div class="card stack after-list">
+          <h2>"What students are up against"</h2>
+          <ChanceChart topic_count={@exam.topics.size} format={@exam.format}/>
+        </div>
+      } else {
+        <p class="alert">"The list needs at least {@exam.format.drawn} topics, since that many are drawn."</p>
+      }
+    </aside>
   </div>
 }
 
@@ -42,7 +53,7 @@ view AddTopics(exam_id: Text) {
         <textarea name="lines" class="tall" required placeholder={example_lines}></textarea>
       </label>
     </div>
-    <small class="muted">"One topic to a line. A line that ends in a colon starts an area."</small>
+    <small class="muted">"One to a line. End a line with a colon to start an area."</small>
     <button class="primary">"Add to the list"</button>
   </form>
 }
