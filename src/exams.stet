@@ -1,5 +1,5 @@
 // A professor sets an exam and keeps its details up to date.
-import calls
+import calls { Edit }
 import time
 import server/backend { Staff, Tx, User }
 import ../share/paper { Details, Format, Topic }
@@ -45,6 +45,40 @@ export mutation set(_: Staff, edit db: State, edit tx: Tx, exam: NewExam) -> Tex
   (id, code) = (tx.new_id(), join_codes.new(edit tx))
   db.exams.insert(id, Exam { professor_id: tx.user_id, code, details, format })
   id
+}
+
+export mutation change_details(
+  edit db: State,
+  edit tx: Tx,
+  id: Text,
+  change: Edit<Details>,
+) -> Details {
+  var exam = access.exam_to_change(db, tx, id)
+  details = change.over(exam.details)
+  if details.day != exam.details.day { check_not_past(details.day, tx.now) }
+  exam.details = details
+  db.exams.put(id, exam)
+  details
+}
+
+export mutation change_format(
+  edit db: State,
+  edit tx: Tx,
+  id: Text,
+  change: Edit<Format>,
+) -> Format {
+  var exam = access.exam_to_change(db, tx, id)
+  format = change.over(exam.format)
+  exam.format = format
+  db.exams.put(id, exam)
+  format
+}
+
+export mutation delete(edit db: State, edit tx: Tx, id: Text) {
+  _ = access.exam_to_change(db, tx, id)
+  db.exams.remove(id)
+  for key in db.seats.all().under(id).keys() { db.seats.remove(key) }
+  for key in db.ticks.all().under(id).keys() { db.ticks.remove(key) }
 }
 
 // The server doesn't know the professor's time zone, so it refuses a day only once that has ended

@@ -29,8 +29,13 @@ pub fn own_seats(before: State, after: State, tx: Tx) -> Bool {
   })
 }
 
+// The one exception is that an exam's ticks are deleted with it.
 pub fn own_ticks(before: State, after: State, tx: Tx) -> Bool {
   after.ticks.all_changes(before.ticks, (key, _, new_ticks) => {
-    key.1 == tx.user_id and (new_ticks is none or new_ticks?.owner == tx.user_id)
+    (exam_id, student_id) = key
+    match new_ticks {
+      some(ticks) => student_id == tx.user_id and ticks.owner == tx.user_id
+      none => student_id == tx.user_id or not after.exams.has(exam_id)
+    }
   })
 }

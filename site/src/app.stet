@@ -11,6 +11,7 @@ import ./people_screen
 import ./reset_screens
 import ./sign_in { SignInForm }
 import ./study/prepare_screen
+import ./teach/settings_screen
 import ./teach/students_screen
 import ./teach/topics_screen
 

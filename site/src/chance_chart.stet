@@ -4,10 +4,10 @@ import ../../share/paper { Format }
 import ../../share/percent
 
 table Milestone | title: Str | percent: Int {
-  even | "50%" | 50
-  likely | "90%" | 90
-  safe | "99%" | 99
-  certain | "Certain" | 100
+  even          | "50%"      | 50
+  likely        | "90%"      | 90
+  safe          | "99%"      | 99
+  certain       | "Certain"  | 100
 }
 
 // `prepared` is where a student stands, and is none for a professor. The list has to be at least as
@@ -47,7 +47,9 @@ pub view ChanceChart(topic_count: Size, format: Format, prepared: Size? = none) 
 // Each bar has one unit of the width, and its height is its chance in percent.
 view Bars(curve: List<Chance>, prepared: Int, supposed: Int) {
   <div class="bars">
-    <div class="scale" aria-hidden="true"><span>"100%"</span><span>"50%"</span><span>"0%"</span></div>
+    <div class="scale" aria-hidden="true">
+      <span>"100%"</span><span>"50%"</span><span>"0%"</span>
+    </div>
     <svg
       viewBox="0 0 {curve.size} 100"
       preserveAspectRatio="none"

@@ -9,6 +9,7 @@ import ../wording
 table Section | title: Str {
   topics      | "Topics"
   students    | "Students"
+  settings    | "Settings"
 }
 
 pub view TeachFrame(id: Text, children: view()) at "/teach/{id}" in Shell {

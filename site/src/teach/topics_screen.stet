@@ -31,7 +31,9 @@ view TopicsScreen(id: Text) at "/teach/{id}/topics" in TeachFrame {
           <ChanceChart topic_count={@exam.topics.size} format={@exam.format}/>
         </div>
       } else {
-        <p class="alert">"The list needs at least {@exam.format.drawn} topics, since that many are drawn."</p>
+        <p class="alert">
+          "The list needs at least {@exam.format.drawn} topics, since that many are drawn."
+        </p>
       }
     </aside>
   </div>
