@@ -80,3 +80,9 @@ textarea.tall { min-height: 8rem; max-height: 24rem }
 .milestones > .reached { background: var(--primary); color: var(--primary-foreground) }
 .milestones dt { font-weight: 600; color: inherit }
 .milestones dd { margin: 0; font-size: .8125rem }
+
+.exam-card > .badge { align-self: start }
+.exam-card > p { margin-bottom: 0 }
+hgroup .badge { margin-inline-start: .375rem }
+.row-actions { display: flex; justify-content: end; align-items: center; gap: .25rem }
+.steps { display: grid; gap: .375rem; margin: 0; padding-inline-start: 1.25rem; list-style: decimal }

@@ -21,6 +21,16 @@ pub fn exam_to_change(db: State, tx: Tx, id: Str) -> Exam {
   exam_set_by(db, tx.user_id, tx.role, id)
 }
 
+// This is for a change to the topics or the numbers, which students are relying on once it starts.
+pub fn exam_to_rewrite(db: State, tx: Tx, id: Str) -> Exam {
+  exam = exam_to_change(db, tx, id)
+  if exam.stage is not :preparing {
+    fail calls.invalid("The exam has started, so that can't be changed.")
+  }
+
+  exam
+}
+
 fn exam_set_by(db: State, user_id: Str, rank: Int, id: Str) -> Exam {
   exam = db.exams.get(id) else fail no_such_exam()
   if exam.professor_id != user_id or rank < Role.professor.rank() { fail no_such_exam() }

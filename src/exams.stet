@@ -3,6 +3,7 @@ import calls { Edit }
 import time
 import server/backend { Staff, Tx, User }
 import ../share/paper { Details, Format, Topic }
+import ../share/progress { Stage }
 import ./access
 import ./join_codes
 import ./state { Exam, State }
@@ -11,6 +12,7 @@ pub data ListedExam {
   key id: Text,
   details: Details,
   format: Format,
+  stage: Stage,
   topic_count: Int,
   student_count: Int,
 }
@@ -21,6 +23,7 @@ export query mine(user: User, db: State) -> List<ListedExam> {
       id,
       details: exam.details,
       format: exam.format,
+      stage: exam.stage,
       topic_count: exam.topics.size,
       student_count: db.seats.count_under(id),
     }
@@ -29,11 +32,18 @@ export query mine(user: User, db: State) -> List<ListedExam> {
   listed.sorted_by(exam => exam.details.day)
 }
 
-pub data OwnExam { key id: Text, code: Text, details: Details, format: Format, topics: List<Topic> }
+pub data OwnExam {
+  key id: Text,
+  code: Text,
+  details: Details,
+  format: Format,
+  topics: List<Topic>,
+  stage: Stage,
+}
 
 export query one(user: User, db: State, id: Text) -> OwnExam {
-  Exam { code, details, format, topics, .. } = access.own_exam(db, user, id)
-  OwnExam { id, code, details, format, topics }
+  Exam { code, details, format, topics, stage, .. } = access.own_exam(db, user, id)
+  OwnExam { id, code, details, format, topics, stage }
 }
 
 pub data NewExam { details: Details, format: Format = Format {} }
@@ -67,7 +77,7 @@ export mutation change_format(
   id: Text,
   change: Edit<Format>,
 ) -> Format {
-  var exam = access.exam_to_change(db, tx, id)
+  var exam = access.exam_to_rewrite(db, tx, id)
   format = change.over(exam.format)
   exam.format = format
   db.exams.put(id, exam)
@@ -75,10 +85,10 @@ export mutation change_format(
 }
 
 export mutation delete(edit db: State, edit tx: Tx, id: Text) {
-  _ = access.exam_to_change(db, tx, id)
+  _ = access.exam_to_rewrite(db, tx, id)
   db.exams.remove(id)
-  for key in db.seats.all().under(id).keys() { db.seats.remove(key) }
-  for key in db.ticks.all().under(id).keys() { db.ticks.remove(key) }
+  for student_id in db.students_in(id) { db.seats.remove((id, student_id)) }
+  for (_, student_id) in db.ticks.all().under(id).keys() { db.ticks.remove((id, student_id)) }
 }
 
 // The server doesn't know the professor's time zone, so it refuses a day only once that has ended

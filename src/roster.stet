@@ -1,19 +1,25 @@
 // The students in an exam, as its professor sees them.
 import fields
 import server/backend { Tx, User }
+import ../share/progress { Progress }
 import ./access
 import ./account
 import ./join_codes
 import ./state { State }
 
-pub data Candidate { key id: Text, name: Text, email: Text }
+pub data Candidate { key id: Text, name: Text, email: Text, progress: Progress }
 
 pub Candidate is fields.Fields
 
 export query list(user: User, db: State, exam_id: Text) -> List<Candidate> {
   _ = access.own_exam(db, user, exam_id)
   db.seats.all().under(exam_id).to_list().map((((_, id), seat)) => {
-    Candidate { id, name: account.name_of(db, id), email: seat.email }
+    Candidate {
+      id,
+      name: account.name_of(db, id),
+      email: seat.email,
+      progress: db.progress((exam_id, id)),
+    }
   })
 }
 

@@ -3,6 +3,7 @@ import server/backend
 import server/http
 import ./account
 import ./account_mail
+import ./exam_day
 import ./exams
 import ./people
 import ./reset
@@ -22,6 +23,7 @@ pub fn config() -> http.Config {
 // A file's add_routes serves its queries and mutations.
 pub fn add(edit router: backend.Router) {
   account.add_routes(edit router)
+  exam_day.add_routes(edit router)
   exams.add_routes(edit router)
   people.add_routes(edit router)
   reset.add_routes(edit router)

@@ -29,6 +29,20 @@ pub fn own_seats(before: State, after: State, tx: Tx) -> Bool {
   })
 }
 
+pub fn called_by_professor(before: State, after: State, tx: Tx) -> Bool {
+  after.seats.all_changes(before.seats, (key, _, new_seat) => {
+    new_seat?.is_called != true or before.exams.get(key.0)?.professor_id == tx.user_id
+  })
+}
+
+pub fn fixed_paper(before: State, after: State) -> Bool {
+  after.exams.all_changes(before.exams, (_, old_exam, new_exam) => {
+    was = old_exam else return true
+    was.stage is :preparing
+      or (new_exam is some(exam) and exam.topics == was.topics and exam.format == was.format)
+  })
+}
+
 // The one exception is that an exam's ticks are deleted with it.
 pub fn own_ticks(before: State, after: State, tx: Tx) -> Bool {
   after.ticks.all_changes(before.ticks, (key, _, new_ticks) => {

@@ -2,15 +2,17 @@
 // rule were weakened or removed.
 import server/private_rows { Private }
 import server/saved_state
-import ../share/paper { Format }
+import ../share/paper { Format, Topic, Wording }
 import ./exams { details_on }
 import ./state { Exam, Seat, Ticks }
 
 fn sample_exam(professor_id: Str = "noether") -> Exam {
-  Exam { professor_id, code: professor_id, details: details_on("2027-06-01"), format: Format {} }
+  topics = ["a", "b", "c", "d", "e"].map(id => Topic { id, wording: Wording { title: id } })
+  details = details_on("2027-06-01")
+  Exam { professor_id, code: professor_id, details, format: Format {}, topics, stage: :examining }
 }
 
-// Noether has set the exam "qm", and Lise has joined it.
+// Noether has started the exam "qm", and Lise has joined it.
 fn sample_state() -> State {
   var sample = State {}
   sample.exams.insert("qm", sample_exam())
@@ -58,4 +60,20 @@ test "nobody else can change a student's ticks" {
   other = each("max", "noether")
   expect not is_allowed(other, db => db.ticks.put(("qm", "lise"), Private(other, blank)))
   expect not is_allowed(other, db => db.ticks.remove(("qm", "lise")))
+}
+
+test "only the professor calls a student in" {
+  called = Seat { email: "", is_called: true }
+  expect is_allowed("noether", db => db.seats.put(("qm", "lise"), called))
+  student = each("lise", "max")
+  expect not is_allowed(student, db => db.seats.put(("qm", student), called))
+}
+
+fn edit_exam(edit db: State, change: fn(edit Exam)) { _ = db.exams.update("qm", change) }
+
+test "the topics and the numbers don't change while an exam is under way" {
+  expect is_allowed("noether", db => edit_exam(edit db, exam => { exam.details.notes = "Room 12" }))
+  expect not is_allowed("noether", db => edit_exam(edit db, exam => exam.topics.reverse()))
+  expect not is_allowed("noether", db => edit_exam(edit db, exam => { exam.format.drawn = 4 }))
+  expect not is_allowed("noether", db => db.exams.remove("qm"))
 }

@@ -68,7 +68,7 @@ test "a student who joins twice is listed once, and can leave" with test_tabs {
     (lise, _) = enrolled(noether, id, "lise")
     _ = lise.send(Server.seats.join(code_of(noether, id)))
     expect noether.send(Server.roster.list(id)).size == 1
-    tab = lise.open_tab("/exams/{id}/prepare")
+    tab = lise.open_tab("/exams/{id}/day")
     tab.click("Leave this exam")
     tab.click("Leave")
     expect tab.address() == "/" and noether.send(Server.roster.list(id)).is_empty()

@@ -6,6 +6,7 @@ import server/private_rows { Private }
 import server/saved_state
 import server/store
 import ../share/paper { Details, Format, Topic }
+import ../share/progress { Progress, Stage }
 import ./roles { Role }
 import ./rules
 
@@ -19,6 +20,11 @@ pub data Exam {
   details: Details,
   format: Format,
   topics: List<Topic> = [],
+  stage: Stage = :preparing,
+}
+
+pub fn Exam.check_started(self) {
+  if @stage is :preparing { fail calls.invalid("The exam hasn't started yet.") }
 }
 
 pub fn Exam.position_of(self, topic_id: Str) -> Int {
@@ -39,7 +45,7 @@ pub ExamIndexes is store.Indexes<Text, Exam> {
 pub type SeatKey = (Text, Text)
 
 // A student's place in an exam. The address tells the professor which Anna this is.
-pub data Seat { email: Text }
+pub data Seat { email: Text, is_called: Bool = false }
 
 pub data SeatIndexes { student: store.Index<Text> }
 
@@ -59,6 +65,14 @@ pub type State {
 }
 
 pub State is store.Tables
+
+pub fn State.students_in(self, exam_id: Str) -> List<Text> {
+  @seats.all().under(exam_id).keys().map(key => key.1)
+}
+
+pub fn State.progress(self, key: SeatKey) -> Progress {
+  if @seats.get(key)?.is_called == true { :called } else { :waiting }
+}
 
 pub const database = saved_state.Database<State>.new()
 
@@ -97,6 +111,18 @@ pub State is saved_state.Stored {
       rules.own_seats(before, after, tx),
     )
     proved require kept_seats
+
+    kept_calls = tx.keeps_rule(
+      "only the professor calls a student in",
+      rules.called_by_professor(before, after, tx),
+    )
+    proved require kept_calls
+
+    kept_paper = tx.keeps_rule(
+      "the topics and the numbers don't change while an exam is under way",
+      rules.fixed_paper(before, after),
+    )
+    proved require kept_paper
 
     kept_ticks =
       tx.keeps_rule("nobody else can change a student's ticks", rules.own_ticks(before, after, tx))

@@ -2,6 +2,7 @@
 import server/backend { Tx, User }
 import server/private_rows { Private }
 import ../share/paper { Details, Format, Topic }
+import ../share/progress { Progress, Stage }
 import ./access
 import ./account
 import ./state { State, Ticks }
@@ -12,6 +13,8 @@ pub data JoinedExam {
   format: Format,
   professor: Text,
   topics: List<Topic>,
+  stage: Stage,
+  progress: Progress,
   prepared: List<Text>,  // The ids of the topics that they've ticked.
 }
 
@@ -23,9 +26,17 @@ export query exams(user: User, db: State) -> List<JoinedExam> {
 }
 
 fn shown(db: State, user: User, id: Str) -> JoinedExam {
-  state.Exam { professor_id, details, format, topics, .. } = access.joined_exam(db, user.id, id)
-  professor = account.name_of(db, professor_id)
-  JoinedExam { id, details, format, professor, topics, prepared: access.own_ticks(db, user, id) }
+  joined = access.joined_exam(db, user.id, id)
+  JoinedExam {
+    id,
+    details: joined.details,
+    format: joined.format,
+    professor: account.name_of(db, joined.professor_id),
+    topics: joined.topics,
+    stage: joined.stage,
+    progress: db.progress((id, user.id)),
+    prepared: access.own_ticks(db, user, id),
+  }
 }
 
 // This takes one topic and its new value, so ticks from two devices don't undo each other.

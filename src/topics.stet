@@ -10,7 +10,7 @@ pub type Lines = Text where it.size <= 100_000, "That's too much text for one li
 
 // Adds a topic for each line, at the end of the list.
 export mutation add(edit db: State, edit tx: Tx, exam_id: Text, lines: Lines) {
-  var exam = access.exam_to_change(db, tx, exam_id)
+  var exam = access.exam_to_rewrite(db, tx, exam_id)
   wordings = topic_list.parse(lines)
   if wordings.is_empty() { fail calls.invalid("Write at least one topic.") }
   for wording in wordings { exam.topics.push(Topic { id: tx.new_id(), wording }) }
@@ -25,7 +25,7 @@ export mutation reword(
   topic_id: Text,
   change: Edit<Wording>,
 ) -> Wording {
-  var exam = access.exam_to_change(db, tx, exam_id)
+  var exam = access.exam_to_rewrite(db, tx, exam_id)
   at = exam.position_of(topic_id)
   wording = change.over(exam.topics[at].wording)
   exam.topics[at].wording = wording
@@ -36,7 +36,7 @@ export mutation reword(
 
 // Puts a topic just before the one whose id is `next_id`, or last if that's none.
 export mutation move(edit db: State, edit tx: Tx, exam_id: Text, topic_id: Text, next_id: Text?) {
-  var exam = access.exam_to_change(db, tx, exam_id)
+  var exam = access.exam_to_rewrite(db, tx, exam_id)
   topic = exam.topics.remove(exam.position_of(topic_id))
   place = if next_id is some(id) { exam.position_of(id) } else { exam.topics.size }
   exam.topics.insert(place, topic)
@@ -44,7 +44,7 @@ export mutation move(edit db: State, edit tx: Tx, exam_id: Text, topic_id: Text,
 }
 
 export mutation remove(edit db: State, edit tx: Tx, exam_id: Text, seen: Seen<Topic>) {
-  var exam = access.exam_to_change(db, tx, exam_id)
+  var exam = access.exam_to_rewrite(db, tx, exam_id)
   topic = exam.topics.remove(exam.position_of(seen.value.id))
   seen.check_unchanged(topic)
   db.exams.put(exam_id, exam)

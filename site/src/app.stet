@@ -10,6 +10,7 @@ import ./new_exam_screen
 import ./people_screen
 import ./reset_screens
 import ./sign_in { SignInForm }
+import ./study/day_screen
 import ./study/prepare_screen
 import ./teach/settings_screen
 import ./teach/students_screen

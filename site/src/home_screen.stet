@@ -8,6 +8,7 @@ import ../../src/account
 import ../../src/exams { ListedExam }
 import ../../src/seats
 import ../../src/study { JoinedExam }
+import ./badges { StageBadge }
 import ./layout { Field, Shell }
 import ./wording
 
@@ -35,7 +36,9 @@ view HomeScreen() at "/" in Shell {
 
 view OwnExamCard(exam: ListedExam) {
   <li class="card exam-card">
-    <h2><a href="/teach/{exam.id}/topics">{exam.details.title}</a></h2>
+    section = if exam.stage is :preparing { "topics" } else { "students" }
+    <StageBadge stage={exam.stage} day={exam.details.day}/>
+    <h2><a href="/teach/{exam.id}/{section}">{exam.details.title}</a></h2>
     <p class="muted">"{locale.date(exam.details.day)} · {wording.format_summary(exam.format)}"</p>
     <p class="card-foot">
       "{exam.topic_count.with_noun("topic", "topics")} · {exam.student_count.with_noun("student", "students")}"
@@ -47,7 +50,9 @@ view JoinedExamCard(exam: JoinedExam) {
   live ticks = exam.topics.map(topic => exam.prepared.has(topic.id))
 
   <li class="card exam-card">
-    <h2><a href="/exams/{exam.id}/prepare">{exam.details.title}</a></h2>
+    section = if exam.progress is :waiting { "prepare" } else { "day" }
+    <StageBadge stage={exam.stage} day={exam.details.day}/>
+    <h2><a href="/exams/{exam.id}/{section}">{exam.details.title}</a></h2>
     <p class="muted">"{locale.date(exam.details.day)} · {exam.professor}"</p>
     <p class="card-foot">
       if @ticks.size < exam.format.drawn {

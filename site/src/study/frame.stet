@@ -1,40 +1,45 @@
-// The heading that's above each of a student's screens for one exam.
+// The heading and the tabs that are above each of a student's screens for one exam.
 import locale
 import router
-import widgets/dialog
-import ../../../src/seats
+import widgets/tabs
 import ../../../src/study
+import ../badges { StageBadge }
 import ../layout { Shell }
 import ../wording
 
-pub view StudyFrame(id: Text, children: view()) at "/exams/{id}" in Shell {
-  live exam = await Server.study.exam(id)
-
-  <title>{@exam.details.title}</title>
-  <header>
-    <hgroup>
-      <h1>{@exam.details.title}</h1>
-      <p>
-        "{locale.date(@exam.details.day)} · {@exam.professor} · {wording.format_summary(@exam.format)}"
-      </p>
-    </hgroup>
-    <LeaveButton exam_id={id}/>
-  </header>
-  if not @exam.details.notes.is_blank() { <p class="notes">{@exam.details.notes}</p> }
-  children()
+table Section | title: Str {
+  prepare     | "Prepare"
+  day         | "Exam day"
 }
 
-view LeaveButton(exam_id: Text) {
-  <button
-    class="ghost small"
-    on.click={
-      detail = "Your ticks will be deleted, and you'll need the code to come back."
-      if await dialog.confirm("Leave this exam?", detail, accept: "Leave", is_destructive: true) {
-        await Server.seats.leave(exam_id)
-        router.replace("/")
-      }
-    }
+pub view StudyFrame(id: Text, children: view()) at "/exams/{id}" in Shell {
+  live exam = await Server.study.exam(id)
+  live details = @exam.details
+  live section = Section.from_name(router.segments().get(2) else "") else Section.prepare
+
+  <title>{@details.title}</title>
+  <header>
+    <hgroup>
+      <h1>{@details.title}</h1>
+      <p>
+        "{locale.date(@details.day)} · {@exam.professor} · {wording.format_summary(@exam.format)} "
+        <StageBadge stage={@exam.stage} day={@details.day}/>
+      </p>
+    </hgroup>
+  </header>
+  if @exam.progress is :called and @section is :prepare {
+    <p class="alert warning" role="alert">
+      <span>"You've been called in. " <a href="/exams/{id}/day">"Go to your draw"</a></span>
+    </p>
+  }
+  <tabs.Tabs
+    id="sections"
+    aria-label="Sections"
+    items={Section.all}
+    selected={@section}
+    on.select={router.push("/exams/{id}/{value.name}")}
   >
-    "Leave this exam"
-  </button>
+    view label(item) { {item.title} }
+  </tabs.Tabs>
+  <tabs.Panel id="sections">children()</tabs.Panel>
 }

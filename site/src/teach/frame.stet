@@ -3,8 +3,10 @@ import locale
 import router
 import widgets/tabs
 import ../../../src/exams
+import ../badges { StageBadge }
 import ../layout { Shell }
 import ../wording
+import ./stage_buttons { StageButtons }
 
 table Section | title: Str {
   topics      | "Topics"
@@ -20,8 +22,12 @@ pub view TeachFrame(id: Text, children: view()) at "/teach/{id}" in Shell {
   <header>
     <hgroup>
       <h1>{@exam.details.title}</h1>
-      <p>"{locale.date(@exam.details.day)} · {wording.format_summary(@exam.format)}"</p>
+      <p>
+        "{locale.date(@exam.details.day)} · {wording.format_summary(@exam.format)} "
+        <StageBadge stage={@exam.stage} day={@exam.details.day}/>
+      </p>
     </hgroup>
+    <StageButtons exam={@exam}/>
   </header>
   <tabs.Tabs
     id="sections"

@@ -13,8 +13,14 @@ view SettingsScreen(id: Text) at "/teach/{id}/settings" in TeachFrame {
   <div class="columns">
     <DetailsForm exam={@exam} key={id}/>
     <div class="stack">
-      <FormatForm exam={@exam} key={id}/>
-      <DeleteCard exam={@exam}/>
+      if @exam.stage is :preparing {
+        <FormatForm exam={@exam} key={id}/>
+        <DeleteCard exam={@exam}/>
+      } else {
+        <p class="alert">
+          "The exam has started, so its numbers are fixed: {@exam.format.drawn} drawn, {@exam.format.answered} to answer, and marks out of {@exam.format.top_mark}."
+        </p>
+      }
     </div>
   </div>
 }

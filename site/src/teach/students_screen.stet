@@ -4,8 +4,10 @@ import icons { Icon }
 import extra/data_table
 import widgets/dialog
 import widgets/toasts
-import ../../../src/exams
+import ../../../src/exam_day
+import ../../../src/exams { OwnExam }
 import ../../../src/roster { Candidate }
+import ../badges { ProgressBadge }
 import ./frame { TeachFrame }
 
 view StudentsScreen(id: Text) at "/teach/{id}/students" in TeachFrame {
@@ -13,20 +15,27 @@ view StudentsScreen(id: Text) at "/teach/{id}/students" in TeachFrame {
   live candidates = await Server.roster.list(id)
   live columns = [
     data_table.column("name", "Student", also_shows: ["email"]),
-    data_table.actions_column("Actions"),
+    data_table.column("progress", "Progress", searchable: false),
+    data_table.actions_column("Actions", width: 200),
   ]
   live table = data_table.table(@candidates, it => it.id, @columns, default_sort: "name")
 
   <div class="stack">
     <JoinCode exam_id={id} code={@exam.code}/>
-    <data_table.Search table={@table} label="Find a student"/>
+    <div class="row">
+      <data_table.Search table={@table} label="Find a student" class="topic-search"/>
+      if @exam.stage is not :preparing and @candidates.any(it => it.progress is :waiting) {
+        <CallEveryoneButton exam_id={id}/>
+      }
+    </div>
     <data_table.Table table={@table} label="Students" empty="Nobody has joined yet.">
       view cell(candidate, field) {
         match field {
           "name" => <div class="student">
             <b>{candidate.name}</b><small class="muted">{candidate.email}</small>
           </div>
-          else => <RemoveButton exam_id={id} candidate={candidate}/>
+          "progress" => <ProgressBadge progress={candidate.progress}/>
+          else => <Actions exam={@exam} candidate={candidate}/>
         }
       }
     </data_table.Table>
@@ -61,6 +70,48 @@ view JoinCode(exam_id: Text, code: Text) {
     >
       "Replace the code"
     </button>
+  </div>
+}
+
+view CallEveryoneButton(exam_id: Text) {
+  <button
+    class="end"
+    on.click={
+      detail = "Every student will be able to draw now, even those whose turn is hours away."
+      if await dialog.confirm("Call everyone in?", detail, accept: "Call them") {
+        await Server.exam_day.call_everyone(exam_id)
+      }
+    }
+  >
+    "Call everyone in"
+  </button>
+}
+
+view Actions(exam: OwnExam, candidate: Candidate) {
+  <div class="row-actions">
+    match candidate.progress {
+      :waiting => {
+        if exam.stage is not :preparing {
+          <button
+            class="small"
+            aria-label="Call in {candidate.name}"
+            on.click={await Server.exam_day.call(exam.id, candidate.id, true)}
+          >
+            "Call in"
+          </button>
+        }
+        <RemoveButton exam_id={exam.id} candidate={candidate}/>
+      }
+      :called => {
+        <button
+          class="ghost small"
+          aria-label="Undo the call for {candidate.name}"
+          on.click={await Server.exam_day.call(exam.id, candidate.id, false)}
+        >
+          "Undo the call"
+        </button>
+      }
+    }
   </div>
 }
 

@@ -19,12 +19,18 @@ view TopicsScreen(id: Text) at "/teach/{id}/topics" in TeachFrame {
       <h2>{@exam.topics.size.with_noun("topic", "topics")}</h2>
       if @exam.topics.is_empty() {
         <p class="empty">"Write or paste the topics that your students have to prepare."</p>
-      } else {
+      } else if @exam.stage is :preparing {
         <TopicEditor exam_id={id} saved={@exam.topics}/>
+      } else {
+        <FixedTopics listed={@exam.topics}/>
       }
     </div>
     <aside class="stack">
-      <AddTopics exam_id={id}/>
+      if @exam.stage is :preparing {
+        <AddTopics exam_id={id}/>
+      } else {
+        <p class="alert">"The exam has started, so the list is fixed."</p>
+      }
       if @exam.topics.size >= @exam.format.drawn {
         <div class="card stack after-list">
           <h2>"What students are up against"</h2>
@@ -37,6 +43,18 @@ view TopicsScreen(id: Text) at "/teach/{id}/topics" in TeachFrame {
       }
     </aside>
   </div>
+}
+
+view FixedTopics(listed: List<Topic>) {
+  <ul class="list">
+    for at, topic in listed {
+      <li class="topic-row">
+        <span class="topic-number">{at + 1}</span>
+        <span class="topic-title">{topic.wording.title}</span>
+        <small class="muted wide-only">{topic.wording.area}</small>
+      </li>
+    }
+  </ul>
 }
 
 const example_lines = "Quantum mechanics:\nThe harmonic oscillator\nAddition of angular momenta"

@@ -1,0 +1,29 @@
+// The badges that say how far an exam or a student has got.
+import locale
+import time
+import ../../share/progress { Progress, Stage }
+
+pub view StageBadge(stage: Stage, day: time.Date) {
+  var today = locale.local_date(Clock.now())
+
+  match stage {
+    :preparing => <span class="badge">{countdown(day, @today else day)}</span>
+    :examining => <span class="badge warning">"Under way"</span>
+  }
+}
+
+fn countdown(day: time.Date, today: time.Date) -> Text {
+  match day.day_number() - today.day_number() {
+    0 => "Today"
+    1 => "Tomorrow"
+    days if days > 1 => "In {days} days"
+    else => "Not started"
+  }
+}
+
+pub view ProgressBadge(progress: Progress) {
+  match progress {
+    :waiting => <span class="badge">"Waiting"</span>
+    :called => <span class="badge warning">"Called in"</span>
+  }
+}

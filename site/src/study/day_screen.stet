@@ -1,0 +1,51 @@
+// A student's exam day, from waiting to be called until they have their marks.
+import router
+import widgets/dialog
+import ../../../src/seats
+import ../../../src/study { JoinedExam }
+import ./frame { StudyFrame }
+
+view DayScreen(id: Text) at "/exams/{id}/day" in StudyFrame {
+  live exam = await Server.study.exam(id)
+
+  match @exam.progress {
+    :waiting => <Waiting exam={@exam}/>
+    :called => <h2>"It's your turn"</h2>
+  }
+}
+
+view Waiting(exam: JoinedExam) {
+  <div class="with-aside">
+    <div class="stack"></div>
+    <aside class="stack">
+      <div class="card stack">
+        <h2>
+          if exam.stage is :preparing { "On the day" } else { "Wait here to be called" }
+        </h2>
+        if not exam.details.notes.is_blank() { <p class="notes">{exam.details.notes}</p> }
+        <ol class="steps">
+          <li>"{exam.professor} calls you in."</li>
+          <li>"You draw {exam.format.drawn.with_noun("topic", "topics")} here, once."</li>
+          <li>"You choose {exam.format.answered} to answer."</li>
+          <li>"Each answer is marked out of {exam.format.top_mark}."</li>
+        </ol>
+      </div>
+      <div class="row after-list"><LeaveButton exam_id={exam.id}/></div>
+    </aside>
+  </div>
+}
+
+view LeaveButton(exam_id: Text) {
+  <button
+    class="ghost small"
+    on.click={
+      detail = "Your ticks will be deleted, and you'll need the code to come back."
+      if await dialog.confirm("Leave this exam?", detail, accept: "Leave", is_destructive: true) {
+        await Server.seats.leave(exam_id)
+        router.replace("/")
+      }
+    }
+  >
+    "Leave this exam"
+  </button>
+}

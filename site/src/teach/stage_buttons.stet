@@ -1,0 +1,37 @@
+// The buttons that take an exam from one stage to the next.
+import icons { Icon }
+import locale
+import router
+import widgets/dialog
+import ../../../src/exam_day
+import ../../../src/exams { OwnExam }
+
+pub view StageButtons(exam: OwnExam) {
+  <div class="row">
+    match exam.stage {
+      :preparing => <StartButton exam={exam}/>
+      :examining => <button class="ghost" on.click={await Server.exam_day.postpone(exam.id)}>
+        "Back to preparing"
+      </button>
+    }
+  </div>
+}
+
+view StartButton(exam: OwnExam) {
+  <button
+    on.click={
+      var detail = "This fixes the topics and the numbers. You then call each student in to draw."
+      if locale.local_date(Clock.now()) != exam.details.day {
+        detail = "It's set for {locale.date(exam.details.day)}, which isn't today. {detail}"
+      }
+
+      if await dialog.confirm("Start the exam?", detail, accept: "Start") {
+        await Server.exam_day.start(exam.id)
+        router.push("/teach/{exam.id}/students")
+      }
+    }
+  >
+    <Icon name={icons.play}/>
+    "Start the exam"
+  </button>
+}

@@ -1,0 +1,49 @@
+// A professor runs the exam: they start it, and call the students in to draw.
+import calls
+import server/backend { Tx }
+import ./access
+import ./state { Exam, Seat, State }
+
+export mutation start(edit db: State, edit tx: Tx, exam_id: Text) {
+  exam = access.exam_to_change(db, tx, exam_id)
+  if exam.stage is not :preparing { return }
+  if exam.topics.size < exam.format.drawn {
+    fail calls.invalid(
+      "The list needs at least {exam.format.drawn} topics, since that many are drawn."
+    )
+  }
+
+  db.exams.put(exam_id, Exam { ..exam, stage: :examining })
+}
+
+// Undoes a start. The calls go too, or those students could draw as soon as it started again.
+export mutation postpone(edit db: State, edit tx: Tx, exam_id: Text) {
+  exam = access.exam_to_change(db, tx, exam_id)
+  db.exams.put(exam_id, Exam { ..exam, stage: :preparing })
+  set_every_call(edit db, exam_id, false)
+}
+
+// Lets one student draw, or takes that back.
+export mutation call(
+  edit db: State,
+  edit tx: Tx,
+  exam_id: Text,
+  student_id: Text,
+  is_called: Bool,
+) {
+  access.exam_to_change(db, tx, exam_id).check_started()
+  seat =
+    db.seats.get((exam_id, student_id)) else fail calls.not_found("That student has left the exam.")
+  db.seats.put((exam_id, student_id), Seat { ..seat, is_called })
+}
+
+export mutation call_everyone(edit db: State, edit tx: Tx, exam_id: Text) {
+  access.exam_to_change(db, tx, exam_id).check_started()
+  set_every_call(edit db, exam_id, true)
+}
+
+fn set_every_call(edit db: State, exam_id: Str, is_called: Bool) {
+  for student_id in db.students_in(exam_id) {
+    _ = db.seats.update((exam_id, student_id), seat => { seat.is_called = is_called })
+  }
+}
