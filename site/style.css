@@ -86,3 +86,30 @@ textarea.tall { min-height: 8rem; max-height: 24rem }
 hgroup .badge { margin-inline-start: .375rem }
 .row-actions { display: flex; justify-content: end; align-items: center; gap: .25rem }
 .steps { display: grid; gap: .375rem; margin: 0; padding-inline-start: 1.25rem; list-style: decimal }
+
+.tickets { display: grid; grid-template-columns: repeat(auto-fit, minmax(min(11rem, 100%), 1fr)); gap: 1rem; margin: 0; padding: 0; list-style: none; perspective: 60rem }
+.ticket { position: relative; display: flex; flex-direction: column; gap: .375rem; min-height: 13rem; max-width: 26rem; margin: 0; padding: 1rem; border: 1px solid var(--border); border-top: .375rem solid var(--primary); border-radius: var(--radius); background: var(--card); box-shadow: 0 2px 8px rgb(0 0 0 / .07) }
+.ticket-number { font: 600 2.5rem/1.1 var(--font-heading); color: var(--primary-text) }
+.ticket-title { font-size: 1.0625rem; line-height: 1.3; overflow-wrap: anywhere }
+.ticket-foot { display: flex; flex-wrap: wrap; align-items: center; gap: .5rem; margin-top: auto; padding-top: .5rem }
+.face-down { display: flex; flex-wrap: wrap; justify-content: center }
+.face-down .ticket { width: 7rem; min-height: 9.5rem; align-items: center; justify-content: center; border: 0; font: 600 2.5rem var(--font-heading); color: var(--primary-foreground); background: var(--primary); outline: 1px solid color-mix(in oklab, var(--primary-foreground) 45%, transparent); outline-offset: -.5rem }
+.face-down .ticket:nth-child(odd) { rotate: -2deg }
+.face-down .ticket:nth-child(even) { rotate: 2deg }
+
+/* The tickets turn over one after another. */
+@media (prefers-reduced-motion: no-preference) {
+  li.ticket { animation: turn-over .45s ease-out backwards; animation-delay: calc(var(--place, 0) * .18s) }
+}
+@keyframes turn-over { from { transform: rotateY(90deg) } }
+
+.your-turn { display: grid; justify-items: center; gap: 1.5rem; padding-block: 1.5rem; text-align: center }
+.your-turn h2 { font: 600 1.75rem var(--font-heading) }
+.your-turn button { padding: .75rem 2rem; height: auto; font-size: 1.125rem }
+.balls { display: flex; flex-wrap: wrap; gap: .25rem }
+.ball { display: grid; place-items: center; min-width: 1.75rem; height: 1.75rem; border-radius: 1rem; font-size: .8125rem; background: var(--muted) }
+
+@media (max-width: 40rem) {
+  li.ticket { min-height: 0 }
+  .face-down .ticket { width: 4.25rem; min-height: 6rem }
+}

@@ -54,6 +54,16 @@ pub fn joined_exam(db: State, student_id: Str, id: Str) -> Exam {
   db.exams.get(id) else fail no_such_exam()
 }
 
+pub fn exam_to_draw_in(db: State, tx: Tx, id: Str) -> Exam {
+  exam = joined_exam(db, tx.user_id, id)
+  exam.check_started()
+  if db.seats.get((id, tx.user_id))?.is_called != true {
+    fail calls.forbidden("You can draw once your professor has called you in.")
+  }
+
+  exam
+}
+
 // The ids of the topics that `user` has ticked. This is the only way to look inside a row of ticks.
 pub fn own_ticks(db: State, user: User, exam_id: Str) -> List<Text> {
   claim if not result.is_empty() { db.ticks.row((exam_id, user.id))?.owner == user.id }

@@ -19,6 +19,10 @@ export mutation start(edit db: State, edit tx: Tx, exam_id: Text) {
 // Undoes a start. The calls go too, or those students could draw as soon as it started again.
 export mutation postpone(edit db: State, edit tx: Tx, exam_id: Text) {
   exam = access.exam_to_change(db, tx, exam_id)
+  if db.draws.count_under(exam_id) > 0 {
+    fail calls.invalid("A student has drawn, so the exam can't go back to preparing.")
+  }
+
   db.exams.put(exam_id, Exam { ..exam, stage: :preparing })
   set_every_call(edit db, exam_id, false)
 }
@@ -34,6 +38,10 @@ export mutation call(
   access.exam_to_change(db, tx, exam_id).check_started()
   seat =
     db.seats.get((exam_id, student_id)) else fail calls.not_found("That student has left the exam.")
+  if not is_called and db.draws.has((exam_id, student_id)) {
+    fail calls.invalid("They've already drawn, and that draw stands.")
+  }
+
   db.seats.put((exam_id, student_id), Seat { ..seat, is_called })
 }
 

@@ -39,11 +39,12 @@ pub data OwnExam {
   format: Format,
   topics: List<Topic>,
   stage: Stage,
+  has_draws: Bool,
 }
 
 export query one(user: User, db: State, id: Text) -> OwnExam {
   Exam { code, details, format, topics, stage, .. } = access.own_exam(db, user, id)
-  OwnExam { id, code, details, format, topics, stage }
+  OwnExam { id, code, details, format, topics, stage, has_draws: db.draws.count_under(id) > 0 }
 }
 
 pub data NewExam { details: Details, format: Format = Format {} }

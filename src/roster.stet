@@ -1,4 +1,5 @@
 // The students in an exam, as its professor sees them.
+import calls
 import fields
 import server/backend { Tx, User }
 import ../share/progress { Progress }
@@ -7,7 +8,7 @@ import ./account
 import ./join_codes
 import ./state { State }
 
-pub data Candidate { key id: Text, name: Text, email: Text, progress: Progress }
+pub data Candidate { key id: Text, name: Text, email: Text, progress: Progress, drawn: List<Int> }
 
 pub Candidate is fields.Fields
 
@@ -19,6 +20,7 @@ export query list(user: User, db: State, exam_id: Text) -> List<Candidate> {
       name: account.name_of(db, id),
       email: seat.email,
       progress: db.progress((exam_id, id)),
+      drawn: db.draws.get((exam_id, id))?.numbers else [],
     }
   })
 }
@@ -26,6 +28,10 @@ export query list(user: User, db: State, exam_id: Text) -> List<Candidate> {
 // Their ticks stay, so that a slip here doesn't cost them a term's work if they join again.
 export mutation remove(edit db: State, edit tx: Tx, exam_id: Text, student_id: Text) {
   _ = access.exam_to_change(db, tx, exam_id)
+  if db.draws.has((exam_id, student_id)) {
+    fail calls.invalid("They've drawn, so they can't be removed.")
+  }
+
   db.seats.remove((exam_id, student_id))
 }
 

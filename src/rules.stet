@@ -53,3 +53,31 @@ pub fn own_ticks(before: State, after: State, tx: Tx) -> Bool {
     }
   })
 }
+
+pub fn final_draws(before: State, after: State) -> Bool {
+  after.draws.all_old_rows(before.draws, _ => false)
+}
+
+pub fn full_draws(before: State, after: State, tx: Tx) -> Bool {
+  after.draws.all_changes(before.draws, (key, _, new_draw) => {
+    draw = new_draw else return true
+    exam = after.exams.get(key.0) else return false
+    key.1 == tx.user_id
+      and before.seats.get(key)?.is_called == true
+      and exam.stage is not :preparing
+      and exam.is_full_draw(draw.numbers)
+  })
+}
+
+// With `fixed_paper`, this means that a list that's been drawn from never changes.
+pub fn no_way_back(before: State, after: State) -> Bool {
+  seats_stay = after.seats.all_changes(before.seats, (key, _, new_seat) => {
+    new_seat is not none or not after.draws.has(key)
+  })
+
+  seats_stay and after.exams.all_changes(before.exams, (id, old_exam, new_exam) => {
+    is_going_back =
+      old_exam is some(was) and was.stage is not :preparing and new_exam?.stage == :preparing
+    not is_going_back or after.draws.count_under(id) == 0
+  })
+}

@@ -4,7 +4,7 @@ import server/private_rows { Private }
 import server/saved_state
 import ../share/paper { Format, Topic, Wording }
 import ./exams { details_on }
-import ./state { Exam, Seat, Ticks }
+import ./state { Draw, Exam, Seat, Ticks }
 
 fn sample_exam(professor_id: Str = "noether") -> Exam {
   topics = ["a", "b", "c", "d", "e"].map(id => Topic { id, wording: Wording { title: id } })
@@ -12,14 +12,22 @@ fn sample_exam(professor_id: Str = "noether") -> Exam {
   Exam { professor_id, code: professor_id, details, format: Format {}, topics, stage: :examining }
 }
 
-// Noether has started the exam "qm", and Lise has joined it.
+// Noether has started the exam "qm", which Lise has joined. Wu has been called in, and Bose has
+// drawn too.
 fn sample_state() -> State {
   var sample = State {}
   sample.exams.insert("qm", sample_exam())
   sample.seats.insert(("qm", "lise"), Seat { email: "" })
   sample.ticks.insert(("qm", "lise"), Private("lise", Ticks { topic_ids: ["a"] }))
+  for id in ["wu", "bose"] {
+    sample.seats.insert(("qm", id), Seat { email: "", is_called: true })
+  }
+
+  sample.draws.insert(("qm", "bose"), draw_of([4, 1, 2]))
   sample
 }
+
+fn draw_of(numbers: List<Int>) -> Draw { Draw { numbers, made_at: Moment.epoch() } }
 
 // Noether and Dirac are professors, and everyone else is a student.
 fn is_allowed(user_id: Str, make_edit: fn(edit State)) -> Bool {
@@ -76,4 +84,25 @@ test "the topics and the numbers don't change while an exam is under way" {
   expect not is_allowed("noether", db => edit_exam(edit db, exam => exam.topics.reverse()))
   expect not is_allowed("noether", db => edit_exam(edit db, exam => { exam.format.drawn = 4 }))
   expect not is_allowed("noether", db => db.exams.remove("qm"))
+}
+
+test "a draw is never changed or removed" {
+  anyone = each("bose", "noether")
+  expect not is_allowed(anyone, db => db.draws.put(("qm", "bose"), draw_of([1, 2, 3])))
+  expect not is_allowed(anyone, db => db.draws.remove(("qm", "bose")))
+}
+
+test "a student who is called in draws for themselves, and gets the right number of different topics" {
+  expect is_allowed("wu", db => db.draws.put(("qm", "wu"), draw_of([5, 1, 3])))
+  expect not is_allowed("noether", db => db.draws.put(("qm", "wu"), draw_of([5, 1, 3])))
+  expect not is_allowed("lise", db => db.draws.put(("qm", "lise"), draw_of([5, 1, 3])))
+  bad_draws: List<List<Int>> = [[1, 2], [1, 2, 3, 4], [1, 2, 1], [0, 1, 2], [1, 2, 6]]
+  for numbers in bad_draws {
+    expect not is_allowed("wu", db => db.draws.put(("qm", "wu"), draw_of(numbers)))
+  }
+}
+
+test "once a student has drawn, their seat stays and the exam can't go back to preparing" {
+  expect not is_allowed(each("bose", "noether"), db => db.seats.remove(("qm", "bose")))
+  expect not is_allowed("noether", db => edit_exam(edit db, exam => { exam.stage = :preparing }))
 }

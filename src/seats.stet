@@ -33,6 +33,10 @@ export mutation join(edit db: State, edit tx: Tx, code: Text) -> Text {
 
 export mutation leave(edit db: State, edit tx: Tx, exam_id: Text) {
   _ = access.joined_exam(db, tx.user_id, exam_id)
+  if db.draws.has((exam_id, tx.user_id)) {
+    fail calls.invalid("You've drawn, so you can't leave this exam.")
+  }
+
   db.seats.remove((exam_id, tx.user_id))
   db.ticks.remove((exam_id, tx.user_id))
 }

@@ -5,6 +5,7 @@ import server/members
 import server/private_rows { Private }
 import server/saved_state
 import server/store
+import ../share/lottery
 import ../share/paper { Details, Format, Topic }
 import ../share/progress { Progress, Stage }
 import ./roles { Role }
@@ -21,6 +22,17 @@ pub data Exam {
   format: Format,
   topics: List<Topic> = [],
   stage: Stage = :preparing,
+} where stage is :preparing or format.drawn <= topics.size
+
+pub fn Exam.is_full_draw(self, numbers: [Int]) -> Bool {
+  claim result
+    == (numbers.size == @format.drawn
+      and lottery.are_different(numbers)
+      and (every number in numbers { 1 <= number <= @topics.size }))
+
+  numbers.size == @format.drawn
+    and lottery.are_different(numbers)
+    and numbers.all(number => 1 <= number <= @topics.size)
 }
 
 pub fn Exam.check_started(self) {
@@ -56,12 +68,17 @@ pub SeatIndexes is store.Indexes<SeatKey, Seat> {
 // The topics that a student has prepared. One that has since left the list counts for nothing.
 pub data Ticks { topic_ids: List<Text> }
 
+// The topics' numbers, in the order that they came. A list that's been drawn from never changes, so
+// a number always means the same topic.
+pub data Draw { numbers: List<Int>, made_at: Moment }
+
 pub type State {
   // By user id. Show these to others, and not email addresses.
   pub names: store.Table<Text, UserName> = store.Table(),
   pub exams: store.Table<Text, Exam, store.InMemory, ExamIndexes> = store.Table(),  // by id
   pub seats: store.Table<SeatKey, Seat, store.InMemory, SeatIndexes> = store.Table(),
   pub ticks: store.Table<SeatKey, Private<Ticks>> = store.Table(),
+  pub draws: store.Table<SeatKey, Draw> = store.Table(),
 }
 
 pub State is store.Tables
@@ -71,6 +88,7 @@ pub fn State.students_in(self, exam_id: Str) -> List<Text> {
 }
 
 pub fn State.progress(self, key: SeatKey) -> Progress {
+  if @draws.has(key) { return :drawn }
   if @seats.get(key)?.is_called == true { :called } else { :waiting }
 }
 
@@ -96,7 +114,7 @@ pub State is saved_state.Stored {
   // nothing is saved. Each `proved require` says that no mutation can break that rule.
   fn rules(before: State, after: State, edit tx: saved_state.Tx) {
     // A new table won't compile until it's listed here, so that it isn't left without a rule.
-    State { names: _, exams: _, seats: _, ticks: _ } = after
+    State { names: _, exams: _, seats: _, ticks: _, draws: _ } = after
 
     tx.guard_rule("only staff can set someone else's name", rules.own_names(before, after, tx))
 
@@ -127,5 +145,21 @@ pub State is saved_state.Stored {
     kept_ticks =
       tx.keeps_rule("nobody else can change a student's ticks", rules.own_ticks(before, after, tx))
     proved require kept_ticks
+
+    kept_draws =
+      tx.keeps_rule("a draw is never changed or removed", rules.final_draws(before, after))
+    proved require kept_draws
+
+    kept_fair_draws = tx.keeps_rule(
+      "a student who is called in draws for themselves, and gets the right number of different topics",
+      rules.full_draws(before, after, tx),
+    )
+    proved require kept_fair_draws
+
+    kept_after_draw = tx.keeps_rule(
+      "once a student has drawn, their seat stays and the exam can't go back to preparing",
+      rules.no_way_back(before, after),
+    )
+    proved require kept_after_draw
   }
 }

@@ -1,4 +1,4 @@
-// An exam as a student sees it while they prepare.
+// An exam as a student sees it from preparing to their marks.
 import server/backend { Tx, User }
 import server/private_rows { Private }
 import ../share/paper { Details, Format, Topic }
@@ -6,6 +6,8 @@ import ../share/progress { Progress, Stage }
 import ./access
 import ./account
 import ./state { State, Ticks }
+
+pub data OwnDraw { numbers: List<Int>, made_at: Moment }
 
 pub data JoinedExam {
   key id: Text,
@@ -15,6 +17,7 @@ pub data JoinedExam {
   topics: List<Topic>,
   stage: Stage,
   progress: Progress,
+  draw: OwnDraw?,
   prepared: List<Text>,  // The ids of the topics that they've ticked.
 }
 
@@ -35,6 +38,8 @@ fn shown(db: State, user: User, id: Str) -> JoinedExam {
     topics: joined.topics,
     stage: joined.stage,
     progress: db.progress((id, user.id)),
+    draw: db.draws.get((id, user.id))
+      .map(it => OwnDraw { numbers: it.numbers, made_at: it.made_at }),
     prepared: access.own_ticks(db, user, id),
   }
 }

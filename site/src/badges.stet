@@ -25,5 +25,6 @@ pub view ProgressBadge(progress: Progress) {
   match progress {
     :waiting => <span class="badge">"Waiting"</span>
     :called => <span class="badge warning">"Called in"</span>
+    :drawn => <span class="badge primary">"Choosing"</span>
   }
 }

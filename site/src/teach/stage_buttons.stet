@@ -10,9 +10,13 @@ pub view StageButtons(exam: OwnExam) {
   <div class="row">
     match exam.stage {
       :preparing => <StartButton exam={exam}/>
-      :examining => <button class="ghost" on.click={await Server.exam_day.postpone(exam.id)}>
-        "Back to preparing"
-      </button>
+      :examining => {
+        if not exam.has_draws {
+          <button class="ghost" on.click={await Server.exam_day.postpone(exam.id)}>
+            "Back to preparing"
+          </button>
+        }
+      }
     }
   </div>
 }

@@ -16,6 +16,7 @@ view StudentsScreen(id: Text) at "/teach/{id}/students" in TeachFrame {
   live columns = [
     data_table.column("name", "Student", also_shows: ["email"]),
     data_table.column("progress", "Progress", searchable: false),
+    data_table.column("drawn", "Topics drawn", has_data: false),
     data_table.actions_column("Actions", width: 200),
   ]
   live table = data_table.table(@candidates, it => it.id, @columns, default_sort: "name")
@@ -35,6 +36,7 @@ view StudentsScreen(id: Text) at "/teach/{id}/students" in TeachFrame {
             <b>{candidate.name}</b><small class="muted">{candidate.email}</small>
           </div>
           "progress" => <ProgressBadge progress={candidate.progress}/>
+          "drawn" => <DrawnNumbers exam={@exam} candidate={candidate}/>
           else => <Actions exam={@exam} candidate={candidate}/>
         }
       }
@@ -71,6 +73,14 @@ view JoinCode(exam_id: Text, code: Text) {
       "Replace the code"
     </button>
   </div>
+}
+
+view DrawnNumbers(exam: OwnExam, candidate: Candidate) {
+  <span class="balls">
+    for number in candidate.drawn {
+      <span class="ball" title={exam.topics.get(number - 1)?.wording.title}>{number}</span>
+    }
+  </span>
 }
 
 view CallEveryoneButton(exam_id: Text) {
@@ -111,6 +121,7 @@ view Actions(exam: OwnExam, candidate: Candidate) {
           "Undo the call"
         </button>
       }
+      else => {}
     }
   </div>
 }

@@ -1,0 +1,26 @@
+expect are_different([3, 1, 2]) and not are_different([3, 1, 3])
+expect draw(4, 4).sorted() == [1, 2, 3, 4]
+
+// There are 6 × 5 × 4 ways to reach in three times, and 20 sets of three from six.
+test "each set of topics comes from equally many ways of reaching in" {
+  var ways_by_set = Map<List<Int>, Int>()
+  for way in 0..120 {
+    var rest = way
+    numbers = draw_by(6, 3, balls_left => {
+      ball = rest % balls_left
+      rest /= balls_left
+      ball
+    })
+
+    ways_by_set.get_or_insert(numbers.sorted(), 0) += 1
+  }
+
+  expect ways_by_set.size == 20 and ways_by_set.all((_, ways) => ways == 6)
+}
+
+// Each of the 10 sets should come 2,000 times. Its standard deviation is 42, and this allows seven.
+test "real draws are spread evenly" {
+  var counts = Map<List<Int>, Int>()
+  for _ in 0..20_000 { counts.get_or_insert(draw(5, 2).sorted(), 0) += 1 }
+  expect counts.size == 10 and counts.all((_, count) => 1_700 < count < 2_300)
+}

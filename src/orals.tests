@@ -1,0 +1,157 @@
+import tasks
+import test_tabs { css }
+import server/scenarios { TestClient, anonymous, becomes_true, kill, start, wait }
+import ../share/paper { Format }
+import ./account { joined }
+import ./exam_day
+import ./exams { five_topics, professor, set_exam }
+import ./main { play }
+import ./roster
+import ./seats { code_of, enrolled }
+import ./study
+
+with scenarios
+
+// An exam that has started, in which Lise has been called in.
+pub data Room { id: Text, noether: TestClient, lise: TestClient, lise_id: Text }
+
+pub fn room(lines: Str = five_topics, format: Format = Format {}) -> Room {
+  noether = professor()
+  id = set_exam(noether, lines, format)
+  (lise, lise_id) = enrolled(noether, id, "lise")
+  noether.send(Server.exam_day.start(id))
+  noether.send(Server.exam_day.call(id, lise_id, true))
+  Room { id, noether, lise, lise_id }
+}
+
+pub fn drawn_by(student: TestClient, id: Str) -> List<Int> {
+  student.send(Server.study.exam(id)).draw?.numbers else []
+}
+
+// With this many, a second draw would all but certainly differ from the first.
+fn many_topics() -> Text { List.filled_by(100, i => "Topic {i + 1}").join("\n") }
+
+test "a student draws, and they and their professor see the same topics, even after a reload"
+    with test_tabs {
+  play(() => {
+    Room { id, noether, lise, .. } = room(many_topics())
+    (tab, office) = (lise.open_tab("/exams/{id}/day"), noether.open_tab("/teach/{id}/students"))
+    tab.double_click("Draw my topics")
+    numbers = drawn_by(lise, id).map(number => "{number}")
+    expect numbers.size == 3 and tab.texts(css(".ticket-number")) == numbers
+    tab.reload()
+    expect tab.texts(css(".ticket-title")) == numbers.map(number => "Topic {number}")
+    expect becomes_true(5s, () => office.texts(css(".ball")) == numbers)
+    expect not office.is_visible("Back to preparing") and not office.is_visible("Remove lise")
+  })
+}
+
+test "a second device that still shows the button gets the first draw" with test_tabs {
+  play(() => {
+    Room { id, lise, .. } = room(many_topics())
+    (laptop, phone) =
+      (lise.open_tab("/exams/{id}/day"), lise.open_tab("/exams/{id}/day", browser: "phone"))
+    phone.set_network(each(:late_request(2s), :lost_request(1), :lost_reply(1), :repeat(5s)))
+    phone.click("Draw my topics")
+    if laptop.is_visible("Draw my topics") { laptop.click("Draw my topics") }
+    first = drawn_by(lise, id).map(number => "{number}")
+    wait(45s)
+    expect first.size == 3
+    expect [laptop, phone].all(tab => tab.texts(css(".ticket-number")) == first)
+  })
+}
+
+test "ten presses at once, and one after a restart, all see one draw" {
+  play(() => {
+    Room { id, lise, .. } = room(many_topics())
+    seen = tasks.map_index(10, _ => {
+      lise.send(Server.orals.draw(id))
+      drawn_by(lise, id)
+    })
+
+    kill()
+    start([])
+    lise.send(Server.orals.draw(id))
+    expect seen[0].size == 3 and seen.all(numbers => numbers == drawn_by(lise, id))
+  })
+}
+
+test "a draw that a student has seen outlasts a crash or a failing disk" {
+  play(() => {
+    Room { id, lise, .. } = room(many_topics())
+    seen = simulate(() => {
+      _ = lise.post_call(Server.orals.draw(id))
+      drawn_by(lise, id) catch _ { [] }
+    })
+
+    lise.send(Server.orals.draw(id))
+    expect drawn_by(lise, id).size == 3 and (seen.is_empty() or seen == drawn_by(lise, id))
+  })
+}
+
+test "a class that draws at the same time gets a draw each" {
+  play(() => {
+    Room { id, noether, .. } = room(many_topics())
+    students = ["wu", "bose", "lev", "max"].map(name => enrolled(noether, id, name).0)
+    noether.send(Server.exam_day.call_everyone(id))
+    _ = tasks.map_index(students.size, i => students[i].send(Server.orals.draw(id)))
+    draws = students.map(student => drawn_by(student, id))
+    expect draws.all(numbers => numbers.size == 3) and Set.of(draws).size == 4
+  })
+}
+
+test "nobody draws until they're called in" {
+  play(() => {
+    Room { id, noether, lise, .. } = room()
+    drawing = Server.orals.draw(id)
+    expect enrolled(noether, id, "max").0.send(drawing) fails e
+      and e.message == "You can draw once your professor has called you in."
+    for outsider in [copy noether, joined("mal")] {
+      expect outsider.send(drawing) fails e and e.kind is :not_found
+    }
+
+    expect anonymous().send(drawing) fails e and e.kind is :signed_out
+    noether.send(Server.exam_day.postpone(id))
+    expect lise.send(drawing) fails e and e.message == "The exam hasn't started yet."
+  })
+}
+
+test "there's no way round to a second draw" {
+  play(() => {
+    Room { id, noether, lise, lise_id } = room(many_topics())
+    lise.send(Server.orals.draw(id))
+    first = drawn_by(lise, id)
+    expect lise.send(Server.seats.leave(id)) fails e and e.message.contains("You've drawn")
+    for undoing in [
+      Server.roster.remove(id, lise_id),
+      Server.exam_day.call(id, lise_id, false),
+      Server.exam_day.postpone(id),
+    ] {
+      expect noether.send(undoing) fails e and e.message.contains("drawn")
+    }
+
+    _ = lise.send(Server.seats.join(code_of(noether, id)))
+    noether.send(Server.exam_day.call_everyone(id))
+    lise.send(Server.orals.draw(id))
+    expect drawn_by(lise, id) == first
+  })
+}
+
+test "of a draw and a postponement at the same time, just one happens" {
+  play(() => {
+    Room { id, noether, lise, .. } = room()
+    simulate(only: [], () => {
+      replies = tasks.map_index(2, i => {
+        if i == 0 {
+          lise.post_call(Server.orals.draw(id))
+        } else {
+          noether.post_call(Server.exam_day.postpone(id))
+        }
+      })
+
+      exam = lise.send(Server.study.exam(id))
+      expect replies.count(reply => reply.status() == 200) == 1
+      expect (exam.draw is none) == (exam.stage is :preparing)
+    })
+  })
+}
