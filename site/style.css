@@ -109,6 +109,13 @@ hgroup .badge { margin-inline-start: .375rem }
 .balls { display: flex; flex-wrap: wrap; gap: .25rem }
 .ball { display: grid; place-items: center; min-width: 1.75rem; height: 1.75rem; border-radius: 1rem; font-size: .8125rem; background: var(--muted) }
 
+.ball.chosen { font-weight: 600; color: var(--primary-foreground); background: var(--primary) }
+.inline-label { display: flex; align-items: center; gap: .5rem }
+.covers::after { content: ""; position: absolute; inset: 0; cursor: pointer }
+.ticket:has(:checked) { outline: 2px solid var(--primary); background: color-mix(in oklab, var(--primary) 7%, var(--card)) }
+.ticket.set-aside { border-top-color: var(--border); background: none; box-shadow: none }
+.ticket.set-aside > :is(.ticket-number, .ticket-title) { font-weight: normal; color: var(--muted-foreground) }
+
 @media (max-width: 40rem) {
   li.ticket { min-height: 0 }
   .face-down .ticket { width: 4.25rem; min-height: 6rem }

@@ -1,9 +1,9 @@
-// A student's turn: they draw their topics.
+// A student's turn: they draw their topics, and choose which to answer.
 import calls
 import server/backend { After, Tx, User }
 import ../share/lottery
 import ./access
-import ./state { database, Draw, State }
+import ./state { database, Choice, Draw, State }
 
 // A transaction can't use random numbers, so these are drawn first. Nobody sees them unless they're
 // saved, and a student who already has a draw keeps that one.
@@ -26,5 +26,28 @@ NewDraw is backend.Change {
     }
 
     db.draws.insert(key, Draw { numbers: @numbers, made_at: tx.now })
+
+    // There's nothing to choose if every topic has to be answered.
+    if exam.format.answered == exam.format.drawn { save_choice(edit db, tx, @exam_id, @numbers) }
   }
+}
+
+export mutation choose(edit db: State, edit tx: Tx, exam_id: Text, numbers: List<Int>) {
+  save_choice(edit db, tx, exam_id, numbers)
+}
+
+fn save_choice(edit db: State, tx: Tx, exam_id: Str, numbers: [Int]) {
+  format = access.joined_exam(db, tx.user_id, exam_id).format
+  key = (exam_id, tx.user_id)
+  drawn = db.draws.get(key) else fail calls.invalid("Draw your topics first.")
+  if not drawn.allows(numbers, format) {
+    fail calls.invalid("Choose {format.answered} of the topics that you drew.")
+  }
+
+  if db.choices.get(key) is some(earlier) {
+    if earlier.numbers.sorted() == numbers.sorted() { return }
+    fail calls.invalid("You've already chosen your topics, and that choice stands.")
+  }
+
+  db.choices.insert(key, Choice { numbers })
 }

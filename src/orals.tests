@@ -4,7 +4,7 @@ import server/scenarios { TestClient, anonymous, becomes_true, kill, start, wait
 import ../share/paper { Format }
 import ./account { joined }
 import ./exam_day
-import ./exams { five_topics, professor, set_exam }
+import ./exams { five_topics, professor, set_exam, topics_of }
 import ./main { play }
 import ./roster
 import ./seats { code_of, enrolled }
@@ -153,5 +153,68 @@ test "of a draw and a postponement at the same time, just one happens" {
       expect replies.count(reply => reply.status() == 200) == 1
       expect (exam.draw is none) == (exam.stage is :preparing)
     })
+  })
+}
+
+// ## Choosing
+
+test "a student chooses from their draw, and the professor sees which" with test_tabs {
+  play(() => {
+    Room { id, noether, lise, .. } = room()
+    lise.send(Server.orals.draw(id))
+    [a, b, c] = drawn_by(lise, id) else panic("three are drawn")
+    tab = lise.open_tab("/exams/{id}/day")
+    for number in [a, b, c] { tab.click("Answer topic {number}") }
+    expect tab.is_visible("3 of 2 chosen") and tab.is_disabled("Confirm my choice")
+    tab.click("Answer topic {b}")
+    tab.click("Confirm my choice")
+    tab.click("Yes, these")
+    expect tab.texts(css(".ticket-foot")) == ["Chosen", "Set aside", "Chosen"]
+    expect noether.open_tab("/teach/{id}/students").texts(css(".ball.chosen")) == ["{a}", "{c}"]
+  })
+}
+
+test "the draw's screen shows no ticks until the student asks" with test_tabs {
+  play(() => {
+    Room { id, noether, lise, .. } = room()
+    lise.send(Server.orals.draw(id))
+    second = drawn_by(lise, id)[1]
+    lise.send(Server.study.tick(id, topics_of(noether, id)[second - 1].id, true))
+    tab = lise.open_tab("/exams/{id}/day")
+    expect not tab.is_visible("Prepared")
+    tab.click("Show my private ticks")
+    expect tab.texts(css(".ticket:has(.badge) .ticket-number")) == ["{second}"]
+  })
+}
+
+test "a choice has to be from the draw, and can't be changed" {
+  play(() => {
+    Room { id, lise, .. } = room()
+    expect lise.send(Server.orals.choose(id, [1, 2])) fails e
+      and e.message == "Draw your topics first."
+    lise.send(Server.orals.draw(id))
+    [a, b, c] = drawn_by(lise, id) else panic("three are drawn")
+    not_drawn =
+      [1, 2, 3, 4, 5].first_where(number => not [a, b, c].has(number)) else panic("two are left")
+    bad_choices: List<List<Int>> = [[], [a], [a, a], [a, b, c], [a, not_drawn]]
+    for numbers in bad_choices {
+      expect lise.send(Server.orals.choose(id, numbers)) fails e
+        and e.message == "Choose 2 of the topics that you drew."
+    }
+
+    lise.send(Server.orals.choose(id, [a, b]))
+    lise.send(Server.orals.choose(id, [b, a]))
+    expect lise.send(Server.orals.choose(id, [a, c])) fails e
+      and e.message.contains("that choice stands")
+    expect lise.send(Server.study.exam(id)).chosen == [a, b]
+  })
+}
+
+test "when every drawn topic has to be answered, drawing is choosing" {
+  play(() => {
+    Room { id, lise, .. } = room(format: Format { drawn: 2, answered: 2 })
+    lise.send(Server.orals.draw(id))
+    exam = lise.send(Server.study.exam(id))
+    expect exam.progress is :chosen and exam.chosen == drawn_by(lise, id)
   })
 }

@@ -8,21 +8,34 @@ import ./account
 import ./join_codes
 import ./state { State }
 
-pub data Candidate { key id: Text, name: Text, email: Text, progress: Progress, drawn: List<Int> }
+// `drawn` and `chosen` have the topics' numbers.
+pub data Candidate {
+  key id: Text,
+  name: Text,
+  email: Text,
+  progress: Progress,
+  drawn: List<Int>,
+  chosen: List<Int>,
+}
 
 pub Candidate is fields.Fields
 
 export query list(user: User, db: State, exam_id: Text) -> List<Candidate> {
   _ = access.own_exam(db, user, exam_id)
-  db.seats.all().under(exam_id).to_list().map((((_, id), seat)) => {
-    Candidate {
-      id,
-      name: account.name_of(db, id),
-      email: seat.email,
-      progress: db.progress((exam_id, id)),
-      drawn: db.draws.get((exam_id, id))?.numbers else [],
-    }
-  })
+  db.students_in(exam_id).map(student_id => shown(db, exam_id, student_id))
+}
+
+fn shown(db: State, exam_id: Str, student_id: Str) -> Candidate {
+  key = (exam_id, student_id)
+  seat = db.seats.get(key) else fail calls.not_found("That student isn't in this exam.")
+  Candidate {
+    id: student_id,
+    name: account.name_of(db, student_id),
+    email: seat.email,
+    progress: db.progress(key),
+    drawn: db.draws.get(key)?.numbers else [],
+    chosen: db.choices.get(key)?.numbers else [],
+  }
 }
 
 // Their ticks stay, so that a slip here doesn't cost them a term's work if they join again.

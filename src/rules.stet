@@ -81,3 +81,12 @@ pub fn no_way_back(before: State, after: State) -> Bool {
     not is_going_back or after.draws.count_under(id) == 0
   })
 }
+
+pub fn own_choices(before: State, after: State, tx: Tx) -> Bool {
+  after.choices.all_changes(before.choices, (key, old_choice, new_choice) => {
+    choice = new_choice else return false
+    exam = after.exams.get(key.0) else return false
+    draw = after.draws.get(key) else return false
+    old_choice is none and key.1 == tx.user_id and draw.allows(choice.numbers, exam.format)
+  })
+}

@@ -4,7 +4,7 @@ import server/private_rows { Private }
 import server/saved_state
 import ../share/paper { Format, Topic, Wording }
 import ./exams { details_on }
-import ./state { Draw, Exam, Seat, Ticks }
+import ./state { Choice, Draw, Exam, Seat, Ticks }
 
 fn sample_exam(professor_id: Str = "noether") -> Exam {
   topics = ["a", "b", "c", "d", "e"].map(id => Topic { id, wording: Wording { title: id } })
@@ -12,18 +12,19 @@ fn sample_exam(professor_id: Str = "noether") -> Exam {
   Exam { professor_id, code: professor_id, details, format: Format {}, topics, stage: :examining }
 }
 
-// Noether has started the exam "qm", which Lise has joined. Wu has been called in, and Bose has
-// drawn too.
+// Noether has started the exam "qm", which Lise has joined. Wu has been called in, Bose has
+// drawn, and Lev has chosen too.
 fn sample_state() -> State {
   var sample = State {}
   sample.exams.insert("qm", sample_exam())
   sample.seats.insert(("qm", "lise"), Seat { email: "" })
   sample.ticks.insert(("qm", "lise"), Private("lise", Ticks { topic_ids: ["a"] }))
-  for id in ["wu", "bose"] {
+  for id in ["wu", "bose", "lev"] {
     sample.seats.insert(("qm", id), Seat { email: "", is_called: true })
   }
 
-  sample.draws.insert(("qm", "bose"), draw_of([4, 1, 2]))
+  for id in ["bose", "lev"] { sample.draws.insert(("qm", id), draw_of([4, 1, 2])) }
+  sample.choices.insert(("qm", "lev"), Choice { numbers: [4, 2] })
   sample
 }
 
@@ -105,4 +106,16 @@ test "a student who is called in draws for themselves, and gets the right number
 test "once a student has drawn, their seat stays and the exam can't go back to preparing" {
   expect not is_allowed(each("bose", "noether"), db => db.seats.remove(("qm", "bose")))
   expect not is_allowed("noether", db => edit_exam(edit db, exam => { exam.stage = :preparing }))
+}
+
+fn may_choose(user_id: Str, student_id: Str, numbers: List<Int>) -> Bool {
+  is_allowed(user_id, db => db.choices.put(("qm", student_id), Choice { numbers }))
+}
+
+test "a student chooses once, and chooses the right number of their own drawn topics" {
+  expect may_choose("bose", "bose", [1, 4]) and not may_choose("noether", "bose", [1, 4])
+  expect not may_choose("bose", "bose", [1]) and not may_choose("bose", "bose", [1, 2, 4])
+  expect not may_choose("bose", "bose", [1, 1]) and not may_choose("bose", "bose", [1, 3])
+  expect not may_choose("wu", "wu", [1, 4]) and not may_choose("lev", "lev", [1, 4])
+  expect not is_allowed("lev", db => db.choices.remove(("qm", "lev")))
 }

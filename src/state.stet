@@ -72,6 +72,20 @@ pub data Ticks { topic_ids: List<Text> }
 // a number always means the same topic.
 pub data Draw { numbers: List<Int>, made_at: Moment }
 
+pub fn Draw.allows(self, chosen: [Int], format: Format) -> Bool {
+  claim result
+    == (chosen.size == format.answered
+      and lottery.are_different(chosen)
+      and (every number in chosen { @numbers.has(number) }))
+
+  chosen.size == format.answered
+    and lottery.are_different(chosen)
+    and chosen.all(number => @numbers.has(number))
+}
+
+// The numbers of the drawn topics that a student will answer.
+pub data Choice { numbers: List<Int> }
+
 pub type State {
   // By user id. Show these to others, and not email addresses.
   pub names: store.Table<Text, UserName> = store.Table(),
@@ -79,6 +93,7 @@ pub type State {
   pub seats: store.Table<SeatKey, Seat, store.InMemory, SeatIndexes> = store.Table(),
   pub ticks: store.Table<SeatKey, Private<Ticks>> = store.Table(),
   pub draws: store.Table<SeatKey, Draw> = store.Table(),
+  pub choices: store.Table<SeatKey, Choice> = store.Table(),
 }
 
 pub State is store.Tables
@@ -88,6 +103,7 @@ pub fn State.students_in(self, exam_id: Str) -> List<Text> {
 }
 
 pub fn State.progress(self, key: SeatKey) -> Progress {
+  if @choices.has(key) { return :chosen }
   if @draws.has(key) { return :drawn }
   if @seats.get(key)?.is_called == true { :called } else { :waiting }
 }
@@ -114,7 +130,7 @@ pub State is saved_state.Stored {
   // nothing is saved. Each `proved require` says that no mutation can break that rule.
   fn rules(before: State, after: State, edit tx: saved_state.Tx) {
     // A new table won't compile until it's listed here, so that it isn't left without a rule.
-    State { names: _, exams: _, seats: _, ticks: _, draws: _ } = after
+    State { names: _, exams: _, seats: _, ticks: _, draws: _, choices: _ } = after
 
     tx.guard_rule("only staff can set someone else's name", rules.own_names(before, after, tx))
 
@@ -161,5 +177,11 @@ pub State is saved_state.Stored {
       rules.no_way_back(before, after),
     )
     proved require kept_after_draw
+
+    kept_choices = tx.keeps_rule(
+      "a student chooses once, and chooses the right number of their own drawn topics",
+      rules.own_choices(before, after, tx),
+    )
+    proved require kept_choices
   }
 }

@@ -18,6 +18,7 @@ pub data JoinedExam {
   stage: Stage,
   progress: Progress,
   draw: OwnDraw?,
+  chosen: List<Int>,
   prepared: List<Text>,  // The ids of the topics that they've ticked.
 }
 
@@ -40,6 +41,7 @@ fn shown(db: State, user: User, id: Str) -> JoinedExam {
     progress: db.progress((id, user.id)),
     draw: db.draws.get((id, user.id))
       .map(it => OwnDraw { numbers: it.numbers, made_at: it.made_at }),
+    chosen: db.choices.get((id, user.id))?.numbers else [],
     prepared: access.own_ticks(db, user, id),
   }
 }

@@ -26,5 +26,6 @@ pub view ProgressBadge(progress: Progress) {
     :waiting => <span class="badge">"Waiting"</span>
     :called => <span class="badge warning">"Called in"</span>
     :drawn => <span class="badge primary">"Choosing"</span>
+    :chosen => <span class="badge primary">"Answering"</span>
   }
 }

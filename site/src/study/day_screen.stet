@@ -1,18 +1,22 @@
 // A student's exam day, from waiting to be called until they have their marks.
-import locale
 import router
 import widgets/dialog
 import ../../../src/orals
 import ../../../src/seats
-import ../../../src/study { JoinedExam, OwnDraw }
-import ../tickets { FaceDown, Ticket }
+import ../../../src/study { JoinedExam }
+import ../tickets { FaceDown }
+import ./drawn_topics { Choosing, Chosen }
 import ./frame { StudyFrame }
 
 view DayScreen(id: Text) at "/exams/{id}/day" in StudyFrame {
   live exam = await Server.study.exam(id)
 
   if @exam.draw is some(draw) {
-    <Drawn exam={@exam} draw={draw}/>
+    if @exam.progress is :drawn {
+      <Choosing exam={@exam} draw={draw} key={id}/>
+    } else {
+      <Chosen exam={@exam} draw={draw}/>
+    }
   } else if @exam.progress is :called {
     <YourTurn exam={@exam}/>
   } else {
@@ -26,18 +30,6 @@ view YourTurn(exam: JoinedExam) {
     <FaceDown count={exam.format.drawn}/>
     <button class="primary" on.click={await Server.orals.draw(exam.id)}>"Draw my topics"</button>
     <p class="muted">"You get one draw. Reloading, or pressing again, won't change it."</p>
-  </div>
-}
-
-view Drawn(exam: JoinedExam, draw: OwnDraw) {
-  <div class="stack">
-    <h2>"Your draw"</h2>
-    <ul class="tickets">
-      for place, number in draw.numbers key number {
-        <Ticket topics={exam.topics} number={number} place={place}></Ticket>
-      }
-    </ul>
-    <p class="muted">"Drawn on {locale.date_time(draw.made_at)}"</p>
   </div>
 }
 

@@ -78,7 +78,13 @@ view JoinCode(exam_id: Text, code: Text) {
 view DrawnNumbers(exam: OwnExam, candidate: Candidate) {
   <span class="balls">
     for number in candidate.drawn {
-      <span class="ball" title={exam.topics.get(number - 1)?.wording.title}>{number}</span>
+      <span
+        class="ball"
+        class.chosen={candidate.chosen.has(number)}
+        title={exam.topics.get(number - 1)?.wording.title}
+      >
+        {number}
+      </span>
     }
   </span>
 }

@@ -1,0 +1,91 @@
+// A student's draw, from which they choose the topics to answer.
+import icons { Icon }
+import locale
+import widgets/dialog
+import ../../../src/orals
+import ../../../src/study { JoinedExam, OwnDraw }
+import ../tickets { Ticket }
+
+pub view Choosing(exam: JoinedExam, draw: OwnDraw) {
+  var picked = List<Int>()
+
+  // The professor may be looking at this screen, so the ticks stay off it until they're asked for.
+  var shows_ticks = false
+
+  live wanted = exam.format.answered
+
+  fn pick(number: Int, is_picked: Bool) {
+    @picked.retain(other => other != number)
+    if is_picked { @picked.push(number) }
+  }
+
+  <div class="stack">
+    <div class="row">
+      <h2>"Choose {@wanted.with_noun("topic", "topics")} to answer"</h2>
+      <label class="end inline-label">
+        <input type="checkbox" role="switch" checked={edit @shows_ticks}/>
+        "Show my private ticks"
+      </label>
+    </div>
+    <ul class="tickets">
+      for place, number in draw.numbers key number {
+        <Ticket topics={exam.topics} number={number} place={place}>
+          <label class="inline-label covers">
+            <input
+              type="checkbox"
+              aria-label="Answer topic {number}"
+              checked={@picked.has(number)}
+              on.change={pick(number, checked)}
+            />
+            "Answer this"
+          </label>
+          if @shows_ticks and exam.prepared.has(exam.topics[number - 1].id) {
+            <span class="badge success">"Prepared"</span>
+          }
+        </Ticket>
+      }
+    </ul>
+    <div class="row">
+      <ConfirmButton exam={exam} picked={@picked}/>
+      <span role="status" class.danger={@picked.size > @wanted}>
+        "{@picked.size} of {@wanted} chosen"
+      </span>
+      <span class="muted end">"Drawn on {locale.date_time(draw.made_at)}"</span>
+    </div>
+  </div>
+}
+
+view ConfirmButton(exam: JoinedExam, picked: List<Int>) {
+  <button
+    class="primary"
+    disabled={picked.size != exam.format.answered}
+    on.click={
+      titles = picked.map(number => Text("“{exam.topics[number - 1].wording.title}”"))
+      detail = "You'll answer {locale.list(titles)}. You can't change this afterwards."
+      if await dialog.confirm("Is that your choice?", detail, accept: "Yes, these") {
+        await Server.orals.choose(exam.id, picked)
+      }
+    }
+  >
+    "Confirm my choice"
+  </button>
+}
+
+pub view Chosen(exam: JoinedExam, draw: OwnDraw) {
+  <div class="stack">
+    <h2>"Your topics"</h2>
+    <ul class="tickets">
+      for place, number in draw.numbers key number {
+        is_chosen = exam.chosen.has(number)
+        <Ticket topics={exam.topics} number={number} place={place} class.set-aside={not is_chosen}>
+          if is_chosen {
+            <span class="badge primary"><Icon name={icons.check}/>"Chosen"</span>
+          } else {
+            <span class="muted">"Set aside"</span>
+          }
+        </Ticket>
+      }
+    </ul>
+    <p class="muted">"Drawn on {locale.date_time(draw.made_at)}"</p>
+  </div>
+}
