@@ -3,7 +3,7 @@
 // The topics and the numbers can only be changed while students are `preparing`.
 pub type Stage = preparing | examining
 
-pub type Progress = waiting | called | drawn | chosen
+pub type Progress = waiting | called | drawn | chosen | marked
 
 // Until then a student can leave, or be removed.
 pub fn Progress.has_drawn(self) -> Bool { self is not :waiting | :called }

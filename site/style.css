@@ -120,3 +120,9 @@ hgroup .badge { margin-inline-start: .375rem }
   li.ticket { min-height: 0 }
   .face-down .ticket { width: 4.25rem; min-height: 6rem }
 }
+
+.student a { font-weight: 600 }
+.mark-fields { display: grid; gap: .75rem; width: 100% }
+.mark-fields input { max-width: 8rem }
+p.result { margin: 0; align-self: center }
+p.topic-row { margin: .25rem 0 0 }

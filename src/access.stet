@@ -4,7 +4,10 @@ import calls
 import server/backend { Tx, User }
 import server/private_rows
 import ./roles { Role }
-import ./state { Exam, State }
+import ./state { Exam, MarkSheet, SeatKey, State }
+
+// A stranger gets the same answer whether or not the exam exists.
+fn no_such_exam() -> calls.CallError { calls.not_found("That exam isn't one of yours.") }
 
 // ## A professor's exams
 
@@ -64,6 +67,8 @@ pub fn exam_to_draw_in(db: State, tx: Tx, id: Str) -> Exam {
   exam
 }
 
+// ## Private rows
+
 // The ids of the topics that `user` has ticked. This is the only way to look inside a row of ticks.
 pub fn own_ticks(db: State, user: User, exam_id: Str) -> List<Text> {
   claim if not result.is_empty() { db.ticks.row((exam_id, user.id))?.owner == user.id }
@@ -72,5 +77,13 @@ pub fn own_ticks(db: State, user: User, exam_id: Str) -> List<Text> {
   stored.read(private_rows.read_as(user.id))?.topic_ids else []
 }
 
-// A stranger gets the same answer whether or not the exam exists.
-fn no_such_exam() -> calls.CallError { calls.not_found("That exam isn't one of yours.") }
+// A student's marks, if there are any that `user` may see.
+pub fn mark_sheet(db: State, user: User, key: SeatKey) -> MarkSheet? {
+  claim if result is not none { db.exams.row(key.0)?.professor_id == user.id }
+
+  (exam_id, student_id) = key
+  exam = try db.exams.get(exam_id)
+  if exam.professor_id != user.id { return none }
+  stored = try db.marks.get(key)
+  stored.read(private_rows.read_as(student_id))
+}

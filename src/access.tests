@@ -82,6 +82,7 @@ fn set_up_users(name: Str) -> Customer {
       "/_calls/topics/*",
       "/_calls/roster/*",
       "/_calls/exam_day/*",
+      "/_calls/marking/*",
     ],
     refused: [(signed_out, "/_calls/account/my_name"), (clerk, only_for_admins)],
     leavers: [(leaver, admin.new_call(Server.people.set_disabled(leaver_id, true)))],

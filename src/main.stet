@@ -17,8 +17,12 @@ import ./people
 import ./routes
 import ./state { database }
 
-// Only a student can look inside their saved ticks.
-claim never uses private_rows.read_as except [access.own_ticks]
+// Only these can look inside saved ticks or marks.
+claim never uses private_rows.read_as except [
+  access.own_ticks,
+  access.mark_sheet,
+  state.State.rules,
+]
 
 fn main() {
   system.private_file_modes()  // so that this machine's other users can't read what it saves

@@ -2,10 +2,12 @@
 import calls
 import fields
 import server/backend { Tx, User }
+import ../share/marks { Mark, Points }
 import ../share/progress { Progress }
 import ./access
 import ./account
 import ./join_codes
+import ./marking
 import ./state { State }
 
 // `drawn` and `chosen` have the topics' numbers.
@@ -16,25 +18,35 @@ pub data Candidate {
   progress: Progress,
   drawn: List<Int>,
   chosen: List<Int>,
+  marks: List<Mark>,
+  result: Points?,
 }
 
-pub Candidate is fields.Fields
+pub Candidate is fields.Fields { writes_null = true }
 
 export query list(user: User, db: State, exam_id: Text) -> List<Candidate> {
   _ = access.own_exam(db, user, exam_id)
-  db.students_in(exam_id).map(student_id => shown(db, exam_id, student_id))
+  db.students_in(exam_id).map(student_id => shown(db, user, exam_id, student_id))
 }
 
-fn shown(db: State, exam_id: Str, student_id: Str) -> Candidate {
+export query one(user: User, db: State, exam_id: Text, student_id: Text) -> Candidate {
+  _ = access.own_exam(db, user, exam_id)
+  shown(db, user, exam_id, student_id)
+}
+
+fn shown(db: State, user: User, exam_id: Str, student_id: Str) -> Candidate {
   key = (exam_id, student_id)
   seat = db.seats.get(key) else fail calls.not_found("That student isn't in this exam.")
+  given = marking.marks_for(db, user, key)
   Candidate {
     id: student_id,
     name: account.name_of(db, student_id),
     email: seat.email,
-    progress: db.progress(key),
+    progress: db.progress(key, given),
     drawn: db.draws.get(key)?.numbers else [],
     chosen: db.choices.get(key)?.numbers else [],
+    marks: given,
+    result: marks.mean(given),
   }
 }
 

@@ -5,6 +5,7 @@ import ./account
 import ./account_mail
 import ./exam_day
 import ./exams
+import ./marking
 import ./orals
 import ./people
 import ./reset
@@ -26,6 +27,7 @@ pub fn add(edit router: backend.Router) {
   account.add_routes(edit router)
   exam_day.add_routes(edit router)
   exams.add_routes(edit router)
+  marking.add_routes(edit router)
   orals.add_routes(edit router)
   people.add_routes(edit router)
   reset.add_routes(edit router)

@@ -1,5 +1,6 @@
 // The rules that every change to the saved data has to follow. `State.rules` applies them, and each
 // compares the tables as they were `before` the change with how they are `after` it.
+import server/private_rows
 import server/saved_state { Tx }
 import ./roles { Role }
 import ./state { State }
@@ -88,5 +89,17 @@ pub fn own_choices(before: State, after: State, tx: Tx) -> Bool {
     exam = after.exams.get(key.0) else return false
     draw = after.draws.get(key) else return false
     old_choice is none and key.1 == tx.user_id and draw.allows(choice.numbers, exam.format)
+  })
+}
+
+pub fn fair_marks(before: State, after: State, tx: Tx) -> Bool {
+  after.marks.all_changes(before.marks, (key, _, new_sheet) => {
+    stored = new_sheet else return false
+    sheet = stored.read(private_rows.read_as(key.1)) else return false
+    exam = after.exams.get(key.0) else return false
+    choice = after.choices.get(key) else return false
+    exam.professor_id == tx.user_id
+      and choice.is_covered_by(sheet.marks)
+      and sheet.marks.all(mark => mark.is_on_scale(exam.format.top_mark))
   })
 }

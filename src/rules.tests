@@ -2,9 +2,10 @@
 // rule were weakened or removed.
 import server/private_rows { Private }
 import server/saved_state
+import ../share/marks { Mark, Points }
 import ../share/paper { Format, Topic, Wording }
 import ./exams { details_on }
-import ./state { Choice, Draw, Exam, Seat, Ticks }
+import ./state { Choice, Draw, Exam, MarkSheet, Seat, Ticks }
 
 fn sample_exam(professor_id: Str = "noether") -> Exam {
   topics = ["a", "b", "c", "d", "e"].map(id => Topic { id, wording: Wording { title: id } })
@@ -118,4 +119,18 @@ test "a student chooses once, and chooses the right number of their own drawn to
   expect not may_choose("bose", "bose", [1, 1]) and not may_choose("bose", "bose", [1, 3])
   expect not may_choose("wu", "wu", [1, 4]) and not may_choose("lev", "lev", [1, 4])
   expect not is_allowed("lev", db => db.choices.remove(("qm", "lev")))
+}
+
+fn may_mark(user_id: Str, student_id: Str, numbers: [Int], points: Points) -> Bool {
+  sheet = MarkSheet { marks: numbers.map(number => Mark { number, points }) }
+  is_allowed(user_id, db => db.marks.put(("qm", student_id), Private(student_id, sheet)))
+}
+
+test "only the professor marks a student, on the topics that they chose and on the exam's scale" {
+  expect may_mark("noether", "lev", [4, 2], 0) and may_mark("noether", "lev", [4, 2], 10)
+  expect not may_mark(each("lev", "dirac"), "lev", [4, 2], 10)
+  expect not may_mark("noether", "lev", [4, 1], 5) and not may_mark("noether", "lev", [4], 5)
+  expect not may_mark("noether", "bose", [4, 2], 5)
+  expect not may_mark("noether", "lev", [4, 2], 10.01)
+    and not may_mark("noether", "lev", [4, 2], -0.01)
 }

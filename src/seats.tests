@@ -39,7 +39,7 @@ test "one student joins by typing the code, and another by the link" with test_t
     office.click("Copy a link")
     expect (office.copied() else "").ends_with("/join/{code}")
     joined("lise").open_tab("/join/{code}").click("Join this exam")
-    expect becomes_true(5s, () => office.texts(css(".student b")) == ["lise", "max"])
+    expect becomes_true(5s, () => office.texts(css(".student a")) == ["lise", "max"])
     expect office.is_visible("lise@example.com")
     office.visit("/")
     expect office.is_visible("5 topics · 2 students")

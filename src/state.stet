@@ -6,6 +6,7 @@ import server/private_rows { Private }
 import server/saved_state
 import server/store
 import ../share/lottery
+import ../share/marks { Mark }
 import ../share/paper { Details, Format, Topic }
 import ../share/progress { Progress, Stage }
 import ./roles { Role }
@@ -86,6 +87,13 @@ pub fn Draw.allows(self, chosen: [Int], format: Format) -> Bool {
 // The numbers of the drawn topics that a student will answer.
 pub data Choice { numbers: List<Int> }
 
+pub fn Choice.is_covered_by(self, given: [Mark]) -> Bool {
+  given.map(mark => mark.number) == @numbers
+}
+
+// It has a mark for each chosen topic, in the same order.
+pub data MarkSheet { marks: List<Mark> }
+
 pub type State {
   // By user id. Show these to others, and not email addresses.
   pub names: store.Table<Text, UserName> = store.Table(),
@@ -94,6 +102,7 @@ pub type State {
   pub ticks: store.Table<SeatKey, Private<Ticks>> = store.Table(),
   pub draws: store.Table<SeatKey, Draw> = store.Table(),
   pub choices: store.Table<SeatKey, Choice> = store.Table(),
+  pub marks: store.Table<SeatKey, Private<MarkSheet>> = store.Table(),
 }
 
 pub State is store.Tables
@@ -102,7 +111,9 @@ pub fn State.students_in(self, exam_id: Str) -> List<Text> {
   @seats.all().under(exam_id).keys().map(key => key.1)
 }
 
-pub fn State.progress(self, key: SeatKey) -> Progress {
+// `visible_marks` is what the person who asks may see of the student's marks.
+pub fn State.progress(self, key: SeatKey, visible_marks: [Mark]) -> Progress {
+  if marks.mean(visible_marks) is not none { return :marked }
   if @choices.has(key) { return :chosen }
   if @draws.has(key) { return :drawn }
   if @seats.get(key)?.is_called == true { :called } else { :waiting }
@@ -130,7 +141,7 @@ pub State is saved_state.Stored {
   // nothing is saved. Each `proved require` says that no mutation can break that rule.
   fn rules(before: State, after: State, edit tx: saved_state.Tx) {
     // A new table won't compile until it's listed here, so that it isn't left without a rule.
-    State { names: _, exams: _, seats: _, ticks: _, draws: _, choices: _ } = after
+    State { names: _, exams: _, seats: _, ticks: _, draws: _, choices: _, marks: _ } = after
 
     tx.guard_rule("only staff can set someone else's name", rules.own_names(before, after, tx))
 
@@ -183,5 +194,11 @@ pub State is saved_state.Stored {
       rules.own_choices(before, after, tx),
     )
     proved require kept_choices
+
+    kept_marks = tx.keeps_rule(
+      "only the professor marks a student, on the topics that they chose and on the exam's scale",
+      rules.fair_marks(before, after, tx),
+    )
+    proved require kept_marks
   }
 }

@@ -5,6 +5,7 @@ import ../share/paper { Details, Format, Topic }
 import ../share/progress { Progress, Stage }
 import ./access
 import ./account
+import ./marking
 import ./state { State, Ticks }
 
 pub data OwnDraw { numbers: List<Int>, made_at: Moment }
@@ -38,7 +39,7 @@ fn shown(db: State, user: User, id: Str) -> JoinedExam {
     professor: account.name_of(db, joined.professor_id),
     topics: joined.topics,
     stage: joined.stage,
-    progress: db.progress((id, user.id)),
+    progress: db.progress((id, user.id), marking.marks_for(db, user, (id, user.id))),
     draw: db.draws.get((id, user.id))
       .map(it => OwnDraw { numbers: it.numbers, made_at: it.made_at }),
     chosen: db.choices.get((id, user.id))?.numbers else [],

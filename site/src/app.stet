@@ -12,6 +12,7 @@ import ./reset_screens
 import ./sign_in { SignInForm }
 import ./study/day_screen
 import ./study/prepare_screen
+import ./teach/oral_screen
 import ./teach/settings_screen
 import ./teach/students_screen
 import ./teach/topics_screen

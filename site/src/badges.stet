@@ -27,5 +27,6 @@ pub view ProgressBadge(progress: Progress) {
     :called => <span class="badge warning">"Called in"</span>
     :drawn => <span class="badge primary">"Choosing"</span>
     :chosen => <span class="badge primary">"Answering"</span>
+    :marked => <span class="badge success">"Marked"</span>
   }
 }

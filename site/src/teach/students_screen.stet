@@ -8,6 +8,7 @@ import ../../../src/exam_day
 import ../../../src/exams { OwnExam }
 import ../../../src/roster { Candidate }
 import ../badges { ProgressBadge }
+import ../wording
 import ./frame { TeachFrame }
 
 view StudentsScreen(id: Text) at "/teach/{id}/students" in TeachFrame {
@@ -17,6 +18,7 @@ view StudentsScreen(id: Text) at "/teach/{id}/students" in TeachFrame {
     data_table.column("name", "Student", also_shows: ["email"]),
     data_table.column("progress", "Progress", searchable: false),
     data_table.column("drawn", "Topics drawn", has_data: false),
+    data_table.column("result", "Result", searchable: false),
     data_table.actions_column("Actions", width: 200),
   ]
   live table = data_table.table(@candidates, it => it.id, @columns, default_sort: "name")
@@ -33,10 +35,16 @@ view StudentsScreen(id: Text) at "/teach/{id}/students" in TeachFrame {
       view cell(candidate, field) {
         match field {
           "name" => <div class="student">
-            <b>{candidate.name}</b><small class="muted">{candidate.email}</small>
+            <a href="/teach/{id}/students/{candidate.id}">{candidate.name}</a>
+            <small class="muted">{candidate.email}</small>
           </div>
           "progress" => <ProgressBadge progress={candidate.progress}/>
           "drawn" => <DrawnNumbers exam={@exam} candidate={candidate}/>
+          "result" => {
+            if candidate.result is some(result) {
+              <b class="result">{wording.out_of(result, @exam.format)}</b>
+            }
+          }
           else => <Actions exam={@exam} candidate={candidate}/>
         }
       }
@@ -127,7 +135,14 @@ view Actions(exam: OwnExam, candidate: Candidate) {
           "Undo the call"
         </button>
       }
-      else => {}
+      :chosen => <a
+        class="button small"
+        aria-label="Mark {candidate.name}"
+        href="/teach/{exam.id}/students/{candidate.id}"
+      >
+        "Mark"
+      </a>
+      :drawn | :marked => {}
     }
   </div>
 }

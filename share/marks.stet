@@ -1,0 +1,21 @@
+// A professor's marks for one student, and the result that they come to.
+import ./paper { Remarks }
+
+pub type Points = Decimal(2)
+
+// `number` is the topic's. `points` is none until it's been marked, so that a professor can save as
+// the oral goes along.
+pub data Mark { key number: Int, points: Points? = none, comment: Remarks = "" }
+
+pub fn Mark.is_on_scale(self, top_mark: Int) -> Bool {
+  points = @points else return true
+  0 <= points.units <= 100 * top_mark
+}
+
+// The mean to two places, with a half rounded up. There's none until every topic has its mark.
+pub fn mean(marks: [Mark]) -> Points? {
+  if marks.is_empty() { return none }
+  var total: Points = 0
+  for mark in marks { total += try mark.points }
+  total.div(marks.size, :half_up)
+}

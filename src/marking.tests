@@ -1,0 +1,87 @@
+import test_tabs { css }
+import server/scenarios { TestClient, becomes_true, wait }
+import ../share/marks { Points }
+import ./exams { professor }
+import ./main { play }
+import ./orals { Room, drawn_by, room }
+import ./roster
+
+with scenarios
+
+// The student draws, and chooses their first two topics. Returns those topics' numbers.
+pub fn sit(student: TestClient, id: Str) -> List<Int> {
+  student.send(Server.orals.draw(id))
+  chosen = drawn_by(student, id)[..2].list()
+  student.send(Server.orals.choose(id, chosen))
+  chosen
+}
+
+// The call that gives a student these points, in the order of their chosen topics.
+pub fn marking(
+  owner: TestClient,
+  id: Str,
+  student_id: Str,
+  points: [Points?],
+) -> calls.ExportCall<List<Mark>> {
+  was = owner.send(Server.roster.one(id, student_id)).marks
+  var sheet = copy was
+  for at, given in points { sheet[at].points = given }
+  Server.marking.save(id, student_id, Edit.of(was, sheet))
+}
+
+test "the professor follows an oral from the draw, and marks one topic at a time" with test_tabs {
+  play(() => {
+    Room { id, noether, lise, .. } = room()
+    office = noether.open_tab("/teach/{id}/students")
+    office.click("lise")
+    expect office.is_visible("Their topics will show here as soon as they draw.")
+    [a, b] = sit(lise, id) else panic("two are chosen")
+    expect becomes_true(5s, () => office.is_visible("Save the marks"))
+    expect office.texts(css(".ticket-number")) == ["{a}", "{b}"]
+    expect office.texts(css(".set-aside .topic-number")) == ["{drawn_by(lise, id)[2]}"]
+
+    wait(1s)
+    office.type("Mark for topic {a}", "7")
+    office.click("Save the marks")
+    expect office.is_visible("Answering") and office.count(css(".result")) == 0
+    office.type("Mark for topic {b}", "85")
+    office.click("Save the marks")
+    expect office.is_visible("Each mark has to be from 0 to 10.")
+    office.type("Mark for topic {b}", "8.5")
+    office.click("Save the marks")
+    expect office.is_visible("Result: 7.75 / 10")
+    office.click("All students")
+    expect office.texts(css("td .badge, td .result")) == ["Marked", "7.75 / 10"]
+  })
+}
+
+test "marks from a screen that's behind don't overwrite newer ones" {
+  play(() => {
+    Room { id, noether, lise, lise_id } = room()
+    _ = sit(lise, id)
+    late = marking(noether, id, lise_id, [3, 3])
+    _ = noether.send(marking(noether, id, lise_id, [9, 9]))
+    expect noether.send(late) fails e and e.code == "changed_elsewhere"
+    expect noether.send(Server.roster.one(id, lise_id)).result == some(9)
+  })
+}
+
+test "only the exam's professor marks, and only the topics that were chosen" {
+  play(() => {
+    Room { id, noether, lise, lise_id } = room()
+    expect noether.send(marking(noether, id, lise_id, [])) fails e
+      and e.message == "They haven't chosen their topics yet."
+
+    _ = sit(lise, id)
+    for other in [copy lise, professor("dirac")] {
+      expect other.send(marking(noether, id, lise_id, [10, 10])) fails e and e.kind is :not_found
+      expect other.send(Server.roster.one(id, lise_id)) fails e and e.kind is :not_found
+    }
+
+    was = noether.send(Server.roster.one(id, lise_id)).marks
+    var sheet = copy was
+    sheet[0].number = drawn_by(lise, id)[2]
+    expect noether.send(Server.marking.save(id, lise_id, Edit.of(was, sheet))) fails e
+      and e.message == "Mark just the topics that they chose."
+  })
+}
