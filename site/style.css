@@ -52,7 +52,7 @@ textarea.tall { min-height: 8rem; max-height: 24rem }
 .hint { display: flex; align-items: center; gap: .4rem; font-size: .875rem }
 .eyebrow { font-size: .75rem; font-weight: 600; letter-spacing: .06em; text-transform: uppercase; color: var(--muted-foreground) }
 
-.topic-search { flex: 1; max-width: 18rem; min-width: 8rem }
+.topic-search { flex: 1; max-width: 18rem; min-width: 8rem; margin-inline-end: auto }
 .area h2 { display: flex; justify-content: space-between; align-items: baseline; gap: 1rem; margin: .5rem 0 .25rem; padding: 0 .625rem .375rem; border-bottom: 1px solid var(--border) }
 .area h2 small { flex: none; font: .8125rem var(--font-sans); color: var(--muted-foreground) }
 .tick-row { display: flex; align-items: center; gap: .625rem; margin: 2px 0; padding: .5rem .625rem; border-radius: var(--radius); font-weight: normal; cursor: pointer }
@@ -126,3 +126,6 @@ hgroup .badge { margin-inline-start: .375rem }
 .mark-fields input { max-width: 8rem }
 p.result { margin: 0; align-self: center }
 p.topic-row { margin: .25rem 0 0 }
+
+.comment { width: 100%; margin: 0; font-style: italic }
+.points { font: 600 1.5rem var(--font-heading) }

@@ -3,6 +3,7 @@
 import calls
 import server/backend { Tx, User }
 import server/private_rows
+import ../share/marks
 import ./roles { Role }
 import ./state { Exam, MarkSheet, SeatKey, State }
 
@@ -79,11 +80,18 @@ pub fn own_ticks(db: State, user: User, exam_id: Str) -> List<Text> {
 
 // A student's marks, if there are any that `user` may see.
 pub fn mark_sheet(db: State, user: User, key: SeatKey) -> MarkSheet? {
-  claim if result is not none { db.exams.row(key.0)?.professor_id == user.id }
+  claim if result is not none {
+    db.exams.row(key.0) is some(exam)
+      and (user.id == exam.professor_id or (user.id == key.1 and exam.stage is :marks_released))
+  }
 
   (exam_id, student_id) = key
   exam = try db.exams.get(exam_id)
-  if exam.professor_id != user.id { return none }
+  is_professor = user.id == exam.professor_id
+  if not (is_professor or (user.id == student_id and exam.stage is :marks_released)) { return none }
   stored = try db.marks.get(key)
-  stored.read(private_rows.read_as(student_id))
+  sheet = try stored.read(private_rows.read_as(student_id))
+
+  // A latecomer doesn't watch their marks arrive in the middle of their oral.
+  if is_professor or marks.mean(sheet.marks) is not none { sheet } else { none }
 }

@@ -1,4 +1,4 @@
-// A professor runs the exam: they start it, and call the students in to draw.
+// A professor runs the exam: they start it, call the students in to draw, and release the marks.
 import calls
 import server/backend { Tx }
 import ./access
@@ -48,6 +48,15 @@ export mutation call(
 export mutation call_everyone(edit db: State, edit tx: Tx, exam_id: Text) {
   access.exam_to_change(db, tx, exam_id).check_started()
   set_every_call(edit db, exam_id, true)
+}
+
+// A latecomer can still be called in afterwards, and a mark can still be corrected.
+export mutation release_marks(edit db: State, edit tx: Tx, exam_id: Text, is_released: Bool) {
+  var exam = access.exam_to_change(db, tx, exam_id)
+  exam.check_started()
+  if db.draws.count_under(exam_id) == 0 { fail calls.invalid("Nobody has drawn yet, so there are no marks.") }
+  exam.stage = if is_released { :marks_released } else { :examining }
+  db.exams.put(exam_id, exam)
 }
 
 fn set_every_call(edit db: State, exam_id: Str, is_called: Bool) {

@@ -1,10 +1,13 @@
 import test_tabs { css }
 import server/scenarios { TestClient, becomes_true, wait }
 import ../share/marks { Points }
+import ./exam_day
 import ./exams { professor }
 import ./main { play }
 import ./orals { Room, drawn_by, room }
 import ./roster
+import ./seats { enrolled }
+import ./study
 
 with scenarios
 
@@ -83,5 +86,70 @@ test "only the exam's professor marks, and only the topics that were chosen" {
     sheet[0].number = drawn_by(lise, id)[2]
     expect noether.send(Server.marking.save(id, lise_id, Edit.of(was, sheet))) fails e
       and e.message == "Mark just the topics that they chose."
+  })
+}
+
+// ## Releasing
+
+test "a student sees their own marks and comments once they're released" with test_tabs {
+  play(() => {
+    Room { id, noether, lise, lise_id } = room()
+    (max, max_id) = enrolled(noether, id, "max")
+    noether.send(Server.exam_day.call(id, max_id, true))
+    ([a, b], _) = (sit(lise, id), sit(max, id)) else panic("two are chosen")
+    _ = noether.send(marking(noether, id, max_id, [2, 3]))
+    office = noether.open_tab("/teach/{id}/students/{lise_id}")
+    office.type("Mark for topic {a}", "9")
+    office.type("Comment for topic {a}", "An elegant derivation")
+    office.type("Mark for topic {b}", "6.5")
+    office.click("Save the marks")
+    tab = lise.open_tab("/exams/{id}/day")
+    expect tab.count(css(".points, .result")) == 0 and not tab.received_text().contains("elegant")
+
+    office.click("Release the marks")
+    expect office.has_text(css("dialog"), "You've marked 2 of 2.")
+    office.click("Release")
+    expect becomes_true(
+      5s,
+      () => tab.texts(css(".result, .points")) == ["7.75 / 10", "9 / 10", "6.5 / 10"],
+    )
+    expect tab.is_visible("An elegant derivation")
+    expect max.open_tab("/").texts(css(".card-foot")) == ["2.5 / 10 is your result"]
+
+    wait(1s)
+    office.click("Hide the marks again")
+    expect becomes_true(5s, () => tab.count(css(".points, .result")) == 0)
+  })
+}
+
+test "someone who sits the exam after the release sees no marks until they have them all" {
+  play(() => {
+    Room { id, noether, lise, lise_id } = room()
+    releasing = Server.exam_day.release_marks(id, true)
+    expect noether.send(releasing) fails e and e.message.contains("Nobody has drawn yet")
+    _ = sit(lise, id)
+    expect lise.send(releasing) fails e and e.kind is :not_found
+    noether.send(releasing)
+    _ = noether.send(marking(noether, id, lise_id, [4]))
+    expect lise.send(Server.study.exam(id)).marks.all(mark => mark.points is none)
+    _ = noether.send(marking(noether, id, lise_id, [4, 9]))
+    expect lise.send(Server.study.exam(id)).progress is :marked
+  })
+}
+
+test "the spreadsheet has a row for each student, marked or not" with test_tabs {
+  play(() => {
+    Room { id, noether, lise, lise_id } = room("T1\nT2\nT3")
+    _ = (sit(lise, id), enrolled(noether, id, "abdus"))
+    [a, b, c] = drawn_by(lise, id) else panic("three are drawn")
+    _ = noether.send(marking(noether, id, lise_id, [9, 6.5]))
+    office = noether.open_tab("/teach/{id}/students")
+    office.click("Download the marks")
+    lines = office.downloads()[0].text().replace("\"", "").lines().map(line => Text(line))
+    expect lines == [
+      "Student,Email,Result out of 10,Topics drawn,Topic 1,Mark 1,Comment 1,Topic 2,Mark 2,Comment 2",
+      "abdus,abdus@example.com,,,,,,,,",
+      "lise,lise@example.com,7.75,#{a} #{b} #{c},T{a},9.00,,T{b},6.50,",
+    ]
   })
 }

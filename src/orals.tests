@@ -206,7 +206,7 @@ test "a choice has to be from the draw, and can't be changed" {
     lise.send(Server.orals.choose(id, [b, a]))
     expect lise.send(Server.orals.choose(id, [a, c])) fails e
       and e.message.contains("that choice stands")
-    expect lise.send(Server.study.exam(id)).chosen == [a, b]
+    expect lise.send(Server.study.exam(id)).marks.map(it => it.number) == [a, b]
   })
 }
 
@@ -215,6 +215,6 @@ test "when every drawn topic has to be answered, drawing is choosing" {
     Room { id, lise, .. } = room(format: Format { drawn: 2, answered: 2 })
     lise.send(Server.orals.draw(id))
     exam = lise.send(Server.study.exam(id))
-    expect exam.progress is :chosen and exam.chosen == drawn_by(lise, id)
+    expect exam.progress is :chosen and exam.marks.map(it => it.number) == drawn_by(lise, id)
   })
 }

@@ -1,6 +1,7 @@
 // An exam as a student sees it from preparing to their marks.
 import server/backend { Tx, User }
 import server/private_rows { Private }
+import ../share/marks { Mark }
 import ../share/paper { Details, Format, Topic }
 import ../share/progress { Progress, Stage }
 import ./access
@@ -19,7 +20,7 @@ pub data JoinedExam {
   stage: Stage,
   progress: Progress,
   draw: OwnDraw?,
-  chosen: List<Int>,
+  marks: List<Mark>,     // There's one for each chosen topic, which is blank until it's released.
   prepared: List<Text>,  // The ids of the topics that they've ticked.
 }
 
@@ -32,6 +33,7 @@ export query exams(user: User, db: State) -> List<JoinedExam> {
 
 fn shown(db: State, user: User, id: Str) -> JoinedExam {
   joined = access.joined_exam(db, user.id, id)
+  visible_marks = marking.marks_for(db, user, (id, user.id))
   JoinedExam {
     id,
     details: joined.details,
@@ -39,10 +41,10 @@ fn shown(db: State, user: User, id: Str) -> JoinedExam {
     professor: account.name_of(db, joined.professor_id),
     topics: joined.topics,
     stage: joined.stage,
-    progress: db.progress((id, user.id), marking.marks_for(db, user, (id, user.id))),
+    progress: db.progress((id, user.id), visible_marks),
     draw: db.draws.get((id, user.id))
       .map(it => OwnDraw { numbers: it.numbers, made_at: it.made_at }),
-    chosen: db.choices.get((id, user.id))?.numbers else [],
+    marks: visible_marks,
     prepared: access.own_ticks(db, user, id),
   }
 }

@@ -9,6 +9,7 @@ pub view StageBadge(stage: Stage, day: time.Date) {
   match stage {
     :preparing => <span class="badge">{countdown(day, @today else day)}</span>
     :examining => <span class="badge warning">"Under way"</span>
+    :marks_released => <span class="badge success">"Marks released"</span>
   }
 }
 

@@ -2,13 +2,14 @@
 import icons { Icon }
 import locale
 import router
+import ../../share/marks
 import ../../share/odds
 import ../../share/percent
 import ../../src/account
 import ../../src/exams { ListedExam }
 import ../../src/seats
 import ../../src/study { JoinedExam }
-import ./badges { StageBadge }
+import ./badges { ProgressBadge, StageBadge }
 import ./layout { Field, Shell }
 import ./wording
 
@@ -55,7 +56,12 @@ view JoinedExamCard(exam: JoinedExam) {
     <h2><a href="/exams/{exam.id}/{section}">{exam.details.title}</a></h2>
     <p class="muted">"{locale.date(exam.details.day)} · {exam.professor}"</p>
     <p class="card-foot">
-      if @ticks.size < exam.format.drawn {
+      if marks.mean(exam.marks) is some(result) {
+        <b class="card-figure">{wording.out_of(result, exam.format)}</b>
+        " is your result"
+      } else if exam.progress is not :waiting {
+        <ProgressBadge progress={exam.progress}/>
+      } else if @ticks.size < exam.format.drawn {
         "The topics are still being written."
       } else {
         <b class="card-figure">{percent.text(odds.chance_for(@ticks, exam.format))}</b>

@@ -1,10 +1,13 @@
-// A student's draw, from which they choose the topics to answer.
+// A student's draw, from which they choose the topics to answer, and on which they get their marks.
 import icons { Icon }
 import locale
 import widgets/dialog
+import ../../../share/marks { Mark }
+import ../../../share/paper { Format }
 import ../../../src/orals
 import ../../../src/study { JoinedExam, OwnDraw }
 import ../tickets { Ticket }
+import ../wording
 
 pub view Choosing(exam: JoinedExam, draw: OwnDraw) {
   var picked = List<Int>()
@@ -73,13 +76,23 @@ view ConfirmButton(exam: JoinedExam, picked: List<Int>) {
 
 pub view Chosen(exam: JoinedExam, draw: OwnDraw) {
   <div class="stack">
-    <h2>"Your topics"</h2>
+    if marks.mean(exam.marks) is some(result) {
+      <div>
+        <p class="eyebrow">"Your result"</p>
+        <p class="chance-figure result">{wording.out_of(result, exam.format)}</p>
+      </div>
+    } else {
+      <hgroup>
+        <h2>"Your topics"</h2>
+        <p>"Good luck. Your marks will show here once {exam.professor} releases them."</p>
+      </hgroup>
+    }
     <ul class="tickets">
       for place, number in draw.numbers key number {
-        is_chosen = exam.chosen.has(number)
-        <Ticket topics={exam.topics} number={number} place={place} class.set-aside={not is_chosen}>
-          if is_chosen {
-            <span class="badge primary"><Icon name={icons.check}/>"Chosen"</span>
+        mark = exam.marks.first_where(it => it.number == number)
+        <Ticket topics={exam.topics} number={number} place={place} class.set-aside={mark is none}>
+          if mark is some(chosen) {
+            <ChosenFoot mark={chosen} format={exam.format}/>
           } else {
             <span class="muted">"Set aside"</span>
           }
@@ -88,4 +101,13 @@ pub view Chosen(exam: JoinedExam, draw: OwnDraw) {
     </ul>
     <p class="muted">"Drawn on {locale.date_time(draw.made_at)}"</p>
   </div>
+}
+
+view ChosenFoot(mark: Mark, format: Format) {
+  if mark.points is some(points) {
+    if not mark.comment.is_blank() { <p class="notes comment">{mark.comment}</p> }
+    <b class="points">{wording.out_of(points, format)}</b>
+  } else {
+    <span class="badge primary"><Icon name={icons.check}/>"Chosen"</span>
+  }
 }

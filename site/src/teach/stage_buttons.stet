@@ -5,20 +5,33 @@ import router
 import widgets/dialog
 import ../../../src/exam_day
 import ../../../src/exams { OwnExam }
+import ../../../src/roster
 
 pub view StageButtons(exam: OwnExam) {
   <div class="row">
     match exam.stage {
       :preparing => <StartButton exam={exam}/>
-      :examining => {
-        if not exam.has_draws {
-          <button class="ghost" on.click={await Server.exam_day.postpone(exam.id)}>
-            "Back to preparing"
-          </button>
-        }
-      }
+      :examining if exam.has_draws => <ReleaseButton exam={exam}/>
+      :examining => <button class="ghost" on.click={await Server.exam_day.postpone(exam.id)}>"Back to preparing"</button>
+      :marks_released => <button class="ghost" on.click={await Server.exam_day.release_marks(exam.id, false)}>"Hide the marks again"</button>
     }
   </div>
+}
+
+view ReleaseButton(exam: OwnExam) {
+  <button
+    on.click={
+      candidates = await Server.roster.list(exam.id)
+      marked = candidates.count(candidate => candidate.progress is :marked)
+      detail = "You've marked {marked} of {candidates.size}. Each student sees their own marks and comments as soon as all their topics are marked."
+      if await dialog.confirm("Release the marks?", detail, accept: "Release") {
+        await Server.exam_day.release_marks(exam.id, true)
+      }
+    }
+  >
+    <Icon name={icons.send}/>
+    "Release the marks"
+  </button>
 }
 
 view StartButton(exam: OwnExam) {

@@ -10,6 +10,7 @@ import ../../../src/roster { Candidate }
 import ../badges { ProgressBadge }
 import ../wording
 import ./frame { TeachFrame }
+import ./marks_file
 
 view StudentsScreen(id: Text) at "/teach/{id}/students" in TeachFrame {
   live exam = await Server.exams.one(id)
@@ -29,6 +30,12 @@ view StudentsScreen(id: Text) at "/teach/{id}/students" in TeachFrame {
       <data_table.Search table={@table} label="Find a student" class="topic-search"/>
       if @exam.stage is not :preparing and @candidates.any(it => it.progress is :waiting) {
         <CallEveryoneButton exam_id={id}/>
+      }
+      if @exam.has_draws {
+        <button on.click={Files.download(File([marks_file.text(@exam, @candidates)], "{@exam.details.title}.csv"))}>
+          <Icon name={icons.download}/>
+          "Download the marks"
+        </button>
       }
     </div>
     <data_table.Table table={@table} label="Students" empty="Nobody has joined yet.">
@@ -99,7 +106,6 @@ view DrawnNumbers(exam: OwnExam, candidate: Candidate) {
 
 view CallEveryoneButton(exam_id: Text) {
   <button
-    class="end"
     on.click={
       detail = "Every student will be able to draw now, even those whose turn is hours away."
       if await dialog.confirm("Call everyone in?", detail, accept: "Call them") {

@@ -1,0 +1,36 @@
+// The spreadsheet that a professor downloads for the examinations office.
+import csv
+import locale
+import ../../../share/marks { Points }
+import ../../../src/exams { OwnExam }
+import ../../../src/roster { Candidate }
+
+// There's a row for each student, with three columns for each topic that they answer.
+pub fn text(exam: OwnExam, take candidates: List<Candidate>) -> Text {
+  var sheet = csv.Writer.for_people(',')
+  var header: List<Text> = ["Student", "Email", "Result out of {exam.format.top_mark}", "Topics drawn"]
+  for n in 1..=exam.format.answered { header += ["Topic {n}", "Mark {n}", "Comment {n}"] }
+  sheet.write_row(header)
+
+  locale.sort_by(edit candidates, candidate => candidate.name)
+  for candidate in candidates {
+    var row = cells(exam, candidate)
+    row.grow_by(header.size - row.size, "")
+    sheet.write_row(row)
+  }
+
+  // Excel needs this mark to read names as UTF-8.
+  "\u{feff}{sheet.take_text()}"
+}
+
+fn cells(exam: OwnExam, candidate: Candidate) -> List<Text> {
+  drawn = candidate.drawn.map(number => "#{number}").join(" ")
+  var row: List<Text> = [candidate.name, candidate.email, points_cell(candidate.result), drawn]
+  for mark in candidate.marks {
+    row += [exam.topics[mark.number - 1].wording.title, points_cell(mark.points), mark.comment]
+  }
+
+  row
+}
+
+fn points_cell(points: Points?) -> Text { points?.text() else "" }
