@@ -129,3 +129,11 @@ p.topic-row { margin: .25rem 0 0 }
 
 .comment { width: 100%; margin: 0; font-style: italic }
 .points { font: 600 1.5rem var(--font-heading) }
+
+.practice { grid-template-columns: repeat(auto-fit, minmax(min(10rem, 100%), 1fr)) }
+.practice .ticket { border-top-color: var(--chalk) }
+.outcomes { display: grid; gap: .5rem; margin: 0; padding: 0; list-style: none }
+.outcomes li { display: grid; grid-template-columns: 5.5rem 1fr 3.75rem; align-items: center; gap: .5rem; margin: 0 }
+.outcomes b { text-align: end; font-variant-numeric: tabular-nums }
+.outcomes .track > span { display: block; height: .875rem; border-radius: 2px; background: color-mix(in oklab, var(--muted-foreground) 40%, var(--card)) }
+.outcomes .enough .track > span { background: var(--primary) }

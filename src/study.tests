@@ -100,6 +100,35 @@ test "the list is in areas, and can be narrowed without changing the chance" wit
   })
 }
 
+// With three of five prepared, 3 draws hold one of them, 6 hold two, and 1 holds all three.
+test "a practice draw is judged by the student's ticks, and isn't their real draw" with test_tabs {
+  play(() => {
+    noether = professor()
+    id = set_exam(noether)
+    (lise, _) = enrolled(noether, id, "lise")
+    for topic in topics_of(noether, id)[..3] { lise.send(Server.study.tick(id, topic.id, true)) }
+    tab = lise.open_tab("/exams/{id}/day")
+    expect tab.texts(css(".outcomes b")) == ["0%", "30.0%", "60.0%", "10.0%"]
+    expect tab.texts(css(".outcomes .enough b")) == ["60.0%", "10.0%"]
+
+    var successes = 0
+    for tries in 1..=12 {
+      tab.click("Try a practice draw")
+      held = tab.texts(css(".ticket-title")).count(title => title is "Spin" | "Lasers" | "Phonons")
+      if held >= 2 { successes += 1 }
+      expect tab.count(css(".ticket .success")) == held
+      expect tab.has_text(
+        css(".verdict"),
+        "{held} of these, which is {if held >= 2 { "enough" } else { "too few" }}.",
+      )
+      expect tab.has_text(css(".verdict"), "enough in {successes} of {tries} ")
+      wait(1s)
+    }
+
+    expect lise.send(Server.study.exam(id)).draw is none
+  })
+}
+
 test "a tick counts at once, and goes back if it can't be saved" with test_tabs {
   play(() => {
     noether = professor()

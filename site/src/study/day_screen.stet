@@ -7,6 +7,7 @@ import ../../../src/study { JoinedExam }
 import ../tickets { FaceDown }
 import ./drawn_topics { Choosing, Chosen }
 import ./frame { StudyFrame }
+import ./rehearsal { Rehearsal }
 
 view DayScreen(id: Text) at "/exams/{id}/day" in StudyFrame {
   live exam = await Server.study.exam(id)
@@ -35,7 +36,15 @@ view YourTurn(exam: JoinedExam) {
 
 view Waiting(exam: JoinedExam) {
   <div class="with-aside">
-    <div class="stack"></div>
+    // Once the exam starts, practice could be mistaken for the real draw, or be seen in the room.
+    if exam.stage is :preparing and exam.topics.size >= exam.format.drawn {
+      <Rehearsal exam={exam} key={(exam.topics.size, exam.format.drawn)}/>
+    } else {
+      <div class="your-turn">
+        <FaceDown count={exam.format.drawn}/>
+        <p class="muted">"Your draw will open here when you're called in."</p>
+      </div>
+    }
     <aside class="stack">
       <div class="card stack">
         <h2>
