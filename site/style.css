@@ -137,3 +137,12 @@ p.topic-row { margin: .25rem 0 0 }
 .outcomes b { text-align: end; font-variant-numeric: tabular-nums }
 .outcomes .track > span { display: block; height: .875rem; border-radius: 2px; background: color-mix(in oklab, var(--muted-foreground) 40%, var(--card)) }
 .outcomes .enough .track > span { background: var(--primary) }
+
+.welcome { display: grid; grid-template-columns: minmax(0, 1fr) 24rem; gap: 2rem 4rem; align-content: center; align-items: center; max-width: 66rem; min-height: 100dvh; margin-inline: auto; padding: 2rem 1.25rem }
+.welcome > .sign-in { grid-area: 1 / 2 / 3 }
+.welcome h1 { font-size: clamp(2.25rem, 6vw, 3.5rem); line-height: 1.05 }
+.lead { font-size: 1.125rem; color: var(--muted-foreground) }
+@media (max-width: 56rem) {
+  .welcome { grid-template-columns: minmax(0, 1fr) }
+  .welcome > .sign-in { grid-area: auto; max-width: none }
+}

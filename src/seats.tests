@@ -1,6 +1,6 @@
-import test_tabs { css }
+import test_tabs { css, open_tab }
 import server/scenarios { TestClient, becomes_true, wait }
-import ./account { joined }
+import ./account { join_by_form, joined }
 import ./exams { professor, set_exam }
 import ./main { play }
 import ./roster
@@ -43,6 +43,18 @@ test "one student joins by typing the code, and another by the link" with test_t
     expect office.is_visible("lise@example.com")
     office.visit("/")
     expect office.is_visible("5 topics · 2 students")
+  })
+}
+
+test "a visitor who follows the link creates an account, and can then join" with test_tabs {
+  play(() => {
+    noether = professor()
+    id = set_exam(noether)
+    tab = open_tab("/join/{code_of(noether, id)}", browser: "phone")
+    expect tab.is_visible("Draw your oral topics") and not tab.screen().contains("Quantum")
+    join_by_form(tab, "lise")
+    tab.click("Join this exam")
+    expect tab.address() == "/exams/{id}/prepare"
   })
 }
 
