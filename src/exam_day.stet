@@ -54,7 +54,10 @@ export mutation call_everyone(edit db: State, edit tx: Tx, exam_id: Text) {
 export mutation release_marks(edit db: State, edit tx: Tx, exam_id: Text, is_released: Bool) {
   var exam = access.exam_to_change(db, tx, exam_id)
   exam.check_started()
-  if db.draws.count_under(exam_id) == 0 { fail calls.invalid("Nobody has drawn yet, so there are no marks.") }
+  if db.draws.count_under(exam_id) == 0 {
+    fail calls.invalid("Nobody has drawn yet, so there are no marks.")
+  }
+
   exam.stage = if is_released { :marks_released } else { :examining }
   db.exams.put(exam_id, exam)
 }

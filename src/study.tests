@@ -65,6 +65,8 @@ test "the chart shows the chance for each number of prepared topics" with test_t
     expect tab.is_visible("With 2 of 6 prepared: 60.0%")
     tab.type("Suppose this many were prepared", "4")
     expect tab.is_visible("With 4 of 6 prepared: 93.3%") and panel(tab)[0] == "60.0%"
+    tab.click("B")
+    expect tab.is_visible("With 3 of 6 prepared: 80.0%")
   })
 }
 

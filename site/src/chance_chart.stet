@@ -15,9 +15,15 @@ table Milestone | title: Str | percent: Int {
 pub view ChanceChart(topic_count: Size, format: Format, prepared: Size? = none) {
   live curve = odds.curve(topic_count, format)
 
-  // The slider follows the student's ticks until they move it.
   var moved_to: Int? = none
   live supposed = min(@moved_to else prepared else topic_count / 2, topic_count)
+
+  // The slider goes back to where the student stands whenever they tick something.
+  task follow_ticks {
+    restart on prepared
+
+    @moved_to = none
+  }
 
   <div class="chart">
     <Bars curve={@curve} prepared={prepared else -1} supposed={@supposed}/>

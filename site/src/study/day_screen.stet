@@ -28,6 +28,7 @@ view DayScreen(id: Text) at "/exams/{id}/day" in StudyFrame {
 view YourTurn(exam: JoinedExam) {
   <div class="your-turn">
     <h2>"It's your turn"</h2>
+    if not exam.details.notes.is_blank() { <p class="notes">{exam.details.notes}</p> }
     <FaceDown count={exam.format.drawn}/>
     <button class="primary" on.click={await Server.orals.draw(exam.id)}>"Draw my topics"</button>
     <p class="muted">"You get one draw. Reloading, or pressing again, won't change it."</p>

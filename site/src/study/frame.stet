@@ -22,7 +22,9 @@ pub view StudyFrame(id: Text, children: view()) at "/exams/{id}" in Shell {
     <hgroup>
       <h1>{@details.title}</h1>
       <p>
-        "{locale.date(@details.day)} · {@exam.professor} · {wording.format_summary(@exam.format)} "
+        "{locale.date(@details.day)} · {@exam.professor} · "
+        <span class="unbroken">{wording.format_summary(@exam.format)}</span>
+        " "
         <StageBadge stage={@exam.stage} day={@details.day}/>
       </p>
     </hgroup>

@@ -45,7 +45,7 @@ view Checklist(exam_id: Text, topics: List<Topic>, ticks: List<Bool>) {
     <div class="row">
       <input
         type="search"
-        class="topic-search"
+        class="search"
         aria-label="Find a topic"
         placeholder="Find a topic"
         value={edit @search}

@@ -28,7 +28,9 @@ pub view Rehearsal(exam: JoinedExam) {
         <h2>"Rehearse the draw"</h2>
         <p>"This is only practice. Nobody sees it, and it has no effect on your real draw."</p>
       </hgroup>
-      <button class="primary end" on.click={rehearse()}><Icon name={icons.dices}/>"Try a practice draw"</button>
+      <button class="primary end" on.click={rehearse()}>
+        <Icon name={icons.dices}/>"Try a practice draw"
+      </button>
     </div>
     if @tries == 0 {
       <FaceDown count={exam.format.drawn}/>
@@ -67,7 +69,9 @@ view Outcomes(ticks: List<Bool>, format: Format) {
   <div class="card stack">
     <hgroup>
       <h2>"How many of your draw you'll have prepared"</h2>
-      <p>"Of the C({ticks.size}, {format.drawn}) possible draws, C({@prepared}, k) × C({ticks.size - @prepared}, {format.drawn} − k) hold exactly k."</p>
+      <p>
+        "Of the C({ticks.size}, {format.drawn}) possible draws, C({@prepared}, k) × C({ticks.size - @prepared}, {format.drawn} − k) hold exactly k."
+      </p>
     </hgroup>
     <ul class="outcomes">
       for held, draws in @tally key held {

@@ -1,14 +1,24 @@
 // The spreadsheet that a professor downloads for the examinations office.
+import browser
 import csv
 import locale
 import ../../../share/marks { Points }
 import ../../../src/exams { OwnExam }
 import ../../../src/roster { Candidate }
 
+pub fn download(exam: OwnExam, candidates: List<Candidate>) {
+  Files.download(File([text(exam, candidates)], "{exam.details.title}.csv"))
+}
+
 // There's a row for each student, with three columns for each topic that they answer.
-pub fn text(exam: OwnExam, take candidates: List<Candidate>) -> Text {
+fn text(exam: OwnExam, take candidates: List<Candidate>) -> Text {
   var sheet = csv.Writer.for_people(',')
-  var header: List<Text> = ["Student", "Email", "Result out of {exam.format.top_mark}", "Topics drawn"]
+  var header: List<Text> = [
+    "Student",
+    "Email",
+    "Result out of {exam.format.top_mark}",
+    "Topics drawn",
+  ]
   for n in 1..=exam.format.answered { header += ["Topic {n}", "Mark {n}", "Comment {n}"] }
   sheet.write_row(header)
 

@@ -80,10 +80,13 @@ view MarkForm(exam: OwnExam, candidate: Candidate) {
       }
     </ul>
     <footer>
-      <button class="primary">"Save the marks"</button>
       if candidate.result is some(result) {
         <p class="result">"Result: " <b>{wording.out_of(result, exam.format)}</b></p>
       }
+      if exam.stage is :marks_released {
+        <p class="muted">"The marks are released, so they'll see what you save."</p>
+      }
+      <button class="primary">"Save the marks"</button>
     </footer>
   </form>
   if not @set_aside.is_empty() {

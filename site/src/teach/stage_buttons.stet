@@ -12,8 +12,15 @@ pub view StageButtons(exam: OwnExam) {
     match exam.stage {
       :preparing => <StartButton exam={exam}/>
       :examining if exam.has_draws => <ReleaseButton exam={exam}/>
-      :examining => <button class="ghost" on.click={await Server.exam_day.postpone(exam.id)}>"Back to preparing"</button>
-      :marks_released => <button class="ghost" on.click={await Server.exam_day.release_marks(exam.id, false)}>"Hide the marks again"</button>
+      :examining => <button class="ghost" on.click={await Server.exam_day.postpone(exam.id)}>
+        "Back to preparing"
+      </button>
+      :marks_released => <button
+        class="ghost"
+        on.click={await Server.exam_day.release_marks(exam.id, false)}
+      >
+        "Hide the marks again"
+      </button>
     }
   </div>
 }

@@ -1,15 +1,14 @@
-// Who has joined an exam, and the code that lets more in.
-import browser
+// The students in an exam, and how far each has got.
 import icons { Icon }
 import extra/data_table
 import widgets/dialog
-import widgets/toasts
 import ../../../src/exam_day
 import ../../../src/exams { OwnExam }
 import ../../../src/roster { Candidate }
 import ../badges { ProgressBadge }
 import ../wording
 import ./frame { TeachFrame }
+import ./join_code { JoinCode }
 import ./marks_file
 
 view StudentsScreen(id: Text) at "/teach/{id}/students" in TeachFrame {
@@ -27,12 +26,12 @@ view StudentsScreen(id: Text) at "/teach/{id}/students" in TeachFrame {
   <div class="stack">
     <JoinCode exam_id={id} code={@exam.code}/>
     <div class="row">
-      <data_table.Search table={@table} label="Find a student" class="topic-search"/>
+      <data_table.Search table={@table} label="Find a student" class="search"/>
       if @exam.stage is not :preparing and @candidates.any(it => it.progress is :waiting) {
         <CallEveryoneButton exam_id={id}/>
       }
       if @exam.has_draws {
-        <button on.click={Files.download(File([marks_file.text(@exam, @candidates)], "{@exam.details.title}.csv"))}>
+        <button on.click={marks_file.download(@exam, @candidates)}>
           <Icon name={icons.download}/>
           "Download the marks"
         </button>
@@ -46,7 +45,9 @@ view StudentsScreen(id: Text) at "/teach/{id}/students" in TeachFrame {
             <small class="muted">{candidate.email}</small>
           </div>
           "progress" => <ProgressBadge progress={candidate.progress}/>
-          "drawn" => <DrawnNumbers exam={@exam} candidate={candidate}/>
+          "drawn" => {
+            if not candidate.drawn.is_empty() { <DrawnNumbers exam={@exam} candidate={candidate}/> }
+          }
           "result" => {
             if candidate.result is some(result) {
               <b class="result">{wording.out_of(result, @exam.format)}</b>
@@ -57,36 +58,6 @@ view StudentsScreen(id: Text) at "/teach/{id}/students" in TeachFrame {
       }
     </data_table.Table>
     <data_table.Footer table={@table}/>
-  </div>
-}
-
-view JoinCode(exam_id: Text, code: Text) {
-  action copy_link() {
-    skip if running
-
-    link: Text = "{window.location.origin}/join/{code}"
-    if await Clipboard.write(link) {
-      toasts.show("The link is copied.", kind: :success)
-    } else {
-      toasts.show("The link is {link}", duration: 0s)
-    }
-  }
-
-  <div class="card row">
-    <span>"Students join with the code"</span>
-    <b class="join-code">{code}</b>
-    <button class="end" on.click={copy_link()}><Icon name={icons.link}/>"Copy a link"</button>
-    <button
-      class="ghost"
-      on.click={
-        detail = "The old code and its link will stop working. Those who have joined will stay."
-        if await dialog.confirm("Replace the code?", detail, accept: "Replace") {
-          await Server.roster.replace_code(exam_id)
-        }
-      }
-    >
-      "Replace the code"
-    </button>
   </div>
 }
 
