@@ -14,7 +14,21 @@ fn draw_by(topic_count: Size, size: Size, reach_in: fn(Int) -> Int) -> List<Int>
   require size <= topic_count
 
   var urn = List.filled_by(topic_count, i => i + 1), drawn = List<Int>()
-  for _ in 0..size { drawn.push(urn.remove(reach_in(urn.size))) }
+  for count in 0..size {
+    invariant drawn.size == count and urn.size == topic_count - count
+    invariant every j in 0..urn.size {
+      every i in 0..j { urn[i] < urn[j] }
+    }
+
+    invariant every number in urn { 1 <= number <= topic_count and not drawn.has(number) }
+    invariant every number in drawn { 1 <= number <= topic_count }
+    invariant every j in 0..drawn.size {
+      every i in 0..j { drawn[i] != drawn[j] }
+    }
+
+    drawn.push(urn.remove(reach_in(urn.size)))
+  }
+
   drawn
 }
 

@@ -87,6 +87,7 @@ export mutation change_format(
 
 export mutation delete(edit db: State, edit tx: Tx, id: Text) {
   _ = access.exam_to_rewrite(db, tx, id)
+  if db.draws.count_under(id) > 0 { panic("nobody draws before an exam starts") }
   db.exams.remove(id)
   for student_id in db.students_in(id) { db.seats.remove((id, student_id)) }
   for (_, student_id) in db.ticks.all().under(id).keys() { db.ticks.remove((id, student_id)) }

@@ -1,16 +1,17 @@
 // The rules that every change to the saved data has to follow. `State.rules` applies them, and each
 // compares the tables as they were `before` the change with how they are `after` it.
+// They are `inline` so that the prover can follow them through the loops in a mutation.
 import server/private_rows
 import server/saved_state { Tx }
 import ./roles { Role }
 import ./state { State }
 
-pub fn own_names(before: State, after: State, tx: Tx) -> Bool {
+pub inline fn own_names(before: State, after: State, tx: Tx) -> Bool {
   tx.role >= Role.professor.rank()
     or after.names.all_changes(before.names, (user_id, _, _) => user_id == tx.user_id)
 }
 
-pub fn own_exams(before: State, after: State, tx: Tx) -> Bool {
+pub inline fn own_exams(before: State, after: State, tx: Tx) -> Bool {
   after.exams.all_changes(before.exams, (_, old_exam, new_exam) => {
     tx.role >= Role.professor.rank()
       and (old_exam is none or old_exam?.professor_id == tx.user_id)
@@ -18,7 +19,7 @@ pub fn own_exams(before: State, after: State, tx: Tx) -> Bool {
   })
 }
 
-pub fn own_seats(before: State, after: State, tx: Tx) -> Bool {
+pub inline fn own_seats(before: State, after: State, tx: Tx) -> Bool {
   after.seats.all_changes(before.seats, (key, old_seat, _) => {
     (exam_id, student_id) = key
     is_professor = before.exams.get(exam_id)?.professor_id == tx.user_id
@@ -30,13 +31,13 @@ pub fn own_seats(before: State, after: State, tx: Tx) -> Bool {
   })
 }
 
-pub fn called_by_professor(before: State, after: State, tx: Tx) -> Bool {
+pub inline fn called_by_professor(before: State, after: State, tx: Tx) -> Bool {
   after.seats.all_changes(before.seats, (key, _, new_seat) => {
     new_seat?.is_called != true or before.exams.get(key.0)?.professor_id == tx.user_id
   })
 }
 
-pub fn fixed_paper(before: State, after: State) -> Bool {
+pub inline fn fixed_paper(before: State, after: State) -> Bool {
   after.exams.all_changes(before.exams, (_, old_exam, new_exam) => {
     was = old_exam else return true
     was.stage is :preparing
@@ -45,7 +46,7 @@ pub fn fixed_paper(before: State, after: State) -> Bool {
 }
 
 // The one exception is that an exam's ticks are deleted with it.
-pub fn own_ticks(before: State, after: State, tx: Tx) -> Bool {
+pub inline fn own_ticks(before: State, after: State, tx: Tx) -> Bool {
   after.ticks.all_changes(before.ticks, (key, _, new_ticks) => {
     (exam_id, student_id) = key
     match new_ticks {
@@ -55,11 +56,11 @@ pub fn own_ticks(before: State, after: State, tx: Tx) -> Bool {
   })
 }
 
-pub fn final_draws(before: State, after: State) -> Bool {
+pub inline fn final_draws(before: State, after: State) -> Bool {
   after.draws.all_old_rows(before.draws, _ => false)
 }
 
-pub fn full_draws(before: State, after: State, tx: Tx) -> Bool {
+pub inline fn full_draws(before: State, after: State, tx: Tx) -> Bool {
   after.draws.all_changes(before.draws, (key, _, new_draw) => {
     draw = new_draw else return true
     exam = after.exams.get(key.0) else return false
@@ -71,7 +72,7 @@ pub fn full_draws(before: State, after: State, tx: Tx) -> Bool {
 }
 
 // With `fixed_paper`, this means that a list that's been drawn from never changes.
-pub fn no_way_back(before: State, after: State) -> Bool {
+pub inline fn no_way_back(before: State, after: State) -> Bool {
   seats_stay = after.seats.all_changes(before.seats, (key, _, new_seat) => {
     new_seat is not none or not after.draws.has(key)
   })
@@ -83,7 +84,7 @@ pub fn no_way_back(before: State, after: State) -> Bool {
   })
 }
 
-pub fn own_choices(before: State, after: State, tx: Tx) -> Bool {
+pub inline fn own_choices(before: State, after: State, tx: Tx) -> Bool {
   after.choices.all_changes(before.choices, (key, old_choice, new_choice) => {
     choice = new_choice else return false
     exam = after.exams.get(key.0) else return false
@@ -92,7 +93,7 @@ pub fn own_choices(before: State, after: State, tx: Tx) -> Bool {
   })
 }
 
-pub fn fair_marks(before: State, after: State, tx: Tx) -> Bool {
+pub inline fn fair_marks(before: State, after: State, tx: Tx) -> Bool {
   after.marks.all_changes(before.marks, (key, _, new_sheet) => {
     stored = new_sheet else return false
     sheet = stored.read(private_rows.read_as(key.1)) else return false
