@@ -8,6 +8,8 @@ pub type Points = Decimal(2)
 pub data Mark { key number: Int, points: Points? = none, comment: Remarks = "" }
 
 pub fn Mark.is_on_scale(self, top_mark: Int) -> Bool {
+  claim result == (if @points is some(given) { 0 <= given.units <= 100 * top_mark })
+
   points = @points else return true
   0 <= points.units <= 100 * top_mark
 }

@@ -4,6 +4,3 @@
 pub type Stage = preparing | examining | marks_released
 
 pub type Progress = waiting | called | drawn | chosen | marked
-
-// Until then a student can leave, or be removed.
-pub fn Progress.has_drawn(self) -> Bool { self is not :waiting | :called }

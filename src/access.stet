@@ -49,8 +49,8 @@ pub fn exam_with_code(db: State, code: Str) -> (Text, Exam) {
     else fail calls.invalid("No exam has that code. Check it with your professor.")
 }
 
-pub fn joined_ids(db: State, user: User) -> List<Text> {
-  db.seats.all_with_key(it => it.student, user.id).keys().map(key => key.0)
+pub fn joined_exams(db: State, user: User) -> List<(Text, Exam)> {
+  db.exams.get_all(db.seats.all_with_key(it => it.student, user.id).keys().map(key => key.0))
 }
 
 pub fn joined_exam(db: State, student_id: Str, id: Str) -> Exam {

@@ -18,7 +18,7 @@ pub data ListedExam {
 }
 
 export query mine(user: User, db: State) -> List<ListedExam> {
-  listed = access.own_exams(db, user).map(((id, exam)) => {
+  access.own_exams(db, user).map(((id, exam)) => {
     ListedExam {
       id,
       details: exam.details,
@@ -28,8 +28,6 @@ export query mine(user: User, db: State) -> List<ListedExam> {
       student_count: db.seats.count_under(id),
     }
   })
-
-  listed.sorted_by(exam => exam.details.day)
 }
 
 pub data OwnExam {

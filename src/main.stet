@@ -15,6 +15,7 @@ import server/saved_state
 import ./access
 import ./people
 import ./routes
+import ./secrecy  // so that a release has to prove it
 import ./state { database }
 
 // Only these can look inside saved ticks or marks.

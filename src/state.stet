@@ -88,6 +88,10 @@ pub fn Draw.allows(self, chosen: [Int], format: Format) -> Bool {
 pub data Choice { numbers: List<Int> }
 
 pub fn Choice.is_covered_by(self, given: [Mark]) -> Bool {
+  claim result
+    == (given.size == @numbers.size
+      and (every i in 0..given.size { given[i].number == @numbers[i] }))
+
   given.map(mark => mark.number) == @numbers
 }
 

@@ -1,4 +1,4 @@
-// An exam as a student sees it from preparing to their marks.
+// An exam as a student sees it, from preparing to their marks.
 import server/backend { Tx, User }
 import server/private_rows { Private }
 import ../share/marks { Mark }
@@ -7,7 +7,7 @@ import ../share/progress { Progress, Stage }
 import ./access
 import ./account
 import ./marking
-import ./state { State, Ticks }
+import ./state { Exam, State, Ticks }
 
 pub data OwnDraw { numbers: List<Int>, made_at: Moment }
 
@@ -24,15 +24,15 @@ pub data JoinedExam {
   prepared: List<Text>,  // The ids of the topics that they've ticked.
 }
 
-export query exam(user: User, db: State, id: Text) -> JoinedExam { shown(db, user, id) }
-
-export query exams(user: User, db: State) -> List<JoinedExam> {
-  joined = access.joined_ids(db, user).map(id => shown(db, user, id))
-  joined.sorted_by(it => it.details.day)
+export query exam(user: User, db: State, id: Text) -> JoinedExam {
+  shown(db, user, id, access.joined_exam(db, user.id, id))
 }
 
-fn shown(db: State, user: User, id: Str) -> JoinedExam {
-  joined = access.joined_exam(db, user.id, id)
+export query exams(user: User, db: State) -> List<JoinedExam> {
+  access.joined_exams(db, user).map(((id, joined)) => shown(db, user, id, joined))
+}
+
+fn shown(db: State, user: User, id: Str, joined: Exam) -> JoinedExam {
   visible_marks = marking.marks_for(db, user, (id, user.id))
   JoinedExam {
     id,

@@ -29,8 +29,8 @@ view HomeScreen() at "/" in Shell {
     <p class="empty">"Set your first exam, list its topics, and give your students its code."</p>
   }
   <ul class="exam-cards">
-    for exam in @own_exams { <OwnExamCard exam={exam}/> }
-    for exam in @joined_exams { <JoinedExamCard exam={exam}/> }
+    for exam in @own_exams.sorted_by(it => it.details.day) { <OwnExamCard exam={exam}/> }
+    for exam in @joined_exams.sorted_by(it => it.details.day) { <JoinedExamCard exam={exam}/> }
     if not @is_professor { <JoinCard/> }
   </ul>
 }
