@@ -4,9 +4,14 @@ import server/two_worlds
 import ./account { joined, signed_in }
 import ./exams { professor, set_exam, topics_of }
 import ./main { play }
+import ./marking { marking, sit }
+import ./orals { Room, room }
 import ./people { invited }
-import ./seats { enrolled }
+import ./seats { code_of, enrolled }
 import ./study
+import ./exam_day
+import ./topics
+import ./roster
 
 // This fails if a user can see or change what's another's, or use what's only for staff. It finds
 // each export by itself, so only what's meant to be shared is listed.
@@ -26,6 +31,7 @@ test "each route keeps one professor's class from another's" with scenarios {
     :shared("/_calls/account/join"),
     :shared("/_calls/reset/*"),
     :shared_input("/_calls/seats/invitation /_calls/seats/join", "code"),
+    :shared_input("/_calls/topics/reword", "title"),  // Two professors may set the same topic.
     :untested("/_calls/people/*"),
   ])
 }
@@ -52,10 +58,37 @@ test "neither the professor, an admin nor a classmate can tell what a student ha
   two_worlds.run(play, worlds => {
     noether = professor()
     id = set_exam(noether)
-    ((lise, _), (max, _)) = (enrolled(noether, id, "lise"), enrolled(noether, id, "max"))
+    ((lise, lise_id), (max, _)) = (enrolled(noether, id, "lise"), enrolled(noether, id, "max"))
     ticking = Server.study.tick(id, topics_of(noether, id)[0].id, true)
-    outsiders = [copy noether, signed_in("admin"), max]
+    outsiders = [copy noether, signed_in("admin"), copy max]
     _ = worlds.secretly(owner: lise, outsiders, () => lise.post_call(ticking))
+
+    // The professor sees her draw, so this also shows that the draw takes no notice of her ticks.
+    noether.send(Server.exam_day.start(id))
+    noether.send(Server.exam_day.call_everyone(id))
+    _ = (sit(lise, id), sit(max, id))
+    _ = noether.send(marking(noether, id, lise_id, [7, 8]))
+    noether.send(Server.exam_day.release_marks(id, true))
+  })
+}
+
+test "a student can't tell their marks before the release, and a classmate never can"
+    with scenarios {
+  set_time_limit(5m)
+  is_released = each(false, true)
+  two_worlds.run(play, worlds => {
+    Room { id, noether, lise, lise_id } = room()
+    (max, _) = enrolled(noether, id, "max")
+    _ = sit(lise, id)
+    noether.send(Server.exam_day.release_marks(id, is_released))
+    (low, high) = (marking(noether, id, lise_id, [2, 3]), marking(noether, id, lise_id, [9, 8]))
+    outsiders: List<TestClient> = if is_released { [max] } else { [lise] }
+    _ = worlds.secretly_either(
+      owner: noether,
+      outsiders,
+      () => noether.post_call(low),
+      () => noether.post_call(high),
+    )
   })
 }
 
@@ -68,11 +101,11 @@ const only_for_admins = """
 // This is called for each of two users, on one server. If the test can't make an export work, it
 // prints a line to add here, and a release waits for that.
 fn set_up_users(name: Str) -> Customer {
-  ((owner, student), signed_out, admin) =
-    (set_up_class(name), joined("old-{name}"), signed_in("admin"))
+  (signed_out, admin) = (joined("old-{name}"), signed_in("admin"))
   expect signed_out.post("/_calls/sign_out", "").status() == 204
   ((clerk, _), (leaver, leaver_id)) =
     (invited("clerk-{name}", :professor), invited("left-{name}", :professor))
+  (owner, student) = set_up_class(name)
   Customer {
     people: [student],
     staff: [owner, copy admin, copy clerk],
@@ -94,11 +127,24 @@ fn set_up_professors(name: Str) -> Customer {
   Customer { people: [owner, student] }
 }
 
-// Returns a professor, and a student in their exam.
+// Returns a professor, and a student who is preparing for one of their exams and has sat another.
 fn set_up_class(name: Str) -> (TestClient, TestClient) {
-  owner = professor("prof-{name}")
-  exam_id = set_exam(owner, "{name} spin\n{name} lasers\n{name} quarks")
-  (student, _) = enrolled(owner, exam_id, name)
-  student.send(Server.study.tick(exam_id, topics_of(owner, exam_id)[0].id, true))
+  (owner, student) = (professor("prof-{name}"), joined(name))
+  [coming, sat] = ["coming", "sat"].map(kind => {
+    lines = List.filled_by(12, i => "{name}'s {kind} topic {i}").join("\n")
+    id = set_exam(owner, lines, title: "{kind} {name}")
+    _ = student.send(Server.seats.join(code_of(owner, id)))
+    student.send(Server.study.tick(id, topics_of(owner, id)[0].id, true))
+    id
+  }) else panic("two were set")
+
+  listed = topics_of(owner, coming)
+  owner.send(Server.topics.move(coming, listed[2].id, listed[0].id))
+
+  student_id = copy owner.send(Server.roster.list(sat))[0].id
+  owner.send(Server.exam_day.start(sat))
+  for is_called in [false, true] { owner.send(Server.exam_day.call(sat, student_id, is_called)) }
+  _ = sit(student, sat)
+  _ = owner.send(marking(owner, sat, student_id, [7, 8]))
   (owner, student)
 }

@@ -46,19 +46,20 @@ test "an exam can't start with too few topics, and nobody is called before it do
   })
 }
 
-test "a student can't start or postpone the exam, or call themselves in" {
+test "neither a student nor another professor can start the exam, postpone it or call anyone in" {
   play(() => {
     noether = professor()
     id = set_exam(noether)
     (lise, lise_id) = enrolled(noether, id, "lise")
     noether.send(Server.exam_day.start(id))
+    others = [lise, professor("dirac")]
     for attempt in [
       Server.exam_day.start(id),
       Server.exam_day.postpone(id),
       Server.exam_day.call(id, lise_id, true),
       Server.exam_day.call_everyone(id),
     ] {
-      expect lise.send(attempt) fails e and e.kind is :not_found
+      for other in others { expect other.send(attempt) fails e and e.kind is :not_found }
     }
   })
 }

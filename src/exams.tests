@@ -114,8 +114,13 @@ test "a professor who is made a student loses their exams" {
 pub const five_topics = "Spin\nLasers\nPhonons\nPlasmas\nQuarks"
 
 // Sets an exam with a topic for each line, and returns its id.
-pub fn set_exam(owner: TestClient, lines: Str = five_topics, format: Format = Format {}) -> Text {
-  id = owner.send(Server.exams.set(NewExam { details: details_on("2027-03-15"), format }))
+pub fn set_exam(
+  owner: TestClient,
+  lines: Str = five_topics,
+  format: Format = Format {},
+  title: Str = "Quantum mechanics",
+) -> Text {
+  id = owner.send(Server.exams.set(NewExam { details: details_on("2027-03-15", title), format }))
   owner.send(Server.topics.add(id, lines))
   id
 }

@@ -46,6 +46,24 @@ test "each tick changes the chance, and what one more would add" with test_tabs 
   })
 }
 
+// Python's math.comb gave these figures.
+test "the page's figures are exact for the largest exam" with test_tabs {
+  play(() => {
+    noether = professor()
+    lines = List.filled_by(300, i => "Topic {i + 1}").join("\n")
+    id = set_exam(noether, lines, Format { drawn: 20, answered: 2 })
+    tab = enrolled(noether, id, "lise").0.open_tab("/exams/{id}/prepare")
+    for title in ["Topic 1", "Topic 150", "Topic 300"] { tab.click(title) }
+    expect panel(tab) == [
+      "1.2%",
+      "Exactly 91,484,718,740,281,647,118,427,123,034 of 7,500,433,758,922,134,083,130,376,809,510 possible draws",
+      "One more adds 1.1 points, to make it 2.3%.",
+    ]
+    tab.type("Suppose this many were prepared", "281")
+    expect tab.is_visible("With 281 of 300 prepared: >99.9%")
+  })
+}
+
 // Two of six topics can be drawn in 15 ways. With one to five prepared, 5, 9, 12, 14 and all 15 of
 // those hold one that's prepared.
 test "the chart shows the chance for each number of prepared topics" with test_tabs {

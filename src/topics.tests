@@ -32,6 +32,18 @@ test "a professor pastes topics, rewords one and removes another" with test_tabs
   })
 }
 
+test "a professor moves a topic with the keys, and the new order is saved" with test_tabs {
+  play(() => {
+    noether = professor()
+    id = set_exam(noether, "A\nB\nC")
+    tab = noether.open_tab("/teach/{id}/topics")
+    tab.focus(css(".topic-editor li:first-child > button"))
+    for key in ["space", "down", "space"] { tab.press(key) }
+    expect tab.texts(css(".topic-title")) == ["B", "A", "C"]
+    expect titles(noether, id) == ["B", "A", "C"]
+  })
+}
+
 test "a paste that repeats a topic adds none of its lines" {
   play(() => {
     noether = professor()
