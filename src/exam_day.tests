@@ -2,8 +2,9 @@ import calls { Edit, Seen }
 import test_tabs { css }
 import server/scenarios { becomes_true, wait }
 import ../share/paper { Format, Wording }
-import ./exams { professor, set_exam, topics_of }
+import ./exams { NewExam, details_on, professor, set_exam, topics_of }
 import ./main { play }
+import ./orals
 import ./seats { enrolled }
 import ./study
 import ./topics
@@ -87,5 +88,37 @@ test "starting fixes the list and the numbers, and postponing frees them and und
     noether.send(Server.topics.add(id, "Magic"))
     noether.send(Server.exam_day.start(id))
     expect lise.send(Server.study.exam(id)).progress is :waiting
+  })
+}
+
+test "once the exam starts, there's no editing the list and no rehearsing" with test_tabs {
+  play(() => {
+    noether = professor()
+    id = set_exam(noether, "A\nB\nC")
+    (lise, _) = enrolled(noether, id, "lise")
+    noether.send(Server.exam_day.start(id))
+    (tab, office) = (lise.open_tab("/exams/{id}/day"), noether.open_tab("/teach/{id}/topics"))
+    expect tab.is_visible("Wait here to be called") and not tab.is_visible("Try a practice draw")
+    expect office.texts(css(".topic-row span")) == ["1", "A", "2", "B", "3", "C"]
+    expect not office.is_visible("Add to the list")
+
+    office.click("Back to preparing")
+    expect becomes_true(5s, () => tab.is_visible("Try a practice draw"))
+  })
+}
+
+test "the days count down to the exam, and its day passing opens nothing" with test_tabs {
+  play(() => {
+    noether = professor()
+    id = noether.send(Server.exams.set(NewExam { details: details_on("2027-03-03") }))
+    (lise, _) = enrolled(noether, id, "lise")
+    for expected in ["In 2 days", "Tomorrow", "Today", "Not started"] {
+      tab = lise.open_tab("/")
+      expect tab.texts(css(".exam-card .badge")) == [Text(expected)]
+      tab.close()
+      wait(24h)
+    }
+
+    expect lise.send(Server.orals.draw(id)) fails e and e.message == "The exam hasn't started yet."
   })
 }

@@ -2,7 +2,7 @@ import test_tabs { css }
 import server/scenarios { TestClient, becomes_true, wait }
 import ../share/marks { Points }
 import ./exam_day
-import ./exams { professor }
+import ./exams { five_topics, professor }
 import ./main { play }
 import ./orals { Room, drawn_by, room }
 import ./roster
@@ -41,7 +41,8 @@ test "the professor follows an oral from the draw, and marks one topic at a time
     [a, b] = sit(lise, id) else panic("two are chosen")
     expect becomes_true(5s, () => office.is_visible("Save the marks"))
     expect office.texts(css(".ticket-number")) == ["{a}", "{b}"]
-    expect office.texts(css(".set-aside .topic-number")) == ["{drawn_by(lise, id)[2]}"]
+    left = drawn_by(lise, id)[2]
+    expect office.texts(css(".set-aside span")) == ["{left}", Text(five_topics.lines()[left - 1])]
 
     wait(1s)
     office.type("Mark for topic {a}", "7")
@@ -106,8 +107,11 @@ test "a student sees their own marks and comments once they're released" with te
     tab = lise.open_tab("/exams/{id}/day")
     expect tab.count(css(".points, .result")) == 0 and not tab.received_text().contains("elegant")
 
+    (wu, wu_id) = enrolled(noether, id, "wu")
+    noether.send(Server.exam_day.call(id, wu_id, true))
+    _ = sit(wu, id)
     office.click("Release the marks")
-    expect office.has_text(css("dialog"), "You've marked 2 of 2.")
+    expect office.has_text(css("dialog"), "You've marked 2 of 3.")
     office.click("Release")
     expect becomes_true(
       5s,

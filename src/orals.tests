@@ -42,6 +42,7 @@ test "a student draws, and they and their professor see the same topics, even af
     tab.reload()
     expect tab.texts(css(".ticket-title")) == numbers.map(number => "Topic {number}")
     expect becomes_true(5s, () => office.texts(css(".ball")) == numbers)
+    expect office.attribute(css(".ball:first-child"), "title") == "Topic {numbers[0]}"
     expect not office.is_visible("Back to preparing") and not office.is_visible("Remove lise")
   })
 }
@@ -168,6 +169,8 @@ test "a student chooses from their draw, and the professor sees which" with test
     expect tab.is_visible("3 of 2 chosen") and tab.is_disabled("Confirm my choice")
     tab.click("Answer topic {b}")
     tab.click("Confirm my choice")
+    titles = five_topics.lines()
+    expect tab.has_text(css("dialog"), "You'll answer “{titles[a - 1]}” and “{titles[c - 1]}”.")
     tab.click("Yes, these")
     expect tab.texts(css(".ticket-foot")) == ["Chosen", "Set aside", "Chosen"]
     expect noether.open_tab("/teach/{id}/students").texts(css(".ball.chosen")) == ["{a}", "{c}"]

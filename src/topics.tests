@@ -44,6 +44,18 @@ test "a professor moves a topic with the keys, and the new order is saved" with 
   })
 }
 
+test "a professor sees what the list asks of students, once it's long enough" with test_tabs {
+  play(() => {
+    noether = professor()
+    tab = noether.open_tab("/teach/{set_exam(noether, "A\nB")}/topics")
+    expect tab.is_visible("The list needs at least 3 topics, since that many are drawn.")
+    tab.type("New topics", "C\nD\nE")
+    tab.click("Add to the list")
+    expect tab.is_visible("With 2 of 5 prepared: 30.0%")
+    expect tab.texts(css(".milestones dd")) == ["3 topics", "4 topics", "4 topics", "4 topics"]
+  })
+}
+
 test "a paste that repeats a topic adds none of its lines" {
   play(() => {
     noether = professor()
