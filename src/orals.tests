@@ -42,7 +42,7 @@ test "a student draws, and they and their professor see the same topics, even af
     tab.reload()
     expect tab.texts(css(".ticket-title")) == numbers.map(number => "Topic {number}")
     expect becomes_true(5s, () => office.texts(css(".ball")) == numbers)
-    expect office.attribute(css(".ball:first-child"), "title") == "Topic {numbers[0]}"
+    expect office.attribute(css(".ball:first-child"), "data-tip") == "Topic {numbers[0]}"
     expect not office.is_visible("Back to preparing") and not office.is_visible("Remove lise")
   })
 }

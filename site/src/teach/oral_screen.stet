@@ -20,7 +20,12 @@ view OralScreen(id: Text, student_id: Text) at "/teach/{id}/students/{student_id
   <title>"{@candidate.name} · {@exam.details.title}"</title>
   <div class="stack">
     <div class="row">
-      <a class="button ghost icon" href="/teach/{id}/students" aria-label="All students">
+      <a
+        class="button ghost icon"
+        href="/teach/{id}/students"
+        aria-label="All students"
+        data-tip="All students"
+      >
         <Icon name={icons.arrow_left}/>
       </a>
       <h2>{@candidate.name}</h2>

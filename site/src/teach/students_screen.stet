@@ -67,7 +67,7 @@ view DrawnNumbers(exam: OwnExam, candidate: Candidate) {
       <span
         class="ball"
         class.chosen={candidate.chosen.has(number)}
-        title={exam.topics.get(number - 1)?.wording.title}
+        data-tip={exam.topics.get(number - 1)?.wording.title}
       >
         {number}
       </span>
@@ -128,6 +128,7 @@ view RemoveButton(exam_id: Text, candidate: Candidate) {
   <button
     class="ghost icon small"
     aria-label="Remove {candidate.name}"
+    data-tip="Remove from the exam"
     on.click={
       detail = "They can join again, unless you replace the code."
       if await dialog.confirm(
