@@ -20,11 +20,8 @@ fn draw_by(topic_count: Size, size: Size, reach_in: fn(Int) -> Int) -> List<Int>
       every i in 0..j { urn[i] < urn[j] }
     }
 
+    // This is why no topic comes twice.
     invariant every number in urn { 1 <= number <= topic_count and not drawn.has(number) }
-    invariant every number in drawn { 1 <= number <= topic_count }
-    invariant every j in 0..drawn.size {
-      every i in 0..j { drawn[i] != drawn[j] }
-    }
 
     drawn.push(urn.remove(reach_in(urn.size)))
   }

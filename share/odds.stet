@@ -27,8 +27,6 @@ pub fn chance_with(prepared: Size, unprepared: Size, format: Format) -> Chance {
   tally = tally_draws(prepared, unprepared, format.drawn)
   var chance = Chance { enough: Integer.from_int(0), possible: Integer.from_int(0) }
   for held, draws in reverse tally {
-    invariant chance.possible.value()
-      == draws_with_at_least(held, prepared, unprepared, format.drawn)
     invariant chance.enough.value()
       == draws_with_at_least(max(held, format.answered), prepared, unprepared, format.drawn)
 

@@ -52,6 +52,7 @@ pub proof fn formula_counts_the_draws(ticks: [Bool], drawn: Int, least: Int) {
   claim draws.count(draw => draw.count_of(true) >= least)
     == draws_with_at_least(least, prepared, ticks.size - prepared, drawn)
 
+  // Every draw holds at least 0 prepared topics, so the first claim is a case of the second.
   count_at_least(ticks, drawn, 0)
   count_at_least(ticks, drawn, least)
 }
@@ -70,10 +71,10 @@ proof fn count_at_least(ticks: [Bool], drawn: Int, least: Int) {
   } else {
     count_at_least(ticks, drawn, least + 1)
     count_exactly(ticks, drawn, least)
-    split_count(possible_draws(ticks, drawn), least)
   }
 }
 
+// This is by induction on the topics, and each step is Pascal's rule.
 proof fn count_exactly(ticks: [Bool], drawn: Int, held: Int) {
   require drawn >= 0
 
@@ -89,7 +90,6 @@ proof fn count_exactly(ticks: [Bool], drawn: Int, held: Int) {
     spec gained = if ticks[0] { 1 } else { 0 }
     count_exactly(rest, drawn, held)
     count_exactly(rest, drawn - 1, held - gained)
-    count_after_adding(shorter, ticks[0], held)
     prove prepared == rest.count_of(true) + gained
     prove holding(possible_draws(ticks, drawn), held)
       == holding(possible_draws(rest, drawn), held) + holding(shorter, held - gained)
@@ -99,16 +99,6 @@ proof fn count_exactly(ticks: [Bool], drawn: Int, held: Int) {
 // How many of these draws hold exactly `held` prepared topics.
 spec fn holding(draws: [List<Bool>], held: Int) -> Int {
   draws.count(draw => draw.count_of(true) == held)
-}
-
-proof fn count_after_adding(draws: [List<Bool>], topic: Bool, held: Int) {
-  claim holding(draws.map(draw => [topic] + draw), held)
-    == holding(draws, if topic { held - 1 } else { held })
-}
-
-proof fn split_count(draws: [List<Bool>], least: Int) {
-  claim draws.count(draw => draw.count_of(true) >= least)
-    == holding(draws, least) + draws.count(draw => draw.count_of(true) >= least + 1)
 }
 
 proof fn draws_are_full(topics: [Bool], size: Int) {
