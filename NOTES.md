@@ -6,6 +6,7 @@ The brief leaves these open. Each says what the app does today.
 - **When may a student draw?** Only once the professor has started the exam and called them in, so that someone examined at four doesn't get the day to revise their draw. The professor can also call everyone at once. The exam's date is a reminder, and opens nothing.
 - **Is a choice of topics final?** Yes. Otherwise a student could switch after hearing the first question.
 - **When does a student see their marks?** When the professor releases them, for the whole exam.
+- **Can a draw be annulled,** as for a student who is taken ill? No. A resit is a new exam.
 - **What's the scale?** The professor sets the top mark. A result is the plain mean of a student's marks, and the app doesn't say who has passed.
 
 ## Rules that must always hold
@@ -40,3 +41,19 @@ The brief leaves these open. Each says what the app does today.
 ### The exam
 - Only a professor can set an exam, and only they can change it.
 - Nobody can put me in an exam, and I can't leave or be removed once I've drawn.
+
+## Other rules
+- An exam has up to 300 topics and draws up to 20, and its top mark is from 1 to 100. It can't start with fewer topics than it draws.
+- An exam can't be set for, or moved to, a day that has ended in every time zone.
+- A title can't be listed twice in one area, however it's capitalized. A paste that would repeat one adds nothing, and a pasted line loses its own bullet or number.
+- A tick stays with a topic that's reworded or moved, and stops counting if the topic is removed.
+- A percentage is rounded to a tenth, and reads "<0.1%" or ">99.9%" if that would make it 0 or 100. A milestone such as 90% goes by the exact share.
+- Leaving an exam deletes my ticks. Being removed keeps them, in case I join again.
+- A student can join after the exam has started, and then waits to be called like anyone else. A professor can join another's exam by its link, but not their own.
+- Replacing an exam's code stops the old one from working, and those who have joined stay.
+- Until someone draws, the professor can go back to preparing, which undoes every call. Only an exam that's being prepared can be deleted, and its ticks go with it.
+- Practice draws end when the exam starts. The real draw's screen shows my ticks only if I ask, since the professor may be looking at it.
+- If every drawn topic has to be answered, drawing also chooses them.
+- A mark has up to two decimals, and a result is rounded to two, with a half going up.
+- A student sees no marks until all their topics are marked. After the release, the professor can still correct a mark, examine a latecomer, or hide the marks again.
+- A professor who is made a student loses their exams until they're a professor again. Nobody else takes them over.
