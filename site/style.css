@@ -34,6 +34,7 @@ h1, h2 { overflow-wrap: anywhere }
 .notes { max-width: 48rem; white-space: pre-line; overflow-wrap: anywhere }
 .search { flex: 1; min-width: 8rem; max-width: 18rem; margin-inline-end: auto }
 .inline-label { display: flex; align-items: center; gap: .5rem }
+.columns > form { align-self: start }
 .narrow-form { max-width: 36rem }
 .format-fields { display: grid; grid-template-columns: repeat(3, 1fr); gap: 1rem; align-items: start }
 textarea.tall { min-height: 8rem; max-height: 24rem }
