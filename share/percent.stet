@@ -10,6 +10,8 @@ pub fn rounded(chance: Chance) -> Rounded {
   spec possible = chance.possible.value()
   claim (result is :zero) == (enough == 0)
   claim (result is :all) == (enough != 0 and enough == possible)
+  claim if possible > 0 and result is :nearly_zero { 2_000 * enough < possible }
+  claim if possible > 0 and result is :nearly_all { 2_000 * enough >= 1_999 * possible }
   claim if result is :tenths(tenths) { 0 < tenths < 1_000 }
   claim if possible > 0 and result is :tenths(tenths) {
     -possible <= 2 * (tenths * possible - 1_000 * enough) <= possible
