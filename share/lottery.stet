@@ -1,21 +1,42 @@
 // Draws topics by their numbers, as balls are drawn from an urn.
+import ./lottery_proofs { are_reaches, full_urn, taken_from }
 
-// Every set of `size` numbers from 1 to `topic_count` is equally likely.
+// Every set of `size` numbers from 1 to `topic_count` is equally likely. The last two claims say
+// that a draw depends on nothing but one fair reach for each ball, and lottery_proofs.stet shows
+// that each draw comes from just one way of reaching in.
 pub fn draw(topic_count: Size, size: Size) -> List<Int> {
   require size <= topic_count
   claim result.size == size and are_different(result)
   claim every number in result { 1 <= number <= topic_count }
+  claim Random.below.calls.map(call => call.args.n)
+    == range_list(0, size).map(taken => topic_count - taken)
+  claim result
+    == taken_from(full_urn(topic_count), Random.below.calls.map(call => call.result else -1))
 
-  draw_by(topic_count, size, balls_left => Random.below(balls_left))
+  var reaches = List<Int>()
+  for taken in 0..size {
+    invariant reaches == Random.below.calls.map(call => call.result else -1)
+    invariant Random.below.calls.map(call => call.args.n)
+      == range_list(0, taken).map(it => topic_count - it)
+
+    reaches.push(Random.below(topic_count - taken))
+  }
+
+  draw_by(topic_count, reaches)
 }
 
-// `reach_in` is told how many balls are left, and says which of them to take.
-fn draw_by(topic_count: Size, size: Size, reach_in: fn(Int) -> Int) -> List<Int> {
-  require size <= topic_count
+fn draw_by(topic_count: Size, reaches: [Int]) -> List<Int> {
+  proved require are_reaches(reaches, topic_count)
+  claim result == taken_from(full_urn(topic_count), reaches)
+  claim result.size == reaches.size and are_different(result)
+  claim every number in result { 1 <= number <= topic_count }
 
   var urn = List.filled_by(topic_count, i => i + 1), drawn = List<Int>()
-  for count in 0..size {
+  prove urn == full_urn(topic_count)
+  for count, reach in reaches {
     invariant drawn.size == count and urn.size == topic_count - count
+    invariant drawn + taken_from(urn, reaches[count..])
+      == taken_from(full_urn(topic_count), reaches)
     invariant every j in 0..urn.size {
       every i in 0..j { urn[i] < urn[j] }
     }
@@ -23,7 +44,7 @@ fn draw_by(topic_count: Size, size: Size, reach_in: fn(Int) -> Int) -> List<Int>
     // This is why no topic comes twice.
     invariant every number in urn { 1 <= number <= topic_count and not drawn.has(number) }
 
-    drawn.push(urn.remove(reach_in(urn.size)))
+    drawn.push(urn.remove(reach))
   }
 
   drawn

@@ -5,13 +5,7 @@ expect draw(4, 4).sorted() == [1, 2, 3, 4]
 test "each set of topics comes from equally many ways of reaching in" {
   var ways_by_set = Map<List<Int>, Int>()
   for way in 0..120 {
-    var rest = way
-    numbers = draw_by(6, 3, balls_left => {
-      ball = rest % balls_left
-      rest /= balls_left
-      ball
-    })
-
+    numbers = draw_by(6, [way % 6, way / 6 % 5, way / 30])
     ways_by_set.get_or_insert(numbers.sorted(), 0) += 1
   }
 
