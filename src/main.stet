@@ -13,6 +13,7 @@ import server/http
 import server/private_rows
 import server/saved_state
 import ./access
+import ./orals
 import ./people
 import ./routes
 import ./secrecy  // so that a release has to prove it
@@ -24,6 +25,9 @@ claim never uses private_rows.read_as except [
   access.mark_sheet,
   state.State.rules,
 ]
+
+// The rules can't tell a lottery's numbers from hand-picked ones, so nothing else may make a draw.
+claim never uses state.Draw.new except [orals.NewDraw.save]
 
 fn main() {
   system.private_file_modes()  // so that this machine's other users can't read what it saves

@@ -8,6 +8,14 @@ import ./state { database, Choice, Draw, State }
 // A transaction can't use random numbers, so these are drawn first. Nobody sees them unless they're
 // saved, and a student who already has a draw keeps that one.
 export mutation draw(user: User, exam_id: Text) -> After<NewDraw, ()> {
+  // The numbers are those of the lottery's first and only try, among `topic_count` topics.
+  claim lottery.draw.calls.size <= 1
+  claim if succeeds {
+    any lottery.draw(count, _) returned numbers {
+      identical(result.value, NewDraw { exam_id, topic_count: count, numbers })
+    }
+  }
+
   exam = access.joined_exam(database.state(), user.id, exam_id)
   exam.check_started()
   topic_count = exam.topics.size
@@ -18,6 +26,31 @@ data NewDraw { exam_id: Text, topic_count: Int, numbers: List<Int> }
 
 NewDraw is backend.Change {
   fn save(self, _user: User, edit db: State, edit tx: Tx) {
+    spec own_key = (@exam_id, (old tx).user_id)
+    spec has_drawn = (old db).draws.row(own_key) is not none
+
+    // A first draw is saved just as it came, and only if it was made among all of the exam's
+    // topics.
+    claim if succeeds and not has_drawn {
+      db.draws.row(own_key)?.numbers == @numbers
+        and db.exams.row(@exam_id)?.topics.size == @topic_count
+    }
+
+    claim db.draws.differs_only_at((old db).draws, own_key)
+
+    // Pressing again is never refused, and changes nothing.
+    claim if has_drawn { succeeds and identical(db, old db) }
+
+    // Nor is a student who has been called in, unless the exam changed after the lottery ran.
+    claim if (old db).exams.row(@exam_id) is some(started)
+        and started.stage is not :preparing
+        and (old db).seats.row(own_key)?.is_called == true
+        and started.topics.size == @topic_count
+        and started.is_full_draw(@numbers)
+        and (old db).choices.row(own_key) is none {
+      succeeds
+    }
+
     key = (@exam_id, tx.user_id)
     if db.draws.has(key) { return }
     exam = access.exam_to_draw_in(db, tx, @exam_id)
@@ -25,7 +58,7 @@ NewDraw is backend.Change {
       fail calls.invalid("The exam has just changed, so nothing was drawn. Please try again.")
     }
 
-    db.draws.insert(key, Draw { numbers: @numbers, made_at: tx.now })
+    db.draws.insert(key, Draw(@numbers, tx.now))
 
     // There's nothing to choose if every topic has to be answered.
     if exam.format.answered == exam.format.drawn { save_choice(edit db, tx, @exam_id, @numbers) }

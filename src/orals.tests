@@ -101,6 +101,28 @@ test "a class that draws at the same time gets a draw each" {
   })
 }
 
+// Each of the 10 pairs should come 30 times, with a standard deviation of 5. A fair server falls
+// outside these limits in a few runs of a million.
+test "the draws that the server saves are spread evenly, whatever the student has ticked" {
+  set_time_limit(2m)
+  play(() => {
+    (noether, lise) = (professor(), joined("lise"))
+    var counts = Map<List<Int>, Int>()
+    for _ in 0..300 {
+      id = set_exam(noether, five_topics, Format { drawn: 2, answered: 1 })
+      exam = noether.send(Server.exams.one(id))
+      _ = lise.send(Server.seats.join(exam.code))
+      lise.send(Server.study.tick(id, exam.topics[0].id, true))
+      noether.send(Server.exam_day.start(id))
+      noether.send(Server.exam_day.call_everyone(id))
+      lise.send(Server.orals.draw(id))
+      counts.get_or_insert(drawn_by(lise, id).sorted(), 0) += 1
+    }
+
+    expect counts.size == 10 and counts.all((_, count) => 8 <= count <= 60)
+  })
+}
+
 test "nobody draws until they're called in" {
   play(() => {
     Room { id, noether, lise, .. } = room()

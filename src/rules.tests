@@ -29,7 +29,7 @@ fn sample_state() -> State {
   sample
 }
 
-fn draw_of(numbers: List<Int>) -> Draw { Draw { numbers, made_at: Moment.epoch() } }
+fn draw_of(numbers: List<Int>) -> Draw { Draw(numbers, Moment.epoch()) }
 
 // Noether and Dirac are professors, and everyone else is a student.
 fn is_allowed(user_id: Str, make_edit: fn(edit State)) -> Bool {

@@ -71,7 +71,12 @@ pub data Ticks { topic_ids: List<Text> }
 
 // The topics' numbers, in the order that they came. A list that's been drawn from never changes, so
 // a number always means the same topic.
-pub data Draw { numbers: List<Int>, made_at: Moment }
+pub type Draw { pub readonly numbers: List<Int>, pub readonly made_at: Moment }
+
+pub Draw is store.Row
+
+// Other modules can only make a draw by calling this, and main.stet says who may.
+pub fn Draw.new(numbers: List<Int>, made_at: Moment) -> Draw { Draw { numbers, made_at } }
 
 pub fn Draw.allows(self, chosen: [Int], format: Format) -> Bool {
   claim result
