@@ -16,8 +16,15 @@ pub fn Mark.is_on_scale(self, top_mark: Int) -> Bool {
 
 // The mean to two places, with a half rounded up. There's none until every topic has its mark.
 pub fn mean(marks: [Mark]) -> Points? {
+  claim (result is none) == (marks.is_empty() or marks.any(mark => mark.points is none))
+  claim if result is some(mean) and marks.all(mark => hundredths(mark) >= 0) {
+    -marks.size < 2 * (mean.units * marks.size - marks.sum(hundredths)) <= marks.size
+  }
+
   if marks.is_empty() { return none }
   var total: Points = 0
   for mark in marks { total += try mark.points }
   total.div(marks.size, :half_up)
 }
+
+spec fn hundredths(mark: Mark) -> Int { mark.points?.units else 0 }
