@@ -52,6 +52,17 @@ pub fn gain_from_one_more(prepared: Size, unprepared: Size, format: Format) -> C
 
 // The unluckiest draw has every unprepared topic in it, and still has to hold enough.
 pub fn needed_to_be_certain(topic_count: Size, format: Format) -> Int {
+  // With this many prepared, every possible draw holds enough. With fewer, at least one doesn't.
+  claim every prepared in 0..=topic_count {
+    if format.drawn <= topic_count {
+      (prepared >= result)
+        == (draws_with_at_least(format.answered, prepared, topic_count - prepared, format.drawn)
+          == draws_with_at_least(0, prepared, topic_count - prepared, format.drawn))
+    }
+  } by {
+    odds_proofs.when_certain(format.answered, prepared, topic_count - prepared, format.drawn)
+  }
+
   topic_count - (format.drawn - format.answered)
 }
 
@@ -83,7 +94,29 @@ fn binomials(count: Size, most: paper.DrawSize) -> List<Integer> {
 
 // The chance with no topics prepared, with one, and so on up to all of them.
 pub fn curve(topic_count: Size, format: Format) -> List<Chance> {
+  claim result.size == topic_count + 1
+  claim every prepared, chance in result {
+    chance.possible.value()
+        == draws_with_at_least(0, prepared, topic_count - prepared, format.drawn)
+      and chance.enough.value()
+        == draws_with_at_least(format.answered, prepared, topic_count - prepared, format.drawn)
+  }
+
   List.filled_by(topic_count + 1, prepared => chance_with(prepared, topic_count - prepared, format))
+}
+
+// The fewest prepared topics at which a `curve` reaches `percent`.
+pub fn milestone(curve: [Chance], percent: Int) -> Int? {
+  claim if result is some(needed) {
+    0 <= needed < curve.size
+      and 100 * curve[needed].enough.value() >= percent * curve[needed].possible.value()
+  }
+
+  claim every chance in curve[..result else curve.size] {
+    100 * chance.enough.value() < percent * chance.possible.value()
+  }
+
+  curve.find_where(chance => chance.reaches(percent))
 }
 
 // This compares the exact share, so a chance that only rounds to 90% hasn't reached it.

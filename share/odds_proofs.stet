@@ -111,3 +111,77 @@ proof fn draws_are_full(topics: [Bool], size: Int) {
     draws_are_full(topics[1..], size - 1)
   }
 }
+
+// ## Certainty
+
+proof fn binomial_is_positive(count: Int, size: Int) {
+  require count >= 0
+  claim (binomial(count, size) > 0) == (0 <= size <= count)
+  decreases count
+
+  if count > 0 {
+    binomial_is_positive(count - 1, size)
+    binomial_is_positive(count - 1, size - 1)
+  }
+}
+
+// Some draw holds exactly `held` prepared topics just if there are enough of each kind.
+proof fn when_held(held: Int, prepared: Int, unprepared: Int, drawn: Int) {
+  require prepared >= 0 and unprepared >= 0
+
+  spec ways = binomial(prepared, held) * binomial(unprepared, drawn - held)
+  claim ways >= 0 and (ways > 0) == (0 <= held <= prepared and 0 <= drawn - held <= unprepared)
+
+  binomial_is_positive(prepared, held)
+  binomial_is_positive(unprepared, drawn - held)
+}
+
+// No draw falls short of `least` just if one that has every unprepared topic wouldn't.
+pub proof fn when_certain(least: Int, prepared: Int, unprepared: Int, drawn: Int) {
+  require prepared >= 0 and unprepared >= 0 and 0 <= least <= drawn
+
+  spec short = draws_with_at_least(0, prepared, unprepared, drawn)
+    - draws_with_at_least(least, prepared, unprepared, drawn)
+  claim short >= 0
+  claim if drawn <= prepared + unprepared { (short == 0) == (least <= max(drawn - unprepared, 0)) }
+
+  decreases least
+
+  if least > 0 {
+    when_certain(least - 1, prepared, unprepared, drawn)
+    when_held(least - 1, prepared, unprepared, drawn)
+  }
+}
+
+// Some draw holds `least` prepared topics just if there are that many.
+pub proof fn when_possible(least: Int, prepared: Int, unprepared: Int, drawn: Int) {
+  require prepared >= 0 and unprepared >= 0 and least >= 0 and 0 <= drawn <= prepared + unprepared
+
+  spec enough = draws_with_at_least(least, prepared, unprepared, drawn)
+  claim enough >= 0 and (enough > 0) == (least <= min(prepared, drawn))
+
+  decreases drawn + 1 - least
+
+  if least <= drawn {
+    when_possible(least + 1, prepared, unprepared, drawn)
+    when_held(least, prepared, unprepared, drawn)
+  }
+}
+
+// ## One more
+
+// The draws that gain are those that have the new topic, and were one short without it.
+pub proof fn one_more(least: Int, prepared: Int, unprepared: Int, drawn: Int) {
+  require prepared >= 0 and unprepared >= 1 and least >= 0
+  claim draws_with_at_least(least, prepared + 1, unprepared - 1, drawn)
+    == draws_with_at_least(least, prepared, unprepared, drawn)
+      + binomial(prepared, least - 1) * binomial(unprepared - 1, drawn - least)
+  decreases drawn + 1 - least
+
+  if least <= drawn {
+    one_more(least + 1, prepared, unprepared, drawn)
+    prove binomial(prepared + 1, least) == binomial(prepared, least) + binomial(prepared, least - 1)
+    prove binomial(unprepared, drawn - least)
+      == binomial(unprepared - 1, drawn - least) + binomial(unprepared - 1, drawn - least - 1)
+  }
+}

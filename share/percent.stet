@@ -32,6 +32,9 @@ pub fn rounded(chance: Chance) -> Rounded {
 
 // The number of percent, such as "72.5" or ">99.9".
 pub fn figure(chance: Chance) -> Text {
+  claim (result == "0") == (rounded(chance) is :zero)
+  claim (result == "100") == (rounded(chance) is :all)
+
   match rounded(chance) {
     :zero => "0"
     :nearly_zero => "<0.1"

@@ -40,7 +40,7 @@ pub view ChanceChart(topic_count: Size, format: Format, prepared: Size? = none) 
     </p>
     <dl class="milestones">
       for milestone in Milestone.all {
-        needed = @curve.find_where(chance => chance.reaches(milestone.percent)) else continue
+        needed = odds.milestone(@curve, milestone.percent) else continue
         <div class.reached={needed <= (prepared else -1)}>
           <dt>{milestone.title}</dt>
           <dd>{needed.with_noun("topic", "topics")}</dd>
