@@ -134,3 +134,24 @@ test "only the professor marks a student, on the topics that they chose and on t
   expect not may_mark("noether", "lev", [4, 2], 10.01)
     and not may_mark("noether", "lev", [4, 2], -0.01)
 }
+
+// ## Invariants
+
+fn may_list(topics: List<Topic>) -> Bool {
+  exam = Exam { ..sample_exam("dirac"), topics, stage: :preparing }
+  is_allowed("dirac", db => db.exams.put("new", exam))
+}
+
+fn topic(id: Str, title: Str, area: Str = "") -> Topic {
+  Topic { id, wording: Wording { title, area } }
+}
+
+test "an exam has up to 300 topics, and no two have the same id or read the same" {
+  spin = topic("a", "Spin", "Matter")
+  expect may_list([spin, topic("b", "Lasers", "Matter"), topic("c", "Spin", "Fields")])
+  expect not may_list([spin, topic("b", "Lasers"), topic("a", "Quarks")])
+  expect not may_list([spin, topic("b", "Lasers"), topic("c", " SPIN", "matter")])
+  expect not may_list([topic("a", "Schr\u{f6}dinger"), topic("b", "SCHRO\u{308}DINGER")])
+  many = List.filled_by(301, i => topic("{i}", "Topic {i}"))
+  expect may_list(many[..300].list()) and not may_list(many)
+}

@@ -9,6 +9,7 @@ import ../share/lottery
 import ../share/marks { Mark }
 import ../share/paper { Details, Format, Topic }
 import ../share/progress { Progress, Stage }
+import ./invariants
 import ./roles { Role }
 import ./rules
 
@@ -208,5 +209,14 @@ pub State is saved_state.Stored {
       rules.fair_marks(before, after, tx),
     )
     proved require kept_marks
+  }
+
+  // These are about the rows themselves, so a release also tests them on all that it starts with.
+  fn invariants(before: State, after: State, edit checks: saved_state.Checks) {
+    kept_topics = checks.keeps_rule(
+      "an exam has up to 300 topics, and no two have the same id or read the same",
+      invariants.different_topics(before, after),
+    )
+    proved require kept_topics
   }
 }

@@ -37,18 +37,53 @@ fn without_marker(line: Str) -> Text {
 
 // Drawing two topics that read the same would be drawing one topic twice. The same title may be in
 // two areas, as "Scattering" may be classical or quantum.
+pub fn name_of(topic: Topic) -> (Text, Text) {
+  (unicode.name_key(topic.wording.area), unicode.name_key(topic.wording.title))
+}
+
+// Two topics with one id would share their tick.
+pub spec fn are_different(topics: [Topic]) -> Bool {
+  topics.all_distinct(topic => topic.id) and topics.all_distinct(name_of)
+}
+
+// Whether a list may be saved. `State.invariants` asks this of every exam.
+pub fn is_valid(topics: [Topic]) -> Bool {
+  claim result == (topics.size <= max_topics and are_different(topics))
+
+  topics.size <= max_topics and first_repeat(topics) is none
+}
+
+// Says what's wrong with a list that may not be saved.
 pub fn check(topics: [Topic]) {
+  claim succeeds == (topics.size <= max_topics and are_different(topics))
+
   if topics.size > max_topics {
     fail calls.invalid(
       "An exam can have up to {max_topics} topics, and that would make {topics.size}."
     )
   }
 
-  var seen = Set<(Text, Text)>()
-  for topic in topics {
-    Wording { title, area } = topic.wording
-    name = (unicode.name_key(area), unicode.name_key(title))
-    if seen.has(name) { fail calls.invalid("“{title}” would be on the list twice.") }
-    seen.add(name)
+  if first_repeat(topics) is some(topic) {
+    fail calls.invalid("“{topic.wording.title}” would be on the list twice.")
   }
+}
+
+fn first_repeat(topics: [Topic]) -> Topic? {
+  claim (result is none) == are_different(topics)
+
+  var ids = Set<Text>(), names = Set<(Text, Text)>()
+  for at, topic in topics {
+    invariant are_different(topics[..at])
+    invariant every id: Text { ids.has(id) == topics[..at].any(it => it.id == id) }
+    invariant every name: (Text, Text) {
+      names.has(name) == topics[..at].any(it => name_of(it) == name)
+    }
+
+    name = name_of(topic)
+    if ids.has(topic.id) or names.has(name) { return topic }
+    ids.add(topic.id)
+    names.add(name)
+  }
+
+  none
 }

@@ -15,7 +15,10 @@ expect titles("2D materials\n3 body problem\n1.5 T magnets")
 expect titles(" \n\u{a0}\n").is_empty()
 expect parse("Spin\n{"x".repeat(201)}") fails e and e.message.starts_with("Line 2 is too long")
 
-fn listed(lines: Str) -> List<Topic> { parse(lines).map(wording => Topic { id: "", wording }) }
+fn listed(lines: Str) -> List<Topic> {
+  wordings = parse(lines)
+  List.filled_by(wordings.size, at => Topic { id: "{at}", wording: wordings[at] })
+}
 
 test "a topic can't be listed twice in one area, however it's capitalized" {
   check(listed("Classical:\nScattering\nQuantum:\nScattering"))

@@ -14,8 +14,7 @@ export mutation add(edit db: State, edit tx: Tx, exam_id: Text, lines: Lines) {
   wordings = topic_list.parse(lines)
   if wordings.is_empty() { fail calls.invalid("Write at least one topic.") }
   for wording in wordings { exam.topics.push(Topic { id: tx.new_id(), wording }) }
-  topic_list.check(exam.topics)
-  db.exams.put(exam_id, exam)
+  save(edit db, exam_id, exam)
 }
 
 export mutation reword(
@@ -29,8 +28,7 @@ export mutation reword(
   at = exam.position_of(topic_id)
   wording = change.over(exam.topics[at].wording)
   exam.topics[at].wording = wording
-  topic_list.check(exam.topics)
-  db.exams.put(exam_id, exam)
+  save(edit db, exam_id, exam)
   wording
 }
 
@@ -40,12 +38,17 @@ export mutation move(edit db: State, edit tx: Tx, exam_id: Text, topic_id: Text,
   topic = exam.topics.remove(exam.position_of(topic_id))
   place = if next_id is some(id) { exam.position_of(id) } else { exam.topics.size }
   exam.topics.insert(place, topic)
-  db.exams.put(exam_id, exam)
+  save(edit db, exam_id, exam)
 }
 
 export mutation remove(edit db: State, edit tx: Tx, exam_id: Text, seen: Seen<Topic>) {
   var exam = access.exam_to_rewrite(db, tx, exam_id)
   topic = exam.topics.remove(exam.position_of(seen.value.id))
   seen.check_unchanged(topic)
+  save(edit db, exam_id, exam)
+}
+
+fn save(edit db: State, exam_id: Str, exam: Exam) {
+  topic_list.check(exam.topics)
   db.exams.put(exam_id, exam)
 }
