@@ -87,8 +87,8 @@ export mutation delete(edit db: State, edit tx: Tx, id: Text) {
   _ = access.exam_to_rewrite(db, tx, id)
   if db.draws.count_under(id) > 0 { panic("nobody draws before an exam starts") }
   db.exams.remove(id)
-  for student_id in db.students_in(id) { db.seats.remove((id, student_id)) }
-  for (_, student_id) in db.ticks.all().under(id).keys() { db.ticks.remove((id, student_id)) }
+  _ = db.seats.remove_range(:under(id))
+  _ = db.ticks.remove_range(:under(id))
 }
 
 // The server doesn't know the professor's time zone, so it refuses a day only once that has ended

@@ -5,6 +5,7 @@ import server/saved_state
 import ../share/marks { Mark, Points }
 import ../share/paper { Format, Topic, Wording }
 import ./exams { details_on }
+import ./invariants
 import ./state { Choice, Draw, Exam, MarkSheet, Seat, Ticks }
 
 fn sample_exam(professor_id: Str = "noether") -> Exam {
@@ -14,12 +15,16 @@ fn sample_exam(professor_id: Str = "noether") -> Exam {
 }
 
 // Noether has started the exam "qm", which Lise has joined. Wu has been called in, Bose has
-// drawn, and Lev has chosen too.
+// drawn, and Lev has chosen too. Lise is also preparing for Dirac's exam, which is "later".
 fn sample_state() -> State {
   var sample = State {}
   sample.exams.insert("qm", sample_exam())
-  sample.seats.insert(("qm", "lise"), Seat { email: "" })
-  sample.ticks.insert(("qm", "lise"), Private("lise", Ticks { topic_ids: ["a"] }))
+  sample.exams.insert("later", Exam { ..sample_exam("dirac"), code: "later", stage: :preparing })
+  for exam_id in ["qm", "later"] {
+    sample.seats.insert((exam_id, "lise"), Seat { email: "" })
+    sample.ticks.insert((exam_id, "lise"), Private("lise", Ticks { topic_ids: ["a"] }))
+  }
+
   for id in ["wu", "bose", "lev"] {
     sample.seats.insert(("qm", id), Seat { email: "", is_called: true })
   }
@@ -32,13 +37,17 @@ fn sample_state() -> State {
 fn draw_of(numbers: List<Int>) -> Draw { Draw(numbers, Moment.epoch()) }
 
 // Noether and Dirac are professors, and everyone else is a student.
-fn is_allowed(user_id: Str, make_edit: fn(edit State)) -> Bool {
+fn first_broken_rule(user_id: Str, make_edit: fn(edit State)) -> Text? {
   role = if user_id is "noether" | "dirac" { Role.professor } else { Role.student }
   before = sample_state()
   var after = copy before, tx = saved_state.fake_tx(user_id, Moment.epoch(), role.rank())
   make_edit(edit after)
   saved_state.run_rules(before, after, edit tx)
-  tx.broken_rule is none
+  tx.broken_rule.map(broken => "{broken.text()}")
+}
+
+fn is_allowed(user_id: Str, make_edit: fn(edit State)) -> Bool {
+  first_broken_rule(user_id, make_edit) is none
 }
 
 test "only staff can set someone else's name" {
@@ -51,7 +60,8 @@ test "only a professor sets an exam, and only they can change it" {
   expect not is_allowed("lise", db => db.exams.put("new", sample_exam("lise")))
   expect not is_allowed("dirac", db => db.exams.put("new", sample_exam("noether")))
   expect not is_allowed("dirac", db => db.exams.put("qm", sample_exam("dirac")))
-  expect not is_allowed("dirac", db => db.exams.remove("qm"))
+  expect first_broken_rule("dirac", db => db.exams.remove("qm"))
+    == "only a professor sets an exam, and only they can change it"
 }
 
 test "a student joins by themselves, and only they or the professor can undo that" {
@@ -85,7 +95,8 @@ test "the topics and the numbers don't change while an exam is under way" {
   expect is_allowed("noether", db => edit_exam(edit db, exam => { exam.details.notes = "Room 12" }))
   expect not is_allowed("noether", db => edit_exam(edit db, exam => exam.topics.reverse()))
   expect not is_allowed("noether", db => edit_exam(edit db, exam => { exam.format.drawn = 4 }))
-  expect not is_allowed("noether", db => db.exams.remove("qm"))
+  expect first_broken_rule("noether", db => db.exams.remove("qm"))
+    == "the topics and the numbers don't change while an exam is under way"
 }
 
 test "a draw is never changed or removed" {
@@ -154,4 +165,32 @@ test "an exam has up to 300 topics, and no two have the same id or read the same
   expect not may_list([topic("a", "Schr\u{f6}dinger"), topic("b", "SCHRO\u{308}DINGER")])
   many = List.filled_by(301, i => topic("{i}", "Topic {i}"))
   expect may_list(many[..300].list()) and not may_list(many)
+}
+
+fn delete_exam(edit db: State, keeps_seats: Bool, keeps_ticks: Bool) {
+  db.exams.remove("later")
+  if not keeps_seats { db.seats.remove(("later", "lise")) }
+  if not keeps_ticks { db.ticks.remove(("later", "lise")) }
+}
+
+test "seats and ticks belong to an exam, and go when it does" {
+  (keeps_seats, keeps_ticks) = (each(false, true), each(false, true))
+  expect is_allowed("dirac", db => delete_exam(edit db, keeps_seats, keeps_ticks))
+    == not (keeps_seats or keeps_ticks)
+  ticks = Private("lise", Ticks { topic_ids: [] })
+  expect not is_allowed("lise", db => db.ticks.put(("nothing", "lise"), ticks))
+}
+
+// `State.rules` refuses these too, so this asks the invariant itself, as a release's start does.
+test "a draw is a full one from the list of an exam that has started" {
+  expect draw_fits("qm", [5, 1, 3])
+  expect not draw_fits("qm", [5, 1, each(0, 1, 6)]) and not draw_fits("qm", [5, 1])
+  expect not draw_fits(each("later", "nothing"), [5, 1, 3])
+}
+
+fn draw_fits(exam_id: Str, numbers: List<Int>) -> Bool {
+  before = sample_state()
+  var after = copy before
+  after.draws.put((exam_id, "wu"), draw_of(numbers))
+  invariants.fitting_draws(before, after)
 }

@@ -218,5 +218,23 @@ pub State is saved_state.Stored {
       invariants.different_topics(before, after),
     )
     proved require kept_topics
+
+    kept_owners = checks.keeps_rule(
+      "seats and ticks belong to an exam, and go when it does",
+      invariants.nothing_left_over(before, after),
+    )
+    proved require kept_owners
+
+    kept_draws = checks.keeps_rule(
+      "a draw is a full one from the list of an exam that has started",
+      invariants.fitting_draws(before, after),
+    )
+    proved require kept_draws
+
+    // That only looks at new draws. This says that no change to an exam spoils an old
+    // one.
+    proved require if invariants.all_draws_fit(before) and checks.have_passed() {
+      invariants.all_draws_fit(after)
+    }
   }
 }
