@@ -8,7 +8,7 @@ import ./access
 import ./account
 import ./join_codes
 import ./marking
-import ./state { State }
+import ./state { Seat, SeatKey, State }
 
 // `drawn` and `chosen` have the topics' numbers.
 pub data Candidate {
@@ -26,17 +26,21 @@ pub Candidate is fields.Fields { writes_null = true }
 
 export query list(user: User, db: State, exam_id: Text) -> List<Candidate> {
   _ = access.own_exam(db, user, exam_id)
-  db.students_in(exam_id).map(student_id => shown(db, user, exam_id, student_id))
+  db.seats.all()
+    .under(exam_id)
+    .to_list()
+    .map(((key, seat)) => shown(db, user, (exam_id, key.1), seat))
 }
 
 export query one(user: User, db: State, exam_id: Text, student_id: Text) -> Candidate {
   _ = access.own_exam(db, user, exam_id)
-  shown(db, user, exam_id, student_id)
-}
-
-fn shown(db: State, user: User, exam_id: Str, student_id: Str) -> Candidate {
   key = (exam_id, student_id)
   seat = db.seats.get(key) else fail calls.not_found("That student isn't in this exam.")
+  shown(db, user, key, seat)
+}
+
+fn shown(db: State, user: User, key: SeatKey, seat: Seat) -> Candidate {
+  (_, student_id) = key
   given = marking.marks_for(db, user, key)
   Candidate {
     id: student_id,

@@ -1,5 +1,6 @@
-// The proof that a student's ticks make no difference to what anyone else is shown. It asks each
-// query about exams, replaces the ticks, and asks again. Nothing calls it, so a new query has to be
+// The proof that a student's ticks, draw, choice and marks make no difference to what's shown to
+// someone who may not see them. It asks each query about exams, replaces one of those, and asks
+// again. Nothing calls it, so a new query has to be
 // added here by hand. access.tests finds new ones by itself.
 import calls { CallError }
 import error
@@ -8,11 +9,25 @@ import server/private_rows { Private }
 import ./exams
 import ./roster
 import ./seats
-import ./state { SeatKey, State, Ticks }
+import ./state { Choice, Draw, MarkSheet, SeatKey, State, Ticks }
 import ./study
 
-// One student's ticks, as they might have been. They're none if the student had never ticked any.
-pub data Swap { key: SeatKey, ticks: Private<Ticks>? }
+// One of a student's rows, as it might have been. It's none if they had never had one.
+pub data Swap { key: SeatKey, row: Row }
+
+pub type Row = ticks(Private<Ticks>?) | draw(Draw?) | choice(Choice?) | marks(Private<MarkSheet>?)
+
+// This doesn't call access.stet, or a mistake there would change the rule along with the code.
+fn may_see(db: State, user: User, swap: Swap) -> Bool {
+  exam = db.exams.get(swap.key.0)
+  is_student = user.id == swap.key.1
+  is_professor = exam?.professor_id == user.id
+  match swap.row {
+    :ticks(_) => is_student
+    :draw(_) | :choice(_) => is_student or is_professor
+    :marks(_) => is_professor or (is_student and exam?.stage == :marks_released)
+  }
+}
 
 pub fn own_exams(edit db: State, swap: Swap, user: User) -> ProofOnly<Bool> fails nothing {
   claim result
@@ -65,16 +80,26 @@ pub fn joined_exam(edit db: State, swap: Swap, user: User, id: Text) -> ProofOnl
   is_unmoved(edit db, swap, user, it => study.exam(user, it, id))
 }
 
-// Whether `query` gives `user` the same answer once someone else's ticks have been swapped.
+// Whether `query` gives `user` the same answer once a row that they may not see has been swapped.
 fn is_unmoved<T: Owned>(
   edit db: State,
   swap: Swap,
   user: User,
   query: fn(State) -> T fails CallError | error.Error,
 ) -> ProofOnly<Bool> {
-  if user.id == swap.key.1 { return proof_only(true) }
+  if may_see(db, user, swap) { return proof_only(true) }
   before = outcome(() => query(db))
-  if swap.ticks is some(ticks) { db.ticks.put(swap.key, ticks) } else { db.ticks.remove(swap.key) }
+  match swap.row {
+    :ticks(some(ticks)) => db.ticks.put(swap.key, ticks)
+    :ticks(none) => db.ticks.remove(swap.key)
+    :draw(some(draw)) => db.draws.put(swap.key, draw)
+    :draw(none) => db.draws.remove(swap.key)
+    :choice(some(choice)) => db.choices.put(swap.key, choice)
+    :choice(none) => db.choices.remove(swap.key)
+    :marks(some(sheet)) => db.marks.put(swap.key, sheet)
+    :marks(none) => db.marks.remove(swap.key)
+  }
+
   after = outcome(() => query(db))
   proof_only(identical(before, after))
 }
