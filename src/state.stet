@@ -152,7 +152,9 @@ pub State is saved_state.Stored {
     // A new table won't compile until it's listed here, so that it isn't left without a rule.
     State { names: _, exams: _, seats: _, ticks: _, draws: _, choices: _, marks: _ } = after
 
-    tx.guard_rule("only staff can set someone else's name", rules.own_names(before, after, tx))
+    kept_names =
+      tx.keeps_rule("only staff can set someone else's name", rules.own_names(before, after, tx))
+    proved require kept_names
 
     kept_own_exams = tx.keeps_rule(
       "only a professor sets an exam, and only they can change it",
