@@ -12,6 +12,11 @@ fn no_such_exam() -> calls.CallError { calls.not_found("That exam isn't one of y
 
 // ## A professor's exams
 
+// The claims say who may with this and `is_seated`, and the code doesn't call them.
+pub spec fn runs(db: State, user_id: Str, rank: Int, exam_id: Str) -> Bool {
+  rank >= Role.professor.rank() and db.exams.row(exam_id)?.professor_id == user_id
+}
+
 // The exams that `user` has set, by id. Someone who is no longer a professor has none.
 pub fn own_exams(db: State, user: User) -> List<(Text, Exam)> {
   if user.role < Role.professor.rank() { return [] }
@@ -36,12 +41,18 @@ pub fn exam_to_rewrite(db: State, tx: Tx, id: Str) -> Exam {
 }
 
 fn exam_set_by(db: State, user_id: Str, rank: Int, id: Str) -> Exam {
+  claim succeeds == runs(db, user_id, rank, id)
+
   exam = db.exams.get(id) else fail no_such_exam()
   if exam.professor_id != user_id or rank < Role.professor.rank() { fail no_such_exam() }
   exam
 }
 
 // ## A student's exams
+
+pub spec fn is_seated(db: State, student_id: Str, exam_id: Str) -> Bool {
+  db.exams.row(exam_id) is not none and db.seats.row((exam_id, student_id)) is not none
+}
 
 // Anyone who has an exam's code may join it.
 pub fn exam_with_code(db: State, code: Str) -> (Text, Exam) {
@@ -50,6 +61,12 @@ pub fn exam_with_code(db: State, code: Str) -> (Text, Exam) {
 }
 
 pub fn joined_exams(db: State, user: User) -> List<(Text, Exam)> {
+  claim if succeeds {
+    every found in result {
+      is_seated(db, user.id, found.0) and db.exams.row(found.0) == found.1
+    }
+  }
+
   db.exams.get_all(db.seats.all_with_key(it => it.student, user.id).keys().map(key => key.0))
 }
 

@@ -18,6 +18,10 @@ pub data ListedExam {
 }
 
 export query mine(user: User, db: State) -> List<ListedExam> {
+  claim if succeeds {
+    every listed in result { access.runs(db, user.id, user.role, listed.id) }
+  }
+
   access.own_exams(db, user).map(((id, exam)) => {
     ListedExam {
       id,
@@ -41,6 +45,8 @@ pub data OwnExam {
 }
 
 export query one(user: User, db: State, id: Text) -> OwnExam {
+  claim succeeds == access.runs(db, user.id, user.role, id)
+
   Exam { code, details, format, topics, stage, .. } = access.own_exam(db, user, id)
   OwnExam { id, code, details, format, topics, stage, has_draws: db.draws.count_under(id) > 0 }
 }

@@ -66,6 +66,19 @@ NewDraw is backend.Change {
 }
 
 export mutation choose(edit db: State, edit tx: Tx, exam_id: Text, numbers: List<Int>) {
+  spec key = (exam_id, (old tx).user_id)
+  claim if (old db).choices.row(key) is none {
+    succeeds
+      == (access.is_seated(old db, key.1, exam_id)
+        and (old db).exams.row(exam_id) is some(exam)
+        and (old db).draws.row(key) is some(drawn)
+        and drawn.allows(numbers, exam.format))
+  }
+
+  claim if succeeds and (old db).choices.row(key) is none {
+    db.choices.row(key)?.numbers == numbers
+  }
+
   save_choice(edit db, tx, exam_id, numbers)
 }
 

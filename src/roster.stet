@@ -25,6 +25,8 @@ pub data Candidate {
 pub Candidate is fields.Fields { writes_null = true }
 
 export query list(user: User, db: State, exam_id: Text) -> List<Candidate> {
+  claim succeeds == access.runs(db, user.id, user.role, exam_id)
+
   _ = access.own_exam(db, user, exam_id)
   db.seats.all()
     .under(exam_id)
@@ -33,6 +35,9 @@ export query list(user: User, db: State, exam_id: Text) -> List<Candidate> {
 }
 
 export query one(user: User, db: State, exam_id: Text, student_id: Text) -> Candidate {
+  claim succeeds
+    == (access.runs(db, user.id, user.role, exam_id) and access.is_seated(db, student_id, exam_id))
+
   _ = access.own_exam(db, user, exam_id)
   key = (exam_id, student_id)
   seat = db.seats.get(key) else fail calls.not_found("That student isn't in this exam.")
@@ -40,6 +45,11 @@ export query one(user: User, db: State, exam_id: Text, student_id: Text) -> Cand
 }
 
 fn shown(db: State, user: User, key: SeatKey, seat: Seat) -> Candidate {
+  claim result.id == key.1
+  claim result.drawn == (db.draws.row(key)?.numbers else [])
+  claim result.chosen == (db.choices.row(key)?.numbers else [])
+  claim result.result == marks.mean(result.marks)
+
   (_, student_id) = key
   given = marking.marks_for(db, user, key)
   Candidate {

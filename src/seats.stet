@@ -11,6 +11,10 @@ import ./state { Seat, State }
 pub data Invitation { details: Details, format: Format, professor: Text }
 
 export query invitation(_user: User, db: State, code: Text) -> Invitation {
+  claim if succeeds {
+    any id: Text { db.exams.row(id)?.code == join_codes.tidy(code) }
+  }
+
   (_, exam) = access.exam_with_code(db, join_codes.tidy(code))
   professor = account.name_of(db, exam.professor_id)
   Invitation { details: exam.details, format: exam.format, professor }

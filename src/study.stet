@@ -25,14 +25,34 @@ pub data JoinedExam {
 }
 
 export query exam(user: User, db: State, id: Text) -> JoinedExam {
+  claim succeeds == access.is_seated(db, user.id, id)
+  claim if succeeds { is_as_saved(db, user, result) and result.id == id }
+
   shown(db, user, id, access.joined_exam(db, user.id, id))
 }
 
 export query exams(user: User, db: State) -> List<JoinedExam> {
+  claim if succeeds {
+    every listed in result {
+      access.is_seated(db, user.id, listed.id) and is_as_saved(db, user, listed)
+    }
+  }
+
   access.joined_exams(db, user).map(((id, joined)) => shown(db, user, id, joined))
 }
 
+// What the chance is worked out from, and the draw, reach the page just as they're saved.
+spec fn is_as_saved(db: State, user: User, sent: JoinedExam) -> Bool {
+  db.exams.row(sent.id) is some(saved)
+    and sent.topics == saved.topics
+    and sent.format == saved.format
+    and sent.prepared == access.own_ticks(db, user, sent.id)
+    and sent.draw?.numbers == db.draws.row((sent.id, user.id))?.numbers
+}
+
 fn shown(db: State, user: User, id: Str, joined: Exam) -> JoinedExam {
+  claim result.id == id and if db.exams.row(id) == joined { is_as_saved(db, user, result) }
+
   visible_marks = marking.marks_for(db, user, (id, user.id))
   JoinedExam {
     id,
@@ -58,6 +78,20 @@ export mutation tick(
   topic_id: Text,
   is_prepared: Bool,
 ) {
+  // It sets this tick, and leaves the others as they were.
+  claim if succeeds and user.id == (old tx).user_id {
+    every id: Text {
+      access.own_ticks(db, user, exam_id).has(id)
+        == if id == topic_id {
+          is_prepared
+        } else {
+          access.own_ticks(old db, user, exam_id).has(id)
+        }
+    }
+  }
+
+  claim db.ticks.differs_only_at((old db).ticks, (exam_id, (old tx).user_id))
+
   _ = access.joined_exam(db, tx.user_id, exam_id).position_of(topic_id)
   var topic_ids = access.own_ticks(db, user, exam_id).filter(id => id != topic_id)
   if is_prepared { topic_ids.push(topic_id) }
