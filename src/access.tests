@@ -14,7 +14,8 @@ import ./topics
 import ./roster
 
 // This fails if a user can see or change what's another's, or use what's only for staff. It finds
-// each export by itself, so only what's meant to be shared is listed.
+// each export by itself, so only what's meant to be shared is listed. Its users are students, so it
+// notes that `exams.mine` shows them nothing. The next test tries that on professors.
 test "each route keeps users apart" with scenarios {
   set_time_limit(5m)
   access_test.run(play, set_up_users, [
@@ -124,27 +125,44 @@ fn set_up_users(name: Str) -> Customer {
 
 fn set_up_professors(name: Str) -> Customer {
   (owner, student) = set_up_class(name)
+
+  // The professor sits a colleague's exam, so that they have something to see as a student too.
+  colleague = professor("colleague-{name}")
+  visited = set_exam(colleague, title: "visited {name}")
+  _ = owner.send(Server.seats.join(code_of(colleague, visited)))
   Customer { people: [owner, student] }
 }
 
-// Returns a professor, and a student who is preparing for one of their exams and has sat another.
+// Returns a professor, and a student who is preparing for one of their exams, is waiting in a
+// second, and has sat a third.
 fn set_up_class(name: Str) -> (TestClient, TestClient) {
   (owner, student) = (professor("prof-{name}"), joined(name))
-  [coming, sat] = ["coming", "sat"].map(kind => {
+  [coming, sat, running] = ["coming", "sat", "running"].map(kind => {
     lines = List.filled_by(12, i => "{name}'s {kind} topic {i}").join("\n")
     id = set_exam(owner, lines, title: "{kind} {name}")
     _ = student.send(Server.seats.join(code_of(owner, id)))
     student.send(Server.study.tick(id, topics_of(owner, id)[0].id, true))
     id
-  }) else panic("two were set")
+  }) else panic("three were set")
+
+  // Otherwise the test only tries to start an exam that it has just set, which has no topics.
+  owner.send(Server.exam_day.start(coming))
+  owner.send(Server.exam_day.postpone(coming))
 
   listed = topics_of(owner, coming)
   owner.send(Server.topics.move(coming, listed[2].id, listed[0].id))
 
   student_id = copy owner.send(Server.roster.list(sat))[0].id
   owner.send(Server.exam_day.start(sat))
-  for is_called in [false, true] { owner.send(Server.exam_day.call(sat, student_id, is_called)) }
+  owner.send(Server.exam_day.call_everyone(sat))
   _ = sit(student, sat)
   _ = owner.send(marking(owner, sat, student_id, [7, 8]))
+
+  // The student never draws in this one, so the test can send these again.
+  owner.send(Server.exam_day.start(running))
+  for is_called in [true, false] {
+    owner.send(Server.exam_day.call(running, student_id, is_called))
+  }
+
   (owner, student)
 }
