@@ -1,6 +1,8 @@
+import calls { Edit, Seen }
 import server/access_test { Customer }
 import server/scenarios { TestClient, anonymous }
 import server/two_worlds
+import ../share/paper { Format, Topic, Wording }
 import ./account { joined, signed_in }
 import ./exams { professor, set_exam, topics_of }
 import ./main { play }
@@ -50,6 +52,18 @@ test "only staff can tell what a member's email address is" with scenarios {
       () => admin.post_call(Server.people.invite("Ann", "ann@example.com", :student)),
       () => admin.post_call(Server.people.invite("Ann", "amy@example.com", :student)),
     )
+
+    // This gives Bo an exam to try the other routes on.
+    id = set_exam(admin)
+    code = code_of(admin, id)
+    _ = (bo.send(Server.seats.invitation(code)), bo.send(Server.seats.join(code)))
+    bo_id = copy admin.send(Server.roster.list(id))[0].id
+    admin.send(Server.exam_day.start(id))
+    admin.send(Server.exam_day.call(id, bo_id, true))
+    admin.send(Server.exam_day.call_everyone(id))
+    _ = sit(bo, id)
+    _ = admin.send(marking(admin, id, bo_id, [7, 8]))
+    admin.send(Server.exam_day.release_marks(id, true))
   })
 }
 
@@ -70,7 +84,48 @@ test "neither the professor, an admin nor a classmate can tell what a student ha
     _ = (sit(lise, id), sit(max, id))
     _ = noether.send(marking(noether, id, lise_id, [7, 8]))
     noether.send(Server.exam_day.release_marks(id, true))
+    withdraw_an_invitation(noether)
   })
+}
+
+// The scene above starts the exam, after which most changes are refused whatever has been ticked.
+test "a professor can't tell what's been ticked by changing the list, the class or the exam"
+    with scenarios {
+  set_time_limit(5m)
+  two_worlds.run(play, worlds => {
+    noether = professor()
+    id = set_exam(noether)
+    (lise, lise_id) = enrolled(noether, id, "lise")
+    spin = copy topics_of(noether, id)[0]
+    ticking = Server.study.tick(id, spin.id, true)
+    _ = worlds.secretly(owner: lise, outsiders: [noether], () => lise.post_call(ticking))
+
+    noether.send(Server.exam_day.start(id))
+    noether.send(Server.exam_day.call(id, lise_id, true))
+    noether.send(Server.exam_day.postpone(id))
+    _ = noether.send(Server.exams.change_format(id, Edit.of(Format {}, Format { answered: 1 })))
+    noether.send(Server.roster.remove(id, lise_id))
+    _ = lise.send(Server.seats.join(code_of(noether, id)))
+    rewrite_first_topic(noether, id)
+    expect noether.send(Server.orals.choose(id, [1, 2])) fails e and e.kind is :not_found
+    withdraw_an_invitation(noether)
+  })
+}
+
+fn rewrite_first_topic(owner: TestClient, id: Str) {
+  first = copy topics_of(owner, id)[0]
+  wording = owner.send(Server.topics.reword(id, first.id, Edit.of(first.wording, Wording {
+    title: "Isospin",
+  })))
+
+  owner.send(Server.topics.move(id, first.id, none))
+  owner.send(Server.topics.remove(id, Seen.of(Topic { id: first.id, wording })))
+}
+
+fn withdraw_an_invitation(staff: TestClient) {
+  staff.send(Server.people.invite("Ann", "ann@example.com", :student))
+  ann = staff.send(Server.people.list()).first_where(it => it.is_invited) else panic("she's listed")
+  staff.send(Server.people.withdraw(ann.id))
 }
 
 test "a student can't tell their marks before the release, and a classmate never can"
@@ -80,6 +135,7 @@ test "a student can't tell their marks before the release, and a classmate never
   two_worlds.run(play, worlds => {
     Room { id, noether, lise, lise_id } = room()
     (max, _) = enrolled(noether, id, "max")
+    rewrite_first_topic(noether, set_exam(noether))
     _ = sit(lise, id)
     noether.send(Server.exam_day.release_marks(id, is_released))
     (low, high) = (marking(noether, id, lise_id, [2, 3]), marking(noether, id, lise_id, [9, 8]))
