@@ -1,0 +1,263 @@
+// Plays generated steps on the server and on a plain model of NOTES.md, which shares no logic with
+// it. The proofs would also hold of a server that refused too much, and this wouldn't.
+import calls { Edit, Seen }
+import server/scenarios { TestClient, kill, start }
+import ../share/marks { Mark, Points }
+import ../share/progress { Progress, Stage }
+import ./exam_day
+import ./exams { five_topics, professor, set_exam, topics_of }
+import ./main { play }
+import ./marking
+import ./orals { drawn_by }
+import ./roster
+import ./seats { code_of, enrolled }
+import ./study
+import ./topics
+
+type Who = lise | max
+type Score = Int where -1 <= it <= 11
+type Place = Int where 0 <= it <= 2
+
+type Step =
+  | add_topic
+  | remove_first_topic
+  | move_first_topic
+  | start_exam
+  | postpone
+  | call(Who, Bool)
+  | call_everyone
+  | join(Who)
+  | leave(Who)
+  | remove(Who)
+  | tick(Who, Place, Bool)
+  | draw(Who)
+  | choose(Who, Place, Place)
+  | mark(Who, Score, Score?)
+  | release(Bool)
+  | crash
+
+// ## The model
+
+// The exam draws three topics, has two answered, and is marked out of 10. Topics go by their
+// titles.
+data Model {
+  titles: List<Text>,
+  added: Int = 0,
+  stage: Stage = :preparing,
+  students: List<Student> = [Student {}, Student {}],
+}
+
+data Student {
+  has_seat: Bool = true,
+  is_called: Bool = false,
+  ticks: List<Text> = [],
+  drawn: List<Int> = [],
+  chosen: List<Int> = [],
+  scores: List<Int?> = [],
+}
+
+fn Model.allows(self, step: Step) -> Bool {
+  is_preparing = @stage is :preparing
+  has_draws = @students.any(it => not it.drawn.is_empty())
+  match step {
+    :add_topic => is_preparing
+    :remove_first_topic | :move_first_topic => is_preparing and not @titles.is_empty()
+    :start_exam => @titles.size >= 3
+    :postpone => not has_draws
+    :call(who, is_called) => {
+      not is_preparing and @of(who).has_seat and (is_called or @of(who).drawn.is_empty())
+    }
+    :call_everyone => not is_preparing
+    :join(_) | :crash => true
+    :leave(who) => @of(who).has_seat and @of(who).drawn.is_empty()
+    :remove(who) => @of(who).drawn.is_empty()
+    :tick(who, place, _) => @of(who).has_seat and place < @titles.size
+    :draw(who) => @of(who).is_called
+    :choose(who, first, second) => {
+      Student { drawn, chosen, .. } = @of(who)
+      first != second
+        and not drawn.is_empty()
+        and (chosen.is_empty() or (chosen.has(drawn[first]) and chosen.has(drawn[second])))
+    }
+    :mark(who, first, second) => {
+      not @of(who).chosen.is_empty() and 0 <= first <= 10 and 0 <= (second else 0) <= 10
+    }
+    :release(_) => has_draws
+  }
+}
+
+fn Model.of(self, who: Who) -> Student { @students[Int(who)] }
+
+// `lots` has what the server has drawn for each student, which the model can't foresee.
+fn Model.follow(edit self, step: Step, lots: [List<Int>]) {
+  match step {
+    :add_topic => {
+      @titles.push("New {@added}")
+      @added += 1
+    }
+    :remove_first_topic => _ = @titles.remove(0)
+    :move_first_topic => @titles = @titles[1..].list() + [@titles[0]]
+    :start_exam => if @stage is :preparing { @stage = :examining }
+    :postpone => {
+      @stage = :preparing
+      for edit student in @students { student.is_called = false }
+    }
+    :call(who, is_called) => @students[Int(who)].is_called = is_called
+    :call_everyone => for edit student in @students { student.is_called = student.has_seat }
+    :join(who) => @students[Int(who)].has_seat = true
+    :leave(who) => @students[Int(who)] = Student { has_seat: false }
+    :remove(who) => @students[Int(who)] = Student { has_seat: false, ticks: @of(who).ticks }
+    :tick(who, place, is_prepared) => {
+      title = copy @titles[place]
+      @students[Int(who)].ticks.retain(other => other != title)
+      if is_prepared { @students[Int(who)].ticks.push(title) }
+    }
+    :draw(who) => if @of(who).drawn.is_empty() {
+      expect lots[Int(who)].size == 3
+      @students[Int(who)].drawn = lots[Int(who)]
+    }
+    :choose(who, first, second) => if @of(who).chosen.is_empty() {
+      @students[Int(who)].chosen = [@of(who).drawn[first], @of(who).drawn[second]]
+      @students[Int(who)].scores = [none, none]
+    }
+    :mark(who, first, second) =>
+      @students[Int(who)].scores = [Int(first), second.map(it => Int(it))]
+    :release(is_released) => @stage = if is_released { :marks_released } else { :examining }
+    :crash => {}
+  }
+}
+
+fn Student.is_marked(self) -> Bool { not @scores.is_empty() and not @scores.has(none) }
+
+fn Student.progress(self, sees_marks: Bool) -> Progress {
+  if sees_marks and @is_marked() { return :marked }
+  if not @chosen.is_empty() { return :chosen }
+  if not @drawn.is_empty() { return :drawn }
+  if @is_called { :called } else { :waiting }
+}
+
+fn Student.sheet(self, sees_marks: Bool) -> List<Mark> {
+  List.filled_by(@chosen.size, at => {
+    Mark { number: @chosen[at], points: if sees_marks { points_for(@scores[at]) } else { none } }
+  })
+}
+
+fn points_for(score: Int?) -> Points? { score.map(it => Points.units(100 * it)) }
+
+// ## The server
+
+data Class { id: Text, noether: TestClient, students: List<(TestClient, Text)> }
+
+fn Class.client(self, who: Who) -> TestClient { @students[Int(who)].0 }
+
+fn Class.id_of(self, who: Who) -> Text { @students[Int(who)].1 }
+
+// Returns the reply's status.
+fn Class.send(self, step: Step, model: Model) -> Int {
+  Class { id, noether, .. } = self
+  listed = topics_of(noether, id)
+  reply = match step {
+    :add_topic => noether.post_call(Server.topics.add(id, "New {model.added}"))
+    :remove_first_topic => {
+      noether.post_call(Server.topics.remove(id, Seen.of(listed.first() else return 404)))
+    }
+    :move_first_topic => noether.post_call(Server.topics.move(id, listed.first()?.id else "", none))
+    :start_exam => noether.post_call(Server.exam_day.start(id))
+    :postpone => noether.post_call(Server.exam_day.postpone(id))
+    :call(who, is_called) => noether.post_call(Server.exam_day.call(id, @id_of(who), is_called))
+    :call_everyone => noether.post_call(Server.exam_day.call_everyone(id))
+    :join(who) => @client(who).post_call(Server.seats.join(code_of(noether, id)))
+    :leave(who) => @client(who).post_call(Server.seats.leave(id))
+    :remove(who) => noether.post_call(Server.roster.remove(id, @id_of(who)))
+    :tick(who, place, is_prepared) => {
+      @client(who).post_call(Server.study.tick(id, listed.get(place)?.id else "", is_prepared))
+    }
+    :draw(who) => @client(who).post_call(Server.orals.draw(id))
+    :choose(who, first, second) => {
+      drawn = model.of(who).drawn
+      numbers: List<Int> = [drawn.get(first) else 1, drawn.get(second) else 2]
+      @client(who).post_call(Server.orals.choose(id, numbers))
+    }
+    :mark(who, first, second) => {
+      was = model.of(who)
+      now = Student { ..was, scores: [Int(first), second.map(it => Int(it))] }
+      change = Edit.of(was.sheet(true), now.sheet(true))
+      noether.post_call(Server.marking.save(id, @id_of(who), change))
+    }
+    :release(is_released) => noether.post_call(Server.exam_day.release_marks(id, is_released))
+    :crash => {
+      kill()
+      start([])
+      return 200
+    }
+  }
+
+  reply.status()
+}
+
+fn Class.expect_to_show(self, model: Model) {
+  roster = @noether.send(Server.roster.list(@id))
+  expect roster.size == model.students.count(it => it.has_seat)
+  for who in Who.all {
+    student = model.of(who)
+    joined = @client(who).send(Server.study.exams())
+    expect joined.size == if student.has_seat { 1 } else { 0 }
+    exam = joined.first() else continue
+    expect exam.stage == model.stage
+    expect exam.topics.map(it => Text(it.wording.title)) == model.titles
+    expect exam.topics.map(it => exam.prepared.has(it.id))
+      == model.titles.map(title => student.ticks.has(title))
+    expect (exam.draw?.numbers else []) == student.drawn
+    sees_marks = model.stage is :marks_released and student.is_marked()
+    expect exam.marks == student.sheet(sees_marks) and exam.progress == student.progress(sees_marks)
+
+    row = roster.first_where(it => it.id == @id_of(who)) else panic("they have a seat")
+    expect row.drawn == student.drawn and row.chosen == student.chosen
+    expect row.marks == student.sheet(true) and row.progress == student.progress(true)
+    expect row.result
+      == if student.is_marked() {
+        some(Points.units(50 * student.scores.sum(score => score else 0)))
+      } else {
+        none
+      }
+  }
+}
+
+// ## The test
+
+// Steps at random would seldom get as far as the marks, so each run begins with some of these.
+const usual_day: List<Step> = [
+  :tick(:lise, 0, true),
+  :tick(:max, 1, true),
+  :start_exam,
+  :call(:lise, true),
+  :draw(:lise),
+  :choose(:lise, 2, 0),
+  :mark(:lise, 7, 10),
+  :release(true),
+]
+
+type Steps = List<Step> where it.size <= 30
+
+test "the server allows, refuses and shows just what a plain model does" (steps: Steps)
+    with scenarios {
+  set_time_limit(2m)
+  head_start = each(2, 4, 6, 8)
+  play(() => {
+    noether = professor()
+    id = set_exam(noether)
+    class = Class { id, noether, students: Who.all.map(who => enrolled(noether, id, who.name)) }
+    var model = Model { titles: five_topics.lines().map(line => Text(line)) }
+    for step in usual_day[..head_start].list() + steps {
+      status = class.send(step, model)
+      if model.allows(step) {
+        expect status == 200
+        model.follow(step, class.students.map(it => drawn_by(it.0, id) catch _ { [] }))
+      } else {
+        expect status is 400 | 403 | 404
+      }
+
+      class.expect_to_show(model)
+    }
+  })
+}
