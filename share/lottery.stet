@@ -32,9 +32,7 @@ fn draw_by(topic_count: Size, reaches: [Int]) -> List<Int> {
   claim every number in result { 1 <= number <= topic_count }
 
   var urn = List.filled_by(topic_count, i => i + 1), drawn = List<Int>()
-  prove urn == full_urn(topic_count)
   for count, reach in reaches {
-    invariant drawn.size == count and urn.size == topic_count - count
     invariant drawn + taken_from(urn, reaches[count..])
       == taken_from(full_urn(topic_count), reaches)
     invariant every j in 0..urn.size {

@@ -49,7 +49,6 @@ pub proof fn one_more_is_the_gain_from_any_topic(ticks: [Bool], next: Int, forma
       and gain.possible.value() == possible_draws(after, format.drawn).size
   }
 
-  prove after.count_of(true) == prepared + 1
   odds_proofs.formula_counts_the_draws(ticks, format.drawn, format.answered)
   odds_proofs.formula_counts_the_draws(after, format.drawn, format.answered)
   odds_proofs.one_more(format.answered, prepared, ticks.size - prepared, format.drawn)

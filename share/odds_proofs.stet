@@ -114,26 +114,12 @@ proof fn draws_are_full(topics: [Bool], size: Int) {
 
 // ## Certainty
 
-proof fn binomial_is_positive(count: Int, size: Int) {
-  require count >= 0
-  claim (binomial(count, size) > 0) == (0 <= size <= count)
-  decreases count
-
-  if count > 0 {
-    binomial_is_positive(count - 1, size)
-    binomial_is_positive(count - 1, size - 1)
-  }
-}
-
 // Some draw holds exactly `held` prepared topics just if there are enough of each kind.
 proof fn when_held(held: Int, prepared: Int, unprepared: Int, drawn: Int) {
   require prepared >= 0 and unprepared >= 0
 
   spec ways = binomial(prepared, held) * binomial(unprepared, drawn - held)
   claim ways >= 0 and (ways > 0) == (0 <= held <= prepared and 0 <= drawn - held <= unprepared)
-
-  binomial_is_positive(prepared, held)
-  binomial_is_positive(unprepared, drawn - held)
 }
 
 // No draw falls short of `least` just if one that has every unprepared topic wouldn't.
@@ -178,10 +164,5 @@ pub proof fn one_more(least: Int, prepared: Int, unprepared: Int, drawn: Int) {
       + binomial(prepared, least - 1) * binomial(unprepared - 1, drawn - least)
   decreases drawn + 1 - least
 
-  if least <= drawn {
-    one_more(least + 1, prepared, unprepared, drawn)
-    prove binomial(prepared + 1, least) == binomial(prepared, least) + binomial(prepared, least - 1)
-    prove binomial(unprepared, drawn - least)
-      == binomial(unprepared - 1, drawn - least) + binomial(unprepared - 1, drawn - least - 1)
-  }
+  if least <= drawn { one_more(least + 1, prepared, unprepared, drawn) }
 }

@@ -73,7 +73,6 @@ fn first_repeat(topics: [Topic]) -> Topic? {
 
   var ids = Set<Text>(), names = Set<(Text, Text)>()
   for at, topic in topics {
-    invariant are_different(topics[..at])
     invariant every id: Text { ids.has(id) == topics[..at].any(it => it.id == id) }
     invariant every name: (Text, Text) {
       names.has(name) == topics[..at].any(it => name_of(it) == name)
