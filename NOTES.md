@@ -8,6 +8,7 @@ The brief leaves these open. Each says what the app does today.
 - **When does a student see their marks?** When the professor releases them, for the whole exam.
 - **Can a draw be annulled,** as for a student who is taken ill? No. A resit is a new exam.
 - **What's the scale?** The professor sets the top mark. A result is the plain mean of a student's marks, and the app doesn't say who has passed.
+- **When are two topics the same?** When their areas and titles match, apart from capitals, spaces at the ends and how an accent was typed. So a second space between two words makes a different topic, though the page shows them alike.
 
 ## Rules that must always hold
 
@@ -40,6 +41,7 @@ The brief leaves these open. Each says what the app does today.
 
 ### The exam
 - Only a professor can set an exam, and only they can change it.
+- No topic is on an exam's list twice, and ticking one never ticks another.
 - Nobody can put me in an exam, and I can't leave or be removed once I've drawn.
 
 ## Other rules

@@ -11,29 +11,47 @@ It's written in Stet, and its tests and `stet run --watch` need Node 22.15 or la
 It starts with no settings too, but then nobody can be a professor. Sign in as the admin, who can set exams and can invite professors on the People screen. Students create their own accounts, with a code that's mailed to them. `stet run` prints the mail.
 
 ## What's proved
-The proofs trust Stet's store, its sign-in and its big integers.
+The proofs trust Stet's store, its sign-in, its random numbers and its big integers. None covers timing or a call that panics. The rules about saved data are proved for every mutation, including any that's added later, and are also checked at each change. A new release checks the lists, draws, seats and ticks that it starts with.
 
-- **A draw is never changed or removed,** by any mutation, and a student has at most one in an exam. Only they can make it, and only once the professor has started the exam and called them in.
-- **A draw has the set number of topics, all different and all from the list.** That's proved of the lottery, and is checked again whenever a draw is saved.
+### The draw
+- **A draw is never changed or removed,** and a student has at most one in an exam. Only they can make it, and only once the professor has started the exam and called them in. Pressing again changes nothing.
+- **Every saved draw has the set number of topics, all different and all from the list,** however its exam has been edited since. No two topics in a list have the same id, or the same area and title. That code and its claim compare titles in the same way, so it's only tested that this ignores capitals.
+- **Every draw is equally likely.** The lottery takes one random number for each topic that it draws, and each possible draw comes from exactly one sequence of those. The server saves the lottery's first and only try, among all of the exam's topics. Only the function that saves it may create a draw, but no proof would stop a later mutation from copying one, or from handing that function other numbers.
 - **The topics and the numbers don't change once an exam has started,** and it can't go back to preparing once anyone has drawn. Nor can that student then leave or be removed.
-- **The chance is exact.** For any ticks, `odds.chance_for` gives the same two counts as listing every possible draw would. What one more adds is the difference of two such counts. Rounding gives 100% only for a certainty and 0% only for no chance, and a figure between them is right to the nearest tenth. That the page passes in the right ticks and prints those figures is only tested.
-- **A student's ticks make no difference to what anyone else gets** from any of the seven queries about exams, including a refusal (src/secrecy.stet). The one function that reads ticks gives a user only their own. Nobody else can change them, except by deleting the whole exam. That no mutation gives them away is only tested.
-- **A student chooses once,** and chooses the set number of their own drawn topics.
-- **Only an exam's professor marks it,** on just the chosen topics and on its scale. The one function that reads marks for a query gives them only to that professor, or to their student after the release.
-- **Only a professor can set an exam, and only they can change it.** Nobody can put someone else in an exam.
+
+### The chance
+These are about the functions that work the figures out, for any ticks on a list that's at least as long as the draw. That the page passes in the right ticks and prints their answers is only tested.
+- **The chance is exact.** It has the same two counts as listing every possible draw would, and so has each bar of the chart. A milestone is the fewest topics whose exact share reaches it.
+- **"One more" is what ticking any one more topic would gain,** and is never a loss.
+- **"You can't miss" and 100% come just when every possible draw holds enough,** and 0% just when none does. Any other share is rounded to the nearest tenth, or counted as under 0.1% or over 99.9% only when it is. Writing out those digits is only tested.
+
+### The choice and the marks
+- **A student chooses once,** and chooses the set number of their own drawn topics. Such a first choice is always accepted, and is saved as it was sent.
+- **Only an exam's professor marks it,** on just the chosen topics and on its scale.
+- **A result is the mean of the marks,** to two places with a half going up. There's none until every chosen topic has its mark.
+
+### Who sees and changes what
+The claims about queries cover the seven about exams that there are today (src/secrecy.stet), and a new one has to be added by hand.
+- **A student's ticks make no difference to what anyone else gets** from a query, including a refusal. The one function that reads ticks gives a user only their own. Nobody else can change them, except by deleting the whole exam, which leaves none behind. Ticking a topic leaves the other ticks alone.
+- **Nor do a student's draw, choice and marks,** except to that exam's professor. Their marks make no difference to their own queries until the release.
+- **An exam's queries answer its professor and its students, and nobody else,** and only the professor gets the list of students. Anyone else needs its code even to see its invitation. A student is sent the topics, the numbers, their ticks and their draw as they're saved, and the professor is sent the same draw.
+- **Only a professor can set an exam, and only they can change it.** Nobody can put someone else in an exam, and a student can't change anyone else's name.
 
 ## What's only tested
-- That every draw is equally likely. One test tries every way of drawing three from six, and another counts 20,000 draws.
-- That whatever is allowed succeeds. The rules about saved data would also hold of a server that refused everything.
-- That strangers, classmates and other professors can't see an exam, a draw or a list of students. src/access.tests tries the routes, and plays whole exams twice with different ticks or marks.
+- That no mutation gives away ticks or marks. src/access.tests plays scenes twice with a different secret, before and after the exam starts, and tries every route on strangers.
+- That the other things which are allowed succeed, and do what they should. The rules about saved data would also hold of a server that refused everything, so src/model.tests compares generated exam days with a plain model.
+- That the draws which come out of the whole server are spread evenly, by counting 300 of them.
+- That a student can't tell who else has joined, and that the lists of one's exams leave none out.
 - Double presses, second devices, lost replies, races, restarts and crashes during a draw.
-- The mean of the marks, the spreadsheet, reading a pasted list, the charts, and all else on the page.
+- Accounts and roles, the spreadsheet, reading a pasted list, drawing the charts, and all else on the page.
+
+src/access.tests prints two "Not tested" notes, because its first two tests share the routes between them. The one on students has no `exams/mine` to look at, and the one on professors leaves out `people/*`. The other covers each.
 
 Ticks are private from the app's users, but not from whoever runs the server, since its files aren't encrypted.
 
 ## Reading the code
-- src/state.stet has the saved data, src/rules.stet the rules that every change follows, and src/access.stet who may see and do what. Most other files in src/ export what the screens call.
-- share/ has what both sides use, such as the odds, their proof and the lottery.
+- src/state.stet has the saved data, src/rules.stet the rules that every change follows, src/invariants.stet what's true of every row, and src/access.stet who may see and do what. Most other files in src/ export what the screens call.
+- share/ has what both sides use, such as the odds and the lottery, with their proofs. share/odds_promises.stet states what a student is told.
 - site/src/study/ has a student's screens, and site/src/teach/ a professor's.
 - After changing a saved type, run `stet accept`.
 
