@@ -26,6 +26,9 @@ pub Candidate is fields.Fields { writes_null = true }
 
 export query list(user: User, db: State, exam_id: Text) -> List<Candidate> {
   claim succeeds == access.runs(db, user.id, user.role, exam_id)
+  claim if succeeds {
+    every listed in result { is_as_saved(db, (exam_id, listed.id), listed) }
+  }
 
   _ = access.own_exam(db, user, exam_id)
   db.seats.all()
@@ -37,6 +40,7 @@ export query list(user: User, db: State, exam_id: Text) -> List<Candidate> {
 export query one(user: User, db: State, exam_id: Text, student_id: Text) -> Candidate {
   claim succeeds
     == (access.runs(db, user.id, user.role, exam_id) and access.is_seated(db, student_id, exam_id))
+  claim if succeeds { is_as_saved(db, (exam_id, student_id), result) }
 
   _ = access.own_exam(db, user, exam_id)
   key = (exam_id, student_id)
@@ -44,10 +48,14 @@ export query one(user: User, db: State, exam_id: Text, student_id: Text) -> Cand
   shown(db, user, key, seat)
 }
 
+spec fn is_as_saved(db: State, key: SeatKey, sent: Candidate) -> Bool {
+  sent.id == key.1
+    and sent.drawn == (db.draws.row(key)?.numbers else [])
+    and sent.chosen == (db.choices.row(key)?.numbers else [])
+}
+
 fn shown(db: State, user: User, key: SeatKey, seat: Seat) -> Candidate {
-  claim result.id == key.1
-  claim result.drawn == (db.draws.row(key)?.numbers else [])
-  claim result.chosen == (db.choices.row(key)?.numbers else [])
+  claim is_as_saved(db, key, result)
   claim result.result == marks.mean(result.marks)
 
   (_, student_id) = key

@@ -12,7 +12,12 @@ pub data Invitation { details: Details, format: Format, professor: Text }
 
 export query invitation(_user: User, db: State, code: Text) -> Invitation {
   claim if succeeds {
-    any id: Text { db.exams.row(id)?.code == join_codes.tidy(code) }
+    any id: Text {
+      db.exams.row(id) is some(saved)
+        and saved.code == join_codes.tidy(code)
+        and saved.details == result.details
+        and saved.format == result.format
+    }
   }
 
   (_, exam) = access.exam_with_code(db, join_codes.tidy(code))
