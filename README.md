@@ -45,7 +45,7 @@ The claims about queries cover the seven about exams that there are today (src/s
 - Double presses, second devices, lost replies, races, restarts and crashes during a draw.
 - Accounts and roles, the spreadsheet, reading a pasted list, drawing the charts, and all else on the page.
 
-src/access.tests prints two "Not tested" notes, because its first two tests share the routes between them. The one on students has no `exams/mine` to look at, and the one on professors leaves out `people/*`. The other covers each.
+src/access.tests prints two "Not tested" notes, because its first two tests share the routes between them. The one on students has no `exams/mine` to look at, and the one on professors leaves out `people/*`. Each of those routes is tried by the other test.
 
 Ticks are private from the app's users, but not from whoever runs the server, since its files aren't encrypted.
 

@@ -128,6 +128,20 @@ fn withdraw_an_invitation(staff: TestClient) {
   staff.send(Server.people.withdraw(ann.id))
 }
 
+test "a student can't tell who else has joined" with scenarios {
+  set_time_limit(5m)
+  two_worlds.run(play, worlds => {
+    Room { id, noether, lise, lise_id } = room()
+    (max, joining) = (joined("max"), Server.seats.join(code_of(noether, id)))
+    _ = worlds.secretly(owner: max, outsiders: [lise], () => max.post_call(joining))
+    _ = sit(lise, id)
+    _ = noether.send(marking(noether, id, lise_id, [7, 8]))
+    coming = set_exam(noether)
+    _ = noether.send(Server.exams.change_format(coming, Edit.of(Format {}, Format { answered: 1 })))
+    rewrite_first_topic(noether, coming)
+  })
+}
+
 test "a student can't tell their marks before the release, and a classmate never can"
     with scenarios {
   set_time_limit(5m)
