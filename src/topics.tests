@@ -67,6 +67,21 @@ test "a paste that repeats a topic adds none of its lines" {
   })
 }
 
+test "a topic isn't listed again because of its spacing, or of a character that can't be seen" {
+  play(() => {
+    noether = professor()
+    id = set_exam(noether, "Bose gas\nSpin")
+    spin = copy topics_of(noether, id)[1]
+    for title in ["Bose  gas", "Bose\u{a0}gas", "Bose\tgas", "Bo\u{ad}se gas", "Bose gas\u{200b}"] {
+      rewording = Server.topics.reword(id, spin.id, Edit.of(spin.wording, Wording { title }))
+      expect noether.send(Server.topics.add(id, title)) fails e and e.message.contains("twice")
+      expect noether.send(rewording) fails e and e.message.contains("twice")
+    }
+
+    expect titles(noether, id) == ["Bose gas", "Spin"]
+  })
+}
+
 test "a topic moves to before another, or to the end" {
   play(() => {
     noether = professor()
