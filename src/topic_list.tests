@@ -31,3 +31,66 @@ test "a list can have 300 topics and no more" {
   check(listed(lines[..300].join("\n")))
   expect check(listed(lines.join("\n"))) fails e and e.message.contains("up to 300 topics")
 }
+
+// ## However it's typed
+// The claims compare topics with `name_of`, as the code does, so they can't say that it's right.
+// These tests begin with what a reader sees, and type it in any way that looks the same.
+
+table Gap  | text: Str {
+  space    | " "
+  spaces   | "   "
+  tab      | "\t"
+  no_break | "\u{a0}"
+  thin     | "\u{2009}"
+  mixed    | " \u{200b} "
+}
+
+table Unseen  | text: Str {
+  nothing     | ""
+  soft_hyphen | "\u{ad}"
+  zero_width  | "\u{200b}"
+  direction   | "\u{200e}"
+  joiner      | "\u{2060}"
+  file_start  | "\u{feff}"
+}
+
+data Style { gap: Gap, unseen: Unseen, is_padded: Bool, is_capitals: Bool, splits_accents: Bool }
+
+// No two of these read the same, though some come close.
+table Phrase | text: Str {
+  plain      | "Bose gas"
+  run_on     | "Bosegas"
+  longer     | "Bose gas 2"
+  numbered   | "3 body problem"
+  decimal    | "1.5 T magnets"
+  accented   | "Amp\u{e8}re law"
+  bare       | "Ampere law"
+}
+
+fn Style.typed(self, text: Str) -> Text {
+  var typed = if @is_padded { "{@unseen.text}{@gap.text}" } else { "" }
+  for letter in text.chars {
+    typed.add(if letter == ' ' { Text(@gap.text) } else { "{letter}{@unseen.text}" })
+  }
+
+  if @is_padded { typed.add(@gap.text) }
+  if @is_capitals { typed = unicode.upper(typed) }
+  if @splits_accents { unicode.nfd(typed) } else { typed }
+}
+
+fn topic_in(id: Str, style: Style, area: Phrase, title: Phrase) -> Topic {
+  Topic { id, wording: Wording { title: style.typed(title.text), area: style.typed(area.text) } }
+}
+
+test "two topics can be listed just when they read differently" (
+  area: Phrase,
+  title: Phrase,
+  first_style: Style,
+  second_style: Style,
+) {
+  first = topic_in("a", first_style, area, title)
+  for other in Phrase.all {
+    expect is_valid([copy first, topic_in("b", second_style, area, other)]) == (other != title)
+    expect is_valid([copy first, topic_in("b", second_style, other, title)]) == (other != area)
+  }
+}
