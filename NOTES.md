@@ -8,7 +8,7 @@ The brief leaves these open. Each says what the app does today.
 - **When does a student see their marks?** When the professor releases them, for the whole exam.
 - **Can a draw be annulled,** as for a student who is taken ill? No. A resit is a new exam.
 - **What's the scale?** The professor sets the top mark. A result is the plain mean of a student's marks, and the app doesn't say who has passed.
-- **When are two topics the same?** When their areas and titles match, apart from capitals, spaces at the ends and how an accent was typed. So a second space between two words makes a different topic, though the page shows them alike.
+- **When are two topics the same?** When their areas and titles match, apart from capitals, spacing, invisible characters and how an accent was typed. Punctuation counts, so “Bose-Einstein” and “Bose–Einstein” can both be listed, while “The Σ baryon” and “The σ baryon” can't.
 
 ## Rules that must always hold
 
@@ -48,6 +48,7 @@ The brief leaves these open. Each says what the app does today.
 - An exam has up to 300 topics and draws up to 20, and its top mark is from 1 to 100. It can't start with fewer topics than it draws.
 - An exam can't be set for, or moved to, a day that has ended in every time zone.
 - A title can't be listed twice in one area, however it's capitalized. A paste that would repeat one adds nothing, and a pasted line loses its own bullet or number.
+- A list that an earlier release saved may have a topic twice. If its exam has started, it goes on. Otherwise the repeats have to be removed before it can start, or be edited in another way.
 - A tick stays with a topic that's reworded or moved, and stops counting if the topic is removed.
 - A percentage is rounded to a tenth, and reads "<0.1%" or ">99.9%" if that would make it 0 or 100. A milestone such as 90% goes by the exact share.
 - Leaving an exam deletes my ticks. Being removed keeps them, in case I join again.

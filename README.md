@@ -11,11 +11,12 @@ It's written in Stet, and its tests and `stet run --watch` need Node 22.15 or la
 It starts with no settings too, but then nobody can be a professor. Sign in as the admin, who can set exams and can invite professors on the People screen. Students create their own accounts, with a code that's mailed to them. `stet run` prints the mail.
 
 ## What's proved
-The proofs trust Stet's store, its sign-in, its random numbers and its big integers. None covers timing or a call that panics. The rules about saved data are proved for every mutation, including any that's added later, and are also checked at each change. A new release checks the lists, draws, seats and ticks that it starts with.
+The proofs trust Stet's store, its sign-in, its random numbers and its big integers. None covers timing or a call that panics. The rules about saved data are proved for every mutation, including any that's added later, and are also checked at each change. A new release checks the topics' ids, the draws, the seats and the ticks that it starts with.
 
 ### The draw
 - **A draw is never changed or removed,** and a student has at most one in an exam. Only they can make it, and only once the professor has started the exam and called them in. Pressing again changes nothing.
-- **Every saved draw has the set number of topics, all different and all from the list,** however its exam has been edited since. No two topics in a list have the same id, or the same area and title. That code and its claim compare titles in the same way, so it's only tested that this ignores capitals.
+- **Every saved draw has the set number of topics, all different and all from the list,** however its exam has been edited since.
+- **No topic is put on a list twice, and no exam starts with one that is.** The code and its claim compare topics in the same way, so it's only tested that this ignores capitals, spacing and invisible characters.
 - **Every draw is equally likely.** The lottery takes one random number for each topic that it draws, and each possible draw comes from exactly one sequence of those. The server saves the lottery's first and only try, among all of the exam's topics. Only the function that saves it may create a draw, but no proof would stop a later mutation from copying one, or from handing that function other numbers.
 - **The topics and the numbers don't change once an exam has started,** and it can't go back to preparing once anyone has drawn. Nor can that student then leave or be removed.
 

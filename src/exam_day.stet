@@ -3,6 +3,7 @@ import calls
 import server/backend { Tx }
 import ./access
 import ./state { Exam, Seat, State }
+import ./topic_list
 
 export mutation start(edit db: State, edit tx: Tx, exam_id: Text) {
   exam = access.exam_to_change(db, tx, exam_id)
@@ -13,6 +14,7 @@ export mutation start(edit db: State, edit tx: Tx, exam_id: Text) {
     )
   }
 
+  topic_list.check(exam.topics)
   db.exams.put(exam_id, Exam { ..exam, stage: :examining })
 }
 

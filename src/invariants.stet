@@ -3,12 +3,11 @@
 import ./state { SeatKey, State }
 import ./topic_list
 
-// A draw has different numbers, and this is why they're different topics.
-pub inline fn different_topics(before: State, after: State) -> Bool {
+pub inline fn different_ids(before: State, after: State) -> Bool {
   after.exams.all_new_values(
     before.exams,
     exam => exam.topics,
-    topics => topic_list.is_valid(topics),
+    topics => topic_list.is_storable(topics),
   )
 }
 

@@ -5,6 +5,7 @@ import server/private_rows
 import server/saved_state { Tx }
 import ./roles { Role }
 import ./state { State }
+import ./topic_list
 
 pub inline fn own_names(before: State, after: State, tx: Tx) -> Bool {
   tx.role >= Role.professor.rank()
@@ -42,6 +43,21 @@ pub inline fn fixed_paper(before: State, after: State) -> Bool {
     was = old_exam else return true
     was.stage is :preparing
       or (new_exam is some(exam) and exam.topics == was.topics and exam.format == was.format)
+  })
+}
+
+// A draw has different numbers, and this is why they're different topics. It isn't an invariant,
+// since an earlier release may have saved two topics that look alike. Such a list may stay or get
+// shorter, but its exam can't start.
+pub inline fn different_topics(before: State, after: State) -> Bool {
+  after.exams.all_changes(before.exams, (_, old_exam, new_exam) => {
+    exam = new_exam else return true
+    if topic_list.are_different(exam.topics) { return true }
+    was = old_exam else return false
+    is_starting = was.stage is :preparing and exam.stage is not :preparing
+    not topic_list.are_different(was.topics)
+      and not is_starting
+      and (exam.topics == was.topics or exam.topics.size < was.topics.size)
   })
 }
 

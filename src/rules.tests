@@ -163,8 +163,31 @@ test "an exam has up to 300 topics, and no two have the same id or read the same
   expect not may_list([spin, topic("b", "Lasers"), topic("a", "Quarks")])
   expect not may_list([spin, topic("b", "Lasers"), topic("c", " SPIN", "matter")])
   expect not may_list([topic("a", "Schr\u{f6}dinger"), topic("b", "SCHRO\u{308}DINGER")])
+  expect not may_list([topic("a", "Bose gas"), topic("b", "Bose\u{a0} gas")])
   many = List.filled_by(301, i => topic("{i}", "Topic {i}"))
   expect may_list(many[..300].list()) and not may_list(many)
+}
+
+test "a list that was saved with repeats can be mended, and its exam can't start until then" {
+  (gas, spin) = (topic("a", "Bose gas"), topic("b", "Spin"))
+  repeats: List<Topic> = [gas, spin, topic("c", "Bose  gas"), topic("d", "Spin\u{200b}")]
+  preparing = Exam { ..sample_exam(), topics: repeats, stage: :preparing }
+  started = Exam { ..preparing, stage: :examining }
+  expect may_become(preparing, Exam { ..preparing, topics: repeats[..3].list() })
+  expect may_become(started, Exam { ..started, stage: :marks_released })
+  expect not may_become(preparing, started)
+  expect not may_become(preparing, Exam { ..preparing, topics: repeats + [topic("e", "SPIN")] })
+  expect not may_become(sample_exam(), Exam { ..sample_exam(), topics: repeats })
+}
+
+// This also asks what a release's start does, which mustn't refuse the exam as it `was`.
+fn may_become(was: Exam, exam: Exam) -> Bool {
+  var before = State {}
+  before.exams.insert("qm", was)
+  var after = copy before
+  after.exams.put("qm", exam)
+  expect invariants.different_ids(State {}, before)
+  different_topics(before, after)
 }
 
 fn delete_exam(edit db: State, keeps_seats: Bool, keeps_ticks: Bool) {

@@ -180,6 +180,12 @@ pub State is saved_state.Stored {
     )
     proved require kept_paper
 
+    kept_topics = tx.keeps_rule(
+      "no topic is put on a list twice, and no exam starts with one that is",
+      rules.different_topics(before, after),
+    )
+    proved require kept_topics
+
     kept_ticks =
       tx.keeps_rule("nobody else can change a student's ticks", rules.own_ticks(before, after, tx))
     proved require kept_ticks
@@ -215,11 +221,11 @@ pub State is saved_state.Stored {
 
   // These are about the rows themselves, so a release also tests them on all that it starts with.
   fn invariants(before: State, after: State, edit checks: saved_state.Checks) {
-    kept_topics = checks.keeps_rule(
-      "an exam has up to 300 topics, and no two have the same id or read the same",
-      invariants.different_topics(before, after),
+    kept_ids = checks.keeps_rule(
+      "an exam has up to 300 topics, and no two have the same id",
+      invariants.different_ids(before, after),
     )
-    proved require kept_topics
+    proved require kept_ids
 
     kept_owners = checks.keeps_rule(
       "seats and ticks belong to an exam, and go when it does",

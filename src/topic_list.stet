@@ -38,24 +38,41 @@ fn without_marker(line: Str) -> Text {
 // Drawing two topics that read the same would be drawing one topic twice. The same title may be in
 // two areas, as "Scattering" may be classical or quantum.
 pub fn name_of(topic: Topic) -> (Text, Text) {
-  (unicode.name_key(topic.wording.area), unicode.name_key(topic.wording.title))
+  (as_read(topic.wording.area), as_read(topic.wording.title))
 }
 
-// Two topics with one id would share their tick.
-pub spec fn are_different(topics: [Topic]) -> Bool {
-  topics.all_distinct(topic => topic.id) and topics.all_distinct(name_of)
+// Text from a PDF or a web page often has odd spaces, and characters that the page doesn't show.
+fn as_read(text: Str) -> Text {
+  shown = unicode.split_where(unicode.name_key(text), unicode.is_default_ignorable).join("")
+  unicode.words(shown).join(" ")
 }
 
-// Whether a list may be saved. `State.invariants` asks this of every exam.
-pub fn is_valid(topics: [Topic]) -> Bool {
-  claim result == (topics.size <= max_topics and are_different(topics))
+// Whether a list can be stored at all, which `State.invariants` asks of every exam. Two topics with
+// one id would share their tick.
+pub fn is_storable(topics: [Topic]) -> Bool {
+  claim result == (topics.size <= max_topics and topics.all_distinct(topic => topic.id))
 
-  topics.size <= max_topics and first_repeat(topics) is none
+  var ids = Set<Text>()
+  for at, topic in topics {
+    invariant every id: Text { ids.has(id) == topics[..at].any(it => it.id == id) }
+
+    if ids.has(topic.id) { return false }
+    ids.add(topic.id)
+  }
+
+  topics.size <= max_topics
+}
+
+// Whether no two topics read the same, which `State.rules` asks of each exam that changes.
+pub fn are_different(topics: [Topic]) -> Bool {
+  claim result == topics.all_distinct(name_of)
+
+  first_repeat(topics) is none
 }
 
 // Says what's wrong with a list that may not be saved.
 pub fn check(topics: [Topic]) {
-  claim succeeds == (topics.size <= max_topics and are_different(topics))
+  claim succeeds == (is_storable(topics) and are_different(topics))
 
   if topics.size > max_topics {
     fail calls.invalid(
@@ -66,21 +83,21 @@ pub fn check(topics: [Topic]) {
   if first_repeat(topics) is some(topic) {
     fail calls.invalid("“{topic.wording.title}” would be on the list twice.")
   }
+
+  if not is_storable(topics) { panic("each topic is given a new id") }
 }
 
 fn first_repeat(topics: [Topic]) -> Topic? {
-  claim (result is none) == are_different(topics)
+  claim (result is none) == topics.all_distinct(name_of)
 
-  var ids = Set<Text>(), names = Set<(Text, Text)>()
+  var names = Set<(Text, Text)>()
   for at, topic in topics {
-    invariant every id: Text { ids.has(id) == topics[..at].any(it => it.id == id) }
     invariant every name: (Text, Text) {
       names.has(name) == topics[..at].any(it => name_of(it) == name)
     }
 
     name = name_of(topic)
-    if ids.has(topic.id) or names.has(name) { return topic }
-    ids.add(topic.id)
+    if names.has(name) { return topic }
     names.add(name)
   }
 

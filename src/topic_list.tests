@@ -90,7 +90,7 @@ test "two topics can be listed just when they read differently" (
 ) {
   first = topic_in("a", first_style, area, title)
   for other in Phrase.all {
-    expect is_valid([copy first, topic_in("b", second_style, area, other)]) == (other != title)
-    expect is_valid([copy first, topic_in("b", second_style, other, title)]) == (other != area)
+    expect are_different([copy first, topic_in("b", second_style, area, other)]) == (other != title)
+    expect are_different([copy first, topic_in("b", second_style, other, title)]) == (other != area)
   }
 }

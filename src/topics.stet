@@ -45,7 +45,10 @@ export mutation remove(edit db: State, edit tx: Tx, exam_id: Text, seen: Seen<To
   var exam = access.exam_to_rewrite(db, tx, exam_id)
   topic = exam.topics.remove(exam.position_of(seen.value.id))
   seen.check_unchanged(topic)
-  save(edit db, exam_id, exam)
+
+  // This doesn't look for repeats, so that a list which has several can be mended one at a time.
+  if not topic_list.is_storable(exam.topics) { panic("a saved list has no id twice") }
+  db.exams.put(exam_id, exam)
 }
 
 fn save(edit db: State, exam_id: Str, exam: Exam) {
