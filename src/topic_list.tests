@@ -12,6 +12,16 @@ expect titles("1. Spin\n12) Lasers\n- Phonons\n•\tPlasmas")
 expect titles("2D materials\n3 body problem\n1.5 T magnets")
   == ["2D materials", "3 body problem", "1.5 T magnets"]
 
+test "an empty item of a pasted list isn't a topic" {
+  empty = each("2.", "2.\t", "- ", "•", "\u{200e}", "\u{200b}")
+  expect titles("1. Spin\n{empty}\n3. Lasers") == ["Spin", "Lasers"]
+}
+
+test "a line loses its bullet or number, as a word processor or a web page writes it" {
+  expect titles(each("\u{f0b7}\tSpin", "◦ Spin", "1.\u{a0}Spin", "\u{200b}1. Spin")) == ["Spin"]
+  expect titles("1. Spin\tweek 3") == ["Spin\tweek 3"]
+}
+
 expect titles(" \n\u{a0}\n").is_empty()
 expect parse("Spin\n{"x".repeat(201)}") fails e and e.message.starts_with("Line 2 is too long")
 
