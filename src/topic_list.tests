@@ -104,3 +104,45 @@ test "two topics can be listed just when they read differently" (
     expect are_different([copy first, topic_in("b", second_style, other, title)]) == (other != area)
   }
 }
+
+table Marker  | text: Str {
+  absent      | ""
+  number      | "12."
+  bracket     | "3)"
+  hyphen      | "-"
+  dash        | "–"
+  star        | "*"
+  dot         | "•"
+  ring        | "◦"
+  square      | "▪"
+  word_dot    | "\u{f0b7}"
+  word_square | "\u{f0a7}"
+}
+
+type Item = topic(Phrase) | heading(Phrase) | empty
+
+data Line { marker: Marker, item: Item, style: Style }
+
+test "a paste gives just the topics that a reader sees in it, under their headings" (
+  lines: List<Line>,
+) {
+  var pasted = "", expected = List<Topic>(), area = ""
+  for Line { marker, item, style } in lines {
+    words: Text = match item {
+      :topic(phrase) => phrase.text
+      :heading(phrase) => "{phrase.text}:"
+      :empty => ""
+    }
+
+    pasted.add(style.typed(if marker is :absent { words } else { "{marker.text} {words}" }))
+    pasted.add("\n")
+    match item {
+      :topic(phrase) =>
+        expected.push(Topic { id: "", wording: Wording { title: phrase.text, area } })
+      :heading(phrase) => area = phrase.text
+      :empty => {}
+    }
+  }
+
+  expect listed(pasted).map(name_of) == expected.map(name_of)
+}
