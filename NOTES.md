@@ -47,7 +47,8 @@ The brief leaves these open. Each says what the app does today.
 ## Other rules
 - An exam has up to 300 topics and draws up to 20, and its top mark is from 1 to 100. It can't start with fewer topics than it draws.
 - An exam can't be set for, or moved to, a day that has ended in every time zone.
-- A title can't be listed twice in one area, however it's capitalized. A paste that would repeat one adds nothing, and a pasted line loses its own bullet or number.
+- A title can't be listed twice in one area, however it's capitalized. A paste that would repeat one adds nothing.
+- A pasted line loses its own bullet, or a number such as “12.” or “12)”, and is skipped if that's all it has. Other numbering, such as “1.5” or “(a)”, stays in the title. A heading with no topic under it is dropped.
 - A list that an earlier release saved may have a topic twice. If its exam has started, it goes on. Otherwise the repeats have to be removed before it can start, or be edited in another way.
 - A tick stays with a topic that's reworded or moved, and stops counting if the topic is removed.
 - A percentage is rounded to a tenth, and reads "<0.1%" or ">99.9%" if that would make it 0 or 100. A milestone such as 90% goes by the exact share.

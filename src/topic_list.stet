@@ -7,10 +7,10 @@ import ../share/paper { Area, Topic, TopicTitle, Wording, max_topics }
 pub fn parse(lines: Str) -> List<Wording> {
   var wordings = List<Wording>(), area: Area = ""
   for index, raw_line in lines.lines() {
-    line = without_marker(unicode.trim(raw_line))
+    line = without_marker(trimmed(raw_line))
     if line.is_empty() { continue }
     if line.strip_suffix(":") is some(heading) {
-      area = Area.of(unicode.trim(heading)) else fail calls.invalid(
+      area = Area.of(trimmed(heading)) else fail calls.invalid(
         "Line {index + 1} is too long for an area. The limit is 60 characters."
       )
     } else {
@@ -24,15 +24,19 @@ pub fn parse(lines: Str) -> List<Wording> {
   wordings
 }
 
+// The last two are how Word's bullets arrive as plain text.
+const bullets: [Str] = ["-", "–", "*", "•", "◦", "▪", "\u{f0b7}", "\u{f0a7}"]
+
 // A list that's pasted from a syllabus often has bullets or numbers of its own, such as "12.".
 fn without_marker(line: Str) -> Text {
-  (marker, some(rest)) = line.cut(if line.has('\t') { '\t' } else { ' ' }) else return line
+  (first_word, rest) = unicode.split_prefix_where(line, c => not c.is_space())
+  marker = as_read(first_word)
   digits = marker.strip_suffix(".") else marker.strip_suffix(")") else ""
-  if marker is "-" | "*" | "•" or digits.parse_digits(10) is not none {
-    unicode.trim(rest)
-  } else {
-    line
-  }
+  if bullets.has(marker) or digits.parse_digits(10) is not none { trimmed(rest) } else { line }
+}
+
+fn trimmed(text: Str) -> Str {
+  unicode.trim_where(text, c => c.is_space() or unicode.is_default_ignorable(c))
 }
 
 // Drawing two topics that read the same would be drawing one topic twice. The same title may be in
