@@ -16,3 +16,6 @@ pub fn tidy(typed: Str) -> Text {
 
 expect tidy(each("7f3a9c04e1", " 7F3A9 - C04E1 ")) == "7F3A9-C04E1"
 expect tidy("ééé") == "éé-é"
+
+// A code that's copied from a mail or a table may come with any of these.
+expect tidy(each("7F3A9-C04E1\u{a0}", "\t7F3A9-C04E1", "7F3A9-\u{200b}C04E1")) == "7F3A9-C04E1"
