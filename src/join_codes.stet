@@ -1,4 +1,5 @@
 // The code that lets a student into an exam, such as 7F3A9-C04E1.
+import unicode
 import server/backend { Tx }
 
 // An id ends in hex digits that can't be guessed. Hex has no O or I to mistake for a digit.
@@ -9,7 +10,9 @@ pub fn new(edit tx: Tx) -> Text {
 
 // Spells a code as it's saved, whatever its case and spacing as it was typed.
 pub fn tidy(typed: Str) -> Text {
-  digits = typed.upper_ascii().replace("-", "").replace(" ", "")
+  parts =
+    unicode.split_where(typed, c => c == '-' or c.is_space() or unicode.is_default_ignorable(c))
+  digits = parts.join("").upper_ascii()
   first = digits.first_bytes(5)
   "{first}-{digits[first.size..]}"
 }
