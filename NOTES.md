@@ -8,6 +8,10 @@ The brief leaves these open. Each says what the app does today.
 - **When does a student see their marks?** When the professor releases them, for the whole exam.
 - **Can a draw be annulled,** as for a student who is taken ill? No. A resit is a new exam.
 - **What's the scale?** The professor sets the top mark. A result is the plain mean of a student's marks, and the app doesn't say who has passed.
+- **Is a student the same as an account?** Yes. So someone with two addresses can join twice under one name, and gets two draws if both are called, as by “Call everyone in”. The professor sees both addresses, but can't remove a seat that has drawn. The alternative is for the professor to admit each student.
+- **May the professor be the one who runs the server?** Nothing stops that, but whoever does can read the ticks in its files. Its log also has a line for each tick, with the student's id and not the topic.
+- **Should any professor be able to disable any student?** They can, even one who has been called in to a colleague's exam, and who then can't draw. The alternative is to leave that to admins.
+- **Should the spreadsheet give a topic's area or number beside its mark?** It gives only the title, as does the question that confirms a choice. So “Scattering” in two areas reads the same in both places.
 - **When are two topics the same?** When their areas and titles match, apart from capitals, spacing, invisible characters and how an accent was typed. Punctuation counts, so “Bose-Einstein” and “Bose–Einstein” can both be listed, while “The Σ baryon” and “The σ baryon” can't.
 
 ## Rules that must always hold
