@@ -53,7 +53,7 @@ The brief leaves these open. Each says what the app does today.
 - An exam can't be set for, or moved to, a day that has ended in every time zone.
 - A title can't be listed twice in one area, however it's capitalized. A paste that would repeat one adds nothing.
 - A pasted line loses its own bullet, or a number such as “12.” or “12)”, and is skipped if that's all it has. Other numbering, such as “1.5” or “(a)”, stays in the title. A heading with no topic under it is dropped.
-- A list that an earlier release saved may have a topic twice. If its exam has started, it goes on. Otherwise the repeats have to be removed before it can start, or be edited in another way.
+- A list that an earlier release saved may have a topic twice. If its exam has started, it goes on. Otherwise the exam can't start, and no topic can be added or moved, until the repeats are gone.
 - A tick stays with a topic that's reworded or moved, and stops counting if the topic is removed.
 - A percentage is rounded to a tenth, and reads "<0.1%" or ">99.9%" if that would make it 0 or 100. A milestone such as 90% goes by the exact share.
 - Leaving an exam deletes my ticks. Being removed keeps them, in case I join again.
