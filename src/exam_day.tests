@@ -1,10 +1,13 @@
 import calls { Edit, Seen }
-import test_tabs { css }
-import server/scenarios { becomes_true, wait }
+import test_tabs { BrowserTab, css }
+import server/scenarios { TestClient, becomes_true, wait }
 import ../share/paper { Format, Wording }
+import ../share/progress { Progress }
+import ./account
 import ./exams { NewExam, details_on, professor, set_exam, topics_of }
 import ./main { play }
-import ./orals
+import ./orals { Room, drawn_by, room }
+import ./roster
 import ./seats { enrolled }
 import ./study
 import ./topics
@@ -120,5 +123,120 @@ test "the days count down to the exam, and its day passing opens nothing" with t
     }
 
     expect lise.send(Server.orals.draw(id)) fails e and e.message == "The exam hasn't started yet."
+  })
+}
+
+// ## Namesakes
+
+const flag = "Same name as another student"
+
+fn rename(student: TestClient, name: Str) {
+  _ = student.send(Server.account.rename(Edit.of(student.send(Server.account.my_name()), name)))
+}
+
+// A student whose address begins with `login`.
+fn enrolled_as(owner: TestClient, id: Str, login: Str, name: Str) -> (TestClient, Text) {
+  (student, student_id) = enrolled(owner, id, login)
+  rename(student, name)
+  (student, student_id)
+}
+
+data Lises { id: Text, noether: TestClient, lises: List<(TestClient, Text)> }
+
+// The exam has started, and two Lises and Max are waiting.
+fn two_lises() -> Lises {
+  noether = professor()
+  id = set_exam(noether)
+  lise = enrolled_as(noether, id, "lise", "Lise Meitner")
+  lm = enrolled_as(noether, id, "lm", "lise  MEITNER")
+  _ = enrolled_as(noether, id, "max", "Max")
+  noether.send(Server.exam_day.start(id))
+  Lises { id, noether, lises: [lise, lm] }
+}
+
+// In the order that they signed up.
+fn progress_in(owner: TestClient, id: Str) -> List<Progress> {
+  owner.send(Server.roster.list(id)).map(candidate => candidate.progress)
+}
+
+fn flagged_addresses(office: BrowserTab) -> List<Text> {
+  office.texts(css(".student:has(.namesake) small")).sorted()
+}
+
+test "calling everyone in is refused until a namesake's extra seat is removed" with test_tabs {
+  play(() => {
+    Lises { id, noether, .. } = two_lises()
+    office = noether.open_tab("/teach/{id}/students")
+    office.click("Call everyone in")
+    office.click("Call them")
+    expect progress_in(noether, id) == [:waiting, :waiting, :waiting]
+    expect office.is_visible(
+      "Nobody was called, because students share a name: “Lise Meitner” (lise@example.com, lm@example.com). Call each of them in by hand, or remove the extra seat."
+    )
+    expect flagged_addresses(office) == ["lise@example.com", "lm@example.com"]
+    expect office.texts(css(".namesake")) == [flag, flag]
+
+    office.click("Remove lise MEITNER")
+    office.click("Remove")
+    expect not office.is_visible(flag)
+    wait(1s)
+    office.click("Call everyone in")
+    office.click("Call them")
+    expect progress_in(noether, id) == [:called, :called]
+  })
+}
+
+test "namesakes who are called by hand both draw, and only the professor sees the flag"
+    with test_tabs {
+  play(() => {
+    Lises { id, noether, lises } = two_lises()
+    for (_, student_id) in lises {
+      expect noether.send(Server.exam_day.call_everyone(id)) fails e and e.kind is :invalid
+      noether.send(Server.exam_day.call(id, student_id, true))
+    }
+
+    noether.send(Server.exam_day.call_everyone(id))
+    expect progress_in(noether, id) == [:called, :called, :called]
+    for at, (student, student_id) in lises {
+      tab = student.open_tab("/exams/{id}/day")
+      tab.click("Draw my topics")
+      expect drawn_by(student, id).size == 3
+      for path in ["/exams/{id}/day", "/exams/{id}/prepare", "/", "/account"] {
+        tab.visit(path)
+        expect not tab.screen().contains(flag)
+        expect not tab.received_text().contains(["lm@example.com", "lise@example.com"][at])
+      }
+
+      expect noether.open_tab("/teach/{id}/students/{student_id}").is_visible(flag)
+    }
+
+    office = noether.open_tab("/teach/{id}/students")
+    expect flagged_addresses(office) == ["lise@example.com", "lm@example.com"]
+    office.click("Max")
+    expect office.is_visible("max@example.com") and not office.is_visible(flag)
+  })
+}
+
+test "a latecomer who takes the name of someone who has drawn is a namesake, but only in that exam"
+    with test_tabs {
+  play(() => {
+    Room { id, noether, lise, .. } = room()
+    rename(lise, "Lise Meitner")
+    lise.send(Server.orals.draw(id))
+    born = professor("born")
+    _ = enrolled_as(born, set_exam(born), "planck", "Max")
+    _ = enrolled_as(noether, id, "max", "Max")
+    (otto, _) = enrolled_as(noether, id, "otto", "Otto")
+    office = noether.open_tab("/teach/{id}/students")
+    expect not office.is_visible(flag)
+
+    rename(otto, "Lise Meitner")
+    expect noether.send(Server.exam_day.call_everyone(id)) fails e
+      and e.message.contains("“Lise Meitner” (lise@example.com, otto@example.com).")
+    expect progress_in(noether, id) == [:drawn, :waiting, :waiting]
+    expect becomes_true(
+      5s,
+      () => flagged_addresses(office) == ["lise@example.com", "otto@example.com"],
+    )
   })
 }
