@@ -2,6 +2,7 @@
 import calls
 import server/backend { Tx }
 import ./access
+import ./namesakes { has_namesake }
 import ./state { Exam, Seat, State }
 import ./topic_list
 
@@ -48,6 +49,22 @@ export mutation call(
 }
 
 export mutation call_everyone(edit db: State, edit tx: Tx, exam_id: Text) {
+  // It never calls a student who has a namesake.
+  claim every id: Text {
+    if has_namesake(old db, exam_id, id) {
+      db.seats.row((exam_id, id))?.is_called == (old db).seats.row((exam_id, id))?.is_called
+    }
+  }
+
+  // Once the exam has started, its professor is refused only while one of those is waiting.
+  claim succeeds
+    == (access.runs(old db, (old tx).user_id, (old tx).role, exam_id)
+      and (old db).exams.row(exam_id)?.stage != :preparing
+      and (every id: Text {
+        if has_namesake(old db, exam_id, id) { (old db).seats.row((exam_id, id))?.is_called == true }
+      }))
+  claim if fails { identical(db, old db) }
+
   access.exam_to_change(db, tx, exam_id).check_started()
   set_every_call(edit db, exam_id, true)
 }

@@ -4,6 +4,7 @@ import calls { Edit, Seen }
 import server/scenarios { TestClient, kill, start }
 import ../share/marks { Mark, Points }
 import ../share/progress { Progress, Stage }
+import ./account
 import ./exam_day
 import ./exams { five_topics, professor, set_exam, topics_of }
 import ./main { play }
@@ -18,6 +19,14 @@ type Who = lise | max
 type Score = Int where -1 <= it <= 11
 type Place = Int where 0 <= it <= 2
 
+// Two names are the same to a reader if they have the same `person`.
+table Name  | typed: Str          | person: Who {
+  lise      | "lise"              | :lise
+  loud_lise | " LI\u{ad}SE\u{a0}" | :lise
+  max       | "max"               | :max
+  loud_max  | "Max\u{200b}"       | :max
+}
+
 type Step =
   | add_topic
   | remove_first_topic
@@ -27,6 +36,7 @@ type Step =
   | call(Who, Bool)
   | call_everyone
   | join(Who)
+  | rename(Who, Name)
   | leave(Who)
   | remove(Who)
   | tick(Who, Place, Bool)
@@ -45,6 +55,7 @@ data Model {
   added: Int = 0,
   stage: Stage = :preparing,
   students: List<Student> = [Student {}, Student {}],
+  names: List<Name> = [:lise, :max],
 }
 
 data Student {
@@ -67,8 +78,10 @@ fn Model.allows(self, step: Step) -> Bool {
     :call(who, is_called) => {
       not is_preparing and @of(who).has_seat and (is_called or @of(who).drawn.is_empty())
     }
-    :call_everyone => not is_preparing
-    :join(_) | :crash => true
+    :call_everyone => {
+      not is_preparing and not (@has_namesakes() and @students.any(it => not it.is_called))
+    }
+    :join(_) | :rename(_, _) | :crash => true
     :leave(who) => @of(who).has_seat and @of(who).drawn.is_empty()
     :remove(who) => @of(who).drawn.is_empty()
     :tick(who, place, _) => @of(who).has_seat and place < @titles.size
@@ -88,6 +101,10 @@ fn Model.allows(self, step: Step) -> Bool {
 
 fn Model.of(self, who: Who) -> Student { @students[Int(who)] }
 
+fn Model.has_namesakes(self) -> Bool {
+  @students.all(it => it.has_seat) and @names[0].person == @names[1].person
+}
+
 // `lots` has what the server has drawn for each student, which the model can't foresee.
 fn Model.follow(edit self, step: Step, lots: [List<Int>]) {
   match step {
@@ -105,6 +122,7 @@ fn Model.follow(edit self, step: Step, lots: [List<Int>]) {
     :call(who, is_called) => @students[Int(who)].is_called = is_called
     :call_everyone => for edit student in @students { student.is_called = student.has_seat }
     :join(who) => @students[Int(who)].has_seat = true
+    :rename(who, name) => @names[Int(who)] = name
     :leave(who) => @students[Int(who)] = Student { has_seat: false }
     :remove(who) => @students[Int(who)] = Student { has_seat: false, ticks: @of(who).ticks }
     :tick(who, place, is_prepared) => {
@@ -167,6 +185,10 @@ fn Class.send(self, step: Step, model: Model) -> Int {
     :call(who, is_called) => noether.post_call(Server.exam_day.call(id, @id_of(who), is_called))
     :call_everyone => noether.post_call(Server.exam_day.call_everyone(id))
     :join(who) => @client(who).post_call(Server.seats.join(code_of(noether, id)))
+    :rename(who, name) => {
+      change = Edit<account.UserName>.of(model.names[Int(who)].typed, name.typed)
+      @client(who).post_call(Server.account.rename(change))
+    }
     :leave(who) => @client(who).post_call(Server.seats.leave(id))
     :remove(who) => noether.post_call(Server.roster.remove(id, @id_of(who)))
     :tick(who, place, is_prepared) => {
@@ -239,8 +261,10 @@ const usual_day: List<Step> = [
 
 type Steps = List<Step> where it.size <= 30
 
-test "the server allows, refuses and shows just what a plain model does" (steps: Steps)
-    with scenarios {
+test "the server allows, refuses and shows just what a plain model does" (
+  max_name: Name,
+  steps: Steps,
+) with scenarios {
   set_time_limit(2m)
   head_start = each(2, 4, 6, 8)
   play(() => {
@@ -248,7 +272,10 @@ test "the server allows, refuses and shows just what a plain model does" (steps:
     id = set_exam(noether)
     class = Class { id, noether, students: Who.all.map(who => enrolled(noether, id, who.name)) }
     var model = Model { titles: five_topics.lines().map(line => Text(line)) }
-    for step in usual_day[..head_start].list() + steps {
+
+    // Half the runs begin with namesakes, and each ends by trying to call everyone in.
+    (first, last) = (Step.rename(:max, max_name), Step.call_everyone)
+    for step in [first] + usual_day[..head_start].list() + steps + [last] {
       status = class.send(step, model)
       if model.allows(step) {
         expect status == 200

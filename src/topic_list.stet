@@ -46,7 +46,7 @@ pub fn name_of(topic: Topic) -> (Text, Text) {
 }
 
 // Text from a PDF or a web page often has odd spaces, and characters that the page doesn't show.
-fn as_read(text: Str) -> Text {
+pub fn as_read(text: Str) -> Text {
   shown = unicode.split_where(unicode.name_key(text), unicode.is_default_ignorable).join("")
   unicode.words(shown).join(" ")
 }
