@@ -8,7 +8,6 @@ The brief leaves these open. Each says what the app does today.
 - **When does a student see their marks?** When the professor releases them, for the whole exam.
 - **Can a draw be annulled,** as for a student who is taken ill? No. A resit is a new exam.
 - **What's the scale?** The professor sets the top mark. A result is the plain mean of a student's marks, and the app doesn't say who has passed.
-- **Is a student the same as an account?** Yes. So someone with two addresses can join twice under one name, and gets two draws if both are called, as by “Call everyone in”. The professor sees both addresses, but can't remove a seat that has drawn. The alternative is for the professor to admit each student.
 - **May the professor be the one who runs the server?** Nothing stops that, but whoever does can read the ticks in its files. Its log also has a line for each tick, with the student's id and not the topic.
 - **Should any professor be able to disable any student?** They can, even one who has been called in to a colleague's exam, and who then can't draw. The alternative is to leave that to admins.
 - **Should the spreadsheet give a topic's area or number beside its mark?** It gives only the title, as does the question that confirms a choice. So “Scattering” in two areas reads the same in both places.
@@ -27,6 +26,7 @@ The brief leaves these open. Each says what the app does today.
 - My draw has just as many topics as the professor set, all different, and all from the list.
 - Every possible draw is equally likely, whatever I've ticked.
 - Only I can make my draw, and only once I've been called in.
+- “Call everyone in” never calls a student who has a namesake in that exam: another student whose present name reads the same, compared as topics are.
 - The topics and the numbers can't change while the exam is under way, or ever again once somebody has drawn.
 
 ### The chance
@@ -58,6 +58,8 @@ The brief leaves these open. Each says what the app does today.
 - A percentage is rounded to a tenth, and reads "<0.1%" or ">99.9%" if that would make it 0 or 100. A milestone such as 90% goes by the exact share.
 - Leaving an exam deletes my ticks. Being removed keeps them, in case I join again.
 - A student can join after the exam has started, and then waits to be called like anyone else. A professor can join another's exam by its link, but not their own.
+- The professor's list and their screen for a student's oral flag each namesake with “Same name as another student”. Students are never shown that.
+- While any namesake is waiting, “Call everyone in” is refused and calls nobody. The refusal gives each such name, with every address that has it. Namesakes can still join, rename themselves, and be called in by hand.
 - Replacing an exam's code stops the old one from working, and those who have joined stay.
 - Until someone draws, the professor can go back to preparing, which undoes every call. Only an exam that's being prepared can be deleted, and its ticks go with it.
 - Practice draws end when the exam starts. The real draw's screen shows my ticks only if I ask, since the professor may be looking at it.

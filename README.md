@@ -15,6 +15,7 @@ The proofs trust Stet's store, its sign-in, its random numbers and its big integ
 
 ### The draw
 - **A draw is never changed or removed,** and a student has at most one in an exam. Only they can make it, and only once the professor has started the exam and called them in. Pressing again changes nothing.
+- **“Call everyone in” never calls a student who has a namesake in that exam.** Once the exam has started, its professor is refused just while a namesake is waiting, and nothing then changes. The professor is sent a flag for each namesake, and for nobody else. Names are compared as topics are, which is only tested, as are the refusal's words and the flag on the page.
 - **Every saved draw has the set number of topics, all different and all from the list,** however its exam has been edited since.
 - **No topic is put on a list twice, and no exam starts with one that is.** The code and its claim compare topics in the same way, so it's only tested that this ignores capitals, spacing and invisible characters.
 - **Every draw is equally likely.** The lottery takes one random number for each topic that it draws, and each possible draw comes from exactly one sequence of those. The server saves the lottery's first and only try, among all of the exam's topics. Only the function that saves it may create a draw, but no proof would stop a later mutation from copying one, or from handing that function other numbers.
@@ -47,6 +48,8 @@ The claims about queries cover the seven about exams that there are today (src/s
 - Accounts and roles, the spreadsheet, reading a pasted list, drawing the charts, and all else on the page.
 
 src/access.tests prints two "Not tested" notes, because its first two tests share the routes between them. The one on students has no `exams/mine` to look at, and the one on professors leaves out `people/*`. Each of those routes is tried by the other test.
+
+Nothing can tell whether two accounts are one person. The app only notices students in one exam whose names read the same, so two accounts under different names aren't noticed, and each gets a draw.
 
 Ticks are private from the app's users, but not from whoever runs the server, since its files aren't encrypted.
 

@@ -142,6 +142,7 @@ p.topic-row { margin: .25rem 0 0 }
 .join-code { font: 600 1.25rem var(--font-mono, monospace); letter-spacing: .05em; color: var(--primary-text) }
 .student { display: grid }
 .student a { font-weight: 600 }
+.student .namesake { justify-self: start; margin-top: .25rem }
 .row-actions { display: flex; justify-content: end; align-items: center; gap: .25rem }
 .balls { display: flex; flex-wrap: wrap; gap: .25rem }
 .ball { display: grid; place-items: center; min-width: 1.75rem; height: 1.75rem; border-radius: 1rem; font-size: .8125rem; background: var(--muted) }

@@ -61,11 +61,15 @@ export mutation call_everyone(edit db: State, edit tx: Tx, exam_id: Text) {
     == (access.runs(old db, (old tx).user_id, (old tx).role, exam_id)
       and (old db).exams.row(exam_id)?.stage != :preparing
       and (every id: Text {
-        if has_namesake(old db, exam_id, id) { (old db).seats.row((exam_id, id))?.is_called == true }
+        if has_namesake(old db, exam_id, id) {
+          (old db).seats.row((exam_id, id))?.is_called == true
+        }
       }))
+
   claim if fails { identical(db, old db) }
 
   access.exam_to_change(db, tx, exam_id).check_started()
+  namesakes.check_none_waiting(db, exam_id)
   set_every_call(edit db, exam_id, true)
 }
 

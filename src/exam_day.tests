@@ -1,14 +1,15 @@
 import calls { Edit, Seen }
+import tasks
 import test_tabs { BrowserTab, css }
 import server/scenarios { TestClient, becomes_true, wait }
 import ../share/paper { Format, Wording }
 import ../share/progress { Progress }
-import ./account
+import ./account { joined }
 import ./exams { NewExam, details_on, professor, set_exam, topics_of }
 import ./main { play }
 import ./orals { Room, drawn_by, room }
 import ./roster
-import ./seats { enrolled }
+import ./seats { code_of, enrolled }
 import ./study
 import ./topics
 
@@ -238,5 +239,41 @@ test "a latecomer who takes the name of someone who has drawn is a namesake, but
       5s,
       () => flagged_addresses(office) == ["lise@example.com", "otto@example.com"],
     )
+  })
+}
+
+test "the refusal gives each name that someone is waiting under, and no other" {
+  play(() => {
+    Lises { id, noether, lises } = two_lises()
+    _ = enrolled_as(noether, id, "born", "MAX")
+    calling = Server.exam_day.call_everyone(id)
+    maxes = "“Max” (max@example.com, born@example.com)."
+    expect noether.send(calling) fails e
+      and e.message.contains(": “Lise Meitner” (lise@example.com, lm@example.com); {maxes}")
+    for (_, student_id) in lises { noether.send(Server.exam_day.call(id, student_id, true)) }
+    expect noether.send(calling) fails e and e.message.contains(": {maxes}")
+  })
+}
+
+test "if a namesake joins just as everyone is called in, they're left waiting" {
+  play(() => {
+    noether = professor()
+    id = set_exam(noether)
+    (_, twin) = (enrolled(noether, id, "lise"), joined("lm"))
+    rename(twin, "Lise")
+    noether.send(Server.exam_day.start(id))
+    joining = Server.seats.join(code_of(noether, id))
+    simulate(only: [], () => {
+      replies = tasks.map_index(2, i => {
+        if i == 0 {
+          noether.post_call(Server.exam_day.call_everyone(id))
+        } else {
+          twin.post_call(joining)
+        }
+      })
+
+      first: Progress = if replies[0].status() == 200 { :called } else { :waiting }
+      expect progress_in(noether, id) == [first, :waiting]
+    })
   })
 }

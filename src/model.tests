@@ -234,6 +234,7 @@ fn Class.expect_to_show(self, model: Model) {
     expect exam.marks == student.sheet(sees_marks) and exam.progress == student.progress(sees_marks)
 
     row = roster.first_where(it => it.id == @id_of(who)) else panic("they have a seat")
+    expect row.has_namesake == model.has_namesakes()
     expect row.drawn == student.drawn and row.chosen == student.chosen
     expect row.marks == student.sheet(true) and row.progress == student.progress(true)
     expect row.result

@@ -8,6 +8,7 @@ import ./access
 import ./account
 import ./join_codes
 import ./marking
+import ./namesakes
 import ./state { Seat, SeatKey, State }
 
 // `drawn` and `chosen` have the topics' numbers.
@@ -15,6 +16,7 @@ pub data Candidate {
   key id: Text,
   name: Text,
   email: Text,
+  has_namesake: Bool,
   progress: Progress,
   drawn: List<Int>,
   chosen: List<Int>,
@@ -31,10 +33,11 @@ export query list(user: User, db: State, exam_id: Text) -> List<Candidate> {
   }
 
   _ = access.own_exam(db, user, exam_id)
+  flagged = namesakes.in_exam(db, exam_id)
   db.seats.all()
     .under(exam_id)
     .to_list()
-    .map(((key, seat)) => shown(db, user, (exam_id, key.1), seat))
+    .map(((key, seat)) => shown(db, user, (exam_id, key.1), seat, flagged.has(key.1)))
 }
 
 export query one(user: User, db: State, exam_id: Text, student_id: Text) -> Candidate {
@@ -45,17 +48,18 @@ export query one(user: User, db: State, exam_id: Text, student_id: Text) -> Cand
   _ = access.own_exam(db, user, exam_id)
   key = (exam_id, student_id)
   seat = db.seats.get(key) else fail calls.not_found("That student isn't in this exam.")
-  shown(db, user, key, seat)
+  shown(db, user, key, seat, namesakes.in_exam(db, exam_id).has(student_id))
 }
 
 spec fn is_as_saved(db: State, key: SeatKey, sent: Candidate) -> Bool {
   sent.id == key.1
+    and sent.has_namesake == namesakes.has_namesake(db, key.0, key.1)
     and sent.drawn == (db.draws.row(key)?.numbers else [])
     and sent.chosen == (db.choices.row(key)?.numbers else [])
 }
 
-fn shown(db: State, user: User, key: SeatKey, seat: Seat) -> Candidate {
-  claim is_as_saved(db, key, result)
+fn shown(db: State, user: User, key: SeatKey, seat: Seat, has_namesake: Bool) -> Candidate {
+  claim if has_namesake == namesakes.has_namesake(db, key.0, key.1) { is_as_saved(db, key, result) }
   claim result.result == marks.mean(result.marks)
 
   (_, student_id) = key
@@ -64,6 +68,7 @@ fn shown(db: State, user: User, key: SeatKey, seat: Seat) -> Candidate {
     id: student_id,
     name: account.name_of(db, student_id),
     email: seat.email,
+    has_namesake,
     progress: db.progress(key, given),
     drawn: db.draws.get(key)?.numbers else [],
     chosen: db.choices.get(key)?.numbers else [],

@@ -1,4 +1,4 @@
-// The badges that say how far an exam or a student has got.
+// The badges that say how far an exam or a student has got, and that flag a namesake.
 import locale
 import time
 import ../../share/progress { Progress, Stage }
@@ -20,6 +20,10 @@ fn countdown(day: time.Date, today: time.Date) -> Text {
     days if days > 1 => "In {days} days"
     else => "Not started"
   }
+}
+
+pub view NamesakeBadge() {
+  <span class="badge danger namesake">"Same name as another student"</span>
 }
 
 pub view ProgressBadge(progress: Progress) {

@@ -7,7 +7,7 @@ import ../../../src/exam_day
 import ../../../src/exams { OwnExam }
 import ../../../src/marking
 import ../../../src/roster { Candidate }
-import ../badges { ProgressBadge }
+import ../badges { NamesakeBadge, ProgressBadge }
 import ../layout { Field }
 import ../tickets { FaceDown, Ticket }
 import ../wording
@@ -31,6 +31,7 @@ view OralScreen(id: Text, student_id: Text) at "/teach/{id}/students/{student_id
       <h2>{@candidate.name}</h2>
       <span class="muted">{@candidate.email}</span>
       <ProgressBadge progress={@candidate.progress}/>
+      if @candidate.has_namesake { <NamesakeBadge/> }
     </div>
     match @candidate.progress {
       :waiting | :called => <BeforeDraw exam={@exam} candidate={@candidate}/>

@@ -5,7 +5,7 @@ import widgets/dialog
 import ../../../src/exam_day
 import ../../../src/exams { OwnExam }
 import ../../../src/roster { Candidate }
-import ../badges { ProgressBadge }
+import ../badges { NamesakeBadge, ProgressBadge }
 import ../wording
 import ./frame { TeachFrame }
 import ./join_code { JoinCode }
@@ -43,6 +43,7 @@ view StudentsScreen(id: Text) at "/teach/{id}/students" in TeachFrame {
           "name" => <div class="student">
             <a href="/teach/{id}/students/{candidate.id}">{candidate.name}</a>
             <small class="muted">{candidate.email}</small>
+            if candidate.has_namesake { <NamesakeBadge/> }
           </div>
           "progress" => <ProgressBadge progress={candidate.progress}/>
           "drawn" => {
