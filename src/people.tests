@@ -1,7 +1,9 @@
-import test_tabs { open_tab }
+import test_tabs { css, open_tab }
 import server/scenarios { TestClient, anonymous, checkpoint }
 import ./account { mailed_code, signed_in }
+import ./exams { professor }
 import ./main { play }
+import ./orals { Room, drawn_by, room }
 import ./people
 import ./reset
 import ./roles { Role }
@@ -55,5 +57,53 @@ test "an admin can disable another, even the first, but not themselves" with sce
     ann.send(Server.people.set_disabled(id_of(ann, "admin"), true))
     expect first.send(Server.people.list()) fails e and e.kind is :signed_out
     expect ann.send(Server.people.set_disabled(ann_id, true)) fails e and e.kind is :forbidden
+  })
+}
+
+test "only an admin disables or enables a student, and only they are shown the buttons"
+    with scenarios, test_tabs {
+  play(() => {
+    Room { id, noether, lise, lise_id } = room()
+    professors = [professor("born"), noether]
+    for staff in professors {
+      expect staff.send(Server.people.set_disabled(lise_id, true)) fails e and e.kind is :forbidden
+      expect staff.open_tab("/people").texts(css("main button")) == ["Invite"]
+    }
+
+    lise.send(Server.orals.draw(id))
+    expect drawn_by(lise, id).size == 3
+
+    office = signed_in("admin").open_tab("/people")
+    office.click("Disable lise@example.com")
+    for staff in professors {
+      expect staff.send(Server.people.set_disabled(lise_id, false)) fails e and e.kind is :forbidden
+      tab = staff.open_tab("/people")
+      expect tab.is_visible("lise@example.com · student, disabled")
+      expect tab.texts(css("main button")) == ["Invite"]
+    }
+
+    signing_in = Server.account.sign_in("lise@example.com", "a-password")
+    expect anonymous().send(signing_in) fails e and e.message == "That account has been disabled."
+    office.click("Enable lise@example.com")
+    expect drawn_by(signed_in("lise"), id).size == 3
+  })
+}
+
+test "a professor can't undo a disabling by deleting the invitation and sending another"
+    with scenarios, test_tabs {
+  play(() => {
+    (admin, born) = (signed_in("admin"), professor("born"))
+    inviting = Server.people.invite("Max", "max@example.com", :student)
+    born.send(inviting)
+    max_id = id_of(admin, "max")
+    admin.send(Server.people.set_disabled(max_id, true))
+    expect born.send(Server.people.withdraw(max_id)) fails e and e.kind is :forbidden
+    expect born.send(inviting) fails e and e.code == "taken"
+    expect born.open_tab("/people").texts(css("main button")) == ["Invite"]
+
+    admin.open_tab("/people").click("Delete max@example.com")
+    born.send(inviting)
+    born.open_tab("/people").click("Delete max@example.com")
+    expect admin.send(Server.people.list()).size == 2
   })
 }
