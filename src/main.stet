@@ -10,6 +10,7 @@ import server/compression
 import server/config
 import server/earlier_pages
 import server/http
+import server/members
 import server/private_rows
 import server/saved_state
 import ./access
@@ -28,6 +29,12 @@ claim never uses private_rows.read_as except [
 
 // The rules can't tell a lottery's numbers from hand-picked ones, so nothing else may make a draw.
 claim never uses state.Draw.new except [orals.NewDraw.save]
+
+// Only these disable, enable or delete an account, and each has a claim that says who may.
+claim never uses members.disable except [people.set_disabled]
+claim never uses members.enable except [people.set_disabled]
+claim never uses members.withdraw_invitation except [people.withdraw]
+claim never uses members.remove_account except [people.withdraw]
 
 fn main() {
   system.private_file_modes()  // so that this machine's other users can't read what it saves
