@@ -9,7 +9,6 @@ The brief leaves these open. Each says what the app does today.
 - **Can a draw be annulled,** as for a student who is taken ill? No. A resit is a new exam.
 - **What's the scale?** The professor sets the top mark. A result is the plain mean of a student's marks, and the app doesn't say who has passed.
 - **May the professor be the one who runs the server?** Nothing stops that, but whoever does can read the ticks in its files. Its log also has a line for each tick, with the student's id and not the topic.
-- **Should any professor be able to disable any student?** They can, even one who has been called in to a colleague's exam, and who then can't draw. The alternative is to leave that to admins.
 - **Should the spreadsheet give a topic's area or number beside its mark?** It gives only the title, as does the question that confirms a choice. So “Scattering” in two areas reads the same in both places.
 - **When are two topics the same?** When their areas and titles match, apart from capitals, spacing, invisible characters and how an accent was typed. Punctuation counts, so “Bose-Einstein” and “Bose–Einstein” can both be listed, while “The Σ baryon” and “The σ baryon” can't.
 
@@ -18,8 +17,9 @@ The brief leaves these open. Each says what the app does today.
 ### Who may see and do what
 - **A visitor** can sign in or create an account, and sees no exam.
 - **A student** joins an exam with its code. They see its topics, and their own ticks, chance, draw, choice and released marks. They see nothing about another student.
-- **A professor** sets exams and runs their own. They see who has joined, and each student's draw, choice and marks. They can also invite students to the site, and disable a student's account.
+- **A professor** sets exams and runs their own. They see who has joined, and each student's draw, choice and marks. They can also invite students to the site.
 - **An admin** is a professor who also gives out roles. That shows them nobody's ticks, and nothing of another professor's exams.
+- **Only an admin can disable or enable an account.**
 
 ### The draw
 - I get one draw in an exam. Reloading, pressing twice or using another device never changes it, and nobody can take it away.
@@ -66,4 +66,5 @@ The brief leaves these open. Each says what the app does today.
 - If every drawn topic has to be answered, drawing also chooses them.
 - A mark has up to two decimals, and a result is rounded to two, with a half going up.
 - A student sees no marks until all their topics are marked. After the release, the professor can still correct a mark, examine a latecomer, or hide the marks again.
+- A professor sees which accounts are disabled, but no buttons to change that. Only an admin can delete a disabled invitation, since that frees its address to be invited again.
 - A professor who is made a student loses their exams until they're a professor again. Nobody else takes them over.

@@ -38,6 +38,7 @@ The claims about queries cover the seven about exams that there are today (src/s
 - **Nor do a student's draw, choice and marks,** except to that exam's professor. Their marks make no difference to their own queries until the release.
 - **An exam's queries answer its professor and its students, and nobody else,** and only the professor gets the list of students. Anyone else needs its code even to see its invitation. A student is sent the topics, the numbers, their ticks and their draw as they're saved, and the professor is sent the same draw.
 - **Only a professor can set an exam, and only they can change it.** Nobody can put someone else in an exam, and a student can't change anyone else's name.
+- **Only an admin can disable or enable an account,** or delete one that's disabled. No other code calls the sign-in library's functions for that. That an admin succeeds, and who is shown the buttons, are only tested.
 
 ## What's only tested
 - That no mutation gives away ticks or marks. src/access.tests plays scenes twice with a different secret, before and after the exam starts, and tries every route on strangers.
@@ -45,7 +46,7 @@ The claims about queries cover the seven about exams that there are today (src/s
 - That the draws which come out of the whole server are spread evenly, by counting 300 of them.
 - That a student can't tell who else has joined, and that the lists of one's exams leave none out.
 - Double presses, second devices, lost replies, races, restarts and crashes during a draw.
-- Accounts and roles, the spreadsheet, reading a pasted list, drawing the charts, and all else on the page.
+- The rest of accounts and roles, the spreadsheet, reading a pasted list, drawing the charts, and all else on the page.
 
 src/access.tests prints two "Not tested" notes, because its first two tests share the routes between them. The one on students has no `exams/mine` to look at, and the one on professors leaves out `people/*`. Each of those routes is tried by the other test.
 

@@ -1,6 +1,6 @@
-// What staff and admins do to other people's accounts. Each can change those of a lower rank, and
-// admins can also demote or disable each other. Nobody can change their own, so an admin is always
-// left.
+// What staff and admins do to other people's accounts. Professors invite students. Only admins give
+// roles, and disable or enable accounts, including each other's. Nobody can change their own, so an
+// admin is always left.
 //
 // Nothing here sets a password or an address, since whoever can do that can sign in as anyone, and
 // read what's private to them. People choose their own passwords, by a link that's mailed to them.
@@ -75,6 +75,7 @@ export mutation withdraw(staff: Staff, edit db: State, edit tx: Tx, id: Text) {
     staff.role >= Role.admin.rank()
   }
 
+  if tx.members.get(id)?.disabled == true { roles.check_at_least(staff.role, :admin) }
   members.withdraw_invitation(edit tx, id, members.as_staff(staff), database)
   db.names.remove(id)
 }
@@ -96,6 +97,7 @@ export mutation set_disabled(
     fails and members.disable never called and members.enable never called
   }
 
+  roles.check_at_least(staff.role, :admin)
   if is_disabled {
     members.disable(edit tx, id, members.as_staff(staff), database)
   } else {
