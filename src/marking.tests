@@ -1,3 +1,4 @@
+import csv
 import test_tabs { css }
 import server/scenarios { TestClient, becomes_true, wait }
 import ../share/marks { Points }
@@ -155,5 +156,36 @@ test "the spreadsheet has a row for each student, marked or not" with test_tabs 
       "abdus,abdus@example.com,,,,,,,,",
       "lise,lise@example.com,7.75,#{a} #{b} #{c},T{a},9.00,,T{b},6.50,",
     ]
+  })
+}
+
+// ## Which topic a mark is for
+
+const two_scatterings = "Tunnelling\nClassical:\nScattering\nQuantum:\nScattering"
+
+// The first student's row, as a spreadsheet reads it: their result, and the cells for each topic.
+fn downloaded(owner: TestClient, id: Str) -> (Text, List<Text>) {
+  office = owner.open_tab("/teach/{id}/students")
+  office.click("Download the marks")
+  row = copy csv.rows(office.downloads()[0].text(), ',')[1]
+  office.close()
+  (row[2], row[4..].list())
+}
+
+test "the question and the spreadsheet tell apart two topics with one title" with test_tabs {
+  play(() => {
+    Room { id, noether, lise, lise_id } = room(two_scatterings)
+    lise.send(Server.orals.draw(id))
+    tab = lise.open_tab("/exams/{id}/day")
+    for number in [1, 3] { tab.click("Answer topic {number}") }
+    tab.click("Confirm my choice")
+    expect tab.has_text(css("dialog"), "answer “#1 Tunnelling” and “#3 Quantum: Scattering”.")
+    tab.click("Cancel")
+    for number in [1, 3, 2, 3] { tab.click("Answer topic {number}") }
+    tab.click("Confirm my choice")
+    tab.click("Yes, these")
+    _ = noether.send(marking(noether, id, lise_id, [7.25, 8.33]))
+    expect downloaded(noether, id).1
+      == ["#2 Classical: Scattering", "7.25", "", "#3 Quantum: Scattering", "8.33", ""]
   })
 }
