@@ -2,6 +2,7 @@ import csv
 import test_tabs { css }
 import server/scenarios { TestClient, becomes_true, wait }
 import ../share/marks { Points }
+import ../share/paper { Format }
 import ./exam_day
 import ./exams { five_topics, professor }
 import ./main { play }
@@ -187,5 +188,45 @@ test "the question and the spreadsheet tell apart two topics with one title" wit
     _ = noether.send(marking(noether, id, lise_id, [7.25, 8.33]))
     expect downloaded(noether, id).1
       == ["#2 Classical: Scattering", "7.25", "", "#3 Quantum: Scattering", "8.33", ""]
+  })
+}
+
+// `pasted` is the line above a topic, and `named` is what should come before its title.
+table Heading | pasted: Str         | named: Str {
+  absent      | ":"                 | ""
+  classical   | "Classical:"        | "Classical: "
+  quantum     | "Quantum, \"old\":" | "Quantum, \"old\": "
+}
+
+// The last would read like another topic, if it weren't for their numbers.
+table Subject | title: Str {
+  scattering  | "Scattering"
+  waves       | "Waves"
+  mimic       | "Classical: Waves"
+}
+
+test "each chosen topic is named by its number, area and title, on any list" (
+  entries: List<(Heading, Subject)>,
+) with test_tabs {
+  set_time_limit(2m)
+  var listed: List<(Heading, Subject)> = [(:quantum, :waves), (:absent, :waves)]
+  for entry in entries {
+    if not listed.has(entry) { listed.insert(0, entry) }
+  }
+
+  lines = listed.map(((heading, subject)) => "{heading.pasted}\n{subject.title}").join("\n")
+  play(() => {
+    Room { id, noether, lise, .. } =
+      room(lines, Format { drawn: listed.size, answered: listed.size - 1 })
+    lise.send(Server.orals.draw(id))
+    chosen = drawn_by(lise, id)[1..].list()
+    names = chosen.map(n => "#{n} {listed[n - 1].0.named}{listed[n - 1].1.title}")
+    tab = lise.open_tab("/exams/{id}/day")
+    for number in chosen { tab.click("Answer topic {number}") }
+    tab.click("Confirm my choice")
+    question = copy tab.texts(css("dialog"))[0]
+    expect question.split_text("“").list()[1..].map(part => Text(part.cut_text("”").0)) == names
+    tab.click("Yes, these")
+    expect downloaded(noether, id).1.chunks(3).map(cells => cells[0]) == names
   })
 }
