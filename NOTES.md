@@ -9,7 +9,6 @@ The brief leaves these open. Each says what the app does today.
 - **Can a draw be annulled,** as for a student who is taken ill? No. A resit is a new exam.
 - **What's the scale?** The professor sets the top mark. A result is the plain mean of a student's marks, and the app doesn't say who has passed.
 - **May the professor be the one who runs the server?** Nothing stops that, but whoever does can read the ticks in its files. Its log also has a line for each tick, with the student's id and not the topic.
-- **Should the spreadsheet give a topic's area or number beside its mark?** It gives only the title, as does the question that confirms a choice. So “Scattering” in two areas reads the same in both places.
 - **When are two topics the same?** When their areas and titles match, apart from capitals, spacing, invisible characters and how an accent was typed. Punctuation counts, so “Bose-Einstein” and “Bose–Einstein” can both be listed, while “The Σ baryon” and “The σ baryon” can't.
 
 ## Rules that must always hold
@@ -64,6 +63,7 @@ The brief leaves these open. Each says what the app does today.
 - Until someone draws, the professor can go back to preparing, which undoes every call. Only an exam that's being prepared can be deleted, and its ticks go with it.
 - Practice draws end when the exam starts. The real draw's screen shows my ticks only if I ask, since the professor may be looking at it.
 - If every drawn topic has to be answered, drawing also chooses them.
+- The spreadsheet and the question before a final choice name a topic by its number, area and title, as “#3 Quantum: Scattering”, or “#1 Tunnelling” if it has no area.
 - A mark has up to two decimals, and a result is rounded to two, with a half going up.
 - A student sees no marks until all their topics are marked. After the release, the professor can still correct a mark, examine a latecomer, or hide the marks again.
 - A professor sees which accounts are disabled, but no buttons to change that. Only an admin can delete a disabled invitation, since that frees its address to be invited again.

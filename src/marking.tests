@@ -155,7 +155,7 @@ test "the spreadsheet has a row for each student, marked or not" with test_tabs 
     expect lines == [
       "Student,Email,Result out of 10,Topics drawn,Topic 1,Mark 1,Comment 1,Topic 2,Mark 2,Comment 2",
       "abdus,abdus@example.com,,,,,,,,",
-      "lise,lise@example.com,7.75,#{a} #{b} #{c},T{a},9.00,,T{b},6.50,",
+      "lise,lise@example.com,7.75,#{a} #{b} #{c},#{a} T{a},9.00,,#{b} T{b},6.50,",
     ]
   })
 }

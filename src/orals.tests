@@ -192,7 +192,10 @@ test "a student chooses from their draw, and the professor sees which" with test
     tab.click("Answer topic {b}")
     tab.click("Confirm my choice")
     titles = five_topics.lines()
-    expect tab.has_text(css("dialog"), "You'll answer “{titles[a - 1]}” and “{titles[c - 1]}”.")
+    expect tab.has_text(
+      css("dialog"),
+      "You'll answer “#{a} {titles[a - 1]}” and “#{c} {titles[c - 1]}”.",
+    )
     tab.click("Yes, these")
     expect tab.texts(css(".ticket-foot")) == ["Chosen", "Set aside", "Chosen"]
     expect noether.open_tab("/teach/{id}/students").texts(css(".ball.chosen")) == ["{a}", "{c}"]

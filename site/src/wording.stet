@@ -1,10 +1,18 @@
 // Phrases that several screens use.
 import locale
 import ../../share/marks { Points }
-import ../../share/paper { Format }
+import ../../share/paper { Format, Topic, Wording }
 
 pub fn format_summary(format: Format) -> Text { "Draw {format.drawn}, answer {format.answered}" }
 
 pub fn out_of(points: Points, format: Format) -> Text {
   "{locale.number(points)} / {format.top_mark}"
 }
+
+// A title alone isn't enough, since two areas may have the same one.
+pub fn topic_name(topics: [Topic], number: Int) -> Text {
+  Wording { title, area } = topics[number - 1].wording
+  if area.is_blank() { "#{number} {title}" } else { "#{number} {area}: {title}" }
+}
+
+expect topic_name([Topic { id: "", wording: Wording { title: "Spin", area: " " } }], 1) == "#1 Spin"

@@ -63,8 +63,8 @@ view ConfirmButton(exam: JoinedExam, picked: List<Int>) {
     class="primary"
     disabled={picked.size != exam.format.answered}
     on.click={
-      titles = picked.map(number => Text("“{exam.topics[number - 1].wording.title}”"))
-      detail = "You'll answer {locale.list(titles)}. You can't change this afterwards."
+      names = picked.map(number => Text("“{wording.topic_name(exam.topics, number)}”"))
+      detail = "You'll answer {locale.list(names)}. You can't change this afterwards."
       if await dialog.confirm("Is that your choice?", detail, accept: "Yes, these") {
         await Server.orals.choose(exam.id, picked)
       }

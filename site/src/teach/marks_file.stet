@@ -5,6 +5,7 @@ import locale
 import ../../../share/marks { Points }
 import ../../../src/exams { OwnExam }
 import ../../../src/roster { Candidate }
+import ../wording
 
 pub fn download(exam: OwnExam, candidates: List<Candidate>) {
   Files.download(File([text(exam, candidates)], "{exam.details.title}.csv"))
@@ -37,7 +38,7 @@ fn cells(exam: OwnExam, candidate: Candidate) -> List<Text> {
   drawn = candidate.drawn.map(number => "#{number}").join(" ")
   var row: List<Text> = [candidate.name, candidate.email, points_cell(candidate.result), drawn]
   for mark in candidate.marks {
-    row += [exam.topics[mark.number - 1].wording.title, points_cell(mark.points), mark.comment]
+    row += [wording.topic_name(exam.topics, mark.number), points_cell(mark.points), mark.comment]
   }
 
   row
