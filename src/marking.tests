@@ -1,5 +1,5 @@
 import csv
-import test_tabs { css }
+import test_tabs { BrowserTab, css }
 import server/scenarios { TestClient, becomes_true, wait }
 import ../share/marks { Points }
 import ../share/paper { Format }
@@ -168,7 +168,8 @@ const two_scatterings = "Tunnelling\nClassical:\nScattering\nQuantum:\nScatterin
 fn downloaded(owner: TestClient, id: Str) -> (Text, List<Text>) {
   office = owner.open_tab("/teach/{id}/students")
   office.click("Download the marks")
-  row = copy csv.rows(office.downloads()[0].text(), ',')[1]
+  file = office.downloads().last() else panic("it was downloaded")
+  row = copy csv.rows(file.text(), ',')[1]
   office.close()
   (row[2], row[4..].list())
 }
@@ -228,5 +229,123 @@ test "each chosen topic is named by its number, area and title, on any list" (
     expect question.split_text("“").list()[1..].map(part => Text(part.cut_text("”").0)) == names
     tab.click("Yes, these")
     expect downloaded(noether, id).1.chunks(3).map(cells => cells[0]) == names
+  })
+}
+
+// ## The marks and comments are just those that were given
+
+// Lise has chosen topics 2 and 3, and this is Noether's screen for marking her.
+fn oral_on_scattering() -> (Room, BrowserTab) {
+  oral = room(two_scatterings)
+  oral.lise.send(Server.orals.draw(oral.id))
+  oral.lise.send(Server.orals.choose(oral.id, [2, 3]))
+  office = oral.noether.open_tab("/teach/{oral.id}/students/{oral.lise_id}")
+  (oral, office)
+}
+
+// The mark and the comment for topic 2, and then for topic 3.
+const mark_fields: List<Text> = [
+  "Mark for topic 2",
+  "Comment for topic 2",
+  "Mark for topic 3",
+  "Comment for topic 3",
+]
+
+// Returns what the fields hold after a reload.
+fn save_and_reload(office: BrowserTab, typed: [Str]) -> List<Text> {
+  for at, field in mark_fields { office.type(field, typed[at]) }
+  office.click("Save the marks")
+  office.reload()
+  mark_fields.map(field => office.value(field))
+}
+
+test "a mark keeps its hundredths on both screens and in the spreadsheet" with test_tabs {
+  play(() => {
+    (Room { id, noether, lise, .. }, office) = oral_on_scattering()
+    expect save_and_reload(office, ["7.25", "", "8.33", ""]) == ["7.25", "", "8.33", ""]
+    expect office.is_visible("Result: 7.79 / 10")
+    (result, cells) = downloaded(noether, id)
+    expect result == "7.79" and cells[1] == "7.25" and cells[4] == "8.33"
+    noether.send(Server.exam_day.release_marks(id, true))
+    tab = lise.open_tab("/exams/{id}/day")
+    expect tab.texts(css(".result")) == ["7.79 / 10"]
+    expect [2, 3].map(number => released(tab, number)) == [["7.25 / 10"], ["8.33 / 10"]]
+  })
+}
+
+// The comment, if there is one, and the mark that a student is shown for a topic.
+fn released(tab: BrowserTab, number: Int) -> List<Text> {
+  place = tab.texts(css(".ticket-number")).find("{number}") else panic("it was drawn")
+  tab.texts(css(".ticket:nth-child({place + 1}) .ticket-foot > *"))
+}
+
+test "a comment is saved before its topic has a mark" with test_tabs {
+  play(() => {
+    (_, office) = oral_on_scattering()
+    expect save_and_reload(office, ["", "Come back to the sign", "", ""])
+      == ["", "Come back to the sign", "", ""]
+    expect office.count(css(".result")) == 0
+  })
+}
+
+test "the spreadsheet has each comment whole, in the cell after its topic's mark" with test_tabs {
+  play(() => {
+    (Room { id, noether, .. }, office) = oral_on_scattering()
+    _ = save_and_reload(office, ["7.25", `Clear, but "rushed"`, "8.33", "Good"])
+    expect downloaded(noether, id).1 == [
+      "#2 Classical: Scattering", "7.25", `Clear, but "rushed"`,
+      "#3 Quantum: Scattering", "8.33", "Good",
+    ]
+  })
+}
+
+type Hundredths = Int where 0 <= it <= 1000
+
+table Remark | typed: Str {
+  blank      | ""
+  plain      | "Good"
+  quoted     | `Clear, but "rushed"; see (3)`
+  lines      | "First line\nSecond line"
+  symbols    | "ψ → <b>Schrödinger</b> & 🙂"
+  formula    | "=1+1"
+}
+
+data Given { points: Hundredths?, remark: Remark }
+
+fn Given.mark(self) -> Text {
+  @points.map(n => "{n / 100}.{(n % 100).zero_pad(2)}") else ""
+}
+
+type Corrections = List<(Given, Given)> where it.size <= 3
+
+test "whatever is saved last is what both screens and the spreadsheet have" (
+  first: (Given, Given),
+  corrections: Corrections,
+) with test_tabs {
+  set_time_limit(2m)
+  play(() => {
+    (Room { id, noether, lise, .. }, office) = oral_on_scattering()
+    noether.send(Server.exam_day.release_marks(id, true))
+    for (a, b) in [first] + corrections {
+      typed: List<Text> = [a.mark(), a.remark.typed, b.mark(), b.remark.typed]
+      wait(1s)
+      expect save_and_reload(office, typed.map(it => it[..])) == typed
+
+      cells = downloaded(noether, id).1
+      expect [1, 2, 4, 5].map(at => csv.unescape_formula(cells[at])) == typed
+
+      tab = lise.open_tab("/exams/{id}/day")
+      for (number, given) in [(2, a), (3, b)] {
+        var expected: List<Text> = ["Chosen"]
+        if a.points is not none and b.points is not none {
+          mark = Text(given.mark().trim_end_chars(ascii_set("0")).trim_end_chars(ascii_set(".")))
+          expected = [given.remark.typed.replace("\n", " "), "{mark} / 10"].filter(it => it != "")
+        }
+
+        expect released(tab, number) == expected
+      }
+
+      tab.close()
+    }
   })
 }
