@@ -40,6 +40,7 @@ The brief leaves these open. Each says what the app does today.
 ### The choice and the marks
 - I choose just as many topics as I must answer, all from my own draw, and I choose once.
 - Only my exam's professor marks me, only on the topics that I chose, and only from 0 to the top mark.
+- The marks and comments that are saved, shown and downloaded are just those that the professor gave.
 - Nobody but that professor sees my marks until they're released, and then only I do too.
 
 ### The exam

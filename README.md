@@ -30,7 +30,8 @@ These are about the functions that work the figures out, for any ticks on a list
 ### The choice and the marks
 - **A student chooses once,** and chooses the set number of their own drawn topics. Such a first choice is always accepted, and is saved as it was sent.
 - **Only an exam's professor marks it,** on just the chosen topics and on its scale.
-- **A result is the mean of the marks,** to two places with a half going up. There's none until every chosen topic has its mark. That the marks which are saved and shown are the ones that the professor gave is only tested.
+- **A result is the mean of the marks,** to two places with a half going up. There's none until every chosen topic has its mark.
+- **The marks and comments are saved just as the professor's page sent them,** and no other student's change. The professor is sent them as they're saved, and so is the student once they're released and every topic has its mark. That's about the one mutation that saves marks today. Reading the form, drawing the marks and writing the spreadsheet are only tested, on generated marks and comments.
 
 ### Who sees and changes what
 The claims about queries cover the seven about exams that there are today (src/secrecy.stet), and a new one has to be added by hand.

@@ -6,6 +6,11 @@ import ../share/marks { Mark }
 import ./access
 import ./state { MarkSheet, SeatKey, State }
 
+// The claims say what's saved with this, and the code doesn't call it.
+pub spec fn saved_marks(db: State, key: SeatKey) -> List<Mark>? {
+  db.marks.row(key)?.read(private_rows.read_as(key.1))?.marks
+}
+
 // The marks so far, with a blank one for each chosen topic if there are none yet.
 pub fn marks_for(db: State, user: User, key: SeatKey) -> List<Mark> {
   chosen = db.choices.get(key)?.numbers else []
@@ -20,6 +25,14 @@ export mutation save(
   student_id: Text,
   change: Edit<List<Mark>>,
 ) -> List<Mark> {
+  // The marks and comments are saved just as they were sent, and nobody else's change.
+  claim if succeeds {
+    result == change.over(marks_for(old db, user, (exam_id, student_id)))
+      and saved_marks(db, (exam_id, student_id)) == result
+  }
+
+  claim db.marks.differs_only_at((old db).marks, (exam_id, student_id))
+
   top_mark = access.exam_to_change(db, tx, exam_id).format.top_mark
   key = (exam_id, student_id)
   choice = db.choices.get(key) else fail calls.invalid("They haven't chosen their topics yet.")

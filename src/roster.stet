@@ -56,10 +56,16 @@ spec fn is_as_saved(db: State, key: SeatKey, sent: Candidate) -> Bool {
     and sent.has_namesake == namesakes.has_namesake(db, key.0, key.1)
     and sent.drawn == (db.draws.row(key)?.numbers else [])
     and sent.chosen == (db.choices.row(key)?.numbers else [])
+    and sent.marks == (marking.saved_marks(db, key) else sent.chosen.map(number => Mark { number }))
+    and sent.result == marks.mean(sent.marks)
 }
 
 fn shown(db: State, user: User, key: SeatKey, seat: Seat, has_namesake: Bool) -> Candidate {
-  claim if has_namesake == namesakes.has_namesake(db, key.0, key.1) { is_as_saved(db, key, result) }
+  claim if access.runs(db, user.id, user.role, key.0)
+      and has_namesake == namesakes.has_namesake(db, key.0, key.1) {
+    is_as_saved(db, key, result)
+  }
+
   claim result.result == marks.mean(result.marks)
 
   (_, student_id) = key
