@@ -1,15 +1,9 @@
 # Notes
 
 ## Open questions
-The brief leaves these open. Each says what the app does today.
+Each says what the app does today.
 
-- **When may a student draw?** Only once the professor has started the exam and called them in, so that someone examined at four doesn't get the day to revise their draw. The professor can also call everyone at once. The exam's date is a reminder, and opens nothing.
-- **Is a choice of topics final?** Yes. Otherwise a student could switch after hearing the first question.
-- **When does a student see their marks?** When the professor releases them, for the whole exam.
-- **Can a draw be annulled,** as for a student who is taken ill? No. A resit is a new exam.
-- **What's the scale?** The professor sets the top mark. A result is the plain mean of a student's marks, and the app doesn't say who has passed.
-- **May the professor be the one who runs the server?** Nothing stops that, but whoever does can read the ticks in its files. Its log also has a line for each tick, with the student's id and not the topic.
-- **When are two topics the same?** When their areas and titles match, apart from capitals, spacing, invisible characters and how an accent was typed. Punctuation counts, so “Bose-Einstein” and “Bose–Einstein” can both be listed, while “The Σ baryon” and “The σ baryon” can't.
+- **May the spreadsheet mark a comment that looks like a formula?** A cell such as “=mc²” or “- too brief” is written with a ' before it, or a spreadsheet would try to run it. Excel shows that '. It's the one way in which a downloaded comment differs from what the professor gave.
 
 ## Rules that must always hold
 
@@ -21,10 +15,10 @@ The brief leaves these open. Each says what the app does today.
 - **Only an admin can disable or enable an account.**
 
 ### The draw
-- I get one draw in an exam. Reloading, pressing twice or using another device never changes it, and nobody can take it away.
+- I get one draw in an exam. Reloading, pressing twice or using another device never changes it, and nobody can take it away. No draw is annulled, even for illness, so a resit is a new exam.
 - My draw has just as many topics as the professor set, all different, and all from the list.
 - Every possible draw is equally likely, whatever I've ticked.
-- Only I can make my draw, and only once I've been called in.
+- Only I can make my draw, and only once the professor has started the exam and called me in. The exam's date is a reminder, and opens nothing.
 - “Call everyone in” never calls a student who has a namesake in that exam: another student whose present name reads the same, compared as topics are.
 - The topics and the numbers can't change while the exam is under way, or ever again once somebody has drawn.
 
@@ -38,20 +32,22 @@ The brief leaves these open. Each says what the app does today.
 - Nobody else can tick or untick a topic for me.
 
 ### The choice and the marks
-- I choose just as many topics as I must answer, all from my own draw, and I choose once.
+- I choose just as many topics as I must answer, all from my own draw, and that choice is final.
 - Only my exam's professor marks me, only on the topics that I chose, and only from 0 to the top mark.
 - The marks and comments that are saved, shown and downloaded are just those that the professor gave.
-- Nobody but that professor sees my marks until they're released, and then only I do too.
+- Nobody but that professor sees my marks until they release the whole exam's, and then only I do too.
+- My result is the plain mean of my marks. There's no pass mark.
 
 ### The exam
 - Only a professor can set an exam, and only they can change it.
 - No topic is on an exam's list twice, and ticking one never ticks another.
+- Two topics are the same if their areas and titles match, apart from capitals, spacing, invisible characters and how an accent was typed. Punctuation counts, so “Bose-Einstein” and “Bose–Einstein” can both be listed, while “The Σ baryon” and “The σ baryon” can't.
 - Nobody can put me in an exam, and I can't leave or be removed once I've drawn.
 
 ## Other rules
 - An exam has up to 300 topics and draws up to 20, and its top mark is from 1 to 100. It can't start with fewer topics than it draws.
 - An exam can't be set for, or moved to, a day that has ended in every time zone.
-- A title can't be listed twice in one area, however it's capitalized. A paste that would repeat one adds nothing.
+- A paste that would repeat a topic adds nothing.
 - A pasted line loses its own bullet, or a number such as “12.” or “12)”, and is skipped if that's all it has. Other numbering, such as “1.5” or “(a)”, stays in the title. A heading with no topic under it is dropped.
 - A list that an earlier release saved may have a topic twice. If its exam has started, it goes on. Otherwise the exam can't start, and no topic can be added or moved, until the repeats are gone.
 - A tick stays with a topic that's reworded or moved, and stops counting if the topic is removed.

@@ -53,8 +53,6 @@ src/access.tests prints two "Not tested" notes, because its first two tests shar
 
 Nothing can tell whether two accounts are one person. The app only notices students in one exam whose names read the same, so two accounts under different names aren't noticed, and each gets a draw.
 
-Ticks are private from the app's users, but not from whoever runs the server, since its files aren't encrypted.
-
 ## Reading the code
 - src/state.stet has the saved data, src/rules.stet the rules that every change follows, src/invariants.stet what's true of every row, and src/access.stet who may see and do what. Most other files in src/ export what the screens call.
 - share/ has what both sides use, such as the odds and the lottery, with their proofs. share/odds_promises.stet states what a student is told.
@@ -64,6 +62,8 @@ Ticks are private from the app's users, but not from whoever runs the server, si
 The page uses Stet's look, data table, sortable list, tabs, dialogs, toasts and tooltips. It leaves out extra/tree_view, since areas are only one level of headings over a checklist, and extra/panes, since no column needs resizing. The People screen is the starter's list. The charts are drawn by hand, as this copy of Stet has no part for them.
 
 ## Putting it online
+Have someone other than the examining professor run the server. Ticks are private from the app's users, but not from whoever runs it, since its files aren't encrypted and its log has a line for each tick.
+
 Stet's pages are experimental, and `stet doc KNOWN.pages` lists their known bugs.
 
 For a hosting service, run `stet release --verify --target x86_64-linux-gnu` and then `stet deploy docker`, which adds a Dockerfile and out/backup. Ship everything in out/, and give it these settings. `stet doc DEPLOY BACKUPS` has the rest.
