@@ -61,11 +61,9 @@ spec fn is_as_saved(db: State, key: SeatKey, sent: Candidate) -> Bool {
 }
 
 fn shown(db: State, user: User, key: SeatKey, seat: Seat, has_namesake: Bool) -> Candidate {
-  claim if access.runs(db, user.id, user.role, key.0)
-      and has_namesake == namesakes.has_namesake(db, key.0, key.1) {
-    is_as_saved(db, key, result)
-  }
-
+  proved require access.runs(db, user.id, user.role, key.0)
+  proved require has_namesake == namesakes.has_namesake(db, key.0, key.1)
+  claim is_as_saved(db, key, result)
   claim result.result == marks.mean(result.marks)
 
   (_, student_id) = key
