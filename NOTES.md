@@ -3,7 +3,8 @@
 ## Open questions
 Each says what the app does today.
 
-- **May the spreadsheet mark a comment that looks like a formula?** A cell such as “=mc²” or “- too brief” is written with a ' before it, or a spreadsheet would try to run it. Excel shows that '. It's the one way in which a downloaded comment differs from what the professor gave.
+- **Should switching back to “Whole list” remember the areas' numbers?** It keeps the two totals and forgets the rest, so a professor who switches to “By area” again types them afresh.
+- **Is a heading that's typed as “No area” the same as having none?** It's an area of its own, since its topics compare as different. A list that has both kinds shows two areas under that name.
 
 ## Rules that must always hold
 
@@ -17,14 +18,15 @@ Each says what the app does today.
 ### The draw
 - I get one draw in an exam. Reloading, pressing twice or using another device never changes it, and nobody can take it away. No draw is annulled, even for illness, so a resit is a new exam.
 - My draw has just as many topics as the professor set, all different, and all from the list.
+- By area, my draw has just the set number of different topics from each area.
 - Every possible draw is equally likely, whatever I've ticked.
 - Only I can make my draw, and only once the professor has started the exam and called me in. The exam's date is a reminder, and opens nothing.
 - “Call everyone in” never calls a student who has a namesake in that exam: another student whose present name reads the same, compared as topics are.
 - The topics and the numbers can't change while the exam is under way, or ever again once somebody has drawn.
 
 ### The chance
-- My chance is the exact share of the possible draws that hold at least as many of my ticked topics as I must answer.
-- "One more" is what that share would gain if I ticked any one more topic.
+- My chance is the exact share of the possible draws from which a choice of only my ticked topics would be accepted.
+- "One more" is what that share would gain if I ticked any one more topic. By area, each area has its own, for any one more topic there.
 - I'm never shown 100% unless I can't miss, or 0% unless I can't succeed.
 
 ### The ticks
@@ -33,8 +35,9 @@ Each says what the app does today.
 
 ### The choice and the marks
 - I choose just as many topics as I must answer, all from my own draw, and that choice is final.
+- By area, my saved choice meets every area's minimum, and every draw allows such a choice.
 - Only my exam's professor marks me, only on the topics that I chose, and only from 0 to the top mark.
-- The marks and comments that are saved, shown and downloaded are just those that the professor gave.
+- The marks and comments that are saved, shown and downloaded are just those that the professor gave. The one exception is that a comment which looks like a formula, such as “=mc²” or “- too brief”, is downloaded with a ' before it, so that no spreadsheet runs it.
 - Nobody but that professor sees my marks until they release the whole exam's, and then only I do too.
 - My result is the plain mean of my marks. There's no pass mark.
 
@@ -42,10 +45,19 @@ Each says what the app does today.
 - Only a professor can set an exam, and only they can change it.
 - No topic is on an exam's list twice, and ticking one never ticks another.
 - Two topics are the same if their areas and titles match, apart from capitals, spacing, invisible characters and how an accent was typed. Punctuation counts, so “Bose-Einstein” and “Bose–Einstein” can both be listed, while “The Σ baryon” and “The σ baryon” can't.
+- By area, areas whose names read the same, compared as topics are, are one area wherever their topics stand. Its first topic gives its spelling and order. Topics with no area form one, shown as “No area”.
+- An area draws from 1 to its size, and its minimum is from 0 to that many. The exam draws the sum, at most 20, and the topics to answer are from the sum of the minimums up to that. Other numbers are refused with the reason, and nothing changes.
+- Editing the list never changes the numbers. An exam can't start while an area has no numbers, or has fewer topics than it draws, even none.
 - Nobody can put me in an exam, and I can't leave or be removed once I've drawn.
 
 ## Other rules
 - An exam has up to 300 topics and draws up to 20, and its top mark is from 1 to 100. It can't start with fewer topics than it draws.
+- A new exam is “Whole list”. A switch to or from “By area” takes effect when the numbers are saved, and switching back keeps the two totals. Numbers by area have to be for just the list's present areas, so an empty list can't be by area.
+- While the numbers don't fit the list, the professor and the students are told which areas. Students can tick, but get no chance or practice draw.
+- By area, a student's checklist gathers each area's topics under one heading, with its numbers, and a drawn ticket has that heading. The professor's list, the spreadsheet and the question before a choice keep each topic's own spelling.
+- By area, each area with an unticked topic shows what one more would add, even 0, unless I can't miss. The panel names the greatest exact gain, the first on a tie. If my chance is 0 and no single tick would lift it, it gives the fewest further topics that would.
+- By area, “What it would take” covers the area that I pick, at first the list's first, and has no milestones. The rehearsal has bars for each area, and the professor has a table of the areas in place of a chart.
+- A choice that's short of a minimum is refused, naming each such area, and I can choose again.
 - An exam can't be set for, or moved to, a day that has ended in every time zone.
 - A paste that would repeat a topic adds nothing.
 - A pasted line loses its own bullet, or a number such as “12.” or “12)”, and is skipped if that's all it has. Other numbering, such as “1.5” or “(a)”, stays in the title. A heading with no topic under it is dropped.
