@@ -160,9 +160,11 @@ footer > p.result { margin-inline-end: auto; font-size: 1.125rem }
   .with-aside > aside { display: contents }
   .with-aside > aside > * { order: -1 }
   .with-aside > aside > .after-list { order: 1 }
+  /* The chance floats in a lane of its own beside the list, so that no title passes under it. */
+  .area { margin-inline-end: 3.5rem }
   .chance-pill {
-    display: block; position: fixed; inset: auto 1rem 4.75rem auto; z-index: 1; padding: .375rem .875rem; border-radius: 2rem;
-    font-weight: 600; color: var(--primary-foreground); background: var(--primary); pointer-events: none;
+    display: block; position: fixed; inset: auto .25rem 4.75rem auto; z-index: 1; width: 4rem; padding-block: .375rem; border-radius: 2rem;
+    text-align: center; font-size: .8125rem; font-weight: 600; color: var(--primary-foreground); background: var(--primary); pointer-events: none;
   }
   .welcome { grid-template-columns: minmax(0, 1fr) }
   .welcome > .sign-in { grid-area: auto; max-width: none }

@@ -113,6 +113,24 @@ test "a professor who is made a student loses their exams" {
 
 pub const five_topics = "Spin\nLasers\nPhonons\nPlasmas\nQuarks"
 
+// Lines for areas of these sizes, whose topics are "Topic 1", "Topic 2" and so on.
+pub fn listed_under(headings: [(Str, Int)]) -> Text {
+  var lines = "", number = 0
+  for (heading, size) in headings {
+    lines.add("{heading}:\n")
+    for _ in 0..size {
+      number += 1
+      lines.add("Topic {number}\n")
+    }
+  }
+
+  lines
+}
+
+pub fn four_fields() -> Text {
+  listed_under([("Classical", 5), ("Electrodynamics", 5), ("Quantum", 6), ("Statistical", 4)])
+}
+
 // Sets an exam with a topic for each line, and returns its id.
 pub fn set_exam(
   owner: TestClient,

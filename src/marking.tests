@@ -299,6 +299,16 @@ test "the spreadsheet has each comment whole, in the cell after its topic's mark
   })
 }
 
+test "a comment that looks like a formula is downloaded with a ' before it" with test_tabs {
+  play(() => {
+    (Room { id, noether, .. }, office) = oral_on_scattering()
+    expect save_and_reload(office, ["7", "=mc²", "8", "- too brief"])
+      == ["7.00", "=mc²", "8.00", "- too brief"]
+    cells = downloaded(noether, id).1
+    expect cells[2] == "'=mc²" and cells[5] == "'- too brief"
+  })
+}
+
 type Hundredths = Int where 0 <= it <= 1000
 
 table Remark | typed: Str {

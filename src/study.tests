@@ -5,13 +5,23 @@ import tasks
 import test_tabs { BrowserTab, css }
 import server/scenarios { TestClient, becomes_true, wait }
 import ../share/paper { Format }
-import ./exams { professor, set_exam, topics_of }
+import ./exams { four_fields, professor, set_exam, topics_of }
 import ./main { play }
 import ./seats { code_of, enrolled }
 import ./topics
 import ./roster
 
 with scenarios
+
+// Of `four_fields`, that's 4, 1, 4 and 2 topics.
+pub const lises_ticks: List<Int> = [1, 2, 3, 5, 7, 11, 12, 13, 14, 17, 18]
+
+pub fn tick_all(student: TestClient, id: Str, numbers: [Int]) {
+  listed = student.send(Server.study.exam(id)).topics
+  for number in numbers {
+    student.send(Server.study.tick(id, listed[number - 1].id, true))
+  }
+}
 
 fn panel(tab: BrowserTab) -> List<Text> { tab.texts(css(".chance-figure, .exact, .one-more")) }
 
@@ -117,6 +127,33 @@ test "the list is in areas, and can be narrowed without changing the chance" wit
     expect tab.texts(css(".topic-number")) == ["1", "3", "4"]
     tab.type("Find a topic", "matter")
     expect tab.texts(css(".topic-title")) == ["Spin", "Phonons"] and panel(tab)[0] == "30.0%"
+  })
+}
+
+test "on a phone, the chance stays in sight and covers no title" with test_tabs {
+  play(() => {
+    noether = professor()
+    long_title = "Hamilton–Jacobi theory and action-angle variables"
+    id = set_exam(noether, four_fields().replace("Topic 2\n", "{long_title}\n"))
+    (lise, _) = enrolled(noether, id, "lise")
+    tick_all(lise, id, lises_ticks)
+    tab = lise.open_tab("/exams/{id}/prepare")
+    tab.resize(each(800, 320, 390), 800)
+    expect panel(tab) == [
+      "57.9%",
+      "Exactly 660 of 1,140 possible draws",
+      "One more adds 7.7 points, to make it 65.6%.",
+    ]
+
+    tab.scroll_by(css(".chance"), 0.0, 1_000.0)
+    wait(1s)
+    pill = tab.bounding_box(css(".chance-pill", text: "57.9%"))
+    for box in [pill, tab.bounding_box("Topic 20")] { expect 0.0 <= box.y <= 800.0 - box.height }
+    expect not pill.overlaps(tab.bounding_box(css("nav")))
+
+    // It's to the side of them all, so this holds however far the page is scrolled.
+    titles = tab.bounding_boxes(css(".topic-title, .area h2"))
+    expect titles.size == 24 and titles.all(title => title.x + title.width <= pill.x)
   })
 }
 
