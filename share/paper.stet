@@ -12,11 +12,24 @@ pub data Details { title: Title, day: time.Date, notes: Remarks = "" }
 pub const max_drawn = 20
 
 pub type DrawSize = Int where 1 <= it <= max_drawn, "Choose a number from 1 to 20."
+pub type DrawCount = Int where 0 <= it <= max_drawn
 pub type TopMark = Int where 1 <= it <= 100, "Choose a number from 1 to 100."
 
 // Each student draws `drawn` topics, answers `answered` of them, and is marked out of `top_mark`.
-pub data Format { drawn: DrawSize = 3, answered: DrawSize = 2, top_mark: TopMark = 10 }
-  where answered <= drawn, "Students can't answer more topics than they draw."
+// With no `quotas`, they draw from the whole list.
+pub data Format {
+  drawn: DrawSize = 3,
+  answered: DrawSize = 2,
+  top_mark: TopMark = 10,
+  quotas: List<Quota> = [],
+} where answered <= drawn, "Students can't answer more topics than they draw."
+
+// Each student draws `drawn` topics from this area, and answers at least `minimum` of those.
+pub data Quota { area: Area, drawn: DrawSize, minimum: DrawCount } where minimum <= drawn
+
+pub fn Format.is_by_area(self) -> Bool { not @quotas.is_empty() }
+
+pub fn Format.for_whole_list(self) -> Format { Format { ..self, quotas: [] } }
 
 pub const max_topics = 300
 

@@ -4,6 +4,7 @@ import server/scenarios { TestClient, anonymous }
 import server/two_worlds
 import ../share/paper { Format, Topic, Wording }
 import ./account { joined, signed_in }
+import ./area_list { numbering }
 import ./exams { professor, set_exam, topics_of }
 import ./main { play }
 import ./marking { marking, sit }
@@ -57,6 +58,7 @@ test "only staff can tell what a member's email address is" with scenarios {
     id = set_exam(admin)
     code = code_of(admin, id)
     _ = (bo.send(Server.seats.invitation(code)), bo.send(Server.seats.join(code)))
+    switch_to_areas_and_back(admin, id)
     bo_id = copy admin.send(Server.roster.list(id))[0].id
     admin.send(Server.exam_day.start(id))
     admin.send(Server.exam_day.call(id, bo_id, true))
@@ -77,6 +79,7 @@ test "neither the professor, an admin nor a classmate can tell what a student ha
     ticking = Server.study.tick(id, topics_of(noether, id)[0].id, true)
     outsiders = [copy noether, signed_in("admin"), copy max]
     _ = worlds.secretly(owner: lise, outsiders, () => lise.post_call(ticking))
+    switch_to_areas_and_back(noether, id)
 
     // The professor sees her draw, so this also shows that the draw takes no notice of her ticks.
     noether.send(Server.exam_day.start(id))
@@ -103,12 +106,19 @@ test "a professor can't tell what's been ticked by changing the list, the class 
     noether.send(Server.exam_day.start(id))
     noether.send(Server.exam_day.call(id, lise_id, true))
     noether.send(Server.exam_day.postpone(id))
-    _ = noether.send(Server.exams.change_format(id, Edit.of(Format {}, Format { answered: 1 })))
+    switch_to_areas_and_back(noether, id)
+    _ = noether.send(Server.exams.change_format(id, Edit.of(Format {}, Format { drawn: 4 })))
     noether.send(Server.roster.remove(id, lise_id))
     _ = lise.send(Server.seats.join(code_of(noether, id)))
     rewrite_first_topic(noether, id)
     expect noether.send(Server.orals.choose(id, [1, 2])) fails e and e.kind is :not_found
     withdraw_an_invitation(noether)
+
+    noether.send(Server.exam_day.start(id))
+    noether.send(Server.exam_day.call_everyone(id))
+    _ = sit(lise, id)
+    _ = noether.send(marking(noether, id, lise_id, [7, 8]))
+    noether.send(Server.exam_day.release_marks(id, true))
   })
 }
 
@@ -120,6 +130,13 @@ fn rewrite_first_topic(owner: TestClient, id: Str) {
 
   owner.send(Server.topics.move(id, first.id, none))
   owner.send(Server.topics.remove(id, Seen.of(Topic { id: first.id, wording })))
+}
+
+// The list has to be all in one area.
+fn switch_to_areas_and_back(owner: TestClient, id: Str) {
+  _ = owner.send(numbering(owner, id, [(3, 1)], 2))
+  format = owner.send(Server.exams.one(id)).format
+  _ = owner.send(Server.exams.change_format(id, Edit.of(format, format)))
 }
 
 fn withdraw_an_invitation(staff: TestClient) {
@@ -149,7 +166,9 @@ test "a student can't tell their marks before the release, and a classmate never
   two_worlds.run(play, worlds => {
     Room { id, noether, lise, lise_id } = room()
     (max, _) = enrolled(noether, id, "max")
-    rewrite_first_topic(noether, set_exam(noether))
+    coming = set_exam(noether)
+    switch_to_areas_and_back(noether, coming)
+    rewrite_first_topic(noether, coming)
     _ = sit(lise, id)
     noether.send(Server.exam_day.release_marks(id, is_released))
     (low, high) = (marking(noether, id, lise_id, [2, 3]), marking(noether, id, lise_id, [9, 8]))
@@ -232,5 +251,6 @@ fn set_up_class(name: Str) -> (TestClient, TestClient) {
     owner.send(Server.exam_day.call(running, student_id, is_called))
   }
 
+  switch_to_areas_and_back(owner, coming)
   (owner, student)
 }

@@ -1,6 +1,7 @@
 // A professor runs the exam: they start it, call the students in to draw, and release the marks.
 import calls
 import server/backend { Tx }
+import ../share/areas
 import ./access
 import ./namesakes { has_namesake }
 import ./state { Exam, Seat, State }
@@ -9,6 +10,7 @@ import ./topic_list
 export mutation start(edit db: State, edit tx: Tx, exam_id: Text) {
   exam = access.exam_to_change(db, tx, exam_id)
   if exam.stage is not :preparing { return }
+  if not exam.areas_fit() { fail calls.invalid(areas.misfits(exam.areas())) }
   if exam.topics.size < exam.format.drawn {
     fail calls.invalid(
       "The list needs at least {exam.format.drawn} topics, since that many are drawn."

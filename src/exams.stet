@@ -2,9 +2,11 @@
 import calls { Edit }
 import time
 import server/backend { Staff, Tx, User }
+import ../share/areas { Area, Numbers }
 import ../share/paper { Details, Format, Topic }
 import ../share/progress { Stage }
 import ./access
+import ./area_list
 import ./join_codes
 import ./state { Exam, State }
 
@@ -40,6 +42,7 @@ pub data OwnExam {
   details: Details,
   format: Format,
   topics: List<Topic>,
+  areas: List<Area>,  // A whole list has these too, for the professor to give numbers to.
   stage: Stage,
   has_draws: Bool,
 }
@@ -48,14 +51,23 @@ export query one(user: User, db: State, id: Text) -> OwnExam {
   claim succeeds == access.runs(db, user.id, user.role, id)
 
   Exam { code, details, format, topics, stage, .. } = access.own_exam(db, user, id)
-  OwnExam { id, code, details, format, topics, stage, has_draws: db.draws.count_under(id) > 0 }
+  OwnExam {
+    id,
+    code,
+    details,
+    format,
+    topics,
+    areas: area_list.of(topics, format.quotas),
+    stage,
+    has_draws: db.draws.count_under(id) > 0,
+  }
 }
 
 pub data NewExam { details: Details, format: Format = Format {} }
 
 // Returns the new exam's id.
 export mutation set(_: Staff, edit db: State, edit tx: Tx, exam: NewExam) -> Text {
-  NewExam { details, format } = exam
+  (details, format) = (exam.details, exam.format.for_whole_list())
   check_not_past(details.day, tx.now)
   (id, code) = (tx.new_id(), join_codes.new(edit tx))
   db.exams.insert(id, Exam { professor_id: tx.user_id, code, details, format })
@@ -76,6 +88,7 @@ export mutation change_details(
   details
 }
 
+// The exam then draws from the whole list, even if it was by area.
 export mutation change_format(
   edit db: State,
   edit tx: Tx,
@@ -83,10 +96,26 @@ export mutation change_format(
   change: Edit<Format>,
 ) -> Format {
   var exam = access.exam_to_rewrite(db, tx, id)
-  format = change.over(exam.format)
+  format = change.over(exam.format).for_whole_list()
   exam.format = format
   db.exams.put(id, exam)
   format
+}
+
+export mutation draw_by_area(
+  edit db: State,
+  edit tx: Tx,
+  id: Text,
+  change: Edit<Numbers>,
+) -> Numbers {
+  var exam = access.exam_to_rewrite(db, tx, id)
+  exam.format = area_list.format_for(exam.topics, change.over(numbers_by_area(exam)))
+  db.exams.put(id, exam)
+  numbers_by_area(exam)
+}
+
+fn numbers_by_area(exam: Exam) -> Numbers {
+  areas.numbers_of(area_list.of(exam.topics, exam.format.quotas), exam.format)
 }
 
 export mutation delete(edit db: State, edit tx: Tx, id: Text) {

@@ -61,6 +61,15 @@ pub inline fn different_topics(before: State, after: State) -> Bool {
   })
 }
 
+// Once it has started, `fixed_paper` keeps them fitting.
+pub inline fn fitting_areas(before: State, after: State) -> Bool {
+  after.exams.all_changes(before.exams, (_, old_exam, new_exam) => {
+    exam = new_exam else return true
+    had_started = old_exam is some(was) and was.stage is not :preparing
+    had_started or exam.stage is :preparing or exam.areas_fit()
+  })
+}
+
 // The one exception is that an exam's ticks are deleted with it.
 pub inline fn own_ticks(before: State, after: State, tx: Tx) -> Bool {
   after.ticks.all_changes(before.ticks, (key, _, new_ticks) => {

@@ -3,7 +3,7 @@
 import server/private_rows { Private }
 import server/saved_state
 import ../share/marks { Mark, Points }
-import ../share/paper { Format, Topic, Wording }
+import ../share/paper { Format, Quota, Topic, Wording }
 import ./exams { details_on }
 import ./invariants
 import ./state { Choice, Draw, Exam, MarkSheet, Seat, Ticks }
@@ -97,6 +97,29 @@ test "the topics and the numbers don't change while an exam is under way" {
   expect not is_allowed("noether", db => edit_exam(edit db, exam => { exam.format.drawn = 4 }))
   expect first_broken_rule("noether", db => db.exams.remove("qm"))
     == "the topics and the numbers don't change while an exam is under way"
+}
+
+// Topics 1 and 4 are in Optics, and the rest are in Matter.
+fn exam_by_area(optics_drawn: Int = 1) -> Exam {
+  var exam = sample_exam()
+  for at in 0..5 {
+    exam.topics[at].wording.area = if at % 3 == 0 { "Optics" } else { "Matter" }
+  }
+
+  quotas: List<Quota> = [
+    Quota { area: "Optics", drawn: optics_drawn, minimum: 1 },
+    Quota { area: "Matter", drawn: 2, minimum: 0 },
+  ]
+
+  Exam { ..exam, code: "areas", format: Format { drawn: optics_drawn + 2, quotas } }
+}
+
+test "an exam by area only starts if its numbers fit its list" {
+  expect is_allowed("noether", db => db.exams.put("new", exam_by_area(optics_drawn: 2)))
+  too_many = exam_by_area(optics_drawn: 3)
+  expect is_allowed("noether", db => db.exams.put("new", Exam { ..too_many, stage: :preparing }))
+  expect first_broken_rule("noether", db => db.exams.put("new", too_many))
+    == "an exam by area only starts if its numbers fit its list"
 }
 
 test "a draw is never changed or removed" {

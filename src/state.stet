@@ -5,10 +5,12 @@ import server/members
 import server/private_rows { Private }
 import server/saved_state
 import server/store
+import ../share/areas { Area }
 import ../share/lottery
 import ../share/marks { Mark }
 import ../share/paper { Details, Format, Topic }
 import ../share/progress { Progress, Stage }
+import ./area_list
 import ./invariants
 import ./roles { Role }
 import ./rules
@@ -25,6 +27,13 @@ pub data Exam {
   topics: List<Topic> = [],
   stage: Stage = :preparing,
 } where stage is :preparing or format.drawn <= topics.size
+
+// There are none if it draws from the whole list, where areas are only headings.
+pub fn Exam.areas(self) -> List<Area> {
+  if @format.is_by_area() { area_list.of(@topics, @format.quotas) } else { [] }
+}
+
+pub fn Exam.areas_fit(self) -> Bool { not @format.is_by_area() or areas.fit(@areas(), @format) }
 
 pub fn Exam.is_full_draw(self, numbers: [Int]) -> Bool {
   claim result
@@ -185,6 +194,12 @@ pub State is saved_state.Stored {
       rules.different_topics(before, after),
     )
     proved require kept_topics
+
+    kept_areas = tx.keeps_rule(
+      "an exam by area only starts if its numbers fit its list",
+      rules.fitting_areas(before, after),
+    )
+    proved require kept_areas
 
     kept_ticks =
       tx.keeps_rule("nobody else can change a student's ticks", rules.own_ticks(before, after, tx))

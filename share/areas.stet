@@ -1,0 +1,58 @@
+// The areas of an exam that draws by area, and what they ask of a draw and a choice.
+import ./paper { DrawCount, DrawSize, Format, TopMark }
+
+// `name` is empty for the topics that have no area. `drawn` is 0 until the professor has given the
+// area its numbers, and `topic_numbers` is empty if they've since removed all of its topics.
+pub data Area {
+  key name: paper.Area,
+  topic_numbers: List<Int>,
+  drawn: DrawCount,
+  minimum: DrawCount,
+} where minimum <= drawn
+
+pub fn label(name: Str) -> Text {
+  if name.is_empty() { "No area" } else { name }
+}
+
+// How many of these topics are in this area.
+pub fn Area.count_in(self, numbers: [Int]) -> Int {
+  numbers.count(number => @topic_numbers.has(number))
+}
+
+// ## Whether the numbers fit the list
+
+pub fn Area.fits(self) -> Bool { 1 <= @drawn <= @topic_numbers.size }
+
+// The totals were checked when they were saved, so it's only ever an area that stops fitting.
+pub fn fit(areas: [Area], format: Format) -> Bool {
+  areas.all(area => area.fits())
+    and areas.sum(area => area.drawn) == format.drawn
+    and areas.sum(area => area.minimum) <= format.answered
+}
+
+// Has a sentence for each area that doesn't fit.
+pub fn misfits(areas: [Area]) -> Text {
+  "The numbers don't fit the list. {areas.filter(area => not area.fits()).map(misfit).join(" ")}"
+}
+
+fn misfit(area: Area) -> Text {
+  if area.drawn == 0 { return "“{label(area.name)}” has no numbers." }
+  "“{label(area.name)}” has too few topics: it draws {area.drawn} and has {area.topic_numbers.size}."
+}
+
+// ## What a professor fills in
+
+// A number is none while its field is blank.
+pub data Entry { key area: paper.Area, drawn: Int?, minimum: Int? }
+
+pub data Numbers { entries: List<Entry>, answered: DrawSize, top_mark: TopMark }
+
+// There's an entry for each area that's on the list.
+pub fn numbers_of(areas: [Area], format: Format) -> Numbers {
+  entries = areas.filter(area => not area.topic_numbers.is_empty()).map(area => {
+    if area.drawn == 0 { return Entry { area: area.name, drawn: none, minimum: none } }
+    Entry { area: area.name, drawn: area.drawn, minimum: area.minimum }
+  })
+
+  Numbers { entries, answered: format.answered, top_mark: format.top_mark }
+}

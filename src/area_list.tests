@@ -1,0 +1,200 @@
+import calls { Edit, Seen }
+import tasks
+import server/scenarios { TestClient }
+import ../share/paper { Wording }
+import ./exam_day
+import ./exams { NewExam, details_on, four_fields, listed_under, professor, set_exam, topics_of }
+import ./main { play }
+import ./topics
+
+with scenarios
+
+fn topics_in(names: [Str]) -> List<Topic> {
+  names.map(area => Topic { id: "", wording: Wording { title: "Spin", area } })
+}
+
+test "areas that read the same are one, spelled and placed as their first topic is" {
+  listed = topics_in(["Solid state", "\u{200b} ", "Optics", " SOLID\u{a0} state", ""])
+  quotas: List<Quota> = [
+    Quota { area: "Nuclear", drawn: 1, minimum: 1 },
+    Quota { area: "solid state", drawn: 2, minimum: 1 },
+    Quota { area: "", drawn: 1, minimum: 0 },
+  ]
+
+  expect of(listed, quotas) == [
+    Area { name: "Solid state", topic_numbers: [1, 4], drawn: 2, minimum: 1 },
+    Area { name: "", topic_numbers: [2, 5], drawn: 1, minimum: 0 },
+    Area { name: "Optics", topic_numbers: [3], drawn: 0, minimum: 0 },
+    Area { name: "Nuclear", topic_numbers: [], drawn: 1, minimum: 1 },
+  ]
+}
+
+// How many each of `four_fields` draws, and its minimum.
+pub const two_each: List<(Int, Int)> = [(2, 1), (2, 1), (2, 1), (2, 1)]
+
+fn shown_numbers(owner: TestClient, id: Str) -> Numbers {
+  exam = owner.send(Server.exams.one(id))
+  areas.numbers_of(exam.areas, exam.format)
+}
+
+// The call that gives the list's areas these numbers, in order.
+pub fn numbering(
+  owner: TestClient,
+  id: Str,
+  numbers: [(Int, Int)],
+  answered: Int,
+) -> calls.ExportCall<Numbers> {
+  was = shown_numbers(owner, id)
+  var given = Numbers { ..was, answered }
+  for at, (drawn, minimum) in numbers {
+    given.entries[at] = Entry { ..was.entries[at], drawn, minimum }
+  }
+
+  Server.exams.draw_by_area(id, Edit.of(was, given))
+}
+
+pub fn set_exam_by_area(
+  owner: TestClient,
+  lines: Str = four_fields(),
+  numbers: [(Int, Int)] = two_each,
+  answered: Int = 4,
+) -> Text {
+  id = set_exam(owner, lines)
+  _ = owner.send(numbering(owner, id, numbers, answered))
+  id
+}
+
+pub fn remove_last_topic(owner: TestClient, id: Str) {
+  last = topics_of(owner, id).last() else panic("the list isn't empty")
+  owner.send(Server.topics.remove(id, Seen.of(last)))
+}
+
+fn format_of(owner: TestClient, id: Str) -> Format { owner.send(Server.exams.one(id)).format }
+
+test "numbers that don't fit are refused with the reason, and change nothing" {
+  play(() => {
+    noether = professor()
+    id = set_exam_by_area(noether)
+    saved = format_of(noether, id)
+    expect saved.drawn == 8 and saved.answered == 4 and saved.quotas.size == 4
+    cases: List<((Int, Int), (Int, Int), Int, Text)> = [
+      ((2, 1), (5, 1), 4, "“Statistical” has to draw from 1 to its size, which is 4."),
+      ((2, 1), (0, 0), 4, "“Statistical” has to draw from 1 to its size, which is 4."),
+      ((2, 3), (2, 1), 6, "The minimum for “Classical” has to be from 0 to the 2 that it draws."),
+      ((2, -1), (2, 1), 4, "The minimum for “Classical” has to be from 0 to the 2 that it draws."),
+      ((2, 1), (2, 1), 3, "Students have to answer at least 4 topics, the sum of the minimums."),
+      ((2, 1), (2, 1), 9, "Students can't answer more topics than the 8 that they draw."),
+    ]
+
+    for (classical, statistical, answered, reason) in cases {
+      call = numbering(noether, id, [classical, (2, 1), (2, 1), statistical], answered)
+      expect noether.send(call) fails e and e.message == reason
+    }
+
+    expect professor("born").send(numbering(noether, id, two_each, 5)) fails e
+      and e.kind is :not_found
+    expect format_of(noether, id) == saved
+  })
+}
+
+test "the numbers have to be for just the list's areas" {
+  play(() => {
+    noether = professor()
+    id = set_exam_by_area(noether)
+    (saved, was) = (format_of(noether, id), shown_numbers(noether, id))
+    others = was.entries.filter(entry => entry.area != "Quantum")
+    extra = Entry { area: each("Optics", "QUANTUM"), drawn: 1, minimum: 0 }
+    cases: List<(List<Entry>, Text)> = [
+      (others, "Give “Quantum” both of its numbers."),
+      (others + [Entry { ..was.entries[2], minimum: none }], "Give “Quantum” both of its numbers."),
+      (was.entries + [extra], "Give numbers for just the areas that are on the list, once each."),
+    ]
+
+    for (entries, reason) in cases {
+      call = Server.exams.draw_by_area(id, Edit.of(was, Numbers { ..was, entries }))
+      expect noether.send(call) fails e and e.message == reason
+    }
+
+    expect format_of(noether, id) == saved
+  })
+}
+
+test "the areas can draw 20 topics between them, and no more" {
+  play(() => {
+    noether = professor()
+    id = set_exam_by_area(noether, listed_under([("A", 15), ("B", 15)]), [(10, 1), (10, 1)])
+    expect noether.send(numbering(noether, id, [(11, 1), (10, 1)], 4)) fails e
+      and e.message == "An exam can draw up to 20 topics, and that would make 21."
+    expect format_of(noether, id).drawn == 20
+  })
+}
+
+test "a new exam draws from the whole list, and has no areas to give numbers to" {
+  play(() => {
+    noether = professor()
+    format = Format { quotas: [Quota { area: "Optics", drawn: 9, minimum: 9 }] }
+    id = noether.send(Server.exams.set(NewExam { details: details_on("2027-03-15"), format }))
+    expect noether.send(numbering(noether, id, [], 2)) fails e
+      and e.message == "List some topics first, so that there are areas."
+    expect format_of(noether, id) == Format {}
+  })
+}
+
+fn expect_no_start(owner: TestClient, id: Str, reason: Str) {
+  expect owner.send(Server.exam_day.start(id)) fails e
+    and e.message == "The numbers don't fit the list. {reason}"
+}
+
+test "editing the list leaves the numbers alone, and the exam only starts if they fit" {
+  play(() => {
+    noether = professor()
+    id = set_exam_by_area(noether)
+    saved = format_of(noether, id)
+    noether.send(Server.topics.add(id, "Lasers"))
+    expect format_of(noether, id) == saved
+    expect_no_start(noether, id, "“No area” has no numbers.")
+    _ = noether.send(numbering(noether, id, two_each + [(1, 0)], 4))
+    remove_last_topic(noether, id)
+    expect format_of(noether, id).drawn == 9
+    expect_no_start(noether, id, "“No area” has too few topics: it draws 1 and has 0.")
+
+    _ = noether.send(numbering(noether, id, two_each, 4))
+    for _ in 0..3 { remove_last_topic(noether, id) }
+    expect_no_start(noether, id, "“Statistical” has too few topics: it draws 2 and has 1.")
+    noether.send(Server.topics.add(id, "STATISTICAL:\nEntropy"))
+    noether.send(Server.exam_day.start(id))
+    expect format_of(noether, id) == saved
+  })
+}
+
+test "the numbers and the way of drawing are fixed while the exam is under way" {
+  play(() => {
+    noether = professor()
+    id = set_exam_by_area(noether)
+    saved = format_of(noether, id)
+    switching_back = Server.exams.change_format(id, Edit.of(saved, saved))
+    noether.send(Server.exam_day.start(id))
+    fixed = "The exam has started, so that can't be changed."
+    expect noether.send(numbering(noether, id, [(3, 1)], 4)) fails e and e.message == fixed
+    expect noether.send(switching_back) fails e and e.message == fixed
+    expect format_of(noether, id) == saved
+
+    noether.send(Server.exam_day.postpone(id))
+    _ = noether.send(switching_back)
+    expect format_of(noether, id) == Format { drawn: 8, answered: 4 }
+  })
+}
+
+test "of a start and a paste that spoils the numbers at the same time, just one happens" {
+  play(() => {
+    noether = professor()
+    id = set_exam_by_area(noether)
+    racing = [Server.exam_day.start(id), Server.topics.add(id, "Lasers")]
+    simulate(only: [], () => {
+      replies = tasks.map_index(2, i => noether.post_call(racing[i]))
+      exam = noether.send(Server.exams.one(id))
+      expect replies.count(reply => reply.status() == 200) == 1
+      expect (exam.topics.size == 21) == (exam.stage is :preparing)
+    })
+  })
+}
