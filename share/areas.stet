@@ -19,6 +19,11 @@ pub fn Area.count_in(self, numbers: [Int]) -> Int {
   numbers.count(number => @topic_numbers.has(number))
 }
 
+// The areas in which these topics don't meet the minimum.
+pub fn short_of(areas: [Area], numbers: [Int]) -> List<Area> {
+  areas.filter(area => area.count_in(numbers) < area.minimum)
+}
+
 // ## Whether the numbers fit the list
 
 pub fn Area.fits(self) -> Bool { 1 <= @drawn <= @topic_numbers.size }

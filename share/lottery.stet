@@ -1,5 +1,7 @@
 // Draws topics by their numbers, as balls are drawn from an urn.
+import ./areas { Area }
 import ./lottery_proofs { are_reaches, full_urn, taken_from }
+import ./paper { DrawSize }
 
 // Every set of `size` numbers from 1 to `topic_count` is equally likely. The last two claims say
 // that a draw depends on nothing but one fair reach for each ball, and lottery_proofs.stet shows
@@ -23,6 +25,22 @@ pub fn draw(topic_count: Size, size: Size) -> List<Int> {
   }
 
   draw_by(topic_count, reaches)
+}
+
+// Each area has an urn of its own. With no areas, one urn has the whole list.
+pub fn urns_for(by_area: [Area], topic_count: Size, drawn: DrawSize) -> List<Area> {
+  if not by_area.is_empty() { return by_area }
+  [Area { name: "", topic_numbers: List.filled_by(topic_count, i => i + 1), drawn, minimum: 0 }]
+}
+
+pub fn draw_from_each(urns: [Area]) -> List<Int> {
+  var numbers = List<Int>()
+  for area in urns {
+    balls = draw(area.topic_numbers.size, area.drawn)
+    numbers += balls.map(ball => area.topic_numbers[ball - 1])
+  }
+
+  numbers
 }
 
 fn draw_by(topic_count: Size, reaches: [Int]) -> List<Int> {

@@ -12,6 +12,19 @@ test "each set of topics comes from equally many ways of reaching in" {
   expect ways_by_set.size == 20 and ways_by_set.all((_, ways) => ways == 6)
 }
 
+// Each of the 3 × 3 draws should come 2,000 times, with the same deviation as below.
+test "draws by area are spread evenly" {
+  urns: List<Area> = [
+    Area { name: "Optics", topic_numbers: [1, 4, 6], drawn: 2, minimum: 0 },
+    Area { name: "Matter", topic_numbers: [2, 3, 5], drawn: 1, minimum: 0 },
+  ]
+
+  var counts = Map<List<Int>, Int>()
+  for _ in 0..18_000 { counts.get_or_insert(draw_from_each(urns).sorted(), 0) += 1 }
+  expect counts.size == 9 and counts.all((_, count) => 1_700 < count < 2_300)
+  expect counts.all((numbers, _) => numbers.size == 3 and numbers.count(it => it is 1 | 4 | 6) == 2)
+}
+
 // Each of the 10 sets should come 2,000 times. Its standard deviation is 42, and this allows seven.
 test "real draws are spread evenly" {
   var counts = Map<List<Int>, Int>()

@@ -1,6 +1,7 @@
 // A student's turn: they draw their topics, and choose which to answer.
 import calls
 import server/backend { After, Tx, User }
+import ../share/areas { Area }
 import ../share/lottery
 import ./access
 import ./state { database, Choice, Draw, State }
@@ -8,21 +9,21 @@ import ./state { database, Choice, Draw, State }
 // A transaction can't use random numbers, so these are drawn first. Nobody sees them unless they're
 // saved, and a student who already has a draw keeps that one.
 export mutation draw(user: User, exam_id: Text) -> After<NewDraw, ()> {
-  // The numbers are those of the lottery's first and only try, among `topic_count` topics.
-  claim lottery.draw.calls.size <= 1
+  // The numbers are those of the lottery's first and only try, from `urns`.
+  claim lottery.draw_from_each.calls.size <= 1
   claim if succeeds {
-    any lottery.draw(count, _) returned numbers {
-      identical(result.value, NewDraw { exam_id, topic_count: count, numbers })
+    any lottery.draw_from_each(tried) returned numbers {
+      identical(result.value, NewDraw { exam_id, urns: tried, numbers })
     }
   }
 
   exam = access.joined_exam(database.state(), user.id, exam_id)
   exam.check_started()
-  topic_count = exam.topics.size
-  After(NewDraw { exam_id, topic_count, numbers: lottery.draw(topic_count, exam.format.drawn) })
+  urns = exam.urns()
+  After(NewDraw { exam_id, urns, numbers: lottery.draw_from_each(urns) })
 }
 
-data NewDraw { exam_id: Text, topic_count: Int, numbers: List<Int> }
+data NewDraw { exam_id: Text, urns: List<Area>, numbers: List<Int> }
 
 NewDraw is backend.Change {
   fn save(self, _user: User, edit db: State, edit tx: Tx) {
@@ -30,10 +31,9 @@ NewDraw is backend.Change {
     spec has_drawn = (old db).draws.row(own_key) is not none
 
     // A first draw is saved just as it came, and only if it was made among all of the exam's
-    // topics.
+    // topics, in the areas that they're now in.
     claim if succeeds and not has_drawn {
-      db.draws.row(own_key)?.numbers == @numbers
-        and db.exams.row(@exam_id)?.topics.size == @topic_count
+      db.draws.row(own_key)?.numbers == @numbers and db.exams.row(@exam_id)?.urns() == @urns
     }
 
     claim db.draws.differs_only_at((old db).draws, own_key)
@@ -45,7 +45,7 @@ NewDraw is backend.Change {
     claim if (old db).exams.row(@exam_id) is some(started)
         and started.stage is not :preparing
         and (old db).seats.row(own_key)?.is_called == true
-        and started.topics.size == @topic_count
+        and started.urns() == @urns
         and started.is_full_draw(@numbers)
         and (old db).choices.row(own_key) is none {
       succeeds
@@ -54,7 +54,7 @@ NewDraw is backend.Change {
     key = (@exam_id, tx.user_id)
     if db.draws.has(key) { return }
     exam = access.exam_to_draw_in(db, tx, @exam_id)
-    if exam.topics.size != @topic_count or not exam.is_full_draw(@numbers) {
+    if exam.urns() != @urns or not exam.is_full_draw(@numbers) {
       fail calls.invalid("The exam has just changed, so nothing was drawn. Please try again.")
     }
 
@@ -72,7 +72,8 @@ export mutation choose(edit db: State, edit tx: Tx, exam_id: Text, numbers: List
       == (access.is_seated(old db, key.1, exam_id)
         and (old db).exams.row(exam_id) is some(exam)
         and (old db).draws.row(key) is some(drawn)
-        and drawn.allows(numbers, exam.format))
+        and drawn.allows(numbers, exam.format)
+        and exam.meets_minimums(numbers))
   }
 
   claim if succeeds and (old db).choices.row(key) is none {
@@ -83,11 +84,17 @@ export mutation choose(edit db: State, edit tx: Tx, exam_id: Text, numbers: List
 }
 
 fn save_choice(edit db: State, tx: Tx, exam_id: Str, numbers: [Int]) {
-  format = access.joined_exam(db, tx.user_id, exam_id).format
+  exam = access.joined_exam(db, tx.user_id, exam_id)
   key = (exam_id, tx.user_id)
   drawn = db.draws.get(key) else fail calls.invalid("Draw your topics first.")
-  if not drawn.allows(numbers, format) {
-    fail calls.invalid("Choose {format.answered} of the topics that you drew.")
+  if not drawn.allows(numbers, exam.format) {
+    fail calls.invalid("Choose {exam.format.answered} of the topics that you drew.")
+  }
+
+  if not exam.meets_minimums(numbers) {
+    wanted = areas.short_of(exam.areas(), numbers)
+      .map(area => "at least {area.minimum} from “{areas.label(area.name)}”")
+    fail calls.invalid("Choose {wanted.join(" and ")}.")
   }
 
   if db.choices.get(key) is some(earlier) {

@@ -3,6 +3,7 @@ import test_tabs { css }
 import server/scenarios { TestClient, anonymous, becomes_true, kill, start, wait }
 import ../share/paper { Format }
 import ./account { joined }
+import ./area_list { set_exam_by_area }
 import ./exam_day
 import ./exams { five_topics, professor, set_exam, topics_of }
 import ./main { play }
@@ -17,7 +18,15 @@ pub data Room { id: Text, noether: TestClient, lise: TestClient, lise_id: Text }
 
 pub fn room(lines: Str = five_topics, format: Format = Format {}) -> Room {
   noether = professor()
-  id = set_exam(noether, lines, format)
+  open_room(noether, set_exam(noether, lines, format))
+}
+
+fn room_by_area(answered: Int = 4) -> Room {
+  noether = professor()
+  open_room(noether, set_exam_by_area(noether, answered: answered))
+}
+
+fn open_room(noether: TestClient, id: Str) -> Room {
   (lise, lise_id) = enrolled(noether, id, "lise")
   noether.send(Server.exam_day.start(id))
   noether.send(Server.exam_day.call(id, lise_id, true))
@@ -244,5 +253,39 @@ test "when every drawn topic has to be answered, drawing is choosing" {
     lise.send(Server.orals.draw(id))
     exam = lise.send(Server.study.exam(id))
     expect exam.progress is :chosen and exam.marks.map(it => it.number) == drawn_by(lise, id)
+  })
+}
+
+// ## By area
+
+// Two from each of Classical, Electrodynamics, Quantum and Statistical.
+pub fn is_two_each(numbers: [Int]) -> Bool {
+  Set.of(numbers).size == 8
+    and [5, 10, 16, 20].map(last => numbers.count(number => 1 <= number <= last)) == [2, 4, 6, 8]
+}
+
+test "a draw has each area's number, and a choice has to meet each minimum" {
+  play(() => {
+    Room { id, lise, .. } = room_by_area()
+    lise.send(Server.orals.draw(id))
+    drawn = drawn_by(lise, id)
+    lise.send(Server.orals.draw(id))
+    expect is_two_each(drawn) and drawn_by(lise, id) == drawn
+
+    [c1, c2, e1, _, q1, q2, s1, _] = drawn.sorted() else panic("eight are drawn")
+    expect lise.send(Server.orals.choose(id, [c1, c2, q1, s1])) fails e
+      and e.message == "Choose at least 1 from “Electrodynamics”."
+    expect lise.send(Server.orals.choose(id, [c1, c2, q1, q2])) fails e
+      and e.message == "Choose at least 1 from “Electrodynamics” and at least 1 from “Statistical”."
+    lise.send(Server.orals.choose(id, [c2, e1, q2, s1]))
+    expect lise.send(Server.study.exam(id)).marks.map(it => it.number) == [c2, e1, q2, s1]
+  })
+}
+
+test "by area too, drawing is choosing when every drawn topic has to be answered" {
+  play(() => {
+    Room { id, lise, .. } = room_by_area(answered: 8)
+    lise.send(Server.orals.draw(id))
+    expect is_two_each(lise.send(Server.study.exam(id)).marks.map(it => it.number))
   })
 }

@@ -118,6 +118,14 @@ pub inline fn own_choices(before: State, after: State, tx: Tx) -> Bool {
   })
 }
 
+pub inline fn met_minimums(before: State, after: State) -> Bool {
+  after.choices.all_changes(before.choices, (key, _, new_choice) => {
+    choice = new_choice else return true
+    exam = after.exams.get(key.0) else return false
+    exam.meets_minimums(choice.numbers)
+  })
+}
+
 pub inline fn fair_marks(before: State, after: State, tx: Tx) -> Bool {
   after.marks.all_changes(before.marks, (key, _, new_sheet) => {
     stored = new_sheet else return false

@@ -38,8 +38,11 @@ fn draw_of(numbers: List<Int>) -> Draw { Draw(numbers, Moment.epoch()) }
 
 // Noether and Dirac are professors, and everyone else is a student.
 fn first_broken_rule(user_id: Str, make_edit: fn(edit State)) -> Text? {
+  first_broken_in(sample_state(), user_id, make_edit)
+}
+
+fn first_broken_in(before: State, user_id: Str, make_edit: fn(edit State)) -> Text? {
   role = if user_id is "noether" | "dirac" { Role.professor } else { Role.student }
-  before = sample_state()
   var after = copy before, tx = saved_state.fake_tx(user_id, Moment.epoch(), role.rank())
   make_edit(edit after)
   saved_state.run_rules(before, after, edit tx)
@@ -153,6 +156,22 @@ test "a student chooses once, and chooses the right number of their own drawn to
   expect not may_choose("bose", "bose", [1, 1]) and not may_choose("bose", "bose", [1, 3])
   expect not may_choose("wu", "wu", [1, 4]) and not may_choose("lev", "lev", [1, 4])
   expect not is_allowed("lev", db => db.choices.remove(("qm", "lev")))
+}
+
+fn is_allowed_by_area(user_id: Str, make_edit: fn(edit State)) -> Bool {
+  var before = sample_state()
+  before.exams.put("qm", exam_by_area())
+  before.draws.put(("qm", "bose"), draw_of([4, 2, 3]))
+  first_broken_in(before, user_id, make_edit) is none
+}
+
+test "by area, a draw has each area's number, and a choice meets each minimum" {
+  expect is_allowed_by_area("wu", db => db.draws.put(("qm", "wu"), draw_of([5, 1, 3])))
+  expect not is_allowed_by_area("wu", db => db.draws.put(("qm", "wu"), draw_of([5, 1, 4])))
+  expect not is_allowed_by_area("wu", db => db.draws.put(("qm", "wu"), draw_of([5, 2, 3])))
+  first = each(2, 4)
+  choice = Choice { numbers: [first, 3] }
+  expect is_allowed_by_area("bose", db => db.choices.put(("qm", "bose"), choice)) == (first == 4)
 }
 
 fn may_mark(user_id: Str, student_id: Str, numbers: [Int], points: Points) -> Bool {

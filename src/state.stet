@@ -33,17 +33,27 @@ pub fn Exam.areas(self) -> List<Area> {
   if @format.is_by_area() { area_list.of(@topics, @format.quotas) } else { [] }
 }
 
+pub fn Exam.urns(self) -> List<Area> { lottery.urns_for(@areas(), @topics.size, @format.drawn) }
+
 pub fn Exam.areas_fit(self) -> Bool { not @format.is_by_area() or areas.fit(@areas(), @format) }
 
 pub fn Exam.is_full_draw(self, numbers: [Int]) -> Bool {
   claim result
     == (numbers.size == @format.drawn
       and lottery.are_different(numbers)
-      and (every number in numbers { 1 <= number <= @topics.size }))
+      and (every number in numbers { 1 <= number <= @topics.size })
+      and (every area in @areas() { area.count_in(numbers) == area.drawn }))
 
   numbers.size == @format.drawn
     and lottery.are_different(numbers)
     and numbers.all(number => 1 <= number <= @topics.size)
+    and @areas().all(area => area.count_in(numbers) == area.drawn)
+}
+
+pub fn Exam.meets_minimums(self, chosen: [Int]) -> Bool {
+  claim result == (every area in @areas() { area.count_in(chosen) >= area.minimum })
+
+  areas.short_of(@areas(), chosen).is_empty()
 }
 
 pub fn Exam.check_started(self) {
@@ -226,6 +236,10 @@ pub State is saved_state.Stored {
       rules.own_choices(before, after, tx),
     )
     proved require kept_choices
+
+    kept_minimums =
+      tx.keeps_rule("a choice meets every area's minimum", rules.met_minimums(before, after))
+    proved require kept_minimums
 
     kept_marks = tx.keeps_rule(
       "only the professor marks a student, on the topics that they chose and on the exam's scale",
