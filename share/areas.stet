@@ -30,6 +30,7 @@ pub fn Area.fits(self) -> Bool { 1 <= @drawn <= @topic_numbers.size }
 
 // The totals were checked when they were saved, so it's only ever an area that stops fitting.
 pub fn fit(areas: [Area], format: Format) -> Bool {
+  if not format.is_by_area() { return true }
   areas.all(area => area.fits())
     and areas.sum(area => area.drawn) == format.drawn
     and areas.sum(area => area.minimum) <= format.answered

@@ -37,6 +37,13 @@ h1, h2 { overflow-wrap: anywhere }
 .columns > form { align-self: start }
 .narrow-form { max-width: 36rem }
 .format-fields { display: grid; grid-template-columns: repeat(3, 1fr); gap: 1rem; align-items: start }
+.format-fields > p { display: grid; align-self: center; margin: 0; overflow-wrap: anywhere }
+.format-fields output { font-size: 1.25rem; font-weight: 600 }
+.entry-fields { grid-template-columns: 2fr 1fr 1fr }
+.totals { padding-top: 1rem; border-top: 1px solid var(--border) }
+.area-table :is(th, td) { padding-inline: .25rem }
+.area-table td:first-child { white-space: normal; overflow-wrap: anywhere }
+.misfits { overflow-wrap: anywhere }
 textarea.tall { min-height: 8rem; max-height: 24rem }
 .with-aside { display: grid; grid-template-columns: minmax(0, 1fr) 24rem; gap: 2rem; align-items: start }
 @media (min-height: 42rem) { .pinned { position: sticky; top: 4.25rem } }

@@ -1,6 +1,7 @@
 import calls { Edit, Seen }
 import tasks
-import server/scenarios { TestClient }
+import test_tabs { BrowserTab, css }
+import server/scenarios { TestClient, becomes_true, wait }
 import ../share/paper { Wording }
 import ./exam_day
 import ./exams { NewExam, details_on, four_fields, listed_under, professor, set_exam, topics_of }
@@ -196,5 +197,87 @@ test "of a start and a paste that spoils the numbers at the same time, just one 
       expect replies.count(reply => reply.status() == 200) == 1
       expect (exam.topics.size == 21) == (exam.stage is :preparing)
     })
+  })
+}
+
+// ## The professor's screens
+
+fn type_numbers(tab: BrowserTab, area: Str, drawn: Str, minimum: Str) {
+  tab.type("Drawn from {area}", drawn)
+  tab.type("Minimum to answer from {area}", minimum)
+}
+
+fn save_numbers(tab: BrowserTab) {
+  tab.click("Save the numbers")
+  wait(1s)
+}
+
+test "a professor switches to areas and back, which keeps the two totals" with test_tabs {
+  play(() => {
+    noether = professor()
+    id = set_exam(noether, four_fields())
+    tab = noether.open_tab("/teach/{id}/settings")
+    expect tab.attribute("Whole list", "aria-pressed") == "true"
+    tab.click("By area")
+    for area in ["Classical", "Electrodynamics", "Statistical"] {
+      type_numbers(tab, area, "1", "0")
+    }
+
+    tab.type("Topics to answer", "3")
+    save_numbers(tab)
+    expect tab.is_visible("Give “Quantum” both of its numbers.")
+      and format_of(noether, id) == Format {}
+
+    type_numbers(tab, "Quantum", "2", "1")
+    expect tab.texts(css("output")) == ["5"] and tab.is_visible("Save the numbers to switch.")
+    save_numbers(tab)
+    expect tab.has_text(css("hgroup"), "Draw 5, answer 3, by area")
+    tab.visit("/teach/{id}/topics")
+    expect tab.count(css(".chart, .misfits")) == 0
+    expect tab.texts(css(".area-table td")) == [
+      "Classical", "5", "1", "0",
+      "Electrodynamics", "5", "1", "0",
+      "Quantum", "6", "2", "1",
+      "Statistical", "4", "1", "0",
+    ]
+
+    tab.click("Settings")
+    tab.click("Whole list")
+    save_numbers(tab)
+    expect format_of(noether, id) == Format { drawn: 5, answered: 3 }
+  })
+}
+
+test "a professor is told which areas don't fit, until they save numbers that do" with test_tabs {
+  play(() => {
+    noether = professor()
+    id = set_exam_by_area(noether)
+    tab = noether.open_tab("/teach/{id}/settings")
+    noether.send(Server.topics.add(id, "Lasers"))
+    expect becomes_true(
+      5s,
+      () => tab.is_visible(css(".misfits", showing: "“No area” has no numbers.")),
+    )
+    type_numbers(tab, "No area", "1", "0")
+    save_numbers(tab)
+    expect tab.count(css(".misfits")) == 0 and format_of(noether, id).drawn == 9
+
+    remove_last_topic(noether, id)
+    expect becomes_true(5s, () => tab.is_visible(css(".misfits", showing: "“No area” has too few")))
+    wait(1s)
+    save_numbers(tab)
+    expect tab.count(css(".misfits")) == 0 and format_of(noether, id).drawn == 8
+
+    for _ in 0..3 { remove_last_topic(noether, id) }
+    noether.send(Server.topics.add(id, "Optics:\nLenses"))
+    tab.visit("/teach/{id}/topics")
+    expect tab.has_text(
+      css(".misfits"),
+      "“Statistical” has too few topics: it draws 2 and has 1. “Optics” has no numbers.",
+    )
+    expect tab.texts(css(".area-table td"))[12..]
+      == ["Statistical", "1", "2", "1", "Optics", "1", "–", "–"]
+    tab.resize(390, 800)
+    expect not tab.overflows_horizontally(css(".area-table"))
   })
 }

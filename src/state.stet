@@ -35,7 +35,7 @@ pub fn Exam.areas(self) -> List<Area> {
 
 pub fn Exam.urns(self) -> List<Area> { lottery.urns_for(@areas(), @topics.size, @format.drawn) }
 
-pub fn Exam.areas_fit(self) -> Bool { not @format.is_by_area() or areas.fit(@areas(), @format) }
+pub fn Exam.areas_fit(self) -> Bool { areas.fit(@areas(), @format) }
 
 pub fn Exam.is_full_draw(self, numbers: [Int]) -> Bool {
   claim result

@@ -3,7 +3,9 @@ import locale
 import ../../share/marks { Points }
 import ../../share/paper { Format, Topic, Wording }
 
-pub fn format_summary(format: Format) -> Text { "Draw {format.drawn}, answer {format.answered}" }
+pub fn format_summary(format: Format) -> Text {
+  "Draw {format.drawn}, answer {format.answered}{if format.is_by_area() { ", by area" } else { "" }}"
+}
 
 pub fn out_of(points: Points, format: Format) -> Text {
   "{locale.number(points)} / {format.top_mark}"

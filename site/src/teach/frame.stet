@@ -2,6 +2,7 @@
 import locale
 import router
 import widgets/tabs
+import ../../../share/areas
 import ../../../src/exams
 import ../badges { StageBadge }
 import ../layout { Shell }
@@ -29,6 +30,11 @@ pub view TeachFrame(id: Text, children: view()) at "/teach/{id}" in Shell {
     </hgroup>
     <StageButtons exam={@exam}/>
   </header>
+  if not areas.fit(@exam.areas, @exam.format) {
+    <p class="alert warning misfits" role="status">
+      "{areas.misfits(@exam.areas)} The exam can't start until you mend the list, or save the numbers in Settings."
+    </p>
+  }
   <tabs.Tabs
     id="sections"
     aria-label="Sections"

@@ -4,8 +4,9 @@ import router
 import widgets/dialog
 import widgets/toasts
 import ../../../src/exams { OwnExam }
-import ../exam_fields { DetailsFields, FormatFields }
+import ../exam_fields { DetailsFields }
 import ./frame { TeachFrame }
+import ./numbers_card { NumbersCard }
 
 view SettingsScreen(id: Text) at "/teach/{id}/settings" in TeachFrame {
   live exam = await Server.exams.one(id)
@@ -14,7 +15,7 @@ view SettingsScreen(id: Text) at "/teach/{id}/settings" in TeachFrame {
     <DetailsForm exam={@exam} key={id}/>
     <div class="stack">
       if @exam.stage is :preparing {
-        <FormatForm exam={@exam} key={id}/>
+        <NumbersCard exam={@exam} key={id}/>
         <DeleteCard exam={@exam}/>
       } else {
         <p class="alert">
@@ -40,24 +41,6 @@ view DetailsForm(exam: OwnExam) {
     <h2>"Details"</h2>
     <DetailsFields details={edit @draft}/>
     <footer><button>"Save the details"</button></footer>
-  </form>
-}
-
-view FormatForm(exam: OwnExam) {
-  var draft = Draft.of(exam.format)
-
-  <form
-    class="card"
-    edits={edit @draft}
-    key={exam.id}
-    on.submit={
-      await Server.exams.change_format(exam.id, form)
-      toasts.show("The numbers are saved.", kind: :success)
-    }
-  >
-    <h2>"The draw and the marks"</h2>
-    <FormatFields format={edit @draft}/>
-    <footer><button>"Save the numbers"</button></footer>
   </form>
 }
 

@@ -9,6 +9,7 @@ import ../../../src/exams
 import ../../../src/topics
 import ../chance_chart { ChanceChart }
 import ../layout { Field }
+import ./area_table { AreaTable }
 import ./frame { TeachFrame }
 
 view TopicsScreen(id: Text) at "/teach/{id}/topics" in TeachFrame {
@@ -31,7 +32,12 @@ view TopicsScreen(id: Text) at "/teach/{id}/topics" in TeachFrame {
       } else {
         <p class="alert">"The exam has started, so the list is fixed."</p>
       }
-      if @exam.topics.size >= @exam.format.drawn {
+      if @exam.format.is_by_area() {
+        <div class="card stack after-list">
+          <h2>"What students are up against"</h2>
+          <AreaTable listed={@exam.areas}/>
+        </div>
+      } else if @exam.topics.size >= @exam.format.drawn {
         <div class="card stack after-list">
           <h2>"What students are up against"</h2>
           <ChanceChart topic_count={@exam.topics.size} format={@exam.format}/>
