@@ -67,7 +67,7 @@ pub fn needed_to_be_certain(topic_count: Size, format: Format) -> Int {
 }
 
 // How many draws hold no prepared topic, how many hold exactly one, and so on.
-pub fn tally_draws(prepared: Size, unprepared: Size, drawn: paper.DrawSize) -> List<Integer> {
+pub fn tally_draws(prepared: Size, unprepared: Size, drawn: paper.DrawCount) -> List<Integer> {
   claim result.size == drawn + 1
   claim every held in 0..=drawn {
     result[held].value() == binomial(prepared, held) * binomial(unprepared, drawn - held)
@@ -78,7 +78,7 @@ pub fn tally_draws(prepared: Size, unprepared: Size, drawn: paper.DrawSize) -> L
 }
 
 // The numbers of ways to choose 0, 1 and so on up to `most` things from `count`.
-fn binomials(count: Size, most: paper.DrawSize) -> List<Integer> {
+pub fn binomials(count: Size, most: paper.DrawCount) -> List<Integer> {
   claim result.size == most + 1
   claim every size in 0..=most { result[size].value() == binomial(count, size) }
 
