@@ -70,6 +70,8 @@ p.topic-row { margin: .25rem 0 0 }
   margin: .5rem 0 .25rem; padding: 0 .625rem .375rem; border-bottom: 1px solid var(--border);
 }
 .area h2 small { flex: none; font: .8125rem var(--font-sans); color: var(--muted-foreground) }
+.area-facts { display: flex; flex-wrap: wrap; justify-content: space-between; gap: 0 1rem; max-width: none; margin: 0 .625rem .375rem; font-size: .8125rem; color: var(--muted-foreground) }
+.gain b { color: var(--foreground) }
 .tick-row { display: flex; align-items: center; gap: .625rem; margin: 2px 0; padding: .5rem .625rem; border-radius: var(--radius); cursor: pointer }
 .tick-row:hover { background: var(--muted) }
 .tick-row:has(:checked) { background: color-mix(in oklab, var(--primary) 10%, transparent) }
@@ -82,8 +84,11 @@ p.topic-row { margin: .25rem 0 0 }
 .chance > .one-more { margin-top: .375rem; padding: .625rem .75rem; border-radius: var(--radius); background: color-mix(in oklab, var(--chalk) 20%, transparent) }
 .chance-pill { display: none }
 
+.one-more { overflow-wrap: anywhere }
+.area-picker { width: auto; max-width: 11rem; text-overflow: ellipsis }
 .chart { display: grid; gap: .5rem }
 .chart input { width: calc(100% - 2.25rem); margin-inline: 2.25rem 0 }
+.chart > small { padding-inline-start: 2.25rem; text-align: center }
 .chart p.supposed { padding-inline-start: 2.25rem; text-align: center; font-size: .875rem }
 .bars { display: grid; grid-template-columns: 2.25rem 1fr; height: 7rem }
 .bars .scale {

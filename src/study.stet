@@ -1,6 +1,7 @@
 // An exam as a student sees it, from preparing to their marks.
 import server/backend { Tx, User }
 import server/private_rows { Private }
+import ../share/areas { Area }
 import ../share/marks { Mark }
 import ../share/paper { Details, Format, Topic }
 import ../share/progress { Progress, Stage }
@@ -17,6 +18,7 @@ pub data JoinedExam {
   format: Format,
   professor: Text,
   topics: List<Topic>,
+  areas: List<Area>,  // There are none unless the exam is by area.
   stage: Stage,
   progress: Progress,
   draw: OwnDraw?,
@@ -47,6 +49,7 @@ spec fn is_as_saved(db: State, user: User, sent: JoinedExam) -> Bool {
   db.exams.row(sent.id) is some(saved)
     and sent.topics == saved.topics
     and sent.format == saved.format
+    and sent.areas == saved.areas()
     and sent.prepared == access.own_ticks(db, user, sent.id)
     and sent.draw?.numbers == db.draws.row((sent.id, user.id))?.numbers
     and if saved.stage is :marks_released
@@ -67,6 +70,7 @@ fn shown(db: State, user: User, id: Str, joined: Exam) -> JoinedExam {
     format: joined.format,
     professor: account.name_of(db, joined.professor_id),
     topics: joined.topics,
+    areas: joined.areas(),
     stage: joined.stage,
     progress: db.progress((id, user.id), visible_marks),
     draw: db.draws.get((id, user.id))

@@ -23,7 +23,7 @@ pub fn tick_all(student: TestClient, id: Str, numbers: [Int]) {
   }
 }
 
-fn panel(tab: BrowserTab) -> List<Text> { tab.texts(css(".chance-figure, .exact, .one-more")) }
+pub fn panel(tab: BrowserTab) -> List<Text> { tab.texts(css(".chance-figure, .exact, .one-more")) }
 
 test "each tick changes the chance, and what one more would add" with test_tabs {
   play(() => {

@@ -15,29 +15,7 @@ table Milestone | title: Str | percent: Int {
 pub view ChanceChart(topic_count: Size, format: Format, prepared: Size? = none) {
   live curve = odds.curve(topic_count, format)
 
-  var moved_to: Int? = none
-  live supposed = min(@moved_to else prepared else topic_count / 2, topic_count)
-
-  // The slider goes back to where the student stands whenever they tick something.
-  task follow_ticks {
-    restart on prepared
-
-    @moved_to = none
-  }
-
-  <div class="chart">
-    <Bars curve={@curve} prepared={prepared else -1} supposed={@supposed}/>
-    <input
-      type="range"
-      aria-label="Suppose this many were prepared"
-      min="0"
-      max={topic_count}
-      value={@supposed}
-      on.input={@moved_to = value}
-    />
-    <p class="supposed">
-      "With {@supposed} of {topic_count} prepared: " <b>{percent.text(@curve[@supposed])}</b>
-    </p>
+  <CurveChart curve={@curve} prepared={prepared}>
     <dl class="milestones">
       for milestone in Milestone.all {
         needed = odds.milestone(@curve, milestone.percent) else continue
@@ -47,6 +25,37 @@ pub view ChanceChart(topic_count: Size, format: Format, prepared: Size? = none) 
         </div>
       }
     </dl>
+  </CurveChart>
+}
+
+// `curve` has the chance with no topics prepared, with one, and so on. `children` goes below it.
+pub view CurveChart(curve: List<Chance>, prepared: Size?, children: view()) {
+  live topic_count = curve.size - 1
+
+  var moved_to: Int? = none
+  live supposed = min(@moved_to else prepared else @topic_count / 2, @topic_count)
+
+  // The slider goes back to where the student stands whenever they tick something.
+  task follow_ticks {
+    restart on prepared
+
+    @moved_to = none
+  }
+
+  <div class="chart">
+    <Bars curve={curve} prepared={prepared else -1} supposed={@supposed}/>
+    <input
+      type="range"
+      aria-label="Suppose this many were prepared"
+      min="0"
+      max={@topic_count}
+      value={@supposed}
+      on.input={@moved_to = value}
+    />
+    <p class="supposed">
+      "With {@supposed} of {@topic_count} prepared: " <b>{percent.text(curve[@supposed])}</b>
+    </p>
+    children()
   </div>
 }
 

@@ -2,6 +2,8 @@
 import icons { Icon }
 import locale
 import router
+import ../../share/area_odds
+import ../../share/areas
 import ../../share/marks
 import ../../share/odds
 import ../../share/percent
@@ -61,10 +63,17 @@ view JoinedExamCard(exam: JoinedExam) {
         " is your result"
       } else if exam.progress is not :waiting {
         <ProgressBadge progress={exam.progress}/>
+      } else if not areas.fit(exam.areas, exam.format) {
+        "You'll see your chance once the areas' numbers fit the list."
       } else if @ticks.size < exam.format.drawn {
         "The topics are still being written."
       } else {
-        <b class="card-figure">{percent.text(odds.chance_for(@ticks, exam.format))}</b>
+        chance = if exam.format.is_by_area() {
+          area_odds.chance_with(area_odds.standings_in(exam.areas, @ticks), exam.format.answered)
+        } else {
+          odds.chance_for(@ticks, exam.format)
+        }
+        <b class="card-figure">{percent.text(chance)}</b>
         " chance, with {@ticks.count(it => it)} of {@ticks.size} prepared"
       }
     </p>

@@ -1,10 +1,16 @@
 // Phrases that several screens use.
 import locale
+import ../../share/areas { Area }
 import ../../share/marks { Points }
 import ../../share/paper { Format, Topic, Wording }
 
 pub fn format_summary(format: Format) -> Text {
   "Draw {format.drawn}, answer {format.answered}{if format.is_by_area() { ", by area" } else { "" }}"
+}
+
+pub fn quota(area: Area) -> Text {
+  if area.minimum == 0 { return "Draw {area.drawn}, no minimum" }
+  "Draw {area.drawn}, answer at least {area.minimum}"
 }
 
 pub fn out_of(points: Points, format: Format) -> Text {

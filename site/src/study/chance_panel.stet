@@ -1,5 +1,5 @@
 // A student's chance, and what one more topic would add to it.
-import ../../../share/odds
+import ../../../share/odds { Chance }
 import ../../../share/paper { Format }
 import ../../../share/percent
 import ../chance_chart { ChanceChart }
@@ -11,31 +11,41 @@ pub view ChancePanel(ticks: List<Bool>, format: Format) {
   if ticks.size < format.drawn {
     <p class="card">"You'll see your chance once the list has at least {format.drawn} topics."</p>
   } else {
-    <div class="card chance">
-      <p class="eyebrow">"With {@prepared} of {ticks.size} prepared"</p>
-      <p class="chance-figure" role="status">{percent.text(@chance)}</p>
-      <p>
-        "chance of drawing at least {format.answered.with_noun("topic", "topics")} that you've prepared"
-      </p>
-      <p class="exact">
-        "Exactly {percent.with_commas(@chance.enough)} of {percent.with_commas(@chance.possible)} possible draws"
-      </p>
+    <ChanceCard ticks={ticks} format={format} chance={@chance}>
       <OneMore prepared={@prepared} unprepared={ticks.size - @prepared} format={format}/>
-    </div>
+    </ChanceCard>
     <div class="card stack after-list">
       <h2>"What it would take"</h2>
       <ChanceChart topic_count={ticks.size} format={format} prepared={@prepared}/>
     </div>
-
-    // A phone has no room for the panel beside the list, so this stays in sight instead.
-    <p class="chance-pill" aria-hidden="true">{percent.text(@chance)}</p>
   }
 }
+
+// `children` says what one more topic would add.
+pub view ChanceCard(ticks: List<Bool>, format: Format, chance: Chance, children: view()) {
+  <div class="card chance">
+    <p class="eyebrow">"With {ticks.count(is_ticked => is_ticked)} of {ticks.size} prepared"</p>
+    <p class="chance-figure" role="status">{percent.text(chance)}</p>
+    <p>
+      "chance of drawing at least {format.answered.with_noun("topic", "topics")} that you've prepared"
+      if format.quotas.any(quota => quota.minimum > 0) { ", including each area's minimum" }
+    </p>
+    <p class="exact">
+      "Exactly {percent.with_commas(chance.enough)} of {percent.with_commas(chance.possible)} possible draws"
+    </p>
+    children()
+  </div>
+
+  // A phone has no room for the panel beside the list, so this stays in sight instead.
+  <p class="chance-pill" aria-hidden="true">{percent.text(chance)}</p>
+}
+
+pub const cannot_miss = "You can't miss: every possible draw holds enough."
 
 view OneMore(prepared: Size, unprepared: Size, format: Format) {
   <p class="one-more">
     if prepared >= odds.needed_to_be_certain(prepared + unprepared, format) {
-      "You can't miss: every possible draw holds enough."
+      "{cannot_miss}"
     } else if prepared + 1 < format.answered {
       "One more adds nothing yet. Your chance starts at {format.answered} prepared topics."
     } else {

@@ -1,9 +1,14 @@
 // A student ticks the topics that they can defend, and sees what that does to their chance.
 import icons { Icon }
 import text_search
-import ../../../share/paper { Topic }
+import ../../../share/area_odds { Outlook, Step }
+import ../../../share/areas { Area }
+import ../../../share/paper { Topic, Wording }
+import ../../../share/percent
 import ../../../src/study
-import ../areas
+import ../headings
+import ../wording
+import ./area_panel { AreaPanel }
 import ./chance_panel { ChancePanel }
 import ./frame { StudyFrame }
 
@@ -21,23 +26,53 @@ view PrepareScreen(id: Text) at "/exams/{id}/prepare" in StudyFrame {
     Map.of(Server.study.tick.pending, call => (call.args.topic_id, call.args.is_prepared))
   live ticks = @exam.topics.map(topic => @unsaved.get(topic.id) else @exam.prepared.has(topic.id))
 
+  live outlook: Outlook? = if @exam.format.is_by_area() and areas.fit(@exam.areas, @exam.format) {
+    area_odds.outlook(area_odds.standings_in(@exam.areas, @ticks), @exam.format.answered)
+  } else {
+    none
+  }
+
   if @exam.topics.is_empty() {
     <p class="empty">"{@exam.professor} hasn't listed any topics yet."</p>
   } else {
     <div class="with-aside">
-      <Checklist exam_id={id} topics={@exam.topics} ticks={@ticks}/>
-      <aside class="stack pinned"><ChancePanel ticks={@ticks} format={@exam.format}/></aside>
+      <Checklist
+        exam_id={id}
+        topics={@exam.topics}
+        by_area={@exam.areas}
+        ticks={@ticks}
+        steps={@outlook?.steps else []}
+      />
+      <aside class="stack pinned">
+        if not @exam.format.is_by_area() {
+          <ChancePanel ticks={@ticks} format={@exam.format}/>
+        } else if @outlook is some(outlook) {
+          <AreaPanel listed={@exam.areas} ticks={@ticks} format={@exam.format} outlook={outlook}/>
+        } else {
+          <p class="card misfits">
+            "{areas.misfits(@exam.areas)} You'll see your chance once {@exam.professor} has mended that."
+          </p>
+        }
+      </aside>
     </div>
   }
 }
 
-view Checklist(exam_id: Text, topics: List<Topic>, ticks: List<Bool>) {
+// `by_area` is empty if the exam draws from the whole list.
+view Checklist(
+  exam_id: Text,
+  topics: List<Topic>,
+  by_area: List<Area>,
+  ticks: List<Bool>,
+  steps: List<Step>,
+) {
   var search = ""
   var showing = Showing.everything
 
+  live groups = if by_area.is_empty() { headings.of(topics) } else { by_area }
   live matches = List.filled_by(topics.size, at => {
-    wording = topics[at].wording
-    text_search.contains("{wording.area} {wording.title}", @search)
+    Wording { area, title } = topics[at].wording
+    text_search.contains("{area} {title}", @search)
       and (@showing is :everything or ticks[at] == (@showing is :prepared))
   })
 
@@ -62,18 +97,33 @@ view Checklist(exam_id: Text, topics: List<Topic>, ticks: List<Bool>) {
       <Icon name={icons.lock}/>"Tick what you could defend today. Only you can see your ticks."
     </p>
     if not @matches.has(true) { <p class="empty">"No topics match."</p> }
-    for area in areas.of(topics) if @matches[area.start..area.end].has(true) key area.start {
+    for area in @groups
+        if area.topic_numbers.any(number => @matches[number - 1])
+        key area.topic_numbers[0] {
       <div class="area">
-        if not area.name.is_empty() {
+        if not (area.name.is_empty() and by_area.is_empty()) {
           <h2>
-            <span>{area.name}</span>
+            <span>{areas.label(area.name)}</span>
             <small>
-              "{ticks[area.start..area.end].count(it => it)} of {area.end - area.start}"
+              "{area.topic_numbers.count(number => ticks[number - 1])} of {area.topic_numbers.size}"
             </small>
           </h2>
         }
-        for at in area.start..area.end if @matches[at] key topics[at].id {
-          <TickRow exam_id={exam_id} topic={topics[at]} number={at + 1} is_prepared={ticks[at]}/>
+        if area.drawn > 0 {
+          <p class="area-facts">
+            <span class="quota">{wording.quota(area)}</span>
+            if steps.first_where(it => by_area[it.at].name == area.name) is some(step) {
+              <span class="gain">"One more adds " <b>"{percent.figure(step.gain)} points"</b></span>
+            }
+          </p>
+        }
+        for number in area.topic_numbers if @matches[number - 1] key topics[number - 1].id {
+          <TickRow
+            exam_id={exam_id}
+            topic={topics[number - 1]}
+            number={number}
+            is_prepared={ticks[number - 1]}
+          />
         }
       </div>
     }
