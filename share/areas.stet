@@ -24,6 +24,11 @@ pub fn short_of(areas: [Area], numbers: [Int]) -> List<Area> {
   areas.filter(area => area.count_in(numbers) < area.minimum)
 }
 
+// Whether an accepted choice can be made from just these drawn topics.
+pub fn are_enough(areas: [Area], held: [Int], answered: Int) -> Bool {
+  held.size >= answered and short_of(areas, held).is_empty()
+}
+
 // ## Whether the numbers fit the list
 
 pub fn Area.fits(self) -> Bool { 1 <= @drawn <= @topic_numbers.size }

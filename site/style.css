@@ -106,6 +106,9 @@ p.topic-row { margin: .25rem 0 0 }
 .milestones dt { font-weight: 600; color: inherit }
 .milestones dd { margin: 0; font-size: .8125rem }
 
+.area-outcomes { display: grid; gap: .375rem }
+.area-outcomes > * { margin: 0; overflow-wrap: anywhere }
+.area-outcomes h3 small { margin-inline-start: .25rem; font-weight: normal }
 .outcomes { display: grid; gap: .5rem; margin: 0; padding: 0; list-style: none }
 .outcomes li { display: grid; grid-template-columns: 5.5rem 1fr 3.75rem; align-items: center; gap: .5rem; margin: 0 }
 .outcomes b { text-align: end; font-variant-numeric: tabular-nums }
@@ -129,6 +132,9 @@ p.topic-row { margin: .25rem 0 0 }
 .ticket.set-aside > :is(.ticket-number, .ticket-title) { font-weight: normal; color: var(--muted-foreground) }
 .practice { grid-template-columns: repeat(auto-fit, minmax(min(10rem, 100%), 1fr)) }
 .practice .ticket { border-top-color: var(--chalk) }
+
+.minimums { display: grid; grid-template-columns: repeat(auto-fit, minmax(9.5rem, 1fr)); gap: 1rem; margin: 0; list-style: none }
+.minimums li { display: grid; justify-items: start; align-content: start; gap: .125rem; margin: 0; overflow-wrap: anywhere }
 
 .face-down { display: flex; flex-wrap: wrap; justify-content: center }
 .face-down .ticket {

@@ -21,7 +21,7 @@ pub fn room(lines: Str = five_topics, format: Format = Format {}) -> Room {
   open_room(noether, set_exam(noether, lines, format))
 }
 
-fn room_by_area(answered: Int = 4) -> Room {
+pub fn room_by_area(answered: Int = 4) -> Room {
   noether = professor()
   open_room(noether, set_exam_by_area(noether, answered: answered))
 }

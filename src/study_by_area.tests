@@ -1,9 +1,12 @@
 // A student's screens for an exam by area. The figures are the owner's.
 import test_tabs { BrowserTab, css }
-import server/scenarios { TestClient, becomes_true }
+import server/scenarios { TestClient, becomes_true, wait }
 import ./area_list { numbering, remove_last_topic, set_exam_by_area, two_each }
+import ./exam_day
 import ./exams { listed_under, professor }
 import ./main { play }
+import ./marking { marking }
+import ./orals { Room, drawn_by, is_two_each, room_by_area }
 import ./seats { enrolled }
 import ./study { lises_ticks, panel, tick_all }
 import ./topics
@@ -142,5 +145,81 @@ test "the page's figures are exact for the largest exam by area" with test_tabs 
       "Exactly 155,986,616,510,270,132,399,898,624 of 242,600,990,421,323,914,541,015,625 possible draws",
       "One more in A adds 1.2 points, to make it 65.4%.",
     ]
+  })
+}
+
+// ## The exam day
+
+test "a rehearsal has bars for each area, and judges a draw by the minimums too" with test_tabs {
+  play(() => {
+    noether = professor()
+    tab = preparing(noether, set_exam_by_area(noether))
+    tab.click("Exam day")
+    expect tab.texts(css(".outcomes b")) == [
+      "0%", "40.0%", "60.0%",
+      "60.0%", "40.0%", "0%",
+      "6.7%", "53.3%", "40.0%",
+      "16.7%", "66.7%", "16.7%",
+    ]
+    expect tab.texts(css(".area-outcomes h3"))[1] == "Electrodynamics Draw 2, answer at least 1"
+    expect tab.texts(css(".formula"))[1]
+      == "Of the C(5, 2) possible draws, C(1, k) × C(4, 2 − k) hold exactly k."
+
+    var successes = 0
+    for tries in 1..=20 {
+      tab.click("Try a practice draw")
+      numbers = tab.texts(css(".ticket-number")).filter_map(text => text.to_int())
+      expect is_two_each(numbers)
+      held = tab.texts(css(".ticket:has(.success) .eyebrow"))
+      expect held.size == numbers.count(number => lises_ticks.has(number))
+      verdict = tab.texts(css(".verdict"))[0]
+      is_enough = Set.of(held).size == 4
+      if is_enough { successes += 1 }
+      expect verdict.contains("{held.size} of these, which is enough.") == is_enough
+      expect verdict.contains("Electrodynamics") == (held.size >= 4 and not numbers.has(7))
+      expect verdict.contains("enough in {successes} of {tries} ")
+      wait(1s)
+    }
+  })
+}
+
+test "there's no practice draw while the numbers don't fit, and it follows new ones"
+    with test_tabs {
+  play(() => {
+    noether = professor()
+    id = set_exam_by_area(noether, "Optics:\nLenses", [(1, 1)], answered: 1)
+    tab = preparing(noether, id, [])
+    tab.click("Exam day")
+    noether.send(Server.topics.add(id, "Spin\nOPTICS:\nLasers"))
+    expect becomes_true(5s, () => not tab.is_visible("Try a practice draw"))
+    expect tab.has_text(css(".misfits"), "“No area” has no numbers.")
+      and not tab.screen().contains("%")
+
+    _ = noether.send(numbering(noether, id, [(2, 1), (1, 0)], 1))
+    expect becomes_true(5s, () => tab.is_visible("Try a practice draw"))
+    tab.click("Try a practice draw")
+    expect tab.texts(css(".ticket .eyebrow")) == ["Optics", "Optics", "No area"]
+  })
+}
+
+test "a student whose choice is short is told where, chooses again and is marked" with test_tabs {
+  play(() => {
+    Room { id, noether, lise, lise_id } = room_by_area()
+    tab = lise.open_tab("/exams/{id}/day")
+    tab.click("Draw my topics")
+    [c1, c2, e1, _, q1, _, s1, _] = drawn_by(lise, id).sorted() else panic("eight are drawn")
+    for number in [c1, c2, q1, s1] { tab.click("Answer topic {number}") }
+    expect tab.texts(css(".minimums .badge")) == ["2 chosen", "0 chosen", "1 chosen", "1 chosen"]
+    expect tab.texts(css(".minimums li:has(.warning) > *"))
+      == ["Electrodynamics", "Draw 2, answer at least 1", "0 chosen"]
+    for target in ["Confirm my choice", "Yes, these"] { tab.click(target) }
+    expect tab.is_visible("Choose at least 1 from “Electrodynamics”.")
+
+    wait(1s)
+    for number in [c2, e1] { tab.click("Answer topic {number}") }
+    for target in ["Confirm my choice", "Yes, these"] { tab.click(target) }
+    _ = noether.send(marking(noether, id, lise_id, [7, 8, 9, 6.5]))
+    noether.send(Server.exam_day.release_marks(id, true))
+    expect becomes_true(5s, () => tab.texts(css(".result")) == ["7.63 / 10"])
   })
 }

@@ -13,6 +13,10 @@ pub fn quota(area: Area) -> Text {
   "Draw {area.drawn}, answer at least {area.minimum}"
 }
 
+pub fn any_minimums(format: Format) -> Text {
+  if format.quotas.any(it => it.minimum > 0) { ", including each area's minimum" } else { "" }
+}
+
 pub fn out_of(points: Points, format: Format) -> Text {
   "{locale.number(points)} / {format.top_mark}"
 }

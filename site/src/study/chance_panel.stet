@@ -3,6 +3,7 @@ import ../../../share/odds { Chance }
 import ../../../share/paper { Format }
 import ../../../share/percent
 import ../chance_chart { ChanceChart }
+import ../wording
 
 pub view ChancePanel(ticks: List<Bool>, format: Format) {
   live prepared = ticks.count(is_ticked => is_ticked)
@@ -27,8 +28,7 @@ pub view ChanceCard(ticks: List<Bool>, format: Format, chance: Chance, children:
     <p class="eyebrow">"With {ticks.count(is_ticked => is_ticked)} of {ticks.size} prepared"</p>
     <p class="chance-figure" role="status">{percent.text(chance)}</p>
     <p>
-      "chance of drawing at least {format.answered.with_noun("topic", "topics")} that you've prepared"
-      if format.quotas.any(quota => quota.minimum > 0) { ", including each area's minimum" }
+      "chance of drawing at least {format.answered.with_noun("topic", "topics")} that you've prepared{wording.any_minimums(format)}"
     </p>
     <p class="exact">
       "Exactly {percent.with_commas(chance.enough)} of {percent.with_commas(chance.possible)} possible draws"

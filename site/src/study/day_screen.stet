@@ -1,10 +1,12 @@
 // A student's exam day, from waiting to be called until they have their marks.
 import router
 import widgets/dialog
+import ../../../share/areas
 import ../../../src/orals
 import ../../../src/seats
 import ../../../src/study { JoinedExam }
 import ../tickets { FaceDown }
+import ../wording
 import ./drawn_topics { Choosing, Chosen }
 import ./frame { StudyFrame }
 import ./rehearsal { Rehearsal }
@@ -37,9 +39,13 @@ view YourTurn(exam: JoinedExam) {
 
 view Waiting(exam: JoinedExam) {
   <div class="with-aside">
-    // Once the exam starts, practice could be mistaken for the real draw, or be seen in the room.
-    if exam.stage is :preparing and exam.topics.size >= exam.format.drawn {
-      <Rehearsal exam={exam} key={(exam.topics.size, exam.format.drawn)}/>
+    if not areas.fit(exam.areas, exam.format) {
+      <p class="card misfits">
+        "{areas.misfits(exam.areas)} You can rehearse the draw once {exam.professor} has mended that."
+      </p>
+    } else if exam.stage is :preparing and exam.topics.size >= exam.format.drawn {
+      // Once the exam starts, practice could be mistaken for the real draw, or be seen in the room.
+      <Rehearsal exam={exam} key={(exam.topics.size, exam.format.drawn, copy exam.areas)}/>
     } else {
       <div class="your-turn">
         <FaceDown count={exam.format.drawn}/>
@@ -55,7 +61,7 @@ view Waiting(exam: JoinedExam) {
         <ol class="steps">
           <li>"{exam.professor} calls you in."</li>
           <li>"You draw {exam.format.drawn.with_noun("topic", "topics")} here, once."</li>
-          <li>"You choose {exam.format.answered} to answer."</li>
+          <li>"You choose {exam.format.answered} to answer{wording.any_minimums(exam.format)}."</li>
           <li>"Each answer is marked out of {exam.format.top_mark}."</li>
         </ol>
       </div>

@@ -2,6 +2,7 @@
 import icons { Icon }
 import locale
 import widgets/dialog
+import ../../../share/areas { Area }
 import ../../../share/marks { Mark }
 import ../../../share/paper { Format }
 import ../../../src/orals
@@ -30,9 +31,10 @@ pub view Choosing(exam: JoinedExam, draw: OwnDraw) {
         "Show my private ticks"
       </label>
     </div>
+    if exam.format.is_by_area() { <Minimums listed={exam.areas} picked={@picked}/> }
     <ul class="tickets">
       for place, number in draw.numbers key number {
-        <Ticket topics={exam.topics} number={number} place={place}>
+        <Ticket topics={exam.topics} in_areas={exam.areas} number={number} place={place}>
           <label class="inline-label covers">
             <input
               type="checkbox"
@@ -56,6 +58,19 @@ pub view Choosing(exam: JoinedExam, draw: OwnDraw) {
       <span class="muted end">"Drawn on {locale.date_time(draw.made_at)}"</span>
     </div>
   </div>
+}
+
+view Minimums(listed: List<Area>, picked: List<Int>) {
+  <ul class="card minimums">
+    for area in listed {
+      count = area.count_in(picked)
+      <li>
+        <b>{areas.label(area.name)}</b>
+        <small class="muted">{wording.quota(area)}</small>
+        <span class="badge" class.warning={count < area.minimum}>"{count} chosen"</span>
+      </li>
+    }
+  </ul>
 }
 
 view ConfirmButton(exam: JoinedExam, picked: List<Int>) {
@@ -90,7 +105,13 @@ pub view Chosen(exam: JoinedExam, draw: OwnDraw) {
     <ul class="tickets">
       for place, number in draw.numbers key number {
         mark = exam.marks.first_where(it => it.number == number)
-        <Ticket topics={exam.topics} number={number} place={place} class.set-aside={mark is none}>
+        <Ticket
+          topics={exam.topics}
+          in_areas={exam.areas}
+          number={number}
+          place={place}
+          class.set-aside={mark is none}
+        >
           if mark is some(chosen) {
             <ChosenFoot mark={chosen} format={exam.format}/>
           } else {

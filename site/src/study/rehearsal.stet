@@ -1,13 +1,16 @@
 // Practice draws, which are made in the browser and never sent anywhere.
 import icons { Icon }
+import locale
+import ../../../share/area_odds { Standing }
+import ../../../share/areas
 import ../../../share/lottery
 import ../../../share/odds { Chance }
-import ../../../share/paper { Format }
 import ../../../share/percent
 import ../../../src/study { JoinedExam }
 import ../tickets { FaceDown, Ticket }
+import ../wording
 
-// The list has to be at least as long as the draw.
+// The list has to be at least as long as the draw, and any areas' numbers have to fit it.
 pub view Rehearsal(exam: JoinedExam) {
   var numbers = List<Int>()
   var tries = 0
@@ -17,9 +20,12 @@ pub view Rehearsal(exam: JoinedExam) {
   live held = prepared_among(@numbers, @ticks)
 
   fn rehearse() {
-    @numbers = lottery.draw(exam.topics.size, exam.format.drawn)
+    @numbers =
+      lottery.draw_from_each(lottery.urns_for(exam.areas, exam.topics.size, exam.format.drawn))
     @tries += 1
-    if prepared_among(@numbers, @ticks) >= exam.format.answered { @successes += 1 }
+    if areas.are_enough(exam.areas, prepared_among(@numbers, @ticks), exam.format.answered) {
+      @successes += 1
+    }
   }
 
   <div class="stack">
@@ -37,7 +43,7 @@ pub view Rehearsal(exam: JoinedExam) {
     } else {
       <ul class="tickets practice">
         for place, number in @numbers key (@tries, number) {
-          <Ticket topics={exam.topics} number={number} place={place}>
+          <Ticket topics={exam.topics} in_areas={exam.areas} number={number} place={place}>
             if @ticks.get(number - 1) == true {
               <span class="badge success">"Prepared"</span>
             } else {
@@ -46,42 +52,60 @@ pub view Rehearsal(exam: JoinedExam) {
           </Ticket>
         }
       </ul>
-      verdict = if @held >= exam.format.answered { "which is enough" } else { "which is too few" }
       <p role="status" class="verdict">
-        <b>"You've prepared {@held} of these, {verdict}."</b>
+        <b>"You've prepared {@held.size} of these, {verdict(exam, @held)}."</b>
         " So far you've had enough in {@successes} of {@tries.with_noun("try", "tries")}."
       </p>
     }
-    <Outcomes ticks={@ticks} format={exam.format}/>
+    <Outcomes exam={exam} ticks={@ticks}/>
   </div>
 }
 
-fn prepared_among(numbers: [Int], ticks: [Bool]) -> Int {
-  numbers.count(number => ticks.get(number - 1) == true)
+fn prepared_among(numbers: [Int], ticks: [Bool]) -> List<Int> {
+  numbers.filter(number => area_odds.is_ticked(ticks, number))
 }
 
-// The working behind the chance: its rows that are enough add up to it.
-view Outcomes(ticks: List<Bool>, format: Format) {
-  live prepared = ticks.count(is_ticked => is_ticked)
-  live possible = odds.chance_for(ticks, format).possible
-  live tally = odds.tally_draws(@prepared, ticks.size - @prepared, format.drawn)
+fn verdict(exam: JoinedExam, held: [Int]) -> Text {
+  if areas.are_enough(exam.areas, held, exam.format.answered) { return "which is enough" }
+  if held.size < exam.format.answered { return "which is too few" }
+  "but too few in {locale.list(areas.short_of(exam.areas, held).map(it => areas.label(it.name)))}"
+}
 
+// The working behind the chance. For a whole list, the rows that are enough add up to it.
+view Outcomes(exam: JoinedExam, ticks: List<Bool>) {
   <div class="card stack">
-    <hgroup>
-      <h2>"How many of your draw you'll have prepared"</h2>
-      <p>
-        "Of the C({ticks.size}, {format.drawn}) possible draws, C({@prepared}, k) × C({ticks.size - @prepared}, {format.drawn} − k) hold exactly k."
-      </p>
-    </hgroup>
-    <ul class="outcomes">
-      for held, draws in @tally key held {
-        share = Chance { enough: draws, possible: @possible }
-        <li class.enough={held >= format.answered}>
-          <span>"{held} prepared"</span>
-          <span class="track"><span style.width="{100.0 * share.to_float()}%"></span></span>
-          <b>{percent.text(share)}</b>
-        </li>
-      }
-    </ul>
+    <h2>"How many of your draw you'll have prepared"</h2>
+    if not exam.format.is_by_area() {
+      prepared = ticks.count(is_ticked => is_ticked)
+      (drawn, minimum) = (exam.format.drawn, exam.format.answered)
+      <OutcomeBars
+        standing={Standing { prepared, unprepared: ticks.size - prepared, drawn, minimum }}
+      />
+    }
+    for area in exam.areas {
+      <div class="area-outcomes">
+        <h3>"{areas.label(area.name)} " <small class="muted">{wording.quota(area)}</small></h3>
+        <OutcomeBars standing={area_odds.standing_in(area, ticks)}/>
+      </div>
+    }
   </div>
+}
+
+view OutcomeBars(standing: Standing) {
+  Standing { prepared, unprepared, drawn, minimum } = standing
+  possible = odds.binomials(prepared + unprepared, drawn)[drawn]
+
+  <p class="muted formula">
+    "Of the C({prepared + unprepared}, {drawn}) possible draws, C({prepared}, k) × C({unprepared}, {drawn} − k) hold exactly k."
+  </p>
+  <ul class="outcomes">
+    for held, draws in odds.tally_draws(prepared, unprepared, drawn) key held {
+      share = Chance { enough: draws, possible }
+      <li class.enough={held >= minimum}>
+        <span>"{held} prepared"</span>
+        <span class="track"><span style.width="{100.0 * share.to_float()}%"></span></span>
+        <b>{percent.text(share)}</b>
+      </li>
+    }
+  </ul>
 }
