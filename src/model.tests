@@ -2,6 +2,7 @@
 // it. The proofs would also hold of a server that refused too much, and this wouldn't.
 import calls { Edit, Seen }
 import server/scenarios { TestClient, kill, start }
+import ../share/areas { Entry, Numbers }
 import ../share/marks { Mark, Points }
 import ../share/progress { Progress, Stage }
 import ./account
@@ -27,10 +28,33 @@ table Name  | typed: Str          | person: Who {
   loud_max  | "Max\u{200b}"       | :max
 }
 
+// Numbers by area, which all draw three topics. A topic that's added has no area.
+type Plan = one_from_each | both_from_optics | with_new_topics | only_matter
+
+data Share { area: Text, drawn: Int, minimum: Int }
+
+fn Plan.shares(self) -> List<Share> {
+  rows: List<(Str, Int, Int)> = match self {
+    :one_from_each => [("Optics", 1, 1), ("Matter", 2, 1)]
+    :both_from_optics => [("Optics", 2, 2), ("Matter", 1, 0)]
+    :with_new_topics => [("Optics", 1, 0), ("Matter", 1, 0), ("", 1, 1)]
+    :only_matter => [("Matter", 3, 2)]
+  }
+
+  rows.map(((area, drawn, minimum)) => Share { area, drawn, minimum })
+}
+
+table area_of(title: Str) -> Str {
+  "Spin" or "Lasers"                 => "Optics"
+  "Phonons" or "Plasmas" or "Quarks" => "Matter"
+  else                               => ""
+}
+
 type Step =
   | add_topic
   | remove_first_topic
   | move_first_topic
+  | set_numbers(Plan?)
   | start_exam
   | postpone
   | call(Who, Bool)
@@ -53,6 +77,7 @@ type Step =
 data Model {
   titles: List<Text>,
   added: Int = 0,
+  plan: Plan? = none,
   stage: Stage = :preparing,
   students: List<Student> = [Student {}, Student {}],
   names: List<Name> = [:lise, :max],
@@ -73,7 +98,8 @@ fn Model.allows(self, step: Step) -> Bool {
   match step {
     :add_topic => is_preparing
     :remove_first_topic | :move_first_topic => is_preparing and not @titles.is_empty()
-    :start_exam => @titles.size >= 3
+    :set_numbers(plan) => is_preparing and @suits(plan)
+    :start_exam => @titles.size >= 3 and @suits(@plan)
     :postpone => not has_draws
     :call(who, is_called) => {
       not is_preparing and @of(who).has_seat and (is_called or @of(who).drawn.is_empty())
@@ -90,6 +116,7 @@ fn Model.allows(self, step: Step) -> Bool {
       Student { drawn, chosen, .. } = @of(who)
       first != second
         and not drawn.is_empty()
+        and @shares().all(it => @count_in(it.area, [drawn[first], drawn[second]]) >= it.minimum)
         and (chosen.is_empty() or (chosen.has(drawn[first]) and chosen.has(drawn[second])))
     }
     :mark(who, first, second) => {
@@ -100,6 +127,18 @@ fn Model.allows(self, step: Step) -> Bool {
 }
 
 fn Model.of(self, who: Who) -> Student { @students[Int(who)] }
+
+fn Model.shares(self) -> List<Share> { @plan?.shares() else [] }
+
+fn Model.suits(self, plan: Plan?) -> Bool {
+  shares = plan?.shares() else return true
+  @titles.all(title => shares.any(it => it.area == area_of(title)))
+    and shares.all(it => @titles.count(title => area_of(title) == it.area) >= it.drawn)
+}
+
+fn Model.count_in(self, area: Str, numbers: [Int]) -> Int {
+  numbers.count(number => area_of(@titles[number - 1]) == area)
+}
 
 fn Model.has_namesakes(self) -> Bool {
   @students.all(it => it.has_seat) and @names[0].person == @names[1].person
@@ -114,6 +153,7 @@ fn Model.follow(edit self, step: Step, lots: [List<Int>]) {
     }
     :remove_first_topic => _ = @titles.remove(0)
     :move_first_topic => @titles = @titles[1..].list() + [@titles[0]]
+    :set_numbers(plan) => @plan = plan
     :start_exam => if @stage is :preparing { @stage = :examining }
     :postpone => {
       @stage = :preparing
@@ -132,6 +172,7 @@ fn Model.follow(edit self, step: Step, lots: [List<Int>]) {
     }
     :draw(who) => if @of(who).drawn.is_empty() {
       expect lots[Int(who)].size == 3
+      expect @shares().all(it => @count_in(it.area, lots[Int(who)]) == it.drawn)
       @students[Int(who)].drawn = lots[Int(who)]
     }
     :choose(who, first, second) => if @of(who).chosen.is_empty() {
@@ -180,6 +221,16 @@ fn Class.send(self, step: Step, model: Model) -> Int {
       noether.post_call(Server.topics.remove(id, Seen.of(listed.first() else return 404)))
     }
     :move_first_topic => noether.post_call(Server.topics.move(id, listed.first()?.id else "", none))
+    :set_numbers(plan) => {
+      exam = noether.send(Server.exams.one(id))
+      if plan?.shares() is some(shares) {
+        was = areas.numbers_of(exam.areas, exam.format)
+        entries = shares.map(it => Entry { area: it.area, drawn: it.drawn, minimum: it.minimum })
+        noether.post_call(Server.exams.draw_by_area(id, Edit.of(was, Numbers { ..was, entries })))
+      } else {
+        noether.post_call(Server.exams.change_format(id, Edit.of(exam.format, exam.format)))
+      }
+    }
     :start_exam => noether.post_call(Server.exam_day.start(id))
     :postpone => noether.post_call(Server.exam_day.postpone(id))
     :call(who, is_called) => noether.post_call(Server.exam_day.call(id, @id_of(who), is_called))
@@ -268,15 +319,16 @@ test "the server allows, refuses and shows just what a plain model does" (
 ) with scenarios {
   set_time_limit(2m)
   head_start = each(2, 4, 6, 8)
+  plan = each(none, some(Plan.one_from_each))
   play(() => {
     noether = professor()
-    id = set_exam(noether)
+    id = set_exam(noether, "Optics:\nSpin\nLasers\nMatter:\nPhonons\nPlasmas\nQuarks")
     class = Class { id, noether, students: Who.all.map(who => enrolled(noether, id, who.name)) }
     var model = Model { titles: five_topics.lines().map(line => Text(line)) }
 
     // Half the runs begin with namesakes, and each ends by trying to call everyone in.
     (first, last) = (Step.rename(:max, max_name), Step.call_everyone)
-    for step in [first] + usual_day[..head_start].list() + steps + [last] {
+    for step in [first, :set_numbers(plan)] + usual_day[..head_start].list() + steps + [last] {
       status = class.send(step, model)
       if model.allows(step) {
         expect status == 200
