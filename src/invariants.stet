@@ -29,7 +29,7 @@ pub inline fn fitting_draws(before: State, after: State) -> Bool {
   after.draws.all_changes(before.draws, (key, _, new_draw) => {
     draw = new_draw else return true
     exam = after.exams.get(key.0) else return false
-    exam.stage is not :preparing and exam.is_full_draw(draw.numbers)
+    exam.stage is not :preparing and exam.is_from_list(draw.numbers)
   })
 }
 
@@ -39,7 +39,7 @@ pub spec fn all_draws_fit(db: State) -> Bool {
     if db.draws.row(key) is some(draw) {
       db.exams.row(key.0) is some(exam)
         and exam.stage is not :preparing
-        and exam.is_full_draw(draw.numbers)
+        and exam.is_from_list(draw.numbers)
     }
   }
 }

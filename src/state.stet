@@ -39,15 +39,20 @@ pub fn Exam.areas_fit(self) -> Bool { areas.fit(@areas(), @format) }
 
 pub fn Exam.is_full_draw(self, numbers: [Int]) -> Bool {
   claim result
+    == (@is_from_list(numbers) and (every area in @areas() { area.count_in(numbers) == area.drawn }))
+
+  @is_from_list(numbers) and @areas().all(area => area.count_in(numbers) == area.drawn)
+}
+
+pub fn Exam.is_from_list(self, numbers: [Int]) -> Bool {
+  claim result
     == (numbers.size == @format.drawn
       and lottery.are_different(numbers)
-      and (every number in numbers { 1 <= number <= @topics.size })
-      and (every area in @areas() { area.count_in(numbers) == area.drawn }))
+      and (every number in numbers { 1 <= number <= @topics.size }))
 
   numbers.size == @format.drawn
     and lottery.are_different(numbers)
     and numbers.all(number => 1 <= number <= @topics.size)
-    and @areas().all(area => area.count_in(numbers) == area.drawn)
 }
 
 pub fn Exam.meets_minimums(self, chosen: [Int]) -> Bool {
