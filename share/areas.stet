@@ -10,6 +10,15 @@ pub data Area {
   minimum: DrawCount,
 } where minimum <= drawn
 
+// No topic is in two areas, or in one area twice.
+pub spec fn are_apart(areas: [Area]) -> Bool {
+  (every area in areas { area.topic_numbers.all_distinct(it => it) }) and every i in 0..areas.size {
+    every j in 0..areas.size {
+      i == j or every number in areas[i].topic_numbers { not areas[j].topic_numbers.has(number) }
+    }
+  }
+}
+
 pub fn label(name: Str) -> Text {
   if name.is_empty() { "No area" } else { name }
 }

@@ -1,8 +1,8 @@
 // What "the exact share of possible draws" means, and why odds.stet's formula gives it. None of
 // this is run.
 
-// Every way to draw `size` different topics, each once. A topic is true if it's prepared.
-pub spec fn possible_draws(topics: [Bool], size: Int) -> [List<Bool>] {
+// Every way to draw `size` different topics, each once. Here a topic is true if it's prepared.
+pub spec fn possible_draws<T: Exact>(topics: [T], size: Int) -> [List<T>] {
   decreases topics.size
 
   if size <= 0 { return [[]] }

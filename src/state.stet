@@ -39,7 +39,8 @@ pub fn Exam.areas_fit(self) -> Bool { areas.fit(@areas(), @format) }
 
 pub fn Exam.is_full_draw(self, numbers: [Int]) -> Bool {
   claim result
-    == (@is_from_list(numbers) and (every area in @areas() { area.count_in(numbers) == area.drawn }))
+    == (@is_from_list(numbers)
+      and (every area in @areas() { area.count_in(numbers) == area.drawn }))
 
   @is_from_list(numbers) and @areas().all(area => area.count_in(numbers) == area.drawn)
 }
