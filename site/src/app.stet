@@ -2,6 +2,7 @@
 // import that file here.
 import calls { CallError }
 import site
+import ../../share/area_promises  // so that a release has to prove it
 import ../../share/odds_promises  // so that a release has to prove it
 import ./layout { Layout }
 import ./account_screen
