@@ -1,6 +1,6 @@
 // Draws topics by their numbers, as balls are drawn from an urn.
 import ./areas { Area }
-import ./lottery_proofs { are_reaches, full_urn, taken_from }
+import ./lottery_proofs { are_reaches, full_urn, taken_from, topics_on }
 import ./paper { DrawSize }
 
 // Every set of `size` numbers from 1 to `topic_count` is equally likely. The last two claims say
@@ -29,15 +29,35 @@ pub fn draw(topic_count: Size, size: Size) -> List<Int> {
 
 // Each area has an urn of its own. With no areas, one urn has the whole list.
 pub fn urns_for(by_area: [Area], topic_count: Size, drawn: DrawSize) -> List<Area> {
+  claim if by_area.is_empty() {
+    result.size == 1
+      and result[0].topic_numbers == full_urn(topic_count)
+      and result[0].drawn == drawn
+  } else {
+    result == by_area
+  }
+
   if not by_area.is_empty() { return by_area }
   [Area { name: "", topic_numbers: List.filled_by(topic_count, i => i + 1), drawn, minimum: 0 }]
 }
 
+// The draw is one fair draw from each urn in turn, and depends on nothing else.
 pub fn draw_from_each(urns: [Area]) -> List<Int> {
+  claim before draw(count, size) {
+    urns.get(draw.calls.size) is some(next)
+      and count == next.topic_numbers.size
+      and size == next.drawn
+  }
+
+  claim draw.calls.size == urns.size
+  claim result == topics_on(urns, draw.calls.map(call => call.result else []))
+
   var numbers = List<Int>()
-  for area in urns {
-    balls = draw(area.topic_numbers.size, area.drawn)
-    numbers += balls.map(ball => area.topic_numbers[ball - 1])
+  for at, urn in urns {
+    invariant draw.calls.size == at
+    invariant numbers == topics_on(urns, draw.calls.map(call => call.result else []))
+
+    numbers += draw(urn.topic_numbers.size, urn.drawn).map(ball => urn.topic_numbers[ball - 1])
   }
 
   numbers

@@ -1,5 +1,6 @@
 // What "every draw is equally likely" means, and why lottery.stet's urn gives that. None of this is
 // run.
+import ./areas { Area }
 
 pub spec fn full_urn(topic_count: Int) -> [Int] { range_list(1, topic_count + 1) }
 
@@ -14,6 +15,16 @@ pub spec fn taken_from(urn: [Int], reaches: [Int]) -> [Int] {
   reach = reaches.first() else return []
   if not (0 <= reach < urn.size) { return [] }
   [urn[reach]] + taken_from(urn.without(reach), reaches[1..])
+}
+
+// `balls` has those that came from each urn, where ball 1 stands for its area's first topic.
+pub spec fn topics_on(urns: [Area], balls: [List<Int>]) -> [Int] {
+  decreases balls.size
+
+  last = balls.last() else return []
+  urn = urns.get(balls.size - 1) else return []
+  topics_on(urns, balls[..balls.size - 1])
+    + last.map(ball => urn.topic_numbers.get(ball - 1) else -1)
 }
 
 // Any `numbers` that are different and on the list come from some way of reaching in.

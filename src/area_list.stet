@@ -6,11 +6,28 @@ import ./topic_list { as_read }
 
 // The list's areas in the order of their first topics, and then any that only `quotas` still has.
 pub fn of(topics: [Topic], quotas: [Quota]) -> List<Area> {
+  // Every topic is in just one area, so none is left out of the draw or has two chances in it.
+  claim areas.are_apart(result)
+  claim every number in 1..=topics.size { result.any(area => area.topic_numbers.has(number)) }
+
   names = topics.map(topic => topic.wording.area) + quotas.map(quota => quota.area)
   keys = names.map(name => as_read(name))
   (topic_keys, quota_keys) = (keys[..topics.size], keys[topics.size..])
   var found = List<Area>()
   for at, key in keys {
+    invariant areas.are_apart(found)
+    invariant every number in 1..=topics.size {
+      if keys[..at].has(topic_keys[number - 1]) {
+        found.any(area => area.topic_numbers.has(number))
+      }
+    }
+
+    invariant every area in found {
+      every number in area.topic_numbers {
+        1 <= number <= topics.size and keys[..at].has(topic_keys[number - 1])
+      }
+    }
+
     if keys[..at].has(key) { continue }
     quota = quota_keys.find(key).map(place => quotas[place])
     found.push(Area {
@@ -25,8 +42,23 @@ pub fn of(topics: [Topic], quotas: [Quota]) -> List<Area> {
 }
 
 fn numbers_with(topic_keys: [Text], key: Str) -> List<Int> {
+  claim result.all_distinct(it => it)
+  claim every number in 1..=topic_keys.size {
+    if topic_keys[number - 1] == key { result.has(number) }
+  }
+
+  claim every number in result {
+    1 <= number <= topic_keys.size and topic_keys[number - 1] == key
+  }
+
   var numbers = List<Int>()
   for at, other in topic_keys {
+    invariant every number in 1..=at {
+      if topic_keys[number - 1] == key { numbers.has(number) }
+    }
+
+    invariant every number in numbers { 1 <= number <= at and topic_keys[number - 1] == key }
+
     if other == key { numbers.push(at + 1) }
   }
 
@@ -35,6 +67,12 @@ fn numbers_with(topic_keys: [Text], key: Str) -> List<Int> {
 
 // Says what's wrong with numbers that may not be saved.
 pub fn format_for(topics: [Topic], given: Numbers) -> Format {
+  claim if succeeds {
+    result.is_by_area()
+      and result.drawn == result.quotas.sum(it => it.drawn)
+      and result.quotas.sum(it => it.minimum) <= result.answered
+  }
+
   listed = of(topics, [])
   if listed.is_empty() {
     fail calls.invalid("List some topics first, so that there are areas.")
