@@ -1,6 +1,6 @@
 # Draw Your Oral Topics
 
-A web app for oral exams whose topics are drawn by lot. A professor lists the topics, and sets how many are drawn and how many of those a student must answer. Students join with a code, privately tick what they've prepared, see their exact chance and what one more topic would add, and can rehearse the draw. On the day the professor calls each of them in, and they draw once, choose, and are marked on each chosen topic. The professor then releases the marks, and can download them as a spreadsheet. NOTES.md has the rules.
+A web app for oral exams whose topics are drawn by lot. A professor lists the topics, and sets how many are drawn and how many of those a student must answer, either from the whole list or by area, with a number drawn from each area and a minimum to answer there. Students join with a code, privately tick what they've prepared, see their exact chance and what one more topic would add, and can rehearse the draw. On the day the professor calls each of them in, and they draw once, choose, and are marked on each chosen topic. The professor then releases the marks, and can download them as a spreadsheet. NOTES.md has the rules.
 
 ## Starting it
 It's written in Stet, and its tests and `stet run --watch` need Node 22.15 or later.
@@ -16,19 +16,22 @@ The proofs trust Stet's store, its sign-in, its random numbers and its big integ
 ### The draw
 - **A draw is never changed or removed,** and a student has at most one in an exam. Only they can make it, and only once the professor has started the exam and called them in. Pressing again changes nothing.
 - **“Call everyone in” never calls a student who has a namesake in that exam.** Once the exam has started, its professor is refused just while a namesake is waiting, and nothing then changes. The professor is sent a flag for each namesake, and for nobody else. Names are compared as topics are, which is only tested, as are the refusal's words and the flag on the page.
-- **Every saved draw has the set number of topics, all different and all from the list,** however its exam has been edited since.
+- **Every saved draw has the set number of topics, all different and all from the list,** however its exam has been edited since. By area, a draw is only saved if it has just the set number from each, and an exam only starts if its numbers fit its list.
+- **Every topic is in just one area.** That it's the area which its name reads as, and that each area gets the numbers which the professor gave it, are only tested. The rules here use the areas that were found.
 - **No topic is put on a list twice, and no exam starts with one that is.** The code and its claim compare topics in the same way, so it's only tested that this ignores capitals, spacing and invisible characters.
-- **Every draw is equally likely.** The lottery takes one random number for each topic that it draws, and each possible draw comes from exactly one sequence of those. The server saves the lottery's first and only try, among all of the exam's topics. Only the function that saves it may create a draw, but no proof would stop a later mutation from copying one, or from handing that function other numbers.
+- **Every draw is equally likely.** The lottery takes one random number for each topic that it draws, and each possible draw comes from exactly one sequence of those. By area, it makes one such draw from each area's topics, of the set size, and puts them together. The server saves the lottery's first and only try, among all of the exam's topics in their present areas. Only the function that saves it may create a draw, but no proof would stop a later mutation from copying one, or from handing that function other numbers.
 - **The topics and the numbers don't change once an exam has started,** and it can't go back to preparing once anyone has drawn. Nor can that student then leave or be removed.
 
 ### The chance
-These are about the functions that work the figures out, for any ticks on a list that's at least as long as the draw. That the page passes in the right ticks and prints their answers is only tested.
+These are about the functions that work the figures out, for any ticks on a list that's at least as long as the draw, or that its areas' numbers fit. That the page passes in the right ticks and prints their answers is only tested.
 - **The chance is exact.** It has the same two counts as listing every possible draw would, and so has each bar of the chart. A milestone is the fewest topics whose exact share reaches it.
-- **"One more" is what ticking any one more topic would gain,** and is never a loss.
-- **"You can't miss" and 100% come just when every possible draw holds enough,** and 0% just when none does. Any other share is rounded to the nearest tenth, or counted as under 0.1% or over 99.9% only when it is. Writing out those digits is only tested.
+- **"One more" is what ticking any one more topic would gain,** and for a whole list is never a loss. By area, each area with an unticked topic has its own, unless the student can't miss, and no area's is greater than the one that's named. That a tie goes to the first, and when and how many further topics are asked for instead, are only tested, against a model that tries every choice from every draw.
+- **By area, a draw counts as enough just if some choice of only ticked topics would be accepted.** The proof has its own statement of what the server accepts, and no claim compares the two.
+- **"You can't miss" and 100% come just when every possible draw holds enough,** and 0% just when none does. By area, that's proved of the counts and of the rounding separately. Any other share is rounded to the nearest tenth, or counted as under 0.1% or over 99.9% only when it is. Writing out those digits is only tested.
 
 ### The choice and the marks
-- **A student chooses once,** and chooses the set number of their own drawn topics. Such a first choice is always accepted, and is saved as it was sent.
+- **A student chooses once,** and chooses the set number of their own drawn topics, with at least each area's minimum. Such a first choice is always accepted, and is saved as it was sent. That a refusal names the areas that are short is only tested.
+- **Every draw by area allows such a choice.**
 - **Only an exam's professor marks it,** on just the chosen topics and on its scale.
 - **A result is the mean of the marks,** to two places with a half going up. There's none until every chosen topic has its mark.
 - **The marks and comments are saved just as the professor's page sent them,** and no other student's change. The professor is sent them as they're saved, and so is the student once they're released and every topic has its mark. That's about the one mutation that saves marks today. Reading the form, drawing the marks and writing the spreadsheet are only tested, on generated marks and comments.
@@ -44,7 +47,8 @@ The claims about queries cover the seven about exams that there are today (src/s
 ## What's only tested
 - That no mutation gives away ticks or marks. src/access.tests plays scenes twice with a different secret, before and after the exam starts, and tries every route on strangers.
 - That the other things which are allowed succeed, and do what they should. The rules about saved data would also hold of a server that refused everything, so src/model.tests compares generated exam days with a plain model.
-- That the draws which come out of the whole server are spread evenly, by counting 300 of them.
+- That the draws which come out of the whole server are spread evenly, by counting 300 of them from a whole list. Draws by area are counted in the lottery alone.
+- Which numbers by area are refused and why, that editing the list leaves them alone, and what each person is told when they stop fitting.
 - That a student can't tell who else has joined, and that the lists of one's exams leave none out.
 - Double presses, second devices, lost replies, races, restarts and crashes during a draw.
 - The rest of accounts and roles, the spreadsheet, reading a pasted list, drawing the charts, and all else on the page.
@@ -55,7 +59,7 @@ Nothing can tell whether two accounts are one person. The app only notices stude
 
 ## Reading the code
 - src/state.stet has the saved data, src/rules.stet the rules that every change follows, src/invariants.stet what's true of every row, and src/access.stet who may see and do what. Most other files in src/ export what the screens call.
-- share/ has what both sides use, such as the odds and the lottery, with their proofs. share/odds_promises.stet states what a student is told.
+- share/ has what both sides use, such as the odds and the lottery, with their proofs. share/odds_promises.stet and share/area_promises.stet state what a student is told. The server finds a list's areas in src/area_list.stet, and sends them to the page.
 - site/src/study/ has a student's screens, and site/src/teach/ a professor's.
 - After changing a saved type, run `stet accept`.
 
@@ -63,6 +67,8 @@ The page uses Stet's look, data table, sortable list, tabs, dialogs, toasts and 
 
 ## Putting it online
 Have someone other than the examining professor run the server. Ticks are private from the app's users, but not from whoever runs it, since its files aren't encrypted and its log has a line for each tick.
+
+Back up the data before upgrading from a release that couldn't draw by area, since that one refuses what this one saves.
 
 Stet's pages are experimental, and `stet doc KNOWN.pages` lists their known bugs.
 
