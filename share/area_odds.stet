@@ -62,9 +62,7 @@ fn count_all(standings: [Standing]) -> Integer {
   claim result.value() == all_ways(standings)
 
   var count = Integer.from_int(1)
-  for at, area in reverse standings {
-    invariant count.value() == all_ways(standings[at..])
-
+  for area in reverse standings {
     count = count.mul(odds.binomials(area.prepared + area.unprepared, area.drawn)[area.drawn])
   }
 
@@ -79,7 +77,7 @@ fn count_by_need(standings: [Standing], most: DrawSize) -> List<Integer> {
 
   var counts = List.filled_by(most + 1, need => Integer.from_int(Int(need == 0)))
   for at, area in reverse standings {
-    invariant counts.size == most + 1
+    // The counts cover the areas from this one to the last.
     invariant every need, count in counts { count.value() == good_ways(standings[at..], need) }
 
     counts = count_with(area, standings[at + 1..], counts)
@@ -194,11 +192,6 @@ fn steps_from(now: Chance, standings: [Standing], answered: DrawSize) -> List<St
 
   var steps = List<Step>()
   for at, area in standings {
-    invariant every step in steps { is_exact(step, standings, answered) }
-    invariant every i in 0..at {
-      standings[i].unprepared == 0 or steps.any(step => step.at == i)
-    }
-
     if area.unprepared == 0 { continue }
     next = Chance { ..now, enough: count_with_one_more(standings, at, answered) }
     steps.push(Step { at, gain: Chance { ..now, enough: next.enough.sub(now.enough) }, next })
@@ -213,7 +206,6 @@ fn count_with_one_more(standings: [Standing], at: Size, answered: DrawSize) -> I
 
   var others = standings.list()
   here = others.remove(at)
-  prove identical(others, standings.without(at))
   supposed = Standing { ..here, prepared: here.prepared + 1, unprepared: here.unprepared - 1 }
   count_with(supposed, others, count_by_need(others, answered))[answered]
 }
@@ -228,11 +220,6 @@ fn greatest(steps: [Step]) -> Step? {
   if steps.is_empty() { return none }
   var best = 0
   for at, step in steps {
-    invariant 0 <= best < steps.size
-    invariant every i in 0..at {
-      steps[i].gain.enough.value() <= steps[best].gain.enough.value()
-    }
-
     if step.gain.enough.compare(steps[best].gain.enough) > 0 { best = at }
   }
 

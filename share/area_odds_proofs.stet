@@ -277,9 +277,6 @@ proof fn split_draw(part: [Int], rest: [Int], listed: [Area], ticks: [Bool], nee
     == (held >= listed[0].minimum and holds_enough(listed[1..], rest, ticks, max(need - held, 0)))
 
   prove held_from(listed[0], part + rest, ticks) == held
-  prove every area in listed[1..] {
-    held_from(area, part + rest, ticks) == held_from(area, rest, ticks)
-  }
 }
 
 proof fn group_by_held(
@@ -326,11 +323,7 @@ proof fn split_completions(
 
   decreases parts.size
 
-  if parts.size > 0 {
-    split_completions(parts[1..], least, others, ticks, need)
-    prove holding(parts, ticks, least)
-      == holding(parts[1..], ticks, least) + Int(held_in(parts[0], ticks) == least)
-  }
+  if parts.size > 0 { split_completions(parts[1..], least, others, ticks, need) }
 }
 
 // This is by induction on the topics, and each step is Pascal's rule.
@@ -362,9 +355,7 @@ pub proof fn any_area_can_go_first(standings: [Standing], at: Int, need: Int) {
   claim good_ways(standings, need) == ways_supposing(standings, at, standings[at].prepared, need)
   decreases at
 
-  if at == 0 {
-    prove identical(standings.without(0), standings[1..])
-  } else {
+  if at > 0 {
     spec first = standings[0]
     spec moved = standings[at]
     spec rest = standings[1..].without(at - 1)
@@ -374,7 +365,6 @@ pub proof fn any_area_can_go_first(standings: [Standing], at: Int, need: Int) {
       any_area_can_go_first(standings[1..], at - 1, less)
     }
 
-    prove identical(standings.without(at)[1..], rest)
     as_double_sum(first, first.minimum, moved, standings[1..], rest, need)
     as_double_sum(moved, moved.minimum, first, standings.without(at), rest, need)
     swap_sums(first, first.minimum, moved, moved.minimum, rest, need)

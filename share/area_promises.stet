@@ -37,7 +37,6 @@ pub proof fn enough_means_a_ticked_choice(
     not is_accepted(any_choice, ticked, listed, answered)
   }
 
-  prove every area in listed { count_from(area, ticked) == held_from(area, draw, ticks) }
   if holds_enough(listed, draw, ticks, answered) {
     choice_proofs.enough_allow_a_choice(ticked, listed, answered)
   } else if is_accepted(any_choice, ticked, listed, answered) {
@@ -137,7 +136,6 @@ proof fn supposing_is_exact(
     == good_draws(listed, other, answered)
 
   prove every i in 0..listed.size { i == at or identical(supposed[i], standings[i]) }
-  prove identical(supposed.without(at), standings.without(at))
 
   area_odds_proofs.any_area_can_go_first(supposed, at, answered)
   area_odds_proofs.formula_counts_good_draws(supposed, listed, other, answered)

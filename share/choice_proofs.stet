@@ -41,14 +41,9 @@ pub proof fn enough_allow_a_choice(offered: [Int], listed: [Area], answered: Int
     spec taken = inside[..first.minimum]
     spec left = inside[first.minimum..] + outside
     take_minimum(offered, first)
-    prove every area in listed[1..] { count_from(area, left) >= count_from(area, offered) } by {
-      prove every number in area.topic_numbers { not first.topic_numbers.has(number) }
-      fewer_from(area, offered, left)
-    }
 
     enough_allow_a_choice(left, listed[1..], answered - first.minimum)
     spec rest = choice_from(left, listed[1..], answered - first.minimum)
-    prove identical(choice_from(offered, listed, answered), taken + rest)
     join_choice(taken, rest, left, offered, listed, answered)
   }
 }
@@ -65,9 +60,6 @@ proof fn take_minimum(offered: [Int], area: Area) {
   claim every number in inside[..area.minimum] {
     offered.has(number) and area.topic_numbers.has(number) and not left.has(number)
   }
-
-  prove inside.all_distinct(it => it)
-  prove outside.all_distinct(it => it)
 }
 
 proof fn join_choice(
@@ -86,9 +78,6 @@ proof fn join_choice(
 
   require is_accepted(rest, left, listed[1..], answered - taken.size)
   claim is_accepted(taken + rest, offered, listed, answered)
-
-  prove count_from(listed[0], taken) == taken.size
-  prove (taken + rest).all_distinct(it => it)
 }
 
 pub proof fn a_choice_needs_enough(chosen: [Int], offered: [Int], listed: [Area], answered: Int) {

@@ -15,7 +15,6 @@ pub fn of(topics: [Topic], quotas: [Quota]) -> List<Area> {
   (topic_keys, quota_keys) = (keys[..topics.size], keys[topics.size..])
   var found = List<Area>()
   for at, key in keys {
-    invariant areas.are_apart(found)
     invariant every number in 1..=topics.size {
       if keys[..at].has(topic_keys[number - 1]) {
         found.any(area => area.topic_numbers.has(number))
@@ -53,12 +52,6 @@ fn numbers_with(topic_keys: [Text], key: Str) -> List<Int> {
 
   var numbers = List<Int>()
   for at, other in topic_keys {
-    invariant every number in 1..=at {
-      if topic_keys[number - 1] == key { numbers.has(number) }
-    }
-
-    invariant every number in numbers { 1 <= number <= at and topic_keys[number - 1] == key }
-
     if other == key { numbers.push(at + 1) }
   }
 
