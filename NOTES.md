@@ -3,8 +3,8 @@
 ## Open questions
 Each says what the app does today.
 
-- **Should switching back to “Whole list” remember the areas' numbers?** It keeps the two totals and forgets the rest, so a professor who switches to “By area” again types them afresh.
-- **Is a heading that's typed as “No area” the same as having none?** It's an area of its own, since its topics compare as different. A list that has both kinds shows two areas under that name.
+- **Should a student who has already drawn be recordable as absent?** They are, if they have no result. But a draw and a choice are final, so they can't be removed, and “Call in” or “Undo” puts them back where they were, and not at the start or waiting. Meanwhile they still see their draw and can choose from it, but can't be marked.
+- **Should the spreadsheet leave out marks that were given before an absence?** It keeps them, since the marks and comments that are downloaded have to be those given. Such a row has “Absent” as its result, and then its usual cells. Any other absent student's has empty cells, even if they've drawn.
 
 ## Rules that must always hold
 
@@ -41,23 +41,28 @@ Each says what the app does today.
 - Nobody but that professor sees my marks until they release the whole exam's, and then only I do too.
 - My result is the plain mean of my marks. There's no pass mark.
 
+### Absence
+- While I'm recorded as absent I can't draw, and “Call everyone in” doesn't call me.
+- Only my exam's professor can record me as absent or end that, and no other student can tell.
+- Nobody who has a result is absent.
+
 ### The exam
 - Only a professor can set an exam, and only they can change it.
 - No topic is on an exam's list twice, and ticking one never ticks another.
 - Two topics are the same if their areas and titles match, apart from capitals, spacing, invisible characters and how an accent was typed. Punctuation counts, so “Bose-Einstein” and “Bose–Einstein” can both be listed, while “The Σ baryon” and “The σ baryon” can't.
-- By area, areas whose names read the same, compared as topics are, are one area wherever their topics stand. Its first topic gives its spelling and order. Topics with no area form one, shown as “No area”.
+- By area, areas whose names read the same, compared as topics are, are one area wherever their topics stand. Its first topic gives its spelling and order. Topics with no area form one, shown as “No area”. A heading that's typed as “No area” is an area of its own, so a list that has both shows two under that name.
 - An area draws from 1 to its size, and its minimum is from 0 to that many. The exam draws the sum, at most 20, and the topics to answer are from the sum of the minimums up to that. Other numbers are refused with the reason, and nothing changes.
 - Editing the list never changes the numbers. An exam can't start while an area has no numbers, or has fewer topics than it draws, even none.
 - Nobody can put me in an exam, and I can't leave or be removed once I've drawn.
 
 ## Other rules
 - An exam has up to 300 topics and draws up to 20, and its top mark is from 1 to 100. It can't start with fewer topics than it draws.
-- A new exam is “Whole list”. A switch to or from “By area” takes effect when the numbers are saved, and switching back keeps the two totals. Numbers by area have to be for just the list's present areas, so an empty list can't be by area.
+- A new exam is “Whole list”. A switch to or from “By area” takes effect when the numbers are saved, and switching back keeps the two totals and forgets the areas' numbers. Numbers by area have to be for just the list's present areas, so an empty list can't be by area.
 - While the numbers don't fit the list, the professor and the students are told which areas. Students can tick, but get no chance or practice draw.
 - By area, a student's checklist gathers each area's topics under one heading, with its numbers, and a drawn ticket has that heading. The professor's list, the spreadsheet and the question before a choice keep each topic's own spelling.
 - By area, each area with an unticked topic shows what one more would add, even 0, unless I can't miss. The panel names the greatest exact gain, the first on a tie. If my chance is 0 and no single tick would lift it, it gives the fewest further topics that would.
 - By area, “What it would take” covers the area that I pick, at first the list's first, and has no milestones. The rehearsal has bars for each area, and the professor has a table of the areas in place of a chart.
-- A choice that's short of a minimum is refused, naming each such area, and I can choose again.
+- A choice that's short of a minimum is refused with no question first, naming each such area, and I can choose again.
 - An exam can't be set for, or moved to, a day that has ended in every time zone.
 - A paste that would repeat a topic adds nothing.
 - A pasted line loses its own bullet, or a number such as “12.” or “12)”, and is skipped if that's all it has. Other numbering, such as “1.5” or “(a)”, stays in the title. A heading with no topic under it is dropped.
@@ -67,9 +72,13 @@ Each says what the app does today.
 - Leaving an exam deletes my ticks. Being removed keeps them, in case I join again.
 - A student can join after the exam has started, and then waits to be called like anyone else. A professor can join another's exam by its link, but not their own.
 - The professor's list and their screen for a student's oral flag each namesake with “Same name as another student”. Students are never shown that.
-- While any namesake is waiting, “Call everyone in” is refused and calls nobody. The refusal gives each such name, with every address that has it. Namesakes can still join, rename themselves, and be called in by hand.
+- While any namesake is waiting, “Call everyone in” is refused and calls nobody. The refusal gives each such name, with every address that has it. Namesakes can still join, rename themselves, and be called in by hand. An absent namesake is still flagged, but isn't waiting.
+- Once the exam has started, even after the release, its professor can record any student who has no result as absent, from the list of students. That takes back their call, and doing it twice changes nothing.
+- An absent student is told so at once, on both of the exam's screens and on its card. Their ticks stay, and they can go on ticking. They can't leave, and entering the code again changes nothing. The professor can remove them unless they've drawn, and they're then waiting if they join again.
+- The professor's list and their screen for that oral say “Absent”, and so does the result in the spreadsheet, which is offered once anyone has drawn or is absent. The question before a release leaves absent students out of its count.
+- “Call in” ends an absence and calls the student. “Undo” ends it and leaves them waiting. From a screen that's behind, “Undo” never takes back a call, and “Undo the call” never ends an absence.
 - Replacing an exam's code stops the old one from working, and those who have joined stay.
-- Until someone draws, the professor can go back to preparing, which undoes every call. Only an exam that's being prepared can be deleted, and its ticks go with it.
+- Until someone draws, the professor can go back to preparing, which undoes every call and ends every absence. Only an exam that's being prepared can be deleted, and its ticks go with it.
 - Practice draws end when the exam starts. The real draw's screen shows my ticks only if I ask, since the professor may be looking at it.
 - If every drawn topic has to be answered, drawing also chooses them.
 - The spreadsheet and the question before a final choice name a topic by its number, area and title, as “#3 Quantum: Scattering”, or “#1 Tunnelling” if it has no area.
