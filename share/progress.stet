@@ -3,4 +3,4 @@
 // The topics and the numbers can only be changed while students are `preparing`.
 pub type Stage = preparing | examining | marks_released
 
-pub type Progress = waiting | called | drawn | chosen | marked
+pub type Progress = waiting | called | drawn | chosen | marked | absent

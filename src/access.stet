@@ -78,6 +78,10 @@ pub fn joined_exam(db: State, student_id: Str, id: Str) -> Exam {
 pub fn exam_to_draw_in(db: State, tx: Tx, id: Str) -> Exam {
   exam = joined_exam(db, tx.user_id, id)
   exam.check_started()
+  if db.is_absent((id, tx.user_id)) {
+    fail calls.forbidden("You're recorded as absent, so you can't draw.")
+  }
+
   if db.seats.get((id, tx.user_id))?.is_called != true {
     fail calls.forbidden("You can draw once your professor has called you in.")
   }

@@ -61,6 +61,7 @@ test "only staff can tell what a member's email address is" with scenarios {
     switch_to_areas_and_back(admin, id)
     bo_id = copy admin.send(Server.roster.list(id))[0].id
     admin.send(Server.exam_day.start(id))
+    record_absence_and_undo(admin, id, bo_id)
     admin.send(Server.exam_day.call(id, bo_id, true))
     admin.send(Server.exam_day.call_everyone(id))
     _ = sit(bo, id)
@@ -83,6 +84,7 @@ test "neither the professor, an admin nor a classmate can tell what a student ha
 
     // The professor sees her draw, so this also shows that the draw takes no notice of her ticks.
     noether.send(Server.exam_day.start(id))
+    record_absence_and_undo(noether, id, lise_id)
     noether.send(Server.exam_day.call_everyone(id))
     _ = (sit(lise, id), sit(max, id))
     _ = noether.send(marking(noether, id, lise_id, [7, 8]))
@@ -104,6 +106,7 @@ test "a professor can't tell what's been ticked by changing the list, the class 
     _ = worlds.secretly(owner: lise, outsiders: [noether], () => lise.post_call(ticking))
 
     noether.send(Server.exam_day.start(id))
+    record_absence_and_undo(noether, id, lise_id)
     noether.send(Server.exam_day.call(id, lise_id, true))
     noether.send(Server.exam_day.postpone(id))
     switch_to_areas_and_back(noether, id)
@@ -139,6 +142,11 @@ fn switch_to_areas_and_back(owner: TestClient, id: Str) {
   _ = owner.send(Server.exams.change_format(id, Edit.of(format, format)))
 }
 
+fn record_absence_and_undo(owner: TestClient, id: Str, student_id: Str) {
+  owner.send(Server.exam_day.record_absence(id, student_id))
+  owner.send(Server.exam_day.undo_absence(id, student_id))
+}
+
 fn withdraw_an_invitation(staff: TestClient) {
   staff.send(Server.people.invite("Ann", "ann@example.com", :student))
   ann = staff.send(Server.people.list()).first_where(it => it.is_invited) else panic("she's listed")
@@ -159,16 +167,33 @@ test "a student can't tell who else has joined" with scenarios {
   })
 }
 
+test "a student can't tell whether a classmate is absent" with scenarios {
+  set_time_limit(5m)
+  two_worlds.run(play, worlds => {
+    Room { id, noether, lise, lise_id } = room()
+    recording = Server.exam_day.record_absence(id, enrolled(noether, id, "paul").1)
+    _ = worlds.secretly(owner: noether, outsiders: [lise], () => noether.post_call(recording))
+    noether.send(Server.exam_day.call_everyone(id))
+    _ = sit(lise, id)
+    _ = noether.send(marking(noether, id, lise_id, [7, 8]))
+    noether.send(Server.exam_day.release_marks(id, true))
+    coming = set_exam(noether)
+    switch_to_areas_and_back(noether, coming)
+    rewrite_first_topic(noether, coming)
+  })
+}
+
 test "a student can't tell their marks before the release, and a classmate never can"
     with scenarios {
   set_time_limit(5m)
   is_released = each(false, true)
   two_worlds.run(play, worlds => {
     Room { id, noether, lise, lise_id } = room()
-    (max, _) = enrolled(noether, id, "max")
+    (max, max_id) = enrolled(noether, id, "max")
     coming = set_exam(noether)
     switch_to_areas_and_back(noether, coming)
     rewrite_first_topic(noether, coming)
+    record_absence_and_undo(noether, id, max_id)
     _ = sit(lise, id)
     noether.send(Server.exam_day.release_marks(id, is_released))
     (low, high) = (marking(noether, id, lise_id, [2, 3]), marking(noether, id, lise_id, [9, 8]))
@@ -247,6 +272,8 @@ fn set_up_class(name: Str) -> (TestClient, TestClient) {
 
   // The student never draws in this one, so the test can send these again.
   owner.send(Server.exam_day.start(running))
+  owner.send(Server.exam_day.record_absence(running, student_id))
+  owner.send(Server.exam_day.undo_absence(running, student_id))
   for is_called in [true, false] {
     owner.send(Server.exam_day.call(running, student_id, is_called))
   }

@@ -1,10 +1,13 @@
-// A professor runs the exam: they start it, call the students in to draw, and release the marks.
+// A professor runs the exam: they start it, call the students in to draw or record them as absent,
+// and release the marks.
 import calls
-import server/backend { Tx }
+import server/backend { Tx, User }
 import ../share/areas
+import ../share/marks
 import ./access
+import ./marking
 import ./namesakes { has_namesake }
-import ./state { Exam, Seat, State }
+import ./state { Exam, Seat, SeatKey, State }
 import ./topic_list
 
 export mutation start(edit db: State, edit tx: Tx, exam_id: Text) {
@@ -21,7 +24,8 @@ export mutation start(edit db: State, edit tx: Tx, exam_id: Text) {
   db.exams.put(exam_id, Exam { ..exam, stage: :examining })
 }
 
-// Undoes a start. The calls go too, or those students could draw as soon as it started again.
+// Undoes a start, and ends every absence. The calls go too, or those students could draw as soon as
+// it started again.
 export mutation postpone(edit db: State, edit tx: Tx, exam_id: Text) {
   exam = access.exam_to_change(db, tx, exam_id)
   if db.draws.count_under(exam_id) > 0 {
@@ -29,10 +33,14 @@ export mutation postpone(edit db: State, edit tx: Tx, exam_id: Text) {
   }
 
   db.exams.put(exam_id, Exam { ..exam, stage: :preparing })
-  set_every_call(edit db, exam_id, false)
+  for student_id in db.students_in(exam_id) {
+    _ = db.seats.update((exam_id, student_id), seat => {
+      seat = Seat { ..seat, is_called: false, is_absent: false }
+    })
+  }
 }
 
-// Lets one student draw, or takes that back.
+// Lets one student draw, which ends any absence, or takes that call back.
 export mutation call(
   edit db: State,
   edit tx: Tx,
@@ -41,13 +49,40 @@ export mutation call(
   is_called: Bool,
 ) {
   access.exam_to_change(db, tx, exam_id).check_started()
-  seat =
-    db.seats.get((exam_id, student_id)) else fail calls.not_found("That student has left the exam.")
+  seat = seat_at(db, (exam_id, student_id))
   if not is_called and db.draws.has((exam_id, student_id)) {
     fail calls.invalid("They've already drawn, and that draw stands.")
   }
 
-  db.seats.put((exam_id, student_id), Seat { ..seat, is_called })
+  is_absent = seat.is_absent and not is_called
+  db.seats.put((exam_id, student_id), Seat { ..seat, is_called, is_absent })
+}
+
+// This takes back their call. Any draw, choice or marks stay.
+export mutation record_absence(
+  user: User,
+  edit db: State,
+  edit tx: Tx,
+  exam_id: Text,
+  student_id: Text,
+) {
+  access.exam_to_change(db, tx, exam_id).check_started()
+  key = (exam_id, student_id)
+  seat = seat_at(db, key)
+  if marks.mean(marking.marks_for(db, user, key)) is not none {
+    fail calls.invalid("They have a result, so they can't be recorded as absent.")
+  }
+
+  db.seats.put(key, Seat { ..seat, is_called: false, is_absent: true })
+}
+
+// Leaves the student waiting, unless they've drawn. That draw stands, so its call comes back.
+export mutation undo_absence(edit db: State, edit tx: Tx, exam_id: Text, student_id: Text) {
+  access.exam_to_change(db, tx, exam_id).check_started()
+  key = (exam_id, student_id)
+  seat = seat_at(db, key)
+  if not seat.is_absent { return }
+  db.seats.put(key, Seat { ..seat, is_called: db.draws.has(key), is_absent: false })
 }
 
 export mutation call_everyone(edit db: State, edit tx: Tx, exam_id: Text) {
@@ -64,7 +99,7 @@ export mutation call_everyone(edit db: State, edit tx: Tx, exam_id: Text) {
       and (old db).exams.row(exam_id)?.stage != :preparing
       and (every id: Text {
         if has_namesake(old db, exam_id, id) {
-          (old db).seats.row((exam_id, id))?.is_called == true
+          (old db).seats.row((exam_id, id)) is some(was) and (was.is_called or was.is_absent)
         }
       }))
 
@@ -72,7 +107,9 @@ export mutation call_everyone(edit db: State, edit tx: Tx, exam_id: Text) {
 
   access.exam_to_change(db, tx, exam_id).check_started()
   namesakes.check_none_waiting(db, exam_id)
-  set_every_call(edit db, exam_id, true)
+  for student_id in db.students_in(exam_id) {
+    _ = db.seats.update((exam_id, student_id), seat => { seat.is_called = not seat.is_absent })
+  }
 }
 
 // A latecomer can still be called in afterwards, and a mark can still be corrected.
@@ -87,8 +124,6 @@ export mutation release_marks(edit db: State, edit tx: Tx, exam_id: Text, is_rel
   db.exams.put(exam_id, exam)
 }
 
-fn set_every_call(edit db: State, exam_id: Str, is_called: Bool) {
-  for student_id in db.students_in(exam_id) {
-    _ = db.seats.update((exam_id, student_id), seat => { seat.is_called = is_called })
-  }
+fn seat_at(db: State, key: SeatKey) -> Seat {
+  db.seats.get(key) else fail calls.not_found("That student has left the exam.")
 }

@@ -131,12 +131,12 @@ test "the days count down to the exam, and its day passing opens nothing" with t
 
 const flag = "Same name as another student"
 
-fn rename(student: TestClient, name: Str) {
+pub fn rename(student: TestClient, name: Str) {
   _ = student.send(Server.account.rename(Edit.of(student.send(Server.account.my_name()), name)))
 }
 
 // A student whose address begins with `login`.
-fn enrolled_as(owner: TestClient, id: Str, login: Str, name: Str) -> (TestClient, Text) {
+pub fn enrolled_as(owner: TestClient, id: Str, login: Str, name: Str) -> (TestClient, Text) {
   (student, student_id) = enrolled(owner, id, login)
   rename(student, name)
   (student, student_id)
@@ -156,7 +156,7 @@ fn two_lises() -> Lises {
 }
 
 // In the order that they signed up.
-fn progress_in(owner: TestClient, id: Str) -> List<Progress> {
+pub fn progress_in(owner: TestClient, id: Str) -> List<Progress> {
   owner.send(Server.roster.list(id)).map(candidate => candidate.progress)
 }
 

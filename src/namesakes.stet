@@ -53,12 +53,14 @@ fn sharing_a_name(students: [(Text, Text)]) -> Set<Text> {
 
 pub fn check_none_waiting(db: State, exam_id: Str) {
   claim succeeds == (every id: Text {
-    if has_namesake(db, exam_id, id) { db.seats.row((exam_id, id))?.is_called == true }
+    if has_namesake(db, exam_id, id) {
+      db.seats.row((exam_id, id)) is some(seat) and (seat.is_called or seat.is_absent)
+    }
   })
 
   flagged = in_exam(db, exam_id)
   waiting = db.students_in(exam_id)
-    .filter(id => flagged.has(id) and db.seats.get((exam_id, id))?.is_called != true)
+    .filter(id => flagged.has(id) and db.seats.get((exam_id, id))?.is_waiting() == true)
   if not waiting.is_empty() {
     fail calls.invalid(
       "Nobody was called, because students share a name: {described(db, exam_id, waiting)}. Call each of them in by hand, or remove the extra seat."

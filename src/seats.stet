@@ -46,6 +46,10 @@ export mutation leave(edit db: State, edit tx: Tx, exam_id: Text) {
     fail calls.invalid("You've drawn, so you can't leave this exam.")
   }
 
+  if db.is_absent((exam_id, tx.user_id)) {
+    fail calls.invalid("You're recorded as absent, so you can't leave this exam.")
+  }
+
   db.seats.remove((exam_id, tx.user_id))
   db.ticks.remove((exam_id, tx.user_id))
 }

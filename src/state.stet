@@ -84,7 +84,10 @@ pub ExamIndexes is store.Indexes<Text, Exam> {
 pub type SeatKey = (Text, Text)
 
 // A student's place in an exam. The address tells the professor which Anna this is.
-pub data Seat { email: Text, is_called: Bool = false }
+pub data Seat { email: Text, is_called: Bool = false, is_absent: Bool = false }
+  where not (is_called and is_absent)
+
+pub fn Seat.is_waiting(self) -> Bool { not @is_called and not @is_absent }
 
 pub data SeatIndexes { student: store.Index<Text> }
 
@@ -146,8 +149,11 @@ pub fn State.students_in(self, exam_id: Str) -> List<Text> {
   @seats.all().under(exam_id).keys().map(key => key.1)
 }
 
+pub fn State.is_absent(self, key: SeatKey) -> Bool { @seats.get(key)?.is_absent == true }
+
 // `visible_marks` is what the person who asks may see of the student's marks.
 pub fn State.progress(self, key: SeatKey, visible_marks: [Mark]) -> Progress {
+  if @is_absent(key) { return :absent }
   if marks.mean(visible_marks) is not none { return :marked }
   if @choices.has(key) { return :chosen }
   if @draws.has(key) { return :drawn }

@@ -33,5 +33,6 @@ pub view ProgressBadge(progress: Progress) {
     :drawn => <span class="badge primary">"Choosing"</span>
     :chosen => <span class="badge primary">"Answering"</span>
     :marked => <span class="badge success">"Marked"</span>
+    :absent => <span class="badge danger">"Absent"</span>
   }
 }

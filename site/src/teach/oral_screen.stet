@@ -34,7 +34,7 @@ view OralScreen(id: Text, student_id: Text) at "/teach/{id}/students/{student_id
       if @candidate.has_namesake { <NamesakeBadge/> }
     </div>
     match @candidate.progress {
-      :waiting | :called => <BeforeDraw exam={@exam} candidate={@candidate}/>
+      :waiting | :called | :absent => <BeforeDraw exam={@exam} candidate={@candidate}/>
       :drawn => <WhileChoosing exam={@exam} candidate={@candidate}/>
       :chosen | :marked => <MarkForm exam={@exam} candidate={@candidate} key={student_id}/>
     }
@@ -46,7 +46,7 @@ view BeforeDraw(exam: OwnExam, candidate: Candidate) {
     <FaceDown count={exam.format.drawn}/>
     if exam.stage is :preparing {
       <p class="muted">"You can call them in once you've started the exam."</p>
-    } else if candidate.progress is :waiting {
+    } else if candidate.progress is :waiting | :absent {
       <button class="primary" on.click={await Server.exam_day.call(exam.id, candidate.id, true)}>
         "Call them in"
       </button>

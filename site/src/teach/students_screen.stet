@@ -120,7 +120,7 @@ view Actions(exam: OwnExam, candidate: Candidate) {
       >
         "Mark"
       </a>
-      :drawn | :marked => {}
+      :drawn | :marked | :absent => {}
     }
   </div>
 }

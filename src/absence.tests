@@ -1,0 +1,186 @@
+// Recording a student as absent. Most of these scenes are the owner's cases.
+import tasks
+import server/scenarios { TestClient, kill, start }
+import ./account { signed_in }
+import ./exam_day { enrolled_as, progress_in, rename }
+import ./exams { four_fields, professor, set_exam }
+import ./main { play }
+import ./marking { marking, sit }
+import ./orals { drawn_by }
+import ./roster
+import ./seats { code_of }
+import ./study { tick_all }
+
+with scenarios
+
+data Class {
+  id: Text,
+  noether: TestClient,
+  lise: TestClient,
+  lise_id: Text,
+  max: TestClient,
+  max_id: Text,
+  paul: TestClient,
+  paul_id: Text,
+}
+
+// The exam has started, and all three are waiting.
+fn class() -> Class {
+  noether = professor()
+  id = set_exam(noether, four_fields())
+  (lise, lise_id) = enrolled_as(noether, id, "lise", "Lise")
+  (max, max_id) = enrolled_as(noether, id, "max", "Max")
+  (paul, paul_id) = enrolled_as(noether, id, "paul", "Paul")
+  noether.send(Server.exam_day.start(id))
+  Class { id, noether, lise, lise_id, max, max_id, paul, paul_id }
+}
+
+test "an absent student can't draw, leave or join afresh, and keeps their ticks over a restart" {
+  play(() => {
+    Class { id, noether, max, max_id, .. } = class()
+    tick_all(max, id, [1, 2])
+    noether.send(Server.exam_day.call(id, max_id, true))
+    noether.send(Server.exam_day.record_absence(id, max_id))
+    expect max.send(Server.orals.draw(id)) fails e
+      and e.message == "You're recorded as absent, so you can't draw."
+    expect max.send(Server.seats.leave(id)) fails e
+      and e.message == "You're recorded as absent, so you can't leave this exam."
+    _ = max.send(Server.seats.join(code_of(noether, id)))
+
+    kill()
+    start([])
+    exam = max.send(Server.study.exam(id))
+    expect exam.progress is :absent and exam.draw is none
+    expect exam.prepared == exam.topics[..2].map(topic => topic.id)
+  })
+}
+
+test "only the exam's professor records an absence or ends it" {
+  play(() => {
+    Class { id, noether, lise, paul, paul_id, .. } = class()
+    others = [paul, lise, professor("born"), signed_in("admin")]
+    recording = Server.exam_day.record_absence(id, paul_id)
+    for other in others {
+      expect other.send(recording) fails e and e.kind is :not_found
+    }
+
+    expect progress_in(noether, id) == [:waiting, :waiting, :waiting]
+
+    noether.send(recording)
+    for ending in [
+      Server.exam_day.undo_absence(id, paul_id),
+      Server.exam_day.call(id, paul_id, true),
+      Server.exam_day.postpone(id),
+      Server.roster.remove(id, paul_id),
+    ] {
+      for other in others { expect other.send(ending) fails e and e.kind is :not_found }
+    }
+
+    expect progress_in(noether, id) == [:waiting, :waiting, :absent]
+  })
+}
+
+test "going back to preparing ends every absence, and so does being removed" {
+  play(() => {
+    Class { id, noether, max_id, paul, paul_id, .. } = class()
+    recording = Server.exam_day.record_absence(id, paul_id)
+    noether.send(recording)
+    noether.send(Server.exam_day.record_absence(id, max_id))
+    noether.send(Server.exam_day.postpone(id))
+    expect noether.send(recording) fails e and e.message == "The exam hasn't started yet."
+    noether.send(Server.exam_day.start(id))
+    expect progress_in(noether, id) == [:waiting, :waiting, :waiting]
+
+    noether.send(recording)
+    noether.send(Server.roster.remove(id, paul_id))
+    expect noether.send(recording) fails e and e.message == "That student has left the exam."
+    _ = paul.send(Server.seats.join(code_of(noether, id)))
+    expect progress_in(noether, id) == [:waiting, :waiting, :waiting]
+  })
+}
+
+test "an absent namesake is still flagged, but isn't waiting" {
+  play(() => {
+    Class { id, noether, max, max_id, paul_id, .. } = class()
+    calling = Server.exam_day.call_everyone(id)
+    rename(max, "Paul")
+    expect noether.send(calling) fails e and e.kind is :invalid
+    noether.send(Server.exam_day.record_absence(id, max_id))
+    expect noether.send(Server.roster.list(id)).map(it => it.has_namesake) == [false, true, true]
+    expect noether.send(calling) fails e
+      and e.message.contains("“Paul” (max@example.com, paul@example.com)")
+
+    noether.send(Server.exam_day.call(id, paul_id, true))
+    noether.send(calling)
+    expect progress_in(noether, id) == [:called, :absent, :called]
+  })
+}
+
+test "an undo from a screen that's behind leaves the newer absence or call alone" {
+  play(() => {
+    Class { id, noether, max_id, paul_id, .. } = class()
+    noether.send(Server.exam_day.record_absence(id, max_id))
+    noether.send(Server.exam_day.call(id, max_id, false))
+    noether.send(Server.exam_day.call(id, paul_id, true))
+    noether.send(Server.exam_day.undo_absence(id, paul_id))
+    expect progress_in(noether, id) == [:waiting, :absent, :called]
+  })
+}
+
+test "an absence after the draw is no way round to a second draw or a second choice" {
+  play(() => {
+    Class { id, noether, lise, lise_id, .. } = class()
+    noether.send(Server.exam_day.call(id, lise_id, true))
+    _ = sit(lise, id)
+    _ = noether.send(marking(noether, id, lise_id, [7]))
+    before = noether.send(Server.roster.one(id, lise_id))
+    noether.send(Server.exam_day.record_absence(id, lise_id))
+    expect progress_in(noether, id) == [:absent, :waiting, :waiting]
+    for undoing in [Server.roster.remove(id, lise_id), Server.exam_day.postpone(id)] {
+      expect noether.send(undoing) fails e and e.message.contains("drawn")
+    }
+
+    expect noether.send(marking(noether, id, lise_id, [7, 8])) fails e
+      and e.message == "They're recorded as absent, so call them in first."
+
+    endings = [Server.exam_day.call(id, lise_id, true), Server.exam_day.undo_absence(id, lise_id)]
+    noether.send(endings[each(0, 1)])
+    lise.send(Server.orals.draw(id))
+    expect lise.send(Server.orals.choose(id, before.drawn[1..].list())) fails e
+      and e.message.contains("that choice stands")
+    expect noether.send(Server.roster.one(id, lise_id)) == before
+  })
+}
+
+test "a namesake who has drawn isn't waiting once their absence is undone" {
+  play(() => {
+    Class { id, noether, max, max_id, paul_id, .. } = class()
+    rename(max, "Paul")
+    for student_id in [max_id, paul_id] { noether.send(Server.exam_day.call(id, student_id, true)) }
+    max.send(Server.orals.draw(id))
+    noether.send(Server.exam_day.record_absence(id, max_id))
+    noether.send(Server.exam_day.undo_absence(id, max_id))
+    noether.send(Server.exam_day.call_everyone(id))
+    expect progress_in(noether, id) == [:called, :drawn, :called]
+  })
+}
+
+test "an absence that races a draw and a call for everyone stands, and so does any draw" {
+  play(() => {
+    Class { id, noether, max, max_id, .. } = class()
+    noether.send(Server.exam_day.call(id, max_id, true))
+    first = each(0, 1, 2)
+    simulate(only: [], () => {
+      replies = tasks.map_index(3, i => {
+        match (i + 3 - first) % 3 {
+          0 => max.post_call(Server.orals.draw(id))
+          1 => noether.post_call(Server.exam_day.record_absence(id, max_id))
+          else => noether.post_call(Server.exam_day.call_everyone(id))
+        }
+      })
+
+      expect progress_in(noether, id) == [:called, :absent, :called]
+      expect (replies[first].status(), drawn_by(max, id).size) is (200, 3) | (403, 0)
+    })
+  })
+}
