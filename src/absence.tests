@@ -1,6 +1,7 @@
 // Recording a student as absent. Most of these scenes are the owner's cases.
 import tasks
-import server/scenarios { TestClient, kill, start }
+import test_tabs { BrowserTab, css }
+import server/scenarios { TestClient, becomes_true, kill, start, wait }
 import ./account { signed_in }
 import ./exam_day { enrolled_as, progress_in, rename }
 import ./exams { four_fields, professor, set_exam }
@@ -182,5 +183,85 @@ test "an absence that races a draw and a call for everyone stands, and so does a
       expect progress_in(noether, id) == [:called, :absent, :called]
       expect (replies[first].status(), drawn_by(max, id).size) is (200, 3) | (403, 0)
     })
+  })
+}
+
+// ## The professor's screens
+
+fn badges(office: BrowserTab) -> List<Text> { office.texts(css("td .badge")) }
+
+// The page takes a press that comes just after a save for a double press.
+fn press_each(tab: BrowserTab, targets: [Str]) {
+  for target in targets {
+    tab.click(target)
+    wait(1s)
+  }
+}
+
+test "calling everyone in passes over the absent, and one who is late takes their turn"
+    with test_tabs {
+  play(() => {
+    Class { id, noether, max, paul, paul_id, .. } = class()
+    office = noether.open_tab("/teach/{id}/students")
+    press_each(office, ["Record Max as absent", "Record Paul as absent"])
+    press_each(office, ["Call everyone in", "Call them"])
+    expect badges(office) == ["Called in", "Absent", "Absent"]
+    expect office.is_visible("Remove Max") and not office.is_visible("Call everyone in")
+
+    press_each(office, ["Call in Paul"])
+    expect sit(paul, id).size == 2 and drawn_by(paul, id).size == 3
+    _ = noether.send(marking(noether, id, paul_id, [6, 7]))
+    wait(1s)
+    press_each(office, ["Undo the absence of Max"])
+    expect badges(office) == ["Called in", "Waiting", "Marked"]
+    expect office.texts(css("td .result")) == ["6.5 / 10"]
+    expect not office.is_visible("Record Paul as absent")
+    expect max.send(Server.orals.draw(id)) fails e
+      and e.message == "You can draw once your professor has called you in."
+  })
+}
+
+test "a double click doesn't undo the absence, though “Undo” takes the button's place"
+    with test_tabs {
+  play(() => {
+    Class { id, noether, .. } = class()
+    office = noether.open_tab("/teach/{id}/students")
+    button = office.bounding_box("Record Max as absent")
+    office.point_at("Record Max as absent", button.width - 10.0, button.height / 2.0)
+    office.double_click("Record Max as absent")
+    expect office.bounding_box("Undo the absence of Max").overlaps(button)
+    expect progress_in(noether, id) == [:waiting, :absent, :waiting]
+  })
+}
+
+test "an absent student's oral says so, and they can be called in from it" with test_tabs {
+  play(() => {
+    Class { id, noether, .. } = class()
+    office = noether.open_tab("/teach/{id}/students")
+    press_each(office, ["Record Paul as absent", "Paul"])
+    expect office.is_visible("paul@example.com") and office.is_visible("Absent")
+    office.click("Call them in")
+    expect office.is_visible("Called in") and not office.is_visible("Absent")
+  })
+}
+
+test "an oral that's broken off keeps its marks, and goes on once the student is called in"
+    with test_tabs {
+  play(() => {
+    Class { id, noether, lise, lise_id, .. } = class()
+    noether.send(Server.exam_day.call(id, lise_id, true))
+    [a, b] = sit(lise, id) else panic("two are chosen")
+    _ = noether.send(marking(noether, id, lise_id, [7]))
+    office = noether.open_tab("/teach/{id}/students")
+    press_each(office, ["Record Lise as absent"])
+    expect badges(office)[0] == "Absent" and not office.is_visible("Remove Lise")
+    office.click("Lise")
+    expect office.is_visible("Absent") and office.is_disabled("Save the marks")
+    expect office.value("Mark for topic {a}") == "7.00"
+
+    press_each(office, ["Call them in"])
+    office.type("Mark for topic {b}", "8")
+    office.click("Save the marks")
+    expect office.is_visible("Result: 7.5 / 10")
   })
 }

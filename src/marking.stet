@@ -35,7 +35,10 @@ export mutation save(
 
   top_mark = access.exam_to_change(db, tx, exam_id).format.top_mark
   key = (exam_id, student_id)
-  if db.is_absent(key) { fail calls.invalid("They're recorded as absent, so call them in first.") }
+  if db.is_absent(key) {
+    fail calls.invalid("They're recorded as absent, so call them in first.")
+  }
+
   choice = db.choices.get(key) else fail calls.invalid("They haven't chosen their topics yet.")
   given = change.over(marks_for(db, user, key))
   if not choice.is_covered_by(given) { fail calls.invalid("Mark just the topics that they chose.") }

@@ -33,10 +33,18 @@ view OralScreen(id: Text, student_id: Text) at "/teach/{id}/students/{student_id
       <ProgressBadge progress={@candidate.progress}/>
       if @candidate.has_namesake { <NamesakeBadge/> }
     </div>
-    match @candidate.progress {
-      :waiting | :called | :absent => <BeforeDraw exam={@exam} candidate={@candidate}/>
-      :drawn => <WhileChoosing exam={@exam} candidate={@candidate}/>
-      :chosen | :marked => <MarkForm exam={@exam} candidate={@candidate} key={student_id}/>
+    if @candidate.progress is :absent and not @candidate.drawn.is_empty() {
+      <div class="row">
+        <span class="muted">"Their draw stands, but they can't be marked while they're absent."</span>
+        <button on.click={await Server.exam_day.call(id, student_id, true)}>"Call them in"</button>
+      </div>
+    }
+    if @candidate.drawn.is_empty() {
+      <BeforeDraw exam={@exam} candidate={@candidate}/>
+    } else if @candidate.chosen.is_empty() {
+      <WhileChoosing exam={@exam} candidate={@candidate}/>
+    } else {
+      <MarkForm exam={@exam} candidate={@candidate} key={student_id}/>
     }
   </div>
 }
@@ -92,7 +100,7 @@ view MarkForm(exam: OwnExam, candidate: Candidate) {
       if exam.stage is :marks_released {
         <p class="muted">"The marks are released, so they'll see what you save."</p>
       }
-      <button class="primary">"Save the marks"</button>
+      <button class="primary" disabled={candidate.progress is :absent}>"Save the marks"</button>
     </footer>
   </form>
   if not @set_aside.is_empty() {

@@ -19,7 +19,7 @@ view StudentsScreen(id: Text) at "/teach/{id}/students" in TeachFrame {
     data_table.column("progress", "Progress", searchable: false),
     data_table.column("drawn", "Topics drawn", has_data: false),
     data_table.column("result", "Result", searchable: false),
-    data_table.actions_column("Actions", width: 200),
+    data_table.actions_column("Actions", width: 260),
   ]
   live table = data_table.table(@candidates, it => it.id, @columns, default_sort: "name")
 
@@ -91,16 +91,19 @@ view CallEveryoneButton(exam_id: Text) {
 
 view Actions(exam: OwnExam, candidate: Candidate) {
   <div class="row-actions">
+    if exam.stage is not :preparing and candidate.progress is not :marked | :absent {
+      <button
+        class="ghost small"
+        aria-label="Record {candidate.name} as absent"
+        on.click={await Server.exam_day.record_absence(exam.id, candidate.id)}
+      >
+        "Record as absent"
+      </button>
+    }
     match candidate.progress {
       :waiting => {
         if exam.stage is not :preparing {
-          <button
-            class="small"
-            aria-label="Call in {candidate.name}"
-            on.click={await Server.exam_day.call(exam.id, candidate.id, true)}
-          >
-            "Call in"
-          </button>
+          <CallButton exam_id={exam.id} candidate={candidate}/>
         }
         <RemoveButton exam_id={exam.id} candidate={candidate}/>
       }
@@ -120,9 +123,30 @@ view Actions(exam: OwnExam, candidate: Candidate) {
       >
         "Mark"
       </a>
-      :drawn | :marked | :absent => {}
+      :absent => {
+        <button
+          class="ghost small"
+          aria-label="Undo the absence of {candidate.name}"
+          on.click={await Server.exam_day.undo_absence(exam.id, candidate.id)}
+        >
+          "Undo"
+        </button>
+        <CallButton exam_id={exam.id} candidate={candidate}/>
+        if candidate.drawn.is_empty() { <RemoveButton exam_id={exam.id} candidate={candidate}/> }
+      }
+      :drawn | :marked => {}
     }
   </div>
+}
+
+view CallButton(exam_id: Text, candidate: Candidate) {
+  <button
+    class="small"
+    aria-label="Call in {candidate.name}"
+    on.click={await Server.exam_day.call(exam_id, candidate.id, true)}
+  >
+    "Call in"
+  </button>
 }
 
 view RemoveButton(exam_id: Text, candidate: Candidate) {
