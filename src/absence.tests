@@ -265,3 +265,48 @@ test "an oral that's broken off keeps its marks, and goes on once the student is
     expect office.is_visible("Result: 7.5 / 10")
   })
 }
+
+// ## The student's screens
+
+const notice = "You're recorded as absent. Speak to noether, who can still call you in."
+
+test "a student is told at once that they're absent, and isn't offered the draw until they're called"
+    with test_tabs {
+  play(() => {
+    Class { id, noether, max, max_id, .. } = class()
+    tick_all(max, id, [1, 2])
+    noether.send(Server.exam_day.call(id, max_id, true))
+    tab = max.open_tab("/exams/{id}/day")
+    expect tab.is_visible("Draw my topics")
+    noether.send(Server.exam_day.record_absence(id, max_id))
+    expect becomes_true(5s, () => tab.is_visible(notice))
+    for gone in ["Draw my topics", "Leave this exam", "Wait here to be called"] {
+      expect not tab.is_visible(gone)
+    }
+
+    tab.click("Prepare")
+    expect tab.is_visible(notice) and tab.is_checked("Topic 1") and tab.is_checked("Topic 2")
+    tab.visit("/")
+    expect tab.texts(css(".card-foot")) == ["Absent"]
+
+    tab.click("Quantum mechanics")
+    noether.send(Server.exam_day.call(id, max_id, true))
+    expect becomes_true(5s, () => tab.is_visible("Draw my topics")) and not tab.is_visible(notice)
+  })
+}
+
+test "a student who is absent after drawing still has that draw, and choosing doesn't end the absence"
+    with test_tabs {
+  play(() => {
+    Class { id, noether, max, max_id, .. } = class()
+    noether.send(Server.exam_day.call(id, max_id, true))
+    max.send(Server.orals.draw(id))
+    [a, b, c] = drawn_by(max, id) else panic("three are drawn")
+    noether.send(Server.exam_day.record_absence(id, max_id))
+    tab = max.open_tab("/exams/{id}/day")
+    expect tab.is_visible(notice) and tab.texts(css(".ticket-number")) == ["{a}", "{b}", "{c}"]
+    press_each(tab, ["Answer topic {a}", "Answer topic {b}", "Confirm my choice", "Yes, these"])
+    expect tab.is_visible(notice)
+    expect tab.texts(css(".ticket-foot")) == ["Chosen", "Chosen", "Set aside"]
+  })
+}

@@ -15,13 +15,16 @@ view DayScreen(id: Text) at "/exams/{id}/day" in StudyFrame {
   live exam = await Server.study.exam(id)
 
   if @exam.draw is some(draw) {
-    if @exam.progress is :drawn {
+    // There's a mark for each chosen topic, even while it's blank.
+    if @exam.marks.is_empty() {
       <Choosing exam={@exam} draw={draw} key={id}/>
     } else {
       <Chosen exam={@exam} draw={draw}/>
     }
   } else if @exam.progress is :called {
     <YourTurn exam={@exam}/>
+  } else if @exam.progress is :absent {
+    <Absent exam={@exam}/>
   } else {
     <Waiting exam={@exam}/>
   }
@@ -34,6 +37,14 @@ view YourTurn(exam: JoinedExam) {
     <FaceDown count={exam.format.drawn}/>
     <button class="primary" on.click={await Server.orals.draw(exam.id)}>"Draw my topics"</button>
     <p class="muted">"You get one draw. Reloading, or pressing again, won't change it."</p>
+  </div>
+}
+
+view Absent(exam: JoinedExam) {
+  <div class="your-turn">
+    if not exam.details.notes.is_blank() { <p class="notes">{exam.details.notes}</p> }
+    <FaceDown count={exam.format.drawn}/>
+    <p class="muted">"You can't draw unless you're called in. Your ticks are kept."</p>
   </div>
 }
 

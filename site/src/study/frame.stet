@@ -34,6 +34,11 @@ pub view StudyFrame(id: Text, children: view()) at "/exams/{id}" in Shell {
       <span>"You've been called in. " <a href="/exams/{id}/day">"Go to your draw"</a></span>
     </p>
   }
+  if @exam.progress is :absent {
+    <p class="alert danger" role="alert">
+      "You're recorded as absent. Speak to {@exam.professor}, who can still call you in."
+    </p>
+  }
   <tabs.Tabs
     id="sections"
     aria-label="Sections"
