@@ -1,4 +1,6 @@
 // Recording a student as absent. Most of these scenes are the owner's cases.
+import calls { Edit }
+import csv
 import tasks
 import test_tabs { BrowserTab, css }
 import server/scenarios { TestClient, becomes_true, kill, start, wait }
@@ -214,7 +216,7 @@ test "calling everyone in passes over the absent, and one who is late takes thei
     wait(1s)
     press_each(office, ["Undo the absence of Max"])
     expect badges(office) == ["Called in", "Waiting", "Marked"]
-    expect office.texts(css("td .result")) == ["6.5 / 10"]
+    expect office.texts(css("td .result")) == ["6.5 / 10"] and spreadsheet(office)[2][2] == "6.50"
     expect not office.is_visible("Record Paul as absent")
     expect max.send(Server.orals.draw(id)) fails e
       and e.message == "You can draw once your professor has called you in."
@@ -263,6 +265,74 @@ test "an oral that's broken off keeps its marks, and goes on once the student is
     office.type("Mark for topic {b}", "8")
     office.click("Save the marks")
     expect office.is_visible("Result: 7.5 / 10")
+  })
+}
+
+// ## The spreadsheet and the release
+
+// Has the students' rows, without the header.
+fn spreadsheet(office: BrowserTab) -> List<List<Text>> {
+  office.click("Download the marks")
+  file = office.downloads().last() else panic("it was downloaded")
+  csv.rows(file.text(), ',')[1..].list()
+}
+
+test "a no-show is absent in the spreadsheet, and isn't counted before the release" with test_tabs {
+  play(() => {
+    Class { id, noether, lise, lise_id, paul_id, .. } = class()
+    noether.send(Server.exam_day.call(id, lise_id, true))
+    _ = sit(lise, id)
+    _ = noether.send(marking(noether, id, lise_id, [7.5, 9]))
+    for _ in 0..2 { noether.send(Server.exam_day.record_absence(id, paul_id)) }
+    office = noether.open_tab("/teach/{id}/students")
+    expect office.texts(css("td .badge, td .result"))
+      == ["Marked", "8.25 / 10", "Waiting", "Absent"]
+    rows = spreadsheet(office)
+    expect rows[1] == ["Max", "max@example.com", "", "", "", "", "", "", "", ""]
+    expect rows[2] == ["Paul", "paul@example.com", "Absent", "", "", "", "", "", "", ""]
+
+    office.click("Release the marks")
+    expect office.has_text(css("dialog"), "You've marked 1 of 2.")
+    press_each(office, ["Release", "Record Max as absent"])
+    expect noether.send(Server.exam_day.record_absence(id, lise_id)) fails e
+      and e.message == "They have a result, so they can't be recorded as absent."
+    expect progress_in(noether, id) == [:marked, :absent, :absent]
+  })
+}
+
+test "there's a spreadsheet even if nobody came to draw" with test_tabs {
+  play(() => {
+    Class { id, noether, .. } = class()
+    office = noether.open_tab("/teach/{id}/students")
+    expect not office.is_visible("Download the marks")
+    press_each(office, ["Record Max as absent"])
+    expect spreadsheet(office).map(row => row[2]) == ["", "Absent", ""]
+  })
+}
+
+test "an absent student's row leaves out their draw, unless they were given a mark or a comment"
+    with test_tabs {
+  play(() => {
+    Class { id, noether, lise, lise_id, .. } = class()
+    noether.send(Server.exam_day.call(id, lise_id, true))
+    _ = sit(lise, id)
+    (has_mark, comment) = (each(false, true), each("", "Felt ill"))
+    blank = noether.send(Server.roster.one(id, lise_id)).marks
+    var given = copy blank
+    if has_mark { given[0].points = some(0) }
+    given[1].comment = comment
+    _ = noether.send(Server.marking.save(id, lise_id, Edit.of(blank, given)))
+    office = noether.open_tab("/teach/{id}/students")
+    before = copy spreadsheet(office)[0]
+
+    press_each(office, ["Record Lise as absent"])
+    row = copy spreadsheet(office)[0]
+    expect row[..3] == ["Lise", "lise@example.com", "Absent"]
+    if has_mark or comment != "" {
+      expect row[3..] == before[3..] and row[9] == comment and (row[5] == "0.00") == has_mark
+    } else {
+      expect row[3..] == ["", "", "", "", "", "", ""]
+    }
   })
 }
 

@@ -35,8 +35,16 @@ fn text(exam: OwnExam, take candidates: List<Candidate>) -> Text {
 }
 
 fn cells(exam: OwnExam, candidate: Candidate) -> List<Text> {
-  drawn = candidate.drawn.map(number => "#{number}").join(" ")
-  var row: List<Text> = [candidate.name, candidate.email, points_cell(candidate.result), drawn]
+  is_absent = candidate.progress is :absent
+  result: Text = if is_absent { "Absent" } else { points_cell(candidate.result) }
+  var row: List<Text> = [candidate.name, candidate.email, result]
+
+  // A mark or a comment that was given is always downloaded, even if the oral was then broken off.
+  if is_absent and candidate.marks.all(mark => mark.points is none and mark.comment.is_empty()) {
+    return row
+  }
+
+  row.push(candidate.drawn.map(number => "#{number}").join(" "))
   for mark in candidate.marks {
     row += [wording.topic_name(exam.topics, mark.number), points_cell(mark.points), mark.comment]
   }

@@ -30,7 +30,8 @@ view ReleaseButton(exam: OwnExam) {
     on.click={
       candidates = await Server.roster.list(exam.id)
       marked = candidates.count(candidate => candidate.progress is :marked)
-      detail = "You've marked {marked} of {candidates.size}. Each student sees their own marks and comments as soon as all their topics are marked."
+      present = candidates.count(candidate => candidate.progress is not :absent)
+      detail = "You've marked {marked} of {present}. Each student sees their own marks and comments as soon as all their topics are marked."
       if await dialog.confirm("Release the marks?", detail, accept: "Release") {
         await Server.exam_day.release_marks(exam.id, true)
       }

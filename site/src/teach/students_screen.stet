@@ -30,7 +30,7 @@ view StudentsScreen(id: Text) at "/teach/{id}/students" in TeachFrame {
       if @exam.stage is not :preparing and @candidates.any(it => it.progress is :waiting) {
         <CallEveryoneButton exam_id={id}/>
       }
-      if @exam.has_draws {
+      if @exam.has_draws or @candidates.any(it => it.progress is :absent) {
         <button on.click={marks_file.download(@exam, @candidates)}>
           <Icon name={icons.download}/>
           "Download the marks"
