@@ -33,6 +33,12 @@ pub fn short_of(areas: [Area], numbers: [Int]) -> List<Area> {
   areas.filter(area => area.count_in(numbers) < area.minimum)
 }
 
+// Tells a student what a choice that's short of a minimum needs.
+pub fn shortfall(areas: [Area], numbers: [Int]) -> Text {
+  wanted = short_of(areas, numbers).map(area => "at least {area.minimum} from “{label(area.name)}”")
+  "Choose {wanted.join(" and ")}."
+}
+
 // Whether an accepted choice can be made from just these drawn topics.
 pub fn are_enough(areas: [Area], held: [Int], answered: Int) -> Bool {
   held.size >= answered and short_of(areas, held).is_empty()

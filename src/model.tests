@@ -59,6 +59,8 @@ type Step =
   | postpone
   | call(Who, Bool)
   | call_everyone
+  | record_absence(Who)
+  | undo_absence(Who)
   | join(Who)
   | rename(Who, Name)
   | leave(Who)
@@ -86,6 +88,7 @@ data Model {
 data Student {
   has_seat: Bool = true,
   is_called: Bool = false,
+  is_absent: Bool = false,
   ticks: List<Text> = [],
   drawn: List<Int> = [],
   chosen: List<Int> = [],
@@ -105,13 +108,16 @@ fn Model.allows(self, step: Step) -> Bool {
       not is_preparing and @of(who).has_seat and (is_called or @of(who).drawn.is_empty())
     }
     :call_everyone => {
-      not is_preparing and not (@has_namesakes() and @students.any(it => not it.is_called))
+      not is_preparing
+        and not (@has_namesakes() and @students.any(it => it.progress(true) is :waiting))
     }
+    :record_absence(who) => not is_preparing and @of(who).has_seat and not @of(who).is_marked()
+    :undo_absence(who) => not is_preparing and @of(who).has_seat
     :join(_) | :rename(_, _) | :crash => true
-    :leave(who) => @of(who).has_seat and @of(who).drawn.is_empty()
+    :leave(who) => @of(who).has_seat and @of(who).drawn.is_empty() and not @of(who).is_absent
     :remove(who) => @of(who).drawn.is_empty()
     :tick(who, place, _) => @of(who).has_seat and place < @titles.size
-    :draw(who) => @of(who).is_called
+    :draw(who) => @of(who).is_called or not @of(who).drawn.is_empty()
     :choose(who, first, second) => {
       Student { drawn, chosen, .. } = @of(who)
       first != second
@@ -120,7 +126,10 @@ fn Model.allows(self, step: Step) -> Bool {
         and (chosen.is_empty() or (chosen.has(drawn[first]) and chosen.has(drawn[second])))
     }
     :mark(who, first, second) => {
-      not @of(who).chosen.is_empty() and 0 <= first <= 10 and 0 <= (second else 0) <= 10
+      not @of(who).chosen.is_empty()
+        and not @of(who).is_absent
+        and 0 <= first <= 10
+        and 0 <= (second else 0) <= 10
     }
     :release(_) => has_draws
   }
@@ -157,10 +166,21 @@ fn Model.follow(edit self, step: Step, lots: [List<Int>]) {
     :start_exam => if @stage is :preparing { @stage = :examining }
     :postpone => {
       @stage = :preparing
-      for edit student in @students { student.is_called = false }
+      for edit student in @students { (student.is_called, student.is_absent) = (false, false) }
     }
-    :call(who, is_called) => @students[Int(who)].is_called = is_called
-    :call_everyone => for edit student in @students { student.is_called = student.has_seat }
+    :call(who, is_called) => {
+      @students[Int(who)].is_called = is_called
+      if is_called { @students[Int(who)].is_absent = false }
+    }
+    :call_everyone => for edit student in @students {
+      if student.has_seat and not student.is_absent { student.is_called = true }
+    }
+    :record_absence(who) => @students[Int(who)] = Student {
+      ..@of(who),
+      is_called: false,
+      is_absent: true,
+    }
+    :undo_absence(who) => @students[Int(who)].is_absent = false
     :join(who) => @students[Int(who)].has_seat = true
     :rename(who, name) => @names[Int(who)] = name
     :leave(who) => @students[Int(who)] = Student { has_seat: false }
@@ -189,6 +209,7 @@ fn Model.follow(edit self, step: Step, lots: [List<Int>]) {
 fn Student.is_marked(self) -> Bool { not @scores.is_empty() and not @scores.has(none) }
 
 fn Student.progress(self, sees_marks: Bool) -> Progress {
+  if @is_absent { return :absent }
   if sees_marks and @is_marked() { return :marked }
   if not @chosen.is_empty() { return :chosen }
   if not @drawn.is_empty() { return :drawn }
@@ -235,6 +256,8 @@ fn Class.send(self, step: Step, model: Model) -> Int {
     :postpone => noether.post_call(Server.exam_day.postpone(id))
     :call(who, is_called) => noether.post_call(Server.exam_day.call(id, @id_of(who), is_called))
     :call_everyone => noether.post_call(Server.exam_day.call_everyone(id))
+    :record_absence(who) => noether.post_call(Server.exam_day.record_absence(id, @id_of(who)))
+    :undo_absence(who) => noether.post_call(Server.exam_day.undo_absence(id, @id_of(who)))
     :join(who) => @client(who).post_call(Server.seats.join(code_of(noether, id)))
     :rename(who, name) => {
       change = Edit<account.UserName>.of(model.names[Int(who)].typed, name.typed)
@@ -315,6 +338,7 @@ type Steps = List<Step> where it.size <= 30
 
 test "the server allows, refuses and shows just what a plain model does" (
   max_name: Name,
+  absentee: Who?,
   steps: Steps,
 ) with scenarios {
   set_time_limit(2m)
@@ -328,7 +352,9 @@ test "the server allows, refuses and shows just what a plain model does" (
 
     // Half the runs begin with namesakes, and each ends by trying to call everyone in.
     (first, last) = (Step.rename(:max, max_name), Step.call_everyone)
-    for step in [first, :set_numbers(plan)] + usual_day[..head_start].list() + steps + [last] {
+    var opening = [first, :set_numbers(plan)] + usual_day[..head_start].list()
+    if absentee is some(who) { opening.push(:record_absence(who)) }
+    for step in opening + steps + [last] {
       status = class.send(step, model)
       if model.allows(step) {
         expect status == 200

@@ -91,11 +91,7 @@ fn save_choice(edit db: State, tx: Tx, exam_id: Str, numbers: [Int]) {
     fail calls.invalid("Choose {exam.format.answered} of the topics that you drew.")
   }
 
-  if not exam.meets_minimums(numbers) {
-    wanted = areas.short_of(exam.areas(), numbers)
-      .map(area => "at least {area.minimum} from “{areas.label(area.name)}”")
-    fail calls.invalid("Choose {wanted.join(" and ")}.")
-  }
+  if not exam.meets_minimums(numbers) { fail calls.invalid(areas.shortfall(exam.areas(), numbers)) }
 
   if db.choices.get(key) is some(earlier) {
     if earlier.numbers.sorted() == numbers.sorted() { return }

@@ -212,7 +212,7 @@ test "a student whose choice is short is told where, chooses again and is marked
     expect tab.texts(css(".minimums .badge")) == ["2 chosen", "0 chosen", "1 chosen", "1 chosen"]
     expect tab.texts(css(".minimums li:has(.warning) > *"))
       == ["Electrodynamics", "Draw 2, answer at least 1", "0 chosen"]
-    for target in ["Confirm my choice", "Yes, these"] { tab.click(target) }
+    tab.click("Confirm my choice")
     expect tab.is_visible("Choose at least 1 from “Electrodynamics”.")
 
     wait(1s)
@@ -221,5 +221,36 @@ test "a student whose choice is short is told where, chooses again and is marked
     _ = noether.send(marking(noether, id, lise_id, [7, 8, 9, 6.5]))
     noether.send(Server.exam_day.release_marks(id, true))
     expect becomes_true(5s, () => tab.texts(css(".result")) == ["7.63 / 10"])
+  })
+}
+
+test "a minimum of 2 counts in the chance, and a choice that's short of it is refused unasked"
+    with test_tabs {
+  play(() => {
+    noether = professor()
+    id = set_exam_by_area(noether, numbers: [(2, 1), (2, 1), (3, 2), (2, 1)], answered: 5)
+    (lise, lise_id) = enrolled(noether, id, "lise")
+    tick_all(lise, id, lises_ticks)
+    tab = lise.open_tab("/exams/{id}/prepare")
+    expect panel(tab)[..2] == ["26.7%", "Exactly 3,200 of 12,000 possible draws"]
+
+    noether.send(Server.exam_day.start(id))
+    noether.send(Server.exam_day.call(id, lise_id, true))
+    lise.send(Server.orals.draw(id))
+    [c1, c2, e1, _, q1, q2, _, s1, _] = drawn_by(lise, id).sorted() else panic("nine are drawn")
+    short: List<Int> = [c1, c2, e1, q1, s1]
+    refusal = "Choose at least 2 from “Quantum”."
+    tab.visit("/exams/{id}/day")
+    for number in short { tab.click("Answer topic {number}") }
+    tab.click("Confirm my choice")
+    expect tab.is_visible(refusal) and not tab.is_visible("Is that your choice?")
+    expect lise.send(Server.orals.choose(id, short)) fails e and e.message == refusal
+
+    for number in [c2, q2] { tab.click("Answer topic {number}") }
+    tab.click("Confirm my choice")
+    expect tab.is_visible("Is that your choice?")
+    tab.click("Yes, these")
+    expect lise.send(Server.study.exam(id)).marks.map(it => it.number) == [c1, e1, q1, s1, q2]
+    expect not tab.is_visible(refusal)
   })
 }

@@ -1,4 +1,5 @@
 // A student's draw, from which they choose the topics to answer, and on which they get their marks.
+import calls
 import icons { Icon }
 import locale
 import widgets/dialog
@@ -78,6 +79,10 @@ view ConfirmButton(exam: JoinedExam, picked: List<Int>) {
     class="primary"
     disabled={picked.size != exam.format.answered}
     on.click={
+      if not areas.short_of(exam.areas, picked).is_empty() {
+        fail calls.invalid(areas.shortfall(exam.areas, picked))
+      }
+
       names = picked.map(number => Text("“{wording.topic_name(exam.topics, number)}”"))
       detail = "You'll answer {locale.list(names)}. You can't change this afterwards."
       if await dialog.confirm("Is that your choice?", detail, accept: "Yes, these") {
