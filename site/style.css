@@ -36,7 +36,10 @@ h1, h2 { overflow-wrap: anywhere }
 .inline-label { display: flex; align-items: center; gap: .5rem }
 .columns > form { align-self: start }
 .narrow-form { max-width: 36rem }
-.format-fields { display: grid; grid-template-columns: repeat(3, 1fr); gap: 1rem; align-items: start }
+.format-fields { display: grid; grid-template-columns: repeat(3, 1fr); gap: 0 1rem }
+/* The labels share one row and any refusals the next, so the boxes line up even if a label wraps. */
+.format-fields > div { display: grid; grid-row: span 2; grid-template-rows: subgrid }
+.format-fields label { align-self: end }
 .format-fields > p { display: grid; align-self: center; margin: 0; overflow-wrap: anywhere }
 .format-fields output { font-size: 1.25rem; font-weight: 600 }
 .entry-fields { grid-template-columns: 2fr 1fr 1fr }

@@ -281,3 +281,21 @@ test "a professor is told which areas don't fit, until they save numbers that do
     expect not tab.overflows_horizontally(css(".area-table"))
   })
 }
+
+test "on a phone, the boxes for the totals line up, even if one of them is refused" with test_tabs {
+  play(() => {
+    noether = professor()
+    tab = noether.open_tab("/teach/{set_exam_by_area(noether)}/settings")
+    tab.resize(each(320, 390), 800)
+    tab.click(each("By area", "Whole list"))
+    boxes = css(".format-fields:not(.entry-fields) input")
+    expect tab.count(boxes) >= 2
+    for top_mark in ["10", "0"] {
+      tab.type("Top mark", top_mark)
+      save_numbers(tab)
+      expect tab.is_visible("Choose a number from 1 to 100.") == (top_mark == "0")
+      tops = tab.bounding_boxes(boxes).map(box => box.y)
+      expect tops.all(top => top == tops[0])
+    }
+  })
+}
