@@ -30,6 +30,12 @@ test "areas that read the same are one, spelled and placed as their first topic 
   ]
 }
 
+test "a heading that's typed as “No area” is an area of its own" {
+  found = of(topics_in(["No area", "", "NO AREA"]), [])
+  expect found.map(area => area.topic_numbers) == [[1, 3], [2]]
+  expect found.all(area => areas.label(area.name) == "No area")
+}
+
 // How many each of `four_fields` draws, and its minimum.
 pub const two_each: List<(Int, Int)> = [(2, 1), (2, 1), (2, 1), (2, 1)]
 
@@ -212,7 +218,7 @@ fn save_numbers(tab: BrowserTab) {
   wait(1s)
 }
 
-test "a professor switches to areas and back, which keeps the two totals" with test_tabs {
+test "a professor switches to areas and back, which keeps just the two totals" with test_tabs {
   play(() => {
     noether = professor()
     id = set_exam(noether, four_fields())
@@ -245,6 +251,9 @@ test "a professor switches to areas and back, which keeps the two totals" with t
     tab.click("Whole list")
     save_numbers(tab)
     expect format_of(noether, id) == Format { drawn: 5, answered: 3 }
+    tab.click("By area")
+    expect tab.value("Drawn from Quantum") == ""
+      and tab.value("Minimum to answer from Quantum") == ""
   })
 }
 
