@@ -27,6 +27,10 @@ export mutation start(edit db: State, edit tx: Tx, exam_id: Text) {
 // Undoes a start, and ends every absence. The calls go too, or those students could draw as soon as
 // it started again.
 export mutation postpone(edit db: State, edit tx: Tx, exam_id: Text) {
+  claim if succeeds {
+    every id: Text { db.seats.row((exam_id, id))?.is_absent != true }
+  }
+
   exam = access.exam_to_change(db, tx, exam_id)
   if db.draws.count_under(exam_id) > 0 {
     fail calls.invalid("A student has drawn, so the exam can't go back to preparing.")
@@ -66,6 +70,21 @@ export mutation record_absence(
   exam_id: Text,
   student_id: Text,
 ) {
+  // Once the exam has started, its professor can record just those students who have no result.
+  claim if user.id == (old tx).user_id {
+    succeeds
+      == (access.runs(old db, user.id, (old tx).role, exam_id)
+        and (old db).exams.row(exam_id)?.stage != :preparing
+        and access.is_seated(old db, student_id, exam_id)
+        and marks.mean(marking.saved_marks(old db, (exam_id, student_id)) else []) is none)
+  }
+
+  claim if succeeds {
+    db.seats.row((exam_id, student_id)) is some(saved) and saved.is_absent and not saved.is_called
+  }
+
+  claim db.seats.differs_only_at((old db).seats, (exam_id, student_id))
+
   access.exam_to_change(db, tx, exam_id).check_started()
   key = (exam_id, student_id)
   seat = seat_at(db, key)
@@ -93,7 +112,14 @@ export mutation call_everyone(edit db: State, edit tx: Tx, exam_id: Text) {
     }
   }
 
-  // Once the exam has started, its professor is refused only while one of those is waiting.
+  // It leaves an absent student just as they were.
+  claim every id: Text {
+    if (old db).seats.row((exam_id, id))?.is_absent == true {
+      db.seats.row((exam_id, id)) == (old db).seats.row((exam_id, id))
+    }
+  }
+
+  // Once the exam has started, its professor is refused only while a namesake is waiting.
   claim succeeds
     == (access.runs(old db, (old tx).user_id, (old tx).role, exam_id)
       and (old db).exams.row(exam_id)?.stage != :preparing

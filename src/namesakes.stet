@@ -61,6 +61,10 @@ pub fn check_none_waiting(db: State, exam_id: Str) {
   flagged = in_exam(db, exam_id)
   waiting = db.students_in(exam_id)
     .filter(id => flagged.has(id) and db.seats.get((exam_id, id))?.is_waiting() == true)
+  prove every id: Text {
+    if flagged.has(id) and db.seats.row((exam_id, id))?.is_waiting() == true { waiting.has(id) }
+  }
+
   if not waiting.is_empty() {
     fail calls.invalid(
       "Nobody was called, because students share a name: {described(db, exam_id, waiting)}. Call each of them in by hand, or remove the extra seat."

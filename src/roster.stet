@@ -54,6 +54,7 @@ export query one(user: User, db: State, exam_id: Text, student_id: Text) -> Cand
 spec fn is_as_saved(db: State, key: SeatKey, sent: Candidate) -> Bool {
   sent.id == key.1
     and sent.has_namesake == namesakes.has_namesake(db, key.0, key.1)
+    and (sent.progress is :absent) == (db.seats.row(key)?.is_absent == true)
     and sent.drawn == (db.draws.row(key)?.numbers else [])
     and sent.chosen == (db.choices.row(key)?.numbers else [])
     and sent.marks == (marking.saved_marks(db, key) else sent.chosen.map(number => Mark { number }))

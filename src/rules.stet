@@ -38,6 +38,22 @@ pub inline fn called_by_professor(before: State, after: State, tx: Tx) -> Bool {
   })
 }
 
+// Leaving would end an absence too, so this also keeps an absent student in the exam.
+pub inline fn absent_by_professor(before: State, after: State, tx: Tx) -> Bool {
+  after.seats.all_changes(before.seats, (key, old_seat, new_seat) => {
+    (old_seat?.is_absent == true) == (new_seat?.is_absent == true)
+      or (tx.role >= Role.professor.rank() and before.exams.get(key.0)?.professor_id == tx.user_id)
+  })
+}
+
+pub inline fn no_oral_while_absent(before: State, after: State) -> Bool {
+  after.draws.all_changes(before.draws, (key, _, _) => before.seats.get(key)?.is_absent != true)
+    and after.marks.all_changes(
+      before.marks,
+      (key, _, _) => before.seats.get(key)?.is_absent != true,
+    )
+}
+
 pub inline fn fixed_paper(before: State, after: State) -> Bool {
   after.exams.all_changes(before.exams, (_, old_exam, new_exam) => {
     was = old_exam else return true

@@ -15,7 +15,8 @@ fn sample_exam(professor_id: Str = "noether") -> Exam {
 }
 
 // Noether has started the exam "qm", which Lise has joined. Wu has been called in, Bose has
-// drawn, and Lev has chosen too. Lise is also preparing for Dirac's exam, which is "later".
+// drawn, and Lev has chosen too. Paul is absent. Lise is also preparing for Dirac's exam, which is
+// "later".
 fn sample_state() -> State {
   var sample = State {}
   sample.exams.insert("qm", sample_exam())
@@ -29,6 +30,7 @@ fn sample_state() -> State {
     sample.seats.insert(("qm", id), Seat { email: "", is_called: true })
   }
 
+  sample.seats.insert(("qm", "paul"), Seat { email: "", is_absent: true })
   for id in ["bose", "lev"] { sample.draws.insert(("qm", id), draw_of([4, 1, 2])) }
   sample.choices.insert(("qm", "lev"), Choice { numbers: [4, 2] })
   sample
@@ -90,6 +92,26 @@ test "only the professor calls a student in" {
   expect is_allowed("noether", db => db.seats.put(("qm", "lise"), called))
   student = each("lise", "max")
   expect not is_allowed(student, db => db.seats.put(("qm", student), called))
+}
+
+test "only the professor records a student as absent, or ends that" {
+  user_id = each("noether", "dirac", "lise", "paul")
+  (absent, waiting) = (Seat { email: "", is_absent: true }, Seat { email: "" })
+  is_professor = user_id == "noether"
+  expect is_allowed(user_id, db => db.seats.put(("qm", "lise"), absent)) == is_professor
+  expect is_allowed(user_id, db => db.seats.put(("qm", "paul"), waiting)) == is_professor
+  expect is_allowed(user_id, db => db.seats.remove(("qm", "paul"))) == is_professor
+  expect not is_allowed("max", db => db.seats.put(("qm", "max"), absent))
+}
+
+test "an absent student doesn't draw, and isn't marked" {
+  rule = "an absent student doesn't draw, and isn't marked"
+  expect first_broken_rule("paul", db => db.draws.put(("qm", "paul"), draw_of([5, 1, 3]))) == rule
+
+  var before = sample_state()
+  before.seats.put(("qm", "lev"), Seat { email: "", is_absent: true })
+  sheet = Private("lev", MarkSheet { marks: [4, 2].map(number => Mark { number }) })
+  expect first_broken_in(before, "noether", db => db.marks.put(("qm", "lev"), sheet)) == rule
 }
 
 fn edit_exam(edit db: State, change: fn(edit Exam)) { _ = db.exams.update("qm", change) }

@@ -1,7 +1,7 @@
-// The proof that a student's ticks, draw, choice and marks make no difference to what's shown to
-// someone who may not see them. It asks each query about exams, replaces one of those, and asks
-// again. Nothing calls it, so a new query has to be
-// added here by hand. access.tests finds new ones by itself.
+// The proof that a student's ticks, absence, draw, choice and marks make no difference to what's
+// shown to someone who may not see them. It asks each query about exams, replaces one of those, and
+// asks again. Nothing calls it, so a new query has to be added here by hand. access.tests finds new
+// ones by itself.
 import calls { CallError }
 import error
 import server/backend { User }
@@ -9,7 +9,7 @@ import server/private_rows { Private }
 import ./exams
 import ./roster
 import ./seats
-import ./state { Choice, Draw, MarkSheet, SeatKey, State, Ticks }
+import ./state { Choice, Draw, MarkSheet, Seat, SeatKey, State, Ticks }
 import ./study
 
 // One of a student's rows, as it might have been. It's none if they had never had one.
@@ -101,6 +101,19 @@ fn is_unmoved<T: Owned>(
   }
 
   after = outcome(() => query(db))
+  proof_only(identical(before, after))
+}
+
+// An absence is part of a seat, and the prover can't follow a walk through changed seats. So this
+// only asks the query behind a student's screens for an exam, and access.tests tries the rest.
+pub fn absence(edit db: State, key: SeatKey, seat: Seat, user: User, id: Text) -> ProofOnly<Bool>
+    fails nothing {
+  claim result
+
+  if user.id == key.1 { return proof_only(true) }
+  before = outcome(() => study.exam(user, db, id))
+  db.seats.put(key, seat)
+  after = outcome(() => study.exam(user, db, id))
   proof_only(identical(before, after))
 }
 

@@ -205,6 +205,18 @@ pub State is saved_state.Stored {
     )
     proved require kept_calls
 
+    kept_absences = tx.keeps_rule(
+      "only the professor records a student as absent, or ends that",
+      rules.absent_by_professor(before, after, tx),
+    )
+    proved require kept_absences
+
+    kept_while_absent = tx.keeps_rule(
+      "an absent student doesn't draw, and isn't marked",
+      rules.no_oral_while_absent(before, after),
+    )
+    proved require kept_while_absent
+
     kept_paper = tx.keeps_rule(
       "the topics and the numbers don't change while an exam is under way",
       rules.fixed_paper(before, after),

@@ -43,14 +43,15 @@ export query exams(user: User, db: State) -> List<JoinedExam> {
   access.joined_exams(db, user).map(((id, joined)) => shown(db, user, id, joined))
 }
 
-// What the chance is worked out from, the draw and any released marks reach the page just as
-// they're saved.
+// What the chance is worked out from, an absence, the draw and any released marks reach the page
+// just as they're saved.
 spec fn is_as_saved(db: State, user: User, sent: JoinedExam) -> Bool {
   db.exams.row(sent.id) is some(saved)
     and sent.topics == saved.topics
     and sent.format == saved.format
     and sent.areas == saved.areas()
     and sent.prepared == access.own_ticks(db, user, sent.id)
+    and (sent.progress is :absent) == (db.seats.row((sent.id, user.id))?.is_absent == true)
     and sent.draw?.numbers == db.draws.row((sent.id, user.id))?.numbers
     and if saved.stage is :marks_released
         and marking.saved_marks(db, (sent.id, user.id)) is some(given)

@@ -35,7 +35,9 @@ view OralScreen(id: Text, student_id: Text) at "/teach/{id}/students/{student_id
     </div>
     if @candidate.progress is :absent and not @candidate.drawn.is_empty() {
       <div class="row">
-        <span class="muted">"Their draw stands, but they can't be marked while they're absent."</span>
+        <span class="muted">
+          "Their draw stands, but they can't be marked while they're absent."
+        </span>
         <button on.click={await Server.exam_day.call(id, student_id, true)}>"Call them in"</button>
       </div>
     }
