@@ -1,6 +1,6 @@
 # Draw Your Oral Topics
 
-A web app for oral exams whose topics are drawn by lot. A professor lists the topics, and sets how many are drawn and how many of those a student must answer, either from the whole list or by area, with a number drawn from each area and a minimum to answer there. Students join with a code, privately tick what they've prepared, see their exact chance and what one more topic would add, and can rehearse the draw. On the day the professor calls each of them in, and they draw once, choose, and are marked on each chosen topic. The professor then releases the marks, and can download them as a spreadsheet. NOTES.md has the rules.
+A web app for oral exams whose topics are drawn by lot. A professor lists the topics, and sets how many are drawn and how many of those a student must answer, either from the whole list or by area, with a number drawn from each area and a minimum to answer there. Students join with a code, privately tick what they've prepared, see their exact chance and what one more topic would add, and can rehearse the draw. On the day the professor calls each of them in, and they draw once, choose, and are marked on each chosen topic. One who doesn't come is recorded as absent. The professor then releases the marks, and can download them as a spreadsheet. NOTES.md has the rules.
 
 ## Starting it
 It's written in Stet, and its tests and `stet run --watch` need Node 22.15 or later.
@@ -15,7 +15,7 @@ The proofs trust Stet's store, its sign-in, its random numbers and its big integ
 
 ### The draw
 - **A draw is never changed or removed,** and a student has at most one in an exam. Only they can make it, and only once the professor has started the exam and called them in. Pressing again changes nothing.
-- **“Call everyone in” never calls a student who has a namesake in that exam.** Once the exam has started, its professor is refused just while a namesake is waiting, and nothing then changes. The professor is sent a flag for each namesake, and for nobody else. Names are compared as topics are, which is only tested, as are the refusal's words and the flag on the page.
+- **“Call everyone in” never calls a student who has a namesake in that exam.** Once the exam has started, its professor is refused just while a namesake is neither called in nor absent, and nothing then changes. The professor is sent a flag for each namesake, and for nobody else. Names are compared as topics are, which is only tested, as are the refusal's words and the flag on the page.
 - **Every saved draw has the set number of topics, all different and all from the list,** however its exam has been edited since. By area, a draw is only saved if it has just the set number from each, and an exam only starts if its numbers fit its list.
 - **Every topic is in just one area.** That it's the area which its name reads as, and that each area gets the numbers which the professor gave it, are only tested. The rules here use the areas that were found.
 - **No topic is put on a list twice, and no exam starts with one that is.** The code and its claim compare topics in the same way, so it's only tested that this ignores capitals, spacing and invisible characters.
@@ -30,11 +30,17 @@ These are about the functions that work the figures out, for any ticks on a list
 - **"You can't miss" and 100% come just when every possible draw holds enough,** and 0% just when none does. By area, that's proved of the counts and of the rounding separately. Any other share is rounded to the nearest tenth, or counted as under 0.1% or over 99.9% only when it is. Writing out those digits is only tested.
 
 ### The choice and the marks
-- **A student chooses once,** and chooses the set number of their own drawn topics, with at least each area's minimum. Such a first choice is always accepted, and is saved as it was sent. That a refusal names the areas that are short is only tested.
+- **A student chooses once,** and chooses the set number of their own drawn topics, with at least each area's minimum. Such a first choice is always accepted, and is saved as it was sent. That a refusal names the areas that are short, and that the page gives it without asking first, are only tested.
 - **Every draw by area allows such a choice.**
 - **Only an exam's professor marks it,** on just the chosen topics and on its scale.
 - **A result is the mean of the marks,** to two places with a half going up. There's none until every chosen topic has its mark.
 - **The marks and comments are saved just as the professor's page sent them,** and no other student's change. The professor is sent them as they're saved, and so is the student once they're released and every topic has its mark. That's about the one mutation that saves marks today. Reading the form, drawing the marks and writing the spreadsheet are only tested, on generated marks and comments.
+
+### Absence
+- **An absent student gets no draw and no new marks,** and “Call everyone in” leaves them just as they were.
+- **Only an exam's professor can record an absence or end one,** so an absent student can't leave. Going back to preparing ends them all. That “Call in” and “Undo” end one is only tested.
+- **Once the exam has started, its professor can record just those students who have no result.** That takes back the call, and changes no other student's seat. It's about the one mutation that records an absence today.
+- **The student and the professor are sent the absence as it's saved, and it makes no difference to the exam that a classmate is sent.** That no other query or mutation lets a classmate tell is only tested, as are the page, the spreadsheet and the count before a release.
 
 ### Who sees and changes what
 The claims about queries cover the seven about exams that there are today (src/secrecy.stet), and a new one has to be added by hand.
@@ -68,7 +74,7 @@ The page uses Stet's look, data table, sortable list, tabs, dialogs, toasts and 
 ## Putting it online
 Have someone other than the examining professor run the server. Ticks are private from the app's users, but not from whoever runs it, since its files aren't encrypted and its log has a line for each tick.
 
-Back up the data before upgrading from a release that couldn't draw by area, since that one refuses what this one saves.
+Back up the data before upgrading from a release that couldn't draw by area or record an absence, since that one refuses what this one saves.
 
 Stet's pages are experimental, and `stet doc KNOWN.pages` lists their known bugs.
 
