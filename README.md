@@ -13,42 +13,50 @@ It starts with no settings too, but then nobody can be a professor. Sign in as t
 ## What's proved
 The proofs trust Stet's store, its sign-in, its random numbers and its big integers. None covers timing or a call that panics. The rules about saved data are proved for every mutation, including any that's added later, and are also checked at each change. A new release checks the topics' ids, the draws, the seats and the ticks that it starts with.
 
+Several rules below rely on these jobs, which are only tested:
+- **Telling whether two topics, areas or names read the same.** It's meant to ignore capitals, spacing and invisible characters, and REVIEWS.md lists some that it misses.
+- **Setting up the areas:** putting a topic in the area that it names, giving each area the professor's numbers, and judging whether those numbers fit the list.
+- **Giving out roles.** The rules take it as given who is a professor or an admin.
+- **Listing everyone.** No proof says that the professor's list has every student, or the right name and address on each row.
+- **The page and the spreadsheet:** reading forms, passing the right ticks to the sums, and showing the answers. The spreadsheet is known to add a ' inside some comments and topics (REVIEWS.md).
+
 ### The draw
-- **A draw is never changed or removed,** and a student has at most one in an exam. Only they can make it, and only once the professor has started the exam and called them in. Pressing again changes nothing.
-- **“Call everyone in” never calls a student who has a namesake in that exam.** Once the exam has started, its professor is refused just while a namesake is neither called in nor absent, and nothing then changes. The professor is sent a flag for each namesake, and for nobody else. Names are compared as topics are, which is only tested, as are the refusal's words and the flag on the page.
-- **Every saved draw has the set number of topics, all different and all from the list,** however its exam has been edited since. By area, a draw is only saved if it has just the set number from each, and an exam only starts if its numbers fit its list.
-- **Every topic is in just one area.** That it's the area which its name reads as, and that each area gets the numbers which the professor gave it, are only tested. The rules here use the areas that were found.
-- **No topic is put on a list twice, and no exam starts with one that is.** The code and its claim compare topics in the same way, so it's only tested that this ignores capitals, spacing and invisible characters.
-- **Every draw is equally likely.** The lottery takes one random number for each topic that it draws, and each possible draw comes from exactly one sequence of those. By area, it makes one such draw from each area's topics, of the set size, and puts them together. The server saves the lottery's first and only try, among all of the exam's topics in their present areas. Only the function that saves it may create a draw, but no proof would stop a later mutation from copying one, or from handing that function other numbers.
-- **The topics and the numbers don't change once an exam has started,** and it can't go back to preparing once anyone has drawn. Nor can that student then leave or be removed.
+- **A draw is never changed or removed,** and an account has at most one in an exam. Only that student can make it, and only once the professor has started the exam and called them in. Pressing again changes nothing.
+- **“Call everyone in” never calls a namesake,** a student whose name reads the same as another's in that exam. Once the exam has started, it's refused just when a namesake is still waiting, and nothing then changes. The professor's list flags the namesakes, and nobody else.
+- **Every saved draw has the set number of topics, all different and all from the list.** By area, it has just the set number from each.
+- **Every topic is in just one area.**
+- **No topic is put on a list twice.** No exam starts with a repeated topic, or with numbers that don't fit its areas.
+- **Every draw is equally likely.** The lottery takes one random number for each topic that it draws, and each possible draw comes from exactly one sequence of those. By area, it does that for each area. The server saves the lottery's first and only try, made among all of the exam's topics. No proof would stop a mutation that's added later from copying a draw, or from passing other numbers to the one function that saves draws.
+- **The topics and the numbers don't change while an exam is under way.** Once anyone has drawn, it can't go back to preparing, and that student can't leave or be removed.
 
 ### The chance
-These are about the functions that work the figures out, for any ticks on a list that's at least as long as the draw, or that its areas' numbers fit. That the page passes in the right ticks and prints their answers is only tested.
+These are about the functions that work the figures out. They hold for any ticks, if the list is at least as long as the draw and any areas' numbers fit it.
 - **The chance is exact.** It has the same two counts as listing every possible draw would, and so has each bar of the chart. A milestone is the fewest topics whose exact share reaches it.
-- **"One more" is what ticking any one more topic would gain,** and for a whole list is never a loss. By area, each area with an unticked topic has its own, unless the student can't miss, and no area's is greater than the one that's named. That a tie goes to the first, and when and how many further topics are asked for instead, are only tested, against a model that tries every choice from every draw.
-- **By area, a draw counts as enough just if some choice of only ticked topics would be accepted.** The proof has its own statement of what the server accepts, and no claim compares the two.
+- **"One more" is what ticking any one more topic would gain,** and for a whole list is never a loss. By area, each area with an unticked topic has its own gain, unless the student can't miss, and the area that's named has the greatest. Breaking a tie, and the advice for when no single topic would help, are only tested.
+- **By area, a draw counts as enough just if the student could choose only ticked topics and meet every minimum.** The proof states that rule for a choice by itself, and no claim compares it with the server's.
 - **"You can't miss" and 100% come just when every possible draw holds enough,** and 0% just when none does. By area, that's proved of the counts and of the rounding separately. Any other share is rounded to the nearest tenth, or counted as under 0.1% or over 99.9% only when it is. Writing out those digits is only tested.
 
 ### The choice and the marks
-- **A student chooses once,** and chooses the set number of their own drawn topics, with at least each area's minimum. Such a first choice is always accepted, and is saved as it was sent. That a refusal names the areas that are short, and that the page gives it without asking first, are only tested.
-- **Every draw by area allows such a choice.**
+- **A student chooses once,** and chooses the set number of their own drawn topics, with at least each area's minimum. Such a first choice is always accepted, and is saved as it was sent.
+- **Every draw by area allows such a choice,** if the exam's numbers fit.
 - **Only an exam's professor marks it,** on just the chosen topics and on its scale.
 - **A result is the mean of the marks,** to two places with a half going up. There's none until every chosen topic has its mark.
-- **The marks and comments are saved just as the professor's page sent them,** and no other student's change. The professor is sent them as they're saved, and so is the student once they're released and every topic has its mark. That's about the one mutation that saves marks today. Reading the form, drawing the marks and writing the spreadsheet are only tested, on generated marks and comments.
+- **The marks and comments are saved just as the professor's page sent them,** and no other student's change. That's about the one mutation that saves marks today. The professor is sent them as they're saved, and so is the student once they're released and every topic has its mark.
 
 ### Absence
-- **An absent student gets no draw and no new marks,** and “Call everyone in” leaves them just as they were.
+- **An absent student gets no draw and no new marks,** and “Call everyone in” leaves them just as they were. A draw that they had already made stands, and they can still choose from it.
 - **Only an exam's professor can record an absence or end one,** so an absent student can't leave. Going back to preparing ends them all. That “Call in” and “Undo” end one is only tested.
-- **Once the exam has started, its professor can record just those students who have no result.** That takes back the call, and changes no other student's seat. It's about the one mutation that records an absence today.
-- **The student and the professor are sent the absence as it's saved, and it makes no difference to the exam that a classmate is sent.** That no other query or mutation lets a classmate tell is only tested, as are the page, the spreadsheet and the count before a release.
+- **Once the exam has started, its professor can record any student who has no result, and no other.** That takes back the call, and changes no other student's seat. It's about the one mutation that records an absence today.
+- **The student and the professor are sent the absence as it's saved.** It makes no difference to what a classmate is sent for that exam's screens. That a classmate can't tell in any other way is only tested.
 
 ### Who sees and changes what
 The claims about queries cover the seven about exams that there are today (src/secrecy.stet), and a new one has to be added by hand.
-- **A student's ticks make no difference to what anyone else gets** from a query, including a refusal. The one function that reads ticks gives a user only their own. Nobody else can change them, except by deleting the whole exam, which leaves none behind. Ticking a topic leaves the other ticks alone.
-- **Nor do a student's draw, choice and marks,** except to that exam's professor. Their marks make no difference to their own queries until the release.
+- **A student's ticks make no difference to what anyone else gets** from a query, including a refusal.
+- **Nobody else can change a student's ticks,** except by deleting the whole exam, which leaves none behind. A tick does stop counting if the professor removes its topic. Ticking a topic leaves the other ticks alone.
+- **No query gives away a student's draw, choice or marks,** except to them and to that exam's professor. The student's own queries give away no marks until the release.
 - **An exam's queries answer its professor and its students, and nobody else,** and only the professor gets the list of students. Anyone else needs its code even to see its invitation. A student is sent the topics, the numbers, their ticks and their draw as they're saved, and the professor is sent the same draw.
 - **Only a professor can set an exam, and only they can change it.** Nobody can put someone else in an exam, and a student can't change anyone else's name.
-- **Only an admin can disable or enable an account,** or delete one that's disabled. No other code calls the sign-in library's functions for that. That an admin succeeds, and who is shown the buttons, are only tested.
+- **Only an admin can disable or enable an account,** or delete one that's disabled. That an admin succeeds is only tested.
 
 ## What's only tested
 - That no mutation gives away ticks or marks. src/access.tests plays scenes twice with a different secret, before and after the exam starts, and tries every route on strangers.
