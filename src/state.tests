@@ -1,0 +1,65 @@
+// These scenes start on data that an earlier release saved, before a draw kept its student's name,
+// and while I and ı were different letters.
+import test_tabs { css }
+import server/scenarios { TestClient, wait }
+import ./account { signed_in }
+import ./exam_day
+import ./exams { topics_of }
+import ./main { play_on }
+import ./marking { marking }
+import ./orals { drawn_by }
+import ./roster
+import ./study
+
+with scenarios
+
+// Noether has two exams by area. Each lists “● Spin” and “Lenses” in “Işık”, and “Lasers” and
+// “Mirrors” in “IŞIK”. Each area draws 1 with a minimum of 1, and 2 are answered. One exam is being
+// prepared, and the other has started. There Lise has ticked “● Spin”, she and Max have each drawn
+// topics 1 and 3, Max has the marks 7 and 8.5, and blank@example.com, whose name is U+2800, is
+// waiting.
+const earlier_data = embed "../test/earlier_data/"
+
+data Upgraded { noether: TestClient, started_id: Text, preparing_id: Text }
+
+fn after_upgrade(scene: fn(Upgraded)) {
+  paths = earlier_data.map(((name, _)) => Text("data/{name}"))
+  files = List.filled_by(paths.size, at => (paths[at][..], earlier_data[at].1))
+  play_on(files, () => {
+    // Every scene gives its calls the same keys, and the server remembers those for a day.
+    wait(48h)
+    noether = signed_in("noether")
+    [started, preparing] = noether.send(Server.exams.mine()) else panic("she has two")
+    scene(Upgraded { noether, started_id: started.id, preparing_id: preparing.id })
+  })
+}
+
+fn student_ids(owner: TestClient, id: Str) -> List<Text> {
+  owner.send(Server.roster.list(id)).map(candidate => candidate.id)
+}
+
+test "after an upgrade, an exam that has started has all its data, and goes on as it was"
+    with test_tabs {
+  after_upgrade(upgraded => {
+    Upgraded { noether, started_id: id, .. } = upgraded
+    (lise, blank) = (signed_in("lise"), signed_in("blank"))
+    [lise_id, max_id, blank_id] = student_ids(noether, id) else panic("three have joined")
+    spin = copy topics_of(noether, id)[0]
+    expect spin.wording.title == "● Spin"
+    expect lise.send(Server.study.exam(id)).prepared == [spin.id] and drawn_by(lise, id) == [1, 3]
+    expect noether.send(Server.roster.one(id, max_id)).result == some(7.75)
+
+    office = noether.open_tab("/teach/{id}/students/{lise_id}")
+    expect office.texts(css(".ticket .eyebrow")) == ["Işık", "IŞIK"]
+    _ = noether.send(marking(noether, id, lise_id, [9, 8]))
+    noether.send(Server.exam_day.release_marks(id, true))
+    expect lise.open_tab("/exams/{id}/day").texts(css(".result")) == ["8.5 / 10"]
+
+    noether.send(Server.exam_day.call(id, blank_id, true))
+    tab = blank.open_tab("/exams/{id}/day")
+    tab.click("Draw my topics")
+    expect drawn_by(blank, id) is [1 | 2, 3 | 4]
+    expect tab.texts(css(".ticket .eyebrow")) == ["Işık", "IŞIK"]
+    expect tab.count(css(".misfits")) + office.count(css(".misfits")) == 0
+  })
+}

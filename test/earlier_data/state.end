@@ -1,0 +1,2 @@
+
+491805701 23543 43 2 5085
