@@ -1,11 +1,12 @@
 import calls { Edit, Seen }
+import csv
 import tasks
 import test_tabs { BrowserTab, css }
-import server/scenarios { TestClient, becomes_true, wait }
+import server/scenarios { TestClient, becomes_true, kill, start, wait }
 import ../share/paper { Format, Wording }
 import ../share/progress { Progress }
 import ./account { joined }
-import ./exams { NewExam, details_on, professor, set_exam, topics_of }
+import ./exams { NewExam, details_on, four_fields, professor, set_exam, topics_of }
 import ./main { play }
 import ./orals { Room, drawn_by, room }
 import ./roster
@@ -275,5 +276,69 @@ test "if a namesake joins just as everyone is called in, they're left waiting" {
       first: Progress = if replies[0].status() == 200 { :called } else { :waiting }
       expect progress_in(noether, id) == [first, :waiting]
     })
+  })
+}
+
+// ## The name that goes with a draw
+
+fn names_in(owner: TestClient, id: Str) -> List<Text> {
+  owner.send(Server.roster.list(id)).map(candidate => candidate.name)
+}
+
+test "two students who swap names after drawing keep their names and draws in that exam"
+    with test_tabs {
+  play(() => {
+    noether = professor()
+    (id, second_id) = (set_exam(noether, four_fields()), set_exam(noether))
+    names: List<Text> = ["Lise", "Otto"]
+    students = names.map(name => enrolled_as(noether, id, name.lower_ascii(), name))
+    noether.send(Server.exam_day.start(id))
+    noether.send(Server.exam_day.call_everyone(id))
+    for (student, _) in students {
+      student.send(Server.orals.draw(id))
+      _ = student.send(Server.seats.join(code_of(noether, second_id)))
+    }
+
+    draws = students.map(it => drawn_by(it.0, id).map(number => "{number}"))
+    rename(students[0].0, "Fritz")
+    rename(students[1].0, "Lise")
+    if each(false, true) {
+      kill()
+      start([])
+    }
+
+    office = noether.open_tab("/teach/{id}/students")
+    expect office.texts(css(".student a")) == names and not office.is_visible(flag)
+    expect office.texts(css(".ball")) == draws[0] + draws[1]
+    office.click("Download the marks")
+    rows = csv.rows(office.downloads()[0].text(), ',')
+    for at, (_, student_id) in students {
+      expect rows[at + 1][0] == names[at] and rows[at + 1][3] == "#{draws[at].join(" #")}"
+      office.visit("/teach/{id}/students/{student_id}")
+      expect office.texts(css("h2")) == [names[at]] and not office.is_visible(flag)
+      expect office.texts(css(".ticket-number")) == draws[at]
+    }
+
+    expect names_in(noether, second_id) == ["Fritz", "Lise"]
+  })
+}
+
+test "a namesake is found by the name that a student drew under, and not by their new one" {
+  play(() => {
+    Room { id, noether, lise, .. } = room()
+    rename(lise, "Lise")
+    (otto, _) = enrolled_as(noether, id, "otto", "Otto")
+    lise.send(Server.orals.draw(id))
+    rename(lise, "Fritz")
+    rename(otto, "Lise")
+    expect names_in(noether, id) == ["Lise", "Lise"]
+    expect noether.send(Server.roster.list(id)).all(it => it.has_namesake)
+    expect noether.send(Server.exam_day.call_everyone(id)) fails e
+      and e.message.contains("“Lise” (lise@example.com, otto@example.com).")
+
+    rename(otto, "Fritz")
+    expect not noether.send(Server.roster.list(id)).any(it => it.has_namesake)
+    noether.send(Server.exam_day.call_everyone(id))
+    expect progress_in(noether, id) == [:drawn, :called]
   })
 }

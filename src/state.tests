@@ -1,9 +1,9 @@
 // These scenes start on data that an earlier release saved, before a draw kept its student's name,
 // and while I and ı were different letters.
 import test_tabs { css }
-import server/scenarios { TestClient, wait }
+import server/scenarios { TestClient, kill, start, wait }
 import ./account { signed_in }
-import ./exam_day
+import ./exam_day { rename }
 import ./exams { topics_of }
 import ./main { play_on }
 import ./marking { marking }
@@ -61,5 +61,19 @@ test "after an upgrade, an exam that has started has all its data, and goes on a
     expect drawn_by(blank, id) is [1 | 2, 3 | 4]
     expect tab.texts(css(".ticket .eyebrow")) == ["Işık", "IŞIK"]
     expect tab.count(css(".misfits")) + office.count(css(".misfits")) == 0
+  })
+}
+
+test "a draw from before an upgrade keeps the name that its student had then" {
+  after_upgrade(upgraded => {
+    rename(signed_in("lise"), "Fritz")
+    rename(signed_in("blank"), "Otto")
+    if each(false, true) {
+      kill()
+      start([])
+    }
+
+    listed = upgraded.noether.send(Server.roster.list(upgraded.started_id))
+    expect listed.map(candidate => candidate.name) == ["Lise", "Max", "Otto"]
   })
 }
