@@ -91,6 +91,7 @@ data Student {
   is_absent: Bool = false,
   ticks: List<Text> = [],
   drawn: List<Int> = [],
+  drew_as: Name? = none,
   chosen: List<Int> = [],
   scores: List<Int?> = [],
 }
@@ -149,8 +150,10 @@ fn Model.count_in(self, area: Str, numbers: [Int]) -> Int {
   numbers.count(number => area_of(@titles[number - 1]) == area)
 }
 
+fn Model.name_in_exam(self, who: Who) -> Name { @of(who).drew_as else @names[Int(who)] }
+
 fn Model.has_namesakes(self) -> Bool {
-  @students.all(it => it.has_seat) and @names[0].person == @names[1].person
+  @students.all(it => it.has_seat) and @name_in_exam(:lise).person == @name_in_exam(:max).person
 }
 
 // `lots` has what the server has drawn for each student, which the model can't foresee.
@@ -194,6 +197,7 @@ fn Model.follow(edit self, step: Step, lots: [List<Int>]) {
       expect lots[Int(who)].size == 3
       expect @shares().all(it => @count_in(it.area, lots[Int(who)]) == it.drawn)
       @students[Int(who)].drawn = lots[Int(who)]
+      @students[Int(who)].drew_as = @names[Int(who)]
     }
     :choose(who, first, second) => if @of(who).chosen.is_empty() {
       @students[Int(who)].chosen = [@of(who).drawn[first], @of(who).drawn[second]]
@@ -308,7 +312,7 @@ fn Class.expect_to_show(self, model: Model) {
     expect exam.marks == student.sheet(sees_marks) and exam.progress == student.progress(sees_marks)
 
     row = roster.first_where(it => it.id == @id_of(who)) else panic("they have a seat")
-    expect row.has_namesake == model.has_namesakes()
+    expect row.name == model.name_in_exam(who).typed and row.has_namesake == model.has_namesakes()
     expect row.drawn == student.drawn and row.chosen == student.chosen
     expect row.marks == student.sheet(true) and row.progress == student.progress(true)
     expect row.result
@@ -338,6 +342,7 @@ type Steps = List<Step> where it.size <= 30
 
 test "the server allows, refuses and shows just what a plain model does" (
   max_name: Name,
+  late_name: Name,
   absentee: Who?,
   steps: Steps,
 ) with scenarios {
@@ -350,11 +355,13 @@ test "the server allows, refuses and shows just what a plain model does" (
     class = Class { id, noether, students: Who.all.map(who => enrolled(noether, id, who.name)) }
     var model = Model { titles: five_topics.lines().map(line => Text(line)) }
 
-    // Half the runs begin with namesakes, and each ends by trying to call everyone in.
-    (first, last) = (Step.rename(:max, max_name), Step.call_everyone)
+    // Half the runs begin with namesakes, and each ends by trying to call everyone in, before and
+    // after Lise renames herself.
+    first = Step.rename(:max, max_name)
+    ending: List<Step> = [:call_everyone, :rename(:lise, late_name), :call_everyone]
     var opening = [first, :set_numbers(plan)] + usual_day[..head_start].list()
     if absentee is some(who) { opening.push(:record_absence(who)) }
-    for step in opening + steps + [last] {
+    for step in opening + steps + ending {
       status = class.send(step, model)
       if model.allows(step) {
         expect status == 200
