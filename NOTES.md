@@ -21,7 +21,8 @@ Each says what the app does today.
 - By area, my draw has just the set number of different topics from each area.
 - Every possible draw is equally likely, whatever I've ticked.
 - Only I can make my draw, and only once the professor has started the exam and called me in. The exam's date is a reminder, and opens nothing.
-- “Call everyone in” never calls a student who has a namesake in that exam: another student whose present name reads the same, compared as topics are.
+- Once I've drawn, the name that my professor sees with that draw never changes, though I can still rename my account. It's my name in that exam: in their list, their screens and the spreadsheet, and for finding namesakes. Until then it's my account's. A draw that an earlier release saved keeps the name that I had at the upgrade.
+- “Call everyone in” never calls a student who has a namesake in that exam: another student whose name in that exam reads the same, compared as topics are.
 - The topics and the numbers can't change while the exam is under way, or ever again once somebody has drawn.
 
 ### The chance

@@ -17,12 +17,13 @@ Several rules below rely on these jobs, which are only tested:
 - **Telling whether two topics, areas or names read the same.** It's meant to ignore capitals, spacing and invisible characters, and REVIEWS.md lists some that it misses.
 - **Setting up the areas:** putting a topic in the area that it names, giving each area the professor's numbers, and judging whether those numbers fit the list.
 - **Giving out roles.** The rules take it as given who is a professor or an admin.
-- **Listing everyone.** No proof says that the professor's list has every student, or the right name and address on each row.
+- **Listing everyone.** No proof says that the professor's list has every student, or the right address on each row.
 - **The page and the spreadsheet:** reading forms, passing the right ticks to the sums, and showing the answers. The spreadsheet is known to add a ' inside some comments and topics (REVIEWS.md).
 
 ### The draw
 - **A draw is never changed or removed,** and an account has at most one in an exam. Only that student can make it, and only once the professor has started the exam and called them in. Pressing again changes nothing.
-- **“Call everyone in” never calls a namesake,** a student whose name reads the same as another's in that exam. Once the exam has started, it's refused just when a namesake is still waiting, and nothing then changes. The professor's list flags the namesakes, and nobody else.
+- **A draw is saved with the name that its student had then,** which is never changed or removed, and is the name that the professor is sent. Before it serves, the server gives each draw from an earlier release its student's present name. That it does so is only tested.
+- **“Call everyone in” never calls a namesake,** a student whose name in that exam reads the same as another's. Once the exam has started, it's refused just when a namesake is still waiting, and nothing then changes. The professor's list flags the namesakes, and nobody else.
 - **Every saved draw has the set number of topics, all different and all from the list.** By area, it has just the set number from each.
 - **Every topic is in just one area.**
 - **No topic is put on a list twice.** No exam starts with a repeated topic, or with numbers that don't fit its areas.
@@ -82,7 +83,7 @@ The page uses Stet's look, data table, sortable list, tabs, dialogs, toasts and 
 ## Putting it online
 Have someone other than the examining professor run the server. Ticks are private from the app's users, but not from whoever runs it, since its files aren't encrypted and its log has a line for each tick.
 
-Back up the data before upgrading from a release that couldn't draw by area or record an absence, since that one refuses what this one saves.
+Back up the data before upgrading from a release that couldn't draw by area, record an absence or keep a name with a draw, since that one refuses what this one saves.
 
 Stet's pages are experimental, and `stet doc KNOWN.pages` lists their known bugs.
 

@@ -1,7 +1,6 @@
 // Nothing can tell whether two accounts are one person, who would get two draws. So the professor
-// is warned of namesakes: students in one exam whose present names read the same.
+// is warned of namesakes: students whose names in one exam read the same.
 import calls
-import ./account
 import ./state { State }
 import ./topic_list { as_read }
 
@@ -11,7 +10,8 @@ pub spec fn has_namesake(db: State, exam_id: Str, student_id: Str) -> Bool {
     and (any other_id: Text {
       other_id != student_id
         and db.seats.row((exam_id, other_id)) is not none
-        and as_read(account.name_of(db, other_id)) == as_read(account.name_of(db, student_id))
+        and as_read(db.name_in_exam((exam_id, other_id)))
+          == as_read(db.name_in_exam((exam_id, student_id)))
     })
 }
 
@@ -19,7 +19,7 @@ pub spec fn has_namesake(db: State, exam_id: Str, student_id: Str) -> Bool {
 pub fn in_exam(db: State, exam_id: Str) -> Set<Text> {
   claim every id: Text { result.has(id) == has_namesake(db, exam_id, id) }
 
-  sharing_a_name(db.students_in(exam_id).map(id => (id, as_read(account.name_of(db, id)))))
+  sharing_a_name(db.students_in(exam_id).map(id => (id, as_read(db.name_in_exam((exam_id, id))))))
 }
 
 // Each student is an id and a name.
@@ -76,12 +76,14 @@ pub fn check_none_waiting(db: State, exam_id: Str) {
 fn described(db: State, exam_id: Str, student_ids: [Text]) -> Text {
   var groups = Map<Text, (Text, List<Text>)>()
   for id in student_ids {
-    name = account.name_of(db, id)
+    name = db.name_in_exam((exam_id, id))
     _ = groups.get_or_insert(as_read(name), (name, []))
   }
 
   for ((_, id), seat) in db.seats.all().under(exam_id).to_list() {
-    if edit groups.get(as_read(account.name_of(db, id))) is some(group) { group.1.push(seat.email) }
+    if edit groups.get(as_read(db.name_in_exam((exam_id, id)))) is some(group) {
+      group.1.push(seat.email)
+    }
   }
 
   groups.values().map(((name, addresses)) => "“{name}” ({addresses.join(", ")})").join("; ")

@@ -59,6 +59,7 @@ NewDraw is backend.Change {
     }
 
     db.draws.insert(key, Draw(@numbers, tx.now))
+    db.draw_names.insert(key, db.name_in_exam(key))
 
     // There's nothing to choose if every topic has to be answered.
     if exam.format.answered == exam.format.drawn { save_choice(edit db, tx, @exam_id, @numbers) }

@@ -5,7 +5,6 @@ import server/backend { Tx, User }
 import ../share/marks { Mark, Points }
 import ../share/progress { Progress }
 import ./access
-import ./account
 import ./join_codes
 import ./marking
 import ./namesakes
@@ -53,6 +52,7 @@ export query one(user: User, db: State, exam_id: Text, student_id: Text) -> Cand
 
 spec fn is_as_saved(db: State, key: SeatKey, sent: Candidate) -> Bool {
   sent.id == key.1
+    and sent.name == db.name_in_exam(key)
     and sent.has_namesake == namesakes.has_namesake(db, key.0, key.1)
     and (sent.progress is :absent) == (db.seats.row(key)?.is_absent == true)
     and sent.drawn == (db.draws.row(key)?.numbers else [])
@@ -67,11 +67,10 @@ fn shown(db: State, user: User, key: SeatKey, seat: Seat, has_namesake: Bool) ->
   claim is_as_saved(db, key, result)
   claim result.result == marks.mean(result.marks)
 
-  (_, student_id) = key
   given = marking.marks_for(db, user, key)
   Candidate {
-    id: student_id,
-    name: account.name_of(db, student_id),
+    id: key.1,
+    name: db.name_in_exam(key),
     email: seat.email,
     has_namesake,
     progress: db.progress(key, given),

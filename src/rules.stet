@@ -112,6 +112,14 @@ pub inline fn full_draws(before: State, after: State, tx: Tx) -> Bool {
   })
 }
 
+// A draw from an earlier release gets its name in a later change.
+pub inline fn final_draw_names(before: State, after: State) -> Bool {
+  after.draws.all_changes(before.draws, (key, _, _) => after.draw_names.has(key))
+    and after.draw_names.all_changes(before.draw_names, (key, old_name, new_name) => {
+      old_name is none and after.draws.has(key) and new_name == before.name_in_exam(key)
+    })
+}
+
 // With `fixed_paper`, this means that a list that's been drawn from never changes.
 pub inline fn no_way_back(before: State, after: State) -> Bool {
   seats_stay = after.seats.all_changes(before.seats, (key, _, new_seat) => {

@@ -31,12 +31,18 @@ fn sample_state() -> State {
   }
 
   sample.seats.insert(("qm", "paul"), Seat { email: "", is_absent: true })
-  for id in ["bose", "lev"] { sample.draws.insert(("qm", id), draw_of([4, 1, 2])) }
+  for id in ["lise", "wu", "bose", "lev", "paul"] { sample.names.insert(id, id) }
+  for id in ["bose", "lev"] { add_draw(edit sample, id, [4, 1, 2]) }
   sample.choices.insert(("qm", "lev"), Choice { numbers: [4, 2] })
   sample
 }
 
 fn draw_of(numbers: List<Int>) -> Draw { Draw(numbers, Moment.epoch()) }
+
+fn add_draw(edit db: State, student_id: Str, numbers: List<Int>) {
+  db.draws.put(("qm", student_id), draw_of(numbers))
+  db.draw_names.put(("qm", student_id), student_id)
+}
 
 // Noether and Dirac are professors, and everyone else is a student.
 fn first_broken_rule(user_id: Str, make_edit: fn(edit State)) -> Text? {
@@ -106,7 +112,7 @@ test "only the professor records a student as absent, or ends that" {
 
 test "an absent student doesn't draw, and isn't marked" {
   rule = "an absent student doesn't draw, and isn't marked"
-  expect first_broken_rule("paul", db => db.draws.put(("qm", "paul"), draw_of([5, 1, 3]))) == rule
+  expect first_broken_rule("paul", db => add_draw(edit db, "paul", [5, 1, 3])) == rule
 
   var before = sample_state()
   before.seats.put(("qm", "lev"), Seat { email: "", is_absent: true })
@@ -154,13 +160,29 @@ test "a draw is never changed or removed" {
 }
 
 test "a student who is called in draws for themselves, and gets the right number of different topics" {
-  expect is_allowed("wu", db => db.draws.put(("qm", "wu"), draw_of([5, 1, 3])))
-  expect not is_allowed("noether", db => db.draws.put(("qm", "wu"), draw_of([5, 1, 3])))
-  expect not is_allowed("lise", db => db.draws.put(("qm", "lise"), draw_of([5, 1, 3])))
+  expect is_allowed("wu", db => add_draw(edit db, "wu", [5, 1, 3]))
+  expect not is_allowed("noether", db => add_draw(edit db, "wu", [5, 1, 3]))
+  expect not is_allowed("lise", db => add_draw(edit db, "lise", [5, 1, 3]))
   bad_draws: List<List<Int>> = [[1, 2], [1, 2, 3, 4], [1, 2, 1], [0, 1, 2], [1, 2, 6]]
   for numbers in bad_draws {
-    expect not is_allowed("wu", db => db.draws.put(("qm", "wu"), draw_of(numbers)))
+    expect not is_allowed("wu", db => add_draw(edit db, "wu", numbers))
   }
+}
+
+test "a draw is saved with its student's name, which is never changed or removed" {
+  rule = "a draw is saved with its student's name, which is never changed or removed"
+  wu: state.SeatKey = ("qm", "wu")
+  bose: state.SeatKey = ("qm", "bose")
+  expect first_broken_rule("wu", db => db.draws.put(wu, draw_of([5, 1, 3]))) == rule
+  expect first_broken_rule("wu", db => db.draw_names.put(wu, "wu")) == rule
+  expect first_broken_rule("wu", db => {
+    add_draw(edit db, "wu", [5, 1, 3])
+    db.draw_names.put(wu, "lise")
+  }) == rule
+
+  anyone = each("bose", "noether")
+  expect first_broken_rule(anyone, db => db.draw_names.put(bose, "lise")) == rule
+  expect first_broken_rule(anyone, db => db.draw_names.remove(bose)) == rule
 }
 
 test "once a student has drawn, their seat stays and the exam can't go back to preparing" {
@@ -188,9 +210,9 @@ fn is_allowed_by_area(user_id: Str, make_edit: fn(edit State)) -> Bool {
 }
 
 test "by area, a draw has each area's number, and a choice meets each minimum" {
-  expect is_allowed_by_area("wu", db => db.draws.put(("qm", "wu"), draw_of([5, 1, 3])))
-  expect not is_allowed_by_area("wu", db => db.draws.put(("qm", "wu"), draw_of([5, 1, 4])))
-  expect not is_allowed_by_area("wu", db => db.draws.put(("qm", "wu"), draw_of([5, 2, 3])))
+  expect is_allowed_by_area("wu", db => add_draw(edit db, "wu", [5, 1, 3]))
+  expect not is_allowed_by_area("wu", db => add_draw(edit db, "wu", [5, 1, 4]))
+  expect not is_allowed_by_area("wu", db => add_draw(edit db, "wu", [5, 2, 3]))
   first = each(2, 4)
   choice = Choice { numbers: [first, 3] }
   expect is_allowed_by_area("bose", db => db.choices.put(("qm", "bose"), choice)) == (first == 4)

@@ -15,7 +15,12 @@ import ./study
 // One of a student's rows, as it might have been. It's none if they had never had one.
 pub data Swap { key: SeatKey, row: Row }
 
-pub type Row = ticks(Private<Ticks>?) | draw(Draw?) | choice(Choice?) | marks(Private<MarkSheet>?)
+pub type Row =
+  | ticks(Private<Ticks>?)
+  | draw(Draw?)
+  | draw_name(Text?)
+  | choice(Choice?)
+  | marks(Private<MarkSheet>?)
 
 // This doesn't call access.stet, or a mistake there would change the rule along with the code.
 fn may_see(db: State, user: User, swap: Swap) -> Bool {
@@ -24,7 +29,7 @@ fn may_see(db: State, user: User, swap: Swap) -> Bool {
   is_professor = exam?.professor_id == user.id
   match swap.row {
     :ticks(_) => is_student
-    :draw(_) | :choice(_) => is_student or is_professor
+    :draw(_) | :draw_name(_) | :choice(_) => is_student or is_professor
     :marks(_) => is_professor or (is_student and exam?.stage == :marks_released)
   }
 }
@@ -94,6 +99,8 @@ fn is_unmoved<T: Owned>(
     :ticks(none) => db.ticks.remove(swap.key)
     :draw(some(draw)) => db.draws.put(swap.key, draw)
     :draw(none) => db.draws.remove(swap.key)
+    :draw_name(some(name)) => db.draw_names.put(swap.key, name)
+    :draw_name(none) => db.draw_names.remove(swap.key)
     :choice(some(choice)) => db.choices.put(swap.key, choice)
     :choice(none) => db.choices.remove(swap.key)
     :marks(some(sheet)) => db.marks.put(swap.key, sheet)

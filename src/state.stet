@@ -139,6 +139,7 @@ pub type State {
   pub seats: store.Table<SeatKey, Seat, store.InMemory, SeatIndexes> = store.Table(),
   pub ticks: store.Table<SeatKey, Private<Ticks>> = store.Table(),
   pub draws: store.Table<SeatKey, Draw> = store.Table(),
+  pub draw_names: store.Table<SeatKey, Text> = store.Table(),  // the student's, when they drew
   pub choices: store.Table<SeatKey, Choice> = store.Table(),
   pub marks: store.Table<SeatKey, Private<MarkSheet>> = store.Table(),
 }
@@ -147,6 +148,13 @@ pub State is store.Tables
 
 pub fn State.students_in(self, exam_id: Str) -> List<Text> {
   @seats.all().under(exam_id).keys().map(key => key.1)
+}
+
+// What the professor sees, and what namesakes are found by.
+pub fn State.name_in_exam(self, key: SeatKey) -> Text {
+  claim result == (@draw_names.row(key) else @names.row(key.1) else "")
+
+  @draw_names.get(key) else @names.get(key.1) else ""
 }
 
 pub fn State.is_absent(self, key: SeatKey) -> Bool { @seats.get(key)?.is_absent == true }
@@ -181,7 +189,16 @@ pub State is saved_state.Stored {
   // nothing is saved. Each `proved require` says that no mutation can break that rule.
   fn rules(before: State, after: State, edit tx: saved_state.Tx) {
     // A new table won't compile until it's listed here, so that it isn't left without a rule.
-    State { names: _, exams: _, seats: _, ticks: _, draws: _, choices: _, marks: _ } = after
+    State {
+      names: _,
+      exams: _,
+      seats: _,
+      ticks: _,
+      draws: _,
+      draw_names: _,
+      choices: _,
+      marks: _,
+    } = after
 
     kept_names =
       tx.keeps_rule("only staff can set someone else's name", rules.own_names(before, after, tx))
@@ -248,6 +265,12 @@ pub State is saved_state.Stored {
       rules.full_draws(before, after, tx),
     )
     proved require kept_fair_draws
+
+    kept_draw_names = tx.keeps_rule(
+      "a draw is saved with its student's name, which is never changed or removed",
+      rules.final_draw_names(before, after),
+    )
+    proved require kept_draw_names
 
     kept_after_draw = tx.keeps_rule(
       "once a student has drawn, their seat stays and the exam can't go back to preparing",
