@@ -90,3 +90,25 @@ test "the first admin gives themselves a name" with scenarios, test_tabs {
     expect admin.send(Server.account.my_name()) == "Emmy Noether"
   })
 }
+
+test "a new name has to show something, and can't have a direction mark" with scenarios {
+  play(() => {
+    (admin, ann) = (signed_in("admin"), joined("ann"))
+    (blank, turned) =
+      ("Enter a name that can be seen.", "Type the name again, without direction marks.")
+    for (name, reason) in [
+      ("\u{2800}", blank),
+      ("\u{3164}", blank),
+      ("\u{0}", blank),
+      ("\u{202e}rentieM esiL", turned),
+    ] {
+      joining = Server.account.join(name, "bo@example.com", "a-password", none)
+      expect anonymous().send(joining) fails e and e.message == reason
+      expect admin.send(Server.people.invite(name, "bo@example.com", :student)) fails e
+        and e.message == reason
+      expect ann.send(Server.account.rename(Edit.of("ann", name))) fails e and e.message == reason
+    }
+
+    expect admin.send(Server.people.list()).map(person => person.name) == ["Admin", "ann"]
+  })
+}

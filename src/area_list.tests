@@ -104,6 +104,16 @@ test "numbers that don't fit are refused with the reason, and change nothing" {
   })
 }
 
+test "areas that differ only in their Turkish capitals are one, before and after the start" {
+  play(() => {
+    noether = professor()
+    id = set_exam_by_area(noether, "Işık:\nSpin\nIŞIK:\nLasers", [(2, 1)], 1)
+    if each(false, true) { noether.send(Server.exam_day.start(id)) }
+    expect noether.send(Server.exams.one(id)).areas
+      == [Area { name: "Işık", topic_numbers: [1, 2], drawn: 2, minimum: 1 }]
+  })
+}
+
 test "the numbers have to be for just the list's areas" {
   play(() => {
     noether = professor()

@@ -256,6 +256,32 @@ test "the refusal gives each name that someone is waiting under, and no other" {
   })
 }
 
+const pairs: List<(Text, Text, Bool)> = [
+  ("Ayşe Yılmaz", "AYŞE YILMAZ", true),
+  ("İpek", "ipek", true),
+  ("Lise Meitner", "Lise Meitner\u{2800}", true),
+  ("Lise Meitner", "Lise\u{2800}Meitner", true),
+  ("Lise Meitner", "Lise Meitner\u{1}", true),
+  ("Ren\u{e9}", "Rene\u{200b}\u{301}", true),
+  ("Ren\u{e9}", "Rene", false),
+  ("Sean O'Brien", "Sean O’Brien", false),
+]
+
+test "two students are flagged, and aren't called, just if their names read the same" {
+  (first, second, are_same) = pairs[each(0..pairs.size)]
+  play(() => {
+    noether = professor()
+    id = set_exam(noether)
+    _ = (enrolled_as(noether, id, "one", first), enrolled_as(noether, id, "two", second))
+    noether.send(Server.exam_day.start(id))
+    expect noether.send(Server.roster.list(id)).map(it => it.has_namesake) == [are_same, are_same]
+    reply = noether.post_call(Server.exam_day.call_everyone(id))
+    expect reply.contains("Nobody was called") == are_same
+    expected: Progress = if are_same { :waiting } else { :called }
+    expect progress_in(noether, id) == [expected, expected]
+  })
+}
+
 test "if a namesake joins just as everyone is called in, they're left waiting" {
   play(() => {
     noether = professor()
