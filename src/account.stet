@@ -5,10 +5,18 @@ import ../share/joining { anyone_may_join }
 import ./account_mail
 import ./roles { Role }
 import ./state { database, State }
+import ./topic_list { as_read }
 
 pub type UserName = state.UserName
 
 pub fn name_of(db: State, user_id: Str) -> Text { db.names.get(user_id) else "" }
+
+pub fn is_legible(name: Str) -> Bool { not as_read(name).is_empty() and not has_direction_mark(name) }
+
+// These can show a name's letters in another order, so that it looks like someone else's.
+fn has_direction_mark(name: Str) -> Bool {
+  name.chars.any(c => c is '\u{202a}'..='\u{202e}' | '\u{2066}'..='\u{2069}')
+}
 
 export query my_name(user: User, db: State) -> UserName {
   db.names.get(user.id) else panic("every account has a name")

@@ -3,6 +3,7 @@
 // They are `inline` so that the prover can follow them through the loops in a mutation.
 import server/private_rows
 import server/saved_state { Tx }
+import ./account
 import ./roles { Role }
 import ./state { State }
 import ./topic_list
@@ -10,6 +11,11 @@ import ./topic_list
 pub inline fn own_names(before: State, after: State, tx: Tx) -> Bool {
   tx.role >= Role.professor.rank()
     or after.names.all_changes(before.names, (user_id, _, _) => user_id == tx.user_id)
+}
+
+// It isn't an invariant, since an earlier release may have saved any name.
+pub inline fn legible_names(before: State, after: State) -> Bool {
+  after.names.all_new_values(before.names, name => name, name => account.is_legible(name))
 }
 
 pub inline fn own_exams(before: State, after: State, tx: Tx) -> Bool {

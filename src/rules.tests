@@ -66,6 +66,24 @@ test "only staff can set someone else's name" {
   expect not is_allowed("max", db => db.names.put("lise", "Lise"))
 }
 
+test "a new name shows something, and has no direction mark" {
+  for name in [
+    "\u{2800}",
+    "\u{200b} \u{1}",
+    "\u{202a}Li",
+    "Li\u{202e}",
+    "L\u{2066}i",
+    "Li\u{2069}",
+  ] {
+    expect first_broken_rule("lise", db => db.names.put("lise", name))
+      == "a new name shows something, and has no direction mark"
+  }
+
+  for name in ["量", "-", "ليز\u{200f}", "Li\u{202f}Se", "Li\u{2065}", "Li\u{206a}"] {
+    expect is_allowed("lise", db => db.names.put("lise", name))
+  }
+}
+
 test "only a professor sets an exam, and only they can change it" {
   expect is_allowed("dirac", db => db.exams.put("new", sample_exam("dirac")))
   expect not is_allowed("lise", db => db.exams.put("new", sample_exam("lise")))

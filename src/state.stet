@@ -204,6 +204,12 @@ pub State is saved_state.Stored {
       tx.keeps_rule("only staff can set someone else's name", rules.own_names(before, after, tx))
     proved require kept_names
 
+    kept_legible = tx.keeps_rule(
+      "a new name shows something, and has no direction mark",
+      rules.legible_names(before, after),
+    )
+    proved require kept_legible
+
     kept_own_exams = tx.keeps_rule(
       "only a professor sets an exam, and only they can change it",
       rules.own_exams(before, after, tx),
