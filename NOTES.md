@@ -50,10 +50,11 @@ Each says what the app does today.
 ### The exam
 - Only a professor can set an exam, and only they can change it.
 - No topic is on an exam's list twice, and ticking one never ticks another.
-- Two topics are the same if their areas and titles match, apart from capitals, spacing, invisible characters and how an accent was typed. Punctuation counts, so “Bose-Einstein” and “Bose–Einstein” can both be listed, while “The Σ baryon” and “The σ baryon” can't.
+- Two topics are the same if their areas and titles match, apart from capitals, spacing, invisible characters and how an accent was typed. I, ı, İ and i are one letter, U+2800 is a space, and control characters other than spacing are invisible. An invisible character never parts an accent from its letter. Punctuation counts, so “Bose-Einstein” and “Bose–Einstein” can both be listed, while “The Σ baryon” and “The σ baryon” can't.
 - By area, areas whose names read the same, compared as topics are, are one area wherever their topics stand. Its first topic gives its spelling and order. Topics with no area form one, shown as “No area”. A heading that's typed as “No area” is an area of its own, so a list that has both shows two under that name.
 - An area draws from 1 to its size, and its minimum is from 0 to that many. The exam draws the sum, at most 20, and the topics to answer are from the sum of the minimums up to that. Other numbers are refused with the reason, and nothing changes.
 - Editing the list never changes the numbers. An exam can't start while an area has no numbers, or has fewer topics than it draws, even none.
+- An exam that has started goes on as it was after an upgrade. It keeps its areas, even two whose names now read the same.
 - Nobody can put me in an exam, and I can't leave or be removed once I've drawn.
 
 ## Other rules
@@ -68,6 +69,8 @@ Each says what the app does today.
 - A paste that would repeat a topic adds nothing.
 - A pasted line loses its own bullet, or a number such as “12.” or “12)”, and is skipped if that's all it has. Other numbering, such as “1.5” or “(a)”, stays in the title. A heading with no topic under it is dropped.
 - A list that an earlier release saved may have a topic twice. If its exam has started, it goes on. Otherwise the exam can't start, and no topic can be added or moved, until the repeats are gone.
+- If an earlier release gave numbers to two areas that now read the same, they're one area with no numbers until those are saved again. That's in an exam that hasn't started, or that goes back to preparing.
+- A new name or topic that shows nothing is refused, and so is a new name that has a direction mark from U+202A–202E or U+2066–2069. Saved ones stay as they are.
 - A tick stays with a topic that's reworded or moved, and stops counting if the topic is removed.
 - A percentage is rounded to a tenth, and reads "<0.1%" or ">99.9%" if that would make it 0 or 100. A milestone such as 90% goes by the exact share.
 - Leaving an exam deletes my ticks. Being removed keeps them, in case I join again.

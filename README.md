@@ -14,8 +14,8 @@ It starts with no settings too, but then nobody can be a professor. Sign in as t
 The proofs trust Stet's store, its sign-in, its random numbers and its big integers. None covers timing or a call that panics. The rules about saved data are proved for every mutation, including any that's added later, and are also checked at each change. A new release checks the topics' ids, the draws, the seats and the ticks that it starts with.
 
 Several rules below rely on these jobs, which are only tested:
-- **Telling whether two topics, areas or names read the same.** It's meant to ignore capitals, spacing and invisible characters, and REVIEWS.md lists some that it misses.
-- **Setting up the areas:** putting a topic in the area that it names, giving each area the professor's numbers, and judging whether those numbers fit the list.
+- **Telling whether two topics, areas or names read the same.** It ignores capitals, spacing, invisible characters and how an accent was typed, and it also decides whether one shows nothing.
+- **Setting up the areas:** putting a topic in the area that it names, giving each area the professor's numbers, judging whether those numbers fit the list, and keeping the areas of an exam that started under an earlier release.
 - **Giving out roles.** The rules take it as given who is a professor or an admin.
 - **Listing everyone.** No proof says that the professor's list has every student, or the right address on each row.
 - **The page and the spreadsheet:** reading forms, passing the right ticks to the sums, and showing the answers. The spreadsheet is known to add a ' inside some comments and topics (REVIEWS.md).
@@ -57,6 +57,7 @@ The claims about queries cover the seven about exams that there are today (src/s
 - **No query gives away a student's draw, choice or marks,** except to them and to that exam's professor. The student's own queries give away no marks until the release.
 - **An exam's queries answer its professor and its students, and nobody else,** and only the professor gets the list of students. Anyone else needs its code even to see its invitation. A student is sent the topics, the numbers, their ticks and their draw as they're saved, and the professor is sent the same draw.
 - **Only a professor can set an exam, and only they can change it.** Nobody can put someone else in an exam, and a student can't change anyone else's name.
+- **No new name shows nothing or has a direction mark** from U+202A–202E or U+2066–2069. That a blank topic is refused is only tested.
 - **Only an admin can disable or enable an account,** or delete one that's disabled. That an admin succeeds is only tested.
 
 ## What's only tested
@@ -66,11 +67,12 @@ The claims about queries cover the seven about exams that there are today (src/s
 - Which numbers by area are refused and why, that editing the list leaves them alone, and what each person is told when they stop fitting.
 - That a student can't tell who else has joined, and that the lists of one's exams leave none out.
 - Double presses, second devices, lost replies, races, restarts and crashes during a draw.
+- That an earlier release's data opens and its exams go on. src/state.tests starts the server on some, from test/earlier_data.
 - The rest of accounts and roles, the spreadsheet, reading a pasted list, drawing the charts, and all else on the page.
 
 src/access.tests prints two "Not tested" notes, because its first two tests share the routes between them. The one on students has no `exams/mine` to look at, and the one on professors leaves out `people/*`. Each of those routes is tried by the other test.
 
-Nothing can tell whether two accounts are one person. The app only notices students in one exam whose names read the same, so two accounts under different names aren't noticed, and each gets a draw.
+Nothing can tell whether two accounts are one person. The app only notices students in one exam whose names read the same, so two accounts under different names aren't noticed, and each gets a draw. Look-alike letters and differing punctuation aren't noticed either, in names, topics or areas: a Cyrillic е differs from a Latin e, and “O'Brien” from “O’Brien”. A name that an earlier release saved with a direction mark is compared in the order that it was typed.
 
 ## Reading the code
 - src/state.stet has the saved data, src/rules.stet the rules that every change follows, src/invariants.stet what's true of every row, and src/access.stet who may see and do what. Most other files in src/ export what the screens call.

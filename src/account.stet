@@ -3,19 +3,31 @@ import calls { Edit }
 import server/backend { Password, Session, Tx, User }
 import ../share/joining { anyone_may_join }
 import ./account_mail
+import ./reading { as_read }
 import ./roles { Role }
 import ./state { database, State }
-import ./topic_list { as_read }
 
 pub type UserName = state.UserName
 
 pub fn name_of(db: State, user_id: Str) -> Text { db.names.get(user_id) else "" }
 
-pub fn is_legible(name: Str) -> Bool { not as_read(name).is_empty() and not has_direction_mark(name) }
+pub fn is_legible(name: Str) -> Bool {
+  not as_read(name).is_empty() and not has_direction_mark(name)
+}
 
 // These can show a name's letters in another order, so that it looks like someone else's.
 fn has_direction_mark(name: Str) -> Bool {
   name.chars.any(c => c is '\u{202a}'..='\u{202e}' | '\u{2066}'..='\u{2069}')
+}
+
+// This isn't part of `UserName`, since the names that earlier releases saved have to fit that.
+pub fn check_legible(name: Str) {
+  claim succeeds == is_legible(name)
+
+  if as_read(name).is_empty() { fail calls.invalid("Enter a name that can be seen.") }
+  if has_direction_mark(name) {
+    fail calls.invalid("Type the name again, without direction marks.")
+  }
 }
 
 export query my_name(user: User, db: State) -> UserName {
@@ -24,6 +36,7 @@ export query my_name(user: User, db: State) -> UserName {
 
 export mutation rename(edit db: State, edit tx: Tx, change: Edit<UserName>) -> UserName {
   name = change.over(db.names.get(tx.user_id) else panic("every account has a name"))
+  check_legible(name)
   db.names.put(tx.user_id, name)
   name
 }
@@ -45,6 +58,7 @@ export mutation join(
   safe to repeat
 
   if not anyone_may_join { fail calls.forbidden("You need an invitation to join.") }
+  check_legible(name)
   account_mail.check_can_send()
   backend.sign_up_with_code(edit session, email, password, code, database, (draft, user) => {
     draft.state.names.insert(user.id, name)

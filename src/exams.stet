@@ -50,14 +50,15 @@ pub data OwnExam {
 export query one(user: User, db: State, id: Text) -> OwnExam {
   claim succeeds == access.runs(db, user.id, user.role, id)
 
-  Exam { code, details, format, topics, stage, .. } = access.own_exam(db, user, id)
+  exam = access.own_exam(db, user, id)
+  Exam { code, details, format, topics, stage, .. } = exam
   OwnExam {
     id,
     code,
     details,
     format,
     topics,
-    areas: area_list.of(topics, format.quotas),
+    areas: exam.listed_areas(),
     stage,
     has_draws: db.draws.count_under(id) > 0,
   }
@@ -114,9 +115,7 @@ export mutation draw_by_area(
   numbers_by_area(exam)
 }
 
-fn numbers_by_area(exam: Exam) -> Numbers {
-  areas.numbers_of(area_list.of(exam.topics, exam.format.quotas), exam.format)
-}
+fn numbers_by_area(exam: Exam) -> Numbers { areas.numbers_of(exam.listed_areas(), exam.format) }
 
 export mutation delete(edit db: State, edit tx: Tx, id: Text) {
   _ = access.exam_to_rewrite(db, tx, id)

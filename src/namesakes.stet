@@ -1,8 +1,8 @@
 // Nothing can tell whether two accounts are one person, who would get two draws. So the professor
 // is warned of namesakes: students whose names in one exam read the same.
 import calls
+import ./reading { as_read }
 import ./state { State }
-import ./topic_list { as_read }
 
 // The claims use this, and the code uses `in_exam`, which reads each name only once.
 pub spec fn has_namesake(db: State, exam_id: Str, student_id: Str) -> Bool {

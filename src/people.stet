@@ -22,7 +22,11 @@ pub fn add_first_admin() {
     "ADMIN_PASSWORD",
     database,
     Role.admin.rank(),
-    (draft, admin) => { draft.state.names.insert(admin.id, "Admin") },
+    (draft, admin) => {
+      // The prover can't work this out, and the rule about names needs it.
+      if not account.is_legible("Admin") { panic("the first admin's name can be read") }
+      draft.state.names.insert(admin.id, "Admin")
+    },
   )
 }
 
@@ -62,6 +66,7 @@ data Invitation { name: UserName, email: Text, role: Role }
 Invitation is backend.Change {
   fn save(self, staff: Staff, edit db: State, edit tx: Tx) {
     if @role is not :student { roles.check_at_least(staff.role, :admin) }
+    account.check_legible(@name)
     member = password_reset.invite(edit tx, @email, members.as_staff(staff), database)
     members.set_role(edit tx, member.id, @role.rank(), members.as_staff(staff), database)
     db.names.put(member.id, @name)

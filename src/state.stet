@@ -28,9 +28,17 @@ pub data Exam {
   stage: Stage = :preparing,
 } where stage is :preparing or format.drawn <= topics.size
 
+// An exam only starts if its numbers fit its areas. So if it has started and they don't, it was
+// under an earlier release, and it goes on with the areas that it had then.
+pub fn Exam.listed_areas(self) -> List<Area> {
+  found = area_list.of(@topics, @format.quotas)
+  if @stage is :preparing or areas.fit(found, @format) { return found }
+  area_list.of(@topics, @format.quotas, reads_as_earlier: true)
+}
+
 // There are none if it draws from the whole list, where areas are only headings.
 pub fn Exam.areas(self) -> List<Area> {
-  if @format.is_by_area() { area_list.of(@topics, @format.quotas) } else { [] }
+  if @format.is_by_area() { @listed_areas() } else { [] }
 }
 
 pub fn Exam.urns(self) -> List<Area> { lottery.urns_for(@areas(), @topics.size, @format.drawn) }

@@ -3,6 +3,7 @@
 import test_tabs { css }
 import server/scenarios { TestClient, kill, start, wait }
 import ./account { signed_in }
+import ./area_list { numbering }
 import ./exam_day { rename }
 import ./exams { topics_of }
 import ./main { play_on }
@@ -75,5 +76,28 @@ test "a draw from before an upgrade keeps the name that its student had then" {
 
     listed = upgraded.noether.send(Server.roster.list(upgraded.started_id))
     expect listed.map(candidate => candidate.name) == ["Lise", "Max", "Otto"]
+  })
+}
+
+test "a blank name from before an upgrade can be changed" with test_tabs {
+  after_upgrade(upgraded => {
+    tab = signed_in("blank").open_tab("/account")
+    tab.type("Your name", "\u{3164}")
+    tab.click("Save my name")
+    expect tab.is_visible("Enter a name that can be seen.")
+    tab.type("Your name", "Otto")
+    tab.click("Save my name")
+    expect upgraded.noether.send(Server.roster.list(upgraded.started_id))[2].name == "Otto"
+  })
+}
+
+test "in an exam that hasn't started, two areas that now read the same are one, with no numbers" {
+  after_upgrade(upgraded => {
+    Upgraded { noether, preparing_id: id, .. } = upgraded
+    expect noether.send(Server.exam_day.start(id)) fails e
+      and e.message == "The numbers don't fit the list. “Işık” has no numbers."
+    _ = noether.send(numbering(noether, id, [(3, 1)], 2))
+    noether.send(Server.exam_day.start(id))
+    expect noether.send(Server.exams.one(id)).areas.map(it => it.topic_numbers) == [[1, 2, 3, 4]]
   })
 }

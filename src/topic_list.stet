@@ -2,6 +2,7 @@
 import calls
 import unicode
 import ../share/paper { Area, Topic, TopicTitle, Wording, max_topics }
+import ./reading { as_read, is_gap, is_invisible }
 
 // Each line is a topic, except that one which ends in a colon names the area of those below it.
 pub fn parse(lines: Str) -> List<Wording> {
@@ -29,26 +30,18 @@ const bullets: [Str] = ["-", "–", "*", "•", "◦", "▪", "\u{f0b7}", "\u{f0
 
 // A list that's pasted from a syllabus often has bullets or numbers of its own, such as "12.".
 fn without_marker(line: Str) -> Text {
-  (first_word, rest) = unicode.split_prefix_where(line, c => not c.is_space())
+  (first_word, rest) = unicode.split_prefix_where(line, c => not is_gap(c))
   marker = as_read(first_word)
   digits = marker.strip_suffix(".") else marker.strip_suffix(")") else ""
   if bullets.has(marker) or digits.parse_digits(10) is not none { trimmed(rest) } else { line }
 }
 
-fn trimmed(text: Str) -> Str {
-  unicode.trim_where(text, c => c.is_space() or unicode.is_default_ignorable(c))
-}
+fn trimmed(text: Str) -> Str { unicode.trim_where(text, c => is_gap(c) or is_invisible(c)) }
 
 // Drawing two topics that read the same would be drawing one topic twice. The same title may be in
 // two areas, as "Scattering" may be classical or quantum.
 pub fn name_of(topic: Topic) -> (Text, Text) {
   (as_read(topic.wording.area), as_read(topic.wording.title))
-}
-
-// Text from a PDF or a web page often has odd spaces, and characters that the page doesn't show.
-pub fn as_read(text: Str) -> Text {
-  shown = unicode.split_where(unicode.name_key(text), unicode.is_default_ignorable).join("")
-  unicode.words(shown).join(" ")
 }
 
 // Whether a list can be stored at all, which `State.invariants` asks of every exam. Two topics with

@@ -3,6 +3,7 @@ import calls { Edit, Seen }
 import server/backend { Tx }
 import ../share/paper { Topic, Wording }
 import ./access
+import ./reading { as_read }
 import ./state { Exam, State }
 import ./topic_list
 
@@ -27,6 +28,7 @@ export mutation reword(
   var exam = access.exam_to_rewrite(db, tx, exam_id)
   at = exam.position_of(topic_id)
   wording = change.over(exam.topics[at].wording)
+  if as_read(wording.title).is_empty() { fail calls.invalid("Enter a topic that can be seen.") }
   exam.topics[at].wording = wording
   save(edit db, exam_id, exam)
   wording

@@ -89,7 +89,7 @@ test "a topic isn't listed again in Turkish capitals, or reworded so that it sho
     expect noether.send(Server.topics.add(id, "Işık\nIŞIK")) fails e
       and e.message == "“IŞIK” would be on the list twice."
     spin = copy topics_of(noether, id)[0]
-    for title in ["\u{2800}", "\u{3164}", "\u{0}", "\u{200b}"] {
+    for title in ["\u{2800}", "\u{3164}", "\u{0}", "\u{ad}"] {
       rewording = Server.topics.reword(id, spin.id, Edit.of(spin.wording, Wording { title }))
       expect noether.send(rewording) fails e and e.message == "Enter a topic that can be seen."
     }
