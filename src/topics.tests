@@ -1,7 +1,7 @@
 import test_tabs { css }
 import server/scenarios { TestClient }
 import ./account { joined }
-import ./exams { professor, set_exam, topics_of }
+import ./exams { NewExam, details_on, professor, set_exam, topics_of }
 import ./main { play }
 
 with scenarios
@@ -64,6 +64,28 @@ test "a paste that repeats a topic adds none of its lines" {
     expect noether.send(Server.topics.add(id, "Optics:")) fails e
       and e.message == "Write at least one topic."
     expect titles(noether, id) == ["Spin"]
+  })
+}
+
+test "a pasted list loses its bullets, and the lines that have nothing else" with test_tabs {
+  lines = [
+    "● Spin", "●", "○ Phonons", "■ Plasmas", "— Optics", "•Gluons", "o\tQuarks", "-----", "\u{0}",
+    "\u{2800}", "o-Ps decay", "*-algebras", "● Quantum:", "○ Lasers",
+  ]
+
+  play(() => {
+    noether = professor()
+    id = noether.send(Server.exams.set(NewExam { details: details_on("2027-03-15") }))
+    tab = noether.open_tab("/teach/{id}/topics")
+    tab.type("New topics", lines.join("\n"))
+    tab.click("Add to the list")
+    expect tab.texts(css(".topic-title")) == [
+      "Spin", "Phonons", "Plasmas", "Optics", "Gluons", "Quarks", "o-Ps decay", "*-algebras",
+      "Lasers",
+    ]
+    expect tab.texts(css(".topic-row small")) == ["", "", "", "", "", "", "", "", "Quantum"]
+    expect noether.send(Server.topics.add(id, "Spin")) fails e
+      and e.message == "“Spin” would be on the list twice."
   })
 }
 
