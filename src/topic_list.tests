@@ -141,38 +141,73 @@ table Marker  | text: Str {
   bracket     | "3)"
   hyphen      | "-"
   dash        | "–"
+  long_dash   | "—"
   star        | "*"
   dot         | "•"
+  big_dot     | "●"
   ring        | "◦"
+  big_ring    | "○"
   square      | "▪"
+  big_square  | "■"
   word_dot    | "\u{f0b7}"
   word_square | "\u{f0a7}"
+  word_ring   | "o"
 }
 
-type Item = topic(Phrase) | heading(Phrase) | empty
+// A line may have only signs, such as a rule across the page or a bullet that the app doesn't know.
+table Signs | text: Str {
+  rule      | "-----"
+  stars     | "* * *"
+  arrow     | "➢"
+  dots      | "…"
+}
 
-data Line { marker: Marker, item: Item, style: Style }
+type Item = topic(Phrase) | heading(Phrase) | signs(Signs) | empty
+
+data Line { marker: Marker, is_tight: Bool, item: Item, style: Style }
+
+fn Line.typed(self, words: Str) -> Text {
+  match @marker {
+    :absent => @style.typed(words)
+    :word_ring => "{@style.typed("")}o{@style.unseen.text}\t{@style.typed(words)}"
+    :dot | :big_dot if @is_tight => @style.typed("{@marker.text}{words}")
+    else => @style.typed("{@marker.text} {words}")
+  }
+}
 
 test "a paste gives just the topics that a reader sees in it, under their headings" (
   lines: List<Line>,
 ) {
   var pasted = "", expected = List<Topic>(), area = ""
-  for Line { marker, item, style } in lines {
-    words: Text = match item {
+  for line in lines {
+    words: Text = match line.item {
       :topic(phrase) => phrase.text
       :heading(phrase) => "{phrase.text}:"
+      :signs(signs) => signs.text
       :empty => ""
     }
 
-    pasted.add(style.typed(if marker is :absent { words } else { "{marker.text} {words}" }))
-    pasted.add("\n")
-    match item {
+    pasted.add("{line.typed(words)}\n")
+    match line.item {
       :topic(phrase) =>
         expected.push(Topic { id: "", wording: Wording { title: phrase.text, area } })
       :heading(phrase) => area = phrase.text
-      :empty => {}
+      :signs(_) | :empty => {}
     }
   }
 
   expect listed(pasted).map(name_of) == expected.map(name_of)
+}
+
+test "a line of one character is a topic just if that's a letter or a digit which shows" {
+  for code in 0..0x10000 {
+    c = Char.of(code) else continue
+    is_topic = (unicode.is_letter(c) or unicode.is_digit(c)) and not unicode.is_default_ignorable(c)
+    expect titles("{c}").size == if is_topic { 1 } else { 0 }
+  }
+}
+
+test "what only begins like a bullet stays in the title" {
+  line = each("o Ps", "O\t(3) model", "oo\tlimit", "-1 charge", "○Ring", "—Dash", "(a) Spin", "∇×B")
+  expect titles(line) == [Text(line)]
 }
