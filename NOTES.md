@@ -67,7 +67,7 @@ Each says what the app does today.
 - A choice that's short of a minimum is refused with no question first, naming each such area, and I can choose again.
 - An exam can't be set for, or moved to, a day that has ended in every time zone.
 - A paste that would repeat a topic adds nothing.
-- A pasted line loses its own bullet, or a number such as “12.” or “12)”, and is skipped if that's all it has. Other numbering, such as “1.5” or “(a)”, stays in the title. A heading with no topic under it is dropped.
+- A pasted line loses its own bullet, which README.md lists, or a number such as “12.” or “12)”. A topic's line is then skipped if it has no letter or digit left. Saved topics keep their wording. Other numbering, such as “1.5” or “(a)”, stays in the title. A heading with no topic under it is dropped.
 - A list that an earlier release saved may have a topic twice. If its exam has started, it goes on. Otherwise the exam can't start, and no topic can be added or moved, until the repeats are gone.
 - If an earlier release gave numbers to two areas that now read the same, they're one area with no numbers until those are saved again. That's in an exam that hasn't started, or that goes back to preparing.
 - A new name or topic that shows nothing is refused, and so is a new name that has a direction mark from U+202A–202E or U+2066–2069. Saved ones stay as they are.

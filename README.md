@@ -10,6 +10,8 @@ It's written in Stet, and its tests and `stet run --watch` need Node 22.15 or la
 
 It starts with no settings too, but then nobody can be a professor. Sign in as the admin, who can set exams and can invite professors on the People screen. Students create their own accounts, with a code that's mailed to them. `stet run` prints the mail.
 
+A pasted topic or heading loses its bullet. That's `•` or `●` with or without a space after it, an `o` before a tab, or any of these before a space: `-` `–` `—` `*` `◦` `○` `▪` `■`, and Word's U+F0B7 and U+F0A7.
+
 ## What's proved
 The proofs trust Stet's store, its sign-in, its random numbers and its big integers. None covers timing or a call that panics. The rules about saved data are proved for every mutation, including any that's added later, and are also checked at each change. A new release checks the topics' ids, the draws, the seats and the ticks that it starts with.
 

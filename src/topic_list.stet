@@ -8,13 +8,12 @@ import ./reading { as_read, is_gap, is_invisible }
 pub fn parse(lines: Str) -> List<Wording> {
   var wordings = List<Wording>(), area: Area = ""
   for index, raw_line in lines.lines() {
-    line = without_marker(trimmed(raw_line))
-    if line.is_empty() { continue }
+    line = trimmed(without_marker(raw_line))
     if line.strip_suffix(":") is some(heading) {
       area = Area.of(trimmed(heading)) else fail calls.invalid(
         "Line {index + 1} is too long for an area. The limit is 60 characters."
       )
-    } else {
+    } else if has_letter_or_digit(line) {
       title = TopicTitle.of(line) else fail calls.invalid(
         "Line {index + 1} is too long for a topic. The limit is 200 characters."
       )
@@ -26,17 +25,28 @@ pub fn parse(lines: Str) -> List<Wording> {
 }
 
 // The last two are how Word's bullets arrive as plain text.
-const bullets: [Str] = ["-", "–", "*", "•", "◦", "▪", "\u{f0b7}", "\u{f0a7}"]
+const bullets: [Str] = ["-", "–", "—", "*", "◦", "○", "▪", "■", "\u{f0b7}", "\u{f0a7}"]
 
 // A list that's pasted from a syllabus often has bullets or numbers of its own, such as "12.".
-fn without_marker(line: Str) -> Text {
+// Most only count before a space, since a topic may be "*-algebras".
+fn without_marker(raw_line: Str) -> Str {
+  (_, line) = unicode.split_prefix_where(raw_line, is_blank)
+  if (line.strip_prefix("•") else line.strip_prefix("●")) is some(item) { return item }
   (first_word, rest) = unicode.split_prefix_where(line, c => not is_gap(c))
-  marker = as_read(first_word)
+  marker = reading.without_invisible(first_word)
   digits = marker.strip_suffix(".") else marker.strip_suffix(")") else ""
-  if bullets.has(marker) or digits.parse_digits(10) is not none { trimmed(rest) } else { line }
+  is_bullet = bullets.has(marker) or (marker == "o" and rest.starts_with("\t"))
+  if is_bullet or digits.parse_digits(10) is not none { rest } else { line }
 }
 
-fn trimmed(text: Str) -> Str { unicode.trim_where(text, c => is_gap(c) or is_invisible(c)) }
+fn is_blank(c: Char) -> Bool { is_gap(c) or is_invisible(c) }
+
+fn trimmed(text: Str) -> Str { unicode.trim_where(text, is_blank) }
+
+// A few letters, such as U+3164, are invisible.
+fn has_letter_or_digit(text: Str) -> Bool {
+  text.chars.any(c => (unicode.is_letter(c) or unicode.is_digit(c)) and not is_invisible(c))
+}
 
 // Drawing two topics that read the same would be drawing one topic twice. The same title may be in
 // two areas, as "Scattering" may be classical or quantum.
