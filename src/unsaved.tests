@@ -1,6 +1,7 @@
 // What happens to marks and numbers that a professor has typed and hasn't saved.
 import test_tabs { BrowserTab, css }
 import server/scenarios { wait }
+import ./area_list { set_exam_by_area }
 import ./exam_day
 import ./exams { four_fields, professor, set_exam }
 import ./main { play }
@@ -69,5 +70,118 @@ test "an unsaved number or switch stops a start" with test_tabs {
     for button in ["Save the numbers", "Start the exam", "Start"] { press(office, button) }
     exam = noether.send(Server.exams.one(id))
     expect exam.stage is :examining and exam.format.top_mark == 30
+  })
+}
+
+// ## Every field, and every way on
+
+type Screen = oral | whole_list | by_area
+
+// One with no `text` is a button to press.
+table Change      | screen: Screen | target: Str                      | text: Str? | saved: Str {
+  mark            | :oral          | "Mark for topic 1"               | "9"        | "2"
+  cleared_mark    | :oral          | "Mark for topic 2"               | ""         | "8.00"
+  unreadable_mark | :oral          | "Mark for topic 1"               | "nine"     | "2.0"
+  comment         | :oral          | "Comment for topic 2"            | "Good"     | ""
+  drawn           | :whole_list    | "Topics drawn"                   | "4"        | "3"
+  answered        | :whole_list    | "Topics to answer"               | ""         | "2"
+  top_mark        | :whole_list    | "Top mark"                       | "0"        | "10"
+  to_areas        | :whole_list    | "By area"                        | none       | "Whole list"
+  area_drawn      | :by_area       | "Drawn from Quantum"             | "3"        | "2"
+  area_minimum    | :by_area       | "Minimum to answer from Quantum" | ""         | "1"
+  area_top_mark   | :by_area       | "Top mark"                       | "30"       | "10"
+  to_whole_list   | :by_area       | "Whole list"                     | none       | "By area"
+}
+
+fn Change.make(self, office: BrowserTab) {
+  if @text is some(text) { office.type(@target, text) } else { press(office, @target) }
+}
+
+fn Change.take_back(self, office: BrowserTab) {
+  if @text is none { press(office, @saved) } else { office.type(@target, @saved) }
+}
+
+fn Change.is_shown(self, office: BrowserTab) -> Bool {
+  text = @text else return office.attribute(@target, "aria-pressed") == "true"
+  office.value(@target) == text
+}
+
+type Exit = link | tab | back
+
+fn Exit.try_in(self, office: BrowserTab) {
+  match self {
+    :link => office.click("Exams")
+    :tab => office.click("Topics")
+    :back => office.back()
+  }
+
+  wait(1s)
+}
+
+// She comes from her list of students, so that Back has somewhere to go.
+fn open(screen: Screen) -> BrowserTab {
+  if screen is :oral {
+    Room { id, noether, lise, lise_id } = room("A\nB\nC")
+    lise.send(Server.orals.draw(id))
+    lise.send(Server.orals.choose(id, [1, 2]))
+    _ = noether.send(marking(noether, id, lise_id, [2, 8]))
+    office = noether.open_tab("/teach/{id}/students")
+    press(office, "lise")
+    return office
+  }
+
+  noether = professor()
+  id = if screen is :by_area { set_exam_by_area(noether) } else { set_exam(noether, four_fields()) }
+  office = noether.open_tab("/teach/{id}/students")
+  press(office, "Settings")
+  office
+}
+
+// Whether pressing the button gets as far as its own question, which is then declined.
+fn may_go_on(office: BrowserTab, screen: Screen) -> Bool {
+  press(office, if screen is :oral { "Release the marks" } else { "Start the exam" })
+  is_refused = office.is_visible(if screen is :oral { marks_first } else { numbers_first })
+  expect office.count(css("dialog")) == if is_refused { 0 } else { 1 }
+  if not is_refused { press(office, "Cancel") }
+  not is_refused
+}
+
+test "no change is passed over, and there's no question once it's taken back" with test_tabs {
+  set_time_limit(2m)
+  change = each(Change.all)
+  play(() => {
+    office = open(change.screen)
+    address = office.address()
+    change.make(office)
+    expect not may_go_on(office, change.screen) and change.is_shown(office)
+    for exit in Exit.all {
+      exit.try_in(office)
+      expect office.is_visible(question)
+      press(office, "Stay")
+      expect office.address() == address and change.is_shown(office)
+    }
+
+    change.take_back(office)
+    expect may_go_on(office, change.screen)
+    Exit.tab.try_in(office)
+    expect office.address() != address and not office.is_visible(question)
+  })
+}
+
+test "a change that's discarded doesn't come back, or stop anything" with test_tabs {
+  set_time_limit(2m)
+  (change, exit) = (each(Change.comment, :area_drawn, :to_areas), each(Exit.all))
+  play(() => {
+    office = open(change.screen)
+    address = office.address()
+    change.make(office)
+    exit.try_in(office)
+    press(office, "Discard")
+    expect office.address() != address
+    if exit is not :link { expect may_go_on(office, change.screen) }
+    if exit is :back { office.forward() } else { office.back() }
+    wait(1s)
+    expect office.address() == address and not change.is_shown(office)
+    expect may_go_on(office, change.screen)
   })
 }
