@@ -86,6 +86,7 @@ Each says what the app does today.
 - Practice draws end when the exam starts. The real draw's screen shows my ticks only if I ask, since the professor may be looking at it.
 - If every drawn topic has to be answered, drawing also chooses them.
 - The spreadsheet and the question before a final choice name a topic by its number, area and title, as “#3 Quantum: Scattering”, or “#1 Tunnelling” if it has no area.
+- While a professor's screen has unsaved marks, comments or numbers, or an unsaved switch to or from “By area”, releasing and starting are refused, telling them to save first. Going to another of the app's screens asks whether to stay or discard them. That only counts what's in that tab, and not an exam's details or a new exam's form.
 - A mark has up to two decimals, and a result is rounded to two, with a half going up.
 - A student sees no marks until all their topics are marked. After the release, the professor can still correct a mark, examine a latecomer, or hide the marks again.
 - A professor sees which accounts are disabled, but no buttons to change that. Only an admin can delete a disabled invitation, since that frees its address to be invited again.

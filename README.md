@@ -70,6 +70,7 @@ The claims about queries cover the seven about exams that there are today (src/s
 - That a student can't tell who else has joined, and that the lists of one's exams leave none out.
 - Double presses, second devices, lost replies, races, restarts and crashes during a draw.
 - That an earlier release's data opens and its exams go on. src/state.tests starts the server on some, from test/earlier_data.
+- That unsaved marks and numbers stop a release or a start, and are asked about on leaving.
 - The rest of accounts and roles, the spreadsheet, reading a pasted list, drawing the charts, and all else on the page.
 
 src/access.tests prints two "Not tested" notes, because its first two tests share the routes between them. The one on students has no `exams/mine` to look at, and the one on professors leaves out `people/*`. Each of those routes is tried by the other test.

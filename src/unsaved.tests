@@ -1,13 +1,13 @@
 // What happens to marks and numbers that a professor has typed and hasn't saved.
 import test_tabs { BrowserTab, css }
 import server/scenarios { wait }
-import ./area_list { set_exam_by_area }
+import ./account { signed_in }
 import ./exam_day
+import ./area_list { set_exam_by_area }
 import ./exams { four_fields, professor, set_exam }
 import ./main { play }
 import ./marking { marking, sit }
 import ./orals { Room, room }
-import ./study
 
 with scenarios
 
@@ -70,6 +70,59 @@ test "an unsaved number or switch stops a start" with test_tabs {
     for button in ["Save the numbers", "Start the exam", "Start"] { press(office, button) }
     exam = noether.send(Server.exams.one(id))
     expect exam.stage is :examining and exam.format.top_mark == 30
+  })
+}
+
+test "a mark that's typed while a release is waiting for the server stops it too" with test_tabs {
+  play(() => {
+    office = open(:oral)
+    office.set_network(:offline)
+    office.click("Release the marks")
+    office.type("Mark for topic 1", "9")
+    office.set_network(:ok)
+    wait(20s)
+    press(office, "Release")
+    expect office.is_visible(marks_first) and office.is_visible("Under way")
+  })
+}
+
+test "the tab that's already selected goes nowhere, and asks nothing" with test_tabs {
+  change = each(Change.mark, :top_mark)
+  play(() => {
+    office = open(change.screen)
+    change.make(office)
+    press(office, if change.screen is :oral { "Students" } else { "Settings" })
+    expect not office.is_visible(question) and change.is_shown(office)
+  })
+}
+
+test "a mark that comes back after a reload still stops a release" with test_tabs {
+  play(() => {
+    office = open(:oral)
+    Change.mark.make(office)
+    office.set_allowed(:dialogs, true)
+    office.reload()
+    wait(1s)
+    expect Change.mark.is_shown(office) and not may_go_on(office, :oral)
+  })
+}
+
+test "there's no question about numbers whose exam is deleted, or started elsewhere"
+    with test_tabs {
+  (change, is_deleted) = (each(Change.top_mark, :to_areas), each(false, true))
+  play(() => {
+    office = open(:whole_list)
+    change.make(office)
+    if is_deleted {
+      for button in ["Delete this exam", "Delete"] { press(office, button) }
+    } else {
+      phone = signed_in("noether")
+      phone.send(Server.exam_day.start(phone.send(Server.exams.mine())[0].id))
+      wait(3s)
+      press(office, "Exams")
+    }
+
+    expect office.address() == "/" and not office.is_visible(question)
   })
 }
 
@@ -183,5 +236,22 @@ test "a change that's discarded doesn't come back, or stop anything" with test_t
     wait(1s)
     expect office.address() == address and not change.is_shown(office)
     expect may_go_on(office, change.screen)
+  })
+}
+
+test "a change that's been saved stops nothing" with test_tabs {
+  change = each(Change.cleared_mark, :comment, :drawn, :to_areas, :area_drawn, :to_whole_list)
+  play(() => {
+    office = open(change.screen)
+    change.make(office)
+    if change is :to_areas {
+      for area in ["Classical", "Electrodynamics", "Quantum", "Statistical"] {
+        office.type("Drawn from {area}", "1")
+        office.type("Minimum to answer from {area}", "0")
+      }
+    }
+
+    press(office, if change.screen is :oral { "Save the marks" } else { "Save the numbers" })
+    expect change.is_shown(office) and may_go_on(office, change.screen)
   })
 }

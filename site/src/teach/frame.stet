@@ -8,6 +8,7 @@ import ../badges { StageBadge }
 import ../layout { Shell }
 import ../wording
 import ./stage_buttons { StageButtons }
+import ./unsaved
 
 table Section | title: Str {
   topics      | "Topics"
@@ -19,6 +20,7 @@ pub view TeachFrame(id: Text, children: view()) at "/teach/{id}" in Shell {
   live exam = await Server.exams.one(id)
   live section = Section.from_name(router.segments().get(2) else "") else Section.topics
 
+  <unsaved.AskBeforeLeaving/>
   <title>{@exam.details.title}</title>
   <header>
     <hgroup>
@@ -40,7 +42,7 @@ pub view TeachFrame(id: Text, children: view()) at "/teach/{id}" in Shell {
     aria-label="Sections"
     items={Section.all}
     selected={@section}
-    on.select={router.push("/teach/{id}/{value.name}")}
+    on.select={if await unsaved.may_leave() { router.push("/teach/{id}/{value.name}") }}
   >
     view label(item) { {item.title} }
   </tabs.Tabs>

@@ -5,6 +5,7 @@ import ../../../share/areas { Entry }
 import ../../../src/exams { OwnExam }
 import ../exam_fields { FormatFields }
 import ../layout { Field }
+import ./unsaved
 
 table Way    | title: Str {
   whole_list | "Whole list"
@@ -29,7 +30,7 @@ pub view NumbersCard(exam: OwnExam) {
           <button aria-pressed={@shown == way} on.click={@shown = way}>{way.title}</button>
         }
       </div>
-      if @shown != @saved { <small class="warning">"Save the numbers to switch."</small> }
+      if @shown != @saved { <unsaved.SwitchReminder/> }
     </div>
     match @shown {
       :whole_list => <WholeListForm exam={exam}/>
@@ -42,6 +43,7 @@ view WholeListForm(exam: OwnExam) {
   var draft = Draft.of(exam.format)
 
   <form
+    id="numbers"
     edits={edit @draft}
     key={exam.id}
     on.submit={
@@ -58,6 +60,7 @@ view AreasForm(exam: OwnExam) {
   var draft = Draft.of(areas.numbers_of(exam.areas, exam.format))
 
   <form
+    id="numbers"
     edits={edit @draft}
     key={exam.id}
     on.submit={

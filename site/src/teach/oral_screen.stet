@@ -80,6 +80,7 @@ view MarkForm(exam: OwnExam, candidate: Candidate) {
   live set_aside = candidate.drawn.filter(number => not candidate.chosen.has(number))
 
   <form
+    id="marks"
     edits={edit @draft}
     key={candidate.id}
     on.submit={

@@ -6,6 +6,7 @@ import widgets/dialog
 import ../../../src/exam_day
 import ../../../src/exams { OwnExam }
 import ../../../src/roster
+import ./unsaved
 
 pub view StageButtons(exam: OwnExam) {
   <div class="row">
@@ -28,11 +29,13 @@ pub view StageButtons(exam: OwnExam) {
 view ReleaseButton(exam: OwnExam) {
   <button
     on.click={
+      unsaved.check_none()
       candidates = await Server.roster.list(exam.id)
       marked = candidates.count(candidate => candidate.progress is :marked)
       present = candidates.count(candidate => candidate.progress is not :absent)
       detail = "You've marked {marked} of {present}. Each student sees their own marks and comments as soon as all their topics are marked."
       if await dialog.confirm("Release the marks?", detail, accept: "Release") {
+        unsaved.check_none()  // They could still type while the list was on its way.
         await Server.exam_day.release_marks(exam.id, true)
       }
     }
@@ -45,6 +48,7 @@ view ReleaseButton(exam: OwnExam) {
 view StartButton(exam: OwnExam) {
   <button
     on.click={
+      unsaved.check_none()
       var detail = "This fixes the topics and the numbers. You then call each student in to draw."
       if locale.local_date(Clock.now()) != exam.details.day {
         detail = "It's set for {locale.date(exam.details.day)}, which isn't today. {detail}"
