@@ -128,6 +128,45 @@ test "the days count down to the exam, and its day passing opens nothing" with t
   })
 }
 
+fn countdown_on(tab: BrowserTab) -> List<Text> {
+  tab.texts(css("hgroup .badge, .exam-card > .badge"))
+}
+
+// A page that shows keeps calling the server, which a scene would take minutes to play.
+fn skip_hours(tabs: [BrowserTab], time: Duration) {
+  for tab in tabs { tab.hide() }
+  wait(time, jumps: 5)
+  for tab in tabs { tab.show() }
+}
+
+test "the countdown moves on overnight, with no reload" with test_tabs {
+  set_time_limit(2m)
+  play(() => {
+    noether = professor()
+    id = noether.send(Server.exams.set(NewExam { details: details_on("2027-03-03") }))
+    (lise, _) = enrolled(noether, id, "lise")
+    hidden = lise.open_tab("/")
+    tabs = [
+      lise.open_tab("/exams/{id}/prepare"),
+      lise.open_tab("/"),
+      noether.open_tab("/teach/{id}/topics"),
+    ]
+    expect tabs.all(tab => countdown_on(tab) == ["In 2 days"])
+    hidden.hide()
+
+    skip_hours(tabs, 15h - 1m)
+    for (before, after) in [("In 2 days", "Tomorrow"), ("Tomorrow", "Today")] {
+      if after == "Today" { skip_hours(tabs, 24h - 2m) }
+      expect tabs.all(tab => countdown_on(tab) == [Text(before)])
+      wait(2m)
+      expect tabs.all(tab => countdown_on(tab) == [Text(after)])
+    }
+
+    hidden.show()
+    expect countdown_on(hidden) == ["Today"]
+  })
+}
+
 // ## Namesakes
 
 const flag = "Same name as another student"
