@@ -1,11 +1,11 @@
 import calls { Edit, Seen }
 import csv
 import tasks
-import test_tabs { BrowserTab, css }
+import test_tabs { BrowserTab, css, open_blank_tab }
 import server/scenarios { TestClient, becomes_true, kill, start, wait }
 import ../share/paper { Format, Wording }
 import ../share/progress { Progress }
-import ./account { joined }
+import ./account { joined, sign_in_by_form }
 import ./exams { NewExam, details_on, four_fields, professor, set_exam, topics_of }
 import ./main { play }
 import ./orals { Room, drawn_by, room }
@@ -133,7 +133,7 @@ fn countdown_on(tab: BrowserTab) -> List<Text> {
 }
 
 // A page that shows keeps calling the server, which a scene would take minutes to play.
-fn skip_hours(tabs: [BrowserTab], time: Duration) {
+fn hide_for(tabs: [BrowserTab], time: Duration) {
   for tab in tabs { tab.hide() }
   wait(time, jumps: 5)
   for tab in tabs { tab.show() }
@@ -154,9 +154,9 @@ test "the countdown moves on overnight, with no reload" with test_tabs {
     expect tabs.all(tab => countdown_on(tab) == ["In 2 days"])
     hidden.hide()
 
-    skip_hours(tabs, 15h - 1m)
+    hide_for(tabs, 15h - 1m)
     for (before, after) in [("In 2 days", "Tomorrow"), ("Tomorrow", "Today")] {
-      if after == "Today" { skip_hours(tabs, 24h - 2m) }
+      if after == "Today" { hide_for(tabs, 24h - 2m) }
       expect tabs.all(tab => countdown_on(tab) == [Text(before)])
       wait(2m)
       expect tabs.all(tab => countdown_on(tab) == [Text(after)])
@@ -164,6 +164,45 @@ test "the countdown moves on overnight, with no reload" with test_tabs {
 
     hidden.show()
     expect countdown_on(hidden) == ["Today"]
+  })
+}
+
+// A scene starts just after 09:00 UTC, so midnight is 30 minutes away in this zone.
+test "a minute after the device's midnight, each screen shows just what a reload would"
+    with test_tabs {
+  set_time_limit(2m)
+  play(() => {
+    noether = professor()
+    id = set_exam(noether)
+    (_, lise_id) = enrolled(noether, id, "lise")
+    screens: List<(Text, List<Text>)> = [
+      ("lise", ["/", "/exams/{id}/prepare", "/exams/{id}/day"]),
+      (
+        "noether",
+        ["/"]
+          + ["topics", "students", "students/{lise_id}", "settings"].map(it => "/teach/{id}/{it}"),
+      ),
+    ]
+
+    var tabs = List<BrowserTab>()
+    for (name, paths) in screens {
+      for at, path in paths {
+        tab = open_blank_tab(browser: "{name}'s laptop")
+        tab.set_time_zone("Pacific/Marquesas")
+        tab.visit(path)
+        if at == 0 { sign_in_by_form(tab, name, "a-password") }
+        tabs.push(tab)
+      }
+    }
+
+    hide_for(tabs, 29m + 50s)
+    expect tabs.all(tab => countdown_on(tab) == ["In 15 days"])
+    wait(1m)
+    for tab in tabs {
+      shown = tab.screen()
+      tab.reload()
+      expect tab.screen() == shown and countdown_on(tab) == ["In 14 days"]
+    }
   })
 }
 
