@@ -66,6 +66,7 @@ Each says what the app does today.
 - By area, “What it would take” covers the area that I pick, at first the list's first, and has no milestones. The rehearsal has bars for each area, and the professor has a table of the areas in place of a chart.
 - A choice that's short of a minimum is refused with no question first, naming each such area, and I can choose again.
 - An exam can't be set for, or moved to, a day that has ended in every time zone.
+- The countdown to an exam follows the device's date within a minute, on every screen and card, with no reload.
 - A paste that would repeat a topic adds nothing.
 - A pasted line loses its own bullet, which README.md lists, or a number such as “12.” or “12)”. A topic's line is then skipped if it has no letter or digit left. Saved topics keep their wording. Other numbering, such as “1.5” or “(a)”, stays in the title. A heading with no topic under it is dropped.
 - A list that an earlier release saved may have a topic twice. If its exam has started, it goes on. Otherwise the exam can't start, and no topic can be added or moved, until the repeats are gone.

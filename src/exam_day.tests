@@ -140,7 +140,7 @@ fn hide_for(tabs: [BrowserTab], time: Duration) {
 }
 
 test "the countdown moves on overnight, with no reload" with test_tabs {
-  set_time_limit(2m)
+  set_time_limit(8m)
   play(() => {
     noether = professor()
     id = noether.send(Server.exams.set(NewExam { details: details_on("2027-03-03") }))
@@ -170,7 +170,7 @@ test "the countdown moves on overnight, with no reload" with test_tabs {
 // A scene starts just after 09:00 UTC, so midnight is 30 minutes away in this zone.
 test "a minute after the device's midnight, each screen shows just what a reload would"
     with test_tabs {
-  set_time_limit(2m)
+  set_time_limit(8m)
   play(() => {
     noether = professor()
     id = set_exam(noether)

@@ -1,10 +1,21 @@
 // The badges that say how far an exam or a student has got, and that flag a namesake.
 import locale
+import tab
 import time
 import ../../share/progress { Progress, Stage }
 
 pub view StageBadge(stage: Stage, day: time.Date) {
   var today = locale.local_date(Clock.now())
+
+  // A timer for midnight would be wrong once the device had slept, or its clock had been changed.
+  task follow_date {
+    run while tab.visible
+
+    loop {
+      @today = locale.local_date(Clock.now())
+      await sleep(30s)
+    }
+  }
 
   match stage {
     :preparing => <span class="badge">{countdown(day, @today else day)}</span>
