@@ -3,8 +3,7 @@
 ## Open questions
 Each says what the app does today.
 
-- **Should a student who has already drawn be recordable as absent?** They are, if they have no result. But a draw and a choice are final, so they can't be removed, and “Call in” or “Undo” puts them back where they were, and not at the start or waiting. Meanwhile they still see their draw and can choose from it, but can't be marked.
-- **Should the spreadsheet leave out marks that were given before an absence?** It keeps them, since the marks and comments that are downloaded have to be those given. Such a row has “Absent” as its result, and then its usual cells. Any other absent student's has empty cells, even if they've drawn.
+- **Should a name that was saved with a direction mark be flagged?** Only new ones are refused. A saved one is compared in the order that it was typed, so U+202E and “rentieM esiL” isn't a namesake of “Lise Meitner”, though it looks the same.
 
 ## Rules that must always hold
 
@@ -38,7 +37,10 @@ Each says what the app does today.
 - I choose just as many topics as I must answer, all from my own draw, and that choice is final.
 - By area, my saved choice meets every area's minimum, and every draw allows such a choice.
 - Only my exam's professor marks me, only on the topics that I chose, and only from 0 to the top mark.
-- The marks and comments that are saved, shown and downloaded are just those that the professor gave. The one exception is that a comment which looks like a formula, such as “=mc²” or “- too brief”, is downloaded with a ' before it, so that no spreadsheet runs it.
+- The marks and comments that are saved, shown and downloaded are just those that the professor gave. The one exception is the ' that the download adds so that no spreadsheet runs a formula, even if it's set to another separator. That goes for every cell, so for topics and names too:
+  - One goes before an =, @, + or -, or its full-width form, that begins the cell or comes straight after a comma, a semicolon, a tab or a line break. Any " or ' in between makes no difference. So “=mc²” becomes “'=mc²”, and “(+,-,-,-)” becomes “(+,'-,'-,'-)”, while “a, -b” stays.
+  - A + or - gets none if the rest of the cell is just a number, as in “m = +1,-1”, or a phone number that starts with +.
+  - One also goes before a cell that begins with a tab or a line break, even after some '.
 - Nobody but that professor sees my marks until they release the whole exam's, and then only I do too.
 - My result is the plain mean of my marks. There's no pass mark.
 
@@ -79,9 +81,11 @@ Each says what the app does today.
 - The professor's list and their screen for a student's oral flag each namesake with “Same name as another student”. Students are never shown that.
 - While any namesake is waiting, “Call everyone in” is refused and calls nobody. The refusal gives each such name, with every address that has it. Namesakes can still join, rename themselves, and be called in by hand. An absent namesake is still flagged, but isn't waiting.
 - Once the exam has started, even after the release, its professor can record any student who has no result as absent, from the list of students. That takes back their call, and doing it twice changes nothing.
+- A student who has drawn can be recorded as absent too. They can't then be removed, and “Call in” or “Undo” puts them back where they were. Meanwhile they still see their draw and can choose from it, but can't be marked.
+- The spreadsheet keeps any marks and comments that were given before an absence, in a row that has “Absent” as its result and then its usual cells. Any other absent student's has empty cells, even if they've drawn.
 - An absent student is told so at once, on both of the exam's screens and on its card. Their ticks stay, and they can go on ticking. They can't leave, and entering the code again changes nothing. The professor can remove them unless they've drawn, and they're then waiting if they join again.
 - The professor's list and their screen for that oral say “Absent”, and so does the result in the spreadsheet, which is offered once anyone has drawn or is absent. The question before a release leaves absent students out of its count.
-- “Call in” ends an absence and calls the student. “Undo” ends it and leaves them waiting. From a screen that's behind, “Undo” never takes back a call, and “Undo the call” never ends an absence.
+- “Call in” ends an absence and calls the student. “Undo” ends it and leaves them waiting, unless they've drawn. From a screen that's behind, “Undo” never takes back a call, and “Undo the call” never ends an absence.
 - Replacing an exam's code stops the old one from working, and those who have joined stay.
 - Until someone draws, the professor can go back to preparing, which undoes every call and ends every absence. Only an exam that's being prepared can be deleted, and its ticks go with it.
 - Practice draws end when the exam starts. The real draw's screen shows my ticks only if I ask, since the professor may be looking at it.

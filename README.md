@@ -20,7 +20,7 @@ Several rules below rely on these jobs, which are only tested:
 - **Setting up the areas:** putting a topic in the area that it names, giving each area the professor's numbers, judging whether those numbers fit the list, and keeping the areas of an exam that started under an earlier release.
 - **Giving out roles.** The rules take it as given who is a professor or an admin.
 - **Listing everyone.** No proof says that the professor's list has every student, or the right address on each row.
-- **The page and the spreadsheet:** reading forms, passing the right ticks to the sums, and showing the answers. The spreadsheet is known to add a ' inside some comments and topics (REVIEWS.md).
+- **The page and the spreadsheet:** reading forms, passing the right ticks to the sums, and showing the answers. The spreadsheet adds a ' before anything that could run as a formula, and NOTES.md says just where.
 
 ### The draw
 - **A draw is never changed or removed,** and an account has at most one in an exam. Only that student can make it, and only once the professor has started the exam and called them in. Pressing again changes nothing.
@@ -77,9 +77,13 @@ src/access.tests prints two "Not tested" notes, because its first two tests shar
 
 Nothing can tell whether two accounts are one person. The app only notices students in one exam whose names read the same, so two accounts under different names aren't noticed, and each gets a draw. Look-alike letters and differing punctuation aren't noticed either, in names, topics or areas: a Cyrillic е differs from a Latin e, and “O'Brien” from “O’Brien”. A name that an earlier release saved with a direction mark is compared in the order that it was typed.
 
+## Known faults
+- Tickets put an area's Greek letters in capitals, so “β decay” and “B decay” look the same there.
+- If an exam's title has over about 80 Thai or Chinese characters, the marks don't download until it's shortened.
+
 ## Reading the code
 - src/state.stet has the saved data, src/rules.stet the rules that every change follows, src/invariants.stet what's true of every row, and src/access.stet who may see and do what. Most other files in src/ export what the screens call.
-- share/ has what both sides use, such as the odds and the lottery, with their proofs. share/odds_promises.stet and share/area_promises.stet state what a student is told. The server finds a list's areas in src/area_list.stet, and sends them to the page.
+- share/ has what both sides use, such as the odds and the lottery, with their proofs. share/odds_promises.stet and share/area_promises.stet state what a student is told. The server finds a list's areas in src/area_list.stet, and sends them to the page. src/reading.stet says which texts read the same.
 - site/src/study/ has a student's screens, and site/src/teach/ a professor's.
 - After changing a saved type, run `stet accept`.
 
@@ -88,7 +92,7 @@ The page uses Stet's look, data table, sortable list, tabs, dialogs, toasts and 
 ## Putting it online
 Have someone other than the examining professor run the server. Ticks are private from the app's users, but not from whoever runs it, since its files aren't encrypted and its log has a line for each tick.
 
-Back up the data before upgrading from a release that couldn't draw by area, record an absence or keep a name with a draw, since that one refuses what this one saves.
+Back up the data before upgrading from a release that couldn't draw by area, record an absence or keep a name with a draw, since that one refuses what this one saves. After any upgrade, have everyone reload, since a page that was left open goes on running the old release.
 
 Stet's pages are experimental, and `stet doc KNOWN.pages` lists their known bugs.
 

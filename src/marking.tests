@@ -309,6 +309,28 @@ test "a comment that looks like a formula is downloaded with a ' before it" with
   })
 }
 
+test "a ' is added inside a cell just where another separator would begin a formula"
+    with test_tabs {
+  cases: List<(Text, Text)> = [
+    ("(+,-,-,-)", "(+,'-,'-,'-)"),
+    ("Two slips:\n- wrong sign", "Two slips:\n'- wrong sign"),
+    ("a;@b\t+c,\"=d,'=e,＝f", "a;'@b\t'+c,\"'=d,''=e,'＝f"),
+    ("m = +1,-1 but not 0", "m = +1,'-1 but not 0"),
+    ("m = +1,-1", "m = +1,-1"),
+    ("a, -b; =c - d", "a, -b; =c - d"),
+    ("\nGood", "'\nGood"),
+  ]
+
+  play(() => {
+    (Room { id, noether, .. }, office) = oral_on_scattering()
+    for (typed, expected) in cases {
+      wait(1s)
+      expect save_and_reload(office, ["7", typed, "8", ""])[1] == typed
+      expect downloaded(noether, id).1[2] == expected
+    }
+  })
+}
+
 type Hundredths = Int where 0 <= it <= 1000
 
 table Remark | typed: Str {
