@@ -59,7 +59,7 @@ The claims about queries cover the seven about exams that there are today (src/s
 - **No query gives away a student's draw, choice or marks,** except to them and to that exam's professor. The student's own queries give away no marks until the release.
 - **An exam's queries answer its professor and its students, and nobody else,** and only the professor gets the list of students. Anyone else needs its code even to see its invitation. A student is sent the topics, the numbers, their ticks and their draw as they're saved, and the professor is sent the same draw.
 - **Only a professor can set an exam, and only they can change it.** Nobody can put someone else in an exam, and a student can't change anyone else's name.
-- **No new name shows nothing or has a direction mark** from U+202A–202E or U+2066–2069. That a blank topic is refused is only tested.
+- **Every new name is checked before it's saved:** it has to show something, and have no direction mark from U+202A–202E or U+2066–2069. Spotting such a name is only tested, and so is refusing a blank topic.
 - **Only an admin can disable or enable an account,** or delete one that's disabled. That an admin succeeds is only tested.
 
 ## What's only tested

@@ -3,7 +3,9 @@
 // They are `inline` so that the prover can follow them through the loops in a mutation.
 import server/private_rows
 import server/saved_state { Tx }
+import ../share/areas
 import ./account
+import ./area_list
 import ./roles { Role }
 import ./state { State }
 import ./topic_list
@@ -83,12 +85,15 @@ pub inline fn different_topics(before: State, after: State) -> Bool {
   })
 }
 
-// Once it has started, `fixed_paper` keeps them fitting.
+// Once it has started, `fixed_paper` keeps them fitting. This doesn't ask `Exam.areas_fit`, which
+// would also accept the areas that an earlier release found.
 pub inline fn fitting_areas(before: State, after: State) -> Bool {
   after.exams.all_changes(before.exams, (_, old_exam, new_exam) => {
     exam = new_exam else return true
     had_started = old_exam is some(was) and was.stage is not :preparing
-    had_started or exam.stage is :preparing or exam.areas_fit()
+    had_started
+      or exam.stage is :preparing
+      or areas.fit(area_list.of(exam.topics, exam.format.quotas), exam.format)
   })
 }
 

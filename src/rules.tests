@@ -171,6 +171,17 @@ test "an exam by area only starts if its numbers fit its list" {
     == "an exam by area only starts if its numbers fit its list"
 }
 
+test "no exam starts with two areas that only an earlier release told apart" {
+  var exam = exam_by_area()
+  for edit listed in exam.topics {
+    listed.wording.area = if listed.wording.area == "Optics" { "Işık" } else { "IŞIK" }
+  }
+
+  (exam.format.quotas[0].area, exam.format.quotas[1].area) = ("Işık", "IŞIK")
+  expect first_broken_rule("noether", db => db.exams.put("new", exam))
+    == "an exam by area only starts if its numbers fit its list"
+}
+
 test "a draw is never changed or removed" {
   anyone = each("bose", "noether")
   expect not is_allowed(anyone, db => db.draws.put(("qm", "bose"), draw_of([1, 2, 3])))

@@ -2,8 +2,8 @@
 import test_tabs { BrowserTab, css }
 import server/scenarios { wait }
 import ./account { signed_in }
-import ./exam_day
 import ./area_list { set_exam_by_area }
+import ./exam_day
 import ./exams { four_fields, professor, set_exam }
 import ./main { play }
 import ./marking { marking, sit }
