@@ -4,15 +4,16 @@ import csv
 import tasks
 import test_tabs { BrowserTab, css }
 import server/scenarios { TestClient, becomes_true, kill, start, wait }
-import ./account { signed_in }
-import ./exam_day { enrolled_as, progress_in, rename }
-import ./exams { four_fields, professor, set_exam }
+import ./exam_day
 import ./main { play }
-import ./marking { marking, sit }
-import ./orals { drawn_by }
+import ./marking
+import ./orals
 import ./roster
-import ./seats { code_of }
-import ./study { tick_all }
+import ./seats
+import ./study
+import ./helpers/accounts { professor, rename, signed_in }
+import ./helpers/exam_setup { code_of, four_fields, set_exam }
+import ./helpers/rooms { drawn_by, enrolled_as, giving_marks, progress_in, sit, tick_all }
 
 with scenarios
 
@@ -135,7 +136,7 @@ test "an absence after the draw is no way round to a second draw or a second cho
     Class { id, noether, lise, lise_id, .. } = class()
     noether.send(Server.exam_day.call(id, lise_id, true))
     _ = sit(lise, id)
-    _ = noether.send(marking(noether, id, lise_id, [7]))
+    _ = noether.send(giving_marks(noether, id, lise_id, [7]))
     before = noether.send(Server.roster.one(id, lise_id))
     noether.send(Server.exam_day.record_absence(id, lise_id))
     expect progress_in(noether, id) == [:absent, :waiting, :waiting]
@@ -143,7 +144,7 @@ test "an absence after the draw is no way round to a second draw or a second cho
       expect noether.send(undoing) fails e and e.message.contains("drawn")
     }
 
-    expect noether.send(marking(noether, id, lise_id, [7, 8])) fails e
+    expect noether.send(giving_marks(noether, id, lise_id, [7, 8])) fails e
       and e.message == "They're recorded as absent, so call them in first."
 
     endings = [Server.exam_day.call(id, lise_id, true), Server.exam_day.undo_absence(id, lise_id)]
@@ -212,7 +213,7 @@ test "calling everyone in passes over the absent, and one who is late takes thei
 
     press_each(office, ["Call in Paul"])
     expect sit(paul, id).size == 2 and drawn_by(paul, id).size == 3
-    _ = noether.send(marking(noether, id, paul_id, [6, 7]))
+    _ = noether.send(giving_marks(noether, id, paul_id, [6, 7]))
     wait(1s)
     press_each(office, ["Undo the absence of Max"])
     expect badges(office) == ["Called in", "Waiting", "Marked"]
@@ -253,7 +254,7 @@ test "an oral that's broken off keeps its marks, and goes on once the student is
     Class { id, noether, lise, lise_id, .. } = class()
     noether.send(Server.exam_day.call(id, lise_id, true))
     [a, b] = sit(lise, id) else panic("two are chosen")
-    _ = noether.send(marking(noether, id, lise_id, [7]))
+    _ = noether.send(giving_marks(noether, id, lise_id, [7]))
     office = noether.open_tab("/teach/{id}/students")
     press_each(office, ["Record Lise as absent"])
     expect badges(office)[0] == "Absent" and not office.is_visible("Remove Lise")
@@ -282,7 +283,7 @@ test "a no-show is absent in the spreadsheet, and isn't counted before the relea
     Class { id, noether, lise, lise_id, paul_id, .. } = class()
     noether.send(Server.exam_day.call(id, lise_id, true))
     _ = sit(lise, id)
-    _ = noether.send(marking(noether, id, lise_id, [7.5, 9]))
+    _ = noether.send(giving_marks(noether, id, lise_id, [7.5, 9]))
     for _ in 0..2 { noether.send(Server.exam_day.record_absence(id, paul_id)) }
     office = noether.open_tab("/teach/{id}/students")
     expect office.texts(css("td .badge, td .result"))

@@ -3,18 +3,18 @@ import server/access_test { Customer }
 import server/scenarios { TestClient, anonymous }
 import server/two_worlds
 import ../share/paper { Format, Topic, Wording }
-import ./account { joined, signed_in }
-import ./area_list { numbering }
-import ./exams { professor, set_exam, topics_of }
-import ./main { play }
-import ./marking { marking, sit }
-import ./orals { Room, room }
-import ./people { invited }
-import ./seats { code_of, enrolled }
-import ./study
 import ./exam_day
-import ./topics
+import ./exams
+import ./main { play }
+import ./orals
+import ./people
 import ./roster
+import ./seats
+import ./study
+import ./topics
+import ./helpers/accounts { invited, joined, professor, signed_in }
+import ./helpers/exam_setup { code_of, numbering, set_exam, topics_of }
+import ./helpers/rooms { Room, enrolled, giving_marks, room, sit }
 
 // This fails if a user can see or change what's another's, or use what's only for staff. It finds
 // each export by itself, so only what's meant to be shared is listed. Its users are students, so it
@@ -65,7 +65,7 @@ test "only staff can tell what a member's email address is" with scenarios {
     admin.send(Server.exam_day.call(id, bo_id, true))
     admin.send(Server.exam_day.call_everyone(id))
     _ = sit(bo, id)
-    _ = admin.send(marking(admin, id, bo_id, [7, 8]))
+    _ = admin.send(giving_marks(admin, id, bo_id, [7, 8]))
     admin.send(Server.exam_day.release_marks(id, true))
   })
 }
@@ -87,7 +87,7 @@ test "neither the professor, an admin nor a classmate can tell what a student ha
     record_absence_and_undo(noether, id, lise_id)
     noether.send(Server.exam_day.call_everyone(id))
     _ = (sit(lise, id), sit(max, id))
-    _ = noether.send(marking(noether, id, lise_id, [7, 8]))
+    _ = noether.send(giving_marks(noether, id, lise_id, [7, 8]))
     noether.send(Server.exam_day.release_marks(id, true))
     withdraw_an_invitation(noether)
   })
@@ -120,7 +120,7 @@ test "a professor can't tell what's been ticked by changing the list, the class 
     noether.send(Server.exam_day.start(id))
     noether.send(Server.exam_day.call_everyone(id))
     _ = sit(lise, id)
-    _ = noether.send(marking(noether, id, lise_id, [7, 8]))
+    _ = noether.send(giving_marks(noether, id, lise_id, [7, 8]))
     noether.send(Server.exam_day.release_marks(id, true))
   })
 }
@@ -160,7 +160,7 @@ test "a student can't tell who else has joined" with scenarios {
     (max, joining) = (joined("max"), Server.seats.join(code_of(noether, id)))
     _ = worlds.secretly(owner: max, outsiders: [lise], () => max.post_call(joining))
     _ = sit(lise, id)
-    _ = noether.send(marking(noether, id, lise_id, [7, 8]))
+    _ = noether.send(giving_marks(noether, id, lise_id, [7, 8]))
     coming = set_exam(noether)
     _ = noether.send(Server.exams.change_format(coming, Edit.of(Format {}, Format { answered: 1 })))
     rewrite_first_topic(noether, coming)
@@ -175,7 +175,7 @@ test "a student can't tell whether a classmate is absent" with scenarios {
     _ = worlds.secretly(owner: noether, outsiders: [lise], () => noether.post_call(recording))
     noether.send(Server.exam_day.call_everyone(id))
     _ = sit(lise, id)
-    _ = noether.send(marking(noether, id, lise_id, [7, 8]))
+    _ = noether.send(giving_marks(noether, id, lise_id, [7, 8]))
     noether.send(Server.exam_day.release_marks(id, true))
     coming = set_exam(noether)
     switch_to_areas_and_back(noether, coming)
@@ -196,7 +196,8 @@ test "a student can't tell their marks before the release, and a classmate never
     record_absence_and_undo(noether, id, max_id)
     _ = sit(lise, id)
     noether.send(Server.exam_day.release_marks(id, is_released))
-    (low, high) = (marking(noether, id, lise_id, [2, 3]), marking(noether, id, lise_id, [9, 8]))
+    (low, high) =
+      (giving_marks(noether, id, lise_id, [2, 3]), giving_marks(noether, id, lise_id, [9, 8]))
     outsiders: List<TestClient> = if is_released { [max] } else { [lise] }
     _ = worlds.secretly_either(
       owner: noether,
@@ -268,7 +269,7 @@ fn set_up_class(name: Str) -> (TestClient, TestClient) {
   owner.send(Server.exam_day.start(sat))
   owner.send(Server.exam_day.call_everyone(sat))
   _ = sit(student, sat)
-  _ = owner.send(marking(owner, sat, student_id, [7, 8]))
+  _ = owner.send(giving_marks(owner, sat, student_id, [7, 8]))
 
   // The student never draws in this one, so the test can send these again.
   owner.send(Server.exam_day.start(running))

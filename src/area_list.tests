@@ -1,12 +1,17 @@
-import calls { Edit, Seen }
+import calls { Edit }
 import tasks
 import test_tabs { BrowserTab, css }
 import server/scenarios { TestClient, becomes_true, wait }
 import ../share/paper { Wording }
 import ./exam_day
-import ./exams { NewExam, details_on, four_fields, listed_under, professor, set_exam, topics_of }
+import ./exams { NewExam }
 import ./main { play }
 import ./topics
+import ./helpers/accounts { professor }
+import ./helpers/exam_setup {
+  details_on, four_fields, listed_under, numbering, remove_last_topic, set_exam, set_exam_by_area,
+  shown_numbers, two_each,
+}
 
 with scenarios
 
@@ -34,46 +39,6 @@ test "a heading that's typed as “No area” is an area of its own" {
   found = of(topics_in(["No area", "", "NO AREA"]), [])
   expect found.map(area => area.topic_numbers) == [[1, 3], [2]]
   expect found.all(area => areas.label(area.name) == "No area")
-}
-
-// How many each of `four_fields` draws, and its minimum.
-pub const two_each: List<(Int, Int)> = [(2, 1), (2, 1), (2, 1), (2, 1)]
-
-fn shown_numbers(owner: TestClient, id: Str) -> Numbers {
-  exam = owner.send(Server.exams.one(id))
-  areas.numbers_of(exam.areas, exam.format)
-}
-
-// The call that gives the list's areas these numbers, in order.
-pub fn numbering(
-  owner: TestClient,
-  id: Str,
-  numbers: [(Int, Int)],
-  answered: Int,
-) -> calls.ExportCall<Numbers> {
-  was = shown_numbers(owner, id)
-  var given = Numbers { ..was, answered }
-  for at, (drawn, minimum) in numbers {
-    given.entries[at] = Entry { ..was.entries[at], drawn, minimum }
-  }
-
-  Server.exams.draw_by_area(id, Edit.of(was, given))
-}
-
-pub fn set_exam_by_area(
-  owner: TestClient,
-  lines: Str = four_fields(),
-  numbers: [(Int, Int)] = two_each,
-  answered: Int = 4,
-) -> Text {
-  id = set_exam(owner, lines)
-  _ = owner.send(numbering(owner, id, numbers, answered))
-  id
-}
-
-pub fn remove_last_topic(owner: TestClient, id: Str) {
-  last = topics_of(owner, id).last() else panic("the list isn't empty")
-  owner.send(Server.topics.remove(id, Seen.of(last)))
 }
 
 fn format_of(owner: TestClient, id: Str) -> Format { owner.send(Server.exams.one(id)).format }

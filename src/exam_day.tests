@@ -5,14 +5,16 @@ import test_tabs { BrowserTab, css, open_blank_tab }
 import server/scenarios { TestClient, becomes_true, kill, start, wait }
 import ../share/paper { Format, Wording }
 import ../share/progress { Progress }
-import ./account { joined, sign_in_by_form }
-import ./exams { NewExam, details_on, four_fields, professor, set_exam, topics_of }
+import ./exams { NewExam }
 import ./main { play }
-import ./orals { Room, drawn_by, room }
+import ./orals
 import ./roster
-import ./seats { code_of, enrolled }
+import ./seats
 import ./study
 import ./topics
+import ./helpers/accounts { joined, professor, rename, sign_in_by_form }
+import ./helpers/exam_setup { code_of, details_on, four_fields, set_exam, topics_of }
+import ./helpers/rooms { Room, drawn_by, enrolled, enrolled_as, progress_in, room }
 
 with scenarios
 
@@ -210,17 +212,6 @@ test "a minute after the device's midnight, each screen shows just what a reload
 
 const flag = "Same name as another student"
 
-pub fn rename(student: TestClient, name: Str) {
-  _ = student.send(Server.account.rename(Edit.of(student.send(Server.account.my_name()), name)))
-}
-
-// A student whose address begins with `login`.
-pub fn enrolled_as(owner: TestClient, id: Str, login: Str, name: Str) -> (TestClient, Text) {
-  (student, student_id) = enrolled(owner, id, login)
-  rename(student, name)
-  (student, student_id)
-}
-
 data Lises { id: Text, noether: TestClient, lises: List<(TestClient, Text)> }
 
 // The exam has started, and two Lises and Max are waiting.
@@ -232,11 +223,6 @@ fn two_lises() -> Lises {
   _ = enrolled_as(noether, id, "max", "Max")
   noether.send(Server.exam_day.start(id))
   Lises { id, noether, lises: [lise, lm] }
-}
-
-// In the order that they signed up.
-pub fn progress_in(owner: TestClient, id: Str) -> List<Progress> {
-  owner.send(Server.roster.list(id)).map(candidate => candidate.progress)
 }
 
 fn flagged_addresses(office: BrowserTab) -> List<Text> {

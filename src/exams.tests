@@ -1,20 +1,14 @@
 import test_tabs { css }
-import server/scenarios { TestClient, wait }
-import ./account { joined, signed_in }
+import server/scenarios { wait }
 import ./main { play }
-import ./people { invited }
-import ./seats { enrolled }
+import ./people
 import ./study
 import ./topics
+import ./helpers/accounts { invited, joined, professor, signed_in }
+import ./helpers/exam_setup { details_on, set_exam, topics_of }
+import ./helpers/rooms { enrolled }
 
 with scenarios
-
-pub fn professor(name: Str = "noether") -> TestClient { invited(name, :professor).0 }
-
-// A scene starts on 2027-03-01.
-pub fn details_on(day: Str, title: Str = "Quantum mechanics") -> Details {
-  Details { title, day: time.Date.parse(day) else panic("not a date") }
-}
 
 test "a professor sets exams, and sees them in order of date" with test_tabs {
   play(() => {
@@ -109,40 +103,4 @@ test "a professor who is made a student loses their exams" {
     expect noether.send(Server.exams.mine()).is_empty()
     expect noether.send(Server.topics.add(id, "Magic")) fails e and e.kind is :not_found
   })
-}
-
-pub const five_topics = "Spin\nLasers\nPhonons\nPlasmas\nQuarks"
-
-// Lines for areas of these sizes, whose topics are "Topic 1", "Topic 2" and so on.
-pub fn listed_under(headings: [(Str, Int)]) -> Text {
-  var lines = "", number = 0
-  for (heading, size) in headings {
-    lines.add("{heading}:\n")
-    for _ in 0..size {
-      number += 1
-      lines.add("Topic {number}\n")
-    }
-  }
-
-  lines
-}
-
-pub fn four_fields() -> Text {
-  listed_under([("Classical", 5), ("Electrodynamics", 5), ("Quantum", 6), ("Statistical", 4)])
-}
-
-// Sets an exam with a topic for each line, and returns its id.
-pub fn set_exam(
-  owner: TestClient,
-  lines: Str = five_topics,
-  format: Format = Format {},
-  title: Str = "Quantum mechanics",
-) -> Text {
-  id = owner.send(Server.exams.set(NewExam { details: details_on("2027-03-15", title), format }))
-  owner.send(Server.topics.add(id, lines))
-  id
-}
-
-pub fn topics_of(owner: TestClient, id: Str) -> List<Topic> {
-  owner.send(Server.exams.one(id)).topics
 }

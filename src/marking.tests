@@ -1,38 +1,17 @@
 import csv
 import test_tabs { BrowserTab, css }
 import server/scenarios { TestClient, becomes_true, wait }
-import ../share/marks { Points }
 import ../share/paper { Format }
 import ./exam_day
-import ./exams { five_topics, professor }
 import ./main { play }
-import ./orals { Room, drawn_by, room }
+import ./orals
 import ./roster
-import ./seats { enrolled }
 import ./study
+import ./helpers/accounts { professor }
+import ./helpers/exam_setup { five_topics }
+import ./helpers/rooms { Room, drawn_by, enrolled, giving_marks, room, sit }
 
 with scenarios
-
-// The student draws, and chooses their first two topics. Returns those topics' numbers.
-pub fn sit(student: TestClient, id: Str) -> List<Int> {
-  student.send(Server.orals.draw(id))
-  chosen = drawn_by(student, id)[..2].list()
-  student.send(Server.orals.choose(id, chosen))
-  chosen
-}
-
-// The call that gives a student these points, in the order of their chosen topics.
-pub fn marking(
-  owner: TestClient,
-  id: Str,
-  student_id: Str,
-  points: [Points?],
-) -> calls.ExportCall<List<Mark>> {
-  was = owner.send(Server.roster.one(id, student_id)).marks
-  var sheet = copy was
-  for at, given in points { sheet[at].points = given }
-  Server.marking.save(id, student_id, Edit.of(was, sheet))
-}
 
 test "the professor follows an oral from the draw, and marks one topic at a time" with test_tabs {
   play(() => {
@@ -65,8 +44,8 @@ test "marks from a screen that's behind don't overwrite newer ones" {
   play(() => {
     Room { id, noether, lise, lise_id } = room()
     _ = sit(lise, id)
-    late = marking(noether, id, lise_id, [3, 3])
-    _ = noether.send(marking(noether, id, lise_id, [9, 9]))
+    late = giving_marks(noether, id, lise_id, [3, 3])
+    _ = noether.send(giving_marks(noether, id, lise_id, [9, 9]))
     expect noether.send(late) fails e and e.code == "changed_elsewhere"
     expect noether.send(Server.roster.one(id, lise_id)).result == some(9)
   })
@@ -75,12 +54,13 @@ test "marks from a screen that's behind don't overwrite newer ones" {
 test "only the exam's professor marks, and only the topics that were chosen" {
   play(() => {
     Room { id, noether, lise, lise_id } = room()
-    expect noether.send(marking(noether, id, lise_id, [])) fails e
+    expect noether.send(giving_marks(noether, id, lise_id, [])) fails e
       and e.message == "They haven't chosen their topics yet."
 
     _ = sit(lise, id)
     for other in [copy lise, professor("dirac")] {
-      expect other.send(marking(noether, id, lise_id, [10, 10])) fails e and e.kind is :not_found
+      expect other.send(giving_marks(noether, id, lise_id, [10, 10])) fails e
+        and e.kind is :not_found
       expect other.send(Server.roster.one(id, lise_id)) fails e and e.kind is :not_found
     }
 
@@ -100,7 +80,7 @@ test "a student sees their own marks and comments once they're released" with te
     (max, max_id) = enrolled(noether, id, "max")
     noether.send(Server.exam_day.call(id, max_id, true))
     ([a, b], _) = (sit(lise, id), sit(max, id)) else panic("two are chosen")
-    _ = noether.send(marking(noether, id, max_id, [2, 3]))
+    _ = noether.send(giving_marks(noether, id, max_id, [2, 3]))
     office = noether.open_tab("/teach/{id}/students/{lise_id}")
     office.type("Mark for topic {a}", "9")
     office.type("Comment for topic {a}", "An elegant derivation")
@@ -136,9 +116,9 @@ test "someone who sits the exam after the release sees no marks until they have 
     _ = sit(lise, id)
     expect lise.send(releasing) fails e and e.kind is :not_found
     noether.send(releasing)
-    _ = noether.send(marking(noether, id, lise_id, [4]))
+    _ = noether.send(giving_marks(noether, id, lise_id, [4]))
     expect lise.send(Server.study.exam(id)).marks.all(mark => mark.points is none)
-    _ = noether.send(marking(noether, id, lise_id, [4, 9]))
+    _ = noether.send(giving_marks(noether, id, lise_id, [4, 9]))
     expect lise.send(Server.study.exam(id)).progress is :marked
   })
 }
@@ -148,7 +128,7 @@ test "the spreadsheet has a row for each student, marked or not" with test_tabs 
     Room { id, noether, lise, lise_id } = room("T1\nT2\nT3")
     _ = (sit(lise, id), enrolled(noether, id, "abdus"))
     [a, b, c] = drawn_by(lise, id) else panic("three are drawn")
-    _ = noether.send(marking(noether, id, lise_id, [9, 6.5]))
+    _ = noether.send(giving_marks(noether, id, lise_id, [9, 6.5]))
     office = noether.open_tab("/teach/{id}/students")
     office.click("Download the marks")
     lines = office.downloads()[0].text().replace("\"", "").lines().map(line => Text(line))
@@ -186,7 +166,7 @@ test "the question and the spreadsheet tell apart two topics with one title" wit
     for number in [1, 3, 2, 3] { tab.click("Answer topic {number}") }
     tab.click("Confirm my choice")
     tab.click("Yes, these")
-    _ = noether.send(marking(noether, id, lise_id, [7.25, 8.33]))
+    _ = noether.send(giving_marks(noether, id, lise_id, [7.25, 8.33]))
     expect downloaded(noether, id).1
       == ["#2 Classical: Scattering", "7.25", "", "#3 Quantum: Scattering", "8.33", ""]
   })

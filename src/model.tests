@@ -7,14 +7,17 @@ import ../share/marks { Mark, Points }
 import ../share/progress { Progress, Stage }
 import ./account
 import ./exam_day
-import ./exams { five_topics, professor, set_exam, topics_of }
+import ./exams
 import ./main { play }
 import ./marking
-import ./orals { drawn_by }
+import ./orals
 import ./roster
-import ./seats { code_of, enrolled }
+import ./seats
 import ./study
 import ./topics
+import ./helpers/accounts { id_of, professor, rename }
+import ./helpers/exam_setup { code_of, five_topics, set_exam, topics_of }
+import ./helpers/rooms { drawn_by, enrolled }
 
 type Who = lise | max
 type Score = Int where -1 <= it <= 11

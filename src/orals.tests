@@ -1,41 +1,18 @@
 import tasks
 import test_tabs { css }
-import server/scenarios { TestClient, anonymous, becomes_true, kill, start, wait }
+import server/scenarios { anonymous, becomes_true, kill, start, wait }
 import ../share/paper { Format }
-import ./account { joined }
-import ./area_list { set_exam_by_area }
 import ./exam_day
-import ./exams { five_topics, professor, set_exam, topics_of }
+import ./exams
 import ./main { play }
 import ./roster
-import ./seats { code_of, enrolled }
+import ./seats
 import ./study
+import ./helpers/accounts { joined, professor }
+import ./helpers/exam_setup { code_of, five_topics, is_two_each, set_exam, topics_of }
+import ./helpers/rooms { Room, drawn_by, enrolled, room, room_by_area }
 
 with scenarios
-
-// An exam that has started, in which Lise has been called in.
-pub data Room { id: Text, noether: TestClient, lise: TestClient, lise_id: Text }
-
-pub fn room(lines: Str = five_topics, format: Format = Format {}) -> Room {
-  noether = professor()
-  open_room(noether, set_exam(noether, lines, format))
-}
-
-pub fn room_by_area(answered: Int = 4) -> Room {
-  noether = professor()
-  open_room(noether, set_exam_by_area(noether, answered: answered))
-}
-
-fn open_room(noether: TestClient, id: Str) -> Room {
-  (lise, lise_id) = enrolled(noether, id, "lise")
-  noether.send(Server.exam_day.start(id))
-  noether.send(Server.exam_day.call(id, lise_id, true))
-  Room { id, noether, lise, lise_id }
-}
-
-pub fn drawn_by(student: TestClient, id: Str) -> List<Int> {
-  student.send(Server.study.exam(id)).draw?.numbers else []
-}
 
 // With this many, a second draw would all but certainly differ from the first.
 fn many_topics() -> Text { List.filled_by(100, i => "Topic {i + 1}").join("\n") }
@@ -257,12 +234,6 @@ test "when every drawn topic has to be answered, drawing is choosing" {
 }
 
 // ## By area
-
-// Two from each of Classical, Electrodynamics, Quantum and Statistical.
-pub fn is_two_each(numbers: [Int]) -> Bool {
-  Set.of(numbers).size == 8
-    and [5, 10, 16, 20].map(last => numbers.count(number => 1 <= number <= last)) == [2, 4, 6, 8]
-}
 
 test "a draw has each area's number, and a choice has to meet each minimum" {
   play(() => {

@@ -1,25 +1,10 @@
-import test_tabs { css, open_tab }
-import server/scenarios { TestClient, anonymous, checkpoint }
-import ./account { mailed_code, signed_in }
-import ./exams { professor }
+import test_tabs { css }
+import server/scenarios { anonymous, checkpoint }
 import ./main { play }
-import ./orals { Room, drawn_by, room }
-import ./people
+import ./orals
 import ./reset
-import ./roles { Role }
-
-// Returns someone whom the admin has invited, and their account's id.
-pub fn invited(name: Str, role: Role = :student) -> (TestClient, Text) {
-  (admin, since) = (signed_in("admin"), checkpoint())
-  admin.send(Server.people.invite(name, "{name}@example.com", role))
-  anonymous().send(Server.reset.set_password(mailed_code(name, since), "a-password"))
-  (signed_in(name), id_of(admin, name))
-}
-
-fn id_of(staff: TestClient, name: Str) -> Text {
-  everyone = staff.send(Server.people.list())
-  copy (everyone.first_where(it => it.email == "{name}@example.com") else panic("not listed")).id
-}
+import ./helpers/accounts { id_of, invited, mailed_code, professor, signed_in }
+import ./helpers/rooms { Room, drawn_by, room }
 
 test "an admin invites a professor, demotes them, and disables them" with scenarios, test_tabs {
   play(() => {

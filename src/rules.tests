@@ -1,12 +1,11 @@
 // These tests break each rule on purpose. The mutations never do, so nothing else would notice if a
 // rule were weakened or removed.
 import server/private_rows { Private }
-import server/saved_state
 import ../share/marks { Mark, Points }
 import ../share/paper { Format, Quota, Topic, Wording }
-import ./exams { details_on }
 import ./invariants
 import ./state { Choice, Draw, Exam, MarkSheet, Seat, Ticks }
+import ./helpers/exam_setup { details_on }
 
 fn sample_exam(professor_id: Str = "noether") -> Exam {
   topics = ["a", "b", "c", "d", "e"].map(id => Topic { id, wording: Wording { title: id } })

@@ -1,24 +1,13 @@
 import test_tabs { css, open_tab }
-import server/scenarios { TestClient, becomes_true, wait }
-import ./account { join_by_form, joined }
-import ./exams { professor, set_exam }
+import server/scenarios { becomes_true }
 import ./main { play }
 import ./roster
 import ./study
+import ./helpers/accounts { join_by_form, joined, professor }
+import ./helpers/exam_setup { code_of, set_exam }
+import ./helpers/rooms { enrolled }
 
 with scenarios
-
-pub fn code_of(owner: TestClient, exam_id: Str) -> Text {
-  owner.send(Server.exams.one(exam_id)).code
-}
-
-// Creates a student who has joined the exam, and returns them with their id.
-pub fn enrolled(owner: TestClient, exam_id: Str, name: Str) -> (TestClient, Text) {
-  student = joined(name)
-  _ = student.send(Server.seats.join(code_of(owner, exam_id)))
-  listed = owner.send(Server.roster.list(exam_id))
-  (student, copy (listed.first_where(it => it.name == name) else panic("not listed")).id)
-}
 
 test "one student joins by typing the code, and another by the link" with test_tabs {
   play(() => {

@@ -2,15 +2,14 @@
 // and while I and ı were different letters.
 import test_tabs { css }
 import server/scenarios { TestClient, kill, start, wait }
-import ./account { signed_in }
-import ./area_list { numbering }
-import ./exam_day { rename }
-import ./exams { topics_of }
+import ./exam_day
+import ./exams
 import ./main { play_on }
-import ./marking { marking }
-import ./orals { drawn_by }
 import ./roster
 import ./study
+import ./helpers/accounts { rename, signed_in }
+import ./helpers/exam_setup { numbering, topics_of }
+import ./helpers/rooms { drawn_by, giving_marks }
 
 with scenarios
 
@@ -52,7 +51,7 @@ test "after an upgrade, an exam that has started has all its data, and goes on a
 
     office = noether.open_tab("/teach/{id}/students/{lise_id}")
     expect office.texts(css(".ticket .eyebrow")) == ["Işık", "IŞIK"]
-    _ = noether.send(marking(noether, id, lise_id, [9, 8]))
+    _ = noether.send(giving_marks(noether, id, lise_id, [9, 8]))
     noether.send(Server.exam_day.release_marks(id, true))
     expect lise.open_tab("/exams/{id}/day").texts(css(".result")) == ["8.5 / 10"]
 

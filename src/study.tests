@@ -2,28 +2,18 @@
 // two, three and four prepared, 3, 7 and all 10 of those hold two or more.
 import calls { Seen }
 import tasks
-import test_tabs { BrowserTab, css }
-import server/scenarios { TestClient, becomes_true, wait }
-import ../share/paper { Format }
-import ./exams { four_fields, professor, set_exam, topics_of }
+import test_tabs { css }
+import server/scenarios { becomes_true, wait }
 import ./main { play }
-import ./seats { code_of, enrolled }
-import ./topics
 import ./roster
+import ./seats
+import ./topics
+import ./helpers/accounts { professor }
+import ./helpers/exam_setup { code_of, four_fields, set_exam, topics_of }
+import ./helpers/rooms { enrolled, lises_ticks, tick_all }
+import ./helpers/screens { panel }
 
 with scenarios
-
-// Of `four_fields`, that's 4, 1, 4 and 2 topics.
-pub const lises_ticks: List<Int> = [1, 2, 3, 5, 7, 11, 12, 13, 14, 17, 18]
-
-pub fn tick_all(student: TestClient, id: Str, numbers: [Int]) {
-  listed = student.send(Server.study.exam(id)).topics
-  for number in numbers {
-    student.send(Server.study.tick(id, listed[number - 1].id, true))
-  }
-}
-
-pub fn panel(tab: BrowserTab) -> List<Text> { tab.texts(css(".chance-figure, .exact, .one-more")) }
 
 test "each tick changes the chance, and what one more would add" with test_tabs {
   play(() => {

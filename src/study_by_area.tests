@@ -1,15 +1,19 @@
 // A student's screens for an exam by area. The figures are the owner's.
 import test_tabs { BrowserTab, css }
 import server/scenarios { TestClient, becomes_true, wait }
-import ./area_list { numbering, remove_last_topic, set_exam_by_area, two_each }
 import ./exam_day
-import ./exams { listed_under, professor }
 import ./main { play }
-import ./marking { marking }
-import ./orals { Room, drawn_by, is_two_each, room_by_area }
-import ./seats { enrolled }
-import ./study { lises_ticks, panel, tick_all }
+import ./orals
+import ./study
 import ./topics
+import ./helpers/accounts { professor }
+import ./helpers/exam_setup {
+  is_two_each, listed_under, numbering, remove_last_topic, set_exam_by_area, two_each,
+}
+import ./helpers/rooms {
+  Room, drawn_by, enrolled, giving_marks, lises_ticks, room_by_area, tick_all,
+}
+import ./helpers/screens { panel }
 
 with scenarios
 
@@ -218,7 +222,7 @@ test "a student whose choice is short is told where, chooses again and is marked
     wait(1s)
     for number in [c2, e1] { tab.click("Answer topic {number}") }
     for target in ["Confirm my choice", "Yes, these"] { tab.click(target) }
-    _ = noether.send(marking(noether, id, lise_id, [7, 8, 9, 6.5]))
+    _ = noether.send(giving_marks(noether, id, lise_id, [7, 8, 9, 6.5]))
     noether.send(Server.exam_day.release_marks(id, true))
     expect becomes_true(5s, () => tab.texts(css(".result")) == ["7.63 / 10"])
   })

@@ -1,8 +1,9 @@
 import test_tabs { css }
 import server/scenarios { TestClient }
-import ./account { joined }
-import ./exams { NewExam, details_on, professor, set_exam, topics_of }
+import ./exams { NewExam }
 import ./main { play }
+import ./helpers/accounts { joined, professor }
+import ./helpers/exam_setup { details_on, set_exam, topics_of }
 
 with scenarios
 

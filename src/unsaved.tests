@@ -1,13 +1,13 @@
 // What happens to marks and numbers that a professor has typed and hasn't saved.
 import test_tabs { BrowserTab, css }
 import server/scenarios { wait }
-import ./account { signed_in }
-import ./area_list { set_exam_by_area }
 import ./exam_day
-import ./exams { four_fields, professor, set_exam }
+import ./exams
 import ./main { play }
-import ./marking { marking, sit }
-import ./orals { Room, room }
+import ./orals
+import ./helpers/accounts { professor, signed_in }
+import ./helpers/exam_setup { four_fields, set_exam, set_exam_by_area }
+import ./helpers/rooms { Room, giving_marks, room, sit }
 
 with scenarios
 
@@ -26,7 +26,7 @@ test "an unsaved correction stops a release, and is only dropped if she discards
   play(() => {
     Room { id, noether, lise, lise_id } = room(four_fields())
     box: Text = "Mark for topic {sit(lise, id)[0]}"
-    _ = noether.send(marking(noether, id, lise_id, [2, 8]))
+    _ = noether.send(giving_marks(noether, id, lise_id, [2, 8]))
     oral: Text = "/teach/{id}/students/{lise_id}"
     (office, tab) = (noether.open_tab(oral), lise.open_tab("/exams/{id}/day"))
     office.type(box, "9")
@@ -177,7 +177,7 @@ fn open(screen: Screen) -> BrowserTab {
     Room { id, noether, lise, lise_id } = room("A\nB\nC")
     lise.send(Server.orals.draw(id))
     lise.send(Server.orals.choose(id, [1, 2]))
-    _ = noether.send(marking(noether, id, lise_id, [2, 8]))
+    _ = noether.send(giving_marks(noether, id, lise_id, [2, 8]))
     office = noether.open_tab("/teach/{id}/students")
     press(office, "lise")
     return office
