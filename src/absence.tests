@@ -1,6 +1,5 @@
 // Recording a student as absent. Most of these scenes are the owner's cases.
 import calls { Edit }
-import csv
 import tasks
 import test_tabs { BrowserTab, css }
 import server/scenarios { TestClient, becomes_true, kill, start, wait }
@@ -13,7 +12,8 @@ import ./seats
 import ./study
 import ./helpers/accounts { professor, rename, signed_in }
 import ./helpers/exam_setup { code_of, four_fields, set_exam }
-import ./helpers/rooms { drawn_by, enrolled_as, giving_marks, progress_in, sit, tick_all }
+import ./helpers/rooms { column, drawn_by, enrolled_as, giving_marks, sit, tick_all }
+import ./helpers/screens { press, spreadsheet }
 
 with scenarios
 
@@ -68,7 +68,7 @@ test "only the exam's professor records an absence or ends it" {
       expect other.send(recording) fails e and e.kind is :not_found
     }
 
-    expect progress_in(noether, id) == [:waiting, :waiting, :waiting]
+    expect column(noether, id, it => it.progress) == [:waiting, :waiting, :waiting]
 
     noether.send(recording)
     for ending in [
@@ -80,7 +80,7 @@ test "only the exam's professor records an absence or ends it" {
       for other in others { expect other.send(ending) fails e and e.kind is :not_found }
     }
 
-    expect progress_in(noether, id) == [:waiting, :waiting, :absent]
+    expect column(noether, id, it => it.progress) == [:waiting, :waiting, :absent]
   })
 }
 
@@ -93,13 +93,13 @@ test "going back to preparing ends every absence, and so does being removed" {
     noether.send(Server.exam_day.postpone(id))
     expect noether.send(recording) fails e and e.message == "The exam hasn't started yet."
     noether.send(Server.exam_day.start(id))
-    expect progress_in(noether, id) == [:waiting, :waiting, :waiting]
+    expect column(noether, id, it => it.progress) == [:waiting, :waiting, :waiting]
 
     noether.send(recording)
     noether.send(Server.roster.remove(id, paul_id))
     expect noether.send(recording) fails e and e.message == "That student has left the exam."
     _ = paul.send(Server.seats.join(code_of(noether, id)))
-    expect progress_in(noether, id) == [:waiting, :waiting, :waiting]
+    expect column(noether, id, it => it.progress) == [:waiting, :waiting, :waiting]
   })
 }
 
@@ -110,13 +110,13 @@ test "an absent namesake is still flagged, but isn't waiting" {
     rename(max, "Paul")
     expect noether.send(calling) fails e and e.kind is :invalid
     noether.send(Server.exam_day.record_absence(id, max_id))
-    expect noether.send(Server.roster.list(id)).map(it => it.has_namesake) == [false, true, true]
+    expect column(noether, id, it => it.has_namesake) == [false, true, true]
     expect noether.send(calling) fails e
       and e.message.contains("“Paul” (max@example.com, paul@example.com)")
 
     noether.send(Server.exam_day.call(id, paul_id, true))
     noether.send(calling)
-    expect progress_in(noether, id) == [:called, :absent, :called]
+    expect column(noether, id, it => it.progress) == [:called, :absent, :called]
   })
 }
 
@@ -127,7 +127,7 @@ test "an undo from a screen that's behind leaves the newer absence or call alone
     noether.send(Server.exam_day.call(id, max_id, false))
     noether.send(Server.exam_day.call(id, paul_id, true))
     noether.send(Server.exam_day.undo_absence(id, paul_id))
-    expect progress_in(noether, id) == [:waiting, :absent, :called]
+    expect column(noether, id, it => it.progress) == [:waiting, :absent, :called]
   })
 }
 
@@ -139,7 +139,7 @@ test "an absence after the draw is no way round to a second draw or a second cho
     _ = noether.send(giving_marks(noether, id, lise_id, [7]))
     before = noether.send(Server.roster.one(id, lise_id))
     noether.send(Server.exam_day.record_absence(id, lise_id))
-    expect progress_in(noether, id) == [:absent, :waiting, :waiting]
+    expect column(noether, id, it => it.progress) == [:absent, :waiting, :waiting]
     for undoing in [Server.roster.remove(id, lise_id), Server.exam_day.postpone(id)] {
       expect noether.send(undoing) fails e and e.message.contains("drawn")
     }
@@ -165,7 +165,7 @@ test "a namesake who has drawn isn't waiting once their absence is undone" {
     noether.send(Server.exam_day.record_absence(id, max_id))
     noether.send(Server.exam_day.undo_absence(id, max_id))
     noether.send(Server.exam_day.call_everyone(id))
-    expect progress_in(noether, id) == [:called, :drawn, :called]
+    expect column(noether, id, it => it.progress) == [:called, :drawn, :called]
   })
 }
 
@@ -183,7 +183,7 @@ test "an absence that races a draw and a call for everyone stands, and so does a
         }
       })
 
-      expect progress_in(noether, id) == [:called, :absent, :called]
+      expect column(noether, id, it => it.progress) == [:called, :absent, :called]
       expect (replies[first].status(), drawn_by(max, id).size) is (200, 3) | (403, 0)
     })
   })
@@ -193,29 +193,21 @@ test "an absence that races a draw and a call for everyone stands, and so does a
 
 fn badges(office: BrowserTab) -> List<Text> { office.texts(css("td .badge")) }
 
-// The page takes a press that comes just after a save for a double press.
-fn press_each(tab: BrowserTab, targets: [Str]) {
-  for target in targets {
-    tab.click(target)
-    wait(1s)
-  }
-}
-
 test "calling everyone in passes over the absent, and one who is late takes their turn"
     with test_tabs {
   play(() => {
     Class { id, noether, max, paul, paul_id, .. } = class()
     office = noether.open_tab("/teach/{id}/students")
-    press_each(office, ["Record Max as absent", "Record Paul as absent"])
-    press_each(office, ["Call everyone in", "Call them"])
+    press(office, ["Record Max as absent", "Record Paul as absent"])
+    press(office, ["Call everyone in", "Call them"])
     expect badges(office) == ["Called in", "Absent", "Absent"]
     expect office.is_visible("Remove Max") and not office.is_visible("Call everyone in")
 
-    press_each(office, ["Call in Paul"])
+    press(office, ["Call in Paul"])
     expect sit(paul, id).size == 2 and drawn_by(paul, id).size == 3
     _ = noether.send(giving_marks(noether, id, paul_id, [6, 7]))
     wait(1s)
-    press_each(office, ["Undo the absence of Max"])
+    press(office, ["Undo the absence of Max"])
     expect badges(office) == ["Called in", "Waiting", "Marked"]
     expect office.texts(css("td .result")) == ["6.5 / 10"] and spreadsheet(office)[2][2] == "6.50"
     expect not office.is_visible("Record Paul as absent")
@@ -233,7 +225,7 @@ test "a double click doesn't undo the absence, though “Undo” takes the butto
     office.point_at("Record Max as absent", button.width - 10.0, button.height / 2.0)
     office.double_click("Record Max as absent")
     expect office.bounding_box("Undo the absence of Max").overlaps(button)
-    expect progress_in(noether, id) == [:waiting, :absent, :waiting]
+    expect column(noether, id, it => it.progress) == [:waiting, :absent, :waiting]
   })
 }
 
@@ -241,7 +233,7 @@ test "an absent student's oral says so, and they can be called in from it" with 
   play(() => {
     Class { id, noether, .. } = class()
     office = noether.open_tab("/teach/{id}/students")
-    press_each(office, ["Record Paul as absent", "Paul"])
+    press(office, ["Record Paul as absent", "Paul"])
     expect office.is_visible("paul@example.com") and office.is_visible("Absent")
     office.click("Call them in")
     expect office.is_visible("Called in") and not office.is_visible("Absent")
@@ -256,13 +248,13 @@ test "an oral that's broken off keeps its marks, and goes on once the student is
     [a, b] = sit(lise, id) else panic("two are chosen")
     _ = noether.send(giving_marks(noether, id, lise_id, [7]))
     office = noether.open_tab("/teach/{id}/students")
-    press_each(office, ["Record Lise as absent"])
+    press(office, ["Record Lise as absent"])
     expect badges(office)[0] == "Absent" and not office.is_visible("Remove Lise")
     office.click("Lise")
     expect office.is_visible("Absent") and office.is_disabled("Save the marks")
     expect office.value("Mark for topic {a}") == "7.00"
 
-    press_each(office, ["Call them in"])
+    press(office, ["Call them in"])
     office.type("Mark for topic {b}", "8")
     office.click("Save the marks")
     expect office.is_visible("Result: 7.5 / 10")
@@ -270,13 +262,6 @@ test "an oral that's broken off keeps its marks, and goes on once the student is
 }
 
 // ## The spreadsheet and the release
-
-// Has the students' rows, without the header.
-fn spreadsheet(office: BrowserTab) -> List<List<Text>> {
-  office.click("Download the marks")
-  file = office.downloads().last() else panic("it was downloaded")
-  csv.rows(file.text(), ',')[1..].list()
-}
 
 test "a no-show is absent in the spreadsheet, and isn't counted before the release" with test_tabs {
   play(() => {
@@ -294,10 +279,10 @@ test "a no-show is absent in the spreadsheet, and isn't counted before the relea
 
     office.click("Release the marks")
     expect office.has_text(css("dialog"), "You've marked 1 of 2.")
-    press_each(office, ["Release", "Record Max as absent"])
+    press(office, ["Release", "Record Max as absent"])
     expect noether.send(Server.exam_day.record_absence(id, lise_id)) fails e
       and e.message == "They have a result, so they can't be recorded as absent."
-    expect progress_in(noether, id) == [:marked, :absent, :absent]
+    expect column(noether, id, it => it.progress) == [:marked, :absent, :absent]
   })
 }
 
@@ -306,7 +291,7 @@ test "there's a spreadsheet even if nobody came to draw" with test_tabs {
     Class { id, noether, .. } = class()
     office = noether.open_tab("/teach/{id}/students")
     expect not office.is_visible("Download the marks")
-    press_each(office, ["Record Max as absent"])
+    press(office, ["Record Max as absent"])
     expect spreadsheet(office).map(row => row[2]) == ["", "Absent", ""]
   })
 }
@@ -326,7 +311,7 @@ test "an absent student's row leaves out their draw, unless they were given a ma
     office = noether.open_tab("/teach/{id}/students")
     before = copy spreadsheet(office)[0]
 
-    press_each(office, ["Record Lise as absent"])
+    press(office, ["Record Lise as absent"])
     row = copy spreadsheet(office)[0]
     expect row[..3] == ["Lise", "lise@example.com", "Absent"]
     if has_mark or comment != "" {
@@ -376,7 +361,7 @@ test "a student who is absent after drawing still has that draw, and choosing do
     noether.send(Server.exam_day.record_absence(id, max_id))
     tab = max.open_tab("/exams/{id}/day")
     expect tab.is_visible(notice) and tab.texts(css(".ticket-number")) == ["{a}", "{b}", "{c}"]
-    press_each(tab, ["Answer topic {a}", "Answer topic {b}", "Confirm my choice", "Yes, these"])
+    press(tab, ["Answer topic {a}", "Answer topic {b}", "Confirm my choice", "Yes, these"])
     expect tab.is_visible(notice)
     expect tab.texts(css(".ticket-foot")) == ["Chosen", "Chosen", "Set aside"]
   })

@@ -12,6 +12,7 @@ import ./helpers/exam_setup {
   details_on, four_fields, listed_under, numbering, remove_last_topic, set_exam, set_exam_by_area,
   shown_numbers, two_each,
 }
+import ./helpers/screens { press }
 
 with scenarios
 
@@ -188,11 +189,6 @@ fn type_numbers(tab: BrowserTab, area: Str, drawn: Str, minimum: Str) {
   tab.type("Minimum to answer from {area}", minimum)
 }
 
-fn save_numbers(tab: BrowserTab) {
-  tab.click("Save the numbers")
-  wait(1s)
-}
-
 test "a professor switches to areas and back, which keeps just the two totals" with test_tabs {
   play(() => {
     noether = professor()
@@ -205,13 +201,13 @@ test "a professor switches to areas and back, which keeps just the two totals" w
     }
 
     tab.type("Topics to answer", "3")
-    save_numbers(tab)
+    press(tab, ["Save the numbers"])
     expect tab.is_visible("Give “Quantum” both of its numbers.")
       and format_of(noether, id) == Format {}
 
     type_numbers(tab, "Quantum", "2", "1")
     expect tab.texts(css("output")) == ["5"] and tab.is_visible("Save the numbers to switch.")
-    save_numbers(tab)
+    press(tab, ["Save the numbers"])
     expect tab.has_text(css("hgroup"), "Draw 5, answer 3, by area")
     tab.visit("/teach/{id}/topics")
     expect tab.count(css(".chart, .misfits")) == 0
@@ -224,7 +220,7 @@ test "a professor switches to areas and back, which keeps just the two totals" w
 
     tab.click("Settings")
     tab.click("Whole list")
-    save_numbers(tab)
+    press(tab, ["Save the numbers"])
     expect format_of(noether, id) == Format { drawn: 5, answered: 3 }
     tab.click("By area")
     expect tab.value("Drawn from Quantum") == ""
@@ -243,13 +239,13 @@ test "a professor is told which areas don't fit, until they save numbers that do
       () => tab.is_visible(css(".misfits", showing: "“No area” has no numbers.")),
     )
     type_numbers(tab, "No area", "1", "0")
-    save_numbers(tab)
+    press(tab, ["Save the numbers"])
     expect tab.count(css(".misfits")) == 0 and format_of(noether, id).drawn == 9
 
     remove_last_topic(noether, id)
     expect becomes_true(5s, () => tab.is_visible(css(".misfits", showing: "“No area” has too few")))
     wait(1s)
-    save_numbers(tab)
+    press(tab, ["Save the numbers"])
     expect tab.count(css(".misfits")) == 0 and format_of(noether, id).drawn == 8
 
     for _ in 0..3 { remove_last_topic(noether, id) }
@@ -276,7 +272,7 @@ test "on a phone, the boxes for the totals line up, even if one of them is refus
     expect tab.count(boxes) >= 2
     for top_mark in ["10", "0"] {
       tab.type("Top mark", top_mark)
-      save_numbers(tab)
+      press(tab, ["Save the numbers"])
       expect tab.is_visible("Choose a number from 1 to 100.") == (top_mark == "0")
       tops = tab.bounding_boxes(boxes).map(box => box.y)
       expect tops.all(top => top == tops[0])

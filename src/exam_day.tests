@@ -1,5 +1,4 @@
 import calls { Edit, Seen }
-import csv
 import tasks
 import test_tabs { BrowserTab, css, open_blank_tab }
 import server/scenarios { TestClient, becomes_true, kill, start, wait }
@@ -14,7 +13,8 @@ import ./study
 import ./topics
 import ./helpers/accounts { joined, professor, rename, sign_in_by_form }
 import ./helpers/exam_setup { code_of, details_on, four_fields, set_exam, topics_of }
-import ./helpers/rooms { Room, drawn_by, enrolled, enrolled_as, progress_in, room }
+import ./helpers/rooms { Room, column, drawn_by, enrolled, enrolled_as, room }
+import ./helpers/screens { spreadsheet }
 
 with scenarios
 
@@ -235,7 +235,7 @@ test "calling everyone in is refused until a namesake's extra seat is removed" w
     office = noether.open_tab("/teach/{id}/students")
     office.click("Call everyone in")
     office.click("Call them")
-    expect progress_in(noether, id) == [:waiting, :waiting, :waiting]
+    expect column(noether, id, it => it.progress) == [:waiting, :waiting, :waiting]
     expect office.is_visible(
       "Nobody was called, because students share a name: “Lise Meitner” (lise@example.com, lm@example.com). Call each of them in by hand, or remove the extra seat."
     )
@@ -248,7 +248,7 @@ test "calling everyone in is refused until a namesake's extra seat is removed" w
     wait(1s)
     office.click("Call everyone in")
     office.click("Call them")
-    expect progress_in(noether, id) == [:called, :called]
+    expect column(noether, id, it => it.progress) == [:called, :called]
   })
 }
 
@@ -262,7 +262,7 @@ test "namesakes who are called by hand both draw, and only the professor sees th
     }
 
     noether.send(Server.exam_day.call_everyone(id))
-    expect progress_in(noether, id) == [:called, :called, :called]
+    expect column(noether, id, it => it.progress) == [:called, :called, :called]
     for at, (student, student_id) in lises {
       tab = student.open_tab("/exams/{id}/day")
       tab.click("Draw my topics")
@@ -299,7 +299,7 @@ test "a latecomer who takes the name of someone who has drawn is a namesake, but
     rename(otto, "Lise Meitner")
     expect noether.send(Server.exam_day.call_everyone(id)) fails e
       and e.message.contains("“Lise Meitner” (lise@example.com, otto@example.com).")
-    expect progress_in(noether, id) == [:drawn, :waiting, :waiting]
+    expect column(noether, id, it => it.progress) == [:drawn, :waiting, :waiting]
     expect becomes_true(
       5s,
       () => flagged_addresses(office) == ["lise@example.com", "otto@example.com"],
@@ -338,11 +338,11 @@ test "two students are flagged, and aren't called, just if their names read the 
     id = set_exam(noether)
     _ = (enrolled_as(noether, id, "one", first), enrolled_as(noether, id, "two", second))
     noether.send(Server.exam_day.start(id))
-    expect noether.send(Server.roster.list(id)).map(it => it.has_namesake) == [are_same, are_same]
+    expect column(noether, id, it => it.has_namesake) == [are_same, are_same]
     reply = noether.post_call(Server.exam_day.call_everyone(id))
     expect reply.contains("Nobody was called") == are_same
     expected: Progress = if are_same { :waiting } else { :called }
-    expect progress_in(noether, id) == [expected, expected]
+    expect column(noether, id, it => it.progress) == [expected, expected]
   })
 }
 
@@ -364,16 +364,12 @@ test "if a namesake joins just as everyone is called in, they're left waiting" {
       })
 
       first: Progress = if replies[0].status() == 200 { :called } else { :waiting }
-      expect progress_in(noether, id) == [first, :waiting]
+      expect column(noether, id, it => it.progress) == [first, :waiting]
     })
   })
 }
 
 // ## The name that goes with a draw
-
-fn names_in(owner: TestClient, id: Str) -> List<Text> {
-  owner.send(Server.roster.list(id)).map(candidate => candidate.name)
-}
 
 test "two students who swap names after drawing keep their names and draws in that exam"
     with test_tabs {
@@ -400,16 +396,15 @@ test "two students who swap names after drawing keep their names and draws in th
     office = noether.open_tab("/teach/{id}/students")
     expect office.texts(css(".student a")) == names and not office.is_visible(flag)
     expect office.texts(css(".ball")) == draws[0] + draws[1]
-    office.click("Download the marks")
-    rows = csv.rows(office.downloads()[0].text(), ',')
+    rows = spreadsheet(office)
     for at, (_, student_id) in students {
-      expect rows[at + 1][0] == names[at] and rows[at + 1][3] == "#{draws[at].join(" #")}"
+      expect rows[at][0] == names[at] and rows[at][3] == "#{draws[at].join(" #")}"
       office.visit("/teach/{id}/students/{student_id}")
       expect office.texts(css("h2")) == [names[at]] and not office.is_visible(flag)
       expect office.texts(css(".ticket-number")) == draws[at]
     }
 
-    expect names_in(noether, second_id) == ["Fritz", "Lise"]
+    expect column(noether, second_id, it => it.name) == ["Fritz", "Lise"]
   })
 }
 
@@ -421,7 +416,7 @@ test "a namesake is found by the name that a student drew under, and not by thei
     lise.send(Server.orals.draw(id))
     rename(lise, "Fritz")
     rename(otto, "Lise")
-    expect names_in(noether, id) == ["Lise", "Lise"]
+    expect column(noether, id, it => it.name) == ["Lise", "Lise"]
     expect noether.send(Server.roster.list(id)).all(it => it.has_namesake)
     expect noether.send(Server.exam_day.call_everyone(id)) fails e
       and e.message.contains("“Lise” (lise@example.com, otto@example.com).")
@@ -429,6 +424,6 @@ test "a namesake is found by the name that a student drew under, and not by thei
     rename(otto, "Fritz")
     expect not noether.send(Server.roster.list(id)).any(it => it.has_namesake)
     noether.send(Server.exam_day.call_everyone(id))
-    expect progress_in(noether, id) == [:drawn, :called]
+    expect column(noether, id, it => it.progress) == [:drawn, :called]
   })
 }

@@ -10,6 +10,7 @@ import ./study
 import ./helpers/accounts { professor }
 import ./helpers/exam_setup { five_topics }
 import ./helpers/rooms { Room, drawn_by, enrolled, giving_marks, room, sit }
+import ./helpers/screens { download_marks, spreadsheet }
 
 with scenarios
 
@@ -130,8 +131,7 @@ test "the spreadsheet has a row for each student, marked or not" with test_tabs 
     [a, b, c] = drawn_by(lise, id) else panic("three are drawn")
     _ = noether.send(giving_marks(noether, id, lise_id, [9, 6.5]))
     office = noether.open_tab("/teach/{id}/students")
-    office.click("Download the marks")
-    lines = office.downloads()[0].text().replace("\"", "").lines().map(line => Text(line))
+    lines = download_marks(office).replace("\"", "").lines().map(line => Text(line))
     expect lines == [
       "Student,Email,Result out of 10,Topics drawn,Topic 1,Mark 1,Comment 1,Topic 2,Mark 2,Comment 2",
       "abdus,abdus@example.com,,,,,,,,",
@@ -144,12 +144,10 @@ test "the spreadsheet has a row for each student, marked or not" with test_tabs 
 
 const two_scatterings = "Tunnelling\nClassical:\nScattering\nQuantum:\nScattering"
 
-// The first student's row, as a spreadsheet reads it: their result, and the cells for each topic.
-fn downloaded(owner: TestClient, id: Str) -> (Text, List<Text>) {
+// The first student's result in the spreadsheet, and their cells for each topic.
+fn first_row(owner: TestClient, id: Str) -> (Text, List<Text>) {
   office = owner.open_tab("/teach/{id}/students")
-  office.click("Download the marks")
-  file = office.downloads().last() else panic("it was downloaded")
-  row = copy csv.rows(file.text(), ',')[1]
+  row = copy spreadsheet(office)[0]
   office.close()
   (row[2], row[4..].list())
 }
@@ -167,7 +165,7 @@ test "the question and the spreadsheet tell apart two topics with one title" wit
     tab.click("Confirm my choice")
     tab.click("Yes, these")
     _ = noether.send(giving_marks(noether, id, lise_id, [7.25, 8.33]))
-    expect downloaded(noether, id).1
+    expect first_row(noether, id).1
       == ["#2 Classical: Scattering", "7.25", "", "#3 Quantum: Scattering", "8.33", ""]
   })
 }
@@ -208,7 +206,7 @@ test "each chosen topic is named by its number, area and title, on any list" (
     question = copy tab.texts(css("dialog"))[0]
     expect question.split_text("“").list()[1..].map(part => Text(part.cut_text("”").0)) == names
     tab.click("Yes, these")
-    expect downloaded(noether, id).1.chunks(3).map(cells => cells[0]) == names
+    expect first_row(noether, id).1.chunks(3).map(cells => cells[0]) == names
   })
 }
 
@@ -244,7 +242,7 @@ test "a mark keeps its hundredths on both screens and in the spreadsheet" with t
     (Room { id, noether, lise, .. }, office) = oral_on_scattering()
     expect save_and_reload(office, ["7.25", "", "8.33", ""]) == ["7.25", "", "8.33", ""]
     expect office.is_visible("Result: 7.79 / 10")
-    (result, cells) = downloaded(noether, id)
+    (result, cells) = first_row(noether, id)
     expect result == "7.79" and cells[1] == "7.25" and cells[4] == "8.33"
     noether.send(Server.exam_day.release_marks(id, true))
     tab = lise.open_tab("/exams/{id}/day")
@@ -272,7 +270,7 @@ test "the spreadsheet has each comment whole, in the cell after its topic's mark
   play(() => {
     (Room { id, noether, .. }, office) = oral_on_scattering()
     _ = save_and_reload(office, ["7.25", `Clear, but "rushed"`, "8.33", "Good"])
-    expect downloaded(noether, id).1 == [
+    expect first_row(noether, id).1 == [
       "#2 Classical: Scattering", "7.25", `Clear, but "rushed"`,
       "#3 Quantum: Scattering", "8.33", "Good",
     ]
@@ -284,7 +282,7 @@ test "a comment that looks like a formula is downloaded with a ' before it" with
     (Room { id, noether, .. }, office) = oral_on_scattering()
     expect save_and_reload(office, ["7", "=mc²", "8", "- too brief"])
       == ["7.00", "=mc²", "8.00", "- too brief"]
-    cells = downloaded(noether, id).1
+    cells = first_row(noether, id).1
     expect cells[2] == "'=mc²" and cells[5] == "'- too brief"
   })
 }
@@ -306,7 +304,7 @@ test "a ' is added inside a cell just where another separator would begin a form
     for (typed, expected) in cases {
       wait(1s)
       expect save_and_reload(office, ["7", typed, "8", ""])[1] == typed
-      expect downloaded(noether, id).1[2] == expected
+      expect first_row(noether, id).1[2] == expected
     }
   })
 }
@@ -343,7 +341,7 @@ test "whatever is saved last is what both screens and the spreadsheet have" (
       wait(1s)
       expect save_and_reload(office, typed.map(it => it[..])) == typed
 
-      cells = downloaded(noether, id).1
+      cells = first_row(noether, id).1
       expect [1, 2, 4, 5].map(at => csv.unescape_formula(cells[at])) == typed
 
       tab = lise.open_tab("/exams/{id}/day")

@@ -9,7 +9,7 @@ import ./roster
 import ./study
 import ./helpers/accounts { rename, signed_in }
 import ./helpers/exam_setup { numbering, topics_of }
-import ./helpers/rooms { drawn_by, giving_marks }
+import ./helpers/rooms { column, drawn_by, giving_marks }
 
 with scenarios
 
@@ -34,16 +34,12 @@ fn after_upgrade(scene: fn(Upgraded)) {
   })
 }
 
-fn student_ids(owner: TestClient, id: Str) -> List<Text> {
-  owner.send(Server.roster.list(id)).map(candidate => candidate.id)
-}
-
 test "after an upgrade, an exam that has started has all its data, and goes on as it was"
     with test_tabs {
   after_upgrade(upgraded => {
     Upgraded { noether, started_id: id, .. } = upgraded
     (lise, blank) = (signed_in("lise"), signed_in("blank"))
-    [lise_id, max_id, blank_id] = student_ids(noether, id) else panic("three have joined")
+    [lise_id, max_id, blank_id] = column(noether, id, it => it.id) else panic("three have joined")
     spin = copy topics_of(noether, id)[0]
     expect spin.wording.title == "● Spin"
     expect lise.send(Server.study.exam(id)).prepared == [spin.id] and drawn_by(lise, id) == [1, 3]
@@ -73,8 +69,7 @@ test "a draw from before an upgrade keeps the name that its student had then" {
       start([])
     }
 
-    listed = upgraded.noether.send(Server.roster.list(upgraded.started_id))
-    expect listed.map(candidate => candidate.name) == ["Lise", "Max", "Otto"]
+    expect column(upgraded.noether, upgraded.started_id, it => it.name) == ["Lise", "Max", "Otto"]
   })
 }
 

@@ -8,18 +8,13 @@ import ./orals
 import ./helpers/accounts { professor, signed_in }
 import ./helpers/exam_setup { four_fields, set_exam, set_exam_by_area }
 import ./helpers/rooms { Room, giving_marks, room, sit }
+import ./helpers/screens { press }
 
 with scenarios
 
 const marks_first = "Save the marks first. This screen has changes that aren't saved."
 const numbers_first = "Save the numbers first. This screen has changes that aren't saved."
 const question = "Discard what you haven't saved?"
-
-// The page drops a press that comes straight after one that saved.
-fn press(office: BrowserTab, target: Str) {
-  office.click(target)
-  wait(1s)
-}
 
 test "an unsaved correction stops a release, and is only dropped if she discards it"
     with test_tabs {
@@ -30,21 +25,21 @@ test "an unsaved correction stops a release, and is only dropped if she discards
     oral: Text = "/teach/{id}/students/{lise_id}"
     (office, tab) = (noether.open_tab(oral), lise.open_tab("/exams/{id}/day"))
     office.type(box, "9")
-    press(office, "Release the marks")
+    press(office, ["Release the marks"])
     expect office.is_visible(marks_first) and office.value(box) == "9"
     expect tab.count(css(".points, .result")) == 0
 
-    press(office, "All students")
+    press(office, ["All students"])
     expect office.is_visible(question)
-    press(office, "Stay")
+    press(office, ["Stay"])
     expect office.address() == oral and office.value(box) == "9"
-    for button in ["Save the marks", "Release the marks", "Release"] { press(office, button) }
+    press(office, ["Save the marks", "Release the marks", "Release"])
     expect tab.texts(css(".result")) == ["8.5 / 10"]
 
     office.type(box, "3")
-    for button in ["All students", "Discard", "lise"] { press(office, button) }
+    press(office, ["All students", "Discard", "lise"])
     expect office.value(box) == "9.00" and office.count(css("#notices *")) == 0
-    press(office, "All students")
+    press(office, ["All students"])
     expect office.address() == "/teach/{id}/students" and not office.is_visible(question)
   })
 }
@@ -55,19 +50,19 @@ test "an unsaved number or switch stops a start" with test_tabs {
     id = set_exam(noether, four_fields())
     office = noether.open_tab("/teach/{id}/settings")
     office.type("Top mark", "30")
-    press(office, "Start the exam")
+    press(office, ["Start the exam"])
     expect office.is_visible(numbers_first) and office.count(css("dialog")) == 0
 
     office.type("Top mark", "10")
-    press(office, "By area")
+    press(office, ["By area"])
     expect not office.is_visible(numbers_first)
-    press(office, "Start the exam")
+    press(office, ["Start the exam"])
     expect office.is_visible(numbers_first) and office.count(css("dialog")) == 0
     expect noether.send(Server.exams.one(id)).stage is :preparing
 
-    press(office, "Whole list")
+    press(office, ["Whole list"])
     office.type("Top mark", "30")
-    for button in ["Save the numbers", "Start the exam", "Start"] { press(office, button) }
+    press(office, ["Save the numbers", "Start the exam", "Start"])
     exam = noether.send(Server.exams.one(id))
     expect exam.stage is :examining and exam.format.top_mark == 30
   })
@@ -81,7 +76,7 @@ test "a mark that's typed while a release is waiting for the server stops it too
     office.type("Mark for topic 1", "9")
     office.set_network(:ok)
     wait(20s)
-    press(office, "Release")
+    press(office, ["Release"])
     expect office.is_visible(marks_first) and office.is_visible("Under way")
   })
 }
@@ -91,7 +86,7 @@ test "the tab that's already selected goes nowhere, and asks nothing" with test_
   play(() => {
     office = open(change.screen)
     change.make(office)
-    press(office, if change.screen is :oral { "Students" } else { "Settings" })
+    press(office, [if change.screen is :oral { "Students" } else { "Settings" }])
     expect not office.is_visible(question) and change.is_shown(office)
   })
 }
@@ -114,12 +109,12 @@ test "there's no question about numbers whose exam is deleted, or started elsewh
     office = open(:whole_list)
     change.make(office)
     if is_deleted {
-      for button in ["Delete this exam", "Delete"] { press(office, button) }
+      press(office, ["Delete this exam", "Delete"])
     } else {
       phone = signed_in("noether")
       phone.send(Server.exam_day.start(phone.send(Server.exams.mine())[0].id))
       wait(3s)
-      press(office, "Exams")
+      press(office, ["Exams"])
     }
 
     expect office.address() == "/" and not office.is_visible(question)
@@ -147,11 +142,11 @@ table Change      | screen: Screen | target: Str                      | text: St
 }
 
 fn Change.make(self, office: BrowserTab) {
-  if @text is some(text) { office.type(@target, text) } else { press(office, @target) }
+  if @text is some(text) { office.type(@target, text) } else { press(office, [@target]) }
 }
 
 fn Change.take_back(self, office: BrowserTab) {
-  if @text is none { press(office, @saved) } else { office.type(@target, @saved) }
+  if @text is none { press(office, [@saved]) } else { office.type(@target, @saved) }
 }
 
 fn Change.is_shown(self, office: BrowserTab) -> Bool {
@@ -179,23 +174,23 @@ fn open(screen: Screen) -> BrowserTab {
     lise.send(Server.orals.choose(id, [1, 2]))
     _ = noether.send(giving_marks(noether, id, lise_id, [2, 8]))
     office = noether.open_tab("/teach/{id}/students")
-    press(office, "lise")
+    press(office, ["lise"])
     return office
   }
 
   noether = professor()
   id = if screen is :by_area { set_exam_by_area(noether) } else { set_exam(noether, four_fields()) }
   office = noether.open_tab("/teach/{id}/students")
-  press(office, "Settings")
+  press(office, ["Settings"])
   office
 }
 
 // Whether pressing the button gets as far as its own question, which is then declined.
 fn may_go_on(office: BrowserTab, screen: Screen) -> Bool {
-  press(office, if screen is :oral { "Release the marks" } else { "Start the exam" })
+  press(office, [if screen is :oral { "Release the marks" } else { "Start the exam" }])
   is_refused = office.is_visible(if screen is :oral { marks_first } else { numbers_first })
   expect office.count(css("dialog")) == if is_refused { 0 } else { 1 }
-  if not is_refused { press(office, "Cancel") }
+  if not is_refused { press(office, ["Cancel"]) }
   not is_refused
 }
 
@@ -210,7 +205,7 @@ test "no change is passed over, and there's no question once it's taken back" wi
     for exit in Exit.all {
       exit.try_in(office)
       expect office.is_visible(question)
-      press(office, "Stay")
+      press(office, ["Stay"])
       expect office.address() == address and change.is_shown(office)
     }
 
@@ -229,7 +224,7 @@ test "a change that's discarded doesn't come back, or stop anything" with test_t
     address = office.address()
     change.make(office)
     exit.try_in(office)
-    press(office, "Discard")
+    press(office, ["Discard"])
     expect office.address() != address
     if exit is not :link { expect may_go_on(office, change.screen) }
     if exit is :back { office.forward() } else { office.back() }
@@ -251,7 +246,7 @@ test "a change that's been saved stops nothing" with test_tabs {
       }
     }
 
-    press(office, if change.screen is :oral { "Save the marks" } else { "Save the numbers" })
+    press(office, [if change.screen is :oral { "Save the marks" } else { "Save the numbers" }])
     expect change.is_shown(office) and may_go_on(office, change.screen)
   })
 }

@@ -3,11 +3,10 @@ import calls { Edit }
 import server/scenarios { TestClient }
 import ../../share/marks { Mark, Points }
 import ../../share/paper { Format }
-import ../../share/progress { Progress }
 import ../exam_day
 import ../marking
 import ../orals
-import ../roster
+import ../roster { Candidate }
 import ../seats
 import ../study
 import ./accounts { joined, professor, rename }
@@ -48,9 +47,9 @@ fn open_room(noether: TestClient, id: Str) -> Room {
   Room { id, noether, lise, lise_id }
 }
 
-// In the order that they signed up.
-pub fn progress_in(owner: TestClient, id: Str) -> List<Progress> {
-  owner.send(Server.roster.list(id)).map(candidate => candidate.progress)
+// One column of the professor's list of students, in the order that they signed up.
+pub fn column<T: Owned>(owner: TestClient, id: Str, cell: fn(Candidate) -> T) -> List<T> {
+  owner.send(Server.roster.list(id)).map(cell)
 }
 
 // Of `four_fields`, that's 4, 1, 4 and 2 topics.
