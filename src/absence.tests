@@ -1,8 +1,8 @@
-// Recording a student as absent. Most of these scenes are the owner's cases.
+// Recording a student as absent.
 import calls { Edit }
 import tasks
 import test_tabs { BrowserTab, css }
-import server/scenarios { TestClient, becomes_true, kill, start, wait }
+import server/scenarios { becomes_true, kill, start, wait }
 import ./exam_day
 import ./main { play }
 import ./marking
@@ -11,37 +11,20 @@ import ./roster
 import ./seats
 import ./study
 import ./helpers/accounts { professor, rename, signed_in }
-import ./helpers/exam_setup { code_of, four_fields, set_exam }
-import ./helpers/rooms { column, drawn_by, enrolled_as, giving_marks, sit, tick_all }
+import ./helpers/exam_setup { code_of, four_fields }
+import ./helpers/rooms { Room, column, drawn_by, giving_marks, sit, tick_all, waiting_room }
 import ./helpers/screens { press, spreadsheet }
 
 with scenarios
 
-data Class {
-  id: Text,
-  noether: TestClient,
-  lise: TestClient,
-  lise_id: Text,
-  max: TestClient,
-  max_id: Text,
-  paul: TestClient,
-  paul_id: Text,
-}
-
-// The exam has started, and all three are waiting.
-fn class() -> Class {
-  noether = professor()
-  id = set_exam(noether, four_fields())
-  (lise, lise_id) = enrolled_as(noether, id, "lise", "Lise")
-  (max, max_id) = enrolled_as(noether, id, "max", "Max")
-  (paul, paul_id) = enrolled_as(noether, id, "paul", "Paul")
-  noether.send(Server.exam_day.start(id))
-  Class { id, noether, lise, lise_id, max, max_id, paul, paul_id }
+fn three_waiting() -> Room {
+  waiting_room("Lise", [("max", "Max"), ("paul", "Paul")], four_fields())
 }
 
 test "an absent student can't draw, leave or join afresh, and keeps their ticks over a restart" {
   play(() => {
-    Class { id, noether, max, max_id, .. } = class()
+    Room { id, noether, classmates, .. } = three_waiting()
+    (max, max_id) = classmates["max"]
     tick_all(max, id, [1, 2])
     noether.send(Server.exam_day.call(id, max_id, true))
     noether.send(Server.exam_day.record_absence(id, max_id))
@@ -61,7 +44,8 @@ test "an absent student can't draw, leave or join afresh, and keeps their ticks 
 
 test "only the exam's professor records an absence or ends it" {
   play(() => {
-    Class { id, noether, lise, paul, paul_id, .. } = class()
+    Room { id, noether, lise, classmates, .. } = three_waiting()
+    (paul, paul_id) = classmates["paul"]
     others = [paul, lise, professor("born"), signed_in("admin")]
     recording = Server.exam_day.record_absence(id, paul_id)
     for other in others {
@@ -86,7 +70,9 @@ test "only the exam's professor records an absence or ends it" {
 
 test "going back to preparing ends every absence, and so does being removed" {
   play(() => {
-    Class { id, noether, max_id, paul, paul_id, .. } = class()
+    Room { id, noether, classmates, .. } = three_waiting()
+    (_, max_id) = classmates["max"]
+    (paul, paul_id) = classmates["paul"]
     recording = Server.exam_day.record_absence(id, paul_id)
     noether.send(recording)
     noether.send(Server.exam_day.record_absence(id, max_id))
@@ -105,7 +91,9 @@ test "going back to preparing ends every absence, and so does being removed" {
 
 test "an absent namesake is still flagged, but isn't waiting" {
   play(() => {
-    Class { id, noether, max, max_id, paul_id, .. } = class()
+    Room { id, noether, classmates, .. } = three_waiting()
+    (max, max_id) = classmates["max"]
+    (_, paul_id) = classmates["paul"]
     calling = Server.exam_day.call_everyone(id)
     rename(max, "Paul")
     expect noether.send(calling) fails e and e.kind is :invalid
@@ -122,7 +110,9 @@ test "an absent namesake is still flagged, but isn't waiting" {
 
 test "an undo from a screen that's behind leaves the newer absence or call alone" {
   play(() => {
-    Class { id, noether, max_id, paul_id, .. } = class()
+    Room { id, noether, classmates, .. } = three_waiting()
+    (_, max_id) = classmates["max"]
+    (_, paul_id) = classmates["paul"]
     noether.send(Server.exam_day.record_absence(id, max_id))
     noether.send(Server.exam_day.call(id, max_id, false))
     noether.send(Server.exam_day.call(id, paul_id, true))
@@ -133,7 +123,7 @@ test "an undo from a screen that's behind leaves the newer absence or call alone
 
 test "an absence after the draw is no way round to a second draw or a second choice" {
   play(() => {
-    Class { id, noether, lise, lise_id, .. } = class()
+    Room { id, noether, lise, lise_id, .. } = three_waiting()
     noether.send(Server.exam_day.call(id, lise_id, true))
     _ = sit(lise, id)
     _ = noether.send(giving_marks(noether, id, lise_id, [7]))
@@ -158,7 +148,9 @@ test "an absence after the draw is no way round to a second draw or a second cho
 
 test "a namesake who has drawn isn't waiting once their absence is undone" {
   play(() => {
-    Class { id, noether, max, max_id, paul_id, .. } = class()
+    Room { id, noether, classmates, .. } = three_waiting()
+    (max, max_id) = classmates["max"]
+    (_, paul_id) = classmates["paul"]
     rename(max, "Paul")
     for student_id in [max_id, paul_id] { noether.send(Server.exam_day.call(id, student_id, true)) }
     max.send(Server.orals.draw(id))
@@ -171,7 +163,8 @@ test "a namesake who has drawn isn't waiting once their absence is undone" {
 
 test "an absence that races a draw and a call for everyone stands, and so does any draw" {
   play(() => {
-    Class { id, noether, max, max_id, .. } = class()
+    Room { id, noether, classmates, .. } = three_waiting()
+    (max, max_id) = classmates["max"]
     noether.send(Server.exam_day.call(id, max_id, true))
     first = each(0, 1, 2)
     simulate(only: [], () => {
@@ -196,7 +189,9 @@ fn badges(office: BrowserTab) -> List<Text> { office.texts(css("td .badge")) }
 test "calling everyone in passes over the absent, and one who is late takes their turn"
     with test_tabs {
   play(() => {
-    Class { id, noether, max, paul, paul_id, .. } = class()
+    Room { id, noether, classmates, .. } = three_waiting()
+    (max, _) = classmates["max"]
+    (paul, paul_id) = classmates["paul"]
     office = noether.open_tab("/teach/{id}/students")
     press(office, ["Record Max as absent", "Record Paul as absent"])
     press(office, ["Call everyone in", "Call them"])
@@ -219,7 +214,7 @@ test "calling everyone in passes over the absent, and one who is late takes thei
 test "a double click doesn't undo the absence, though “Undo” takes the button's place"
     with test_tabs {
   play(() => {
-    Class { id, noether, .. } = class()
+    Room { id, noether, .. } = three_waiting()
     office = noether.open_tab("/teach/{id}/students")
     button = office.bounding_box("Record Max as absent")
     office.point_at("Record Max as absent", button.width - 10.0, button.height / 2.0)
@@ -231,7 +226,7 @@ test "a double click doesn't undo the absence, though “Undo” takes the butto
 
 test "an absent student's oral says so, and they can be called in from it" with test_tabs {
   play(() => {
-    Class { id, noether, .. } = class()
+    Room { id, noether, .. } = three_waiting()
     office = noether.open_tab("/teach/{id}/students")
     press(office, ["Record Paul as absent", "Paul"])
     expect office.is_visible("paul@example.com") and office.is_visible("Absent")
@@ -243,7 +238,7 @@ test "an absent student's oral says so, and they can be called in from it" with 
 test "an oral that's broken off keeps its marks, and goes on once the student is called in"
     with test_tabs {
   play(() => {
-    Class { id, noether, lise, lise_id, .. } = class()
+    Room { id, noether, lise, lise_id, .. } = three_waiting()
     noether.send(Server.exam_day.call(id, lise_id, true))
     [a, b] = sit(lise, id) else panic("two are chosen")
     _ = noether.send(giving_marks(noether, id, lise_id, [7]))
@@ -265,7 +260,8 @@ test "an oral that's broken off keeps its marks, and goes on once the student is
 
 test "a no-show is absent in the spreadsheet, and isn't counted before the release" with test_tabs {
   play(() => {
-    Class { id, noether, lise, lise_id, paul_id, .. } = class()
+    Room { id, noether, lise, lise_id, classmates, .. } = three_waiting()
+    (_, paul_id) = classmates["paul"]
     noether.send(Server.exam_day.call(id, lise_id, true))
     _ = sit(lise, id)
     _ = noether.send(giving_marks(noether, id, lise_id, [7.5, 9]))
@@ -288,7 +284,7 @@ test "a no-show is absent in the spreadsheet, and isn't counted before the relea
 
 test "there's a spreadsheet even if nobody came to draw" with test_tabs {
   play(() => {
-    Class { id, noether, .. } = class()
+    Room { id, noether, .. } = three_waiting()
     office = noether.open_tab("/teach/{id}/students")
     expect not office.is_visible("Download the marks")
     press(office, ["Record Max as absent"])
@@ -299,7 +295,7 @@ test "there's a spreadsheet even if nobody came to draw" with test_tabs {
 test "an absent student's row leaves out their draw, unless they were given a mark or a comment"
     with test_tabs {
   play(() => {
-    Class { id, noether, lise, lise_id, .. } = class()
+    Room { id, noether, lise, lise_id, .. } = three_waiting()
     noether.send(Server.exam_day.call(id, lise_id, true))
     _ = sit(lise, id)
     (has_mark, comment) = (each(false, true), each("", "Felt ill"))
@@ -329,7 +325,8 @@ const notice = "You're recorded as absent. Speak to noether, who can still call 
 test "a student is told at once that they're absent, and isn't offered the draw until they're called"
     with test_tabs {
   play(() => {
-    Class { id, noether, max, max_id, .. } = class()
+    Room { id, noether, classmates, .. } = three_waiting()
+    (max, max_id) = classmates["max"]
     tick_all(max, id, [1, 2])
     noether.send(Server.exam_day.call(id, max_id, true))
     tab = max.open_tab("/exams/{id}/day")
@@ -354,7 +351,8 @@ test "a student is told at once that they're absent, and isn't offered the draw 
 test "a student who is absent after drawing still has that draw, and choosing doesn't end the absence"
     with test_tabs {
   play(() => {
-    Class { id, noether, max, max_id, .. } = class()
+    Room { id, noether, classmates, .. } = three_waiting()
+    (max, max_id) = classmates["max"]
     noether.send(Server.exam_day.call(id, max_id, true))
     max.send(Server.orals.draw(id))
     [a, b, c] = drawn_by(max, id) else panic("three are drawn")

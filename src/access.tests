@@ -156,7 +156,7 @@ fn withdraw_an_invitation(staff: TestClient) {
 test "a student can't tell who else has joined" with scenarios {
   set_time_limit(5m)
   two_worlds.run(play, worlds => {
-    Room { id, noether, lise, lise_id } = room()
+    Room { id, noether, lise, lise_id, .. } = room()
     (max, joining) = (joined("max"), Server.seats.join(code_of(noether, id)))
     _ = worlds.secretly(owner: max, outsiders: [lise], () => max.post_call(joining))
     _ = sit(lise, id)
@@ -170,7 +170,7 @@ test "a student can't tell who else has joined" with scenarios {
 test "a student can't tell whether a classmate is absent" with scenarios {
   set_time_limit(5m)
   two_worlds.run(play, worlds => {
-    Room { id, noether, lise, lise_id } = room()
+    Room { id, noether, lise, lise_id, .. } = room()
     recording = Server.exam_day.record_absence(id, enrolled(noether, id, "paul").1)
     _ = worlds.secretly(owner: noether, outsiders: [lise], () => noether.post_call(recording))
     noether.send(Server.exam_day.call_everyone(id))
@@ -188,7 +188,7 @@ test "a student can't tell their marks before the release, and a classmate never
   set_time_limit(5m)
   is_released = each(false, true)
   two_worlds.run(play, worlds => {
-    Room { id, noether, lise, lise_id } = room()
+    Room { id, noether, lise, lise_id, .. } = room()
     (max, max_id) = enrolled(noether, id, "max")
     coming = set_exam(noether)
     switch_to_areas_and_back(noether, coming)

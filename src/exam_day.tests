@@ -1,7 +1,7 @@
 import calls { Edit, Seen }
 import tasks
 import test_tabs { BrowserTab, css, open_blank_tab }
-import server/scenarios { TestClient, becomes_true, kill, start, wait }
+import server/scenarios { becomes_true, kill, start, wait }
 import ../share/paper { Format, Wording }
 import ../share/progress { Progress }
 import ./exams { NewExam }
@@ -13,7 +13,7 @@ import ./study
 import ./topics
 import ./helpers/accounts { joined, professor, rename, sign_in_by_form }
 import ./helpers/exam_setup { code_of, details_on, four_fields, set_exam, topics_of }
-import ./helpers/rooms { Room, column, drawn_by, enrolled, enrolled_as, room }
+import ./helpers/rooms { Room, column, drawn_by, enrolled, enrolled_as, room, waiting_room }
 import ./helpers/screens { spreadsheet }
 
 with scenarios
@@ -212,17 +212,8 @@ test "a minute after the device's midnight, each screen shows just what a reload
 
 const flag = "Same name as another student"
 
-data Lises { id: Text, noether: TestClient, lises: List<(TestClient, Text)> }
-
-// The exam has started, and two Lises and Max are waiting.
-fn two_lises() -> Lises {
-  noether = professor()
-  id = set_exam(noether)
-  lise = enrolled_as(noether, id, "lise", "Lise Meitner")
-  lm = enrolled_as(noether, id, "lm", "lise  MEITNER")
-  _ = enrolled_as(noether, id, "max", "Max")
-  noether.send(Server.exam_day.start(id))
-  Lises { id, noether, lises: [lise, lm] }
+fn two_lises() -> Room {
+  waiting_room("Lise Meitner", [("lm", "lise  MEITNER"), ("max", "Max")])
 }
 
 fn flagged_addresses(office: BrowserTab) -> List<Text> {
@@ -231,7 +222,7 @@ fn flagged_addresses(office: BrowserTab) -> List<Text> {
 
 test "calling everyone in is refused until a namesake's extra seat is removed" with test_tabs {
   play(() => {
-    Lises { id, noether, .. } = two_lises()
+    Room { id, noether, .. } = two_lises()
     office = noether.open_tab("/teach/{id}/students")
     office.click("Call everyone in")
     office.click("Call them")
@@ -255,7 +246,8 @@ test "calling everyone in is refused until a namesake's extra seat is removed" w
 test "namesakes who are called by hand both draw, and only the professor sees the flag"
     with test_tabs {
   play(() => {
-    Lises { id, noether, lises } = two_lises()
+    Room { id, noether, lise, lise_id, classmates } = two_lises()
+    lises = [(lise, lise_id), classmates["lm"]]
     for (_, student_id) in lises {
       expect noether.send(Server.exam_day.call_everyone(id)) fails e and e.kind is :invalid
       noether.send(Server.exam_day.call(id, student_id, true))
@@ -309,13 +301,16 @@ test "a latecomer who takes the name of someone who has drawn is a namesake, but
 
 test "the refusal gives each name that someone is waiting under, and no other" {
   play(() => {
-    Lises { id, noether, lises } = two_lises()
+    Room { id, noether, lise_id, classmates, .. } = two_lises()
     _ = enrolled_as(noether, id, "born", "MAX")
     calling = Server.exam_day.call_everyone(id)
     maxes = "“Max” (max@example.com, born@example.com)."
     expect noether.send(calling) fails e
       and e.message.contains(": “Lise Meitner” (lise@example.com, lm@example.com); {maxes}")
-    for (_, student_id) in lises { noether.send(Server.exam_day.call(id, student_id, true)) }
+    for student_id in [lise_id, classmates["lm"].1] {
+      noether.send(Server.exam_day.call(id, student_id, true))
+    }
+
     expect noether.send(calling) fails e and e.message.contains(": {maxes}")
   })
 }

@@ -43,7 +43,7 @@ test "the professor follows an oral from the draw, and marks one topic at a time
 
 test "marks from a screen that's behind don't overwrite newer ones" {
   play(() => {
-    Room { id, noether, lise, lise_id } = room()
+    Room { id, noether, lise, lise_id, .. } = room()
     _ = sit(lise, id)
     late = giving_marks(noether, id, lise_id, [3, 3])
     _ = noether.send(giving_marks(noether, id, lise_id, [9, 9]))
@@ -54,7 +54,7 @@ test "marks from a screen that's behind don't overwrite newer ones" {
 
 test "only the exam's professor marks, and only the topics that were chosen" {
   play(() => {
-    Room { id, noether, lise, lise_id } = room()
+    Room { id, noether, lise, lise_id, .. } = room()
     expect noether.send(giving_marks(noether, id, lise_id, [])) fails e
       and e.message == "They haven't chosen their topics yet."
 
@@ -77,7 +77,7 @@ test "only the exam's professor marks, and only the topics that were chosen" {
 
 test "a student sees their own marks and comments once they're released" with test_tabs {
   play(() => {
-    Room { id, noether, lise, lise_id } = room()
+    Room { id, noether, lise, lise_id, .. } = room()
     (max, max_id) = enrolled(noether, id, "max")
     noether.send(Server.exam_day.call(id, max_id, true))
     ([a, b], _) = (sit(lise, id), sit(max, id)) else panic("two are chosen")
@@ -111,7 +111,7 @@ test "a student sees their own marks and comments once they're released" with te
 
 test "someone who sits the exam after the release sees no marks until they have them all" {
   play(() => {
-    Room { id, noether, lise, lise_id } = room()
+    Room { id, noether, lise, lise_id, .. } = room()
     releasing = Server.exam_day.release_marks(id, true)
     expect noether.send(releasing) fails e and e.message.contains("Nobody has drawn yet")
     _ = sit(lise, id)
@@ -126,7 +126,7 @@ test "someone who sits the exam after the release sees no marks until they have 
 
 test "the spreadsheet has a row for each student, marked or not" with test_tabs {
   play(() => {
-    Room { id, noether, lise, lise_id } = room("T1\nT2\nT3")
+    Room { id, noether, lise, lise_id, .. } = room("T1\nT2\nT3")
     _ = (sit(lise, id), enrolled(noether, id, "abdus"))
     [a, b, c] = drawn_by(lise, id) else panic("three are drawn")
     _ = noether.send(giving_marks(noether, id, lise_id, [9, 6.5]))
@@ -154,7 +154,7 @@ fn first_row(owner: TestClient, id: Str) -> (Text, List<Text>) {
 
 test "the question and the spreadsheet tell apart two topics with one title" with test_tabs {
   play(() => {
-    Room { id, noether, lise, lise_id } = room(two_scatterings)
+    Room { id, noether, lise, lise_id, .. } = room(two_scatterings)
     lise.send(Server.orals.draw(id))
     tab = lise.open_tab("/exams/{id}/day")
     for number in [1, 3] { tab.click("Answer topic {number}") }

@@ -17,7 +17,7 @@ import ./study
 import ./topics
 import ./helpers/accounts { id_of, professor, rename }
 import ./helpers/exam_setup { code_of, five_topics, set_exam, topics_of }
-import ./helpers/rooms { drawn_by, enrolled }
+import ./helpers/rooms { Room, drawn_by, enrolled }
 
 type Who = lise | max
 type Score = Int where -1 <= it <= 11
@@ -233,15 +233,17 @@ fn points_for(score: Int?) -> Points? { score.map(it => Points.units(100 * it)) 
 
 // ## The server
 
-data Class { id: Text, noether: TestClient, students: List<(TestClient, Text)> }
+fn Room.client(self, who: Who) -> TestClient {
+  if who is :lise { @lise } else { @classmates[who.name].0 }
+}
 
-fn Class.client(self, who: Who) -> TestClient { @students[Int(who)].0 }
-
-fn Class.id_of(self, who: Who) -> Text { @students[Int(who)].1 }
+fn Room.id_of(self, who: Who) -> Text {
+  if who is :lise { @lise_id } else { @classmates[who.name].1 }
+}
 
 // Returns the reply's status.
-fn Class.send(self, step: Step, model: Model) -> Int {
-  Class { id, noether, .. } = self
+fn Room.send(self, step: Step, model: Model) -> Int {
+  Room { id, noether, .. } = self
   listed = topics_of(noether, id)
   reply = match step {
     :add_topic => noether.post_call(Server.topics.add(id, "New {model.added}"))
@@ -298,7 +300,7 @@ fn Class.send(self, step: Step, model: Model) -> Int {
   reply.status()
 }
 
-fn Class.expect_to_show(self, model: Model) {
+fn Room.expect_to_show(self, model: Model) {
   roster = @noether.send(Server.roster.list(@id))
   expect roster.size == model.students.count(it => it.has_seat)
   for who in Who.all {
@@ -355,7 +357,9 @@ test "the server allows, refuses and shows just what a plain model does" (
   play(() => {
     noether = professor()
     id = set_exam(noether, "Optics:\nSpin\nLasers\nMatter:\nPhonons\nPlasmas\nQuarks")
-    class = Class { id, noether, students: Who.all.map(who => enrolled(noether, id, who.name)) }
+    (lise, lise_id) = enrolled(noether, id, "lise")
+    var server = Room { id, noether, lise, lise_id }
+    server.classmates["max"] = enrolled(noether, id, "max")
     var model = Model { titles: five_topics.lines().map(line => Text(line)) }
 
     // Half the runs begin with namesakes, and each ends by trying to call everyone in, before and
@@ -365,15 +369,15 @@ test "the server allows, refuses and shows just what a plain model does" (
     var opening = [first, :set_numbers(plan)] + usual_day[..head_start].list()
     if absentee is some(who) { opening.push(:record_absence(who)) }
     for step in opening + steps + ending {
-      status = class.send(step, model)
+      status = server.send(step, model)
       if model.allows(step) {
         expect status == 200
-        model.follow(step, class.students.map(it => drawn_by(it.0, id) catch _ { [] }))
+        model.follow(step, Who.all.map(who => drawn_by(server.client(who), id) catch _ { [] }))
       } else {
         expect status is 400 | 403 | 404
       }
 
-      class.expect_to_show(model)
+      server.expect_to_show(model)
     }
   })
 }

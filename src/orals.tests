@@ -127,7 +127,7 @@ test "nobody draws until they're called in" {
 
 test "there's no way round to a second draw" {
   play(() => {
-    Room { id, noether, lise, lise_id } = room(many_topics())
+    Room { id, noether, lise, lise_id, .. } = room(many_topics())
     lise.send(Server.orals.draw(id))
     first = drawn_by(lise, id)
     expect lise.send(Server.seats.leave(id)) fails e and e.message.contains("You've drawn")

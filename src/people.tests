@@ -48,7 +48,7 @@ test "an admin can disable another, even the first, but not themselves" with sce
 test "only an admin disables or enables a student, and only they are shown the buttons"
     with scenarios, test_tabs {
   play(() => {
-    Room { id, noether, lise, lise_id } = room()
+    Room { id, noether, lise, lise_id, .. } = room()
     professors = [professor("born"), noether]
     for staff in professors {
       expect staff.send(Server.people.set_disabled(lise_id, true)) fails e and e.kind is :forbidden

@@ -1,4 +1,4 @@
-// A student's screens for an exam by area. The figures are the owner's.
+// A student's screens for an exam by area.
 import test_tabs { BrowserTab, css }
 import server/scenarios { TestClient, becomes_true, wait }
 import ./exam_day
@@ -208,7 +208,7 @@ test "there's no practice draw while the numbers don't fit, and it follows new o
 
 test "a student whose choice is short is told where, chooses again and is marked" with test_tabs {
   play(() => {
-    Room { id, noether, lise, lise_id } = room_by_area()
+    Room { id, noether, lise, lise_id, .. } = room_by_area()
     tab = lise.open_tab("/exams/{id}/day")
     tab.click("Draw my topics")
     [c1, c2, e1, _, q1, _, s1, _] = drawn_by(lise, id).sorted() else panic("eight are drawn")

@@ -19,7 +19,7 @@ const question = "Discard what you haven't saved?"
 test "an unsaved correction stops a release, and is only dropped if she discards it"
     with test_tabs {
   play(() => {
-    Room { id, noether, lise, lise_id } = room(four_fields())
+    Room { id, noether, lise, lise_id, .. } = room(four_fields())
     box: Text = "Mark for topic {sit(lise, id)[0]}"
     _ = noether.send(giving_marks(noether, id, lise_id, [2, 8]))
     oral: Text = "/teach/{id}/students/{lise_id}"
@@ -169,7 +169,7 @@ fn Exit.try_in(self, office: BrowserTab) {
 // She comes from her list of students, so that Back has somewhere to go.
 fn open(screen: Screen) -> BrowserTab {
   if screen is :oral {
-    Room { id, noether, lise, lise_id } = room("A\nB\nC")
+    Room { id, noether, lise, lise_id, .. } = room("A\nB\nC")
     lise.send(Server.orals.draw(id))
     lise.send(Server.orals.choose(id, [1, 2]))
     _ = noether.send(giving_marks(noether, id, lise_id, [2, 8]))

@@ -27,9 +27,16 @@ pub fn enrolled_as(owner: TestClient, id: Str, login: Str, name: Str) -> (TestCl
   (student, student_id)
 }
 
-// An exam that has started, in which Lise has been called in.
-pub data Room { id: Text, noether: TestClient, lise: TestClient, lise_id: Text }
+// Noether's exam and its people. Each classmate is under their login, with their id.
+pub data Room {
+  id: Text,
+  noether: TestClient,
+  lise: TestClient,
+  lise_id: Text,
+  classmates: Map<Text, (TestClient, Text)> = Map(),
+}
 
+// The exam has started, and Lise has been called in.
 pub fn room(lines: Str = five_topics, format: Format = Format {}) -> Room {
   noether = professor()
   open_room(noether, set_exam(noether, lines, format))
@@ -45,6 +52,17 @@ fn open_room(noether: TestClient, id: Str) -> Room {
   noether.send(Server.exam_day.start(id))
   noether.send(Server.exam_day.call(id, lise_id, true))
   Room { id, noether, lise, lise_id }
+}
+
+// The exam has started, and everyone is waiting. Each of the `others` is a login and a name.
+pub fn waiting_room(lises_name: Str, others: [(Str, Str)], lines: Str = five_topics) -> Room {
+  noether = professor()
+  id = set_exam(noether, lines)
+  (lise, lise_id) = enrolled_as(noether, id, "lise", lises_name)
+  var classmates = Map<Text, (TestClient, Text)>()
+  for (login, name) in others { classmates[login] = enrolled_as(noether, id, login, name) }
+  noether.send(Server.exam_day.start(id))
+  Room { id, noether, lise, lise_id, classmates }
 }
 
 // One column of the professor's list of students, in the order that they signed up.
