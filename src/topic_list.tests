@@ -1,3 +1,5 @@
+import ./helpers/typing { Phrase, Style }
+
 fn titles(lines: Str) -> List<Text> { parse(lines).map(wording => Text(wording.title)) }
 
 expect parse("Waves\n\nOptics:\n Lenses \r\nFluids :\nLift") == [
@@ -43,97 +45,6 @@ test "a list can have 300 topics and no more" {
 }
 
 // ## However it's typed
-// The claims compare topics with `name_of`, as the code does, so they can't say that it's right.
-// These tests begin with what a reader sees, and type it in any way that looks the same.
-
-table Gap  | text: Str {
-  space    | " "
-  spaces   | "   "
-  tab      | "\t"
-  no_break | "\u{a0}"
-  thin     | "\u{2009}"
-  braille  | "\u{2800}"
-  mixed    | " \u{200b} "
-}
-
-table Unseen  | text: Str {
-  nothing     | ""
-  soft_hyphen | "\u{ad}"
-  zero_width  | "\u{200b}"
-  direction   | "\u{200e}"
-  joiner      | "\u{2060}"
-  file_start  | "\u{feff}"
-  filler      | "\u{3164}"
-  null        | "\u{0}"
-  control     | "\u{9f}"
-}
-
-type Capitals = as_written | english | turkish
-
-data Style { gap: Gap, unseen: Unseen, is_padded: Bool, capitals: Capitals, splits_accents: Bool }
-
-// No two of these read the same, though some come close.
-table Phrase | text: Str {
-  plain      | "Bose gas"
-  run_on     | "Bosegas"
-  longer     | "Bose gas 2"
-  numbered   | "3 body problem"
-  decimal    | "1.5 T magnets"
-  accented   | "Amp\u{e8}re law"
-  bare       | "Ampere law"
-  turkish    | "Işık girişimi"
-  stressed   | "F\u{ed}sica"
-  unstressed | "Fisica"
-  dotted     | "\u{17c} decay"
-  undotted   | "z decay"
-}
-
-fn Style.typed(self, text: Str) -> Text {
-  var typed = if @is_padded { "{@unseen.text}{@gap.text}" } else { "" }
-  cased: Text = match @capitals {
-    :as_written => text
-    :english => unicode.upper(text)
-    :turkish => unicode.upper(text.replace("i", "İ"))
-  }
-
-  letters: Text = if @splits_accents { unicode.nfd(cased) } else { cased }
-  for letter in letters.chars {
-    typed.add(if letter == ' ' { Text(@gap.text) } else { "{letter}{@unseen.text}" })
-  }
-
-  if @is_padded { typed.add(@gap.text) }
-  typed
-}
-
-fn topic_in(id: Str, style: Style, area: Phrase, title: Phrase) -> Topic {
-  Topic { id, wording: Wording { title: style.typed(title.text), area: style.typed(area.text) } }
-}
-
-test "two topics can be listed just when they read differently" (
-  area: Phrase,
-  title: Phrase,
-  first_style: Style,
-  second_style: Style,
-) {
-  first = topic_in("a", first_style, area, title)
-  for other in Phrase.all {
-    expect are_different([copy first, topic_in("b", second_style, area, other)]) == (other != title)
-    expect are_different([copy first, topic_in("b", second_style, other, title)]) == (other != area)
-  }
-}
-
-// The table above has a few of each kind, and this tries all that Unicode has below U+10000.
-test "no character reads differently in capitals, or shows if it's a control or is ignorable" {
-  for code in 0..0x10000 {
-    c = Char.of(code) else continue
-    expect as_read(unicode.upper("{c}")) == as_read("{c}")
-    if c.is_space() {
-      expect as_read("a{c}b") == as_read("a b")
-    } else if unicode.category(c) is :control or unicode.is_default_ignorable(c) {
-      expect as_read("{c}Rene{c}\u{301}{c} I{c}\u{307}pek") == as_read("Ren\u{e9} ipek")
-    }
-  }
-}
 
 table Marker  | text: Str {
   absent      | ""

@@ -3,6 +3,8 @@ import csv
 import test_tabs { BrowserTab, css }
 import server/scenarios { wait }
 
+pub const namesake_flag = "Same name as another student"
+
 // Clicks each in turn, and waits, since the page takes a press just after a save for a double
 // press.
 pub fn press(tab: BrowserTab, targets: [Str]) {
