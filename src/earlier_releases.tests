@@ -8,8 +8,9 @@ import ./main { play_on }
 import ./roster
 import ./study
 import ./helpers/accounts { rename, signed_in }
-import ./helpers/exam_setup { numbering, topics_of }
+import ./helpers/exam_setup { numbering, remove_last_topic, topics_of }
 import ./helpers/rooms { column, drawn_by, giving_marks }
+import ./helpers/screens { panel }
 
 with scenarios
 
@@ -60,6 +61,31 @@ test "after an upgrade, an exam that has started has all its data, and goes on a
   })
 }
 
+test "after an upgrade, the chance in an exam that has started goes by the areas that it had"
+    with test_tabs {
+  after_upgrade(upgraded => {
+    Upgraded { noether, started_id, preparing_id } = upgraded
+    tab = signed_in("lise").open_tab("/exams/{started_id}/prepare")
+    expect tab.texts(css(".area h2 > *")) == ["Işık", "1 of 2", "IŞIK", "0 of 2"]
+    expect panel(tab) == [
+      "0%",
+      "Exactly 0 of 4 possible draws",
+      "One more in IŞIK adds 25.0 points, to make it 25.0%.",
+    ]
+    tab.click("Lasers")
+    expect panel(tab) == [
+      "25.0%",
+      "Exactly 1 of 4 possible draws",
+      "One more in Işık adds 25.0 points, to make it 50.0%.",
+    ]
+
+    office = noether.open_tab("/teach/{started_id}/topics")
+    expect office.texts(css(".area-table td")) == ["Işık", "2", "1", "1", "IŞIK", "2", "1", "1"]
+    office.visit("/teach/{preparing_id}/topics")
+    expect office.texts(css(".area-table td")) == ["Işık", "4", "–", "–"]
+  })
+}
+
 test "a draw from before an upgrade keeps the name that its student had then" {
   after_upgrade(upgraded => {
     rename(signed_in("lise"), "Fritz")
@@ -93,5 +119,14 @@ test "in an exam that hasn't started, two areas that now read the same are one, 
     _ = noether.send(numbering(noether, id, [(3, 1)], 2))
     noether.send(Server.exam_day.start(id))
     expect noether.send(Server.exams.one(id)).areas.map(it => it.topic_numbers) == [[1, 2, 3, 4]]
+  })
+}
+
+test "that one area still has no numbers once its topics have all been removed" {
+  after_upgrade(upgraded => {
+    Upgraded { noether, preparing_id: id, .. } = upgraded
+    for _ in 0..4 { remove_last_topic(noether, id) }
+    expect noether.send(Server.exam_day.start(id)) fails e
+      and e.message == "The numbers don't fit the list. “Işık” has no numbers."
   })
 }

@@ -2,14 +2,15 @@
 // two, three and four prepared, 3, 7 and all 10 of those hold two or more.
 import calls { Seen }
 import tasks
-import test_tabs { css }
+import test_tabs { BrowserTab, css }
 import server/scenarios { becomes_true, wait }
+import ./exams { NewExam }
 import ./main { play }
 import ./roster
 import ./seats
 import ./topics
 import ./helpers/accounts { professor }
-import ./helpers/exam_setup { code_of, four_fields, set_exam, topics_of }
+import ./helpers/exam_setup { code_of, details_on, four_fields, set_exam, topics_of }
 import ./helpers/rooms { enrolled, lises_ticks, tick_all }
 import ./helpers/screens { panel }
 
@@ -104,6 +105,38 @@ test "the chance follows the professor's list, and a removed topic's tick doesn'
       () => tab.is_visible("You'll see your chance once the list has at least 3 topics."),
     )
   })
+}
+
+test "there's no chance or practice draw until the list is as long as the draw" with test_tabs {
+  play(() => {
+    noether = professor()
+    id = noether.send(Server.exams.set(NewExam { details: details_on("2027-03-15") }))
+    (lise, _) = enrolled(noether, id, "lise")
+    tab = lise.open_tab("/exams/{id}/prepare")
+    expect tab.is_visible("noether hasn't listed any topics yet.")
+    expect_list_to_be_unfinished(tab, id)
+
+    noether.send(Server.topics.add(id, "Spin\nLasers"))
+    tick_all(lise, id, [1, 2])
+    tab.visit("/exams/{id}/prepare")
+    expect tab.is_visible("You'll see your chance once the list has at least 3 topics.")
+    expect_list_to_be_unfinished(tab, id)
+
+    noether.send(Server.topics.add(id, "Quarks"))
+    tab.visit("/")
+    expect tab.texts(css(".card-foot")) == ["100% chance, with 2 of 3 prepared"]
+    tab.visit("/exams/{id}/day")
+    tab.click("Try a practice draw")
+    expect tab.has_text(css(".verdict"), "You've prepared 2 of these, which is enough.")
+  })
+}
+
+fn expect_list_to_be_unfinished(tab: BrowserTab, id: Str) {
+  tab.visit("/")
+  expect tab.texts(css(".card-foot")) == ["The topics are still being written."]
+  tab.visit("/exams/{id}/day")
+  expect tab.is_visible("Your draw will open here when you're called in.")
+  expect not tab.is_visible("Try a practice draw")
 }
 
 test "the list is in areas, and can be narrowed without changing the chance" with test_tabs {

@@ -7,7 +7,7 @@ import ./main { play }
 import ./orals
 import ./helpers/accounts { professor, signed_in }
 import ./helpers/exam_setup { four_fields, set_exam, set_exam_by_area }
-import ./helpers/rooms { Room, giving_marks, room, sit }
+import ./helpers/rooms { Room, enrolled, giving_marks, room, sit }
 import ./helpers/screens { press }
 
 with scenarios
@@ -65,6 +65,24 @@ test "an unsaved number or switch stops a start" with test_tabs {
     press(office, ["Save the numbers", "Start the exam", "Start"])
     exam = noether.send(Server.exams.one(id))
     expect exam.stage is :examining and exam.format.top_mark == 30
+  })
+}
+
+test "unsaved details don't stop a start, and aren't saved by it" with test_tabs {
+  play(() => {
+    noether = professor()
+    id = set_exam(noether, "Spin\nLasers\nQuarks")
+    office = noether.open_tab("/teach/{id}/students/{enrolled(noether, id, "lise").1}")
+    expect office.is_visible("You can call them in once you've started the exam.")
+    press(office, ["Settings"])
+    office.type("Notes for students", "Room 12")
+    press(office, ["Start the exam", "Start"])
+    expect office.address() == "/teach/{id}/students" and office.count(css("dialog")) == 0
+    expect noether.send(Server.exams.one(id)).details.notes == ""
+    press(office, ["Settings"])
+    expect office.is_visible(
+      "The exam has started, so its numbers are fixed: 3 drawn, 2 to answer, and marks out of 10."
+    )
   })
 }
 

@@ -47,7 +47,7 @@ pub fn room_by_area(answered: Int = 4) -> Room {
   open_room(noether, set_exam_by_area(noether, answered: answered))
 }
 
-fn open_room(noether: TestClient, id: Str) -> Room {
+pub fn open_room(noether: TestClient, id: Str) -> Room {
   (lise, lise_id) = enrolled(noether, id, "lise")
   noether.send(Server.exam_day.start(id))
   noether.send(Server.exam_day.call(id, lise_id, true))
