@@ -1,14 +1,10 @@
 // The areas of an exam that draws by area, and what they ask of a draw and a choice.
-import ./paper { DrawCount, DrawSize, Format, TopMark }
+import ./paper { AreaName, DrawCount, DrawSize, Format, TopMark }
 
 // `name` is empty for the topics that have no area. `drawn` is 0 until the professor has given the
 // area its numbers, and `topic_numbers` is empty if they've since removed all of its topics.
-pub data Area {
-  key name: paper.Area,
-  topic_numbers: List<Int>,
-  drawn: DrawCount,
-  minimum: DrawCount,
-} where minimum <= drawn
+pub data Area { key name: AreaName, topic_numbers: List<Int>, drawn: DrawCount, minimum: DrawCount }
+  where minimum <= drawn
 
 // No topic is in two areas, or in one area twice.
 pub spec fn are_apart(areas: [Area]) -> Bool {
@@ -69,7 +65,7 @@ fn misfit(area: Area) -> Text {
 // ## What a professor fills in
 
 // A number is none while its field is blank.
-pub data Entry { key area: paper.Area, drawn: Int?, minimum: Int? }
+pub data Entry { key area: AreaName, drawn: Int?, minimum: Int? }
 
 pub data Numbers { entries: List<Entry>, answered: DrawSize, top_mark: TopMark }
 

@@ -1,7 +1,7 @@
 // Draws topics by their numbers, as balls are drawn from an urn.
 import ./areas { Area }
 import ./lottery_proofs { are_reaches, full_urn, taken_from, topics_on }
-import ./paper { DrawSize }
+import ./paper { DrawCount, DrawSize }
 
 // Every set of `size` numbers from 1 to `topic_count` is equally likely. The last two claims say
 // that a draw depends on nothing but one fair reach for each ball, and lottery_proofs.stet shows
@@ -27,22 +27,30 @@ pub fn draw(topic_count: Size, size: Size) -> List<Int> {
   draw_by(topic_count, reaches)
 }
 
-// Each area has an urn of its own. With no areas, one urn has the whole list.
-pub fn urns_for(by_area: [Area], topic_count: Size, drawn: DrawSize) -> List<Area> {
-  claim if by_area.is_empty() {
+// One part of a draw: `drawn` of these topics.
+pub data Urn { topic_numbers: List<Int>, drawn: DrawCount }
+
+// Each area in the draw has an urn of its own. A whole list has none of those, and is one urn.
+pub fn urns_for(areas_in_draw: [Area], topic_count: Size, drawn: DrawSize) -> List<Urn> {
+  claim if areas_in_draw.is_empty() {
     result.size == 1
       and result[0].topic_numbers == full_urn(topic_count)
       and result[0].drawn == drawn
   } else {
-    result == by_area
+    result.size == areas_in_draw.size and every at, area in areas_in_draw {
+      result[at].topic_numbers == area.topic_numbers and result[at].drawn == area.drawn
+    }
   }
 
-  if not by_area.is_empty() { return by_area }
-  [Area { name: "", topic_numbers: List.filled_by(topic_count, i => i + 1), drawn, minimum: 0 }]
+  if areas_in_draw.is_empty() {
+    return [Urn { topic_numbers: List.filled_by(topic_count, i => i + 1), drawn }]
+  }
+
+  areas_in_draw.map(area => Urn { topic_numbers: area.topic_numbers, drawn: area.drawn })
 }
 
 // The draw is one fair draw from each urn in turn, and depends on nothing else.
-pub fn draw_from_each(urns: [Area]) -> List<Int> {
+pub fn draw_from_each(urns: [Urn]) -> List<Int> {
   claim before draw(count, size) {
     urns.get(draw.calls.size) is some(next)
       and count == next.topic_numbers.size

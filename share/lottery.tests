@@ -14,9 +14,9 @@ test "each set of topics comes from equally many ways of reaching in" {
 
 // Each of the 3 × 3 draws should come 2,000 times, with the same deviation as below.
 test "draws by area are spread evenly" {
-  urns: List<Area> = [
-    Area { name: "Optics", topic_numbers: [1, 4, 6], drawn: 2, minimum: 0 },
-    Area { name: "Matter", topic_numbers: [2, 3, 5], drawn: 1, minimum: 0 },
+  urns: List<Urn> = [
+    Urn { topic_numbers: [1, 4, 6], drawn: 2 },
+    Urn { topic_numbers: [2, 3, 5], drawn: 1 },
   ]
 
   var counts = Map<List<Int>, Int>()

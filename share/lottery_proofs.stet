@@ -1,6 +1,6 @@
 // What "every draw is equally likely" means, and why lottery.stet's urn gives that. None of this is
 // run.
-import ./areas { Area }
+import ./lottery { Urn }
 
 pub spec fn full_urn(topic_count: Int) -> [Int] { range_list(1, topic_count + 1) }
 
@@ -17,8 +17,8 @@ pub spec fn taken_from(urn: [Int], reaches: [Int]) -> [Int] {
   [urn[reach]] + taken_from(urn.without(reach), reaches[1..])
 }
 
-// `balls` has those that came from each urn, where ball 1 stands for its area's first topic.
-pub spec fn topics_on(urns: [Area], balls: [List<Int>]) -> [Int] {
+// `balls` has those that came from each urn, where ball 1 stands for its first topic.
+pub spec fn topics_on(urns: [Urn], balls: [List<Int>]) -> [Int] {
   decreases balls.size
 
   last = balls.last() else return []

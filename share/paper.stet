@@ -25,7 +25,7 @@ pub data Format {
 } where answered <= drawn, "Students can't answer more topics than they draw."
 
 // Each student draws `drawn` topics from this area, and answers at least `minimum` of those.
-pub data Quota { area: Area, drawn: DrawSize, minimum: DrawCount } where minimum <= drawn
+pub data Quota { area: AreaName, drawn: DrawSize, minimum: DrawCount } where minimum <= drawn
 
 pub fn Format.is_by_area(self) -> Bool { not @quotas.is_empty() }
 
@@ -36,10 +36,10 @@ pub const max_topics = 300
 pub type TopicTitle = Text
   where not it.is_blank() and it.char_count() <= 200, "Enter a topic of up to 200 characters."
 
-pub type Area = Text where it.char_count() <= 60, "Keep the area to 60 characters."
+pub type AreaName = Text where it.char_count() <= 60, "Keep the area to 60 characters."
 
 // `area` is the heading that a topic comes under, such as "Optics", or is empty.
-pub data Wording { title: TopicTitle, area: Area = "" }
+pub data Wording { title: TopicTitle, area: AreaName = "" }
 
 // A topic keeps its id when it's reworded or moved. Its number is its place in the list, from 1.
 pub data Topic { key id: Text, wording: Wording }

@@ -1,8 +1,8 @@
 // A student's turn: they draw their topics, and choose which to answer.
 import calls
 import server/backend { After, Tx, User }
-import ../share/areas { Area }
-import ../share/lottery
+import ../share/areas
+import ../share/lottery { Urn }
 import ./access
 import ./state { database, Choice, Draw, State }
 
@@ -23,7 +23,7 @@ export mutation draw(user: User, exam_id: Text) -> After<NewDraw, ()> {
   After(NewDraw { exam_id, urns, numbers: lottery.draw_from_each(urns) })
 }
 
-data NewDraw { exam_id: Text, urns: List<Area>, numbers: List<Int> }
+data NewDraw { exam_id: Text, urns: List<Urn>, numbers: List<Int> }
 
 NewDraw is backend.Change {
   fn save(self, _user: User, edit db: State, edit tx: Tx) {

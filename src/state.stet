@@ -6,7 +6,7 @@ import server/private_rows { Private }
 import server/saved_state
 import server/store
 import ../share/areas { Area }
-import ../share/lottery
+import ../share/lottery { Urn }
 import ../share/marks { Mark }
 import ../share/paper { Details, Format, Topic }
 import ../share/progress { Progress, Stage }
@@ -41,7 +41,7 @@ pub fn Exam.areas(self) -> List<Area> {
   if @format.is_by_area() { @listed_areas() } else { [] }
 }
 
-pub fn Exam.urns(self) -> List<Area> { lottery.urns_for(@areas(), @topics.size, @format.drawn) }
+pub fn Exam.urns(self) -> List<Urn> { lottery.urns_for(@areas(), @topics.size, @format.drawn) }
 
 pub fn Exam.areas_fit(self) -> Bool { areas.fit(@areas(), @format) }
 

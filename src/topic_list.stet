@@ -1,16 +1,16 @@
 // Reads a pasted list of topics, and checks a list before it's saved.
 import calls
 import unicode
-import ../share/paper { Area, Topic, TopicTitle, Wording, max_topics }
+import ../share/paper { AreaName, Topic, TopicTitle, Wording, max_topics }
 import ./reading { as_read, is_gap, is_invisible }
 
 // Each line is a topic, except that one which ends in a colon names the area of those below it.
 pub fn parse(lines: Str) -> List<Wording> {
-  var wordings = List<Wording>(), area: Area = ""
+  var wordings = List<Wording>(), area: AreaName = ""
   for index, raw_line in lines.lines() {
     line = trimmed(without_marker(raw_line))
     if line.strip_suffix(":") is some(heading) {
-      area = Area.of(trimmed(heading)) else fail calls.invalid(
+      area = AreaName.of(trimmed(heading)) else fail calls.invalid(
         "Line {index + 1} is too long for an area. The limit is 60 characters."
       )
     } else if has_letter_or_digit(line) {
