@@ -1,4 +1,4 @@
-// The areas of an exam that draws by area, and what they ask of a draw and a choice.
+// The areas of a list, and what they ask of a draw and a choice in an exam by area.
 import ./paper { AreaName, DrawCount, DrawSize, Format, TopMark }
 
 // `name` is empty for the topics that have no area. `drawn` is 0 until the professor has given the
@@ -14,6 +14,8 @@ pub spec fn are_apart(areas: [Area]) -> Bool {
     }
   }
 }
+
+pub fn Area.has_numbers(self) -> Bool { @drawn > 0 }
 
 pub fn label(name: Str) -> Text {
   if name.is_empty() { "No area" } else { name }
@@ -58,7 +60,7 @@ pub fn misfits(areas: [Area]) -> Text {
 }
 
 fn misfit(area: Area) -> Text {
-  if area.drawn == 0 { return "“{label(area.name)}” has no numbers." }
+  if not area.has_numbers() { return "“{label(area.name)}” has no numbers." }
   "“{label(area.name)}” has too few topics: it draws {area.drawn} and has {area.topic_numbers.size}."
 }
 
@@ -72,7 +74,7 @@ pub data Numbers { entries: List<Entry>, answered: DrawSize, top_mark: TopMark }
 // There's an entry for each area that's on the list.
 pub fn numbers_of(areas: [Area], format: Format) -> Numbers {
   entries = areas.filter(area => not area.topic_numbers.is_empty()).map(area => {
-    if area.drawn == 0 { return Entry { area: area.name, drawn: none, minimum: none } }
+    if not area.has_numbers() { return Entry { area: area.name, drawn: none, minimum: none } }
     Entry { area: area.name, drawn: area.drawn, minimum: area.minimum }
   })
 

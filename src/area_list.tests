@@ -75,7 +75,7 @@ test "areas that differ only in their Turkish capitals are one, before and after
     noether = professor()
     id = set_exam_by_area(noether, "Işık:\nSpin\nIŞIK:\nLasers", [(2, 1)], 1)
     if each(false, true) { noether.send(Server.exam_day.start(id)) }
-    expect noether.send(Server.exams.one(id)).areas
+    expect noether.send(Server.exams.one(id)).areas_on_list
       == [Area { name: "Işık", topic_numbers: [1, 2], drawn: 2, minimum: 1 }]
   })
 }

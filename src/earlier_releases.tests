@@ -118,7 +118,8 @@ test "in an exam that hasn't started, two areas that now read the same are one, 
       and e.message == "The numbers don't fit the list. “Işık” has no numbers."
     _ = noether.send(numbering(noether, id, [(3, 1)], 2))
     noether.send(Server.exam_day.start(id))
-    expect noether.send(Server.exams.one(id)).areas.map(it => it.topic_numbers) == [[1, 2, 3, 4]]
+    expect noether.send(Server.exams.one(id)).areas_on_list.map(it => it.topic_numbers)
+      == [[1, 2, 3, 4]]
   })
 }
 

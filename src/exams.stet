@@ -1,5 +1,6 @@
 // A professor sets an exam and keeps its details up to date.
 import calls { Edit }
+import json { Json }
 import time
 import server/backend { Staff, Tx, User }
 import ../share/areas { Area, Numbers }
@@ -42,10 +43,13 @@ pub data OwnExam {
   details: Details,
   format: Format,
   topics: List<Topic>,
-  areas: List<Area>,  // A whole list has these too, for the professor to give numbers to.
+  areas_on_list: List<Area>,  // A whole list has these too, for the professor to give numbers to.
   stage: Stage,
   has_draws: Bool,
 }
+
+// A page that was opened before an upgrade is refused if a name that it's sent changes.
+pub OwnExam is Json { areas_on_list as "areas" }
 
 export query one(user: User, db: State, id: Text) -> OwnExam {
   claim succeeds == access.runs(db, user.id, user.role, id)
@@ -58,7 +62,7 @@ export query one(user: User, db: State, id: Text) -> OwnExam {
     details,
     format,
     topics,
-    areas: exam.listed_areas(),
+    areas_on_list: exam.areas_on_list(),
     stage,
     has_draws: db.draws.count_under(id) > 0,
   }
@@ -115,7 +119,7 @@ export mutation draw_by_area(
   numbers_by_area(exam)
 }
 
-fn numbers_by_area(exam: Exam) -> Numbers { areas.numbers_of(exam.listed_areas(), exam.format) }
+fn numbers_by_area(exam: Exam) -> Numbers { areas.numbers_of(exam.areas_on_list(), exam.format) }
 
 export mutation delete(edit db: State, edit tx: Tx, id: Text) {
   _ = access.exam_to_rewrite(db, tx, id)

@@ -254,7 +254,7 @@ fn Room.send(self, step: Step, model: Model) -> Int {
     :set_numbers(plan) => {
       exam = noether.send(Server.exams.one(id))
       if plan?.shares() is some(shares) {
-        was = areas.numbers_of(exam.areas, exam.format)
+        was = areas.numbers_of(exam.areas_on_list, exam.format)
         entries = shares.map(it => Entry { area: it.area, drawn: it.drawn, minimum: it.minimum })
         noether.post_call(Server.exams.draw_by_area(id, Edit.of(was, Numbers { ..was, entries })))
       } else {

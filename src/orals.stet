@@ -92,7 +92,9 @@ fn save_choice(edit db: State, tx: Tx, exam_id: Str, numbers: [Int]) {
     fail calls.invalid("Choose {exam.format.answered} of the topics that you drew.")
   }
 
-  if not exam.meets_minimums(numbers) { fail calls.invalid(areas.shortfall(exam.areas(), numbers)) }
+  if not exam.meets_minimums(numbers) {
+    fail calls.invalid(areas.shortfall(exam.areas_in_draw(), numbers))
+  }
 
   if db.choices.get(key) is some(earlier) {
     if earlier.numbers.sorted() == numbers.sorted() { return }

@@ -30,27 +30,29 @@ pub data Exam {
 
 // An exam only starts if its numbers fit its areas. So if it has started and they don't, it was
 // under an earlier release, and it goes on with the areas that it had then.
-pub fn Exam.listed_areas(self) -> List<Area> {
+pub fn Exam.areas_on_list(self) -> List<Area> {
   found = area_list.of(@topics, @format.quotas)
   if @stage is :preparing or areas.fit(found, @format) { return found }
   area_list.of(@topics, @format.quotas, reads_as_earlier: true)
 }
 
 // There are none if it draws from the whole list, where areas are only headings.
-pub fn Exam.areas(self) -> List<Area> {
-  if @format.is_by_area() { @listed_areas() } else { [] }
+pub fn Exam.areas_in_draw(self) -> List<Area> {
+  if @format.is_by_area() { @areas_on_list() } else { [] }
 }
 
-pub fn Exam.urns(self) -> List<Urn> { lottery.urns_for(@areas(), @topics.size, @format.drawn) }
+pub fn Exam.urns(self) -> List<Urn> {
+  lottery.urns_for(@areas_in_draw(), @topics.size, @format.drawn)
+}
 
-pub fn Exam.areas_fit(self) -> Bool { areas.fit(@areas(), @format) }
+pub fn Exam.areas_fit(self) -> Bool { areas.fit(@areas_in_draw(), @format) }
 
 pub fn Exam.is_full_draw(self, numbers: [Int]) -> Bool {
   claim result
     == (@is_from_list(numbers)
-      and (every area in @areas() { area.count_in(numbers) == area.drawn }))
+      and (every area in @areas_in_draw() { area.count_in(numbers) == area.drawn }))
 
-  @is_from_list(numbers) and @areas().all(area => area.count_in(numbers) == area.drawn)
+  @is_from_list(numbers) and @areas_in_draw().all(area => area.count_in(numbers) == area.drawn)
 }
 
 pub fn Exam.is_from_list(self, numbers: [Int]) -> Bool {
@@ -65,9 +67,9 @@ pub fn Exam.is_from_list(self, numbers: [Int]) -> Bool {
 }
 
 pub fn Exam.meets_minimums(self, chosen: [Int]) -> Bool {
-  claim result == (every area in @areas() { area.count_in(chosen) >= area.minimum })
+  claim result == (every area in @areas_in_draw() { area.count_in(chosen) >= area.minimum })
 
-  areas.short_of(@areas(), chosen).is_empty()
+  areas.short_of(@areas_in_draw(), chosen).is_empty()
 }
 
 pub fn Exam.check_started(self) {

@@ -1,4 +1,5 @@
 // An exam as a student sees it, from preparing to their marks.
+import json { Json }
 import server/backend { Tx, User }
 import server/private_rows { Private }
 import ../share/areas { Area }
@@ -18,13 +19,16 @@ pub data JoinedExam {
   format: Format,
   professor: Text,
   topics: List<Topic>,
-  areas: List<Area>,  // There are none unless the exam is by area.
+  areas_in_draw: List<Area>,  // There are none unless the exam is by area.
   stage: Stage,
   progress: Progress,
   draw: OwnDraw?,
   marks: List<Mark>,     // There's one for each chosen topic, which is blank until it's released.
   prepared: List<Text>,  // The ids of the topics that they've ticked.
 }
+
+// A page that was opened before an upgrade is refused if a name that it's sent changes.
+pub JoinedExam is Json { areas_in_draw as "areas" }
 
 export query exam(user: User, db: State, id: Text) -> JoinedExam {
   claim succeeds == access.is_seated(db, user.id, id)
@@ -49,7 +53,7 @@ spec fn is_as_saved(db: State, user: User, sent: JoinedExam) -> Bool {
   db.exams.row(sent.id) is some(saved)
     and sent.topics == saved.topics
     and sent.format == saved.format
-    and sent.areas == saved.areas()
+    and sent.areas_in_draw == saved.areas_in_draw()
     and sent.prepared == access.own_ticks(db, user, sent.id)
     and (sent.progress is :absent) == (db.seats.row((sent.id, user.id))?.is_absent == true)
     and sent.draw?.numbers == db.draws.row((sent.id, user.id))?.numbers
@@ -71,7 +75,7 @@ fn shown(db: State, user: User, id: Str, joined: Exam) -> JoinedExam {
     format: joined.format,
     professor: account.name_of(db, joined.professor_id),
     topics: joined.topics,
-    areas: joined.areas(),
+    areas_in_draw: joined.areas_in_draw(),
     stage: joined.stage,
     progress: db.progress((id, user.id), visible_marks),
     draw: db.draws.get((id, user.id))

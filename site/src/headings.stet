@@ -1,17 +1,45 @@
-// Finds the headings in a list that's drawn from as a whole.
+// The headings that topics are shown under. In a whole list that's each topic's own area, as it was
+// typed. By area it's the name of the area that the topic is drawn from.
 import ../../share/areas { Area }
-import ../../share/paper { Topic }
+import ../../share/paper { Format, Topic }
+import ./wording
 
-// Each has topics that come one after another, and has no numbers of its own.
-pub fn of(topics: [Topic]) -> List<Area> {
-  var found = List<Area>()
+// A part of the checklist. `quota` says what's drawn from it, if it has numbers of its own.
+pub data Section { heading: Text?, quota: Text? = none, topic_numbers: List<Int> }
+
+// By area, there's one for each of `listed`, in the same order.
+pub fn sections(topics: [Topic], format: Format, listed: [Area]) -> List<Section> {
+  if format.is_by_area() { listed.map(section_for) } else { neighbors(topics) }
+}
+
+fn section_for(area: Area) -> Section {
+  Section {
+    heading: areas.label(area.name),
+    quota: if area.has_numbers() { wording.quota(area) } else { none },
+    topic_numbers: area.topic_numbers,
+  }
+}
+
+// A whole list keeps its order, so a section ends wherever the area changes.
+fn neighbors(topics: [Topic]) -> List<Section> {
+  var found = List<Section>()
   for at, topic in topics {
-    if found.last()?.name == topic.wording.area {
+    area = topic.wording.area
+    if at > 0 and topics[at - 1].wording.area == area {
       found[found.size - 1].topic_numbers.push(at + 1)
     } else {
-      found.push(Area { name: topic.wording.area, topic_numbers: [at + 1], drawn: 0, minimum: 0 })
+      heading: Text? = if area.is_empty() { none } else { area }
+      found.push(Section { heading, topic_numbers: [at + 1] })
     }
   }
 
   found
+}
+
+pub fn on_ticket(topic: Topic, number: Int, format: Format, listed: [Area]) -> Text {
+  if format.is_by_area() and listed.first_where(it => it.topic_numbers.has(number)) is some(area) {
+    return areas.label(area.name)
+  }
+
+  topic.wording.area
 }

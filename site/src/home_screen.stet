@@ -63,13 +63,16 @@ view JoinedExamCard(exam: JoinedExam) {
         " is your result"
       } else if exam.progress is not :waiting {
         <ProgressBadge progress={exam.progress}/>
-      } else if not areas.fit(exam.areas, exam.format) {
+      } else if not areas.fit(exam.areas_in_draw, exam.format) {
         "You'll see your chance once the areas' numbers fit the list."
       } else if @ticks.size < exam.format.drawn {
         "The topics are still being written."
       } else {
         chance = if exam.format.is_by_area() {
-          area_odds.chance_with(area_odds.standings_in(exam.areas, @ticks), exam.format.answered)
+          area_odds.chance_with(
+            area_odds.standings_in(exam.areas_in_draw, @ticks),
+            exam.format.answered,
+          )
         } else {
           odds.chance_for(@ticks, exam.format)
         }

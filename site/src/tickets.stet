@@ -1,25 +1,23 @@
 // A drawn topic, which looks like the paper ticket that it replaces.
 import ../../share/areas { Area }
-import ../../share/paper { Topic }
+import ../../share/paper { Format, Topic }
+import ./headings
 
 // `place` is how many tickets were drawn before this one, and `children` goes at the ticket's foot.
 pub view Ticket(
   topics: [Topic],
+  format: Format,
   in_areas: [Area],
   number: Int,
   place: Int,
   children: view(),
   ...li,
 ) {
-  wording = topics.get(number - 1)?.wording else return
-  drawn_from: read Area? =
-    in_areas.first_where(area => area.drawn > 0 and area.topic_numbers.has(number))
+  topic = topics.get(number - 1) else return
   <li class="ticket" style.--place={place} ...>
     <span class="ticket-number">{number}</span>
-    <small class="eyebrow">
-      {drawn_from.map(area => areas.label(area.name)) else wording.area}
-    </small>
-    <b class="ticket-title">{wording.title}</b>
+    <small class="eyebrow">{headings.on_ticket(topic, number, format, in_areas)}</small>
+    <b class="ticket-title">{topic.wording.title}</b>
     <div class="ticket-foot">children()</div>
   </li>
 }

@@ -70,7 +70,7 @@ pub fn is_two_each(numbers: [Int]) -> Bool {
 
 pub fn shown_numbers(owner: TestClient, id: Str) -> Numbers {
   exam = owner.send(Server.exams.one(id))
-  areas.numbers_of(exam.areas, exam.format)
+  areas.numbers_of(exam.areas_on_list, exam.format)
 }
 
 // The call that gives the list's areas these numbers, in order.

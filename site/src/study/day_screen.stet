@@ -50,13 +50,13 @@ view Absent(exam: JoinedExam) {
 
 view Waiting(exam: JoinedExam) {
   <div class="with-aside">
-    if not areas.fit(exam.areas, exam.format) {
+    if not areas.fit(exam.areas_in_draw, exam.format) {
       <p class="card misfits">
-        "{areas.misfits(exam.areas)} You can rehearse the draw once {exam.professor} has mended that."
+        "{areas.misfits(exam.areas_in_draw)} You can rehearse the draw once {exam.professor} has mended that."
       </p>
     } else if exam.stage is :preparing and exam.topics.size >= exam.format.drawn {
       // Once the exam starts, practice could be mistaken for the real draw, or be seen in the room.
-      <Rehearsal exam={exam} key={(exam.topics.size, exam.format.drawn, copy exam.areas)}/>
+      <Rehearsal exam={exam} key={(exam.topics.size, exam.format.drawn, copy exam.areas_in_draw)}/>
     } else {
       <div class="your-turn">
         <FaceDown count={exam.format.drawn}/>

@@ -32,10 +32,16 @@ pub view Choosing(exam: JoinedExam, draw: OwnDraw) {
         "Show my private ticks"
       </label>
     </div>
-    if exam.format.is_by_area() { <Minimums listed={exam.areas} picked={@picked}/> }
+    if exam.format.is_by_area() { <Minimums listed={exam.areas_in_draw} picked={@picked}/> }
     <ul class="tickets">
       for place, number in draw.numbers key number {
-        <Ticket topics={exam.topics} in_areas={exam.areas} number={number} place={place}>
+        <Ticket
+          topics={exam.topics}
+          format={exam.format}
+          in_areas={exam.areas_in_draw}
+          number={number}
+          place={place}
+        >
           <label class="inline-label covers">
             <input
               type="checkbox"
@@ -79,8 +85,8 @@ view ConfirmButton(exam: JoinedExam, picked: List<Int>) {
     class="primary"
     disabled={picked.size != exam.format.answered}
     on.click={
-      if not areas.short_of(exam.areas, picked).is_empty() {
-        fail calls.invalid(areas.shortfall(exam.areas, picked))
+      if not areas.short_of(exam.areas_in_draw, picked).is_empty() {
+        fail calls.invalid(areas.shortfall(exam.areas_in_draw, picked))
       }
 
       names = picked.map(number => Text("“{wording.topic_name(exam.topics, number)}”"))
@@ -112,7 +118,8 @@ pub view Chosen(exam: JoinedExam, draw: OwnDraw) {
         mark = exam.marks.first_where(it => it.number == number)
         <Ticket
           topics={exam.topics}
-          in_areas={exam.areas}
+          format={exam.format}
+          in_areas={exam.areas_in_draw}
           number={number}
           place={place}
           class.set-aside={mark is none}

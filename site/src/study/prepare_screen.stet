@@ -2,12 +2,11 @@
 import icons { Icon }
 import text_search
 import ../../../share/area_odds { Outlook, Step }
-import ../../../share/areas { Area }
+import ../../../share/areas
 import ../../../share/paper { Topic, Wording }
 import ../../../share/percent
 import ../../../src/study
-import ../headings
-import ../wording
+import ../headings { Section }
 import ./area_panel { AreaPanel }
 import ./chance_panel { ChancePanel }
 import ./frame { StudyFrame }
@@ -26,8 +25,10 @@ view PrepareScreen(id: Text) at "/exams/{id}/prepare" in StudyFrame {
     Map.of(Server.study.tick.pending, call => (call.args.topic_id, call.args.is_prepared))
   live ticks = @exam.topics.map(topic => @unsaved.get(topic.id) else @exam.prepared.has(topic.id))
 
-  live outlook: Outlook? = if @exam.format.is_by_area() and areas.fit(@exam.areas, @exam.format) {
-    area_odds.outlook(area_odds.standings_in(@exam.areas, @ticks), @exam.format.answered)
+  live sections = headings.sections(@exam.topics, @exam.format, @exam.areas_in_draw)
+  live outlook: Outlook? = if @exam.format.is_by_area()
+      and areas.fit(@exam.areas_in_draw, @exam.format) {
+    area_odds.outlook(area_odds.standings_in(@exam.areas_in_draw, @ticks), @exam.format.answered)
   } else {
     none
   }
@@ -39,7 +40,7 @@ view PrepareScreen(id: Text) at "/exams/{id}/prepare" in StudyFrame {
       <Checklist
         exam_id={id}
         topics={@exam.topics}
-        by_area={@exam.areas}
+        sections={@sections}
         ticks={@ticks}
         steps={@outlook?.steps else []}
       />
@@ -47,10 +48,15 @@ view PrepareScreen(id: Text) at "/exams/{id}/prepare" in StudyFrame {
         if not @exam.format.is_by_area() {
           <ChancePanel ticks={@ticks} format={@exam.format}/>
         } else if @outlook is some(outlook) {
-          <AreaPanel listed={@exam.areas} ticks={@ticks} format={@exam.format} outlook={outlook}/>
+          <AreaPanel
+            listed={@exam.areas_in_draw}
+            ticks={@ticks}
+            format={@exam.format}
+            outlook={outlook}
+          />
         } else {
           <p class="card misfits">
-            "{areas.misfits(@exam.areas)} You'll see your chance once {@exam.professor} has mended that."
+            "{areas.misfits(@exam.areas_in_draw)} You'll see your chance once {@exam.professor} has mended that."
           </p>
         }
       </aside>
@@ -58,18 +64,16 @@ view PrepareScreen(id: Text) at "/exams/{id}/prepare" in StudyFrame {
   }
 }
 
-// `by_area` is empty if the exam draws from the whole list.
 view Checklist(
   exam_id: Text,
   topics: List<Topic>,
-  by_area: List<Area>,
+  sections: List<Section>,
   ticks: List<Bool>,
   steps: List<Step>,
 ) {
   var search = ""
   var showing = Showing.everything
 
-  live groups = if by_area.is_empty() { headings.of(topics) } else { by_area }
   live matches = List.filled_by(topics.size, at => {
     Wording { area, title } = topics[at].wording
     text_search.contains("{area} {title}", @search)
@@ -97,27 +101,26 @@ view Checklist(
       <Icon name={icons.lock}/>"Tick what you could defend today. Only you can see your ticks."
     </p>
     if not @matches.has(true) { <p class="empty">"No topics match."</p> }
-    for area in @groups
-        if area.topic_numbers.any(number => @matches[number - 1])
-        key area.topic_numbers[0] {
+    for at, section in sections
+        if section.topic_numbers.any(number => @matches[number - 1])
+        key section.topic_numbers[0] {
+      numbers = section.topic_numbers
       <div class="area">
-        if not (area.name.is_empty() and by_area.is_empty()) {
+        if section.heading is some(heading) {
           <h2>
-            <span>{areas.label(area.name)}</span>
-            <small>
-              "{area.topic_numbers.count(number => ticks[number - 1])} of {area.topic_numbers.size}"
-            </small>
+            <span>{heading}</span>
+            <small>"{numbers.count(number => ticks[number - 1])} of {numbers.size}"</small>
           </h2>
         }
-        if area.drawn > 0 {
+        if section.quota is some(quota) {
           <p class="area-facts">
-            <span class="quota">{wording.quota(area)}</span>
-            if steps.first_where(it => by_area[it.at].name == area.name) is some(step) {
+            <span class="quota">{quota}</span>
+            if steps.first_where(it => it.at == at) is some(step) {
               <span class="gain">"One more adds " <b>"{percent.figure(step.gain)} points"</b></span>
             }
           </p>
         }
-        for number in area.topic_numbers if @matches[number - 1] key topics[number - 1].id {
+        for number in numbers if @matches[number - 1] key topics[number - 1].id {
           <TickRow
             exam_id={exam_id}
             topic={topics[number - 1]}

@@ -20,10 +20,15 @@ pub view Rehearsal(exam: JoinedExam) {
   live held = prepared_among(@numbers, @ticks)
 
   fn rehearse() {
-    @numbers =
-      lottery.draw_from_each(lottery.urns_for(exam.areas, exam.topics.size, exam.format.drawn))
+    @numbers = lottery.draw_from_each(
+      lottery.urns_for(exam.areas_in_draw, exam.topics.size, exam.format.drawn)
+    )
     @tries += 1
-    if areas.are_enough(exam.areas, prepared_among(@numbers, @ticks), exam.format.answered) {
+    if areas.are_enough(
+      exam.areas_in_draw,
+      prepared_among(@numbers, @ticks),
+      exam.format.answered,
+    ) {
       @successes += 1
     }
   }
@@ -43,7 +48,13 @@ pub view Rehearsal(exam: JoinedExam) {
     } else {
       <ul class="tickets practice">
         for place, number in @numbers key (@tries, number) {
-          <Ticket topics={exam.topics} in_areas={exam.areas} number={number} place={place}>
+          <Ticket
+            topics={exam.topics}
+            format={exam.format}
+            in_areas={exam.areas_in_draw}
+            number={number}
+            place={place}
+          >
             if @ticks.get(number - 1) == true {
               <span class="badge success">"Prepared"</span>
             } else {
@@ -66,9 +77,9 @@ fn prepared_among(numbers: [Int], ticks: [Bool]) -> List<Int> {
 }
 
 fn verdict(exam: JoinedExam, held: [Int]) -> Text {
-  if areas.are_enough(exam.areas, held, exam.format.answered) { return "which is enough" }
+  if areas.are_enough(exam.areas_in_draw, held, exam.format.answered) { return "which is enough" }
   if held.size < exam.format.answered { return "which is too few" }
-  "but too few in {locale.list(areas.short_of(exam.areas, held).map(it => areas.label(it.name)))}"
+  "but too few in {locale.list(areas.short_of(exam.areas_in_draw, held).map(it => areas.label(it.name)))}"
 }
 
 // The working behind the chance. For a whole list, the rows that are enough add up to it.
@@ -82,7 +93,7 @@ view Outcomes(exam: JoinedExam, ticks: List<Bool>) {
         standing={Standing { prepared, unprepared: ticks.size - prepared, drawn, minimum }}
       />
     }
-    for area in exam.areas {
+    for area in exam.areas_in_draw {
       <div class="area-outcomes">
         <h3>"{areas.label(area.name)} " <small class="muted">{wording.quota(area)}</small></h3>
         <OutcomeBars standing={area_odds.standing_in(area, ticks)}/>

@@ -12,8 +12,8 @@ fn row_for(area: Area) -> Row {
     name: area.name,
     area: areas.label(area.name),
     size: area.topic_numbers.size,
-    drawn: if area.drawn == 0 { "–" } else { "{area.drawn}" },
-    minimum: if area.drawn == 0 { "–" } else { "{area.minimum}" },
+    drawn: if area.has_numbers() { "{area.drawn}" } else { "–" },
+    minimum: if area.has_numbers() { "{area.minimum}" } else { "–" },
   }
 }
 

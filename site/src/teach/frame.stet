@@ -32,9 +32,9 @@ pub view TeachFrame(id: Text, children: view()) at "/teach/{id}" in Shell {
     </hgroup>
     <StageButtons exam={@exam}/>
   </header>
-  if not areas.fit(@exam.areas, @exam.format) {
+  if not areas.fit(@exam.areas_on_list, @exam.format) {
     <p class="alert warning misfits" role="status">
-      "{areas.misfits(@exam.areas)} The exam can't start until you mend the list, or save the numbers in Settings."
+      "{areas.misfits(@exam.areas_on_list)} The exam can't start until you mend the list, or save the numbers in Settings."
     </p>
   }
   <tabs.Tabs

@@ -57,7 +57,7 @@ view WholeListForm(exam: OwnExam) {
 }
 
 view AreasForm(exam: OwnExam) {
-  var draft = Draft.of(areas.numbers_of(exam.areas, exam.format))
+  var draft = Draft.of(areas.numbers_of(exam.areas_on_list, exam.format))
 
   <form
     id="numbers"
@@ -69,7 +69,7 @@ view AreasForm(exam: OwnExam) {
     }
   >
     for at, entry in @draft.entries {
-      area = exam.areas.first_where(it => it.name == entry.area.text()) else continue
+      area = exam.areas_on_list.first_where(it => it.name == entry.area.text()) else continue
       <EntryFields
         entry={edit @draft.entries[at]}
         label={areas.label(area.name)}

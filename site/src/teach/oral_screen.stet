@@ -69,7 +69,13 @@ view BeforeDraw(exam: OwnExam, candidate: Candidate) {
 view WhileChoosing(exam: OwnExam, candidate: Candidate) {
   <ul class="tickets">
     for place, number in candidate.drawn key number {
-      <Ticket topics={exam.topics} in_areas={exam.areas} number={number} place={place}></Ticket>
+      <Ticket
+        topics={exam.topics}
+        format={exam.format}
+        in_areas={exam.areas_on_list}
+        number={number}
+        place={place}
+      ></Ticket>
     }
   </ul>
   <p class="muted">"You can mark them once they've chosen {exam.format.answered} of these."</p>
@@ -91,7 +97,13 @@ view MarkForm(exam: OwnExam, candidate: Candidate) {
     <ul class="tickets">
       for place, mark in @draft {
         number = mark.number.value() else continue
-        <Ticket topics={exam.topics} in_areas={exam.areas} number={number} place={place}>
+        <Ticket
+          topics={exam.topics}
+          format={exam.format}
+          in_areas={exam.areas_on_list}
+          number={number}
+          place={place}
+        >
           <MarkFields mark={edit @draft[place]} number={number} top_mark={exam.format.top_mark}/>
         </Ticket>
       }

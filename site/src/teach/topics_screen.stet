@@ -35,7 +35,7 @@ view TopicsScreen(id: Text) at "/teach/{id}/topics" in TeachFrame {
       if @exam.format.is_by_area() {
         <div class="card stack after-list">
           <h2>"What students are up against"</h2>
-          <AreaTable listed={@exam.areas}/>
+          <AreaTable listed={@exam.areas_on_list}/>
         </div>
       } else if @exam.topics.size >= @exam.format.drawn {
         <div class="card stack after-list">
