@@ -46,10 +46,12 @@ pub fn are_enough(areas: [Area], held: [Int], answered: Int) -> Bool {
 
 pub fn Area.fits(self) -> Bool { 1 <= @drawn <= @topic_numbers.size }
 
-// The totals were checked when they were saved, so it's only ever an area that stops fitting.
+// Each area has numbers of its own, which suit its size. The totals were checked when they were
+// saved, so it's only ever an area that stops fitting.
 pub fn fit(areas: [Area], format: Format) -> Bool {
   if not format.is_by_area() { return true }
-  areas.all(area => area.fits())
+  areas.size == format.quotas.size
+    and areas.all(area => area.fits())
     and areas.sum(area => area.drawn) == format.drawn
     and areas.sum(area => area.minimum) <= format.answered
 }

@@ -2,16 +2,27 @@
 import calls
 import ../share/areas { Area, Entry, Numbers }
 import ../share/paper { DrawSize, Format, Quota, Topic, max_drawn }
-import ./reading { as_read, as_read_earlier }
+import ./reading { as_read }
+
+// Every topic is in just one area, so none is left out of the draw or has two chances in it.
+pub spec fn divide(found: [Area], topics: [Topic]) -> Bool {
+  areas.are_apart(found)
+    and every number in 1..=topics.size { found.any(area => area.topic_numbers.has(number)) }
+}
 
 // The list's areas in the order of their first topics, and then any that only `quotas` still has.
-pub fn of(topics: [Topic], quotas: [Quota], reads_as_earlier: Bool = false) -> List<Area> {
-  // Every topic is in just one area, so none is left out of the draw or has two chances in it.
-  claim areas.are_apart(result)
-  claim every number in 1..=topics.size { result.any(area => area.topic_numbers.has(number)) }
+pub fn of(topics: [Topic], quotas: [Quota]) -> List<Area> {
+  claim divide(result, topics)
+
+  grouped_by(topics, quotas, as_read)
+}
+
+// Two names are one area if they have the same key.
+pub fn grouped_by(topics: [Topic], quotas: [Quota], key_of: fn(Str) -> Text) -> List<Area> {
+  claim divide(result, topics)
 
   names = topics.map(topic => topic.wording.area) + quotas.map(quota => quota.area)
-  keys = names.map(name => if reads_as_earlier { as_read_earlier(name) } else { as_read(name) })
+  keys = names.map(name => key_of(name))
   (topic_keys, quota_keys) = (keys[..topics.size], keys[topics.size..])
   var found = List<Area>()
   for at, key in keys {
@@ -28,10 +39,7 @@ pub fn of(topics: [Topic], quotas: [Quota], reads_as_earlier: Bool = false) -> L
     }
 
     if keys[..at].has(key) { continue }
-
-    // If an earlier release took this area for two, neither's numbers are right for it.
-    has_one_quota = quota_keys.count(it => it == key) == 1
-    quota = if has_one_quota { quota_keys.find(key).map(place => quotas[place]) } else { none }
+    quota = quota_keys.find(key).map(place => quotas[place])
     found.push(Area {
       name: if key.is_empty() { "" } else { names[at] },
       topic_numbers: numbers_with(topic_keys, key),

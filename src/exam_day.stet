@@ -13,7 +13,7 @@ import ./topic_list
 export mutation start(edit db: State, edit tx: Tx, exam_id: Text) {
   exam = access.exam_to_change(db, tx, exam_id)
   if exam.stage is not :preparing { return }
-  if not exam.areas_fit() { fail calls.invalid(areas.misfits(exam.areas_in_draw())) }
+  if not exam.areas_allow_start() { fail calls.invalid(areas.misfits(exam.areas_in_draw())) }
   if exam.topics.size < exam.format.drawn {
     fail calls.invalid(
       "The list needs at least {exam.format.drawn} topics, since that many are drawn."

@@ -14,7 +14,7 @@ import server/members
 import server/private_rows
 import server/saved_state
 import ./access
-import ./draw_names
+import ./earlier_releases
 import ./orals
 import ./people
 import ./routes
@@ -47,7 +47,7 @@ fn main() {
     // After a deploy, a returning visitor then downloads only what has changed in the scripts.
     earlier_pages.remember(edit page, database.upload_folder().path)
     people.add_first_admin()
-    draw_names.add_missing()
+    earlier_releases.name_draws()
 
     // Up to four cores serve requests. They share what's provided above, and each has its own
     // copy of anything that's created inside this call (stet doc SERVICE.cores).

@@ -28,10 +28,3 @@ fn with_one_i(key: Str) -> Text {
 
   plain
 }
-
-// Earlier releases told more texts apart, such as “Işık” and “IŞIK”. An exam that started then
-// keeps the areas that this gave it, so don't change it.
-pub fn as_read_earlier(text: Str) -> Text {
-  shown = unicode.split_where(unicode.name_key(text), unicode.is_default_ignorable).join("")
-  unicode.words(shown).join(" ")
-}

@@ -3,9 +3,8 @@
 // They are `inline` so that the prover can follow them through the loops in a mutation.
 import server/private_rows
 import server/saved_state { Tx }
-import ../share/areas
 import ./account
-import ./area_list
+import ./earlier_releases
 import ./roles { Role }
 import ./state { State }
 import ./topic_list
@@ -15,7 +14,6 @@ pub inline fn own_names(before: State, after: State, tx: Tx) -> Bool {
     or after.names.all_changes(before.names, (user_id, _, _) => user_id == tx.user_id)
 }
 
-// It isn't an invariant, since an earlier release may have saved any name.
 pub inline fn legible_names(before: State, after: State) -> Bool {
   after.names.all_new_values(before.names, name => name, name => account.is_legible(name))
 }
@@ -70,30 +68,21 @@ pub inline fn fixed_paper(before: State, after: State) -> Bool {
   })
 }
 
-// A draw has different numbers, and this is why they're different topics. It isn't an invariant,
-// since an earlier release may have saved two topics that look alike. Such a list may stay or get
-// shorter, but its exam can't start.
+// A draw has different numbers, and this is why they're different topics.
 pub inline fn different_topics(before: State, after: State) -> Bool {
   after.exams.all_changes(before.exams, (_, old_exam, new_exam) => {
     exam = new_exam else return true
-    if topic_list.are_different(exam.topics) { return true }
-    was = old_exam else return false
-    is_starting = was.stage is :preparing and exam.stage is not :preparing
-    not topic_list.are_different(was.topics)
-      and not is_starting
-      and (exam.topics == was.topics or exam.topics.size < was.topics.size)
+    topic_list.are_different(exam.topics)
+      or (old_exam is some(was) and earlier_releases.may_keep_repeats(was, exam))
   })
 }
 
-// Once it has started, `fixed_paper` keeps them fitting. This doesn't ask `Exam.areas_fit`, which
-// would also accept the areas that an earlier release found.
+// Once it has started, `fixed_paper` keeps them fitting.
 pub inline fn fitting_areas(before: State, after: State) -> Bool {
   after.exams.all_changes(before.exams, (_, old_exam, new_exam) => {
     exam = new_exam else return true
     had_started = old_exam is some(was) and was.stage is not :preparing
-    had_started
-      or exam.stage is :preparing
-      or areas.fit(area_list.of(exam.topics, exam.format.quotas), exam.format)
+    had_started or exam.stage is :preparing or exam.areas_allow_start()
   })
 }
 
@@ -123,7 +112,7 @@ pub inline fn full_draws(before: State, after: State, tx: Tx) -> Bool {
   })
 }
 
-// A draw from an earlier release gets its name in a later change.
+// A name may come after its draw, for `earlier_releases.name_draws`.
 pub inline fn final_draw_names(before: State, after: State) -> Bool {
   after.draws.all_changes(before.draws, (key, _, _) => after.draw_names.has(key))
     and after.draw_names.all_changes(before.draw_names, (key, old_name, new_name) => {

@@ -177,6 +177,10 @@ test "no exam starts with two areas that only an earlier release told apart" {
   }
 
   (exam.format.quotas[0].area, exam.format.quotas[1].area) = ("Işık", "IŞIK")
+
+  // The second pair of totals is what the first area's numbers would make by themselves.
+  (drawn, answered) = each((3, 2), (1, 1))
+  exam.format = Format { ..exam.format, drawn, answered }
   expect first_broken_rule("noether", db => db.exams.put("new", exam))
     == "an exam by area only starts if its numbers fit its list"
 }

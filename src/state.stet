@@ -11,6 +11,7 @@ import ../share/marks { Mark }
 import ../share/paper { Details, Format, Topic }
 import ../share/progress { Progress, Stage }
 import ./area_list
+import ./earlier_releases
 import ./invariants
 import ./roles { Role }
 import ./rules
@@ -28,12 +29,11 @@ pub data Exam {
   stage: Stage = :preparing,
 } where stage is :preparing or format.drawn <= topics.size
 
-// An exam only starts if its numbers fit its areas. So if it has started and they don't, it was
-// under an earlier release, and it goes on with the areas that it had then.
+// A whole list has these too, with no numbers.
 pub fn Exam.areas_on_list(self) -> List<Area> {
-  found = area_list.of(@topics, @format.quotas)
-  if @stage is :preparing or areas.fit(found, @format) { return found }
-  area_list.of(@topics, @format.quotas, reads_as_earlier: true)
+  claim area_list.divide(result, @topics)
+
+  earlier_releases.adjust_areas(self, area_list.of(@topics, @format.quotas))
 }
 
 // There are none if it draws from the whole list, where areas are only headings.
@@ -45,7 +45,9 @@ pub fn Exam.urns(self) -> List<Urn> {
   lottery.urns_for(@areas_in_draw(), @topics.size, @format.drawn)
 }
 
-pub fn Exam.areas_fit(self) -> Bool { areas.fit(@areas_in_draw(), @format) }
+pub fn Exam.areas_allow_start(self) -> Bool {
+  not @format.is_by_area() or areas.fit(area_list.of(@topics, @format.quotas), @format)
+}
 
 pub fn Exam.is_full_draw(self, numbers: [Int]) -> Bool {
   claim result
