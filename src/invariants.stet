@@ -1,4 +1,4 @@
-// What has to be true of the saved rows, whoever saved them. `State.invariants` applies these after
+// What has to be true of the saved rows, whoever saved them. rule_list.stet applies these after
 // each change, and to every row when a new release starts, with an empty `before`.
 import ./state { SeatKey, State }
 import ./topic_list

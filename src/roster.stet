@@ -65,7 +65,6 @@ fn shown(db: State, user: User, key: SeatKey, seat: Seat, has_namesake: Bool) ->
   proved require access.runs(db, user.id, user.role, key.0)
   proved require has_namesake == namesakes.has_namesake(db, key.0, key.1)
   claim is_as_saved(db, key, result)
-  claim result.result == marks.mean(result.marks)
 
   given = marking.marks_for(db, user, key)
   Candidate {

@@ -1,5 +1,5 @@
-// The rules that every change to the saved data has to follow. `State.rules` applies them, and each
-// compares the tables as they were `before` the change with how they are `after` it.
+// The rules that every change to the saved data has to follow. rule_list.stet applies them, and
+// each compares the tables as they were `before` the change with how they are `after` it.
 // They are `inline` so that the prover can follow them through the loops in a mutation.
 import server/private_rows
 import server/saved_state { Tx }
