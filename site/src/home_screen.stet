@@ -2,10 +2,7 @@
 import icons { Icon }
 import locale
 import router
-import ../../share/area_odds
-import ../../share/areas
 import ../../share/marks
-import ../../share/odds
 import ../../share/percent
 import ../../src/account
 import ../../src/exams { ListedExam }
@@ -13,6 +10,8 @@ import ../../src/seats
 import ../../src/study { JoinedExam }
 import ./badges { ProgressBadge, StageBadge }
 import ./layout { Field, Shell }
+import ./study/prospects
+import ./study/ticks { Ticks }
 import ./wording
 
 view HomeScreen() at "/" in Shell {
@@ -50,8 +49,6 @@ view OwnExamCard(exam: ListedExam) {
 }
 
 view JoinedExamCard(exam: JoinedExam) {
-  live ticks = exam.topics.map(topic => exam.prepared.has(topic.id))
-
   <li class="card exam-card">
     section = if exam.progress is :waiting { "prepare" } else { "day" }
     <StageBadge stage={exam.stage} day={exam.details.day}/>
@@ -63,24 +60,24 @@ view JoinedExamCard(exam: JoinedExam) {
         " is your result"
       } else if exam.progress is not :waiting {
         <ProgressBadge progress={exam.progress}/>
-      } else if not areas.fit(exam.areas_in_draw, exam.format) {
-        "You'll see your chance once the areas' numbers fit the list."
-      } else if @ticks.size < exam.format.drawn {
-        "The topics are still being written."
       } else {
-        chance = if exam.format.is_by_area() {
-          area_odds.chance_with(
-            area_odds.standings_in(exam.areas_in_draw, @ticks),
-            exam.format.answered,
-          )
-        } else {
-          odds.chance_for(@ticks, exam.format)
-        }
-        <b class="card-figure">{percent.text(chance)}</b>
-        " chance, with {@ticks.count(it => it)} of {@ticks.size} prepared"
+        <ChanceLine exam={exam}/>
       }
     </p>
   </li>
+}
+
+view ChanceLine(exam: JoinedExam) {
+  live ticks = Ticks(exam)
+
+  match prospects.of(exam, @ticks) {
+    :misfits(_) => "You'll see your chance once the areas' numbers fit the list."
+    :too_few_topics => "The topics are still being written."
+    :ready(basis) => {
+      <b class="card-figure">{percent.text(basis.chance(@ticks, exam.format))}</b>
+      " chance, with {@ticks.summary()}"
+    }
+  }
 }
 
 view JoinCard() {

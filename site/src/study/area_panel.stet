@@ -5,8 +5,9 @@ import ../../../share/paper { Format }
 import ../../../share/percent
 import ../chance_chart { CurveChart }
 import ./chance_panel { ChanceCard, cannot_miss }
+import ./ticks { Ticks }
 
-pub view AreaPanel(listed: List<Area>, ticks: List<Bool>, format: Format, outlook: Outlook) {
+pub view AreaPanel(listed: List<Area>, ticks: Ticks, format: Format, outlook: Outlook) {
   <ChanceCard ticks={ticks} format={format} chance={outlook.chance}>
     <p class="one-more">
       match outlook.advice {
@@ -23,10 +24,9 @@ pub view AreaPanel(listed: List<Area>, ticks: List<Bool>, format: Format, outloo
       }
     </p>
   </ChanceCard>
-  <AreaChart listed={listed} standings={area_odds.standings_in(listed, ticks)} format={format}/>
 }
 
-view AreaChart(listed: List<Area>, standings: List<Standing>, format: Format) {
+pub view AreaChart(listed: List<Area>, standings: List<Standing>, format: Format) {
   var picked: Text? = none
   live at = listed.find_where(area => area.name == @picked) else 0
   live curve = area_odds.curve(standings, @at, format.answered)

@@ -4,28 +4,24 @@ import ../../../share/paper { Format }
 import ../../../share/percent
 import ../chance_chart { ChanceChart }
 import ../wording
+import ./ticks { Ticks }
 
-pub view ChancePanel(ticks: List<Bool>, format: Format) {
-  live prepared = ticks.count(is_ticked => is_ticked)
-  live chance = odds.chance_for(ticks, format)
+pub view WholeListPanel(ticks: Ticks, format: Format) {
+  live chance = odds.chance_for(ticks.by_topic, format)
 
-  if ticks.size < format.drawn {
-    <p class="card">"You'll see your chance once the list has at least {format.drawn} topics."</p>
-  } else {
-    <ChanceCard ticks={ticks} format={format} chance={@chance}>
-      <OneMore prepared={@prepared} unprepared={ticks.size - @prepared} format={format}/>
-    </ChanceCard>
-    <div class="card stack after-list">
-      <h2>"What it would take"</h2>
-      <ChanceChart topic_count={ticks.size} format={format} prepared={@prepared}/>
-    </div>
-  }
+  <ChanceCard ticks={ticks} format={format} chance={@chance}>
+    <OneMore prepared={ticks.prepared} unprepared={ticks.unprepared()} format={format}/>
+  </ChanceCard>
+  <div class="card stack after-list">
+    <h2>"What it would take"</h2>
+    <ChanceChart topic_count={ticks.by_topic.size} format={format} prepared={ticks.prepared}/>
+  </div>
 }
 
 // `children` says what one more topic would add.
-pub view ChanceCard(ticks: List<Bool>, format: Format, chance: Chance, children: view()) {
+pub view ChanceCard(ticks: Ticks, format: Format, chance: Chance, children: view()) {
   <div class="card chance">
-    <p class="eyebrow">"With {ticks.count(is_ticked => is_ticked)} of {ticks.size} prepared"</p>
+    <p class="eyebrow">"With {ticks.summary()}"</p>
     <p class="chance-figure" role="status">{percent.text(chance)}</p>
     <p>
       "chance of drawing at least {format.answered.with_noun("topic", "topics")} that you've prepared{wording.any_minimums(format)}"

@@ -1,7 +1,6 @@
 // A student's exam day, from waiting to be called until they have their marks.
 import router
 import widgets/dialog
-import ../../../share/areas
 import ../../../src/orals
 import ../../../src/seats
 import ../../../src/study { JoinedExam }
@@ -9,7 +8,9 @@ import ../tickets { FaceDown }
 import ../wording
 import ./drawn_topics { Choosing, Chosen }
 import ./frame { StudyFrame }
+import ./prospects
 import ./rehearsal { Rehearsal }
+import ./ticks { Ticks }
 
 view DayScreen(id: Text) at "/exams/{id}/day" in StudyFrame {
   live exam = await Server.study.exam(id)
@@ -49,16 +50,22 @@ view Absent(exam: JoinedExam) {
 }
 
 view Waiting(exam: JoinedExam) {
+  live ticks = Ticks(exam)
+  live prospect = prospects.of(exam, @ticks)
+
   <div class="with-aside">
-    if not areas.fit(exam.areas_in_draw, exam.format) {
-      <p class="card misfits">
-        "{areas.misfits(exam.areas_in_draw)} You can rehearse the draw once {exam.professor} has mended that."
+    match @prospect {
+      :misfits(reason) => <p class="card misfits">
+        "{reason} You can rehearse the draw once {exam.professor} has mended that."
       </p>
-    } else if exam.stage is :preparing and exam.topics.size >= exam.format.drawn {
       // Once the exam starts, practice could be mistaken for the real draw, or be seen in the room.
-      <Rehearsal exam={exam} key={(exam.topics.size, exam.format.drawn, copy exam.areas_in_draw)}/>
-    } else {
-      <div class="your-turn">
+      :ready(basis) if exam.stage is :preparing => <Rehearsal
+        exam={exam}
+        ticks={@ticks}
+        basis={basis}
+        key={(exam.topics.size, exam.format.drawn, copy exam.areas_in_draw)}
+      />
+      :ready(_) | :too_few_topics => <div class="your-turn">
         <FaceDown count={exam.format.drawn}/>
         <p class="muted">"Your draw will open here when you're called in."</p>
       </div>

@@ -1,15 +1,16 @@
 // A student ticks the topics that they can defend, and sees what that does to their chance.
 import icons { Icon }
 import text_search
-import ../../../share/area_odds { Outlook, Step }
-import ../../../share/areas
+import ../../../share/area_odds { Step }
 import ../../../share/paper { Topic, Wording }
 import ../../../share/percent
 import ../../../src/study
 import ../headings { Section }
-import ./area_panel { AreaPanel }
-import ./chance_panel { ChancePanel }
+import ./area_panel { AreaChart, AreaPanel }
+import ./chance_panel { WholeListPanel }
 import ./frame { StudyFrame }
+import ./prospects
+import ./ticks { Ticks }
 
 table Showing | title: Str {
   everything  | "All"
@@ -23,15 +24,11 @@ view PrepareScreen(id: Text) at "/exams/{id}/prepare" in StudyFrame {
   // A tick counts at once, and goes back by itself if it can't be saved.
   live unsaved =
     Map.of(Server.study.tick.pending, call => (call.args.topic_id, call.args.is_prepared))
-  live ticks = @exam.topics.map(topic => @unsaved.get(topic.id) else @exam.prepared.has(topic.id))
+  live ticks = Ticks(@exam, unsaved: @unsaved)
 
   live sections = headings.sections(@exam.topics, @exam.format, @exam.areas_in_draw)
-  live outlook: Outlook? = if @exam.format.is_by_area()
-      and areas.fit(@exam.areas_in_draw, @exam.format) {
-    area_odds.outlook(area_odds.standings_in(@exam.areas_in_draw, @ticks), @exam.format.answered)
-  } else {
-    none
-  }
+  live prospect = prospects.of(@exam, @ticks)
+  live outlook = @prospect.outlook(@exam.format)
 
   if @exam.topics.is_empty() {
     <p class="empty">"{@exam.professor} hasn't listed any topics yet."</p>
@@ -45,19 +42,21 @@ view PrepareScreen(id: Text) at "/exams/{id}/prepare" in StudyFrame {
         steps={@outlook?.steps else []}
       />
       <aside class="stack pinned">
-        if not @exam.format.is_by_area() {
-          <ChancePanel ticks={@ticks} format={@exam.format}/>
-        } else if @outlook is some(outlook) {
-          <AreaPanel
-            listed={@exam.areas_in_draw}
-            ticks={@ticks}
-            format={@exam.format}
-            outlook={outlook}
-          />
-        } else {
-          <p class="card misfits">
-            "{areas.misfits(@exam.areas_in_draw)} You'll see your chance once {@exam.professor} has mended that."
+        format = @exam.format
+        match @prospect {
+          :misfits(reason) => <p class="card misfits">
+            "{reason} You'll see your chance once {@exam.professor} has mended that."
           </p>
+          :too_few_topics => <p class="card">
+            "You'll see your chance once the list has at least {format.drawn} topics."
+          </p>
+          :ready(:whole_list(_)) => <WholeListPanel ticks={@ticks} format={format}/>
+          :ready(:by_area(listed, standings)) => {
+            if @outlook is some(outlook) {
+              <AreaPanel listed={listed} ticks={@ticks} format={format} outlook={outlook}/>
+              <AreaChart listed={listed} standings={standings} format={format}/>
+            }
+          }
         }
       </aside>
     </div>
@@ -68,7 +67,7 @@ view Checklist(
   exam_id: Text,
   topics: List<Topic>,
   sections: List<Section>,
-  ticks: List<Bool>,
+  ticks: Ticks,
   steps: List<Step>,
 ) {
   var search = ""
@@ -77,7 +76,7 @@ view Checklist(
   live matches = List.filled_by(topics.size, at => {
     Wording { area, title } = topics[at].wording
     text_search.contains("{area} {title}", @search)
-      and (@showing is :everything or ticks[at] == (@showing is :prepared))
+      and (@showing is :everything or ticks.by_topic[at] == (@showing is :prepared))
   })
 
   <div class="stack">
@@ -109,7 +108,7 @@ view Checklist(
         if section.heading is some(heading) {
           <h2>
             <span>{heading}</span>
-            <small>"{numbers.count(number => ticks[number - 1])} of {numbers.size}"</small>
+            <small>"{ticks.among(numbers).size} of {numbers.size}"</small>
           </h2>
         }
         if section.quota is some(quota) {
@@ -125,7 +124,7 @@ view Checklist(
             exam_id={exam_id}
             topic={topics[number - 1]}
             number={number}
-            is_prepared={ticks[number - 1]}
+            is_prepared={ticks.has(number)}
           />
         }
       </div>

@@ -9,26 +9,22 @@ import ../../../share/percent
 import ../../../src/study { JoinedExam }
 import ../tickets { FaceDown, Ticket }
 import ../wording
+import ./prospects { Basis }
+import ./ticks { Ticks }
 
-// The list has to be at least as long as the draw, and any areas' numbers have to fit it.
-pub view Rehearsal(exam: JoinedExam) {
+pub view Rehearsal(exam: JoinedExam, ticks: Ticks, basis: Basis) {
   var numbers = List<Int>()
   var tries = 0
   var successes = 0
 
-  live ticks = exam.topics.map(topic => exam.prepared.has(topic.id))
-  live held = prepared_among(@numbers, @ticks)
+  live held = ticks.among(@numbers)
 
   fn rehearse() {
     @numbers = lottery.draw_from_each(
       lottery.urns_for(exam.areas_in_draw, exam.topics.size, exam.format.drawn)
     )
     @tries += 1
-    if areas.are_enough(
-      exam.areas_in_draw,
-      prepared_among(@numbers, @ticks),
-      exam.format.answered,
-    ) {
+    if areas.are_enough(exam.areas_in_draw, ticks.among(@numbers), exam.format.answered) {
       @successes += 1
     }
   }
@@ -55,7 +51,7 @@ pub view Rehearsal(exam: JoinedExam) {
             number={number}
             place={place}
           >
-            if @ticks.get(number - 1) == true {
+            if ticks.has(number) {
               <span class="badge success">"Prepared"</span>
             } else {
               <span class="badge">"Not yet"</span>
@@ -68,12 +64,8 @@ pub view Rehearsal(exam: JoinedExam) {
         " So far you've had enough in {@successes} of {@tries.with_noun("try", "tries")}."
       </p>
     }
-    <Outcomes exam={exam} ticks={@ticks}/>
+    <Outcomes basis={basis}/>
   </div>
-}
-
-fn prepared_among(numbers: [Int], ticks: [Bool]) -> List<Int> {
-  numbers.filter(number => area_odds.is_ticked(ticks, number))
 }
 
 fn verdict(exam: JoinedExam, held: [Int]) -> Text {
@@ -83,21 +75,19 @@ fn verdict(exam: JoinedExam, held: [Int]) -> Text {
 }
 
 // The working behind the chance. For a whole list, the rows that are enough add up to it.
-view Outcomes(exam: JoinedExam, ticks: List<Bool>) {
+view Outcomes(basis: Basis) {
   <div class="card stack">
     <h2>"How many of your draw you'll have prepared"</h2>
-    if not exam.format.is_by_area() {
-      prepared = ticks.count(is_ticked => is_ticked)
-      (drawn, minimum) = (exam.format.drawn, exam.format.answered)
-      <OutcomeBars
-        standing={Standing { prepared, unprepared: ticks.size - prepared, drawn, minimum }}
-      />
-    }
-    for area in exam.areas_in_draw {
-      <div class="area-outcomes">
-        <h3>"{areas.label(area.name)} " <small class="muted">{wording.quota(area)}</small></h3>
-        <OutcomeBars standing={area_odds.standing_in(area, ticks)}/>
-      </div>
+    match basis {
+      :whole_list(standing) => <OutcomeBars standing={standing}/>
+      :by_area(listed, standings) => {
+        for at, area in listed {
+          <div class="area-outcomes">
+            <h3>"{areas.label(area.name)} " <small class="muted">{wording.quota(area)}</small></h3>
+            <OutcomeBars standing={standings[at]}/>
+          </div>
+        }
+      }
     }
   </div>
 }
