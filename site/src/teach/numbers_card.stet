@@ -15,6 +15,7 @@ table Way    | title: Str {
 pub view NumbersCard(exam: OwnExam) {
   live saved = if exam.format.is_by_area() { Way.by_area } else { Way.whole_list }
   var shown = @saved
+  live is_switching = @shown != @saved
 
   task follow_saved {
     restart on @saved
@@ -22,6 +23,7 @@ pub view NumbersCard(exam: OwnExam) {
     @shown = @saved
   }
 
+  <unsaved.WatchSwitch is_unsaved={@is_switching}/>
   <div class="card stack">
     <h2>"The draw and the marks"</h2>
     <div class="row">
@@ -30,7 +32,7 @@ pub view NumbersCard(exam: OwnExam) {
           <button aria-pressed={@shown == way} on.click={@shown = way}>{way.title}</button>
         }
       </div>
-      if @shown != @saved { <unsaved.SwitchReminder/> }
+      if @is_switching { <small class="warning">"Save the numbers to switch."</small> }
     </div>
     match @shown {
       :whole_list => <WholeListForm exam={exam}/>
@@ -43,7 +45,7 @@ view WholeListForm(exam: OwnExam) {
   var draft = Draft.of(exam.format)
 
   <form
-    id="numbers"
+    id={unsaved.Watched.numbers_form.id}
     edits={edit @draft}
     key={exam.id}
     on.submit={
@@ -60,7 +62,7 @@ view AreasForm(exam: OwnExam) {
   var draft = Draft.of(areas.numbers_of(exam.areas_on_list, exam.format))
 
   <form
-    id="numbers"
+    id={unsaved.Watched.numbers_form.id}
     edits={edit @draft}
     key={exam.id}
     on.submit={

@@ -12,6 +12,7 @@ import ../layout { Field }
 import ../tickets { FaceDown, Ticket }
 import ../wording
 import ./frame { TeachFrame }
+import ./unsaved
 
 view OralScreen(id: Text, student_id: Text) at "/teach/{id}/students/{student_id}" in TeachFrame {
   live exam = await Server.exams.one(id)
@@ -86,7 +87,7 @@ view MarkForm(exam: OwnExam, candidate: Candidate) {
   live set_aside = candidate.drawn.filter(number => not candidate.chosen.has(number))
 
   <form
-    id="marks"
+    id={unsaved.Watched.marks_form.id}
     edits={edit @draft}
     key={candidate.id}
     on.submit={

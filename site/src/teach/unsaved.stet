@@ -4,42 +4,50 @@ import form_state
 import router
 import widgets/dialog
 
-// A switch to or from "By area" is in neither form of numbers, so their card reports it.
-var is_switching = false
-
-// Draw this while there's a switch to save.
-pub view SwitchReminder() {
-  task report {
-    @is_switching = true
-    _exit = on_exit(() => { @is_switching = false })
-    loop { await sleep(24h) }
-  }
-
-  <small class="warning">"Save the numbers to switch."</small>
+// A form is only watched if it takes its `id` from here. `contents` is what a refusal calls it.
+pub table Watched | id: Literal | contents: Str {
+  marks_form      | "marks"     | "marks"
+  numbers_form    | "numbers"   | "numbers"
 }
 
-// These are the forms' ids.
-live has_marks = form_state.is_dirty("marks")
-live has_numbers = form_state.is_dirty("numbers") or @is_switching
+// A switch to or from “By area” changes no field, so `form_state` can't see it. The buttons that
+// ask are in the frame, outside the card that knows, so it's kept here.
+var has_unsaved_switch = false
+
+// This draws nothing. It reports a switch for as long as it's drawn with `is_unsaved`.
+pub view WatchSwitch(is_unsaved: Bool) {
+  task report {
+    run while is_unsaved
+
+    @has_unsaved_switch = true
+    _exit = on_exit(() => { @has_unsaved_switch = false })
+
+    // Only a task can tell when its view goes, so this one waits to be stopped.
+    await until false
+  }
+}
+
+live changed_form: Watched? = Watched.all.first_where(form => {
+  form_state.is_dirty(form.id) or (form is :numbers_form and @has_unsaved_switch)
+})
 
 pub fn check_none() {
-  if not (@has_marks or @has_numbers) { return }
-  what = if @has_marks { "marks" } else { "numbers" }
-  fail calls.invalid("Save the {what} first. This screen has changes that aren't saved.")
+  form = @changed_form else return
+  fail calls.invalid("Save the {form.contents} first. This screen has changes that aren't saved.")
 }
 
 const question = "Discard what you haven't saved?"
 
 // `AskBeforeLeaving` doesn't stop `router.push`, so ask this before calling that.
 pub fn may_leave() -> Bool {
-  if not (@has_marks or @has_numbers) { return true }
+  if @changed_form is none { return true }
   detail = "This screen has changes that will be lost if you leave it."
   await dialog.confirm(question, detail, accept: "Discard", decline: "Stay", is_destructive: true)
 }
 
 // Asks at a link or Back. The browser asks in its own way at a reload or a sign-out.
 pub view AskBeforeLeaving() {
-  live leaving = router.hold_before_leaving(@has_marks or @has_numbers, question)
+  live leaving = router.hold_before_leaving(@changed_form is not none, question)
 
   task ask {
     run while @leaving.is_held
