@@ -29,10 +29,10 @@ No question about the spec is open.
 - Only I can make my draw, and only once the professor has started the exam and called me in. The exam's date is a reminder, and opens nothing.
 - My draw has the set number of different topics from the list, and by area the set number from each. Every possible draw is equally likely, whatever I've ticked.
 - My name in an exam is my account's until I draw, and from then on the one that I drew under, however I rename my account. It's the name on the professor's screens and in the spreadsheet.
-- A *namesake* is a student whose name in an exam reads the same as another's there. “Call everyone in” never calls one. While any is waiting, it's refused and calls nobody, and gives each such name with every address that has it, so they have to be called in by hand. The professor's list and their screen for that oral flag each namesake, even an absent one, with “Same name as another student”.
+- A *namesake* is a student whose name in an exam reads the same as another's there. “Call everyone in” never calls one. While any is waiting, it's refused and calls nobody, and gives each such name with every address that has it, so they have to be called in by hand. The professor's list and their screen for that oral flag each namesake with “Same name as another student”, which no student is shown. An absent namesake is flagged too, but isn't waiting.
 
 ### Absence
-- Only my exam's professor can record me as absent or end that, and no other student can tell. They can record anyone who has no result, at any time after the start, which takes back any call. Nobody who has a result is absent.
+- Only my exam's professor can record me as absent or end that, and no other student can tell. They can record anyone who has no result, at any time after the start, which takes back any call. Doing it twice changes nothing, and nobody who has a result is absent.
 - While I'm absent I can't draw, be marked or leave, joining again changes nothing, and “Call everyone in” passes over me. I keep my ticks and any draw, choice and marks, and can still tick and choose.
 
 ### The choice and the marks
@@ -83,7 +83,7 @@ No question about the spec is open.
 - After the release, the professor can still correct a mark, examine a latecomer, or hide the marks again.
 
 ### What an earlier release saved
-- A name that's blank or has a direction mark stays until its owner changes it. It's compared in the order that it was typed, so U+202E and “rentieM esiL” isn't a namesake of “Lise Meitner”.
+- A name that's blank or has a direction mark stays as it is until its owner changes it. So U+202E and “rentieM esiL” isn't a namesake of “Lise Meitner”, though it looks the same.
 - A draw that has no name gets the one that its student has at the upgrade.
 - If a list has a topic twice, its exam can't start, and no topic can be added or moved, until the repeats are gone.
 - If two areas with numbers now read the same, they're one area with no numbers until those are saved again. That's in an exam that hasn't started, or that goes back to preparing.
