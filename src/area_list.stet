@@ -5,21 +5,21 @@ import ../share/paper { DrawSize, Format, Quota, Topic, max_drawn }
 import ./reading { as_read }
 
 // Every topic is in just one area, so none is left out of the draw or has two chances in it.
-pub spec fn divide(found: [Area], topics: [Topic]) -> Bool {
+pub spec fn is_partition(found: [Area], topics: [Topic]) -> Bool {
   areas.are_apart(found)
     and every number in 1..=topics.size { found.any(area => area.topic_numbers.has(number)) }
 }
 
 // The list's areas in the order of their first topics, and then any that only `quotas` still has.
 pub fn of(topics: [Topic], quotas: [Quota]) -> List<Area> {
-  claim divide(result, topics)
+  claim is_partition(result, topics)
 
   grouped_by(topics, quotas, as_read)
 }
 
 // Two names are one area if they have the same key.
 pub fn grouped_by(topics: [Topic], quotas: [Quota], key_of: fn(Str) -> Text) -> List<Area> {
-  claim divide(result, topics)
+  claim is_partition(result, topics)
 
   names = topics.map(topic => topic.wording.area) + quotas.map(quota => quota.area)
   keys = names.map(name => key_of(name))

@@ -18,8 +18,8 @@ import ./topic_list
 
 // `found` has the exam's areas as they read today, and is returned unless that has changed them.
 pub fn adjust_areas(exam: Exam, take found: List<Area>) -> List<Area> {
-  proved require area_list.divide(found, exam.topics)
-  claim area_list.divide(result, exam.topics)
+  proved require area_list.is_partition(found, exam.topics)
+  claim area_list.is_partition(result, exam.topics)
 
   if areas.fit(found, exam.format) { return found }
   if exam.stage is :preparing { return without_merged_numbers(found, exam.format.quotas) }

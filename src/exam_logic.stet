@@ -15,7 +15,7 @@ pub fn Exam.position_of(self, topic_id: Str) -> Int {
 
 // A whole list has these too, with no numbers.
 pub fn Exam.areas_on_list(self) -> List<Area> {
-  claim area_list.divide(result, @topics)
+  claim area_list.is_partition(result, @topics)
 
   earlier_releases.adjust_areas(self, area_list.of(@topics, @format.quotas))
 }
@@ -25,6 +25,7 @@ pub fn Exam.areas_in_draw(self) -> List<Area> {
   if @format.is_by_area() { @areas_on_list() } else { [] }
 }
 
+// An exam can only start on its areas as they read today.
 pub fn Exam.areas_allow_start(self) -> Bool {
   not @format.is_by_area() or areas.fit(area_list.of(@topics, @format.quotas), @format)
 }

@@ -1,5 +1,4 @@
-// The headings on the checklist and the tickets, when one area's topics are scattered over the
-// list.
+// The headings on the checklist and the tickets, when an area's topics are scattered.
 import test_tabs { BrowserTab, css }
 import server/scenarios { TestClient }
 import ../share/paper { Format }

@@ -1,5 +1,4 @@
-// The claims compare texts with `as_read`, as the code does, so only these tests say that it's
-// right.
+// The claims compare texts with `as_read`, as the code does, so only tests can check it.
 import ../share/paper { Topic, Wording }
 import ./topic_list
 import ./helpers/typing { Phrase, Style }

@@ -5,31 +5,31 @@ import ../../share/paper { Format, Topic }
 import ./wording
 
 // A part of the checklist. `quota` says what's drawn from it, if it has numbers of its own.
-pub data Section { heading: Text?, quota: Text? = none, topic_numbers: List<Int> }
+pub data Group { heading: Text?, quota: Text? = none, topic_numbers: List<Int> }
 
 // By area, there's one for each of `listed`, in the same order.
-pub fn sections(topics: [Topic], format: Format, listed: [Area]) -> List<Section> {
-  if format.is_by_area() { listed.map(section_for) } else { neighbors(topics) }
+pub fn groups(topics: [Topic], format: Format, listed: [Area]) -> List<Group> {
+  if format.is_by_area() { listed.map(group_for) } else { neighbors(topics) }
 }
 
-fn section_for(area: Area) -> Section {
-  Section {
+fn group_for(area: Area) -> Group {
+  Group {
     heading: areas.label(area.name),
     quota: if area.has_numbers() { wording.quota(area) } else { none },
     topic_numbers: area.topic_numbers,
   }
 }
 
-// A whole list keeps its order, so a section ends wherever the area changes.
-fn neighbors(topics: [Topic]) -> List<Section> {
-  var found = List<Section>()
+// A whole list keeps its order, so a group ends wherever the area changes.
+fn neighbors(topics: [Topic]) -> List<Group> {
+  var found = List<Group>()
   for at, topic in topics {
     area = topic.wording.area
     if at > 0 and topics[at - 1].wording.area == area {
       found[found.size - 1].topic_numbers.push(at + 1)
     } else {
       heading: Text? = if area.is_empty() { none } else { area }
-      found.push(Section { heading, topic_numbers: [at + 1] })
+      found.push(Group { heading, topic_numbers: [at + 1] })
     }
   }
 

@@ -11,7 +11,7 @@ import ../../src/study { JoinedExam }
 import ./badges { ProgressBadge, StageBadge }
 import ./layout { Field, Shell }
 import ./study/prospects
-import ./study/ticks { Ticks }
+import ./study/tick_list { TickList }
 import ./wording
 
 view HomeScreen() at "/" in Shell {
@@ -68,7 +68,7 @@ view JoinedExamCard(exam: JoinedExam) {
 }
 
 view ChanceLine(exam: JoinedExam) {
-  live ticks = Ticks(exam)
+  live ticks = TickList(exam)
 
   match prospects.of(exam, @ticks) {
     :misfits(_) => "You'll see your chance once the areas' numbers fit the list."

@@ -5,8 +5,7 @@ import server/scenarios { wait }
 
 pub const namesake_flag = "Same name as another student"
 
-// Clicks each in turn, and waits, since the page takes a press just after a save for a double
-// press.
+// This waits after each click, since the page drops one that comes straight after a save.
 pub fn press(tab: BrowserTab, targets: [Str]) {
   for target in targets {
     tab.click(target)

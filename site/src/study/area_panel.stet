@@ -5,9 +5,9 @@ import ../../../share/paper { Format }
 import ../../../share/percent
 import ../chance_chart { CurveChart }
 import ./chance_panel { ChanceCard, cannot_miss }
-import ./ticks { Ticks }
+import ./tick_list { TickList }
 
-pub view AreaPanel(listed: List<Area>, ticks: Ticks, format: Format, outlook: Outlook) {
+pub view AreaPanel(listed: List<Area>, ticks: TickList, format: Format, outlook: Outlook) {
   <ChanceCard ticks={ticks} format={format} chance={outlook.chance}>
     <p class="one-more">
       match outlook.advice {

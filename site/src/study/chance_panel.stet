@@ -4,9 +4,9 @@ import ../../../share/paper { Format }
 import ../../../share/percent
 import ../chance_chart { ChanceChart }
 import ../wording
-import ./ticks { Ticks }
+import ./tick_list { TickList }
 
-pub view WholeListPanel(ticks: Ticks, format: Format) {
+pub view WholeListPanel(ticks: TickList, format: Format) {
   live chance = odds.chance_for(ticks.by_topic, format)
 
   <ChanceCard ticks={ticks} format={format} chance={@chance}>
@@ -19,7 +19,7 @@ pub view WholeListPanel(ticks: Ticks, format: Format) {
 }
 
 // `children` says what one more topic would add.
-pub view ChanceCard(ticks: Ticks, format: Format, chance: Chance, children: view()) {
+pub view ChanceCard(ticks: TickList, format: Format, chance: Chance, children: view()) {
   <div class="card chance">
     <p class="eyebrow">"With {ticks.summary()}"</p>
     <p class="chance-figure" role="status">{percent.text(chance)}</p>

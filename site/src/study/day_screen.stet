@@ -10,7 +10,7 @@ import ./drawn_topics { Choosing, Chosen }
 import ./frame { StudyFrame }
 import ./prospects
 import ./rehearsal { Rehearsal }
-import ./ticks { Ticks }
+import ./tick_list { TickList }
 
 view DayScreen(id: Text) at "/exams/{id}/day" in StudyFrame {
   live exam = await Server.study.exam(id)
@@ -50,7 +50,7 @@ view Absent(exam: JoinedExam) {
 }
 
 view Waiting(exam: JoinedExam) {
-  live ticks = Ticks(exam)
+  live ticks = TickList(exam)
   live prospect = prospects.of(exam, @ticks)
 
   <div class="with-aside">

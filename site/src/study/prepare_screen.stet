@@ -5,12 +5,12 @@ import ../../../share/area_odds { Step }
 import ../../../share/paper { Topic, Wording }
 import ../../../share/percent
 import ../../../src/study
-import ../headings { Section }
+import ../headings { Group }
 import ./area_panel { AreaChart, AreaPanel }
 import ./chance_panel { WholeListPanel }
 import ./frame { StudyFrame }
 import ./prospects
-import ./ticks { Ticks }
+import ./tick_list { TickList }
 
 table Showing | title: Str {
   everything  | "All"
@@ -24,9 +24,9 @@ view PrepareScreen(id: Text) at "/exams/{id}/prepare" in StudyFrame {
   // A tick counts at once, and goes back by itself if it can't be saved.
   live unsaved =
     Map.of(Server.study.tick.pending, call => (call.args.topic_id, call.args.is_prepared))
-  live ticks = Ticks(@exam, unsaved: @unsaved)
+  live ticks = TickList(@exam, unsaved: @unsaved)
 
-  live sections = headings.sections(@exam.topics, @exam.format, @exam.areas_in_draw)
+  live groups = headings.groups(@exam.topics, @exam.format, @exam.areas_in_draw)
   live prospect = prospects.of(@exam, @ticks)
   live outlook = @prospect.outlook(@exam.format)
 
@@ -37,7 +37,7 @@ view PrepareScreen(id: Text) at "/exams/{id}/prepare" in StudyFrame {
       <Checklist
         exam_id={id}
         topics={@exam.topics}
-        sections={@sections}
+        groups={@groups}
         ticks={@ticks}
         steps={@outlook?.steps else []}
       />
@@ -66,8 +66,8 @@ view PrepareScreen(id: Text) at "/exams/{id}/prepare" in StudyFrame {
 view Checklist(
   exam_id: Text,
   topics: List<Topic>,
-  sections: List<Section>,
-  ticks: Ticks,
+  groups: List<Group>,
+  ticks: TickList,
   steps: List<Step>,
 ) {
   var search = ""
@@ -100,18 +100,18 @@ view Checklist(
       <Icon name={icons.lock}/>"Tick what you could defend today. Only you can see your ticks."
     </p>
     if not @matches.has(true) { <p class="empty">"No topics match."</p> }
-    for at, section in sections
-        if section.topic_numbers.any(number => @matches[number - 1])
-        key section.topic_numbers[0] {
-      numbers = section.topic_numbers
+    for at, group in groups
+        if group.topic_numbers.any(number => @matches[number - 1])
+        key group.topic_numbers[0] {
+      numbers = group.topic_numbers
       <div class="area">
-        if section.heading is some(heading) {
+        if group.heading is some(heading) {
           <h2>
             <span>{heading}</span>
             <small>"{ticks.among(numbers).size} of {numbers.size}"</small>
           </h2>
         }
-        if section.quota is some(quota) {
+        if group.quota is some(quota) {
           <p class="area-facts">
             <span class="quota">{quota}</span>
             if steps.first_where(it => it.at == at) is some(step) {

@@ -5,7 +5,7 @@ import ../../../share/areas { Area }
 import ../../../share/odds { Chance }
 import ../../../share/paper { Format }
 import ../../../src/study { JoinedExam }
-import ./ticks { Ticks }
+import ./tick_list { TickList }
 
 // `misfits` says which areas' numbers don't fit the list.
 pub type Prospect = misfits(Text) | too_few_topics | ready(Basis)
@@ -13,7 +13,7 @@ pub type Prospect = misfits(Text) | too_few_topics | ready(Basis)
 // What the chance is worked out from. By area, there's a standing for each area.
 pub type Basis = whole_list(Standing) | by_area(List<Area>, List<Standing>)
 
-pub fn of(exam: JoinedExam, ticks: Ticks) -> Prospect {
+pub fn of(exam: JoinedExam, ticks: TickList) -> Prospect {
   (listed, format) = (exam.areas_in_draw, exam.format)
   if not areas.fit(listed, format) { return :misfits(areas.misfits(listed)) }
   if exam.topics.size < format.drawn { return :too_few_topics }
@@ -36,7 +36,7 @@ pub fn Prospect.outlook(self, format: Format) -> Outlook? {
   area_odds.outlook(standings, format.answered)
 }
 
-pub fn Basis.chance(self, ticks: Ticks, format: Format) -> Chance {
+pub fn Basis.chance(self, ticks: TickList, format: Format) -> Chance {
   match self {
     :whole_list(_) => odds.chance_for(ticks.by_topic, format)
     :by_area(_, standings) => area_odds.chance_with(standings, format.answered)

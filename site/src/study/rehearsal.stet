@@ -10,9 +10,9 @@ import ../../../src/study { JoinedExam }
 import ../tickets { FaceDown, Ticket }
 import ../wording
 import ./prospects { Basis }
-import ./ticks { Ticks }
+import ./tick_list { TickList }
 
-pub view Rehearsal(exam: JoinedExam, ticks: Ticks, basis: Basis) {
+pub view Rehearsal(exam: JoinedExam, ticks: TickList, basis: Basis) {
   var numbers = List<Int>()
   var tries = 0
   var successes = 0
